@@ -1,0 +1,21 @@
+import ./fixtures { Sketch, at, drawn, mark, reference }
+
+test "a search reaches across the wrap, and keeps to its side" {
+  sources = [reference("west", -2.0), mark("M", 1.0), reference("east", 3.0), reference("far", 9.0)]
+  finder = Finder(sources, :reference)
+  expect finder.plausible(sources[1], sources[1].position) == [0, 2]
+  expect finder.within(at(-1.0, 0.0), 3999) == [0]
+  expect finder.within(at(-1.0, 0.0), 4000) == [0, 2]
+}
+
+test "a search finds what measuring every source would" (sketches: List<Sketch>, distance: u16) {
+  sources = drawn(sketches)
+  var expected = List<Size>()
+  for id, each in sources {
+    if each.is_mark() and sky.separation(at(1.0, 2.0), each.position) <= distance {
+      expected.push(id)
+    }
+  }
+
+  expect Finder(sources, :mark).within(at(1.0, 2.0), distance).sorted() == expected
+}

@@ -1,0 +1,39 @@
+// Small fields for tests, laid out in arcseconds east and north of the wrap on the equator.
+import ./sky { Position }
+import ./source { Source, Uncertainty }
+
+pub fn at(east: F64, north: F64) -> Position {
+  Position {
+    ra: sky.wrapped(sky.from_degrees(east / 3600.0)),
+    dec: sky.from_degrees(north / 3600.0),
+  }
+}
+
+// With the usual uncertainties, a mark and a reference have a combined error of one arcsecond.
+pub fn mark(name: Str, east: F64, north: F64 = 0.0, sigma: Uncertainty = 800) -> Source {
+  Source { name, side: :mark, position: at(east, north), sigma }
+}
+
+pub fn reference(name: Str, east: F64, north: F64 = 0.0, sigma: Uncertainty = 600) -> Source {
+  Source { name, side: :reference, position: at(east, north), sigma }
+}
+
+type Step = Int where -15 <= it <= 15
+type Tenths = Int where 1 <= it <= 15
+type Extent = Int where 0 <= it <= 8
+
+// A generated source. They all fall close together, so that they often overlap.
+pub data Sketch { side: source.Side, east: Step, north: Step, sigma: Tenths, radius: Extent }
+
+pub fn drawn(sketches: [Sketch]) -> List<Source> {
+  List.filled_by(sketches.size, id => {
+    sketch = sketches[id]
+    Source {
+      name: "S{id}",
+      side: sketch.side,
+      position: at(F64(sketch.east), F64(sketch.north)),
+      sigma: 100 * sketch.sigma,
+      radius: sky.arcsecond * sketch.radius,
+    }
+  })
+}
