@@ -1,6 +1,8 @@
 // Small fields for tests, laid out in arcseconds east and north of the wrap on the equator.
+import ./plane { Plane, Point }
 import ./sky { Position }
 import ./source { Source, Uncertainty }
+import ./survey { Survey }
 
 pub fn at(east: F64, north: F64) -> Position {
   Position {
@@ -16,6 +18,12 @@ pub fn mark(name: Str, east: F64, north: F64 = 0.0, sigma: Uncertainty = 800) ->
 
 pub fn reference(name: Str, east: F64, north: F64 = 0.0, sigma: Uncertainty = 600) -> Source {
   Source { name, side: :reference, position: at(east, north), sigma }
+}
+
+pub const chart = Plane { center: Position { ra: 0, dec: 0 } }
+
+pub fn surveyed(sources: [Source], offset: Point = Point {}) -> Survey {
+  Survey(sources, chart, offset)
 }
 
 type Step = Int where -15 <= it <= 15

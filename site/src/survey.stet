@@ -1,0 +1,103 @@
+// Lays the marks over the catalog, and gathers the sources that could be of the same galaxies.
+import graph
+import ./finder { Finder, could_be_one }
+import ./partition { Part, appearances }
+import ./plane { Plane, Point }
+import ./sky { Position }
+import ./source { Source }
+
+// A source is known by its place in `sources`, which is also its place in the next two lists.
+pub type Survey {
+  pub readonly sources: List<Source>,
+  // Where each source is once the marks' shared offset has been removed.
+  pub readonly aligned: List<Position>,
+  // The references that each mark could be of.
+  pub readonly partners: List<List<Size>>,
+  // Sources are in one group if a chain of plausible pairs joins them.
+  pub readonly groups: List<Part>,
+}
+  claim @aligned.size == @sources.size and @partners.size == @sources.size
+  // Every source is in exactly one group.
+  claim every id in 0..@sources.size { appearances(@groups, id) == 1 }
+  claim every group in @groups {
+    every id in group { id < @sources.size }
+  }
+  // No mark's plausible partners are overlooked.
+  claim every id, mark in @sources {
+    if mark.is_mark() and has_plausible_partner(@sources, mark, @aligned[id]) {
+      not @partners[id].is_empty()
+    }
+  }
+
+// A partner counts with the offset removed or without, so a wrong offset can't hide one that the
+// mark was put right on top of.
+pub spec fn has_plausible_partner(sources: [Source], mark: Source, aligned: Position) -> Bool {
+  any other in sources {
+    not other.is_mark()
+      and (could_be_one(mark, aligned, other) or could_be_one(mark, mark.position, other))
+  }
+}
+
+// The offset is the step on this chart from a galaxy to where the volunteers mark it.
+pub fn Survey.new(sources: [Source], chart: Plane, offset: Point) -> Survey {
+  claim result.sources == sources
+
+  aligned = sources.map(each => {
+    if each.is_mark() { chart.moved(each.position, offset.times(-1.0)) } else { each.position }
+  })
+
+  references = Finder(sources, :reference)
+  partners = List.filled_by(sources.size, id => partners_of(sources[id], aligned[id], references))
+  Survey { sources, aligned, partners, groups: gather(sources, partners) }
+}
+
+fn partners_of(mark: Source, aligned: Position, references: Finder) -> List<Size> {
+  claim every listed in references.south_to_north {
+    is_plausible =
+      could_be_one(mark, aligned, listed.source) or could_be_one(mark, mark.position, listed.source)
+    if mark.is_mark() and is_plausible { not result.is_empty() }
+  }
+
+  if not mark.is_mark() { return [] }
+  found = references.plausible(mark, aligned)
+  if found.is_empty() { references.plausible(mark, mark.position) } else { found }
+}
+
+// Marks are joined to each other too, since a new galaxy may have been marked twice.
+fn gather(sources: [Source], partners: [List<Size>]) -> List<Part> {
+  claim every id in 0..sources.size { appearances(result, id) == 1 }
+  claim every group in result {
+    every id in group { id < sources.size }
+  }
+
+  marks = Finder(sources, :mark)
+  var joined = graph.UnionFind.new()
+  for id, each in sources {
+    if not each.is_mark() { continue }
+    for other in partners[id] + marks.plausible(each, each.position) { _ = joined.union(id, other) }
+  }
+
+  ids: List<Size> = List.filled_by(sources.size, id => id)
+  partition.by_label(ids, joined.labels(sources.size))
+}
+
+pub fn Survey.marks_in(self, part: [Size]) -> List<Size> {
+  part.filter(id => @sources[id].is_mark())
+}
+
+pub fn Survey.references_in(self, part: [Size]) -> List<Size> {
+  part.filter(id => not @sources[id].is_mark())
+}
+
+pub fn Survey.distance(self, a: Size, b: Size) -> Int { sky.separation(@aligned[a], @aligned[b]) }
+
+// The distance between two sources, in their combined standard errors.
+pub fn Survey.sigmas(self, a: Size, b: Size) -> F64 {
+  F64(@distance(a, b)) / source.combined_sigma(@sources[a], @sources[b])
+}
+
+// The best position for a galaxy that these sources are all of, and its standard error.
+pub fn Survey.center(self, part: [Size]) -> (Position, F64) {
+  weighted = part.map(id => (@aligned[id], 1.0 / F64(@sources[id].sigma).powi(2)))
+  (plane.mean(weighted), 1.0 / weighted.sum(each => each.1).sqrt())
+}

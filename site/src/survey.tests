@@ -1,0 +1,45 @@
+import ./fixtures { Sketch, at, drawn, mark, reference, surveyed }
+
+test "the offset is taken off the marks alone" {
+  survey =
+    surveyed([mark("M", 6.0, -8.0), reference("R", -1.0)], offset: Point { east: 7.0, north: -8.0 })
+  expect survey.aligned == [at(-1.0, 0.0), at(-1.0, 0.0)]
+  expect survey.groups == [[0, 1]]
+}
+
+test "a chain of plausible pairs makes one group, across the wrap" {
+  sources = [
+    mark("A", -4.0), mark("B", 4.0), mark("C", 40.0), reference("R", 0.0), reference("S", 8.0),
+  ]
+  expect surveyed(sources).groups == [[0, 1, 3, 4], [2]]
+}
+
+test "two marks on one spot are a group, but two references that nobody marked aren't" {
+  sources = [mark("A", 0.0), mark("B", 1.0), reference("R", 60.0), reference("S", 61.0)]
+  expect surveyed(sources).groups == [[0, 1], [2], [3]]
+}
+
+test "a wrong offset doesn't part a mark from the galaxy that it was put on" {
+  survey = surveyed([mark("M", 0.0), reference("R", 0.0)], offset: Point { east: 30.0 })
+  expect survey.partners[0] == [1] and survey.groups == [[0, 1]]
+}
+
+test "a mark is in the group of each source that it could be one with" (sketches: List<Sketch>) {
+  survey = surveyed(drawn(sketches))
+  for group in survey.groups {
+    for id in survey.marks_in(group) {
+      for other_id, other in survey.sources {
+        if could_be_one(survey.sources[id], survey.aligned[id], other) {
+          expect group.has(other_id)
+        }
+      }
+    }
+  }
+}
+
+test "a center leans toward the more certain position" {
+  survey = surveyed([mark("M", -10.0), reference("R", 15.0)])
+  (position, sigma) = survey.center([0, 1])
+  expect position == at(6.0, 0.0) and sigma.is_near(480.0, 1e-6)
+  expect survey.sigmas(0, 1) == 25.0
+}
