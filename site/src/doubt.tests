@@ -1,0 +1,33 @@
+import ./fixtures { mark, reference, surveyed }
+import ./plane { Point }
+import ./source { Source }
+
+fn doubt_of(sources: [Source], offset: Point = Point {}) -> Doubt? {
+  survey = surveyed(sources, offset: offset)
+  expect survey.groups.size == 1
+  if is_clear(survey, survey.groups[0], 3.0) { none } else { about(survey, survey.groups[0], 3.0) }
+}
+
+test "a distance is weighed against both uncertainties" {
+  expect doubt_of([mark("M", 0.0), reference("R", 3.0)]) is none
+  expect doubt_of([mark("M", 0.0), reference("R", 3.1)]) == :far
+  expect doubt_of([mark("M", 0.0, sigma: 3000), reference("R", 9.0)]) is none
+  expect doubt_of([mark("M", 0.0), reference("R", 9.0, sigma: 3000)]) is none
+}
+
+test "one galaxy that's recorded as two is spotted on either side" {
+  expect doubt_of([mark("A", -4.0), mark("B", 4.0), reference("R", 0.0)]) == :marked_twice
+  expect doubt_of([mark("A", 1.0), mark("B", 2.0), reference("R", 0.0)]) == :marked_twice
+  expect doubt_of([mark("A", 0.0), mark("B", 1.0)]) == :marked_twice
+  expect doubt_of([mark("M", 0.0), reference("R", -4.0), reference("S", 4.0)]) == :listed_twice
+}
+
+test "a good pair with a neighbor is crowded, and not a blend" {
+  expect doubt_of([mark("A", 0.2), mark("B", 4.5), reference("R", 0.0)]) == :crowded
+  expect doubt_of([mark("M", 0.2), reference("R", 0.0), reference("S", 4.5)]) == :crowded
+  expect doubt_of([mark("A", 0.0), mark("B", 5.0)]) == :crowded
+}
+
+test "a pair that the offset pulls apart is doubted for that" {
+  expect doubt_of([mark("M", 0.0), reference("R", 0.0)], offset: Point { north: 9.0 }) == :unshifted
+}
