@@ -1,0 +1,80 @@
+import ./fixtures { Sketch, drawn, mark, reference, surveyed }
+import ./plane { Point }
+import ./sky
+import ./source
+
+fn described(survey: Survey, decisions: Decisions = Map()) -> List<Text> {
+  entries(survey, decisions, 3.0).map(each => {
+    names = each.members.map(id => survey.sources[id].name).join("+")
+    "{names} {each.kind.name} {each.outcome.name}"
+  })
+}
+
+fn decided(members: Part, chosen: Reading) -> Decisions {
+  var decisions: Decisions = Map()
+  decisions[members] = chosen
+  decisions
+}
+
+test "clear groups need no decision" {
+  survey = surveyed([mark("A", -1.0), mark("B", 30.0), reference("R", 1.0), reference("S", 60.0)])
+  expect described(survey) == ["A+R matched known", "B unmatched new", "S unmatched unmarked"]
+  expect described(surveyed([])).is_empty()
+}
+
+test "a mark that loses its partner to a closer one isn't called new until someone says so" {
+  survey = surveyed([mark("A", 0.0), mark("B", 4.9), reference("R", 0.0)])
+  expect described(survey) == ["A+R matched undecided", "B unmatched undecided"]
+  expect described(survey, decisions: decided([0, 1, 2], [0, 1, 0]))
+    == ["A+R matched known", "B unmatched new"]
+}
+
+test "a new galaxy that was marked twice counts once" {
+  survey = surveyed([mark("A", 0.0), mark("B", 1.0)])
+  expect described(survey) == ["A+B blend undecided"]
+  expect described(survey, decisions: decided([0, 1], [0, 0])) == ["A+B blend new"]
+}
+
+test "a clear match can be overruled" {
+  survey = surveyed([mark("A", 0.0), reference("R", 0.0)])
+  expect described(survey, decisions: decided([0, 1], [0, 1]))
+    == ["A unmatched new", "R unmatched unmarked"]
+}
+
+test "a decision about other members, or of the wrong size, doesn't count" {
+  survey = surveyed([mark("A", -2.0), mark("B", 2.0), reference("R", 0.0)])
+  expect described(survey, decisions: decided([0, 2], [0, 1])) == ["A+B+R blend undecided"]
+  expect described(survey, decisions: decided([0, 1, 2], [0, 1])) == ["A+B+R blend undecided"]
+}
+
+test "a mark is called new by itself just when nothing is near it" (sketches: List<Sketch>) {
+  survey = surveyed(drawn(sketches))
+  all = entries(survey, Map(), 3.0)
+  for id, each in survey.sources {
+    near = survey.sources.count(other => {
+      distance = F64(sky.separation(each.position, other.position))
+      distance
+        <= max(5.0 * F64(each.sigma).hypot(F64(other.sigma)), F64(max(each.radius, other.radius)))
+    })
+
+    is_new = all.any(it => it.members.has(id) and it.outcome == :new)
+    expect is_new == (each.is_mark() and near == 1)
+  }
+}
+
+test "the entries are the same wherever the field is round the sky" (
+  sketches: List<Sketch>,
+  turn: sky.Longitude,
+) {
+  sources = drawn(sketches)
+  turned = sources.map(each => {
+    source.Source {
+      ..each,
+      position: sky.Position { ..each.position, ra: sky.wrapped(each.position.ra + turn) },
+    }
+  })
+
+  chart = plane.Plane { center: sky.Position { ra: turn, dec: 0 } }
+  offset = Point { east: 2.0, north: -1.0 }
+  expect described(Survey(turned, chart, offset)) == described(surveyed(sources, offset: offset))
+}
