@@ -41,3 +41,12 @@ pub fn is_plausible(a: Source, b: Source, distance: Int) -> Bool {
   distance * distance <= plausible_sigmas * plausible_sigmas * variance
     or distance <= max(a.radius, b.radius)
 }
+
+pub fn mark_ids(sources: [Source]) -> List<Size> {
+  var ids = List<Size>()
+  for id, each in sources {
+    if each.is_mark() { ids.push(id) }
+  }
+
+  ids
+}

@@ -1,0 +1,30 @@
+import ./ledger
+import ./offset
+import ./survey { Survey }
+
+test "the offset that was put in a field is found again" {
+  invented = invent(each(Scene.all), each(0..6))
+  answers = invented.answers else panic("an invented field has its answers")
+  chart = invented.chart()
+  found =
+    offset.poll(invented.sources, chart).estimate else panic("most galaxies are in both lists")
+  expect found.step.minus(answers.offset).length() < 4.0 * found.error
+}
+
+test "the galaxies that were left out of the catalog are new, or waiting for review" {
+  invented = invent(each(Scene.all), each(0..6))
+  answers = invented.answers else panic("an invented field has its answers")
+  survey = Survey(invented.sources, invented.chart(), answers.offset)
+  entries = ledger.entries(survey, Map(), 3.0)
+  new = entries.count(entry => entry.outcome == :new)
+  waiting = entries
+    .filter(entry => entry.outcome == :undecided)
+    .sum(entry => survey.marks_in(entry.members).size)
+  expect 0 < new < answers.new_galaxies <= new + waiting
+}
+
+test "the first scene has sources on both sides of the wrap" {
+  sources = invent(:wrap, 1).sources
+  expect sources.count(it => it.position.ra < sky.degree) > 50
+  expect sources.count(it => it.position.ra > 359 * sky.degree) > 50
+}
