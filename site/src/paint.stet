@@ -1,0 +1,111 @@
+// Puts a picture of the sky on a canvas.
+import browser
+import math { tau }
+import ./camera { Camera }
+import ./grid
+import ./picture { Flag, Glow }
+import ./source { Side }
+import ./wording
+
+// The two sides' colors add up to white, so light shows where the marks and the catalog agree.
+table light_of(side: Side) -> Str {
+  :mark      => "50 160 255"
+  :reference => "255 150 40"
+}
+
+const night = "#05070f"
+const grid_color = "rgb(130 150 210 / 0.14)"
+const wrap_color = "rgb(160 175 230 / 0.6)"
+const label_color = "#8c97b8"
+const new_color = "#5ee6a0"
+const pending_color = "#ff7ac6"
+
+// A glow fades out at this many times its radius.
+const halo = 2.2
+
+pub fn clear(pen: CanvasRenderingContext2D, camera: Camera) {
+  pen.fill_style = night
+  pen.fill_rect(0, 0, camera.width, camera.height)
+  pen.font = "11px system-ui, sans-serif"
+}
+
+pub fn grid_lines(pen: CanvasRenderingContext2D, lines: [grid.Line], camera: Camera) {
+  pen.line_width = 1
+  pen.fill_style = label_color
+  for line in lines {
+    pen.stroke_style = if line.course == :wrap { wrap_color } else { grid_color }
+    pen.set_line_dash(if line.course == :wrap { [5.0, 5.0] } else { [] })
+    pen.begin_path()
+    for pixel in line.pixels { pen.line_to(pixel.x, pixel.y) }
+    pen.stroke()
+    grid_label(pen, line, camera)
+  }
+
+  pen.set_line_dash([])
+}
+
+// A meridian is named at its highest point on the screen, and a parallel at its leftmost.
+fn grid_label(pen: CanvasRenderingContext2D, line: grid.Line, camera: Camera) {
+  shown = line.pixels.filter(pixel => camera.shows(pixel, margin: 1.0))
+  if line.course == :parallel {
+    at = shown.min_by(pixel => pixel.x) else return
+    if 36.0 < at.y < camera.height - 48.0 {
+      pen.fill_text(line.label, if at.x < 30.0 { 6.0 } else { at.x + 4.0 }, at.y - 4.0)
+    }
+  } else {
+    at = shown.min_by(pixel => pixel.y) else return
+    text = if line.course == :wrap { "0° = 360°" } else { line.label }
+    if at.x < camera.width - 50.0 {
+      pen.fill_text(text, at.x + 5.0, if at.y < 30.0 { 15.0 } else { at.y - 4.0 })
+    }
+  }
+}
+
+pub fn glows(pen: CanvasRenderingContext2D, all: [Glow], side: Side) {
+  light = pen.create_radial_gradient(0, 0, 0, 0, 0, halo)
+  for (distance, strength) in [(0.0, 1.0), (0.16, 0.95), (0.34, 0.45), (0.6, 0.12), (1.0, 0.0)] {
+    light.add_color_stop(distance, "rgb({light_of(side)} / {strength})")
+  }
+
+  pen.fill_style = light
+  pen.global_composite_operation = :lighter
+  for glow in all {
+    if glow.side != side { continue }
+    pen.save()
+    pen.transform(glow.radius, 0, 0, glow.radius, glow.at.x, glow.at.y)
+    pen.fill_rect(-halo, -halo, 2.0 * halo, 2.0 * halo)
+    pen.restore()
+  }
+
+  pen.global_composite_operation = :source_over
+}
+
+// The two kinds of flag differ in shape as well as in color.
+pub fn flag(pen: CanvasRenderingContext2D, shown: Flag) {
+  (x, y, radius) = (shown.at.x, shown.at.y, shown.radius)
+  pen.line_width = 1.5
+  pen.begin_path()
+  match shown.emphasis {
+    :new => {
+      pen.stroke_style = new_color
+      pen.arc(x, y, radius, 0, tau)
+    }
+    :pending => {
+      pen.stroke_style = pending_color
+      pen.round_rect(x - radius, y - radius, 2.0 * radius, 2.0 * radius, 3)
+    }
+  }
+
+  pen.stroke()
+}
+
+pub fn scale_bar(pen: CanvasRenderingContext2D, shown: Camera) {
+  seconds = camera.round_length(120.0 / shown.scale)
+  pen.fill_style = label_color
+  pen.fill_rect(14, shown.height - 16.0, F64(seconds) * shown.scale, 2)
+  pen.fill_text(
+    "{wording.round_angle(seconds)} · north is up, east is left",
+    14,
+    shown.height - 23.0,
+  )
+}

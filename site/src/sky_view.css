@@ -1,0 +1,29 @@
+.sky {
+  position: relative;
+  flex: 1;
+  min-height: 20rem;
+}
+
+canvas {
+  position: absolute;
+  inset: 0;
+  width: 100%;
+  height: 100%;
+}
+
+.legend {
+  display: flex;
+  flex-wrap: wrap;
+  gap: 0.25rem 1.25rem;
+  margin: 0;
+  padding: 0.5rem 1rem;
+  border-top: 1px solid var(--border);
+  color: var(--muted-foreground);
+  font-size: 0.8rem;
+  list-style: none;
+}
+
+.legend li { display: flex; align-items: center; gap: 0.45rem; margin: 0; }
+.ring, .frame { width: 0.85rem; height: 0.85rem; border: 1.5px solid; }
+.ring { border-radius: 50%; color: var(--new); }
+.frame { border-radius: 3px; color: var(--pending); }
