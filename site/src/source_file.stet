@@ -1,0 +1,154 @@
+// Reads a CSV file of marks, or of catalog galaxies. One bad row refuses the whole file, since a
+// catalog that's silently missing a galaxy would make its mark look new.
+import csv
+import ./angles
+import ./sky { Position }
+import ./source { Side, Source, Uncertainty }
+
+pub const most_rows = 20_000
+
+// The export puts this between the names of a blend's members, so a name can't have it.
+pub const name_separator = "|"
+
+pub data Problem { message: Text }
+
+// `assumed` counts the rows that had no uncertainty of their own.
+pub data Contents { sources: List<Source>, assumed: Size }
+
+// A column may have any of these headings, in any case. The earliest in the list is preferred.
+table Column | headings: Str {
+  id         | "id name objid object_id source_id mark_id designation"
+  ra         | "ra ra_deg raj2000 _raj2000 ra_icrs alpha_j2000"
+  dec        | "dec dec_deg de dej2000 _dej2000 decj2000 de_icrs delta_j2000"
+  sigma      | "sigma_arcsec sigma uncertainty pos_err poserr error err"
+  radius     | "radius_arcsec radius"
+}
+
+data Row { line: Size, cells: Map<Column, Text> }
+
+pub fn read(text: Str, side: Side, assumed_sigma: Uncertainty) -> Contents fails Problem {
+  rows = rows_of(text) catch csv.ParseError(error) {
+    fail problem(error.line, "{error.kind.message()}")
+  }
+
+  if rows.is_empty() { fail Problem { message: "It has headings, but no rows." } }
+
+  var sources = List<Source>(), names = Set<Text>()
+  for place, row in rows {
+    name = row.cells.get(:id) else "{if side == :mark { "M" } else { "R" }}{place + 1}"
+    if names.has(name) {
+      fail problem(row.line, "the name “{name}” has already been used")
+    }
+
+    if name.contains(name_separator) {
+      fail problem(row.line, "a name can't have “{name_separator}” in it")
+    }
+
+    names.add(name)
+    sources.push(Source {
+      name,
+      side,
+      position: row.position(),
+      sigma: row.sigma() else assumed_sigma,
+      radius: row.radius(),
+    })
+  }
+
+  Contents { sources, assumed: rows.count(row => not row.cells.has(:sigma)) }
+}
+
+fn problem(line: Size, what: Str) -> Problem { Problem { message: "Line {line}: {what}." } }
+
+// A blank cell is left out of its row.
+fn rows_of(text: Str) -> List<Row> {
+  body = without_preamble(text)
+  separator = csv.guess_separator(body)
+  repaired = csv.repair(body, separator, leniency: csv.Leniency { trim_around_quotes: true })
+  var reader = csv.named_reader(repaired, separator)
+  places = find_columns(reader.names)
+
+  var rows = List<Row>()
+  while reader.next() {
+    if reader.row.all(cell => cell.is_blank()) { continue }
+    if rows.size == most_rows {
+      fail Problem {
+        message: "It has more than {most_rows.with_commas()} rows. Cut it down to the patch that was marked.",
+      }
+    }
+
+    var cells = Map<Column, Text>()
+    for column, place in places {
+      if not reader.row[place].is_blank() { cells[column] = reader.row[place].trim() }
+    }
+
+    rows.push(Row { line: reader.line, cells })
+  }
+
+  rows
+}
+
+// Blanks the comments above the headings, so that lines keep their numbers. Further down, a line
+// that starts with # is a row, whose name is something like #12.
+fn without_preamble(text: Str) -> Text {
+  var rest = text, skipped = ""
+  while rest.cut('\n') is (line, some(after)) and (line.starts_with("#") or line.is_blank()) {
+    skipped.add("\n")
+    rest = after
+  }
+
+  skipped + rest
+}
+
+fn find_columns(headings: [Text]) -> Map<Column, Size> fails Problem {
+  lowered = headings.map(heading => heading.trim().lower_ascii())
+  var places = Map<Column, Size>()
+  for column in Column.all {
+    found = column.headings.words().list().filter_map(word => lowered.find_where(it => it == word))
+    if found.first() is some(place) { places[column] = place }
+  }
+
+  if not places.has(:ra) or not places.has(:dec) {
+    fail Problem { message: "Its first row needs the headings “ra” and “dec”." }
+  }
+
+  places
+}
+
+fn Row.position(self) -> Position fails Problem {
+  (ra, dec) = (@cells.get(:ra) else "", @cells.get(:dec) else "")
+  Position {
+    ra: angles.read_longitude(ra)
+      else fail problem(@line, "“{ra}” isn't a right ascension, such as 187.5 or 12:30:00"),
+    dec: angles.read_latitude(dec)
+      else fail problem(@line, "“{dec}” isn't a declination from -90 to 90"),
+  }
+}
+
+fn Row.sigma(self) -> Uncertainty? fails Problem {
+  cell = try @cells.get(:sigma)
+  Uncertainty.of(angles.read_arcseconds(cell) else 0)
+    else fail problem(@line, "“{cell}” isn't an uncertainty above 0 and up to 3600 arcseconds")
+}
+
+fn Row.radius(self) -> source.Radius fails Problem {
+  cell = @cells.get(:radius) else return 0
+  source.Radius.of(angles.read_arcseconds(cell) else -1)
+    else fail problem(@line, "“{cell}” isn't a radius from 0 to 3600 arcseconds")
+}
+
+// Writes sources as `read` takes them. Seven decimal places of a degree keep every milliarcsecond.
+pub fn write(sources: [Source]) -> Text {
+  var out = csv.Writer.for_programs(',')
+  out.write_row(["id", "ra", "dec", "sigma_arcsec", "radius_arcsec"])
+  for each in sources {
+    out.write_cell(each.name)
+    for angle in [each.position.ra, each.position.dec] {
+      out.write_cell(sky.in_degrees(angle).to_fixed(7))
+    }
+
+    for angle in [each.sigma, each.radius] { out.write_cell(sky.in_arcseconds(angle).to_fixed(3)) }
+    out.end_row()
+  }
+
+  out.take_text()
+}

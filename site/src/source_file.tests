@@ -1,0 +1,60 @@
+fn marks_in(text: Str) -> List<Source> { read(text, :mark, 1500).sources }
+
+fn refusal(text: Str) -> Text {
+  _ = marks_in(text) catch problem { return problem.message }
+  "It was read."
+}
+
+test "columns are found by name, whatever their order, case or separator" {
+  position = Position { ra: 675_000_000, dec: -1_800_000 }
+  expected = Source { name: "A", side: :mark, position, sigma: 250, radius: 4000 }
+  text = each(
+    "id,ra,dec,sigma,radius\nA,187.5,-0.5,0.25,4\n",
+    "# From the archive, \"as is\r\n\r\nRadius, DEJ2000, mag, RAJ2000, err, Name\r\n4, -00:30:00, 17, 12:30:00, .25, \"A\"",
+    "id;ra;dec;sigma;radius\nA;187,5;-0,5;0,25;4\n;;;;\n",
+    "id\tra\tdec\tsigma\tradius\nA\t12 30 00\t-00 30 00\t0.25\t4\n",
+  )
+  expect marks_in(text) == [expected]
+}
+
+test "a missing name or uncertainty is filled in" {
+  contents = read("ra,dec,sigma\n1,2,\n3,4,0.5\n", :reference, 200)
+  expect contents.sources.map(it => "{it.name} {it.sigma}") == ["R1 200", "R2 500"]
+  expect contents.assumed == 1
+}
+
+test "a row whose name looks like a comment isn't dropped" {
+  expect marks_in("id,ra,dec\n#1,1,2\n#2,3,4\n").size == 2
+}
+
+test "a refusal says what's wrong, and where" {
+  expect refusal("") == "Its first row needs the headings “ra” and “dec”."
+  expect refusal("1,2\n3,4\n") == "Its first row needs the headings “ra” and “dec”."
+  expect refusal("ra,dec\n") == "It has headings, but no rows."
+  expect refusal("# note\nra,dec\n1,2\n\n1,91\n")
+    == "Line 5: “91” isn't a declination from -90 to 90."
+  expect refusal("ra,dec\n,2\n").starts_with("Line 2: “” isn't a right ascension")
+  expect refusal("ra,dec,err\n1,2,0\n").starts_with("Line 2: “0” isn't an uncertainty")
+  expect refusal("ra,dec,radius\n1,2,-999\n").starts_with("Line 2: “-999” isn't a radius")
+  expect refusal("id,ra,dec\nA,1,2\nA,3,4\n") == "Line 3: the name “A” has already been used."
+  expect refusal("id,ra,dec\nA|B,1,2\n") == "Line 2: a name can't have “|” in it."
+  expect refusal("ra,dec\n1,2\n3\n").starts_with("Line 3: ")
+}
+
+test "a file may have the most rows, and no more" {
+  expect marks_in("ra,dec\n" + "1,2\n".repeat(20_000)).size == 20_000
+  expect refusal("ra,dec\n" + "1,2\n".repeat(20_001)).starts_with("It has more than 20,000 rows.")
+}
+
+test "a source reads back as it was written" (
+  position: Position,
+  sigma: Uncertainty,
+  radius: source.Radius,
+) {
+  written = Source { name: "NGC 1, \"north\"", side: :mark, position, sigma, radius }
+  expect marks_in(write([written])) == [written]
+}
+
+test "no text makes the reader panic" (text: Text) {
+  _ = refusal("id,ra,dec\n{text}") + refusal(text)
+}
