@@ -1,3 +1,4 @@
+import ./field_buttons { InventMenu, LoadButton }
 import ./session
 import ./sky_view { SkyView }
 import ./summary { Summary }
@@ -23,5 +24,6 @@ view Masthead() {
         {session.reference_count.with_noun("catalog galaxy", "catalog galaxies")}
       </p>
     </hgroup>
+    <div class="row"><InventMenu/><LoadButton/></div>
   </header>
 }

@@ -1,7 +1,52 @@
-import test_tabs { css, open_tab }
+import test_tabs { css, open_tab, role }
+import ./page_steps { counts, drop_file, open_field, subtitle }
 
-test "the page opens on an invented field, with its figures" with test_tabs {
+with test_tabs
+
+test "the page opens on an invented field, and can invent another" {
   tab = open_tab("/")
-  expect tab.texts(css("hgroup p"))[0].starts_with("Across the wrap (invented)")
-  expect tab.texts(css(".summary .figure"))[1] == "11"
+  expect subtitle(tab) == "Across the wrap (invented) · 136 marks · 131 catalog galaxies"
+  tab.click("Invent a field")
+  tab.click("Around the pole")
+  expect subtitle(tab).starts_with("Around the pole (invented)")
+}
+
+test "two files are matched, and the figures are those worked out by hand" {
+  tab = open_field()
+  expect subtitle(tab) == "marks.csv · 8 marks · 8 catalog galaxies"
+  expect counts(tab) == "1 2 4 2"
+  expect tab.texts(css(".summary .figure"))[4] == "10.00\u{2033}"
+  expect tab.is_visible("6.00\u{2033} E, 8.00\u{2033} N")
+}
+
+test "a bad file says why, can be replaced, and leaves the open field alone" {
+  tab = open_tab("/")
+  tab.click("Load files")
+  drop_file(tab, "mark", "mine.csv", "ra,dec\n1,2\n1,95\n")
+  drop_file(tab, "reference", "theirs.csv", "ra,dec\n1,2\n")
+  expect tab.is_visible("mine.csv wasn't loaded. Line 3: “95” isn't a declination from -90 to 90.")
+  expect tab.is_disabled("Match them")
+  drop_file(tab, "mark", "mine.csv", "ra,dec\n1,2\n")
+  expect tab.is_visible("mine.csv has 1 position.") and not tab.is_disabled("Match them")
+  tab.click("Cancel")
+  expect subtitle(tab).starts_with("Across the wrap")
+}
+
+test "the sigma that's entered is used for rows that have none" {
+  tab = open_tab("/")
+  tab.click("Load files")
+  drop_file(tab, "mark", "marks.csv", "ra,dec\n1,0.002\n")
+  drop_file(tab, "reference", "catalog.csv", "ra,dec,sigma\n1,0,0.1\n")
+  (sigma, expected) = each(("1", "1 0 0 1"), ("2", "0 1 0 0"), ("3", "0 0 1 0"))
+  tab.type("Sigma for the 1 with none, in arcseconds", sigma)
+  tab.click("Match them")
+  expect counts(tab) == expected
+}
+
+test "uncertainties in the wrong units are refused" {
+  tab = open_tab("/")
+  tab.click("Load files")
+  drop_file(tab, "mark", "marks.csv", "ra,dec,sigma\n1,0,800\n")
+  drop_file(tab, "reference", "catalog.csv", "ra,dec\n" + "1,0.5\n".repeat(60))
+  expect tab.has_text(role(:alert), "in arcseconds") and tab.is_disabled("Match them")
 }

@@ -10,6 +10,7 @@ import ./statistics
 
 const least_search_radius = 60 * sky.arcsecond
 const most_voters = 1500
+const most_votes = 100_000
 const fewest_supporters = 3
 const supporting_sigmas = 3.0
 const refinements = 8
@@ -38,6 +39,7 @@ fn cast_votes(sources: [Source], chart: Plane, reach: Int) -> List<Vote> {
   points = sources.map(each => chart.point(each.position))
   var votes = List<Vote>()
   for mark in statistics.spread(source.mark_ids(sources), most_voters) {
+    if votes.size >= most_votes { break }
     for other in references.within(sources[mark].position, reach) {
       sigma = source.combined_sigma(sources[mark], sources[other]) / F64(sky.arcsecond)
       votes.push(Vote { mark, step: points[mark].minus(points[other]), sigma })
@@ -100,9 +102,10 @@ fn mean_of(votes: [Vote]) -> Estimate? {
 }
 
 // How many votes luck would put at a step. A cluster makes the scatter uneven, so it's judged both
-// over the whole search and in a ring that has eight times the pile's area.
+// over the whole search and in a ring of 21 times the pile's area. The ring stands well clear of
+// the pile, whose own blends and loose fits would otherwise count against it.
 fn background(votes: [Vote], step: Point, search_radius: F64) -> F64 {
   overall = votes.sum(vote => (supporting_sigmas * vote.sigma / search_radius).powi(2))
-  in_ring = votes.count(vote => 1.0 < vote.sigmas_from(step) / supporting_sigmas <= 3.0)
-  max(overall, F64(in_ring) / 8.0)
+  in_ring = votes.count(vote => 2.0 < vote.sigmas_from(step) / supporting_sigmas <= 5.0)
+  max(overall, F64(in_ring) / 21.0)
 }

@@ -1,5 +1,6 @@
 // The field that's open, the scientist's work on it, and all that follows from those.
 import ./chance
+import ./field { Field }
 import ./invent
 import ./ledger { Decisions }
 import ./offset
@@ -26,3 +27,8 @@ pub live reference_count = @field.sources.size - @mark_count
 
 // The groups that have been set aside and not yet settled.
 pub live pending = Set.of(@entries.filter(it => it.standing == :pending).map(it => it.group))
+
+pub fn open(take next: Field) {
+  @field = next
+  @decisions = Map()
+}

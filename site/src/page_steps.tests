@@ -1,0 +1,59 @@
+// Steps that the page tests share, and a small field whose answers have been worked out by hand.
+import test_tabs { BrowserTab, css, open_tab, wait }
+import ./fixtures { mark, reference }
+import ./source { Source }
+import ./source_file
+
+// Every mark is 6 arcseconds east and 8 north of where it belongs.
+fn shifted(name: Str, east: F64, north: F64) -> Source {
+  mark(name, east + 6.0, north: north + 8.0)
+}
+
+// A mark and a reference have a combined error of one arcsecond. The wrap is where east is 0.
+pub const hand_field: List<Source> = [
+  shifted("Ada", -1.0, 0.0),   // It's 2 from Andromeda, across the wrap.
+  shifted("Bo", 102.0, 60.0),  // It's 2 from Bode, the other way.
+  shifted("Cy", -100.0, 60.0),
+  shifted("Di", -100.0, -60.0),
+  shifted("Ed", 50.0, -30.0),    // It's new.
+  shifted("Flo", 104.0, -60.0),  // Flo and Gus are 4 to each side of Fornax.
+  shifted("Gus", 96.0, -60.0),
+  shifted("Hal", 0.0, 64.0),  // It's 4 from Hoag.
+  reference("Andromeda", 1.0),
+  reference("Bode", 100.0, north: 60.0),
+  reference("Cigar", -100.0, north: 60.0),
+  reference("Draco", -100.0, north: -60.0),
+  reference("Fornax", 100.0, north: -60.0),
+  reference("Hoag", 0.0, north: 60.0),
+  reference("Izar", -50.0, north: 30.0),  // Nobody marked these two.
+  reference("Jelly", -50.0, north: -30.0),
+]
+
+pub fn drop_file(tab: BrowserTab, side: Literal, name: Str, text: Str) {
+  tab.add_file(name, "text/csv", text.bytes)
+  tab.drop_files(css(".slot.{side}"), [name])
+}
+
+pub fn load(tab: BrowserTab, sources: [Source]) {
+  tab.click("Load files")
+  drop_file(tab, "mark", "marks.csv", source_file.write(sources.filter(it => it.is_mark())))
+  drop_file(
+    tab,
+    "reference",
+    "catalog.csv",
+    source_file.write(sources.filter(it => not it.is_mark())),
+  )
+  tab.click("Match them")
+}
+
+pub fn open_field(sources: [Source] = hand_field) -> BrowserTab {
+  tab = open_tab("/")
+  load(tab, sources)
+  wait(1s)
+  tab
+}
+
+// The new galaxies, the groups to review, the matches and the galaxies that weren't marked.
+pub fn counts(tab: BrowserTab) -> Text { tab.texts(css(".summary .figure"))[..4].join(" ") }
+
+pub fn subtitle(tab: BrowserTab) -> Text { tab.texts(css(".masthead hgroup p"))[0] }
