@@ -1,4 +1,5 @@
 // Which part of the chart is on the screen. As on any sky chart, north is up and east is left.
+import extra/gestures { Motion }
 import ./plane { Point }
 
 pub data Pixel { x: F64, y: F64 }
@@ -28,6 +29,25 @@ pub fn Camera.point(self, pixel: Pixel) -> Point {
 
 pub fn Camera.shows(self, pixel: Pixel, margin: F64 = 0.0) -> Bool {
   -margin <= pixel.x <= @width + margin and -margin <= pixel.y <= @height + margin
+}
+
+// How the person has moved away from the view of the whole field. It's kept apart from the camera,
+// so that it means the same when the window changes size.
+pub data Gaze { pan: Point = Point {}, zoom: F64 = 1.0 }
+
+const least_zoom = 0.25
+const closest_scale = 80.0
+
+pub fn Camera.with_gaze(self, gaze: Gaze) -> Camera {
+  Camera { ..self, center: @center.plus(gaze.pan), scale: @scale * gaze.zoom }
+}
+
+// Whatever was under the gesture stays under it. `whole` is the view of the whole field.
+pub fn Gaze.following(self, motion: Motion, whole: Camera) -> Gaze {
+  held = whole.with_gaze(self).point(Pixel { x: motion.x - motion.dx, y: motion.y - motion.dy })
+  zoom = (@zoom * motion.scale).clamp(least_zoom, max(closest_scale / whole.scale, 1.0))
+  unpanned = whole.with_gaze(Gaze { zoom }).point(Pixel { x: motion.x, y: motion.y })
+  Gaze { pan: held.minus(unpanned), zoom }
 }
 
 const round_lengths = [

@@ -57,3 +57,13 @@ pub fn open_field(sources: [Source] = hand_field) -> BrowserTab {
 pub fn counts(tab: BrowserTab) -> Text { tab.texts(css(".summary .figure"))[..4].join(" ") }
 
 pub fn subtitle(tab: BrowserTab) -> Text { tab.texts(css(".masthead hgroup p"))[0] }
+
+pub const sky_canvas = css("canvas")
+
+// Where a point of the hand-made field is drawn, when that's zoomed by `zoom`. The view takes in
+// the marks as they were recorded, from -94 to 110 east and -52 to 72 north, with a margin of 22.
+pub fn pixel_of(tab: BrowserTab, east: F64, north: F64, zoom: F64 = 1.0) -> (F64, F64) {
+  box = tab.bounding_box(sky_canvas)
+  scale = zoom * min(box.width / 248.0, box.height / 168.0)
+  (box.width / 2.0 - (east - 8.0) * scale, box.height / 2.0 - (north - 10.0) * scale)
+}

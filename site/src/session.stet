@@ -15,6 +15,9 @@ pub var field = first_field
 pub var decisions: Decisions = Map()
 pub var sure_sigmas = 3.0
 
+// This changes whenever another field is opened.
+pub var field_id = 0
+
 pub live chart = @field.chart()
 pub live poll = offset.poll(@field.sources, @chart)
 pub live removed_offset = @poll.estimate?.step else Point {}
@@ -30,5 +33,6 @@ pub live pending = Set.of(@entries.filter(it => it.standing == :pending).map(it 
 
 pub fn open(take next: Field) {
   @field = next
+  @field_id += 1
   @decisions = Map()
 }

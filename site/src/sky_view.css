@@ -9,7 +9,35 @@ canvas {
   inset: 0;
   width: 100%;
   height: 100%;
+  outline-offset: -2px;
+  cursor: crosshair;
+  touch-action: none;
 }
+
+.toolbar {
+  display: flex;
+  flex-wrap: wrap;
+  align-items: center;
+  gap: 0.5rem 1.5rem;
+  padding: 0.5rem 1rem;
+  border-bottom: 1px solid var(--border);
+}
+
+.toolbar label { margin: 0; font-size: 0.875rem; font-weight: 400; }
+
+.showing {
+  position: absolute;
+  top: 1.75rem;
+  right: 1rem;
+  margin: 0;
+  font-weight: 600;
+  letter-spacing: 0.12em;
+  text-transform: uppercase;
+  pointer-events: none;
+}
+
+.showing.marks { color: var(--mark); }
+.showing.catalog { color: var(--reference); }
 
 .legend {
   display: flex;

@@ -1,58 +1,128 @@
-// The picture of the sky.
+// The picture of the sky, with its controls.
 import browser
-import ./camera { Camera }
+import icons { Icon }
+import extra/gestures
+import extra/zoomable/buttons
 import ./grid
 import ./paint
 import ./picture
 import ./session
-import ./source { Side }
+import ./viewing { Layers }
 
-const margin_arcseconds = 22.0
-
-var width = 800.0
-var height = 500.0
-
-live points = session.survey.aligned.map(position => session.chart.point(position))
-live mark_points = source.mark_ids(session.field.sources).map(id => @points[id])
-live camera = Camera.around(@mark_points, margin_arcseconds, @width, @height)
-live glows = picture.glows(session.field.sources, @points, @camera)
-live flags = picture.flags(session.entries, session.survey.groups, @points, @camera)
+live glows = picture.glows(session.field.sources, viewing.points, viewing.camera)
+live flags = picture.flags(session.entries, session.survey.groups, viewing.points, viewing.camera)
 
 fn follow_size(canvas: HTMLCanvasElement) {
   ResizeObserver(_ => {
-    @width = max(F64(canvas.client_width), 1.0)
-    @height = max(F64(canvas.client_height), 1.0)
+    viewing.resize(F64(canvas.client_width), F64(canvas.client_height))
   }).observe(canvas)
 }
 
 fn draw(canvas: HTMLCanvasElement) {
+  camera = viewing.camera
   sharpness = window.device_pixel_ratio
-  canvas.width = (@width * sharpness).round().to_int_clamped(1, 16384)
-  canvas.height = (@height * sharpness).round().to_int_clamped(1, 16384)
+  canvas.width = (camera.width * sharpness).round().to_int_clamped(1, 16384)
+  canvas.height = (camera.height * sharpness).round().to_int_clamped(1, 16384)
   pen = canvas.get_context("2d") else return
   pen.scale(sharpness, sharpness)
-  paint.clear(pen, @camera)
-  paint.grid_lines(pen, grid.lines(session.chart, @camera), @camera)
-  for side in Side.all { paint.glows(pen, @glows, side) }
-  for flag in @flags { paint.flag(pen, flag) }
-  paint.scale_bar(pen, @camera)
+  paint.clear(pen, camera)
+  paint.grid_lines(pen, grid.lines(session.chart, camera), camera)
+  for side in viewing.layers.sides() { paint.glows(pen, @glows, side) }
+  if viewing.shows_flags {
+    for flag in @flags { paint.flag(pen, flag) }
+  }
+
+  paint.scale_bar(pen, camera)
 }
 
 pub view SkyView() {
+  <Toolbar/>
+  <div class="sky">
+    <Canvas/>
+    if viewing.layers != :both {
+      <p class="showing {viewing.layers.name}">{viewing.layers.label}</p>
+    }
+    <buttons.Buttons
+      can_zoom_in={true}
+      can_zoom_out={viewing.has_moved}
+      on.zoom={viewing.zoom_by(value)}
+    />
+  </div>
+  <Legend/>
+}
+
+view Canvas() {
+  var pointers = gestures.Pointers.new()
+
   task repaint {
-    restart on @camera, @glows, @flags
+    restart on viewing.camera, viewing.layers, viewing.shows_flags, @glows, @flags
 
     await next_draw()
     draw(document.element("canvas#sky"))
   }
 
-  <div class="sky">
-    <canvas id="sky" role="img" aria-label="The sky" on.mount={follow_size(element)}></canvas>
+  fn press(event: KeyEvent) {
+    motion = gestures.key(event, viewing.camera.width, viewing.camera.height) else return
+    event.prevent_default()
+    viewing.follow(motion)
+  }
+
+  <canvas
+    id="sky"
+    role="img"
+    tabindex="0"
+    aria-label="The sky. Drag it or use the arrow keys to move, and + or - to zoom."
+    on.mount={follow_size(element)}
+    on.pointerdown={if event.button == 0 { @pointers.press(event) }}
+    on.pointermove={if @pointers.move(event) is some(motion) { viewing.follow(motion) }}
+    on.pointerup={@pointers.lift(event)}
+    on.pointercancel={@pointers.cancel(event)}
+    on.wheel.prevent={viewing.follow(gestures.wheel(event, always_zooms: true))}
+    on.keydown={press(event)}
+  ></canvas>
+}
+
+view Toolbar() {
+  <div class="toolbar">
+    <div class="segmented" role="group" aria-label="What to show">
+      for layers in Layers.all {
+        <button
+          aria-pressed={not viewing.is_blinking and viewing.layers == layers}
+          on.click={viewing.show(layers)}
+        >
+          {layers.label}
+        </button>
+      }
+      <button aria-pressed={viewing.is_blinking} on.click={viewing.toggle_blink()}>
+        <Icon name={icons.eye}/>"Blink"
+      </button>
+    </div>
+    <label>
+      <input
+        type="checkbox"
+        role="switch"
+        checked={viewing.is_aligned}
+        on.change={viewing.toggle_alignment()}
+      />
+      "Remove offset"
+    </label>
+    <label>
+      <input
+        type="checkbox"
+        role="switch"
+        checked={viewing.shows_flags}
+        on.change={viewing.toggle_flags()}
+      />
+      "Outlines"
+    </label>
   </div>
+}
+
+view Legend() {
   <ul class="legend">
     <li><i class="dot mark"></i>"Mark"</li>
     <li><i class="dot reference"></i>"Catalog galaxy"</li>
-    <li><i class="dot both"></i>"Both"</li>
+    <li><i class="dot both"></i>"They agree"</li>
     <li><i class="ring"></i>"New"</li>
     <li><i class="frame"></i>"To review"</li>
   </ul>

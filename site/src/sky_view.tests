@@ -1,0 +1,75 @@
+import test_tabs { BrowserTab, wait }
+import ./page_steps { counts, hand_field, load, open_field, pixel_of, sky_canvas }
+
+with test_tabs
+
+fn light_at(tab: BrowserTab, pixel: (F64, F64)) -> Text {
+  color = tab.color_at(sky_canvas, pixel.0, pixel.1)
+  match (color.r > 150, color.b > 150) {
+    (true, true) => "white"
+    (true, false) => "amber"
+    (false, true) => "blue"
+    (false, false) => "dark"
+  }
+}
+
+// The light at Cigar, which was marked, at Ed, which is new, and at Izar, which wasn't marked.
+fn lights(tab: BrowserTab) -> Text {
+  [(-100.0, 60.0), (50.0, -30.0), (-50.0, 30.0)]
+    .map(at => light_at(tab, pixel_of(tab, at.0, at.1)))
+    .join(" ")
+}
+
+test "each view shows its own side, where it belongs" {
+  tab = open_field()
+  expect lights(tab) == "white blue amber"
+  tab.click("Marks")
+  expect lights(tab) == "blue blue dark"
+  tab.click("Catalog")
+  expect lights(tab) == "amber dark amber"
+}
+
+test "blinking goes between the two views until it's stopped" {
+  tab = open_field()
+  tab.click("Blink")
+  expect lights(tab) == "blue blue dark"
+  wait(600ms)
+  expect lights(tab) == "amber dark amber"
+  wait(550ms)
+  expect lights(tab) == "blue blue dark"
+  tab.click(each("Blink", "Both"))
+  wait(600ms)
+  expect lights(tab) == "white blue amber"
+}
+
+test "putting the offset back moves the marks in the picture, and changes no match" {
+  tab = open_field()
+  tab.click("Remove offset")
+  wait(1s)
+  expect lights(tab) == "amber dark amber"
+  expect light_at(tab, pixel_of(tab, 56.0, -22.0)) == "blue"
+  expect counts(tab) == "1 2 4 2"
+
+  // The slide is interrupted twice on its way back.
+  for _ in 0..3 {
+    tab.click("Remove offset")
+    wait(100ms)
+  }
+
+  wait(1s)
+  expect lights(tab) == "white blue amber"
+}
+
+test "the sky can be zoomed and dragged, and another field starts with all of it in view" {
+  tab = open_field()
+  tab.click("Zoom in")
+  (x, y) = pixel_of(tab, 40.0, -20.0, zoom: 2.0)
+  tab.point_at(sky_canvas, x, y)
+  tab.pointer_down()
+  tab.point_at(sky_canvas, x + 100.0, y - 60.0)
+  tab.pointer_up()
+  ed = pixel_of(tab, 50.0, -30.0, zoom: 2.0)
+  expect light_at(tab, (ed.0 + 100.0, ed.1 - 60.0)) == "blue"
+  load(tab, hand_field)
+  expect lights(tab) == "white blue amber"
+}
