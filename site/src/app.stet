@@ -1,4 +1,8 @@
+import ./case_view { CaseView }
+import ./close_up_view { GlowGradients }
 import ./field_buttons { InventMenu, LoadButton }
+import ./queue_view { Queue }
+import ./review
 import ./session
 import ./sky_view { SkyView }
 import ./summary { Summary }
@@ -9,7 +13,11 @@ view Page() {
     <Summary/>
     <main class="workspace">
       <section class="panel"><SkyView/></section>
+      <aside id="review" class="panel" aria-label="Review" tabindex="-1">
+        if review.current is some(case) { <CaseView case={case}/> } else { <Queue/> }
+      </aside>
     </main>
+    <GlowGradients/>
   </div>
 }
 

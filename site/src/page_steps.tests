@@ -67,3 +67,7 @@ pub fn pixel_of(tab: BrowserTab, east: F64, north: F64, zoom: F64 = 1.0) -> (F64
   scale = zoom * min(box.width / 248.0, box.height / 168.0)
   (box.width / 2.0 - (east - 8.0) * scale, box.height / 2.0 - (north - 10.0) * scale)
 }
+
+pub fn heading(tab: BrowserTab) -> Text { tab.texts(css("#review h2"))[0] }
+
+pub fn choose(tab: BrowserTab, headline: Str) { tab.click(css(".choice strong", text: headline)) }

@@ -4,7 +4,9 @@ import ./field { Field }
 import ./invent
 import ./ledger { Decisions }
 import ./offset
+import ./partition { Part }
 import ./plane { Point }
+import ./reading { Reading }
 import ./survey { Survey }
 import ./tally { Tally }
 
@@ -36,3 +38,5 @@ pub fn open(take next: Field) {
   @field_id += 1
   @decisions = Map()
 }
+
+pub fn settle(members: Part, take chosen: Reading) { @decisions[members] = chosen }

@@ -35,7 +35,7 @@ var gaze = Gaze {}
 var width = 800.0
 var height = 500.0
 
-live recorded_points = session.field.sources.map(each => session.chart.point(each.position))
+pub live recorded_points = session.field.sources.map(each => session.chart.point(each.position))
 live mark_points = source.mark_ids(session.field.sources).map(id => @recorded_points[id])
 live whole = Camera.around(@mark_points, margin_arcseconds, @width, @height)
 

@@ -1,0 +1,104 @@
+// One group, with the ways to read it.
+import icons { Icon }
+import ./close_up_view { CloseUp }
+import ./describing
+import ./partition
+import ./reading { Reading }
+import ./review { Case }
+import ./session
+import ./wording
+
+pub view CaseView(case: Case) {
+  live offered = reading.offered(session.survey, case.members, case.doubt)
+  live galaxies = partition.by_label(case.members, review.chosen)
+
+  <Heading case={case}/>
+  <div class="body" key={case.members}>
+    <CloseUp members={case.members} galaxies={@galaxies} shows_shift={case.doubt == :unshifted}/>
+    <p class="explanation">{explanation(case)}</p>
+    if case.members.size > 1 {
+      <fieldset aria-label="What is it?">
+        for place, each in @offered key place { <Choice case={case} offer={each}/> }
+      </fieldset>
+    }
+  </div>
+  if case.members.size > 1 { <Actions case={case}/> }
+}
+
+fn title(case: Case) -> Text {
+  case.doubt?.title
+    else describing.headline(session.survey, partition.by_label(case.members, case.reading))
+}
+
+fn explanation(case: Case) -> Text {
+  if case.doubt is some(doubt) { return doubt.explanation }
+  if case.members.size > 1 {
+    return "These two agree within their uncertainties, and nothing else is close."
+  }
+
+  if session.field.sources[case.members[0]].is_mark() {
+    "No catalog galaxy could be this mark, with the offset removed or without."
+  } else {
+    "This galaxy is in the catalog, and nobody marked it."
+  }
+}
+
+view Heading(case: Case) {
+  <header>
+    <button class="ghost icon" aria-label="Back to the queue" on.click={review.close()}>
+      <Icon name={icons.arrow_left}/>
+    </button>
+    <hgroup>
+      <h2>{title(case)}</h2>
+      <p>{wording.position(session.survey.center(case.members).0)}</p>
+    </hgroup>
+    if review.queue.find(case.group) is some(place) {
+      <button
+        class="ghost icon small"
+        aria-label="Previous group"
+        on.click={review.open_previous()}
+      >
+        <Icon name={icons.chevron_left}/>
+      </button>
+      <span class="place">"{place + 1} of {review.queue.size}"</span>
+      <button class="ghost icon small" aria-label="Next group" on.click={review.open_next()}>
+        <Icon name={icons.chevron_right}/>
+      </button>
+    }
+  </header>
+}
+
+view Choice(case: Case, offer: Reading) {
+  live galaxies = partition.by_label(case.members, offer)
+
+  <label class="choice">
+    <input
+      type="radio"
+      name="reading"
+      checked={reading.renumbered(review.chosen) == offer}
+      on.change={review.pick(offer)}
+    />
+    <span>
+      <strong>{describing.headline(session.survey, @galaxies)}</strong>
+      <small>{describing.detail(session.survey, @galaxies)}</small>
+    </span>
+  </label>
+}
+
+view Actions(case: Case) {
+  live is_unchanged =
+    case.standing != :pending and reading.renumbered(review.chosen) == case.reading
+
+  <footer>
+    <span class="standing {case.standing.name}">{case.standing.label}</span>
+    // Accepting opens the next group. A double click or a held key mustn't accept that unseen.
+    <button
+      class="primary"
+      disabled={@is_unchanged}
+      on.click={if event.click_count <= 1 { review.accept() }}
+      on.keydown={if event.repeat and event.key == "Enter" { event.prevent_default() }}
+    >
+      "Accept"
+    </button>
+  </footer>
+}

@@ -1,0 +1,72 @@
+import test_tabs { css, open_tab }
+import ./page_steps { choose, counts, heading, open_field }
+
+with test_tabs
+
+test "the doubtful groups are settled in turn, and the figures follow" {
+  tab = open_field()
+  expect tab.texts(css(".queue strong")) == ["Marked twice?", "A loose fit"]
+  expect tab.texts(css(".queue small")) == ["Flo, Gus, Fornax", "Hal, Hoag"]
+  tab.click("Start")
+  tab.click("Accept")
+  expect heading(tab) == "A loose fit" and counts(tab) == "1 1 4 2"
+  expect tab.is_visible("and 1 known blend")
+  expect tab.texts(css(".choice small"))
+    == ["Hal is Hoag (4.0\u{2033}, 4.0σ)", "Hal is new · Hoag wasn't marked"]
+
+  choose(tab, "2 galaxies, 1 new")
+  expect counts(tab) == "1 1 4 2"
+  tab.click("Accept")
+  expect counts(tab) == "2 0 4 3"
+  expect tab.is_visible("This field has 2 new galaxies.") and tab.is_visible("2 of 2 settled")
+  expect tab.texts(css(".queue strong")) == ["One known galaxy", "2 galaxies, 1 new"]
+}
+
+test "the close-up has east on the left, and joins what the chosen reading does" {
+  tab = open_field()
+  tab.click("Start")
+  x_of = ["Flo", "Fornax", "Gus"].map(
+    name => (tab.attribute(css("text", text: name), "x") else "").to_float()?.round()
+  )
+
+  // The marks are 8 arcseconds apart, with a margin of 4.1 on each side, in 380 pixels.
+  expect x_of == [some(96.0), some(190.0), some(284.0)]
+  expect tab.count(css(".bond")) == 2
+  choose(tab, "3 galaxies, 2 new")
+  expect tab.count(css(".bond")) == 0
+}
+
+test "a double click accepts only one group" {
+  tab = open_field()
+  tab.click("Start")
+  tab.double_click("Accept")
+  expect counts(tab) == "1 1 4 2"
+}
+
+test "a choice that wasn't accepted is dropped, and a skipped group comes round again" {
+  tab = open_field()
+  tab.click("Start")
+  choose(tab, "3 galaxies, 2 new")
+  tab.click("Next group")
+  tab.click("Accept")
+  expect heading(tab) == "Marked twice?" and counts(tab) == "1 1 5 2"
+  expect tab.texts(css(".choice:has(:checked) strong")) == ["One known galaxy"]
+}
+
+test "a settled group can be settled differently" {
+  tab = open_field()
+  tab.click("Review Hal, Hoag")
+  tab.click("Accept")
+  tab.click("Previous group")
+  expect tab.is_disabled("Accept")
+  choose(tab, "2 galaxies, 1 new")
+  tab.click("Accept")
+  expect counts(tab) == "2 1 4 3"
+}
+
+test "a finished invented field says what was put in it" {
+  tab = open_tab("/")
+  tab.click("Start")
+  for _ in 0..11 { tab.click("Accept") }
+  expect tab.has_text(css(".conclusion"), "It was invented with")
+}

@@ -1,0 +1,32 @@
+.close-up, .thumbnail { flex: none; background: var(--night); isolation: isolate; }
+.close-up { width: 100%; border-block: 1px solid var(--border); }
+.thumbnail { width: 2.9rem; height: 2.9rem; border-radius: 0.5rem; }
+.gradients { position: absolute; width: 0; height: 0; }
+
+.mark { color: var(--mark); }
+.reference { color: var(--reference); }
+stop { stop-color: currentColor; }
+
+.glow { mix-blend-mode: plus-lighter; }
+.glow.mark { fill: url(#glow-mark); }
+.glow.reference { fill: url(#glow-reference); }
+.neighbors { opacity: 0.4; }
+
+.error { fill: rgb(5 7 15 / 0.35); stroke: currentColor; stroke-width: 1.5; }
+.bond { stroke: white; stroke-width: 2.5; stroke-linecap: round; }
+.trail { stroke: var(--mark); stroke-dasharray: 2 4; }
+
+.name {
+  fill: currentColor;
+  stroke: var(--night);
+  stroke-width: 3;
+  paint-order: stroke;
+  stroke-linejoin: round;
+  font-size: 11.5px;
+  font-weight: 600;
+  text-anchor: middle;
+  dominant-baseline: central;
+}
+
+.scale { fill: #8c97b8; font-size: 10px; }
+.key { text-anchor: end; }

@@ -1,0 +1,45 @@
+// Puts groups and their readings into words.
+import ./partition { Part }
+import ./sky
+import ./survey { Survey }
+import ./wording
+
+const most_named = 6
+
+pub fn names(survey: Survey, ids: [Size], separator: Str) -> Text {
+  shortened(ids.map(id => survey.sources[id].name), separator)
+}
+
+fn shortened(items: [Text], separator: Str) -> Text {
+  if items.size <= most_named { return items.join(separator) }
+  "{items[..most_named].join(separator)} and {items.size - most_named} more"
+}
+
+pub fn headline(survey: Survey, galaxies: [Part]) -> Text {
+  new = galaxies.count(galaxy => survey.references_in(galaxy).is_empty())
+  if galaxies.size > 1 {
+    return "{galaxies.size} galaxies, {if new == 0 { "none" } else { "{new}" }} new"
+  }
+
+  if new == 1 { "One new galaxy" } else { "One known galaxy" }
+}
+
+pub fn detail(survey: Survey, galaxies: [Part]) -> Text {
+  shortened(galaxies.map(galaxy => sentence(survey, galaxy)), " · ")
+}
+
+fn sentence(survey: Survey, galaxy: Part) -> Text {
+  (marks, references) = (survey.marks_in(galaxy), survey.references_in(galaxy))
+  (marked, listed) = (names(survey, marks, " + "), names(survey, references, " + "))
+  match (marks[..], references[..]) {
+    ([], _) => "{listed} wasn't marked"
+    (_, []) => "{marked} is new"
+    ([mark], [reference]) => "{marked} is {listed} ({fit(survey, mark, reference)})"
+    else => "{marked} is {listed}"
+  }
+}
+
+fn fit(survey: Survey, a: Size, b: Size) -> Text {
+  distance = wording.arcseconds(sky.in_arcseconds(survey.distance(a, b)), places: 1)
+  "{distance}, {survey.sigmas(a, b).to_fixed(1)}σ"
+}
