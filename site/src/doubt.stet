@@ -47,7 +47,7 @@ pub fn fits(survey: Survey, mark: Size, reference: Size) -> Bool {
 // or they straddle it, so that their center agrees with it, and better than any of them does.
 fn surround(survey: Survey, several: [Size], single: Size, sure_sigmas: F64) -> Bool {
   if several.all(id => survey.sigmas(id, single) <= sure_sigmas) { return true }
-  (center, center_sigma) = survey.center(several)
+  (center, center_sigma) = survey.midpoint(several)
   miss = sky.separation(center, survey.aligned[single])
   agrees = F64(miss) <= sure_sigmas * center_sigma.hypot(F64(survey.sources[single].sigma))
   agrees and several.all(id => miss < survey.distance(id, single))

@@ -31,3 +31,8 @@ test "a good pair with a neighbor is crowded, and not a blend" {
 test "a pair that the offset pulls apart is doubted for that" {
   expect doubt_of([mark("M", 0.0), reference("R", 0.0)], offset: Point { north: 9.0 }) == :unshifted
 }
+
+test "a blend is spotted when one of its halves is much better measured" {
+  halves = [reference("R", -3.0, sigma: 100), reference("S", 3.0, sigma: 400)]
+  expect doubt_of([mark("M", 0.0), halves[0], halves[1]]) == :listed_twice
+}

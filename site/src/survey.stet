@@ -101,3 +101,10 @@ pub fn Survey.center(self, part: [Size]) -> (Position, F64) {
   weighted = part.map(id => (@aligned[id], 1.0 / F64(@sources[id].sigma).powi(2)))
   (plane.mean(weighted), 1.0 / weighted.sum(each => each.1).sqrt())
 }
+
+// The plain middle of these sources, and its standard error. The parts of a blend are different
+// places on a galaxy, so the best measured of them is no likelier to be its center.
+pub fn Survey.midpoint(self, part: [Size]) -> (Position, F64) {
+  variance = part.sum(id => F64(@sources[id].sigma).powi(2))
+  (plane.mean(part.map(id => (@aligned[id], 1.0))), variance.sqrt() / F64(part.size))
+}
