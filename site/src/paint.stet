@@ -80,7 +80,7 @@ pub fn glows(pen: CanvasRenderingContext2D, all: [Glow], side: Side) {
   pen.global_composite_operation = :source_over
 }
 
-// The two kinds of flag differ in shape as well as in color.
+// The kinds of flag differ in shape as well as in color.
 pub fn flag(pen: CanvasRenderingContext2D, shown: Flag) {
   (x, y, radius) = (shown.at.x, shown.at.y, shown.radius)
   pen.line_width = 1.5
@@ -94,6 +94,13 @@ pub fn flag(pen: CanvasRenderingContext2D, shown: Flag) {
       pen.stroke_style = pending_color
       pen.round_rect(x - radius, y - radius, 2.0 * radius, 2.0 * radius, 3)
     }
+    :open => {
+      pen.stroke_style = "white"
+      for (dx, dy) in [(1.0, 0.0), (-1.0, 0.0), (0.0, 1.0), (0.0, -1.0)] {
+        pen.move_to(x + dx * (radius + 4.0), y + dy * (radius + 4.0))
+        pen.line_to(x + dx * (radius + 26.0), y + dy * (radius + 26.0))
+      }
+    }
   }
 
   pen.stroke()
@@ -102,10 +109,6 @@ pub fn flag(pen: CanvasRenderingContext2D, shown: Flag) {
 pub fn scale_bar(pen: CanvasRenderingContext2D, shown: Camera) {
   seconds = camera.round_length(120.0 / shown.scale)
   pen.fill_style = label_color
-  pen.fill_rect(14, shown.height - 16.0, F64(seconds) * shown.scale, 2)
-  pen.fill_text(
-    "{wording.round_angle(seconds)} · north is up, east is left",
-    14,
-    shown.height - 23.0,
-  )
+  pen.fill_rect(14, shown.height - 14.0, F64(seconds) * shown.scale, 2)
+  pen.fill_text(wording.round_angle(seconds), 14, shown.height - 20.0)
 }

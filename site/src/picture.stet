@@ -8,13 +8,14 @@ import ./source { Side, Source }
 // A source is drawn as a spot of light, which is as large as its galaxy or its uncertainty.
 pub data Glow { at: Pixel, radius: F64, side: Side }
 
-pub type Emphasis = new | pending
+pub type Emphasis = new | pending | open
 
 // A ring or a frame round some sources.
 pub data Flag { at: Pixel, radius: F64, emphasis: Emphasis }
 
 const least_glow = 1.2
 const flag_margin = 9.0
+const pick_distance = 20.0
 
 pub fn extent(of: Source) -> F64 { sky.in_arcseconds(max(of.radius, 2 * of.sigma)) }
 
@@ -59,4 +60,25 @@ pub fn flag_round(members: [Size], emphasis: Emphasis, points: [Point], camera: 
 pub fn middle(points: [Point]) -> Point {
   total = Point { east: points.sum(it => it.east), north: points.sum(it => it.north) }
   total.times(1.0 / F64(points.size))
+}
+
+// The source of one of these sides that's drawn nearest to a click, if any is close.
+pub fn source_at(
+  click: Pixel,
+  sources: [Source],
+  sides: [Side],
+  points: [Point],
+  camera: Camera,
+) -> Size? {
+  target = camera.point(click)
+  var nearest: Size? = none, to_beat = pick_distance / camera.scale
+  for id, point in points {
+    distance = point.minus(target).length()
+    if distance < to_beat and sides.has(sources[id].side) {
+      nearest = id
+      to_beat = distance
+    }
+  }
+
+  nearest
 }

@@ -4,6 +4,7 @@ import ./ledger { Standing }
 import ./partition { Part }
 import ./reading { Reading }
 import ./session
+import ./viewing
 
 // A group is held by one of its sources, so it stays open when a new offset regroups the field.
 data Anchor { field_id: Int, source: Size }
@@ -16,9 +17,11 @@ pub data Case { group: Size, members: Part, standing: Standing, doubt: Doubt?, r
 var anchor: Anchor? = none
 var draft: Draft? = none
 
-// The groups that were set aside or have been decided, in a steady order.
-pub live queue =
-  Set.of(session.entries.filter(it => it.standing != :automatic).map(it => it.group)).keys()
+// The groups that were set aside or have been decided. Like doubts come together, in an order that
+// settling doesn't change.
+pub live queue = Set.of(session.entries.filter(it => it.standing != :automatic).map(it => it.group))
+  .keys()
+  .sorted_by(group => doubt_about(group).map(doubt => Int(doubt)) else Doubt.all.size)
 
 pub live current: Case? = match @anchor {
   some(held) if held.field_id == session.field_id =>
@@ -38,14 +41,19 @@ pub fn case_of(group: Size) -> Case {
     group,
     members,
     standing: ledger.standing_of(session.survey, members, session.decisions, session.sure_sigmas),
-    doubt: ledger.doubt_about(session.survey, members, session.sure_sigmas),
+    doubt: doubt_about(group),
     reading: ledger.reading_of(session.survey, members, session.decisions, session.sure_sigmas),
   }
+}
+
+fn doubt_about(group: Size) -> Doubt? {
+  ledger.doubt_about(session.survey, session.survey.groups[group], session.sure_sigmas)
 }
 
 pub fn open_source(id: Size) {
   @anchor = Anchor { field_id: session.field_id, source: id }
   @draft = none
+  viewing.bring_into_view(id)
 }
 
 pub fn open(group: Size) { open_source(session.survey.groups[group][0]) }
@@ -67,20 +75,24 @@ pub fn accept() {
 
 // Goes round to any that were skipped, and back to the queue once none are left.
 pub fn open_next_pending() {
-  waiting = @queue.filter(group => session.pending.has(group))
-  if following(waiting) is some(group) { open(group) } else { close() }
+  if others_in_turn().first_where(group => session.pending.has(group)) is some(group) {
+    open(group)
+  } else {
+    close()
+  }
 }
 
 pub fn open_next() {
-  if following(@queue) is some(group) { open(group) }
+  if others_in_turn().first() is some(group) { open(group) }
 }
 
 pub fn open_previous() {
-  here = @current?.group else 0
-  if (@queue.last_where(group => group < here) else @queue.last()) is some(group) { open(group) }
+  if others_in_turn().last() is some(group) { open(group) }
 }
 
-fn following(groups: [Size]) -> Size? {
-  here: Int = @current?.group else -1
-  groups.first_where(group => group > here) else groups.first()
+// The rest of the queue, from just after the open group round to just before it.
+fn others_in_turn() -> List<Size> {
+  case = @current else return @queue
+  here = @queue.find(case.group) else return @queue
+  @queue[here + 1..] + @queue[..here]
 }

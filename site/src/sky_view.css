@@ -55,3 +55,4 @@ canvas {
 .ring, .frame { width: 0.85rem; height: 0.85rem; border: 1.5px solid; }
 .ring { border-radius: 50%; color: var(--new); }
 .frame { border-radius: 3px; color: var(--pending); }
+.legend .hint { margin-left: auto; }

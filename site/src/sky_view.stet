@@ -3,14 +3,26 @@ import browser
 import icons { Icon }
 import extra/gestures
 import extra/zoomable/buttons
+import ./camera { Pixel }
 import ./grid
 import ./paint
 import ./picture
+import ./review
 import ./session
 import ./viewing { Layers }
 
 live glows = picture.glows(session.field.sources, viewing.points, viewing.camera)
 live flags = picture.flags(session.entries, session.survey.groups, viewing.points, viewing.camera)
+
+live crosshair = review.current.map(
+  case => picture.flag_round(case.members, :open, viewing.points, viewing.camera)
+)
+
+fn open_at(click: Pixel) {
+  sides = viewing.layers.sides()
+  found = picture.source_at(click, session.field.sources, sides, viewing.points, viewing.camera)
+  if found is some(id) { review.open_source(id) }
+}
 
 fn follow_size(canvas: HTMLCanvasElement) {
   ResizeObserver(_ => {
@@ -19,20 +31,21 @@ fn follow_size(canvas: HTMLCanvasElement) {
 }
 
 fn draw(canvas: HTMLCanvasElement) {
-  camera = viewing.camera
+  shown = viewing.camera
   sharpness = window.device_pixel_ratio
-  canvas.width = (camera.width * sharpness).round().to_int_clamped(1, 16384)
-  canvas.height = (camera.height * sharpness).round().to_int_clamped(1, 16384)
+  canvas.width = (shown.width * sharpness).round().to_int_clamped(1, 16384)
+  canvas.height = (shown.height * sharpness).round().to_int_clamped(1, 16384)
   pen = canvas.get_context("2d") else return
   pen.scale(sharpness, sharpness)
-  paint.clear(pen, camera)
-  paint.grid_lines(pen, grid.lines(session.chart, camera), camera)
+  paint.clear(pen, shown)
+  paint.grid_lines(pen, grid.lines(session.chart, shown), shown)
   for side in viewing.layers.sides() { paint.glows(pen, @glows, side) }
   if viewing.shows_flags {
     for flag in @flags { paint.flag(pen, flag) }
   }
 
-  paint.scale_bar(pen, camera)
+  if @crosshair is some(flag) { paint.flag(pen, flag) }
+  paint.scale_bar(pen, shown)
 }
 
 pub view SkyView() {
@@ -55,7 +68,7 @@ view Canvas() {
   var pointers = gestures.Pointers.new()
 
   task repaint {
-    restart on viewing.camera, viewing.layers, viewing.shows_flags, @glows, @flags
+    restart on viewing.camera, viewing.layers, viewing.shows_flags, @glows, @flags, @crosshair
 
     await next_draw()
     draw(document.element("canvas#sky"))
@@ -75,7 +88,7 @@ view Canvas() {
     on.mount={follow_size(element)}
     on.pointerdown={if event.button == 0 { @pointers.press(event) }}
     on.pointermove={if @pointers.move(event) is some(motion) { viewing.follow(motion) }}
-    on.pointerup={@pointers.lift(event)}
+    on.pointerup={if @pointers.lift(event) { open_at(Pixel { x: event.x, y: event.y }) }}
     on.pointercancel={@pointers.cancel(event)}
     on.wheel.prevent={viewing.follow(gestures.wheel(event, always_zooms: true))}
     on.keydown={press(event)}
@@ -125,5 +138,6 @@ view Legend() {
     <li><i class="dot both"></i>"They agree"</li>
     <li><i class="ring"></i>"New"</li>
     <li><i class="frame"></i>"To review"</li>
+    <li class="hint wide-only">"Click any galaxy to look closer"</li>
   </ul>
 }

@@ -1,5 +1,5 @@
 import test_tabs { BrowserTab, wait }
-import ./page_steps { counts, hand_field, load, open_field, pixel_of, sky_canvas }
+import ./page_steps { choose, counts, hand_field, heading, load, open_field, pixel_of, sky_canvas }
 
 with test_tabs
 
@@ -72,4 +72,38 @@ test "the sky can be zoomed and dragged, and another field starts with all of it
   expect light_at(tab, (ed.0 + 100.0, ed.1 - 60.0)) == "blue"
   load(tab, hand_field)
   expect lights(tab) == "white blue amber"
+}
+
+fn click_sky(tab: BrowserTab, pixel: (F64, F64)) {
+  tab.point_at(sky_canvas, pixel.0, pixel.1)
+  tab.pointer_down()
+  tab.pointer_up()
+}
+
+test "a click opens the galaxy under it, and a drag doesn't" {
+  tab = open_field()
+  (x, y) = pixel_of(tab, 50.0, -30.0)
+  tab.point_at(sky_canvas, x, y)
+  tab.pointer_down()
+  tab.point_at(sky_canvas, x + 50.0, y)
+  tab.pointer_up()
+  click_sky(tab, (x, y))
+  expect heading(tab) == "Set aside for review"
+  click_sky(tab, (x + 50.0, y))
+  expect heading(tab) == "One new galaxy"
+}
+
+test "a clear match can be opened and overruled" {
+  tab = open_field()
+  click_sky(tab, pixel_of(tab, -100.0, 60.0))
+  choose(tab, "2 galaxies, 1 new")
+  tab.click("Accept")
+  expect counts(tab) == "2 2 3 3"
+}
+
+test "opening a group that's out of view brings it to the middle" {
+  tab = open_field()
+  for _ in 0..3 { tab.click("Zoom in") }
+  tab.click("Review Hal, Hoag")
+  expect light_at(tab, pixel_of(tab, 8.0, 10.0)) == "blue"
 }

@@ -104,3 +104,10 @@ pub fn follow(motion: Motion) {
 pub fn zoom_by(factor: F64) {
   follow(Motion { x: @width / 2.0, y: @height / 2.0, scale: factor })
 }
+
+// Pans to a source, unless it's already in view.
+pub fn bring_into_view(id: Size) {
+  if not @camera.shows(@camera.pixel(@points[id]), margin: -16.0) {
+    @gaze.pan = @points[id].minus(@whole.center)
+  }
+}
