@@ -1,3 +1,5 @@
+import icons { Icon }
+import widgets/tooltips
 import ./case_view { CaseView }
 import ./close_up_view { GlowGradients }
 import ./field_buttons { InventMenu, LoadButton }
@@ -18,6 +20,7 @@ view Page() {
       </aside>
     </main>
     <GlowGradients/>
+    <tooltips.Tooltips/>
   </div>
 }
 
@@ -32,6 +35,27 @@ view Masthead() {
         {session.reference_count.with_noun("catalog galaxy", "catalog galaxies")}
       </p>
     </hgroup>
-    <div class="row"><InventMenu/><LoadButton/></div>
+    <div class="row">
+      <button
+        class="ghost icon"
+        aria-label="Undo"
+        data-tip="Undo"
+        disabled={not session.can_undo}
+        on.click={review.undo()}
+      >
+        <Icon name={icons.undo_2}/>
+      </button>
+      <button
+        class="ghost icon"
+        aria-label="Redo"
+        data-tip="Redo"
+        disabled={not session.can_redo}
+        on.click={review.redo()}
+      >
+        <Icon name={icons.redo_2}/>
+      </button>
+      <InventMenu/>
+      <LoadButton/>
+    </div>
   </header>
 }

@@ -1,5 +1,6 @@
 // One group, with the ways to read it.
 import icons { Icon }
+import ./by_hand { ByHand }
 import ./close_up_view { CloseUp }
 import ./describing
 import ./partition
@@ -10,6 +11,7 @@ import ./wording
 
 pub view CaseView(case: Case) {
   live offered = reading.offered(session.survey, case.members, case.doubt)
+  live own = reading.renumbered(review.chosen)
   live galaxies = partition.by_label(case.members, review.chosen)
 
   <Heading case={case}/>
@@ -19,8 +21,10 @@ pub view CaseView(case: Case) {
     if case.members.size > 1 {
       <fieldset aria-label="What is it?">
         for place, each in @offered key place { <Choice case={case} offer={each}/> }
+        if not @offered.has(@own) { <Choice case={case} offer={@own}/> }
       </fieldset>
     }
+    if case.members.size > 2 { <ByHand members={case.members}/> }
   </div>
   if case.members.size > 1 { <Actions case={case}/> }
 }
@@ -91,6 +95,9 @@ view Actions(case: Case) {
 
   <footer>
     <span class="standing {case.standing.name}">{case.standing.label}</span>
+    if case.standing == :settled {
+      <button class="ghost" on.click={review.unsettle()}>"Unsettle"</button>
+    }
     // Accepting opens the next group. A double click or a held key mustn't accept that unseen.
     <button
       class="primary"

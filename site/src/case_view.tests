@@ -70,3 +70,28 @@ test "a finished invented field says what was put in it" {
   for _ in 0..11 { tab.click("Accept") }
   expect tab.has_text(css(".conclusion"), "It was invented with")
 }
+
+test "a group can be sorted by hand into a reading that wasn't offered" {
+  tab = open_field()
+  tab.click("Start")
+  tab.click("Sort them by hand")
+  tab.type("Galaxy of Fornax", "Galaxy 2")
+  expect tab.texts(css(".choice:has(:checked) small"))
+    == ["Flo + Gus is new · Fornax wasn't marked"]
+  tab.click("Accept")
+  expect counts(tab) == "2 1 4 3"
+}
+
+test "Undo and Redo show the group that they change" {
+  tab = open_field()
+  expect tab.is_disabled("Undo")
+  tab.click("Start")
+  choose(tab, "3 galaxies, 2 new")
+  tab.click("Accept")
+  tab.click("Undo")
+  expect heading(tab) == "Marked twice?" and counts(tab) == "1 2 4 2"
+  tab.click("Redo")
+  expect counts(tab) == "3 1 4 3" and tab.is_disabled("Redo")
+  tab.click("Unsettle")
+  expect counts(tab) == "1 2 4 2"
+}

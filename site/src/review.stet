@@ -65,12 +65,25 @@ pub fn pick(take picked: Reading) {
   @draft = Draft { members: case.members, reading: picked }
 }
 
+// Moves one member to another galaxy.
+pub fn move(place: Size, galaxy: Size) {
+  var moved = @chosen
+  moved[place] = galaxy
+  pick(moved)
+}
+
 pub fn accept() {
   case = @current else return
   was_pending = case.standing == :pending
   session.settle(case.members, reading.renumbered(@chosen))
   @draft = none
   if was_pending { open_next_pending() }
+}
+
+// Drops the decision about the open group.
+pub fn unsettle() {
+  session.unsettle(@current?.members else return)
+  @draft = none
 }
 
 // Goes round to any that were skipped, and back to the queue once none are left.
@@ -95,4 +108,23 @@ fn others_in_turn() -> List<Size> {
   case = @current else return @queue
   here = @queue.find(case.group) else return @queue
   @queue[here + 1..] + @queue[..here]
+}
+
+pub fn undo() {
+  before = copy session.decisions
+  session.take_back()
+  show_change_from(before)
+}
+
+pub fn redo() {
+  before = copy session.decisions
+  session.redo()
+  show_change_from(before)
+}
+
+// Opens the group whose decision has just changed, so that it doesn't change unseen.
+fn show_change_from(before: ledger.Decisions) {
+  groups = before.keys() + session.decisions.keys()
+  changed = groups.first_where(members => before.get(members) != session.decisions.get(members))
+  if changed is some([first, ..]) { open_source(first) }
 }

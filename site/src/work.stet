@@ -1,0 +1,12 @@
+import ./ledger { Decisions }
+import ./plane { Point }
+
+pub type SureSigmas = F64 where 1.0 <= it <= 5.0
+
+// All that the scientist has decided about a field, which is what Undo goes back through. A pair
+// within `sure_sigmas` is matched without asking, and `own_offset` overrides the estimate.
+pub data Work {
+  decisions: Decisions = Map(),
+  sure_sigmas: SureSigmas = 3.0,
+  own_offset: Point? = none,
+}
