@@ -1,4 +1,5 @@
 import icons { Icon }
+import widgets/dialog
 import widgets/tooltips
 import ./case_view { CaseView }
 import ./close_up_view { GlowGradients }
@@ -20,6 +21,7 @@ view Page() {
       </aside>
     </main>
     <GlowGradients/>
+    <dialog.ConfirmDialog/>
     <tooltips.Tooltips/>
   </div>
 }

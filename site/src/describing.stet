@@ -43,3 +43,7 @@ fn fit(survey: Survey, a: Size, b: Size) -> Text {
   distance = wording.arcseconds(sky.in_arcseconds(survey.distance(a, b)), places: 1)
   "{distance}, {survey.sigmas(a, b).to_fixed(1)}σ"
 }
+
+pub fn loss_of(decisions: Size) -> Text {
+  "Your {decisions.with_noun("decision", "decisions")} about the open field will be lost. Export first to keep the result."
+}

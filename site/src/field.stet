@@ -1,7 +1,8 @@
 // A patch of sky with its marks and its catalog.
+import json { Json }
 import ./finder { Finder }
 import ./plane { Plane, Point }
-import ./source { Source }
+import ./source { Side, Source }
 import ./statistics
 
 const most_candidates = 50
@@ -9,19 +10,21 @@ const marks_sampled = 100
 
 // What an invented field really holds, to check the page's answers against.
 pub data AnswerKey { offset: Point, new_galaxies: Size }
+AnswerKey is Json
 
+// The marks come before the references.
 pub data Field { title: Text, sources: List<Source>, answers: AnswerKey? = none }
 
+pub fn Field.side(self, side: Side) -> List<Source> { @sources.filter(it => it.side == side) }
+
 // The chart is centered on the marks, since a catalog often covers much more sky than they do.
-pub fn Field.chart(self) -> Plane {
-  Plane.around(@sources.filter(it => it.is_mark()).map(it => it.position))
-}
+pub fn Field.chart(self) -> Plane { Plane.around(@side(:mark).map(it => it.position)) }
 
 // Whether a typical mark could be any of dozens of others. Such a field would be one vast group,
 // which would take minutes to find, and the cause is nearly always a column in the wrong units.
 pub fn Field.is_hopelessly_crowded(self) -> Bool {
-  sample = statistics.spread(@sources.filter(it => it.is_mark()), marks_sampled)
-  candidates = source.Side.all.sum(side => {
+  sample = statistics.spread(@side(:mark), marks_sampled)
+  candidates = Side.all.sum(side => {
     finder = Finder(@sources, side)
     sample.sum(mark => finder.plausible(mark, mark.position).size)
   })

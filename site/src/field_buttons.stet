@@ -1,17 +1,33 @@
 // The two ways to open another field.
 import icons { Icon }
+import widgets/dialog
 import widgets/menus
+import ./describing
 import ./invent { Scene }
 import ./load_dialog { LoadDialog }
 import ./session
+
+action open_invented(scene: Scene) {
+  skip if running
+
+  if not session.decisions.is_empty() {
+    is_agreed = await dialog.confirm(
+      "Leave this field?",
+      detail: describing.loss_of(session.decisions.size),
+      accept: "Leave it",
+      is_destructive: true,
+    )
+    if not is_agreed { return }
+  }
+
+  session.open(invent.invent(scene, Random.below(1 << 32)))
+}
 
 pub view InventMenu() {
   <menus.Menu class="ghost">
     view label() { <Icon name={icons.sparkles}/>"Invent a field" }
     for scene in Scene.all {
-      <menus.MenuItem on.click={session.open(invent.invent(scene, Random.below(1 << 32)))}>
-        {scene.title}
-      </menus.MenuItem>
+      <menus.MenuItem on.click={open_invented(scene)}>{scene.title}</menus.MenuItem>
     }
   </menus.Menu>
 }

@@ -2,6 +2,7 @@
 import browser
 import uploads
 import widgets/dialog
+import ./describing
 import ./field { Field }
 import ./session
 import ./sky
@@ -73,6 +74,9 @@ pub view LoadDialog(on.close) {
           "A typical mark could be any of more than 50 objects. Check that sigma and radius are in arcseconds."
         </p>
       }
+      if not session.decisions.is_empty() {
+        <p class="alert warning">{describing.loss_of(session.decisions.size)}</p>
+      }
       <footer>
         <button type="button" on.click={on.close()}>"Cancel"</button>
         <button class="primary" disabled={@chosen is none or @is_too_crowded}>"Match them"</button>
@@ -92,8 +96,7 @@ view FileSlot(title: Str, edit slot: Slot, parsed: Parsed) {
   }
 
   fn download_example() {
-    sources = session.field.sources.filter(it => it.side == @slot.side)
-    Files.download(File([source_file.write(sources)], "{@noun}.csv"))
+    Files.download(File([source_file.write(session.field.side(@slot.side))], "{@noun}.csv"))
   }
 
   <uploads.DropZone

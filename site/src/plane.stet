@@ -1,8 +1,10 @@
 // A flat chart of a patch of sky, on which offsets are measured and pictures are drawn.
+import json { Json }
 import ./sky { Position }
 
 // A point on the chart, or a step across it, in arcseconds.
 pub data Point { east: F64 = 0.0, north: F64 = 0.0 }
+Point is Json
 
 pub fn Point.plus(self, other: Point) -> Point {
   Point { east: @east + other.east, north: @north + other.north }

@@ -1,4 +1,5 @@
 // The field that's open, the scientist's work on it, and all that follows from those.
+import storage
 import extra/undo
 import ./chance
 import ./field { Field }
@@ -8,6 +9,7 @@ import ./offset
 import ./partition { Part }
 import ./plane { Point }
 import ./reading { Reading }
+import ./saving { SavedField, SavedWork }
 import ./survey { Survey }
 import ./tally { Tally }
 import ./work { Work }
@@ -15,12 +17,27 @@ import ./work { Work }
 // This seed's field has every kind of doubt in it.
 const first_field = invent.invent(:wrap, 16)
 
-pub var field = first_field
-var work = Work {}
-var history = undo.History<Work>.new(max_steps: 200)
+const first_field_id = 0
 
-// This changes whenever another field is opened.
-pub var field_id = 0
+live saved_field = storage.slot(
+  "field",
+  SavedField.of(first_field_id, first_field),
+  on.outside_change: restore_field(),
+)
+
+live saved_work = storage.slot(
+  "work",
+  SavedWork { field_id: first_field_id, work: Work {} },
+  on.outside_change: restore_work(),
+)
+
+// The vars are what count, so a field that's too large to save can still be worked on.
+pub var field = @saved_field.value.field() else first_field
+
+// A damaged field gives way to the first one, which mustn't inherit its id and so its decisions.
+pub var field_id = if @field == first_field { first_field_id } else { @saved_field.value.id }
+var work = @saved_work.value.work_on(@field_id)
+var history = undo.History<Work>.new(max_steps: 200)
 
 pub live decisions = @work.decisions
 pub live sure_sigmas = @work.sure_sigmas
@@ -42,9 +59,10 @@ pub live pending = Set.of(@entries.filter(it => it.standing == :pending).map(it 
 
 pub fn open(take next: Field) {
   @field = next
-  @field_id += 1
+  @field_id = 1 + Random.below(1 << 48)
   @work = Work {}
   @history.clear()
+  @saved_field.set(SavedField.of(@field_id, @field))
 }
 
 pub fn settle(members: Part, chosen: Reading) { change(it => it.decisions[members] = chosen) }
@@ -53,8 +71,38 @@ pub fn unsettle(members: Part) {
   change(it => it.decisions.retain((group, _) => group != members))
 }
 
-pub fn take_back() { @history.undo(edit @work) }
+pub fn take_back() {
+  if @history.undo(edit @work) { save_work() }
+}
 
-pub fn redo() { @history.redo(edit @work) }
+pub fn redo() {
+  if @history.redo(edit @work) { save_work() }
+}
 
-fn change(make_change: fn(edit Work)) { @history.change(edit @work, it => make_change(edit it)) }
+fn change(make_change: fn(edit Work)) {
+  @history.change(edit @work, it => make_change(edit it))
+  save_work()
+}
+
+fn save_work() {
+  // The first field is saved once it's worked on, since a later version may open with another.
+  if @saved_field.found is none and @field_id == first_field_id {
+    @saved_field.set(@saved_field.value)
+  }
+
+  @saved_work.set(SavedWork { field_id: @field_id, work: @work })
+}
+
+fn restore_field() {
+  @field = @saved_field.value.field() else return
+  @field_id = @saved_field.value.id
+  @work = @saved_work.value.work_on(@field_id)
+  @history.clear()
+}
+
+// The history goes, or Undo would erase what the other tab did.
+fn restore_work() {
+  if @saved_work.value.field_id != @field_id { return }
+  @work = @saved_work.value.work
+  @history.clear()
+}

@@ -1,3 +1,4 @@
+import json { Json }
 import ./ledger { Decisions }
 import ./plane { Point }
 
@@ -10,3 +11,5 @@ pub data Work {
   sure_sigmas: SureSigmas = 3.0,
   own_offset: Point? = none,
 }
+
+Work is Json

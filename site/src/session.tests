@@ -1,0 +1,76 @@
+import test_tabs { BrowserTab, open_tab, wait }
+import ./page_steps { choose, counts, hand_field, heading, load, open_field, subtitle }
+
+with test_tabs
+
+fn call_hal_new(tab: BrowserTab) {
+  tab.click("Review Hal, Hoag")
+  choose(tab, "2 galaxies, 1 new")
+  tab.click("Accept")
+}
+
+test "the field and its decisions are there after a reload, and what was undone isn't" {
+  tab = open_field()
+  call_hal_new(tab)
+  tab.click("Accept")
+  tab.click("Undo")
+  tab.reload()
+  expect subtitle(tab).starts_with("marks.csv") and counts(tab) == "2 1 4 3"
+}
+
+test "work on the first field is kept too" {
+  tab = open_tab("/")
+  tab.click("Start")
+  tab.click("Accept")
+  tab.reload()
+  expect tab.is_visible("1 of 11 settled")
+}
+
+test "another field starts with no decisions, after a warning" {
+  tab = open_field()
+  call_hal_new(tab)
+  tab.click("Invent a field")
+  tab.click("A crowded cluster")
+  tab.click("Cancel")
+  expect counts(tab) == "2 1 4 3"
+  load(tab, hand_field)
+  expect counts(tab) == "1 2 4 2"
+    and tab.is_disabled("Undo")
+    and heading(tab) == "Set aside for review"
+  tab.reload()
+  expect counts(tab) == "1 2 4 2"
+}
+
+test "two tabs share the work, and neither can undo the other's" {
+  first = open_field()
+  second = open_tab("/")
+  second.click("Start")
+  call_hal_new(first)
+  second.click("Accept")
+  wait(1s)
+  expect counts(first) == "2 0 4 3" and counts(second) == "2 0 4 3"
+  expect first.is_disabled("Undo")
+
+  second.click("Invent a field")
+  second.click("A crowded cluster")
+  second.click("Leave it")
+  wait(1s)
+  expect subtitle(first).starts_with("A crowded cluster") and counts(first) == counts(second)
+  expect heading(first) == "Set aside for review"
+}
+
+test "a field can be worked on when it can't be saved" {
+  tab = open_tab("/")
+  tab.set_storage_full(true)
+  load(tab, hand_field)
+  call_hal_new(tab)
+  expect counts(tab) == "2 1 4 3"
+}
+
+test "a damaged field gives way to the first one, without its decisions" {
+  tab = open_field()
+  call_hal_new(tab)
+  tab.store(:local, "field", (tab.stored(:local, "field") else "").replace("dec", "deck"))
+  tab.reload()
+  expect tab.is_visible("0 of 11 settled")
+}
