@@ -11,6 +11,16 @@
   --pending: #ff7ac6;
 }
 
+/* The look's grays are tinted toward the night sky. */
+.app {
+  --card: #0e1220;
+  --popover: #151a2e;
+  --muted: #1b2138;
+  --secondary: #1f2640;
+  --accent: #242c4a;
+  --border: #252c47;
+}
+
 body { background: #0a0d18; }
 
 /* On a wide screen the page fills the window, and each panel scrolls by itself. */
@@ -47,7 +57,7 @@ body { background: #0a0d18; }
   overflow: hidden;
   border: 1px solid var(--border);
   border-radius: 0.75rem;
-  background: #0e1220;
+  background: var(--card);
 }
 
 .dot { display: inline-block; flex: none; width: 0.6rem; height: 0.6rem; border-radius: 50%; }
@@ -59,3 +69,11 @@ body { background: #0a0d18; }
   .app { height: auto; padding: 0.75rem; }
   .workspace { grid-template: auto / minmax(0, 1fr); }
 }
+
+/* The two halves of the Checks view share these. */
+.check { display: flex; flex-direction: column; gap: 0.75rem; }
+.check h2 { margin: 0; font-size: 1.05rem; }
+.check p { margin: 0; font-size: 0.875rem; }
+.plot { width: 100%; max-height: 21rem; }
+.plot .axis { fill: none; stroke: var(--border); }
+.plot text { fill: var(--muted-foreground); font-size: 10px; text-anchor: middle; }

@@ -4,18 +4,20 @@ import widgets/tooltips
 import ./case_view { CaseView }
 import ./close_up_view { GlowGradients }
 import ./field_buttons { InventMenu, LoadButton }
+import ./offset_view { OffsetWarning }
 import ./queue_view { Queue }
 import ./review
 import ./session
-import ./sky_view { SkyView }
 import ./summary { Summary }
+import ./workbench { Workbench }
 
 view Page() {
   <div class="app dark">
     <Masthead/>
     <Summary/>
+    <OffsetWarning/>
     <main class="workspace">
-      <section class="panel"><SkyView/></section>
+      <Workbench/>
       <aside id="review" class="panel" aria-label="Review" tabindex="-1">
         if review.current is some(case) { <CaseView case={case}/> } else { <Queue/> }
       </aside>

@@ -81,3 +81,16 @@ pub fn Trials.expected_matches(self, sigmas: F64) -> F64 {
   if rate >= 1.0 { return F64(close) }
   min(F64(@marks - close) * rate / (1.0 - rate), F64(close))
 }
+
+// `by_luck` is how many of the marks would fall in this bin if all were misplaced.
+pub data Bin { from: F64, to: F64, real: Size, by_luck: F64 }
+
+// The bins are half a standard error wide, and go out to the edge of what's plausible.
+pub fn Trials.histogram(self) -> List<Bin> {
+  List.filled_by(2 * source.plausible_sigmas, place => {
+    (from, to) = (F64(place) / 2.0, F64(place + 1) / 2.0)
+    below = if place == 0 { -1.0 } else { from }  // The first bin has the exact hits too.
+    real = @real_within(to) - @real_within(below)
+    Bin { from, to, real, by_luck: (@rate(to) - @rate(below)) * F64(@marks) }
+  })
+}

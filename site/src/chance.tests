@@ -33,3 +33,10 @@ test "the estimate is near the number of chance matches in a field where that's 
   expect trials.expected_matches(3.0).is_near(163.0, 24.0)
   expect trials.expected_matches(3.0).is_near(F64(trials.real_within(3.0) - 1000), 36.0)
 }
+
+test "the histogram scales luck to the number of marks" {
+  bins =
+    Trials { marks: 10, real: [0.0, 0.5, 0.7, 9.0], count: 8, moved: [0.6, 0.9, 4.9] }.histogram()
+  expect bins.map(bin => bin.real) == [2, 1, 0, 0, 0, 0, 0, 0, 0, 0]
+  expect bins[1].by_luck == 2.5 and bins[9].by_luck == 1.25
+}

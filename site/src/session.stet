@@ -12,7 +12,7 @@ import ./reading { Reading }
 import ./saving { SavedField, SavedWork }
 import ./survey { Survey }
 import ./tally { Tally }
-import ./work { Work }
+import ./work { SureSigmas, Work }
 
 // This seed's field has every kind of doubt in it.
 const first_field = invent.invent(:wrap, 16)
@@ -41,12 +41,13 @@ var history = undo.History<Work>.new(max_steps: 200)
 
 pub live decisions = @work.decisions
 pub live sure_sigmas = @work.sure_sigmas
+pub live has_own_offset = @work.own_offset is not none
 pub live can_undo = @history.can_undo()
 pub live can_redo = @history.can_redo()
 
 pub live chart = @field.chart()
 pub live poll = offset.poll(@field.sources, @chart)
-pub live removed_offset = @poll.estimate?.step else Point {}
+pub live removed_offset = @work.own_offset else @poll.estimate?.step else Point {}
 pub live survey = Survey(@field.sources, @chart, @removed_offset)
 pub live trials = chance.run_trials(@survey)
 pub live entries = ledger.entries(@survey, @decisions, @sure_sigmas)
@@ -70,6 +71,10 @@ pub fn settle(members: Part, chosen: Reading) { change(it => it.decisions[member
 pub fn unsettle(members: Part) {
   change(it => it.decisions.retain((group, _) => group != members))
 }
+
+pub fn set_own_offset(step: Point?) { change(it => it.own_offset = step) }
+
+pub fn set_sure_sigmas(sigmas: SureSigmas) { change(it => it.sure_sigmas = sigmas) }
 
 pub fn take_back() {
   if @history.undo(edit @work) { save_work() }

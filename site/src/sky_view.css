@@ -18,9 +18,7 @@ canvas {
   display: flex;
   flex-wrap: wrap;
   align-items: center;
-  gap: 0.5rem 1.5rem;
-  padding: 0.5rem 1rem;
-  border-bottom: 1px solid var(--border);
+  gap: 0.5rem 1.25rem;
 }
 
 .toolbar label { margin: 0; font-size: 0.875rem; font-weight: 400; }

@@ -49,7 +49,6 @@ fn draw(canvas: HTMLCanvasElement) {
 }
 
 pub view SkyView() {
-  <Toolbar/>
   <div class="sky">
     <Canvas/>
     if viewing.layers != :both {
@@ -95,7 +94,7 @@ view Canvas() {
   ></canvas>
 }
 
-view Toolbar() {
+pub view SkyToolbar() {
   <div class="toolbar">
     <div class="segmented" role="group" aria-label="What to show">
       for layers in Layers.all {

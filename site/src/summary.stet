@@ -21,7 +21,10 @@ pub view Summary() {
       "and {@tally.blended.with_noun("known blend", "known blends")}"
     </Figure>
     <Figure label="Not marked" figure={@tally.unmarked.with_commas()}>"only in the catalog"</Figure>
-    <Figure label="Offset removed" figure={wording.arcseconds(session.removed_offset.length())}>
+    <Figure
+      label={if session.has_own_offset { "Your offset" } else { "Offset removed" }}
+      figure={wording.arcseconds(session.removed_offset.length())}
+    >
       {wording.step(session.removed_offset)}
     </Figure>
     <Figure label="Chance matches" figure="≈ {@expected.to_fixed(1)}">"expected by luck"</Figure>

@@ -1,0 +1,85 @@
+// The evidence for the offset, and a way to overrule it.
+import ./camera { Camera }
+import ./plane { Point }
+import ./session
+import ./statistics
+import ./wording
+
+const plot_size = 300.0
+const most_dots = 1500
+
+type Arcseconds = F64 where -3600.0 <= it <= 3600.0, "Give up to 3600 arcseconds either way."
+
+pub view OffsetCheck() {
+  <section class="check offset">
+    <h2>"The shared offset"</h2>
+    <p class="muted">
+      "Each dot is the step from a catalog galaxy to a nearby mark. Wrong pairs scatter, and right ones pile up at the offset."
+    </p>
+    <VotePlot/>
+    <p class="finding">
+      if session.poll.estimate is some(estimate) {
+        <strong>{wording.step(estimate.step)}</strong>
+        ", give or take {wording.arcseconds(estimate.error)}, from {estimate.supporters.with_commas()} pairs."
+      } else {
+        "No pile stands out from the scatter."
+      }
+      if session.field.answers is some(answers) {
+        " The field was invented with {wording.step(answers.offset)}."
+      }
+    </p>
+    <OwnOffset key={(session.field_id, wording.step(session.removed_offset))}/>
+  </section>
+}
+
+view VotePlot() {
+  live radius = session.poll.search_radius
+  live lens = Camera.around([Point {}], 1.12 * @radius, plot_size, plot_size)
+  live dots = statistics.spread(session.poll.votes, most_dots).map(vote => @lens.pixel(vote.step))
+  live removed = @lens.pixel(session.removed_offset)
+  middle = plot_size / 2.0
+
+  <svg
+    class="plot"
+    viewBox="0 0 {plot_size} {plot_size}"
+    role="img"
+    aria-label="The steps from catalog galaxies to marks"
+  >
+    <circle class="search" cx={middle} cy={middle} r={@radius * @lens.scale}/>
+    <path class="axis" d="M{middle} 16V{plot_size - 16.0}M16 {middle}H{plot_size - 16.0}"/>
+    <text x={middle} y="10">"N"</text>
+    <text x="7" y={middle + 3.5}>"E"</text>
+    <text x={middle} y={plot_size - 3.0}>{wording.arcseconds(@radius, places: 0)}</text>
+    for place, dot in @dots key place { <circle class="vote" cx={dot.x} cy={dot.y} r="1.1"/> }
+    <circle class="removed" cx={@removed.x} cy={@removed.y} r="11"/>
+  </svg>
+}
+
+view OwnOffset() {
+  var east: Arcseconds? = Arcseconds.of(session.removed_offset.east.round_to(2))
+  var north: Arcseconds? = Arcseconds.of(session.removed_offset.north.round_to(2))
+
+  fn apply() {
+    session.set_own_offset(Point { east: @east else return, north: @north else return })
+  }
+
+  <form on.submit={apply()}>
+    <label>"East, in arcseconds" <input required value={edit @east}/></label>
+    <label>"North, in arcseconds" <input required value={edit @north}/></label>
+    <button disabled={@east is none or @north is none}>"Use this"</button>
+  </form>
+  if session.has_own_offset {
+    <button class="link" on.click={session.set_own_offset(none)}>"Go back to the estimate"</button>
+  }
+}
+
+// Without an offset, every mark may have missed its partner, and the count of new ones means
+// little.
+pub view OffsetWarning() {
+  if session.poll.estimate is none and not session.has_own_offset {
+    <p class="alert warning" role="alert">
+      "No shared offset could be measured, so none was removed, and a mark that looks new may only be shifted. "
+      "Check that both files cover the same patch of sky, or enter the offset under Checks."
+    </p>
+  }
+}

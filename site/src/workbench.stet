@@ -1,0 +1,35 @@
+// The large panel, which shows one of several views of the field.
+import widgets/tabs
+import ./chance_view { ChanceCheck }
+import ./offset_view { OffsetCheck }
+import ./sky_view { SkyToolbar, SkyView }
+
+table Sheet | label: Str {
+  sky       | "Sky"
+  checks    | "Checks"
+}
+
+pub view Workbench() {
+  var sheet = Sheet.sky
+
+  <section class="panel">
+    <header>
+      <tabs.Tabs
+        id="sheets"
+        aria-label="Views"
+        items={Sheet.all}
+        selected={@sheet}
+        on.select={@sheet = value}
+      >
+        view label(each) { {each.label} }
+      </tabs.Tabs>
+      if @sheet == :sky { <SkyToolbar/> }
+    </header>
+    <tabs.Panel id="sheets" class="sheet">
+      match @sheet {
+        :sky => <SkyView/>
+        :checks => <div class="checks"><OffsetCheck/><ChanceCheck/></div>
+      }
+    </tabs.Panel>
+  </section>
+}
