@@ -1,8 +1,10 @@
 import icons { Icon }
 import widgets/dialog
+import widgets/toasts
 import widgets/tooltips
 import ./case_view { CaseView }
 import ./close_up_view { GlowGradients }
+import ./exporting
 import ./field_buttons { InventMenu, LoadButton }
 import ./offset_view { OffsetWarning }
 import ./queue_view { Queue }
@@ -24,6 +26,7 @@ view Page() {
     </main>
     <GlowGradients/>
     <dialog.ConfirmDialog/>
+    <toasts.ToastList/>
     <tooltips.Tooltips/>
   </div>
 }
@@ -60,6 +63,7 @@ view Masthead() {
       </button>
       <InventMenu/>
       <LoadButton/>
+      <button on.click={exporting.download()}><Icon name={icons.download}/>"Export"</button>
     </div>
   </header>
 }

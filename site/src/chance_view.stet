@@ -21,9 +21,7 @@ pub view ChanceCheck() {
     <Histogram/>
     <p class="finding">
       "Of the {session.trials.real_within(@sure).with_commas()} marks within {@sure.to_fixed(1)}σ of a partner, "
-      <strong>
-        "about {session.trials.expected_matches(@sure).to_fixed(1)} are there by luck"
-      </strong>
+      <strong>"about {session.chance_matches.to_fixed(1)} are there by luck"</strong>
       ". A misplaced mark lands that close {(100.0 * session.trials.rate(@sure)).to_fixed(1)}% of the time."
     </p>
     <label>

@@ -124,7 +124,9 @@ pub fn redo() {
 
 // Opens the group whose decision has just changed, so that it doesn't change unseen.
 fn show_change_from(before: ledger.Decisions) {
-  groups = before.keys() + session.decisions.keys()
-  changed = groups.first_where(members => before.get(members) != session.decisions.get(members))
-  if changed is some([first, ..]) { open_source(first) }
+  for members in before.keys() + session.decisions.keys() {
+    if before.get(members) != session.decisions.get(members) {
+      return open_source(members.first() else continue)
+    }
+  }
 }

@@ -2,6 +2,7 @@
 import storage
 import extra/undo
 import ./chance
+import ./combined
 import ./field { Field }
 import ./invent
 import ./ledger
@@ -52,6 +53,8 @@ pub live survey = Survey(@field.sources, @chart, @removed_offset)
 pub live trials = chance.run_trials(@survey)
 pub live entries = ledger.entries(@survey, @decisions, @sure_sigmas)
 pub live tally = Tally.of(@entries)
+pub live galaxies = combined.galaxies(@survey, @entries, @trials)
+pub live chance_matches = @trials.expected_matches(@sure_sigmas)
 pub live mark_count = @field.sources.count(it => it.is_mark())
 pub live reference_count = @field.sources.size - @mark_count
 

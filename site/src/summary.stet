@@ -4,7 +4,6 @@ import ./wording
 
 pub view Summary() {
   live tally = session.tally
-  live expected = session.trials.expected_matches(session.sure_sigmas)
 
   <dl class="summary">
     <Figure label="New galaxies" figure={@tally.new.with_commas()} class="new">
@@ -27,7 +26,9 @@ pub view Summary() {
     >
       {wording.step(session.removed_offset)}
     </Figure>
-    <Figure label="Chance matches" figure="≈ {@expected.to_fixed(1)}">"expected by luck"</Figure>
+    <Figure label="Chance matches" figure="≈ {session.chance_matches.to_fixed(1)}">
+      "expected by luck"
+    </Figure>
   </dl>
 }
 

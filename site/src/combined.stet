@@ -1,0 +1,101 @@
+// The combined catalog's rows, and the file that they're exported in.
+import csv
+import ./chance { Trials }
+import ./ledger { Entry }
+import ./plane { Point }
+import ./sky { Position }
+import ./source_file
+import ./survey { Survey }
+import ./wording
+
+// How well a match's two sources agree. `chance` is how often a misplaced mark does as well.
+pub data Fit { distance: Int, sigmas: F64, chance: F64 }
+
+// `sigma` is the standard error of the position, in milliarcseconds.
+pub data Galaxy { entry: Entry, name: Text, position: Position, sigma: F64, fit: Fit? }
+
+// How the catalog was made, for the top of the file.
+pub data Notes { offset: Point, sure_sigmas: F64, chance_matches: F64, pending_groups: Size }
+
+const headings: List<Text> = [
+  "id", "ra", "dec", "sigma_arcsec", "radius_arcsec", "entry", "outcome", "decided", "marks",
+  "references", "separation_arcsec", "separation_sigma", "chance_probability",
+]
+
+pub fn galaxies(survey: Survey, entries: [Entry], trials: Trials) -> List<Galaxy> {
+  claim result.size == entries.size and every at, each in result { each.entry == entries[at] }
+
+  entries.map(entry => galaxy(survey, entry, trials))
+}
+
+// A galaxy is named for its first member, so that deciding about others doesn't rename it.
+fn galaxy(survey: Survey, entry: Entry, trials: Trials) -> Galaxy {
+  (position, sigma) = if entry.kind == :blend {
+    blend_center(survey, entry.members)
+  } else {
+    survey.center(entry.members)
+  }
+
+  fit: Fit? = if entry.kind == :matched {
+    fit_of(survey, entry.members[0], entry.members[1], trials)
+  } else {
+    none
+  }
+
+  Galaxy { entry, name: "G{(entry.members[0] + 1).zero_pad(5)}", position, sigma, fit }
+}
+
+// A blend's center is known no better than its members agree about it.
+fn blend_center(survey: Survey, members: [Size]) -> (Position, F64) {
+  (position, sigma) = survey.midpoint(members)
+  squares = members.sum(id => F64(sky.separation(position, survey.aligned[id])).powi(2))
+  (position, max(sigma, (squares / F64(2 * members.size * (members.size - 1))).sqrt()))
+}
+
+// The match counts as one more trial, so that a chance is never given as 0.
+fn fit_of(survey: Survey, a: Size, b: Size, trials: Trials) -> Fit {
+  sigmas = survey.sigmas(a, b)
+  chance = F64(trials.moved_within(sigmas) + 1) / F64(trials.count + 1)
+  Fit { distance: survey.distance(a, b), sigmas, chance }
+}
+
+pub fn names(survey: Survey, ids: [Size]) -> Text {
+  ids.map(id => survey.sources[id].name).join(source_file.name_separator)
+}
+
+pub fn to_csv(survey: Survey, all: [Galaxy], notes: Notes) -> Text {
+  var out = csv.Writer.for_people(',', line_ending: :lf)
+  out.write_row(headings)
+  for each in all { out.write_row(cells(survey, each)) }
+  preamble(notes) + out.take_text()
+}
+
+fn preamble(notes: Notes) -> Text {
+  """
+    # offset_removed_east_arcsec = {notes.offset.east.to_fixed(3)}
+    # offset_removed_north_arcsec = {notes.offset.north.to_fixed(3)}
+    # match_limit_sigma = {notes.sure_sigmas.to_fixed(1)}
+    # expected_chance_matches = {notes.chance_matches.to_fixed(2)}
+    # groups_awaiting_review = {notes.pending_groups}
+
+    """
+}
+
+fn cells(survey: Survey, each: Galaxy) -> List<Text> {
+  members = each.entry.members
+  [
+    each.name,
+    wording.longitude(each.position.ra, 7),
+    sky.in_degrees(each.position.dec).to_fixed(7),
+    (each.sigma / F64(sky.arcsecond)).to_fixed(3),
+    sky.in_arcseconds(members.map(id => survey.sources[id].radius).max() else 0).to_fixed(3),
+    each.entry.kind.label.lower_ascii(),
+    each.entry.outcome.name,
+    each.entry.standing.name,
+    names(survey, survey.marks_in(members)),
+    names(survey, survey.references_in(members)),
+    each.fit.map(fit => sky.in_arcseconds(fit.distance).to_fixed(3)) else "",
+    each.fit.map(fit => fit.sigmas.to_fixed(2)) else "",
+    each.fit.map(fit => fit.chance.to_fixed(5)) else "",
+  ]
+}

@@ -1,0 +1,41 @@
+import ./fixtures { Sketch, drawn, mark, reference, surveyed }
+
+const notes = Notes { offset: Point {}, sure_sigmas: 3.0, chance_matches: 0.0, pending_groups: 0 }
+const trials = Trials { marks: 1, real: [], count: 9, moved: [1.0, 4.0] }
+
+fn exported(survey: Survey, decisions: ledger.Decisions = Map()) -> Text {
+  to_csv(survey, galaxies(survey, ledger.entries(survey, decisions, 3.0), trials), notes)
+}
+
+test "every name is in the file once, whatever was decided" (
+  sketches: List<Sketch>,
+  labels: List<Bool>,
+) {
+  survey = surveyed(drawn(sketches))
+  var decisions: ledger.Decisions = Map()
+  for group in survey.groups {
+    if group[0] < labels.size {
+      decisions[group] = group.map(id => Int(labels.get(id) else false))
+    }
+  }
+
+  rows = csv.rows(exported(survey, decisions: decisions), ',')[6..]
+  found =
+    rows.flat_map(row => "{row[8]} {row[9]}".replace("|", " ").words().list().map(name => "{name}"))
+  expect found.sorted() == survey.sources.map(it => it.name).sorted()
+}
+
+test "a match's chance is the share of trials that came as close" {
+  expect exported(surveyed([mark("M", 0.0), reference("R", 2.0)]))
+    .ends_with(",M,R,2.000,2.00,0.20000\n")
+}
+
+test "a name can't run as a formula" {
+  expect exported(surveyed([mark("=1+1", 0.0)])).contains(`,"'=1+1",`)
+}
+
+test "the file can be loaded as the next reference catalog" {
+  survey = surveyed([mark("M", -5.0, north: -7.0)])
+  expect source_file.read(exported(survey), :reference, 1).sources
+    == [reference("G00001", -5.0, north: -7.0, sigma: 800)]
+}

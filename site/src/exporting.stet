@@ -1,0 +1,26 @@
+import browser
+import widgets/toasts
+import ./combined { Notes }
+import ./session
+
+pub fn download() {
+  notes = Notes {
+    offset: session.removed_offset,
+    sure_sigmas: session.sure_sigmas,
+    chance_matches: session.chance_matches,
+    pending_groups: session.pending.size,
+  }
+
+  Files.download(
+    File([combined.to_csv(session.survey, session.galaxies, notes)], "combined-catalog.csv")
+  )
+
+  exported = "Exported {session.galaxies.size.with_noun("entry", "entries")}."
+  if session.pending.is_empty() {
+    toasts.show(exported, kind: :success)
+  } else {
+    toasts.show(
+      "{exported} Those in {session.pending.size.with_noun("doubtful group", "doubtful groups")} are marked as undecided."
+    )
+  }
+}
