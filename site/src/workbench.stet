@@ -1,5 +1,6 @@
 // The large panel, which shows one of several views of the field.
 import widgets/tabs
+import ./catalog_view { CatalogView }
 import ./chance_view { ChanceCheck }
 import ./offset_view { OffsetCheck }
 import ./sky_view { SkyToolbar, SkyView }
@@ -7,6 +8,7 @@ import ./sky_view { SkyToolbar, SkyView }
 table Sheet | label: Str {
   sky       | "Sky"
   checks    | "Checks"
+  entries   | "Entries"
 }
 
 pub view Workbench() {
@@ -28,6 +30,7 @@ pub view Workbench() {
     <tabs.Panel id="sheets" class="sheet">
       match @sheet {
         :sky => <SkyView/>
+        :entries => <CatalogView/>
         :checks => <div class="checks"><OffsetCheck/><ChanceCheck/></div>
       }
     </tabs.Panel>

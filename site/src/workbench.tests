@@ -1,6 +1,6 @@
 import test_tabs { BrowserTab, css, role }
 import ./fixtures { mark, reference }
-import ./page_steps { choose, counts, open_field }
+import ./page_steps { choose, counts, heading, open_field }
 
 with test_tabs
 
@@ -63,4 +63,27 @@ test "a field with no measurable offset says so, until one is entered" {
   tab.click("Checks")
   use_offset(tab, "10", "0")
   expect counts(tab) == "0 0 1 0" and tab.count(role(:alert)) == 0
+}
+
+fn column(tab: BrowserTab, number: Literal) -> Text {
+  tab.texts(css("tbody tr > :nth-child({number})")).join(",")
+}
+
+test "the table lists every object once, and follows a decision" {
+  tab = open_field()
+  tab.click("Entries")
+  expect column(tab, "2") == "Known,Known,Known,Known,New,Undecided,Undecided,Not marked,Not marked"
+  expect column(tab, "3") == "Match,Match,Match,Match,Unmatched,Blend,Match,Unmatched,Unmatched"
+  expect column(tab, "4") == "Ada,Bo,Cy,Di,Ed,Flo + Gus,Hal,,"
+  expect column(tab, "5") == "Andromeda,Bode,Cigar,Draco,,Fornax,Hoag,Izar,Jelly"
+  expect column(tab, "6").starts_with("0.00008°,0.02798°,359.97222°")
+  expect column(tab, "7").starts_with("+0.00000°,+0.01667°,+0.01667°,-0.01667°")
+  expect column(tab, "8") == "2.0σ,2.0σ,0.0σ,0.0σ,,,4.0σ,,"
+
+  tab.type("Search", "hoag")
+  tab.click("G00008")
+  expect heading(tab) == "A loose fit"
+  choose(tab, "2 galaxies, 1 new")
+  tab.click("Accept")
+  expect column(tab, "2") == "Not marked"
 }
