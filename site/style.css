@@ -39,6 +39,8 @@ body { background: #0a0d18; }
 .masthead h1 { margin: 0; font-size: 1.25rem; }
 .masthead p { margin: 0; font-size: 0.85rem; }
 
+.history, .files { display: flex; gap: 0.25rem; }
+
 .emblem { display: flex; }
 .emblem .dot { width: 1.6rem; height: 1.6rem; mix-blend-mode: plus-lighter; }
 .emblem .mark { margin-left: -0.85rem; }

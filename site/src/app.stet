@@ -4,8 +4,10 @@ import widgets/toasts
 import widgets/tooltips
 import ./case_view { CaseView }
 import ./close_up_view { GlowGradients }
+import ./commands
 import ./exporting
 import ./field_buttons { InventMenu, LoadButton }
+import ./help { Help }
 import ./offset_view { OffsetWarning }
 import ./queue_view { Queue }
 import ./review
@@ -14,7 +16,7 @@ import ./summary { Summary }
 import ./workbench { Workbench }
 
 view Page() {
-  <div class="app dark">
+  <div class="app dark" on.keydown={commands.press(event)}>
     <Masthead/>
     <Summary/>
     <OffsetWarning/>
@@ -24,6 +26,7 @@ view Page() {
         if review.current is some(case) { <CaseView case={case}/> } else { <Queue/> }
       </aside>
     </main>
+    if commands.shows_help { <Help on.close={commands.show_help(false)}/> }
     <GlowGradients/>
     <dialog.ConfirmDialog/>
     <toasts.ToastList/>
@@ -42,28 +45,25 @@ view Masthead() {
         {session.reference_count.with_noun("catalog galaxy", "catalog galaxies")}
       </p>
     </hgroup>
-    <div class="row">
-      <button
-        class="ghost icon"
-        aria-label="Undo"
-        data-tip="Undo"
-        disabled={not session.can_undo}
-        on.click={review.undo()}
-      >
+    <div class="history">
+      <IconButton label="Undo" disabled={not session.can_undo} on.click={review.undo()}>
         <Icon name={icons.undo_2}/>
-      </button>
-      <button
-        class="ghost icon"
-        aria-label="Redo"
-        data-tip="Redo"
-        disabled={not session.can_redo}
-        on.click={review.redo()}
-      >
+      </IconButton>
+      <IconButton label="Redo" disabled={not session.can_redo} on.click={review.redo()}>
         <Icon name={icons.redo_2}/>
-      </button>
+      </IconButton>
+      <IconButton label="How it works" on.click={commands.show_help(true)}>
+        <Icon name={icons.info}/>
+      </IconButton>
+    </div>
+    <div class="files">
       <InventMenu/>
       <LoadButton/>
       <button on.click={exporting.download()}><Icon name={icons.download}/>"Export"</button>
     </div>
   </header>
+}
+
+view IconButton(label: Str, children: view(), ...button) {
+  <button class="ghost icon" aria-label={label} data-tip={label} ...>children()</button>
 }

@@ -10,8 +10,6 @@ import ./session
 import ./wording
 
 pub view CaseView(case: Case) {
-  live offered = reading.offered(session.survey, case.members, case.doubt)
-  live own = reading.renumbered(review.chosen)
   live galaxies = partition.by_label(case.members, review.chosen)
 
   <Heading case={case}/>
@@ -20,8 +18,8 @@ pub view CaseView(case: Case) {
     <p class="explanation">{explanation(case)}</p>
     if case.members.size > 1 {
       <fieldset aria-label="What is it?">
-        for place, each in @offered key place { <Choice case={case} offer={each}/> }
-        if not @offered.has(@own) { <Choice case={case} offer={@own}/> }
+        for place, each in review.offered key place { <Choice case={case} offer={each}/> }
+        if not review.offered.has(review.proposed) { <Choice case={case} offer={review.proposed}/> }
       </fieldset>
     }
     if case.members.size > 2 { <ByHand members={case.members}/> }
@@ -79,7 +77,7 @@ view Choice(case: Case, offer: Reading) {
     <input
       type="radio"
       name="reading"
-      checked={reading.renumbered(review.chosen) == offer}
+      checked={review.proposed == offer}
       on.change={review.pick(offer)}
     />
     <span>
@@ -90,9 +88,6 @@ view Choice(case: Case, offer: Reading) {
 }
 
 view Actions(case: Case) {
-  live is_unchanged =
-    case.standing != :pending and reading.renumbered(review.chosen) == case.reading
-
   <footer>
     <span class="standing {case.standing.name}">{case.standing.label}</span>
     if case.standing == :settled {
@@ -101,7 +96,7 @@ view Actions(case: Case) {
     // Accepting opens the next group. A double click or a held key mustn't accept that unseen.
     <button
       class="primary"
-      disabled={@is_unchanged}
+      disabled={not review.can_accept}
       on.click={if event.click_count <= 1 { review.accept() }}
       on.keydown={if event.repeat and event.key == "Enter" { event.prevent_default() }}
     >

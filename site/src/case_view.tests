@@ -95,3 +95,25 @@ test "Undo and Redo show the group that they change" {
   tab.click("Unsettle")
   expect counts(tab) == "1 2 4 2"
 }
+
+test "a review can be done from the keyboard" {
+  tab = open_field()
+  for key in ["a", "r", "p", "r", "a"] { tab.press(key) }
+  expect heading(tab) == "Marked twice?" and counts(tab) == "2 1 4 3"
+  tab.press("ctrl+z")
+  expect counts(tab) == "1 2 4 2"
+  tab.press("escape")
+  expect heading(tab) == "Set aside for review"
+}
+
+test "keys that are typed in a field or a dialog settle nothing" {
+  tab = open_field()
+  tab.click("Start")
+  tab.press("?")
+  expect tab.is_visible("Which galaxies are new?")
+  tab.press("a")
+  tab.click("Close")
+  tab.click("Entries")
+  tab.press_in("Search", "a")
+  expect counts(tab) == "1 2 4 2"
+}

@@ -29,11 +29,19 @@ pub live current: Case? = match @anchor {
   else => none
 }
 
-// The reading that Accept would record.
+// The reading that's on show. While it's being sorted by hand, its numbers may be in any order.
 pub live chosen: Reading = match (@current, @draft) {
   (some(case), some(picked)) if picked.members == case.members => picked.reading
   else => @current?.reading else []
 }
+
+pub live proposed = reading.renumbered(@chosen)
+
+pub live offered: List<Reading> =
+  @current.map(case => reading.offered(session.survey, case.members, case.doubt)) else []
+
+pub live can_accept =
+  @current is some(case) and (case.standing == :pending or @proposed != case.reading)
 
 pub fn case_of(group: Size) -> Case {
   members = session.survey.groups[group]
@@ -54,6 +62,7 @@ pub fn open_source(id: Size) {
   @anchor = Anchor { field_id: session.field_id, source: id }
   @draft = none
   viewing.bring_into_view(id)
+  Window.scroll_into_view("review")  // On a phone it's below the sky.
 }
 
 pub fn open(group: Size) { open_source(session.survey.groups[group][0]) }
@@ -65,6 +74,12 @@ pub fn pick(take picked: Reading) {
   @draft = Draft { members: case.members, reading: picked }
 }
 
+pub fn pick_next() {
+  if @offered.is_empty() { return }
+  place = @offered.find(@proposed).map(here => (here + 1) % @offered.size) else 0
+  pick(@offered[place])
+}
+
 // Moves one member to another galaxy.
 pub fn move(place: Size, galaxy: Size) {
   var moved = @chosen
@@ -74,8 +89,9 @@ pub fn move(place: Size, galaxy: Size) {
 
 pub fn accept() {
   case = @current else return
+  if not @can_accept { return }
   was_pending = case.standing == :pending
-  session.settle(case.members, reading.renumbered(@chosen))
+  session.settle(case.members, @proposed)
   @draft = none
   if was_pending { open_next_pending() }
 }
