@@ -13,6 +13,7 @@
 
 /* The look's grays are tinted toward the night sky. */
 .app {
+  --background: #0e1220;
   --card: #0e1220;
   --popover: #151a2e;
   --muted: #1b2138;
@@ -42,7 +43,10 @@ body { background: #0a0d18; }
 .history, .files { display: flex; gap: 0.25rem; }
 
 .emblem { display: flex; }
-.emblem .dot { width: 1.6rem; height: 1.6rem; mix-blend-mode: plus-lighter; }
+.emblem /* In their usual corner, toasts would cover the Accept button. */
+.toasts { --toasts-inset: auto auto 4rem 2rem; }
+
+.dot { width: 1.6rem; height: 1.6rem; mix-blend-mode: plus-lighter; }
 .emblem .mark { margin-left: -0.85rem; }
 
 .workspace {
@@ -70,6 +74,16 @@ body { background: #0a0d18; }
 @media (max-width: 56rem) {
   .app { height: auto; padding: 0.75rem; }
   .workspace { grid-template: auto / minmax(0, 1fr); }
+}
+
+@media (max-width: 40rem) {
+  .emblem { display: none; }
+  .masthead hgroup { flex-basis: 12rem; }
+  .masthead h1 { font-size: 1.05rem; }
+  .masthead p { font-size: 0.75rem; }
+  .history { gap: 0; }
+  .files { flex: 1 1 100%; flex-wrap: wrap; justify-content: space-between; }
+  .files button { padding-inline: 0.6rem; font-size: 0.875rem; }
 }
 
 /* The two halves of the Checks view share these. */

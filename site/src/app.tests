@@ -50,3 +50,20 @@ test "uncertainties in the wrong units are refused" {
   drop_file(tab, "reference", "catalog.csv", "ra,dec\n" + "1,0.5\n".repeat(60))
   expect tab.has_text(role(:alert), "in arcseconds") and tab.is_disabled("Match them")
 }
+
+test "every view fits a phone" {
+  tab = open_tab("/")
+  tab.resize(360, 740)
+  for button in ["Start", "Checks", "Entries", "Load files"] {
+    tab.click(button)
+    expect not tab.overflows_horizontally(css("html"))
+    expect not tab.overflows_horizontally(css(".sheet"))
+  }
+}
+
+test "nothing that's done at random breaks the page" {
+  set_time_limit(120s)
+  tab = open_field()
+  tab.click("Start")
+  tab.run_random_steps(80)
+}

@@ -25,7 +25,7 @@ pub view ChanceCheck() {
       ". A misplaced mark lands that close {(100.0 * session.trials.rate(@sure)).to_fixed(1)}% of the time."
     </p>
     <label>
-      "Match a lone pair without asking, up to"
+      "Match a lone pair without asking, up to {@sure.to_fixed(1)}σ"
       <input
         type="range"
         min="1"

@@ -1,5 +1,5 @@
 .close-up, .thumbnail { flex: none; background: var(--night); isolation: isolate; }
-.close-up { width: 100%; border-block: 1px solid var(--border); }
+.close-up { width: 100%; max-height: max(26dvh, 11rem); border-block: 1px solid var(--border); }
 .thumbnail { width: 2.9rem; height: 2.9rem; border-radius: 0.5rem; }
 .gradients { position: absolute; width: 0; height: 0; }
 

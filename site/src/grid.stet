@@ -1,6 +1,6 @@
 // The lines of longitude and latitude that cross the screen.
 import ./camera { Camera, Pixel }
-import ./plane { Plane }
+import ./plane { Plane, Point }
 import ./sky { Position, degree }
 import ./wording
 
@@ -26,9 +26,10 @@ pub fn lines(chart: Plane, camera: Camera) -> List<Line> {
   pixel_of = Projection { chart, camera }
   var found = List<Line>()
   for (ra, places) in across.round_values() {
+    is_wrap = sky.wrapped(ra) == 0
     found.push(Line {
-      course: if sky.wrapped(ra) == 0 { :wrap } else { :meridian },
-      label: "{wording.longitude(sky.wrapped(ra), places)}°",
+      course: if is_wrap { :wrap } else { :meridian },
+      label: if is_wrap { "0° = 360°" } else { "{wording.longitude(sky.wrapped(ra), places)}°" },
       pixels: up.samples().map(dec => pixel_of.at(ra, dec)),
     })
   }
@@ -39,6 +40,32 @@ pub fn lines(chart: Plane, camera: Camera) -> List<Line> {
   }
 
   found
+}
+
+// A parallel is named at its leftmost point on the screen. A meridian is named at the top edge or
+// else the bottom one, and never where the meridians all meet at a pole. The corners are left to
+// the compass, the scale and the buttons.
+pub fn Line.label_at(self, camera: Camera) -> Pixel? {
+  shown = @pixels.filter(pixel => camera.shows(pixel, margin: 1.0))
+  if @course == :parallel {
+    at = try shown.min_by(pixel => pixel.x)
+    if not 36.0 < at.y < camera.height - 48.0 { return none }
+    return Pixel { x: if at.x < 30.0 { 6.0 } else { at.x + 4.0 }, y: at.y - 4.0 }
+  }
+
+  (top, bottom) = (try shown.min_by(pixel => pixel.y), try shown.max_by(pixel => pixel.y))
+  if top.y < 30.0 and top.x < camera.width - 120.0 { return Pixel { x: top.x + 5.0, y: 15.0 } }
+  is_clear = bottom.y > camera.height - 30.0 and 140.0 < bottom.x < camera.width - 190.0
+  if is_clear { Pixel { x: bottom.x + 5.0, y: camera.height - 8.0 } } else { none }
+}
+
+// Which way north is at a pixel, in radians counterclockwise from straight up. Near a pole it may
+// be any way at all.
+pub fn north_at(pixel: Pixel, chart: Plane, camera: Camera) -> F64 {
+  here = camera.point(pixel)
+  ahead = Plane { center: chart.position(here) }.position(Point { north: 1.0 })
+  step = chart.point(ahead).minus(here)
+  step.east.atan2(step.north)
 }
 
 data Projection { chart: Plane, camera: Camera }

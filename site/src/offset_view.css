@@ -6,3 +6,4 @@ form { display: grid; grid-template-columns: 1fr 1fr auto; align-items: end; gap
 label { min-width: 0; margin: 0; font-size: 0.8rem; }
 .link { align-self: start; }
 .alert { margin: 0; }
+form button { align-self: end; }

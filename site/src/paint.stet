@@ -1,7 +1,7 @@
 // Puts a picture of the sky on a canvas.
 import browser
 import math { tau }
-import ./camera { Camera }
+import ./camera { Camera, Pixel }
 import ./grid
 import ./picture { Flag, Glow }
 import ./source { Side }
@@ -38,27 +38,10 @@ pub fn grid_lines(pen: CanvasRenderingContext2D, lines: [grid.Line], camera: Cam
     pen.begin_path()
     for pixel in line.pixels { pen.line_to(pixel.x, pixel.y) }
     pen.stroke()
-    grid_label(pen, line, camera)
+    if line.label_at(camera) is some(at) { pen.fill_text(line.label, at.x, at.y) }
   }
 
   pen.set_line_dash([])
-}
-
-// A meridian is named at its highest point on the screen, and a parallel at its leftmost.
-fn grid_label(pen: CanvasRenderingContext2D, line: grid.Line, camera: Camera) {
-  shown = line.pixels.filter(pixel => camera.shows(pixel, margin: 1.0))
-  if line.course == :parallel {
-    at = shown.min_by(pixel => pixel.x) else return
-    if 36.0 < at.y < camera.height - 48.0 {
-      pen.fill_text(line.label, if at.x < 30.0 { 6.0 } else { at.x + 4.0 }, at.y - 4.0)
-    }
-  } else {
-    at = shown.min_by(pixel => pixel.y) else return
-    text = if line.course == :wrap { "0° = 360°" } else { line.label }
-    if at.x < camera.width - 50.0 {
-      pen.fill_text(text, at.x + 5.0, if at.y < 30.0 { 15.0 } else { at.y - 4.0 })
-    }
-  }
 }
 
 pub fn glows(pen: CanvasRenderingContext2D, all: [Glow], side: Side) {
@@ -111,4 +94,18 @@ pub fn scale_bar(pen: CanvasRenderingContext2D, shown: Camera) {
   pen.fill_style = label_color
   pen.fill_rect(14, shown.height - 14.0, F64(seconds) * shown.scale, 2)
   pen.fill_text(wording.round_angle(seconds), 14, shown.height - 20.0)
+}
+
+pub fn compass(pen: CanvasRenderingContext2D, at: Pixel, north: F64) {
+  pen.stroke_style = label_color
+  pen.fill_style = label_color
+  pen.line_width = 1
+  for (letter, angle) in [("N", north), ("E", north + tau / 4.0)] {
+    (dx, dy) = (-angle.sin(), -angle.cos())
+    pen.begin_path()
+    pen.move_to(at.x, at.y)
+    pen.line_to(at.x + 16.0 * dx, at.y + 16.0 * dy)
+    pen.stroke()
+    pen.fill_text(letter, at.x + 24.0 * dx - 4.0, at.y + 24.0 * dy + 4.0)
+  }
 }

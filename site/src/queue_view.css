@@ -25,3 +25,7 @@ progress { width: 100%; height: 0.3rem; }
 .words strong { color: var(--foreground); font-weight: 500; }
 .words small { overflow: hidden; text-overflow: ellipsis; white-space: nowrap; }
 .done { display: flex; align-items: center; gap: 0.25rem; color: var(--new); font-size: 0.8rem; }
+
+@media (max-width: 56rem) {
+  .queue { flex: none; max-height: 70dvh; }
+}

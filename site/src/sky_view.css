@@ -26,8 +26,13 @@ canvas {
 .showing {
   position: absolute;
   top: 1.75rem;
-  right: 1rem;
+  left: 50%;
+  translate: -50%;
   margin: 0;
+  padding: 0.15rem 0.75rem;
+  border-radius: 1rem;
+  background: var(--popover);
+  font-size: 0.85rem;
   font-weight: 600;
   letter-spacing: 0.12em;
   text-transform: uppercase;
@@ -54,3 +59,8 @@ canvas {
 .ring { border-radius: 50%; color: var(--new); }
 .frame { border-radius: 3px; color: var(--pending); }
 .legend .hint { margin-left: auto; }
+
+@media (max-width: 56rem) {
+  .legend { gap: 0.25rem 0.9rem; }
+  .legend .hint { display: none; }
+}

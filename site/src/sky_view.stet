@@ -46,6 +46,8 @@ fn draw(canvas: HTMLCanvasElement) {
 
   if @crosshair is some(flag) { paint.flag(pen, flag) }
   paint.scale_bar(pen, shown)
+  corner = Pixel { x: shown.width - 34.0, y: 38.0 }
+  paint.compass(pen, corner, grid.north_at(corner, session.chart, shown))
 }
 
 pub view SkyView() {
@@ -137,6 +139,6 @@ view Legend() {
     <li><i class="dot both"></i>"They agree"</li>
     <li><i class="ring"></i>"New"</li>
     <li><i class="frame"></i>"To review"</li>
-    <li class="hint wide-only">"Click any galaxy to look closer"</li>
+    <li class="hint">"Click any galaxy to look closer"</li>
   </ul>
 }

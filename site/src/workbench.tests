@@ -36,7 +36,7 @@ test "a stricter limit asks about more pairs, and never makes a mark new" {
   tab = open_field()
   tab.click("Checks")
   (limit, expected) = each(("1.5", "1 4 2 2"), ("4.5", "1 1 5 2"))
-  tab.type("Match a lone pair without asking, up to", limit)
+  tab.type("Match a lone pair without asking, up to 3.0σ", limit)
   tab.press("tab")
   expect counts(tab) == expected
   tab.click("Undo")
