@@ -1,5 +1,8 @@
 import test_tabs { css, open_tab, role }
+import ./fixtures { mark, reference }
 import ./page_steps { counts, drop_file, open_field, subtitle }
+import ./source { Source }
+import ./source_file
 
 with test_tabs
 
@@ -66,4 +69,50 @@ test "nothing that's done at random breaks the page" {
   tab = open_field()
   tab.click("Start")
   tab.run_random_steps(80)
+}
+
+// The marks are 5 arcseconds east of their galaxies, which are 30 apart on a grid across the wrap.
+// Every tenth mark is in a gap instead, and every hundredth is a loose fit.
+fn largest_field() -> List<Source> {
+  var sources = List<Source>()
+  for id in 0..source_file.most_rows {
+    (east, north) = (
+      30.0 * F64(id % 200 - 100) + F64(id * id % 7),
+      30.0 * F64(id / 200) + F64(id * id % 11) / 2.0,
+    )
+    miss = if id % 10 == 0 { 15.0 } else if id % 100 == 1 { 4.0 } else { 0.0 }
+    sources.push(mark("M{id}", east + 5.0, north: north + miss))
+    sources.push(reference("R{id}", east, north: north))
+  }
+
+  sources
+}
+
+test "the largest files are matched, reviewed and exported" {
+  set_time_limit(240s)
+  tab = open_field(sources: largest_field())
+  expect counts(tab) == "2,000 200 17,800 2,000"
+  tab.click("Start")
+  tab.click("Accept")
+  tab.click("Entries")
+  tab.click("Export")
+  expect tab.downloads()[0].text().lines().size == 6 + 22_000
+  tab.reload()
+  expect counts(tab) == "2,000 199 17,801 2,000"
+}
+
+test "a field that's one long chain of neighbors can still be settled" {
+  set_time_limit(120s)
+  var sources = List<Source>()
+  for id in 0..1000 {
+    (east, north) = (4.0 * F64(id % 40), 4.0 * F64(id / 40))
+    sources.push(mark("M{id}", east, north: north))
+    sources.push(reference("R{id}", east, north: north))
+  }
+
+  tab = open_field(sources: sources)
+  tab.click("Start")
+  tab.click("Sort them by hand")
+  tab.click("Accept")
+  expect counts(tab) == "0 0 1,000 0"
 }

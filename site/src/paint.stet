@@ -23,6 +23,9 @@ const pending_color = "#ff7ac6"
 // A glow fades out at this many times its radius.
 const halo = 2.2
 
+// Anything smaller is a plain dot, which is many times quicker to draw in a wide field.
+const least_glow = 1.2
+
 pub fn clear(pen: CanvasRenderingContext2D, camera: Camera) {
   pen.fill_style = night
   pen.fill_rect(0, 0, camera.width, camera.height)
@@ -50,14 +53,19 @@ pub fn glows(pen: CanvasRenderingContext2D, all: [Glow], side: Side) {
     light.add_color_stop(distance, "rgb({light_of(side)} / {strength})")
   }
 
-  pen.fill_style = light
   pen.global_composite_operation = :lighter
+  pen.fill_style = light
   for glow in all {
-    if glow.side != side { continue }
+    if glow.side != side or glow.radius < least_glow { continue }
     pen.save()
     pen.transform(glow.radius, 0, 0, glow.radius, glow.at.x, glow.at.y)
     pen.fill_rect(-halo, -halo, 2.0 * halo, 2.0 * halo)
     pen.restore()
+  }
+
+  pen.fill_style = "rgb({light_of(side)})"
+  for glow in all {
+    if glow.side == side and glow.radius < least_glow { pen.fill_rect(glow.at.x - 0.8, glow.at.y - 0.8, 1.6, 1.6) }
   }
 
   pen.global_composite_operation = :source_over

@@ -13,7 +13,6 @@ pub type Emphasis = new | pending | open
 // A ring or a frame round some sources.
 pub data Flag { at: Pixel, radius: F64, emphasis: Emphasis }
 
-const least_glow = 1.2
 const flag_margin = 9.0
 const pick_distance = 20.0
 
@@ -23,7 +22,7 @@ pub fn extent(of: Source) -> F64 { sky.in_arcseconds(max(of.radius, 2 * of.sigma
 pub fn glows(sources: [Source], points: [Point], camera: Camera) -> List<Glow> {
   var shown = List<Glow>()
   for id, each in sources {
-    radius = max(extent(each) * camera.scale, least_glow)
+    radius = extent(each) * camera.scale
     at = camera.pixel(points[id])
     if camera.shows(at, margin: 3.0 * radius) { shown.push(Glow { at, radius, side: each.side }) }
   }
