@@ -33,7 +33,7 @@ pub data Entry { group: Size, members: Part, standing: Standing, kind: Kind, out
 pub fn entries(survey: Survey, decisions: Decisions, sure_sigmas: F64) -> List<Entry> {
   // Every input object appears in exactly one entry.
   claim every id in 0..survey.sources.size { times_listed(result, id) == 1 }
-  claim every entry in result { is_sound(survey, decisions, entry) }
+  claim every entry in result { is_sound(survey, decisions, sure_sigmas, entry) }
 
   var all = List<Entry>()
   for group in 0..survey.groups.size {
@@ -51,24 +51,32 @@ pub spec fn times_listed(entries: [Entry], id: Size) -> Int {
   entries.sum(entry => entry.members.count_of(id))
 }
 
-spec fn is_sound(survey: Survey, decisions: Decisions, entry: Entry) -> Bool {
-  if entry.members.is_empty() or any id in entry.members { id >= survey.sources.size } {
-    return false
-  }
+// An entry is part of its group, and is harmless unless the scientist decided that very group.
+spec fn is_sound(survey: Survey, decisions: Decisions, sure_sigmas: F64, entry: Entry) -> Bool {
+  if entry.group >= survey.groups.size or entry.members.is_empty() { return false }
+  group = survey.groups[entry.group]
+  if any id in entry.members { not group.has(id) or id >= survey.sources.size } { return false }
+  decisions.has(group)
+    or (is_new_only_if_alone(survey, entry) and is_known_only_if_close(survey, sure_sigmas, entry))
+}
 
-  is_decided = every id in entry.members {
-    any group, _ in decisions { group.has(id) }
-  }
+// What's called new is a single mark that has no plausible partner anywhere in the catalog.
+spec fn is_new_only_if_alone(survey: Survey, entry: Entry) -> Bool {
+  if entry.outcome != :new { return true }
+  [id] = entry.members else return false
+  if id >= survey.sources.size { return false }
+  mark = survey.sources[id]
+  mark.is_mark() and not has_plausible_partner(survey.sources, mark, survey.aligned[id])
+}
 
-  could_be_known = any id in entry.members {
-    not survey.sources[id].is_mark()
-      or has_plausible_partner(survey.sources, survey.sources[id], survey.aligned[id])
-  }
-
-  // A mark with a plausible partner is new only if the scientist has decided about it.
-  (is_decided or not (entry.outcome == :new and could_be_known))
-    // No blend is taken for granted.
-    and (is_decided or entry.kind != :blend or entry.outcome == :undecided)
+// What's called known is one mark and one reference, close together and alone in their group.
+spec fn is_known_only_if_close(survey: Survey, sure_sigmas: F64, entry: Entry) -> Bool {
+  if entry.outcome != :known { return true }
+  [a, b] = entry.members else return false
+  if a >= survey.sources.size or b >= survey.sources.size { return false }
+  survey.groups.has(entry.members)
+    and survey.sources[a].side != survey.sources[b].side
+    and survey.sigmas(a, b) <= sure_sigmas
 }
 
 fn entries_of(survey: Survey, group: Size, decisions: Decisions, sure_sigmas: F64) -> List<Entry> {
@@ -77,7 +85,7 @@ fn entries_of(survey: Survey, group: Size, decisions: Decisions, sure_sigmas: F6
     times_listed(result, id) == survey.groups[group].count_of(id)
   }
 
-  claim every entry in result { is_sound(survey, decisions, entry) }
+  claim every entry in result { is_sound(survey, decisions, sure_sigmas, entry) }
 
   members = survey.groups[group]
   standing = standing_of(survey, members, decisions, sure_sigmas)
@@ -123,7 +131,7 @@ fn decision_on(members: Part, decisions: Decisions) -> Reading? {
   if decided.size == members.size { decided } else { none }
 }
 
-pub fn entry(survey: Survey, group: Size, members: Part, standing: Standing) -> Entry {
+fn entry(survey: Survey, group: Size, members: Part, standing: Standing) -> Entry {
   marks = members.count(id => survey.sources[id].is_mark())
   references = members.size - marks
   outcome = if standing == :pending { Outcome.undecided } else { outcome_of(marks, references) }

@@ -65,7 +65,9 @@ pub fn glows(pen: CanvasRenderingContext2D, all: [Glow], side: Side) {
 
   pen.fill_style = "rgb({light_of(side)})"
   for glow in all {
-    if glow.side == side and glow.radius < least_glow { pen.fill_rect(glow.at.x - 0.8, glow.at.y - 0.8, 1.6, 1.6) }
+    if glow.side == side and glow.radius < least_glow {
+      pen.fill_rect(glow.at.x - 0.8, glow.at.y - 0.8, 1.6, 1.6)
+    }
   }
 
   pen.global_composite_operation = :source_over
