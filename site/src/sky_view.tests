@@ -107,3 +107,28 @@ test "opening a group that's out of view brings it to the middle" {
   tab.click("Review Hal, Hoag")
   expect light_at(tab, pixel_of(tab, 8.0, 10.0)) == "blue"
 }
+
+// The color on the rim of an outline that's `reach` arcseconds wider than a lone galaxy's.
+fn rim_at(tab: BrowserTab, east: F64, north: F64, reach: F64) -> Text {
+  (x, y) = pixel_of(tab, east + reach + 2.0, north)
+  color = tab.color_at(sky_canvas, x - 9.0, y)
+  if max(color.r, color.g) < 90 { return "none" }
+  if color.g > color.r { "green" } else { "pink" }
+}
+
+// The outlines of Ed, of Hal and Hoag, and of Cigar.
+fn rims(tab: BrowserTab) -> Text {
+  [rim_at(tab, 50.0, -30.0, 0.0), rim_at(tab, 0.0, 62.0, 2.0), rim_at(tab, -100.0, 60.0, 0.0)].join(
+    " "
+  )
+}
+
+test "new galaxies and doubtful groups are outlined, until they're settled or hidden" {
+  tab = open_field()
+  expect rims(tab) == "green pink none"
+  tab.click("Review Hal, Hoag")
+  tab.click("Accept")
+  expect rims(tab) == "green none none"
+  tab.click("Outlines")
+  expect rims(tab) == "none none none"
+}

@@ -1,6 +1,7 @@
 import test_tabs { BrowserTab, css, role }
 import ./fixtures { mark, reference }
 import ./page_steps { choose, counts, heading, open_field }
+import ./source { Source }
 
 with test_tabs
 
@@ -29,6 +30,10 @@ test "the checks show the estimate, and where the pairs fall" {
   // Moving every mark a little south takes the pairs off the edges of the bins.
   use_offset(tab, "6", "8.2")
   expect tab.texts(css(".count")).join(" ") == "2 0 0 0 2 0 0 1 2 0"
+  expect number_in(tab, ".accepted", "width") == 198.0
+
+  // One mark is half as tall as two.
+  expect number_in(tab, ".real:nth-of-type(16)", "height") == 113.0
   expect tab.has_text(css(".chance .finding"), "Of the 4 marks within 3.0σ")
 }
 
@@ -53,8 +58,10 @@ test "a decision waits while another offset breaks up its group" {
   expect counts(tab) == "8 0 0 8" and tab.is_visible("Your offset")
   tab.click("Go back to the estimate")
   expect counts(tab) == "2 1 4 3" and tab.value("East, in arcseconds") == "6"
-  tab.type("East, in arcseconds", each("", "east", "1e9"))
-  expect tab.is_disabled("Use this")
+  for mistake in ["", "east", "1e9"] {
+    tab.type("East, in arcseconds", mistake)
+    expect tab.is_disabled("Use this")
+  }
 }
 
 test "a field with no measurable offset says so, until one is entered" {
@@ -86,4 +93,40 @@ test "the table lists every object once, and follows a decision" {
   choose(tab, "2 galaxies, 1 new")
   tab.click("Accept")
   expect column(tab, "2") == "Not marked"
+}
+
+// The galaxies are on a grid 10 arcseconds apart. 100 marks are on them, and 50 are in the gaps.
+fn grid_field() -> List<Source> {
+  var sources = List<Source>()
+  for id in 0..400 {
+    (column, row) = (id % 20 - 5, id / 20 - 5)
+    (east, north) = (10.0 * F64(column), 10.0 * F64(row))
+    sources.push(reference("R{id}", east, north: north))
+    if 0 <= column < 10 and 0 <= row < 10 { sources.push(mark("M{id}", east, north: north)) }
+    if 0 <= column < 10 and 0 <= row < 5 {
+      sources.push(mark("N{id}", east + 5.0, north: north + 5.0))
+    }
+  }
+
+  sources
+}
+
+fn figure_after(text: Str, words: Str) -> F64 {
+  rest = text.cut_text(words).1 else panic("the words are there")
+  rest.words().list()[0].replace("%", "").to_float() else panic("a number follows them")
+}
+
+// A mark is moved within a ring from 10 to 20 arcseconds out, which has the area of 33.3 circles of
+// 3. That takes in 8.5 galaxies' circles for a mark on a galaxy, and 9.0 for one in a gap, or 25.9%
+// in all. So the 50 marks that missed stand for 17.5 that hit.
+test "the chance matches are the same on the page and in the file, and as worked out by hand" {
+  tab = open_field(sources: grid_field())
+  tab.click("Checks")
+  use_offset(tab, "0", "0")
+  tab.click("Export")
+  finding = tab.texts(css(".chance .finding"))[0]
+  expected = figure_after(finding, "about ")
+  expect expected.is_near(17.5, 1.0) and figure_after(finding, "close ").is_near(25.9, 1.0)
+  expect tab.texts(css(".summary .figure"))[5] == "≈ {expected.to_fixed(1)}"
+  expect figure_after(tab.downloads()[0].text(), "chance_matches = ").is_near(expected, 0.051)
 }
