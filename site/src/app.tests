@@ -1,6 +1,6 @@
 import test_tabs { css, open_tab, role }
 import ./fixtures { mark, reference }
-import ./page_steps { counts, drop_file, open_field, subtitle }
+import ./page_steps { counts, drop_file, hand_field, load, open_field, subtitle }
 import ./source { Source }
 import ./source_file
 
@@ -22,6 +22,14 @@ test "two files are matched, and the figures are those worked out by hand" {
   expect tab.is_visible("6.00\u{2033} E, 8.00\u{2033} N")
 }
 
+test "a small field can replace a large one whose group is open" {
+  tab = open_tab("/")
+  tab.click("Entries")
+  tab.click("Start")
+  load(tab, hand_field)
+  expect counts(tab) == "1 2 4 2" and tab.is_visible("0 of 2 settled")
+}
+
 test "a bad file says why, can be replaced, and leaves the open field alone" {
   tab = open_tab("/")
   tab.click("Load files")
@@ -30,7 +38,8 @@ test "a bad file says why, can be replaced, and leaves the open field alone" {
   expect tab.is_visible("mine.csv wasn't loaded. Line 3: “95” isn't a declination from -90 to 90.")
   expect tab.is_disabled("Match them")
   drop_file(tab, "mark", "mine.csv", "ra,dec\n1,2\n")
-  expect tab.is_visible("mine.csv has 1 position.") and not tab.is_disabled("Match them")
+  expect tab.is_visible("mine.csv has 1 position, with a typical sigma of 1.000\u{2033}.")
+    and not tab.is_disabled("Match them")
   tab.click("Cancel")
   expect subtitle(tab).starts_with("Across the wrap")
 }
@@ -96,7 +105,7 @@ test "the largest files are matched, reviewed and exported" {
   tab.click("Accept")
   tab.click("Entries")
   tab.click("Export")
-  expect tab.downloads()[0].text().lines().size == 6 + 22_000
+  expect tab.downloads()[0].text().lines().size == 7 + 22_000
   tab.reload()
   expect counts(tab) == "2,000 199 17,801 2,000"
 }

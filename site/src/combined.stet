@@ -14,8 +14,16 @@ pub data Fit { distance: Int, sigmas: F64, chance: F64 }
 // `sigma` is the standard error of the position, in milliarcseconds.
 pub data Galaxy { entry: Entry, name: Text, position: Position, sigma: F64, fit: Fit? }
 
+pub type OffsetOrigin = measured | entered | not_found
+
 // How the catalog was made, for the top of the file.
-pub data Notes { offset: Point, sure_sigmas: F64, chance_matches: F64, pending_groups: Size }
+pub data Notes {
+  offset: Point,
+  offset_origin: OffsetOrigin,
+  sure_sigmas: F64,
+  chance_matches: F64,
+  pending_groups: Size,
+}
 
 const headings: List<Text> = [
   "id", "ra", "dec", "sigma_arcsec", "radius_arcsec", "entry", "outcome", "decided", "marks",
@@ -72,6 +80,7 @@ pub fn to_csv(survey: Survey, all: [Galaxy], notes: Notes) -> Text {
 
 fn preamble(notes: Notes) -> Text {
   """
+    # offset = {notes.offset_origin.name}
     # offset_removed_east_arcsec = {notes.offset.east.to_fixed(3)}
     # offset_removed_north_arcsec = {notes.offset.north.to_fixed(3)}
     # match_limit_sigma = {notes.sure_sigmas.to_fixed(1)}

@@ -1,6 +1,13 @@
 import ./fixtures { Sketch, drawn, mark, reference, surveyed }
 
-const notes = Notes { offset: Point {}, sure_sigmas: 3.0, chance_matches: 0.0, pending_groups: 0 }
+const notes = Notes {
+  offset: Point {},
+  offset_origin: :measured,
+  sure_sigmas: 3.0,
+  chance_matches: 0.0,
+  pending_groups: 0,
+}
+
 const trials = Trials { marks: 1, real: [], count: 9, moved: [1.0, 4.0] }
 
 fn exported(survey: Survey, decisions: ledger.Decisions = Map()) -> Text {
@@ -19,7 +26,7 @@ test "every name is in the file once, whatever was decided" (
     }
   }
 
-  rows = csv.rows(exported(survey, decisions: decisions), ',')[6..]
+  rows = csv.rows(exported(survey, decisions: decisions), ',')[7..]
   found =
     rows.flat_map(row => "{row[8]} {row[9]}".replace("|", " ").words().list().map(name => "{name}"))
   expect found.sorted() == survey.sources.map(it => it.name).sorted()

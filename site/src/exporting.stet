@@ -1,3 +1,4 @@
+// Saves the combined catalog as a file.
 import browser
 import widgets/toasts
 import ./combined { Notes }
@@ -6,6 +7,7 @@ import ./session
 pub fn download() {
   notes = Notes {
     offset: session.removed_offset,
+    offset_origin: session.offset_origin,
     sure_sigmas: session.sure_sigmas,
     chance_matches: session.chance_matches,
     pending_groups: session.pending.size,
@@ -19,8 +21,7 @@ pub fn download() {
   if session.pending.is_empty() {
     toasts.show(exported, kind: :success)
   } else {
-    toasts.show(
-      "{exported} Those in {session.pending.size.with_noun("doubtful group", "doubtful groups")} are marked as undecided."
-    )
+    groups = session.pending.size.with_noun("doubtful group", "doubtful groups")
+    toasts.show("{exported} Those in {groups} are marked as undecided.")
   }
 }

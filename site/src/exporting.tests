@@ -5,6 +5,7 @@ import ./page_steps { open_field }
 // A match lies 0.36 of the way from its reference to its mark, since their errors are 0.6 and 0.8.
 // No moved mark finds a partner in so empty a field, so each chance is 1 in 6,001.
 const expected = """
+  # offset = measured
   # offset_removed_east_arcsec = 6.000
   # offset_removed_north_arcsec = 8.000
   # match_limit_sigma = 3.0

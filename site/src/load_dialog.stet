@@ -8,6 +8,8 @@ import ./session
 import ./sky
 import ./source { Side, Uncertainty }
 import ./source_file { Contents }
+import ./statistics
+import ./wording
 
 const most_bytes = 50_000_000
 
@@ -71,7 +73,8 @@ pub view LoadDialog(on.close) {
       </div>
       if @is_too_crowded {
         <p class="alert danger" role="alert">
-          "A typical mark could be any of more than 50 objects. Check that sigma and radius are in arcseconds."
+          "A typical mark could be any of more than 50 objects. "
+          "Check that sigma and radius are in arcseconds."
         </p>
       }
       if not session.decisions.is_empty() {
@@ -104,17 +107,7 @@ view FileSlot(title: Str, edit slot: Slot, parsed: Parsed) {
     on.files={if value.first() is some(file) { choose(file) }}
   >
     <h3><i class="dot {@slot.side.name}"></i>{title}</h3>
-    <p class="state" role="status">
-      match parsed {
-        :waiting => <span class="muted">"Drop a file here."</span>
-        :refused(message) => <span class="danger">
-          "{@slot.choice?.name else ""} wasn't loaded. {message}"
-        </span>
-        :ready(
-          contents
-        ) => "{@slot.choice?.name else ""} has {contents.sources.size.with_noun("position", "positions")}."
-      }
-    </p>
+    <Status file_name={@slot.choice?.name else ""} parsed={parsed}/>
     if parsed is :ready(contents) and contents.assumed > 0 {
       <label>
         "Sigma for the {contents.assumed.with_commas()} with none, in arcseconds"
@@ -128,4 +121,21 @@ view FileSlot(title: Str, edit slot: Slot, parsed: Parsed) {
       "Save the open field's {@noun} as an example"
     </button>
   </uploads.DropZone>
+}
+
+view Status(file_name: Str, parsed: Parsed) {
+  <p class="state" role="status">
+    match parsed {
+      :waiting => <span class="muted">"Drop a file here."</span>
+      :refused(message) => <span class="danger">"{file_name} wasn't loaded. {message}"</span>
+      :ready(contents) => "{file_name} has {overview(contents)}."
+    }
+  </p>
+}
+
+// The typical sigma is shown so that a column in the wrong units is noticed.
+fn overview(contents: Contents) -> Text {
+  typical = statistics.median(contents.sources.map(it => sky.in_arcseconds(it.sigma))) else 0.0
+  positions = contents.sources.size.with_noun("position", "positions")
+  "{positions}, with a typical sigma of {wording.arcseconds(typical, places: 3)}"
 }

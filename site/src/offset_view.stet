@@ -68,7 +68,7 @@ view OwnOffset() {
     <label>"North, in arcseconds" <input required value={edit @north}/></label>
     <button disabled={@east is none or @north is none}>"Use this"</button>
   </form>
-  if session.has_own_offset {
+  if session.offset_origin == :entered {
     <button class="link" on.click={session.set_own_offset(none)}>"Go back to the estimate"</button>
   }
 }
@@ -76,7 +76,7 @@ view OwnOffset() {
 // Without an offset, every mark may have missed its partner, and the count of new ones means
 // little.
 pub view OffsetWarning() {
-  if session.poll.estimate is none and not session.has_own_offset {
+  if session.offset_origin == :not_found {
     <p class="alert warning" role="alert">
       "No shared offset could be measured, so none was removed, and a mark that looks new may only be shifted. "
       "Check that both files cover the same patch of sky, or enter the offset under Checks."

@@ -2,7 +2,7 @@
 import storage
 import extra/undo
 import ./chance
-import ./combined
+import ./combined { OffsetOrigin }
 import ./field { Field }
 import ./invent
 import ./ledger
@@ -42,13 +42,19 @@ var history = undo.History<Work>.new(max_steps: 200)
 
 pub live decisions = @work.decisions
 pub live sure_sigmas = @work.sure_sigmas
-pub live has_own_offset = @work.own_offset is not none
 pub live can_undo = @history.can_undo()
 pub live can_redo = @history.can_redo()
 
 pub live chart = @field.chart()
 pub live poll = offset.poll(@field.sources, @chart)
 pub live removed_offset = @work.own_offset else @poll.estimate?.step else Point {}
+
+pub live offset_origin: OffsetOrigin = match (@work.own_offset, @poll.estimate) {
+  (some(_), _) => :entered
+  (none, some(_)) => :measured
+  (none, none) => :not_found
+}
+
 pub live survey = Survey(@field.sources, @chart, @removed_offset)
 pub live trials = chance.run_trials(@survey)
 pub live entries = ledger.entries(@survey, @decisions, @sure_sigmas)

@@ -21,7 +21,7 @@ pub view Summary() {
     </Figure>
     <Figure label="Not marked" figure={@tally.unmarked.with_commas()}>"only in the catalog"</Figure>
     <Figure
-      label={if session.has_own_offset { "Your offset" } else { "Offset removed" }}
+      label={if session.offset_origin == :entered { "Your offset" } else { "Offset removed" }}
       figure={wording.arcseconds(session.removed_offset.length())}
     >
       {wording.step(session.removed_offset)}

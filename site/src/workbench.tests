@@ -67,6 +67,8 @@ test "a decision waits while another offset breaks up its group" {
 test "a field with no measurable offset says so, until one is entered" {
   tab = open_field(sources: [mark("M", 10.0), reference("R", 0.0)])
   expect tab.has_text(role(:alert), "No shared offset could be measured")
+  tab.click("Export")
+  expect tab.downloads()[0].text().starts_with("# offset = not_found\n")
   tab.click("Checks")
   use_offset(tab, "10", "0")
   expect counts(tab) == "0 0 1 0" and tab.count(role(:alert)) == 0
