@@ -1,9 +1,23 @@
 header { display: flex; align-items: center; gap: 0.25rem; padding: 0.6rem 0.5rem; }
 hgroup { flex: 1; min-width: 0; }
 h2 { margin: 0; font-size: 1.05rem; }
-hgroup p, .place { margin: 0; color: var(--muted-foreground); font-size: 0.78rem; white-space: nowrap; }
 
-.body { display: flex; flex: 1; flex-direction: column; gap: 0.7rem; padding-bottom: 0.7rem; overflow-y: auto; }
+hgroup p, .place {
+  margin: 0;
+  color: var(--muted-foreground);
+  font-size: 0.78rem;
+  white-space: nowrap;
+}
+
+.body {
+  display: flex;
+  flex: 1;
+  flex-direction: column;
+  gap: 0.7rem;
+  padding-bottom: 0.7rem;
+  overflow-y: auto;
+}
+
 .explanation { margin: 0 1rem; color: var(--muted-foreground); font-size: 0.875rem; }
 fieldset { display: grid; gap: 0.35rem; min-width: 0; margin: 0 1rem; padding: 0; border: 0; }
 
@@ -23,7 +37,14 @@ fieldset { display: grid; gap: 0.35rem; min-width: 0; margin: 0 1rem; padding: 0
 .choice strong { font-size: 0.9rem; font-weight: 500; }
 .choice small { font-size: 0.8rem; }
 
-footer { display: flex; align-items: center; gap: 0.5rem; padding: 0.6rem 1rem; border-top: 1px solid var(--border); }
+footer {
+  display: flex;
+  align-items: center;
+  gap: 0.5rem;
+  padding: 0.6rem 1rem;
+  border-top: 1px solid var(--border);
+}
+
 footer .primary { min-width: 8rem; }
 .standing { flex: 1; color: var(--muted-foreground); font-size: 0.85rem; }
 .standing.pending { color: var(--pending); }

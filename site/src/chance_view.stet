@@ -16,13 +16,16 @@ pub view ChanceCheck() {
   <section class="check chance">
     <h2>"Matches, and luck"</h2>
     <p class="muted">
-      "Blue is how far each mark is from its nearest partner. Pink is the same after the marks are moved to where they don't belong."
+      "Blue is how far each mark is from its nearest partner. "
+      "Pink is the same after the marks are moved to where they don't belong."
     </p>
     <Histogram/>
     <p class="finding">
-      "Of the {session.trials.real_within(@sure).with_commas()} marks within {@sure.to_fixed(1)}σ of a partner, "
+      "Of the {session.trials.real_within(@sure).with_commas()} marks within "
+      "{@sure.to_fixed(1)}σ of a partner, "
       <strong>"about {session.chance_matches.to_fixed(1)} are there by luck"</strong>
-      ". A misplaced mark lands that close {(100.0 * session.trials.rate(@sure)).to_fixed(1)}% of the time."
+      ". A misplaced mark lands that close {(100.0 * session.trials.rate(@sure)).to_fixed(1)}% "
+      "of the time."
     </p>
     <label>
       "Match a lone pair without asking, up to {@sure.to_fixed(1)}σ"

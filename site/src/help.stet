@@ -9,19 +9,23 @@ pub view Help(on.close) {
       <ol>
         <li>
           <strong>"Line them up. "</strong>
-          "The marks usually share an offset from the catalog. The page measures it and takes it off."
+          "The marks usually share an offset from the catalog. "
+          "The page measures it and takes it off."
         </li>
         <li>
           <strong>"Weigh each pair. "</strong>
-          "Distances are in σ, the two positions' uncertainties combined. A partner is plausible within 5σ, or inside either one's radius."
+          "Distances are in σ, the two positions' uncertainties combined. "
+          "A partner is plausible within 5σ, or inside either one's radius."
         </li>
         <li>
           <strong>"Settle the doubts. "</strong>
-          "A close pair with nothing near it is matched, and a mark with nothing near it is new. The rest wait for you. Blink to see what comes and goes."
+          "A close pair with nothing near it is matched, and a mark with nothing near it is new. "
+          "The rest wait for you. Blink to see what comes and goes."
         </li>
         <li>
           <strong>"Export. "</strong>
-          "Every object is in exactly one match, blend or unmatched entry, and the file says how many matches to put down to luck."
+          "Every object is in exactly one match, blend or unmatched entry, "
+          "and the file says how many matches to put down to luck."
         </li>
       </ol>
       <shortcuts.Sheet commands={commands.all} class="wide-only"/>

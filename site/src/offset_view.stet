@@ -14,13 +14,15 @@ pub view OffsetCheck() {
   <section class="check offset">
     <h2>"The shared offset"</h2>
     <p class="muted">
-      "Each dot is the step from a catalog galaxy to a nearby mark. Wrong pairs scatter, and right ones pile up at the offset."
+      "Each dot is the step from a catalog galaxy to a nearby mark. Wrong pairs scatter, "
+      "and right ones pile up at the offset."
     </p>
     <VotePlot/>
     <p class="finding">
       if session.poll.estimate is some(estimate) {
         <strong>{wording.step(estimate.step)}</strong>
-        ", give or take {wording.arcseconds(estimate.error)}, from {estimate.supporters.with_commas()} pairs."
+        ", give or take {wording.arcseconds(estimate.error)}, "
+        "from {estimate.supporters.with_commas()} pairs."
       } else {
         "No pile stands out from the scatter."
       }
@@ -78,7 +80,8 @@ view OwnOffset() {
 pub view OffsetWarning() {
   if session.offset_origin == :not_found {
     <p class="alert warning" role="alert">
-      "No shared offset could be measured, so none was removed, and a mark that looks new may only be shifted. "
+      "No shared offset could be measured, so none was removed, "
+      "and a mark that looks new may only be shifted. "
       "Check that both files cover the same patch of sky, or enter the offset under Checks."
     </p>
   }

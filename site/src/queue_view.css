@@ -1,9 +1,21 @@
-header { display: grid; gap: 0.75rem; padding: 0.9rem 1rem; border-bottom: 1px solid var(--border); }
+header {
+  display: grid;
+  gap: 0.75rem;
+  padding: 0.9rem 1rem;
+  border-bottom: 1px solid var(--border);
+}
+
 h2 { margin: 0; font-size: 1.05rem; }
 hgroup p { margin: 0; font-size: 0.85rem; }
 progress { width: 100%; height: 0.3rem; }
 
-.conclusion { margin: 0; padding: 0.75rem 1rem; border-radius: 0.5rem; background: rgb(94 230 160 / 0.1); }
+.conclusion {
+  margin: 0;
+  padding: 0.75rem 1rem;
+  border-radius: 0.5rem;
+  background: rgb(94 230 160 / 0.1);
+}
+
 .conclusion strong { display: block; color: var(--new); font-size: 1.1rem; }
 
 .queue { flex: 1; margin: 0; padding: 0.4rem; overflow-y: auto; list-style: none; }

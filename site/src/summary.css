@@ -8,7 +8,14 @@
 .summary > div { padding: 0 1rem; border-left: 1px solid var(--border); }
 dt, .note { color: var(--muted-foreground); font-size: 0.8rem; font-weight: 400; }
 dd { margin: 0; }
-.figure { font-size: 1.65rem; font-weight: 600; line-height: 1.2; font-variant-numeric: tabular-nums; }
+
+.figure {
+  font-size: 1.65rem;
+  font-weight: 600;
+  line-height: 1.2;
+  font-variant-numeric: tabular-nums;
+}
+
 .new .figure { color: var(--new); }
 .pending .figure { color: var(--pending); }
 

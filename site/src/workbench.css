@@ -10,7 +10,16 @@ header {
 }
 
 header :global([role=tablist]) { margin: 0; border: 0; box-shadow: none; }
-.sheet { display: flex; flex: 1; flex-direction: column; min-height: 0; margin: 0; padding: 0; overflow-y: auto; }
+
+.sheet {
+  display: flex;
+  flex: 1;
+  flex-direction: column;
+  min-height: 0;
+  margin: 0;
+  padding: 0;
+  overflow-y: auto;
+}
 
 .checks {
   display: grid;
