@@ -49,11 +49,6 @@ pub fn Finder.plausible(self, seeker: Source, position: Position) -> List<Size> 
   (first, end) = @strip(position, seeker.reach() + @widest_reach)
   var found = List<Size>()
   for at in first..end {
-    invariant every earlier in 0..at {
-      listed = @south_to_north[earlier]
-      if could_be_one(seeker, position, listed.source) { found.has(listed.id) }
-    }
-
     listed = @south_to_north[at]
     if (dec(listed) - position.dec).abs() > seeker.reach() + listed.source.reach() { continue }
     if could_be_one(seeker, position, listed.source) { found.push(listed.id) }

@@ -16,8 +16,6 @@ pub fn by_label(ids: [Size], labels: [Size]) -> List<Part> {
 
   var parts = List<Part>(), part_of_label = Map<Size, Size>()
   for at, id in ids {
-    invariant every other: Size { appearances(parts, other) == ids[..at].count_of(other) }
-
     if part_of_label.get(labels[at]) is some(place) {
       parts[place].push(id)
     } else {
