@@ -31,6 +31,7 @@ test "the close-up has east on the left, and joins what the chosen reading does"
 
   // The marks are 8 arcseconds apart, with a margin of 4.1 on each side, in 380 pixels.
   expect x_of == [some(96.0), some(190.0), some(284.0)]
+  expect tab.attribute(css(".error.reference"), "r")?.to_float()?.round() == 14.0
   expect tab.count(css(".bond")) == 2
   choose(tab, "3 galaxies, 2 new")
   expect tab.count(css(".bond")) == 0
@@ -67,8 +68,10 @@ test "a settled group can be settled differently" {
 test "a finished invented field says what was put in it" {
   tab = open_tab("/")
   tab.click("Start")
+  choose(tab, "3 galaxies, 2 new")  // This is wrong, since the first group is one known galaxy.
   for _ in 0..11 { tab.click("Accept") }
-  expect tab.has_text(css(".conclusion"), "It was invented with")
+  expect tab.texts(css(".conclusion"))
+    == ["This field has 14 new galaxies. It was invented with 12."]
 }
 
 test "a group can be sorted by hand into a reading that wasn't offered" {

@@ -131,4 +131,7 @@ test "the chance matches are the same on the page and in the file, and as worked
   expect expected.is_near(17.5, 1.0) and figure_after(finding, "close ").is_near(25.9, 1.0)
   expect tab.texts(css(".summary .figure"))[5] == "≈ {expected.to_fixed(1)}"
   expect figure_after(tab.downloads()[0].text(), "chance_matches = ").is_near(expected, 0.051)
+
+  // The bin from 2.5 to 3 has 31% of a circle's area, or 12 of the 150 marks, at 2.25 pixels each.
+  expect (number_in(tab, ".luck:nth-of-type(13)", "height") else 0.0).is_near(27.0, 3.0)
 }
