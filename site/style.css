@@ -43,10 +43,7 @@ body { background: #0a0d18; }
 .history, .files { display: flex; gap: 0.25rem; }
 
 .emblem { display: flex; }
-.emblem /* In their usual corner, toasts would cover the Accept button. */
-.toasts { --toasts-inset: auto auto 4rem 2rem; }
-
-.dot { width: 1.6rem; height: 1.6rem; mix-blend-mode: plus-lighter; }
+.emblem .dot { width: 1.6rem; height: 1.6rem; mix-blend-mode: plus-lighter; }
 .emblem .mark { margin-left: -0.85rem; }
 
 .workspace {
@@ -65,6 +62,9 @@ body { background: #0a0d18; }
   border-radius: 0.75rem;
   background: var(--card);
 }
+
+/* In their usual corner, toasts would cover the Accept button. */
+.toasts { --toasts-inset: auto auto 4rem 2rem; }
 
 .dot { display: inline-block; flex: none; width: 0.6rem; height: 0.6rem; border-radius: 50%; }
 .dot.mark { background: var(--mark); }
@@ -90,6 +90,6 @@ body { background: #0a0d18; }
 .check { display: flex; flex-direction: column; gap: 0.75rem; }
 .check h2 { margin: 0; font-size: 1.05rem; }
 .check p { margin: 0; font-size: 0.875rem; }
-.plot { width: 100%; max-height: 21rem; }
+.plot { width: 100%; max-height: clamp(17rem, 100dvh - 31rem, 24rem); }
 .plot .axis { fill: none; stroke: var(--border); }
-.plot text { fill: var(--muted-foreground); font-size: 10px; text-anchor: middle; }
+.plot text { fill: var(--muted-foreground); font-size: 11px; text-anchor: middle; }

@@ -37,19 +37,41 @@ pub fn bonds(galaxies: [Part], points: [Point], camera: Camera) -> List<Bond> {
   })
 }
 
-// Each name takes the nearest free line, above its mark or below its reference.
+// Each name takes the nearest free line above or below its source.
 pub fn labels(spots: [Spot], sources: [Source]) -> List<Label> {
   if spots.size > most_labels { return [] }
   var placed = List<Label>()
   for each in spots {
-    direction = if each.side == :mark { -1.0 } else { 1.0 }
-    at = Pixel { x: each.at.x, y: each.at.y + direction * (each.error + 10.0) }
+    direction = label_direction(each, spots)
+    at = label_place(each, direction)
     var label = Label { id: each.id, side: each.side, text: sources[each.id].name, at }
     while placed.any(other => overlap(label, other)) { label.at.y += direction * 2.0 }
     placed.push(label)
   }
 
   placed
+}
+
+// A mark's name goes above it and a reference's below, unless it would seem to name a neighbor.
+fn label_direction(own: Spot, spots: [Spot]) -> F64 {
+  usual = if own.side == :mark { -1.0 } else { 1.0 }
+  if is_by_another(own, usual, spots) and not is_by_another(own, -usual, spots) {
+    -usual
+  } else {
+    usual
+  }
+}
+
+fn is_by_another(own: Spot, direction: F64, spots: [Spot]) -> Bool {
+  at = label_place(own, direction)
+  spots.any(other => {
+    is_that_way = (other.at.y - own.at.y) * direction > own.error
+    is_that_way and (other.at.x - at.x).hypot(other.at.y - at.y) < other.error + 2.0 * line_height
+  })
+}
+
+fn label_place(own: Spot, direction: F64) -> Pixel {
+  Pixel { x: own.at.x, y: own.at.y + direction * (own.error + 10.0) }
 }
 
 fn overlap(a: Label, b: Label) -> Bool {
@@ -62,4 +84,12 @@ test "the names of marks on one spot are stacked" {
   lens = Camera { center: Point {}, scale: 10.0, width: 200.0, height: 200.0 }
   spots = [spot(0, twin, Point {}, lens), spot(1, twin, Point {}, lens)]
   expect labels(spots, [twin, twin]).map(label => label.at.y) == [80.0, 66.0]
+}
+
+test "a mark just below its reference is named below, and the reference above" {
+  low = Source { name: "M1", side: :mark, position: sky.Position { ra: 0, dec: 0 } }
+  high = Source { ..low, name: "R1", side: :reference }
+  lens = Camera { center: Point {}, scale: 10.0, width: 200.0, height: 200.0 }
+  spots = [spot(0, low, Point {}, lens), spot(1, high, Point { north: 4.0 }, lens)]
+  expect labels(spots, [low, high]).map(label => label.at.y) == [120.0, 40.0]
 }

@@ -1,5 +1,9 @@
 .close-up, .thumbnail { flex: none; background: var(--night); isolation: isolate; }
 .close-up { width: 100%; max-height: max(26dvh, 11rem); border-block: 1px solid var(--border); }
+
+/* It stays in view while the choices scroll, since it shows what each one joins. */
+.close-up { position: sticky; top: 0; z-index: 1; }
+
 .thumbnail { width: 2.9rem; height: 2.9rem; border-radius: 0.5rem; }
 .gradients { position: absolute; width: 0; height: 0; }
 
