@@ -63,6 +63,16 @@ test "uncertainties in the wrong units are refused" {
   expect tab.has_text(role(:alert), "in arcseconds") and tab.is_disabled("Match them")
 }
 
+test "three marks of one galaxy measure no offset, and the page warns of it" {
+  tab = open_tab("/")
+  tab.click("Load files")
+  drop_file(tab, "mark", "marks.csv", "ra,dec\n10,0.0083\n10.0001,0.0083\n10,0.0084\n")
+  drop_file(tab, "reference", "catalog.csv", "ra,dec\n10,0\n10.05,0.1\n")
+  tab.click("Match them")
+  expect tab.has_text(role(:alert), "No shared offset could be measured")
+  expect tab.texts(css(".summary .figure"))[4] == "0.00\u{2033}"
+}
+
 test "every view fits a phone" {
   tab = open_tab("/")
   tab.resize(360, 740)

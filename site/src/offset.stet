@@ -1,8 +1,9 @@
 // Estimates the offset that all the marks share.
 //
 // Each mark is paired with every reference near it. The steps of the wrong pairs are scattered,
-// while those of the right ones pile up at the offset.
-import ./finder { Finder }
+// while those of the right ones pile up at the offset. Each galaxy has one say, however often it
+// was marked, since the repeats of a single wrong pair would pile up too.
+import ./finder { Finder, could_be_one }
 import ./plane { Plane, Point }
 import ./sky
 import ./source { Source }
@@ -19,14 +20,21 @@ const refinements = 8
 const false_alarm_rate = 0.01
 
 // The step from a reference to a mark, and its standard error in arcseconds.
-pub data Vote { mark: Size, step: Point, sigma: F64 }
+pub data Vote { mark: Size, reference: Size, step: Point, sigma: F64 }
 
-pub data Estimate { step: Point, error: F64, supporters: Size }
+pub data Estimate { step: Point, error: F64, supporters: List<Vote> }
 
 // There's no estimate if no pile stands out.
 pub data Poll { search_radius: F64, votes: List<Vote>, estimate: Estimate? }
 
 pub fn poll(sources: [Source], chart: Plane) -> Poll {
+  // No offset is measured on the word of one galaxy, or of two.
+  claim if result.estimate is some(found) {
+    found.supporters.size >= 3
+      and share_no_source(found.supporters)
+      and come_from_different_galaxies(sources, found.supporters)
+  }
+
   typical_error = statistics.median(sources.filter(it => it.is_mark()).map(it => F64(it.sigma)))
   reach = max(least_search_radius, (20.0 * (typical_error else 0.0)).to_int_clamped())
   votes = cast_votes(sources, chart, reach)
@@ -34,30 +42,85 @@ pub fn poll(sources: [Source], chart: Plane) -> Poll {
   Poll { search_radius, votes, estimate: estimate(votes, search_radius) }
 }
 
+spec fn share_no_source(votes: [Vote]) -> Bool {
+  every later in 0..votes.size {
+    every earlier in 0..later {
+      votes[earlier].mark != votes[later].mark
+        and votes[earlier].reference != votes[later].reference
+    }
+  }
+}
+
+spec fn come_from_different_galaxies(sources: [Source], votes: [Vote]) -> Bool {
+  every a in votes {
+    every b in votes { a.mark == b.mark or are_apart(sources, a.mark, b.mark) }
+  }
+}
+
+spec fn are_apart(sources: [Source], a: Size, b: Size) -> Bool {
+  if a >= sources.size or b >= sources.size { return false }
+  (one, other) = (sources[a], sources[b])
+  not (could_be_one(one, one.position, other) and could_be_one(other, other.position, one))
+}
+
 fn cast_votes(sources: [Source], chart: Plane, reach: Int) -> List<Vote> {
+  claim come_from_different_galaxies(sources, result)
+
   references = Finder(sources, :reference)
   points = sources.map(each => chart.point(each.position))
+  voters = one_per_galaxy(sources, statistics.spread(source.mark_ids(sources), most_voters))
   var votes = List<Vote>()
-  for mark in statistics.spread(source.mark_ids(sources), most_voters) {
+  for mark in voters {
+    invariant every vote in votes { voters.has(vote.mark) }
+
     if votes.size >= most_votes { break }
     for other in references.within(sources[mark].position, reach) {
       sigma = source.combined_sigma(sources[mark], sources[other]) / F64(sky.arcsecond)
-      votes.push(Vote { mark, step: points[mark].minus(points[other]), sigma })
+      votes.push(Vote { mark, reference: other, step: points[mark].minus(points[other]), sigma })
     }
   }
 
   votes
 }
 
+// Leaves out each mark that could be one that's already kept. The most precise go first, so a large
+// galaxy can't silence all the small ones that lie over it.
+fn one_per_galaxy(sources: [Source], marks: [Size]) -> List<Size> {
+  claim every a in result {
+    every b in result { a == b or are_apart(sources, a, b) }
+  }
+
+  var kept = List<Size>()
+  for mark in marks.sorted_by(id => sources[id].reach()) {
+    if not kept.any(other => could_repeat(sources[mark], sources[other])) { kept.push(mark) }
+  }
+
+  kept
+}
+
+// Latitude rules out most pairs without any trigonometry.
+fn could_repeat(mark: Source, other: Source) -> Bool {
+  (mark.position.dec - other.position.dec).abs() <= mark.reach() + other.reach()
+    and could_be_one(mark, mark.position, other)
+}
+
 fn estimate(votes: [Vote], search_radius: F64) -> Estimate? {
+  claim if result is some(found) {
+    found.supporters.size >= 3
+      and share_no_source(found.supporters)
+      and every vote in found.supporters {
+        any cast in votes { cast.mark == vote.mark }
+      }
+  }
+
   typical_sigma = try statistics.median(votes.map(vote => vote.sigma))
   var found = try mean_of(supporters(votes, try highest_pile(votes, 1.5 * typical_sigma)))
   for _ in 0..refinements { found = try mean_of(supporters(votes, found.step)) }
 
   places_tried = (search_radius / typical_sigma).powi(2)
-  luck =
-    statistics.poisson_tail_bound(found.supporters, background(votes, found.step, search_radius))
-  is_believed = found.supporters >= fewest_supporters and luck * places_tried < false_alarm_rate
+  count = found.supporters.size
+  luck = statistics.poisson_tail_bound(count, background(votes, found.step, search_radius))
+  is_believed = count >= fewest_supporters and luck * places_tried < false_alarm_rate
   if is_believed { found } else { none }
 }
 
@@ -79,15 +142,26 @@ fn highest_pile(votes: [Vote], cell_size: F64) -> Point? {
 
 fn Vote.sigmas_from(self, step: Point) -> F64 { @step.minus(step).length() / @sigma }
 
-// Each mark supports a step with its closest vote alone, so a crowd doesn't count for more.
+// Each mark and each reference supports a step only once, with the closest vote that's left to it,
+// so a crowd doesn't count for more.
 fn supporters(votes: [Vote], step: Point) -> List<Vote> {
-  var closest = Map<Size, Vote>()
-  for vote in votes {
-    to_beat = closest.get(vote.mark).map(best => best.sigmas_from(step)) else supporting_sigmas
-    if vote.sigmas_from(step) <= to_beat { closest[vote.mark] = vote }
+  claim share_no_source(result)
+  claim every vote in result {
+    any cast in votes { cast.mark == vote.mark }
   }
 
-  closest.values()
+  near = votes.filter(vote => vote.sigmas_from(step) <= supporting_sigmas)
+  var taken = Set<Size>(), chosen = List<Vote>()
+  for vote in near.sorted_by(it => it.sigmas_from(step)) {
+    invariant every each in chosen { taken.has(each.mark) and taken.has(each.reference) }
+
+    if taken.has(vote.mark) or taken.has(vote.reference) { continue }
+    taken.add(vote.mark)
+    taken.add(vote.reference)
+    chosen.push(vote)
+  }
+
+  chosen
 }
 
 fn mean_of(votes: [Vote]) -> Estimate? {
@@ -98,14 +172,18 @@ fn mean_of(votes: [Vote]) -> Estimate? {
     weight += 1.0 / vote.sigma.powi(2)
   }
 
-  Estimate { step: total.times(1.0 / weight), error: 1.0 / weight.sqrt(), supporters: votes.size }
+  Estimate { step: total.times(1.0 / weight), error: 1.0 / weight.sqrt(), supporters: votes }
 }
 
-// How many votes luck would put at a step. A cluster makes the scatter uneven, so it's judged both
-// over the whole search and in a ring of 21 times the pile's area. The ring stands well clear of
-// the pile, whose own blends and loose fits would otherwise count against it.
+// How many supporters luck would give a step. A cluster makes the scatter uneven, so it's judged
+// both over the whole search and in a ring of 21 times the pile's area. The ring stands well clear
+// of the pile, whose own blends and loose fits would otherwise count against it.
 fn background(votes: [Vote], step: Point, search_radius: F64) -> F64 {
   overall = votes.sum(vote => (supporting_sigmas * vote.sigma / search_radius).powi(2))
   in_ring = votes.count(vote => 2.0 < vote.sigmas_from(step) / supporting_sigmas <= 5.0)
-  max(overall, F64(in_ring) / 21.0)
+  lucky_votes = max(overall, F64(in_ring) / 21.0)
+
+  // In a crowd, some of those votes would fall on the same reference.
+  references = F64(Set.of(votes.map(vote => vote.reference)).size)
+  references * (1.0 - (-lucky_votes / references).exp())
 }

@@ -1,4 +1,4 @@
-import random
+import random { Rng }
 import ./fixtures { chart, mark, reference }
 
 // Four galaxies, too far apart for any wrong pairs.
@@ -16,7 +16,7 @@ test "the estimate is a weighted mean that leaves out a stray mark" {
   found = poll(marks + catalog, chart).estimate else panic("three marks agree")
   expect found.step.east.is_near((7.0 + 7.0 + 9.0 / 4.0) / 2.25, 0.001)
   expect found.step.north.is_near(-4.0, 0.001)
-  expect found.error.is_near(1.0 / 1.5, 0.001) and found.supporters == 3
+  expect found.error.is_near(1.0 / 1.5, 0.001) and found.supporters.size == 3
 }
 
 test "too few pairs give no estimate" {
@@ -50,4 +50,85 @@ test "an offset that's larger than the gaps between galaxies is found" {
 
   found = poll(sources, chart).estimate else panic("half of the galaxies are marked")
   expect found.step.minus(Point { east: -40.0, north: 25.0 }).length() < 4.0 * found.error
+}
+
+test "the marks of one galaxy, or of two, give no estimate" {
+  marked = each(1, 2)
+  marks = catalog[..marked].flat_map(galaxy => {
+    east = chart.point(galaxy.position).east
+    [mark("A", east, north: 30.0), mark("B", east + 0.4, north: 30.0), mark("C", east, north: 30.4)]
+  })
+
+  expect poll(marks + catalog, chart).estimate is none
+}
+
+test "a galaxy has one say when it's listed several times too, or its marks claim too small a sigma" {
+  thrice = [0.0, 0.4, 0.8]
+  marks = thrice.map(east => mark("M", east, north: 30.0))
+  expect poll(marks + thrice.map(east => reference("R", east)), chart).estimate is none
+
+  overconfident = thrice.map(east => mark("M", east, north: 30.0, sigma: 10))
+  expect poll(overconfident + [reference("R", 0.0)], chart).estimate is none
+}
+
+test "marking a galaxy again neither tightens the estimate nor spoils it" {
+  once = [-150.0, -2.0, 150.0].map(east => mark("M", east + 7.0))
+  var marks = List<Source>()
+  for _ in 0..8 { marks.extend(once) }
+
+  // This one is new, and its wrong pairs with S outnumber all the right ones.
+  for _ in 0..40 { marks.push(mark("N", 300.0, north: 30.0)) }
+  found = poll(marks + catalog, chart).estimate else panic("three galaxies agree")
+  expect found.step.minus(Point { east: 7.0 }).length() < 0.001
+  expect found.supporters.size == 3 and found.error.is_near(1.0 / 3.0.sqrt(), 0.001)
+}
+
+test "a large galaxy's mark doesn't silence those that lie over it" {
+  large = Source { ..mark("L", 0.0, north: 100.0), radius: 600_000 }
+  small = [-150.0, -2.0, 150.0].map(east => mark("M", east + 7.0))
+  expect poll([large] + small + catalog, chart).estimate?.supporters.size == 3
+}
+
+fn anywhere(edit rng: Rng, width: F64) -> Point {
+  Point { east: width * (rng.float() - 0.5), north: width * rng.float() }
+}
+
+fn marks_of(edit rng: Rng, galaxy: Point, most: Int) -> List<Source> {
+  List.filled_by(1 + rng.below(most), _ => {
+    mark("M", galaxy.east + 0.8 * rng.normal(), north: galaxy.north + 0.8 * rng.normal())
+  })
+}
+
+// Luck does sometimes raise a pile, as it does with seed 21 and one mark a galaxy.
+test "at most 1 in 100 unrelated catalogs gives an estimate, however often each galaxy was marked" {
+  most_marks = each(1, 3, 8)
+  var believed = 0
+  for seed in 0..100 {
+    var rng = random.new(seed), sources = List<Source>()
+    for _ in 0..100 {
+      (listed, marked) = (anywhere(edit rng, 400.0), anywhere(edit rng, 400.0))
+      sources.push(reference("R", listed.east, north: listed.north))
+      sources.append(marks_of(edit rng, marked, most_marks))
+    }
+
+    if poll(sources, chart).estimate is not none { believed += 1 }
+  }
+
+  expect believed <= 1
+}
+
+test "the offset is found in a crowd too, however often each galaxy was marked" {
+  (most_marks, width) = (each(1, 3, 8), each(100.0, 400.0))
+  shift = Point { east: 12.0, north: -9.0 }
+  for seed in 0..10 {
+    var rng = random.new(seed), sources = List<Source>()
+    for _ in 0..100 {
+      galaxy = anywhere(edit rng, width)
+      sources.push(reference("R", galaxy.east, north: galaxy.north))
+      sources.append(marks_of(edit rng, galaxy.plus(shift), most_marks))
+    }
+
+    found = poll(sources, chart).estimate else panic("every galaxy is marked")
+    expect found.step.minus(shift).length() < 4.0 * found.error < 0.6
+  }
 }

@@ -22,7 +22,7 @@ pub view OffsetCheck() {
       if session.poll.estimate is some(estimate) {
         <strong>{wording.step(estimate.step)}</strong>
         ", give or take {wording.arcseconds(estimate.error)}, "
-        "from {estimate.supporters.with_commas()} pairs."
+        "from {estimate.supporters.size.with_commas()} pairs."
       } else {
         "No pile stands out from the scatter."
       }
