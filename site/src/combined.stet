@@ -4,6 +4,7 @@ import ./chance { Trials }
 import ./ledger { Entry }
 import ./plane { Point }
 import ./sky { Position }
+import ./source { Uncertainty }
 import ./source_file
 import ./survey { Survey }
 import ./wording
@@ -11,8 +12,8 @@ import ./wording
 // How well a match's two sources agree. `chance` is how often a misplaced mark does as well.
 pub data Fit { distance: Int, sigmas: F64, chance: F64 }
 
-// `sigma` is the standard error of the position, in milliarcseconds.
-pub data Galaxy { entry: Entry, name: Text, position: Position, sigma: F64, fit: Fit? }
+// `sigma` is kept to what a file may give, so that the export can be loaded again.
+pub data Galaxy { entry: Entry, name: Text, position: Position, sigma: Uncertainty, fit: Fit? }
 
 pub type OffsetOrigin = measured | entered | not_found
 
@@ -38,7 +39,7 @@ pub fn galaxies(survey: Survey, entries: [Entry], trials: Trials) -> List<Galaxy
 
 // A galaxy is named for its first member, so that deciding about others doesn't rename it.
 fn galaxy(survey: Survey, entry: Entry, trials: Trials) -> Galaxy {
-  (position, sigma) = if entry.kind == :blend {
+  (position, error) = if entry.kind == :blend {
     blend_center(survey, entry.members)
   } else {
     survey.center(entry.members)
@@ -50,6 +51,7 @@ fn galaxy(survey: Survey, entry: Entry, trials: Trials) -> Galaxy {
     none
   }
 
+  sigma = error.round().to_int_clamped(1, sky.degree)
   Galaxy { entry, name: "G{(entry.members[0] + 1).zero_pad(5)}", position, sigma, fit }
 }
 
@@ -96,7 +98,7 @@ fn cells(survey: Survey, each: Galaxy) -> List<Text> {
     each.name,
     wording.longitude(each.position.ra, 7),
     sky.in_degrees(each.position.dec).to_fixed(7),
-    (each.sigma / F64(sky.arcsecond)).to_fixed(3),
+    sky.in_arcseconds(each.sigma).to_fixed(3),
     sky.in_arcseconds(members.map(id => survey.sources[id].radius).max() else 0).to_fixed(3),
     each.entry.kind.label.lower_ascii(),
     each.entry.outcome.name,

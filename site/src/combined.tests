@@ -1,4 +1,5 @@
 import ./fixtures { Sketch, drawn, mark, reference, surveyed }
+import ./source { Source }
 
 const notes = Notes {
   offset: Point {},
@@ -45,4 +46,41 @@ test "the file can be loaded as the next reference catalog" {
   survey = surveyed([mark("M", -5.0, north: -7.0)])
   expect source_file.read(exported(survey), :reference, 1).sources
     == [reference("G00001", -5.0, north: -7.0, sigma: 800)]
+}
+
+fn reloaded(survey: Survey, decisions: ledger.Decisions = Map()) -> List<Source> {
+  source_file.read(exported(survey, decisions: decisions), :reference, 777).sources
+}
+
+test "a sigma that's finer or coarser than a file may give is written as the nearest that it may" {
+  on_one_spot = List.filled(9, mark("M", 0.0, sigma: 1)) + [reference("R", 0.0, sigma: 1)]
+  expect reloaded(surveyed(on_one_spot)) == [reference("G00001", 0.0, sigma: 1)]
+
+  spread_out = [
+    mark("M", 0.0, sigma: sky.degree),
+    reference("R", -17_000.0),
+    reference("S", 17_000.0),
+  ]
+  expect reloaded(surveyed(spread_out)) == [reference("G00001", 0.0, sigma: sky.degree)]
+}
+
+test "a name that looks like rows with another separator doesn't stop the file from loading" {
+  name = "a;\nb;\nc;\nd;\ne;\nf;"
+  expect reloaded(surveyed([mark(name, 0.0), mark("B", 100.0)])).size == 2
+}
+
+test "every entry loads again where it was, whatever the sources and however they're joined" (
+  sources: List<Source>,
+  is_one_galaxy: Bool,
+) {
+  if sources.is_empty() { return }
+  survey = surveyed(sources)
+  var decisions: ledger.Decisions = Map()
+  if is_one_galaxy {
+    for group in survey.groups { decisions[group] = List.filled(group.size, 0) }
+  }
+
+  written = galaxies(survey, ledger.entries(survey, decisions, 3.0), trials)
+  expect reloaded(survey, decisions: decisions).map(it => (it.name, it.position, it.sigma))
+    == written.map(it => (it.name, it.position, it.sigma))
 }

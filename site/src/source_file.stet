@@ -62,7 +62,7 @@ fn problem(line: Size, what: Str) -> Problem { Problem { message: "Line {line}: 
 // A blank cell is left out of its row.
 fn rows_of(text: Str) -> List<Row> {
   body = without_preamble(text)
-  separator = csv.guess_separator(body)
+  separator = separator_of(body)
   repaired = csv.repair(body, separator, leniency: csv.Leniency { trim_around_quotes: true })
   var reader = csv.named_reader(repaired, separator)
   places = find_columns(reader.names)
@@ -85,6 +85,11 @@ fn rows_of(text: Str) -> List<Row> {
   }
 
   rows
+}
+
+// The page's own files need no guess, which an odd name in them could mislead.
+fn separator_of(body: Str) -> csv.Separator {
+  if body.trim().starts_with("id,ra,dec,") { ',' } else { csv.guess_separator(body) }
 }
 
 // Blanks the comments above the headings, so that lines keep their numbers. Further down, a line
