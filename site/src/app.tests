@@ -94,7 +94,7 @@ test "nothing that's done at random breaks the page" {
 // Every tenth mark is in a gap instead, and every hundredth is a loose fit.
 fn largest_field() -> List<Source> {
   var sources = List<Source>()
-  for id in 0..source_file.most_rows {
+  for id in 0..source_file.most_rows(:mark) {
     (east, north) = (
       30.0 * F64(id % 200 - 100) + F64(id * id % 7),
       30.0 * F64(id / 200) + F64(id * id % 11) / 2.0,
@@ -118,6 +118,35 @@ test "the largest files are matched, reviewed and exported" {
   expect tab.downloads()[0].text().lines().size == 7 + 22_000
   tab.reload()
   expect counts(tab) == "2,000 199 17,801 2,000"
+}
+
+// No two of these are near each other, so each is an entry of its own.
+fn unrelated(side: source.Side, count: Int) -> List<Source> {
+  List.filled_by(count, id => {
+    (east, north) = (200.0 * F64(id % 50 - 25), 200.0 * F64(id / 50))
+    if side == :mark {
+      mark("M{id}", east, north: north + 100.0)
+    } else {
+      reference("R{id}", east, north: north)
+    }
+  })
+}
+
+test "the longest export of two 20,000-row files loads as a catalog, and a longer one says it won't" {
+  set_time_limit(240s)
+  advice = "To load it as a catalog, first cut it down to 40,000 rows."
+  marks = unrelated(:mark, 20_000)
+  tab = open_field(sources: marks + unrelated(:reference, 20_000))
+  tab.click("Export")
+  expect tab.is_visible("Exported 40,000 entries.") and not tab.is_visible(advice)
+
+  tab.click("Load files")
+  drop_file(tab, "mark", "marks.csv", source_file.write(marks[1..] + [mark("New", 100.0)]))
+  drop_file(tab, "reference", "combined.csv", tab.downloads()[0].text())
+  tab.click("Match them")
+  expect counts(tab) == "1 0 19,999 20,001"
+  tab.click("Export")
+  expect tab.is_visible(advice)
 }
 
 test "a field that's one long chain of neighbors can still be settled" {

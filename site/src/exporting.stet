@@ -3,6 +3,7 @@ import browser
 import widgets/toasts
 import ./combined { Notes }
 import ./session
+import ./source_file
 
 pub fn download() {
   notes = Notes {
@@ -23,5 +24,13 @@ pub fn download() {
   } else {
     groups = session.pending.size.with_noun("doubtful group", "doubtful groups")
     toasts.show("{exported} Those in {groups} are marked as undecided.")
+  }
+
+  limit = source_file.most_rows(:reference)
+  if session.galaxies.size > limit {
+    toasts.show(
+      "To load it as a catalog, first cut it down to {limit.with_commas()} rows.",
+      kind: :warning,
+    )
   }
 }

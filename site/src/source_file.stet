@@ -5,7 +5,11 @@ import ./angles
 import ./sky { Position }
 import ./source { Side, Source, Uncertainty }
 
-pub const most_rows = 20_000
+// An export can have a row for every mark and every reference, so a catalog is given more room.
+pub table most_rows(side: Side) -> Int {
+  :mark      => 20_000
+  :reference => 40_000
+}
 
 // The export puts this between the names of a blend's members, so a name can't have it.
 pub const name_separator = "|"
@@ -27,7 +31,7 @@ table Column | headings: Str {
 data Row { line: Size, cells: Map<Column, Text> }
 
 pub fn read(text: Str, side: Side, assumed_sigma: Uncertainty) -> Contents fails Problem {
-  rows = rows_of(text) catch csv.ParseError(error) {
+  rows = rows_of(text, most_rows(side)) catch csv.ParseError(error) {
     fail problem(error.line, "{error.kind.message()}")
   }
 
@@ -60,7 +64,7 @@ pub fn read(text: Str, side: Side, assumed_sigma: Uncertainty) -> Contents fails
 fn problem(line: Size, what: Str) -> Problem { Problem { message: "Line {line}: {what}." } }
 
 // A blank cell is left out of its row.
-fn rows_of(text: Str) -> List<Row> {
+fn rows_of(text: Str, limit: Int) -> List<Row> {
   body = without_preamble(text)
   separator = separator_of(body)
   repaired = csv.repair(body, separator, leniency: csv.Leniency { trim_around_quotes: true })
@@ -70,9 +74,9 @@ fn rows_of(text: Str) -> List<Row> {
   var rows = List<Row>()
   while reader.next() {
     if reader.row.all(cell => cell.is_blank()) { continue }
-    if rows.size == most_rows {
+    if rows.size == limit {
       fail Problem {
-        message: "It has more than {most_rows.with_commas()} rows. Cut it down to the patch that was marked.",
+        message: "It has more than {limit.with_commas()} rows. Cut it down to the patch that was marked.",
       }
     }
 

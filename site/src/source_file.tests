@@ -34,6 +34,8 @@ test "a refusal says what's wrong, and where" {
   expect refusal("# note\nra,dec\n1,2\n\n1,91\n")
     == "Line 5: “91” isn't a declination from -90 to 90."
   expect refusal("ra,dec\n,2\n").starts_with("Line 2: “” isn't a right ascension")
+  expect refusal("ra,dec\n1,\n").starts_with("Line 2: “” isn't a declination")
+  expect refusal("ra,dec,err\n1,2,x\n").starts_with("Line 2: “x” isn't an uncertainty")
   expect refusal("ra,dec,err\n1,2,0\n").starts_with("Line 2: “0” isn't an uncertainty")
   expect refusal("ra,dec,radius\n1,2,-999\n").starts_with("Line 2: “-999” isn't a radius")
   expect refusal("id,ra,dec\nA,1,2\nA,3,4\n") == "Line 3: the name “A” has already been used."
@@ -44,6 +46,13 @@ test "a refusal says what's wrong, and where" {
 test "a file may have the most rows, and no more" {
   expect marks_in("ra,dec\n" + "1,2\n".repeat(20_000)).size == 20_000
   expect refusal("ra,dec\n" + "1,2\n".repeat(20_001)).starts_with("It has more than 20,000 rows.")
+}
+
+test "a catalog may have twice as many, which is all that two such files can export" {
+  expect read("ra,dec\n" + "1,2\n".repeat(40_000), :reference, 1).sources.size == 40_000
+  expect read("ra,dec\n" + "1,2\n".repeat(40_001), :reference, 1) fails Problem {
+    message: "It has more than 40,000 rows. Cut it down to the patch that was marked.",
+  }
 }
 
 test "a source reads back as it was written" (
