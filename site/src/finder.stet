@@ -58,6 +58,11 @@ pub fn Finder.plausible(self, seeker: Source, position: Position) -> List<Size> 
 }
 
 pub fn could_be_one(seeker: Source, position: Position, other: Source) -> Bool {
+  spec distance = sky.separation(position, other.position)
+  claim result
+    == (distance * distance <= 25 * (seeker.sigma * seeker.sigma + other.sigma * other.sigma)
+      or distance <= seeker.radius
+      or distance <= other.radius)
   claim if result {
     (other.position.dec - position.dec).abs() <= seeker.reach() + other.reach()
   }

@@ -11,12 +11,15 @@ pub type Survey {
   pub readonly sources: List<Source>,
   // Where each source is once the marks' shared offset has been removed.
   pub readonly aligned: List<Position>,
-  // The references that each mark could be of.
+  // The references that each mark could be of, by the rule in `is_partner`.
   pub readonly partners: List<List<Size>>,
   // Sources are in one group if a chain of plausible pairs joins them.
   pub readonly groups: List<Part>,
 }
   claim @aligned.size == @sources.size and @partners.size == @sources.size
+  // The offset moves no reference.
+  claim every id, each in @sources { each.is_mark() or @aligned[id] == each.position }
+  claim are_the_partners(@partners, @sources, @aligned)
   // Every source is in exactly one group.
   claim every id in 0..@sources.size { appearances(@groups, id) == 1 }
   claim every group in @groups {
@@ -29,8 +32,24 @@ pub type Survey {
     }
   }
 
-// A partner counts with the offset removed or without, so a wrong offset can't hide one that the
-// mark was put right on top of.
+// A mark's partners are the references that it could be once the offset is removed. Only if there
+// are none is it tried where it was put.
+pub spec fn is_partner(sources: [Source], aligned: [Position], id: Size, other: Size) -> Bool {
+  if id >= sources.size or id >= aligned.size or other >= sources.size { return false }
+  (mark, reference) = (sources[id], sources[other])
+  if not mark.is_mark() or reference.is_mark() { return false }
+  fits_any = any each in sources { not each.is_mark() and could_be_one(mark, aligned[id], each) }
+  could_be_one(mark, if fits_any { aligned[id] } else { mark.position }, reference)
+}
+
+spec fn are_the_partners(partners: [List<Size>], sources: [Source], aligned: [Position]) -> Bool {
+  every id, listed in partners {
+    every other: Size { listed.has(other) == is_partner(sources, aligned, id, other) }
+  }
+}
+
+// Whether a mark could be any reference, with the offset removed or without. It then has a partner,
+// so a wrong offset can't make a mark new that was put right on top of a galaxy.
 pub spec fn has_plausible_partner(sources: [Source], mark: Source, aligned: Position) -> Bool {
   any other in sources {
     not other.is_mark()
@@ -41,6 +60,11 @@ pub spec fn has_plausible_partner(sources: [Source], mark: Source, aligned: Posi
 // The offset is the step on this chart from a galaxy to where the volunteers mark it.
 pub fn Survey.new(sources: [Source], chart: Plane, offset: Point) -> Survey {
   claim result.sources == sources
+  claim every id, each in sources {
+    if each.is_mark() {
+      result.aligned[id] == chart.moved(each.position, offset.times(-1.0))
+    }
+  }
 
   aligned = sources.map(each => {
     if each.is_mark() { chart.moved(each.position, offset.times(-1.0)) } else { each.position }
@@ -56,6 +80,18 @@ fn partners_of(mark: Source, aligned: Position, references: Finder) -> List<Size
     is_plausible =
       could_be_one(mark, aligned, listed.source) or could_be_one(mark, mark.position, listed.source)
     if mark.is_mark() and is_plausible { not result.is_empty() }
+  }
+
+  spec fits_any = any listed in references.south_to_north {
+    could_be_one(mark, aligned, listed.source)
+  }
+
+  spec tried_at = if fits_any { aligned } else { mark.position }
+  claim every id: Size {
+    result.has(id)
+      == (mark.is_mark() and any listed in references.south_to_north {
+        listed.id == id and could_be_one(mark, tried_at, listed.source)
+      })
   }
 
   if not mark.is_mark() { return [] }

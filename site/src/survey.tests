@@ -24,6 +24,12 @@ test "a wrong offset doesn't part a mark from the galaxy that it was put on" {
   expect survey.partners[0] == [1] and survey.groups == [[0, 1]]
 }
 
+test "the galaxy that a mark was put on doesn't count if the offset gives it another" {
+  sources = [mark("M", 0.0), reference("under it", 0.0), reference("R", -30.0)]
+  survey = surveyed(sources, offset: Point { east: 30.0 })
+  expect survey.partners[0] == [2] and survey.groups == [[0, 2], [1]]
+}
+
 test "a mark is in the group of each source that it could be one with" (sketches: List<Sketch>) {
   survey = surveyed(drawn(sketches))
   for group in survey.groups {
