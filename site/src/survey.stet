@@ -1,7 +1,7 @@
 // Lays the marks over the catalog, and gathers the sources that could be of the same galaxies.
-import graph
+import graph { UnionFind }
 import ./finder { Finder, could_be_one }
-import ./partition { Part, appearances }
+import ./partition { Part, appearances, is_ascending }
 import ./plane { Plane, Point }
 import ./sky { Position }
 import ./source { Source }
@@ -13,7 +13,7 @@ pub type Survey {
   pub readonly aligned: List<Position>,
   // The references that each mark could be of, by the rule in `is_partner`.
   pub readonly partners: List<List<Size>>,
-  // Sources are in one group if a chain of plausible pairs joins them.
+  // Sources are in one group if a chain of neighbors joins them.
   pub readonly groups: List<Part>,
 }
   claim @aligned.size == @sources.size and @partners.size == @sources.size
@@ -25,6 +25,12 @@ pub type Survey {
   claim every group in @groups {
     every id in group { id < @sources.size }
   }
+  // A group is always listed in the same order, since a decision is kept under that list.
+  claim every group in @groups { not group.is_empty() and is_ascending(group) }
+  // Nothing in a group has a neighbor outside it.
+  claim every group in @groups { is_cut_off(group, @sources, @aligned) }
+  // And no group takes in more than that needs.
+  claim every group in @groups { is_one_piece(group, @sources, @aligned) }
   // No mark's plausible partners are overlooked.
   claim every id, mark in @sources {
     if mark.is_mark() and has_plausible_partner(@sources, mark, @aligned[id]) {
@@ -45,6 +51,34 @@ pub spec fn is_partner(sources: [Source], aligned: [Position], id: Size, other: 
 spec fn are_the_partners(partners: [List<Size>], sources: [Source], aligned: [Position]) -> Bool {
   every id, listed in partners {
     every other: Size { listed.has(other) == is_partner(sources, aligned, id, other) }
+  }
+}
+
+// A mark's neighbors are its partners, and the marks that it could be a repeat of. Two references
+// are never neighbors.
+pub spec fn leads_to(sources: [Source], aligned: [Position], id: Size, other: Size) -> Bool {
+  if id >= sources.size or other >= sources.size or not sources[id].is_mark() { return false }
+  if not sources[other].is_mark() { return is_partner(sources, aligned, id, other) }
+  could_be_one(sources[id], sources[id].position, sources[other])
+}
+
+// Whether none of these sources has a neighbor among the rest.
+pub spec fn is_cut_off(ids: [Size], sources: [Source], aligned: [Position]) -> Bool {
+  every a in 0..sources.size {
+    every b in 0..sources.size {
+      if leads_to(sources, aligned, a, b) { ids.has(a) == ids.has(b) }
+    }
+  }
+}
+
+// Whether every way of splitting these sources would part two neighbors.
+pub spec fn is_one_piece(ids: [Size], sources: [Source], aligned: [Position]) -> Bool {
+  every island: Part {
+    if is_cut_off(island, sources, aligned) {
+      every a in ids {
+        every b in ids { island.has(a) == island.has(b) }
+      }
+    }
   }
 }
 
@@ -72,7 +106,7 @@ pub fn Survey.new(sources: [Source], chart: Plane, offset: Point) -> Survey {
 
   references = Finder(sources, :reference)
   partners = List.filled_by(sources.size, id => partners_of(sources[id], aligned[id], references))
-  Survey { sources, aligned, partners, groups: gather(sources, partners) }
+  Survey { sources, aligned, partners, groups: gather(sources, aligned, partners) }
 }
 
 fn partners_of(mark: Source, aligned: Position, references: Finder) -> List<Size> {
@@ -100,21 +134,69 @@ fn partners_of(mark: Source, aligned: Position, references: Finder) -> List<Size
 }
 
 // Marks are joined to each other too, since a new galaxy may have been marked twice.
-fn gather(sources: [Source], partners: [List<Size>]) -> List<Part> {
+fn gather(sources: [Source], aligned: [Position], partners: [List<Size>]) -> List<Part> {
+  proved require partners.size == sources.size and are_the_partners(partners, sources, aligned)
   claim every id in 0..sources.size { appearances(result, id) == 1 }
   claim every group in result {
     every id in group { id < sources.size }
   }
 
+  claim every group in result { not group.is_empty() and is_ascending(group) }
+  claim every group in result { is_cut_off(group, sources, aligned) }
+  claim every group in result { is_one_piece(group, sources, aligned) }
+
   marks = Finder(sources, :mark)
-  var joined = graph.UnionFind.new()
+  var joined = UnionFind.new()
   for id, each in sources {
+    invariant joins_neighbors_below(id, joined, sources, aligned)
+    invariant joins_only_neighbors(joined, sources, aligned)
+
     if not each.is_mark() { continue }
-    for other in partners[id] + marks.plausible(each, each.position) { _ = joined.union(id, other) }
+    neighbors = partners[id] + marks.plausible(each, each.position)
+    prove every other: Size {
+      neighbors.has(other) == leads_to(sources, aligned, id, other)
+    }
+
+    for at, other in neighbors {
+      invariant joins_neighbors_below(id, joined, sources, aligned)
+      invariant joins_only_neighbors(joined, sources, aligned)
+      invariant every done in 0..at { are_joined(joined, id, neighbors[done]) }
+
+      _ = joined.union(id, other)
+    }
   }
 
   ids: List<Size> = List.filled_by(sources.size, id => id)
   partition.by_label(ids, joined.labels(sources.size))
+}
+
+spec fn are_joined(joined: UnionFind, a: Size, b: Size) -> Bool {
+  joined.smallest_in_set(a) == joined.smallest_in_set(b)
+}
+
+spec fn joins_neighbors_below(
+  end: Size,
+  joined: UnionFind,
+  sources: [Source],
+  aligned: [Position],
+) -> Bool {
+  every a in 0..end {
+    every b in 0..sources.size {
+      if leads_to(sources, aligned, a, b) { are_joined(joined, a, b) }
+    }
+  }
+}
+
+spec fn joins_only_neighbors(joined: UnionFind, sources: [Source], aligned: [Position]) -> Bool {
+  every island: Part {
+    if is_cut_off(island, sources, aligned) {
+      every a in 0..sources.size {
+        every b in 0..sources.size {
+          if are_joined(joined, a, b) { island.has(a) == island.has(b) }
+        }
+      }
+    }
+  }
 }
 
 pub fn Survey.marks_in(self, part: [Size]) -> List<Size> {
