@@ -1,8 +1,9 @@
 // The combined catalog: what the page worked out, with the scientist's decisions laid over it.
 import ./doubt { Doubt }
-import ./partition { Part, appearances }
+import ./partition { Part, appearances, follows_labels }
 import ./reading { Reading }
-import ./survey { Survey, has_plausible_partner }
+import ./sky
+import ./survey { Survey, has_plausible_partner, is_cut_off }
 
 // A decision is kept under its group's members. So if a change of offset gives a group a new
 // member, it's asked about again, and an old answer is never stretched to cover it.
@@ -34,6 +35,8 @@ pub fn entries(survey: Survey, decisions: Decisions, sure_sigmas: F64) -> List<E
   // Every input object appears in exactly one entry.
   claim every id in 0..survey.sources.size { times_listed(result, id) == 1 }
   claim every entry in result { is_sound(survey, decisions, sure_sigmas, entry) }
+  claim every entry in result { follows_decision(survey, decisions, entry) }
+  claim every entry in result { is_labeled_rightly(survey, entry) }
 
   var all = List<Entry>()
   for group in 0..survey.groups.size {
@@ -56,27 +59,82 @@ spec fn is_sound(survey: Survey, decisions: Decisions, sure_sigmas: F64, entry: 
   if entry.group >= survey.groups.size or entry.members.is_empty() { return false }
   group = survey.groups[entry.group]
   if any id in entry.members { not group.has(id) or id >= survey.sources.size } { return false }
-  decisions.has(group)
-    or (is_new_only_if_alone(survey, entry) and is_known_only_if_close(survey, sure_sigmas, entry))
+  is_decided(group, decisions)
+    or (is_new_only_if_alone(survey, entry)
+      and is_known_only_if_close(survey, sure_sigmas, entry)
+      and is_unmarked_only_if_alone(survey, entry))
 }
 
-// What's called new is a single mark that has no plausible partner anywhere in the catalog.
+spec fn is_decided(group: Part, decisions: Decisions) -> Bool {
+  decisions.get(group) is some(decided) and decided.size == group.size
+}
+
+spec fn stand_alone(survey: Survey, ids: [Size]) -> Bool {
+  is_cut_off(ids, survey.sources, survey.aligned)
+}
+
+// What's called new is a single mark that has no plausible partner anywhere in the catalog, and
+// that no other mark could be a repeat of.
 spec fn is_new_only_if_alone(survey: Survey, entry: Entry) -> Bool {
   if entry.outcome != :new { return true }
   [id] = entry.members else return false
   if id >= survey.sources.size { return false }
   mark = survey.sources[id]
-  mark.is_mark() and not has_plausible_partner(survey.sources, mark, survey.aligned[id])
+  mark.is_mark()
+    and not has_plausible_partner(survey.sources, mark, survey.aligned[id])
+    and stand_alone(survey, [id])
 }
 
-// What's called known is one mark and one reference, close together and alone in their group.
+// What's called known is one mark and one reference, close together and with no other neighbor.
 spec fn is_known_only_if_close(survey: Survey, sure_sigmas: F64, entry: Entry) -> Bool {
   if entry.outcome != :known { return true }
   [a, b] = entry.members else return false
+  survey.groups.has(entry.members) and is_close_lone_pair(survey, sure_sigmas, a, b)
+}
+
+spec fn is_close_lone_pair(survey: Survey, sure_sigmas: F64, a: Size, b: Size) -> Bool {
   if a >= survey.sources.size or b >= survey.sources.size { return false }
-  survey.groups.has(entry.members)
-    and survey.sources[a].side != survey.sources[b].side
-    and survey.sigmas(a, b) <= sure_sigmas
+  (one, other) = (survey.sources[a], survey.sources[b])
+  distance = F64(sky.separation(survey.aligned[a], survey.aligned[b]))
+  one.side != other.side
+    and distance / F64(one.sigma).hypot(F64(other.sigma)) <= sure_sigmas
+    and stand_alone(survey, [a, b])
+}
+
+// What's called not marked is a single reference that's no mark's partner.
+spec fn is_unmarked_only_if_alone(survey: Survey, entry: Entry) -> Bool {
+  entry.outcome != :unmarked or (entry.members is [id] and stand_alone(survey, [id]))
+}
+
+// An entry is settled just when its group was decided. It then has all the members to which the
+// scientist gave one number, and no others.
+spec fn follows_decision(survey: Survey, decisions: Decisions, entry: Entry) -> Bool {
+  group = survey.groups.get(entry.group) else return false
+  if not is_decided(group, decisions) { return entry.standing != :settled }
+  entry.standing == :settled and follows_labels(entry.members, group, decisions[group])
+}
+
+// An entry's words are true of its members, and only one that awaits review is undecided.
+spec fn is_labeled_rightly(survey: Survey, entry: Entry) -> Bool {
+  if any id in entry.members { id >= survey.sources.size } { return false }
+  has_mark = any id in entry.members { survey.sources[id].side == :mark }
+  has_reference = any id in entry.members { survey.sources[id].side == :reference }
+  is_kind_right = match entry.kind {
+    :unmatched => entry.members.size == 1
+    :matched => entry.members.size == 2 and has_mark and has_reference
+    :blend => entry.members.size > 2 or (entry.members.size == 2 and has_mark != has_reference)
+  }
+
+  is_outcome_right = match entry.outcome {
+    :known => has_mark and has_reference
+    :new => has_mark and not has_reference
+    :unmarked => has_reference and not has_mark
+    :undecided => true
+  }
+
+  is_kind_right
+    and is_outcome_right
+    and (entry.outcome == :undecided) == (entry.standing == :pending)
 }
 
 fn entries_of(survey: Survey, group: Size, decisions: Decisions, sure_sigmas: F64) -> List<Entry> {
@@ -86,11 +144,19 @@ fn entries_of(survey: Survey, group: Size, decisions: Decisions, sure_sigmas: F6
   }
 
   claim every entry in result { is_sound(survey, decisions, sure_sigmas, entry) }
+  claim every entry in result { follows_decision(survey, decisions, entry) }
+  claim every entry in result { is_labeled_rightly(survey, entry) }
 
   members = survey.groups[group]
   standing = standing_of(survey, members, decisions, sure_sigmas)
   if standing == :automatic { return [entry(survey, group, members, standing)] }
   parts = partition.by_label(members, reading_of(survey, members, decisions, sure_sigmas))
+  entries_for(survey, group, parts, standing)
+}
+
+fn entries_for(survey: Survey, group: Size, parts: [Part], standing: Standing) -> List<Entry> {
+  claim every id: Size { times_listed(result, id) == appearances(parts, id) }
+
   parts.map(part => entry(survey, group, part, standing))
 }
 
@@ -132,6 +198,8 @@ fn decision_on(members: Part, decisions: Decisions) -> Reading? {
 }
 
 fn entry(survey: Survey, group: Size, members: Part, standing: Standing) -> Entry {
+  claim if not members.is_empty() { is_labeled_rightly(survey, result) }
+
   marks = members.count(id => survey.sources[id].is_mark())
   references = members.size - marks
   outcome = if standing == :pending { Outcome.undecided } else { outcome_of(marks, references) }
