@@ -3,7 +3,7 @@ import ./doubt { Doubt }
 import ./partition { Part, appearances, follows_labels }
 import ./reading { Reading }
 import ./sky
-import ./survey { Survey, has_plausible_partner, is_cut_off }
+import ./survey { Survey, has_plausible_partner, is_cut_off, leads_to }
 
 // A decision is kept under its group's members. So if a change of offset gives a group a new
 // member, it's asked about again, and an old answer is never stretched to cover it.
@@ -37,6 +37,7 @@ pub fn entries(survey: Survey, decisions: Decisions, sure_sigmas: F64) -> List<E
   claim every entry in result { is_sound(survey, decisions, sure_sigmas, entry) }
   claim every entry in result { follows_decision(survey, decisions, entry) }
   claim every entry in result { is_labeled_rightly(survey, entry) }
+  claim every entry in result { waits_only_if_doubtful(survey, sure_sigmas, entry) }
 
   var all = List<Entry>()
   for group in 0..survey.groups.size {
@@ -106,6 +107,57 @@ spec fn is_unmarked_only_if_alone(survey: Survey, entry: Entry) -> Bool {
   entry.outcome != :unmarked or (entry.members is [id] and stand_alone(survey, [id]))
 }
 
+// Setting everything aside would keep the rules above. So a source that has no neighbor, or a close
+// pair that has no other, is one automatic entry unless the scientist has settled it.
+spec fn waits_only_if_doubtful(survey: Survey, sure_sigmas: F64, entry: Entry) -> Bool {
+  every ids: Part {
+    every id in ids {
+      if entry.standing != :settled
+          and entry.members.has(id)
+          and is_beyond_doubt(survey, sure_sigmas, ids) {
+        entry.standing == :automatic and entry.members == ids
+      }
+    }
+  }
+}
+
+spec fn is_beyond_doubt(survey: Survey, sure_sigmas: F64, ids: [Size]) -> Bool {
+  match ids {
+    [id] => stand_alone(survey, [id])
+    [a, b] =>
+      a < b and are_neighbors(survey, a, b) and is_close_lone_pair(survey, sure_sigmas, a, b)
+    else => false
+  }
+}
+
+spec fn are_neighbors(survey: Survey, a: Size, b: Size) -> Bool {
+  leads_to(survey.sources, survey.aligned, a, b) or leads_to(survey.sources, survey.aligned, b, a)
+}
+
+proof fn what_is_beyond_doubt_is_a_clear_group(
+  survey: Survey,
+  sure_sigmas: F64,
+  group: Size,
+  ids: Part,
+  id: Size,
+) {
+  require group < survey.groups.size and survey.groups[group].has(id) and ids.has(id)
+  require is_beyond_doubt(survey, sure_sigmas, ids)
+  claim survey.groups[group] == ids and doubt.is_clear(survey, ids, sure_sigmas)
+
+  members = survey.groups[group]
+  prove is_cut_off(ids, survey.sources, survey.aligned)
+  prove every member in members { ids.has(member) }
+  prove every each in ids { members.has(each) }
+  prove members[0] == ids[0]
+  prove if members.size > 1 { ids.size == 2 and members[1] == ids[1] }
+  prove if members.size > 2 { ids.has(members[2]) }
+  prove members.size == ids.size
+  prove if ids.size == 1 and survey.partners[id].size > 0 {
+    leads_to(survey.sources, survey.aligned, id, survey.partners[id][0])
+  }
+}
+
 // An entry is settled just when its group was decided. It then has all the members to which the
 // scientist gave one number, and no others.
 spec fn follows_decision(survey: Survey, decisions: Decisions, entry: Entry) -> Bool {
@@ -146,9 +198,20 @@ fn entries_of(survey: Survey, group: Size, decisions: Decisions, sure_sigmas: F6
   claim every entry in result { is_sound(survey, decisions, sure_sigmas, entry) }
   claim every entry in result { follows_decision(survey, decisions, entry) }
   claim every entry in result { is_labeled_rightly(survey, entry) }
+  claim every entry in result { waits_only_if_doubtful(survey, sure_sigmas, entry) }
 
   members = survey.groups[group]
   standing = standing_of(survey, members, decisions, sure_sigmas)
+  prove every ids: Part {
+    every id in ids {
+      if members.has(id) and is_beyond_doubt(survey, sure_sigmas, ids) {
+        members == ids and standing != :pending
+      }
+    }
+  } by {
+    what_is_beyond_doubt_is_a_clear_group(survey, sure_sigmas, group, ids, id)
+  }
+
   if standing == :automatic { return [entry(survey, group, members, standing)] }
   parts = partition.by_label(members, reading_of(survey, members, decisions, sure_sigmas))
   entries_for(survey, group, parts, standing)
