@@ -15,6 +15,10 @@ import ./session
 import ./summary { Summary }
 import ./workbench { Workbench }
 
+// The ledger lets a decided group off its rules, so Accept has to be the only way to decide one.
+claim never uses session.settle except [review.accept]
+claim never uses review.accept except [commands.press, CaseView]
+
 view Page() {
   <div class="app dark" on.keydown={commands.press(event)}>
     <Masthead/>

@@ -35,5 +35,7 @@ pub fn SavedField.field(self) -> Field? {
 
 // Decisions go by the places of sources in their field, so they'd be nonsense in any other.
 pub fn SavedWork.work_on(self, field_id: Int) -> Work {
+  claim if @field_id == field_id { identical(result, @work) } else { result.decisions.is_empty() }
+
   if @field_id == field_id { @work } else { Work {} }
 }

@@ -59,6 +59,17 @@ test "two tabs share the work, and neither can undo the other's" {
   expect heading(first) == "Set aside for review"
 }
 
+test "another tab's decisions aren't taken up when its field couldn't be saved" {
+  first = open_field()
+  second = open_tab("/")
+  second.set_storage_full(true)
+  load(second, hand_field)
+  second.set_storage_full(false)
+  call_hal_new(second)
+  wait(1s)
+  expect counts(second) == "2 1 4 3" and counts(first) == "1 2 4 2"
+}
+
 test "a field can be worked on when it can't be saved" {
   tab = open_tab("/")
   tab.set_storage_full(true)
