@@ -28,3 +28,20 @@ test "the first scene has sources on both sides of the wrap" {
   expect sources.count(it => it.position.ra < sky.degree) > 50
   expect sources.count(it => it.position.ra > 359 * sky.degree) > 50
 }
+
+test "a field gives the same offset and entries on the wrap as away from it" {
+  on_the_wrap = invent(:wrap, each(0..3))
+  turn = each(90 * sky.degree, sky.half_turn)
+  sources = on_the_wrap.sources.map(it => {
+    Source { ..it, position: Position { ..it.position, ra: sky.wrapped(it.position.ra + turn) } }
+  })
+
+  (here, there) = (matched(on_the_wrap), matched(Field { ..on_the_wrap, sources }))
+  expect here.0.minus(there.0).length() < 0.001 and here.1 == there.1
+}
+
+fn matched(open: Field) -> (Point, List<ledger.Entry>) {
+  found =
+    offset.poll(open.sources, open.chart()).estimate else panic("most galaxies are in both lists")
+  (found.step, ledger.entries(Survey(open.sources, open.chart(), found.step), Map(), 3.0))
+}
