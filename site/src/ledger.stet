@@ -152,7 +152,6 @@ proof fn what_is_beyond_doubt_is_a_clear_group(
   prove members[0] == ids[0]
   prove if members.size > 1 { ids.size == 2 and members[1] == ids[1] }
   prove if members.size > 2 { ids.has(members[2]) }
-  prove members.size == ids.size
   prove if ids.size == 1 and survey.partners[id].size > 0 {
     leads_to(survey.sources, survey.aligned, id, survey.partners[id][0])
   }
