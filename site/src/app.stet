@@ -17,7 +17,7 @@ import ./workbench { Workbench }
 
 // The ledger lets a decided group off its rules, so Accept has to be the only way to decide one.
 claim never uses session.settle except [review.accept]
-claim never uses review.accept except [commands.press, CaseView]
+claim never uses review.accept except [commands.press, case_view.Actions]
 
 view Page() {
   <div class="app dark" on.keydown={commands.press(event)}>

@@ -87,7 +87,7 @@ view Choice(case: Case, offer: Reading) {
   </label>
 }
 
-view Actions(case: Case) {
+pub view Actions(case: Case) {
   <footer>
     <span class="standing {case.standing.name}">{case.standing.label}</span>
     if case.standing == :settled {
