@@ -40,3 +40,8 @@ test "the histogram scales luck to the number of marks" {
   expect bins.map(bin => bin.real) == [2, 1, 0, 0, 0, 0, 0, 0, 0, 0]
   expect bins[1].by_luck == 2.5 and bins[9].by_luck == 1.25
 }
+
+test "if a misplaced mark always finds a galaxy, every match may be luck" {
+  trials = Trials { marks: 3, real: [0.5, 1.0, 4.0], count: 2, moved: [1.0, 2.0] }
+  expect trials.expected_matches(3.0) == 2.0
+}

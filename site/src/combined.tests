@@ -84,3 +84,9 @@ test "every entry loads again where it was, whatever the sources and however the
   expect reloaded(survey, decisions: decisions).map(it => (it.name, it.position, it.sigma))
     == written.map(it => (it.name, it.position, it.sigma))
 }
+
+test "an entry has the largest radius of its members, so what lay inside it still does" {
+  large = Source { ..reference("R", 0.0), radius: 9000 }
+  small = Source { ..mark("M", 0.0), radius: 2000 }
+  expect reloaded(surveyed([small, large])).map(it => it.radius) == [9000]
+}

@@ -34,3 +34,17 @@ test "the exported catalog is the one that was worked out by hand" with test_tab
   // The cells are compared, since the writer quotes a row that has a minus sign in it.
   expect tab.downloads().map(file => csv.rows(file.text(), ',')) == [csv.rows(expected, ',')]
 }
+
+test "the export gives the offset and the limit that were entered" with test_tabs {
+  tab = open_field()
+  tab.click("Checks")
+  tab.type("East, in arcseconds", "5.5")
+  tab.type("North, in arcseconds", "8.25")
+  tab.click("Use this")
+  tab.type("Match a lone pair without asking, up to 3.0σ", "4.5")
+  tab.press("tab")
+  tab.click("Export")
+  expect tab.downloads()[0].text().lines()[..4].join("; ")
+    == "# offset = entered; # offset_removed_east_arcsec = 5.500; "
+      + "# offset_removed_north_arcsec = 8.250; # match_limit_sigma = 4.5"
+}

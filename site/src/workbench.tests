@@ -134,4 +134,9 @@ test "the chance matches are the same on the page and in the file, and as worked
 
   // The bin from 2.5 to 3 has 31% of a circle's area, or 12 of the 150 marks, at 2.25 pixels each.
   expect (number_in(tab, ".luck:nth-of-type(13)", "height") else 0.0).is_near(27.0, 3.0)
+
+  // Half the limit has a quarter of the area, or 6.5%, so the 50 that missed stand for 3.5.
+  tab.type("Match a lone pair without asking, up to 3.0σ", "1.5")
+  tab.press("tab")
+  expect figure_after(tab.texts(css(".chance .finding"))[0], "about ").is_near(3.5, 0.5)
 }
