@@ -23,42 +23,71 @@ It's written in Stet, whose pages are experimental, and has been tried only in C
 
 Press `?` for the keys. The field and your decisions are kept in the browser.
 
-**Files** are CSV, of up to 20,000 rows each. They need `ra` and `dec`, in degrees or as `12:30:00`
-(hours) and `-05:15:00`. They may have `id`, `sigma` (the standard error along each axis) and
-`radius` (of the galaxy's light), the last two in arcseconds. One bad row or repeated id refuses the
-file, with its line number. So does a field in which a typical mark has over 50 candidates.
+**Files** are CSV, of up to 20,000 marks and 40,000 catalog rows. They need `ra` and `dec`, in
+degrees or as `12:30:00` (hours) and `-05:15:00`. They may have `id`, `sigma` (the standard error
+along each axis) and `radius` (of the galaxy's light), the last two in arcseconds. One bad row or
+repeated id refuses the file, with its line number. A field is refused too if a typical mark could
+be over 50 objects, counting itself.
 
 **The export** has a row for each entry. `#` lines at the top give the offset, the expected number
 of chance matches, and how many groups still await review. Those groups' entries follow the
 likeliest reading, and their outcome is `undecided`. A match's `chance_probability` is how often a
-misplaced mark comes as close to a catalog galaxy. The file can be loaded as a reference catalog.
+misplaced mark comes as close to a catalog galaxy.
+
+The export can be loaded as a reference catalog, so its sigmas are kept from 0.001″ to 3600″. Like
+any catalog, it has to be within 40,000 rows and 50 MB. Two files of 20,000 rows never give more
+rows than that, and the page tells you when a larger catalog has.
 
 ## The rules
 
-A partner is *plausible* if it's within 5σ, where σ combines both uncertainties, or if either object
-lies inside the other's radius. That's tried with the offset removed and without.
+Two objects *could be one* if they're within 5σ, where σ combines both uncertainties, or if either
+lies inside the other's radius. A mark's *partners* are the references that it could be once the
+offset is removed. Only if there are none is it tried where it was put, and a partner that's found
+there is always left for you to review. A mark's *neighbors* are its partners and the marks that it
+could be. Two references are never neighbors of each other.
 
 These are proved, for any objects, offset and decisions:
 
 - **The wrap is nowhere special.** Turning two positions about the poles never changes their
   separation, so a pair across 0° is exactly as close as it would be anywhere else (sky.stet).
-  The search for partners misses none by that measure (finder.stet).
-- **Every input object is in exactly one match, blend or unmatched entry** (ledger.stet).
-- **A mark with a plausible partner is never called new,** unless you've decided its group
-  (ledger.stet, survey.stet).
+- **A mark's partners are exactly those above,** and a group is exactly the objects that a chain of
+  neighbors joins (finder.stet, survey.stet).
+- **Every input object is in exactly one match, blend or unmatched entry.** A match is one mark and
+  one reference, an unmatched entry is one object, and a blend is anything else. A known entry has
+  both marks and references, a new one only marks, and one that's not marked only references. This
+  and the next four are in ledger.stet.
+- **A mark that could be a reference is never called new,** with the offset removed or without,
+  unless you've decided its group. Nor is one that could be another mark.
 - **Nothing doubtful is called known without you.** What the page calls known by itself is one mark
-  and one reference, within your limit and alone in their group (ledger.stet).
+  and one reference, within your limit, and neither has any other neighbor. What it calls not marked
+  by itself is no mark's partner.
+- **What's clear isn't set aside.** Unless you've decided otherwise, a mark with no neighbor is new,
+  a reference with none is not marked, and a mark is matched to a partner within your limit if
+  neither has another neighbor.
+- **A settled group's entries are the ones that you chose.** Two of its members are in one entry
+  just when your decision puts them together. No other group is called settled.
+- **No offset is measured without three supporting pairs,** no two of which share a reference or
+  have marks that could be one (offset.stet). That those pairs agree with it is only tested.
+- **Saved work gives no decisions to a field with another id** (saving.stet). Keeping the ids in
+  step with the fields, across reloads and tabs, is only tested.
 
-These are only tested:
+The compiler also checks that only the code for Accept and for the keys can make a decision
+(app.stet). Undo, Redo, a reload and another tab can bring one back.
+
+The proofs stop at the list of entries, and say nothing of a call that panics. These are only
+tested:
 
 - The trigonometry: how large a separation is, and where removing the offset puts a mark. The
-  proofs take both as given.
-- That neighbors end up in one group, that a mark with nothing near it *is* called new, and that a
-  close, lone pair *is* matched.
-- Estimating the offset and the chance matches, spotting blends, labeling an entry as a match, a
-  blend or unmatched, and ranking a group's readings.
-- Reading files, writing the export, saving, and all that the page shows. The page tests read the
-  figures, the table, the pictures and the export back against a field that was worked out by hand.
+  proofs take both as given. model.tests checks them, and the entries, against a flat model that's
+  laid on the wrap, on a pole and anywhere else.
+- That the estimated offset is right, stands out from luck, and is the same on the wrap as off it.
+- Estimating the chance matches, spotting blends and ranking a group's readings. That a partner
+  which fits only unshifted is left for review is tested too.
+- Reading files, writing the export, loading it again, saving, and all that the page shows. That
+  includes handing the rules the right offset, limit and decisions. The page tests read the figures,
+  the table, the pictures and the export back against a field that was worked out by hand.
+
+The limits on a file's rows, angles and uncertainties are checked as it's read.
 
 ## What it assumes
 
@@ -66,6 +95,8 @@ These are only tested:
   within 60″, or 20 times the marks' typical sigma if that's more. If none stands out from luck, the
   page warns you and removes none, so a shifted mark may then look new. So may one under a wrong
   offset that you've entered.
+- Each galaxy has one say in the offset: of marks that could be one, only the most precise votes.
+  Luck can still pass for an offset, which is meant to happen in under 1 of 100 unrelated fields.
 - The catalog covers all the sky that was marked. "New" only means that it isn't in your file.
 - Chance matches are estimated by moving each mark 10 to 20σ and counting how often it still lands
   on a galaxy. The figure covers every mark within your limit of a partner, including those under
