@@ -36,7 +36,7 @@ misplaced mark comes as close to a catalog galaxy.
 
 The export can be loaded as a reference catalog, so its sigmas are kept from 0.001″ to 3600″. Like
 any catalog, it has to be within 40,000 rows and 50 MB. Two files of 20,000 rows never give more
-rows than that, and the page tells you when a larger catalog has.
+rows than that. A larger catalog can, and the page then tells you as you export.
 
 ## The rules
 
