@@ -73,6 +73,17 @@ test "three marks of one galaxy measure no offset, and the page warns of it" {
   expect tab.texts(css(".summary .figure"))[4] == "0.00\u{2033}"
 }
 
+// The true offset is 10. The rough marks make it 11, give or take 1.
+test "a precise mark isn't called new for missing its galaxy by the offset's own error" {
+  var sources: List<Source> = [mark("Fine", 10.0, sigma: 100), reference("R", 0.0, sigma: 100)]
+  for id in 1..=4 {
+    sources.push(mark("M{id}", 150.0 * F64(id) + 11.0, sigma: 2000))
+    sources.push(reference("R{id}", 150.0 * F64(id), sigma: 100))
+  }
+
+  expect counts(open_field(sources: sources)) == "0 0 5 0"
+}
+
 test "every view fits a phone" {
   tab = open_tab("/")
   tab.resize(360, 740)
