@@ -48,7 +48,7 @@ fn trials_of(
 ) -> List<F64> {
   seeker = survey.sources[mark]
   sigma = F64(seeker.sigma).hypot(typical_error) / F64(sky.arcsecond)
-  chart = Plane { center: survey.aligned[mark] }
+  chart = Plane { center: survey.aligned[mark].position }
   var nearest = List<F64>()
   for turn in 0..moves {
     length = 10.0 * sigma * (1.0 + 3.0 * (F64(turn) + 0.5) / F64(moves)).sqrt()
@@ -56,7 +56,7 @@ fn trials_of(
     strangers =
       references.plausible(seeker, position).filter(id => not survey.partners[mark].has(id))
     distances = strangers.map(id => {
-      F64(sky.separation(position, survey.aligned[id]))
+      F64(sky.separation(position, survey.aligned[id].position))
         / source.combined_sigma(seeker, survey.sources[id])
     })
 

@@ -58,7 +58,7 @@ fn galaxy(survey: Survey, entry: Entry, trials: Trials) -> Galaxy {
 // A blend's center is known no better than its members agree about it.
 fn blend_center(survey: Survey, members: [Size]) -> (Position, F64) {
   (position, sigma) = survey.midpoint(members)
-  squares = members.sum(id => F64(sky.separation(position, survey.aligned[id])).powi(2))
+  squares = members.sum(id => F64(sky.separation(position, survey.aligned[id].position)).powi(2))
   (position, max(sigma, (squares / F64(2 * members.size * (members.size - 1))).sqrt()))
 }
 

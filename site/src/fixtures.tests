@@ -2,7 +2,7 @@
 import ./plane { Plane, Point }
 import ./sky { Position }
 import ./source { Source, Uncertainty }
-import ./survey { Survey }
+import ./survey { OffsetError, Survey }
 
 pub fn at(east: F64, north: F64) -> Position {
   Position {
@@ -22,8 +22,8 @@ pub fn reference(name: Str, east: F64, north: F64 = 0.0, sigma: Uncertainty = 60
 
 pub const chart = Plane { center: Position { ra: 0, dec: 0 } }
 
-pub fn surveyed(sources: [Source], offset: Point = Point {}) -> Survey {
-  Survey(sources, chart, offset)
+pub fn surveyed(sources: [Source], offset: Point = Point {}, error: OffsetError = 0) -> Survey {
+  Survey(sources, chart, offset, error)
 }
 
 type Step = Int where -15 <= it <= 15

@@ -95,9 +95,9 @@ spec fn is_known_only_if_close(survey: Survey, sure_sigmas: F64, entry: Entry) -
 
 spec fn is_close_lone_pair(survey: Survey, sure_sigmas: F64, a: Size, b: Size) -> Bool {
   if a >= survey.sources.size or b >= survey.sources.size { return false }
-  (one, other) = (survey.sources[a], survey.sources[b])
-  distance = F64(sky.separation(survey.aligned[a], survey.aligned[b]))
-  one.side != other.side
+  (one, other) = (survey.aligned[a], survey.aligned[b])
+  distance = F64(sky.separation(one.position, other.position))
+  survey.sources[a].side != survey.sources[b].side
     and distance / F64(one.sigma).hypot(F64(other.sigma)) <= sure_sigmas
     and stand_alone(survey, [a, b])
 }

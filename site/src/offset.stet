@@ -8,6 +8,7 @@ import ./plane { Plane, Point }
 import ./sky
 import ./source { Source }
 import ./statistics
+import ./survey { OffsetError }
 
 const least_search_radius = 60 * sky.arcsecond
 const most_voters = 1500
@@ -26,6 +27,9 @@ pub data Estimate { step: Point, error: F64, supporters: List<Vote> }
 
 // There's no estimate if no pile stands out.
 pub data Poll { search_radius: F64, votes: List<Vote>, estimate: Estimate? }
+
+// Three pairs of the largest sigmas give an error of under a degree.
+pub fn Poll.error(self) -> OffsetError { sky.from_degrees((@estimate?.error else 0.0) / 3600.0) }
 
 pub fn poll(sources: [Source], chart: Plane) -> Poll {
   // No offset is measured on the word of one galaxy, or of two.

@@ -1,5 +1,6 @@
 import random { Rng }
-import ./fixtures { chart, mark, reference }
+import ./fixtures { chart, mark, reference, surveyed }
+import ./ledger
 
 // Four galaxies, too far apart for any wrong pairs.
 const catalog: List<Source> = [
@@ -139,5 +140,35 @@ test "the search reaches 60 arcseconds, or 20 times the marks' typical sigma" {
   for shift in [reach - 1.0, reach + 1.0] {
     marks = List.filled_by(8, id => mark("M", 300.0 * F64(id), north: shift, sigma: sigma))
     expect (poll(marks + galaxies, chart).estimate is none) == (shift > reach)
+  }
+}
+
+const true_shift = Point { east: 12.0, north: -9.0 }
+
+// Each sigma is that of one mark of a cataloged galaxy, and is honest.
+fn marked_with(edit rng: Rng, sigmas: [Int], width: F64) -> List<Source> {
+  var sources = List<Source>()
+  for sigma in sigmas {
+    galaxy = anywhere(edit rng, width)
+    miss = Point { east: rng.normal(), north: rng.normal() }.times(sky.in_arcseconds(sigma))
+    put = galaxy.plus(true_shift).plus(miss)
+    sources.push(mark("M", put.east, north: put.north, sigma: sigma))
+    sources.push(reference("R", galaxy.east, north: galaxy.north, sigma: 50))
+  }
+
+  sources
+}
+
+test "under a measured offset, no mark of a cataloged galaxy is new, whatever the mix of sigmas" {
+  (fine, rough) = (each(20, 100, 500), each(1000, 3000))
+  (fine_count, rough_count) = each((1, 7), (2, 30), (10, 10))
+  sigmas = List.filled(fine_count, fine) + List.filled(rough_count, rough)
+  for seed in 0..10 {
+    var rng = random.new(seed)
+    sources = marked_with(edit rng, sigmas, 1000.0)
+    polled = poll(sources, chart)
+    found = polled.estimate else panic("every galaxy is marked")
+    survey = surveyed(sources, offset: found.step, error: polled.error())
+    expect ledger.entries(survey, Map(), 3.0).count(it => it.outcome == :new) == 0
   }
 }

@@ -55,7 +55,7 @@ pub live offset_origin: OffsetOrigin = match (@work.own_offset, @poll.estimate) 
   (none, none) => :not_found
 }
 
-pub live survey = Survey(@field.sources, @chart, @removed_offset)
+pub live survey = Survey(@field.sources, @chart, @removed_offset, @poll.error())
 pub live trials = chance.run_trials(@survey)
 pub live entries = ledger.entries(@survey, @decisions, @sure_sigmas)
 pub live tally = Tally.of(@entries)

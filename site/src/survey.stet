@@ -6,19 +6,22 @@ import ./plane { Plane, Point }
 import ./sky { Position }
 import ./source { Source }
 
+// The standard error of the offset along each axis.
+pub type OffsetError = Int where 0 <= it <= sky.degree
+
 // A source is known by its place in `sources`, which is also its place in the next two lists.
 pub type Survey {
   pub readonly sources: List<Source>,
-  // Where each source is once the marks' shared offset has been removed.
-  pub readonly aligned: List<Position>,
+  // Each source as it is once the marks' shared offset has been removed.
+  pub readonly aligned: List<Source>,
   // The references that each mark could be of, by the rule in `is_partner`.
   pub readonly partners: List<List<Size>>,
   // Sources are in one group if a chain of neighbors joins them.
   pub readonly groups: List<Part>,
 }
   claim @aligned.size == @sources.size and @partners.size == @sources.size
-  // The offset moves no reference.
-  claim every id, each in @sources { each.is_mark() or @aligned[id] == each.position }
+  // The offset changes no reference.
+  claim every id, each in @sources { each.is_mark() or @aligned[id] == each }
   claim are_the_partners(@partners, @sources, @aligned)
   // Every source is in exactly one group.
   claim every id in 0..@sources.size { appearances(@groups, id) == 1 }
@@ -40,15 +43,19 @@ pub type Survey {
 
 // A mark's partners are the references that it could be once the offset is removed. Only if there
 // are none is it tried where it was put.
-pub spec fn is_partner(sources: [Source], aligned: [Position], id: Size, other: Size) -> Bool {
+pub spec fn is_partner(sources: [Source], aligned: [Source], id: Size, other: Size) -> Bool {
   if id >= sources.size or id >= aligned.size or other >= sources.size { return false }
-  (mark, reference) = (sources[id], sources[other])
+  (mark, moved, reference) = (sources[id], aligned[id], sources[other])
   if not mark.is_mark() or reference.is_mark() { return false }
-  fits_any = any each in sources { not each.is_mark() and could_be_one(mark, aligned[id], each) }
-  could_be_one(mark, if fits_any { aligned[id] } else { mark.position }, reference)
+  fits_any = any each in sources {
+    not each.is_mark() and could_be_one(moved, moved.position, each)
+  }
+
+  tried = if fits_any { moved } else { mark }
+  could_be_one(tried, tried.position, reference)
 }
 
-spec fn are_the_partners(partners: [List<Size>], sources: [Source], aligned: [Position]) -> Bool {
+spec fn are_the_partners(partners: [List<Size>], sources: [Source], aligned: [Source]) -> Bool {
   every id, listed in partners {
     every other: Size { listed.has(other) == is_partner(sources, aligned, id, other) }
   }
@@ -56,14 +63,14 @@ spec fn are_the_partners(partners: [List<Size>], sources: [Source], aligned: [Po
 
 // A mark's neighbors are its partners, and the marks that it could be a repeat of. Two references
 // are never neighbors.
-pub spec fn leads_to(sources: [Source], aligned: [Position], id: Size, other: Size) -> Bool {
+pub spec fn leads_to(sources: [Source], aligned: [Source], id: Size, other: Size) -> Bool {
   if id >= sources.size or other >= sources.size or not sources[id].is_mark() { return false }
   if not sources[other].is_mark() { return is_partner(sources, aligned, id, other) }
   could_be_one(sources[id], sources[id].position, sources[other])
 }
 
 // Whether none of these sources has a neighbor among the rest.
-pub spec fn is_cut_off(ids: [Size], sources: [Source], aligned: [Position]) -> Bool {
+pub spec fn is_cut_off(ids: [Size], sources: [Source], aligned: [Source]) -> Bool {
   every a in 0..sources.size {
     every b in 0..sources.size {
       if leads_to(sources, aligned, a, b) { ids.has(a) == ids.has(b) }
@@ -72,7 +79,7 @@ pub spec fn is_cut_off(ids: [Size], sources: [Source], aligned: [Position]) -> B
 }
 
 // Whether every way of splitting these sources would part two neighbors.
-pub spec fn is_one_piece(ids: [Size], sources: [Source], aligned: [Position]) -> Bool {
+pub spec fn is_one_piece(ids: [Size], sources: [Source], aligned: [Source]) -> Bool {
   every island: Part {
     if is_cut_off(island, sources, aligned) {
       every a in ids {
@@ -84,24 +91,33 @@ pub spec fn is_one_piece(ids: [Size], sources: [Source], aligned: [Position]) ->
 
 // Whether a mark could be any reference, with the offset removed or without. It then has a partner,
 // so a wrong offset can't make a mark new that was put right on top of a galaxy.
-pub spec fn has_plausible_partner(sources: [Source], mark: Source, aligned: Position) -> Bool {
+pub spec fn has_plausible_partner(sources: [Source], mark: Source, aligned: Source) -> Bool {
   any other in sources {
     not other.is_mark()
-      and (could_be_one(mark, aligned, other) or could_be_one(mark, mark.position, other))
+      and (could_be_one(aligned, aligned.position, other)
+        or could_be_one(mark, mark.position, other))
   }
 }
 
 // The offset is the step on this chart from a galaxy to where the volunteers mark it.
-pub fn Survey.new(sources: [Source], chart: Plane, offset: Point) -> Survey {
+pub fn Survey.new(
+  sources: [Source],
+  chart: Plane,
+  offset: Point,
+  offset_error: OffsetError,
+) -> Survey {
   claim result.sources == sources
   claim every id, each in sources {
     if each.is_mark() {
-      result.aligned[id] == chart.moved(each.position, offset.times(-1.0))
+      result.aligned[id].position == chart.moved(each.position, offset.times(-1.0))
+        and result.aligned[id].radius == each.radius
+        and combines(result.aligned[id].sigma, each.sigma, offset_error)
     }
   }
 
   aligned = sources.map(each => {
-    if each.is_mark() { chart.moved(each.position, offset.times(-1.0)) } else { each.position }
+    if not each.is_mark() { return each }
+    Source { ..each, position: chart.moved(each.position, offset.times(-1.0)) }
   })
 
   references = Finder(sources, :reference)
@@ -109,32 +125,39 @@ pub fn Survey.new(sources: [Source], chart: Plane, offset: Point) -> Survey {
   Survey { sources, aligned, partners, groups: gather(sources, aligned, partners) }
 }
 
-fn partners_of(mark: Source, aligned: Position, references: Finder) -> List<Size> {
+// A mark that has been moved is known no better than the offset that moved it. The two errors add
+// in quadrature, to the milliarcsecond and up to the largest sigma.
+spec fn combines(sigma: Int, own: Int, offset_error: Int) -> Bool {
+  variance = own * own + offset_error * offset_error
+  sigma * sigma <= variance and (variance < (sigma + 1) * (sigma + 1) or sigma == sky.degree)
+}
+
+fn partners_of(mark: Source, aligned: Source, references: Finder) -> List<Size> {
   claim every listed in references.south_to_north {
-    is_plausible =
-      could_be_one(mark, aligned, listed.source) or could_be_one(mark, mark.position, listed.source)
+    is_plausible = could_be_one(aligned, aligned.position, listed.source)
+      or could_be_one(mark, mark.position, listed.source)
     if mark.is_mark() and is_plausible { not result.is_empty() }
   }
 
   spec fits_any = any listed in references.south_to_north {
-    could_be_one(mark, aligned, listed.source)
+    could_be_one(aligned, aligned.position, listed.source)
   }
 
-  spec tried_at = if fits_any { aligned } else { mark.position }
+  spec tried = if fits_any { aligned } else { mark }
   claim every id: Size {
     result.has(id)
       == (mark.is_mark() and any listed in references.south_to_north {
-        listed.id == id and could_be_one(mark, tried_at, listed.source)
+        listed.id == id and could_be_one(tried, tried.position, listed.source)
       })
   }
 
   if not mark.is_mark() { return [] }
-  found = references.plausible(mark, aligned)
+  found = references.plausible(aligned, aligned.position)
   if found.is_empty() { references.plausible(mark, mark.position) } else { found }
 }
 
 // Marks are joined to each other too, since a new galaxy may have been marked twice.
-fn gather(sources: [Source], aligned: [Position], partners: [List<Size>]) -> List<Part> {
+fn gather(sources: [Source], aligned: [Source], partners: [List<Size>]) -> List<Part> {
   proved require partners.size == sources.size and are_the_partners(partners, sources, aligned)
   claim every id in 0..sources.size { appearances(result, id) == 1 }
   claim every group in result {
@@ -178,7 +201,7 @@ spec fn joins_neighbors_below(
   end: Size,
   joined: UnionFind,
   sources: [Source],
-  aligned: [Position],
+  aligned: [Source],
 ) -> Bool {
   every a in 0..end {
     every b in 0..sources.size {
@@ -187,7 +210,7 @@ spec fn joins_neighbors_below(
   }
 }
 
-spec fn joins_only_neighbors(joined: UnionFind, sources: [Source], aligned: [Position]) -> Bool {
+spec fn joins_only_neighbors(joined: UnionFind, sources: [Source], aligned: [Source]) -> Bool {
   every island: Part {
     if is_cut_off(island, sources, aligned) {
       every a in 0..sources.size {
@@ -207,7 +230,9 @@ pub fn Survey.references_in(self, part: [Size]) -> List<Size> {
   part.filter(id => not @sources[id].is_mark())
 }
 
-pub fn Survey.distance(self, a: Size, b: Size) -> Int { sky.separation(@aligned[a], @aligned[b]) }
+pub fn Survey.distance(self, a: Size, b: Size) -> Int {
+  sky.separation(@aligned[a].position, @aligned[b].position)
+}
 
 // The distance between two sources, in their combined standard errors.
 pub fn Survey.sigmas(self, a: Size, b: Size) -> F64 {
@@ -216,7 +241,7 @@ pub fn Survey.sigmas(self, a: Size, b: Size) -> F64 {
 
 // The best position for a galaxy that these sources are all of, and its standard error.
 pub fn Survey.center(self, part: [Size]) -> (Position, F64) {
-  weighted = part.map(id => (@aligned[id], 1.0 / F64(@sources[id].sigma).powi(2)))
+  weighted = part.map(id => (@aligned[id].position, 1.0 / F64(@sources[id].sigma).powi(2)))
   (plane.mean(weighted), 1.0 / weighted.sum(each => each.1).sqrt())
 }
 
@@ -224,5 +249,5 @@ pub fn Survey.center(self, part: [Size]) -> (Position, F64) {
 // places on a galaxy, so the best measured of them is no likelier to be its center.
 pub fn Survey.midpoint(self, part: [Size]) -> (Position, F64) {
   variance = part.sum(id => F64(@sources[id].sigma).powi(2))
-  (plane.mean(part.map(id => (@aligned[id], 1.0))), variance.sqrt() / F64(part.size))
+  (plane.mean(part.map(id => (@aligned[id].position, 1.0))), variance.sqrt() / F64(part.size))
 }

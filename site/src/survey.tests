@@ -3,7 +3,7 @@ import ./fixtures { Sketch, at, drawn, mark, reference, surveyed }
 test "the offset is taken off the marks alone" {
   survey =
     surveyed([mark("M", 6.0, -8.0), reference("R", -1.0)], offset: Point { east: 7.0, north: -8.0 })
-  expect survey.aligned == [at(-1.0, 0.0), at(-1.0, 0.0)]
+  expect survey.aligned.map(it => it.position) == [at(-1.0, 0.0), at(-1.0, 0.0)]
   expect survey.groups == [[0, 1]]
 }
 
@@ -35,7 +35,7 @@ test "a mark is in the group of each source that it could be one with" (sketches
   for group in survey.groups {
     for id in survey.marks_in(group) {
       for other_id, other in survey.sources {
-        if could_be_one(survey.sources[id], survey.aligned[id], other) {
+        if could_be_one(survey.sources[id], survey.aligned[id].position, other) {
           expect group.has(other_id)
         }
       }
