@@ -42,9 +42,10 @@ rows than that. A larger catalog can, and the page then tells you as you export.
 
 Two objects *could be one* if they're within 5σ, where σ combines both uncertainties, or if either
 lies inside the other's radius. A mark's *partners* are the references that it could be once the
-offset is removed. Only if there are none is it tried where it was put, and a partner that's found
-there is always left for you to review. A mark's *neighbors* are its partners and the marks that it
-could be. Two references are never neighbors of each other.
+offset is removed, which adds the measured offset's error to the mark's own. Only if there are none
+is it tried where it was put, and a partner that's found there is always left for you to review. A
+mark's *neighbors* are its partners and the marks that it could be. Two references are never
+neighbors of each other.
 
 These are proved, for any objects, offset and decisions:
 
@@ -94,7 +95,7 @@ The limits on a file's rows, angles and uncertainties are checked as it's read.
 - The offset is one shift of the whole field, with no rotation or change of scale. It's looked for
   within 60″, or 20 times the marks' typical sigma if that's more. If none stands out from luck, the
   page warns you and removes none, so a shifted mark may then look new. So may one under a wrong
-  offset that you've entered.
+  offset that you've entered. Yours is taken to have the measured one's error, or else none.
 - Each galaxy has one say in the offset: of marks that could be one, only the most precise votes.
   Luck can still pass for an offset, which is meant to happen in under 1 of 100 unrelated fields.
 - The catalog covers all the sky that was marked. "New" only means that it isn't in your file.

@@ -12,7 +12,7 @@ test "the doubtful groups are settled in turn, and the figures follow" {
   expect heading(tab) == "A loose fit" and counts(tab) == "1 1 4 2"
   expect tab.is_visible("and 1 known blend")
   expect tab.texts(css(".choice small"))
-    == ["Hal is Hoag (4.0\u{2033}, 4.0σ)", "Hal is new · Hoag wasn't marked"]
+    == ["Hal is Hoag (4.0\u{2033}, 3.6σ)", "Hal is new · Hoag wasn't marked"]
 
   choose(tab, "2 galaxies, 1 new")
   expect counts(tab) == "1 1 4 2"

@@ -46,9 +46,9 @@ fn trials_of(
   typical_error: F64,
   moves: Int,
 ) -> List<F64> {
-  seeker = survey.sources[mark]
+  seeker = survey.aligned[mark]
   sigma = F64(seeker.sigma).hypot(typical_error) / F64(sky.arcsecond)
-  chart = Plane { center: survey.aligned[mark].position }
+  chart = Plane { center: seeker.position }
   var nearest = List<F64>()
   for turn in 0..moves {
     length = 10.0 * sigma * (1.0 + 3.0 * (F64(turn) + 0.5) / F64(moves)).sqrt()

@@ -40,11 +40,8 @@ pub fn about(survey: Survey, group: [Size], sure_sigmas: F64) -> Doubt {
 
 // Whether a mark could be of this reference once the offset has been removed.
 pub fn fits(survey: Survey, mark: Size, reference: Size) -> Bool {
-  finder.could_be_one(
-    survey.sources[mark],
-    survey.aligned[mark].position,
-    survey.sources[reference],
-  )
+  moved = survey.aligned[mark]
+  finder.could_be_one(moved, moved.position, survey.sources[reference])
 }
 
 // Whether several sources look like records of a single one. Either each of them agrees with it,
@@ -53,6 +50,6 @@ fn surround(survey: Survey, several: [Size], single: Size, sure_sigmas: F64) -> 
   if several.all(id => survey.sigmas(id, single) <= sure_sigmas) { return true }
   (center, center_sigma) = survey.midpoint(several)
   miss = sky.separation(center, survey.aligned[single].position)
-  agrees = F64(miss) <= sure_sigmas * center_sigma.hypot(F64(survey.sources[single].sigma))
+  agrees = F64(miss) <= sure_sigmas * center_sigma.hypot(F64(survey.aligned[single].sigma))
   agrees and several.all(id => miss < survey.distance(id, single))
 }

@@ -36,3 +36,8 @@ test "a blend is spotted when one of its halves is much better measured" {
   halves = [reference("R", -3.0, sigma: 100), reference("S", 3.0, sigma: 400)]
   expect doubt_of([mark("M", 0.0), halves[0], halves[1]]) == :listed_twice
 }
+
+test "a pair that only the offset's error makes plausible is a loose fit" {
+  survey = surveyed([mark("M", 0.0), reference("R", 6.0)], error: 1000)
+  expect survey.groups == [[0, 1]] and about(survey, [0, 1], 3.0) == :far
+}

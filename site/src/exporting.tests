@@ -2,7 +2,8 @@ import csv
 import test_tabs
 import ./page_steps { open_field }
 
-// A match lies 0.36 of the way from its reference to its mark, since their errors are 0.6 and 0.8.
+// With the offset's error of 0.5, a mark's error of 0.8 becomes 0.943. A reference's is 0.6, so a
+// match lies 0.288 of the way from its reference to its mark.
 // No moved mark finds a partner in so empty a field, so each chance is 1 in 6,001.
 const expected = """
   # offset = measured
@@ -12,13 +13,13 @@ const expected = """
   # expected_chance_matches = 0.00
   # groups_awaiting_review = 1
   id,ra,dec,sigma_arcsec,radius_arcsec,entry,outcome,decided,marks,references,separation_arcsec,separation_sigma,chance_probability
-  G00001,0.0000778,0.0000000,0.480,0.000,match,known,automatic,Ada,Andromeda,2.000,2.00,0.00017
-  G00002,0.0279778,0.0166667,0.480,0.000,match,known,automatic,Bo,Bode,2.000,2.00,0.00017
-  G00003,359.9722222,0.0166667,0.480,0.000,match,known,automatic,Cy,Cigar,0.000,0.00,0.00017
-  G00004,359.9722222,-0.0166667,0.480,0.000,match,known,automatic,Di,Draco,0.000,0.00,0.00017
-  G00005,0.0138889,-0.0083333,0.800,0.000,unmatched,new,automatic,Ed,,,,
+  G00001,0.0001178,0.0000000,0.506,0.000,match,known,automatic,Ada,Andromeda,2.000,1.79,0.00017
+  G00002,0.0279378,0.0166667,0.506,0.000,match,known,automatic,Bo,Bode,2.000,1.79,0.00017
+  G00003,359.9722222,0.0166667,0.506,0.000,match,known,automatic,Cy,Cigar,0.000,0.00,0.00017
+  G00004,359.9722222,-0.0166667,0.506,0.000,match,known,automatic,Di,Draco,0.000,0.00,0.00017
+  G00005,0.0138889,-0.0083333,0.943,0.000,unmatched,new,automatic,Ed,,,,
   G00006,0.0277778,-0.0166667,1.633,0.000,blend,known,settled,Flo|Gus,Fornax,,,
-  G00008,0.0000000,0.0170667,0.480,0.000,match,undecided,pending,Hal,Hoag,4.000,4.00,0.00017
+  G00008,0.0000000,0.0169869,0.506,0.000,match,undecided,pending,Hal,Hoag,4.000,3.58,0.00017
   G00015,359.9861111,0.0083333,0.600,0.000,unmatched,unmarked,automatic,,Izar,,,
   G00016,359.9861111,-0.0083333,0.600,0.000,unmatched,unmarked,automatic,,Jelly,,,
 

@@ -9,7 +9,8 @@ fn shifted(name: Str, east: F64, north: F64) -> Source {
   mark(name, east + 6.0, north: north + 8.0)
 }
 
-// A mark and a reference have a combined error of one arcsecond. The wrap is where east is 0.
+// A mark and a reference have a combined error of one arcsecond, or 1.118 with the offset's error
+// of 0.5. The wrap is where east is 0.
 pub const hand_field: List<Source> = [
   shifted("Ada", -1.0, 0.0),   // It's 2 from Andromeda, across the wrap.
   shifted("Bo", 102.0, 60.0),  // It's 2 from Bode, the other way.

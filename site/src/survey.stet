@@ -18,6 +18,7 @@ pub type Survey {
   pub readonly partners: List<List<Size>>,
   // Sources are in one group if a chain of neighbors joins them.
   pub readonly groups: List<Part>,
+  offset_error: OffsetError,
 }
   claim @aligned.size == @sources.size and @partners.size == @sources.size
   // The offset changes no reference.
@@ -116,13 +117,18 @@ pub fn Survey.new(
   }
 
   aligned = sources.map(each => {
-    if not each.is_mark() { return each }
-    Source { ..each, position: chart.moved(each.position, offset.times(-1.0)) }
+    if each.is_mark() { align(each, chart, offset, offset_error) } else { each }
   })
 
   references = Finder(sources, :reference)
   partners = List.filled_by(sources.size, id => partners_of(sources[id], aligned[id], references))
-  Survey { sources, aligned, partners, groups: gather(sources, aligned, partners) }
+  Survey { sources, aligned, partners, groups: gather(sources, aligned, partners), offset_error }
+}
+
+fn align(mark: Source, chart: Plane, offset: Point, offset_error: OffsetError) -> Source {
+  variance = mark.sigma * mark.sigma + offset_error * offset_error
+  position = chart.moved(mark.position, offset.times(-1.0))
+  Source { ..mark, position, sigma: min(variance.isqrt(), sky.degree) }
 }
 
 // A mark that has been moved is known no better than the offset that moved it. The two errors add
@@ -234,20 +240,29 @@ pub fn Survey.distance(self, a: Size, b: Size) -> Int {
   sky.separation(@aligned[a].position, @aligned[b].position)
 }
 
-// The distance between two sources, in their combined standard errors.
+// The distance between two sources, in their combined standard errors. Two marks are moved alike,
+// so the offset's error doesn't come between them.
 pub fn Survey.sigmas(self, a: Size, b: Size) -> F64 {
-  F64(@distance(a, b)) / source.combined_sigma(@sources[a], @sources[b])
+  sigma = if @sources[a].side == @sources[b].side {
+    source.combined_sigma(@sources[a], @sources[b])
+  } else {
+    source.combined_sigma(@aligned[a], @aligned[b])
+  }
+
+  F64(@distance(a, b)) / sigma
 }
 
 // The best position for a galaxy that these sources are all of, and its standard error.
 pub fn Survey.center(self, part: [Size]) -> (Position, F64) {
-  weighted = part.map(id => (@aligned[id].position, 1.0 / F64(@sources[id].sigma).powi(2)))
+  weighted = part.map(id => (@aligned[id].position, 1.0 / F64(@aligned[id].sigma).powi(2)))
   (plane.mean(weighted), 1.0 / weighted.sum(each => each.1).sqrt())
 }
 
 // The plain middle of these sources, and its standard error. The parts of a blend are different
-// places on a galaxy, so the best measured of them is no likelier to be its center.
+// places on a galaxy, so the best measured of them is no likelier to be its center. The marks share
+// the offset's error, so that doesn't average out.
 pub fn Survey.midpoint(self, part: [Size]) -> (Position, F64) {
-  variance = part.sum(id => F64(@sources[id].sigma).powi(2))
+  shared = F64(@marks_in(part).size * @offset_error)
+  variance = part.sum(id => F64(@sources[id].sigma).powi(2)) + shared.powi(2)
   (plane.mean(part.map(id => (@aligned[id].position, 1.0))), variance.sqrt() / F64(part.size))
 }

@@ -49,3 +49,16 @@ test "a center leans toward the more certain position" {
   expect position == at(6.0, 0.0) and sigma.is_near(480.0, 1e-6)
   expect survey.sigmas(0, 1) == 25.0
 }
+
+test "the offset's error comes between a mark and a reference, and doesn't average out" {
+  sources = [
+    mark("A", 0.0, sigma: 300),
+    mark("B", 1.0, sigma: 400),
+    reference("R", 13.0, sigma: 1200),
+  ]
+  survey = surveyed(sources, error: 400)
+  expect survey.sigmas(0, 1) == 2.0 and survey.sigmas(0, 2) == 10.0
+
+  repeats = surveyed(List.filled(4, mark("M", 0.0, sigma: 600)), error: 400)
+  expect repeats.midpoint([0, 1, 2, 3]).1 == 500.0
+}

@@ -29,11 +29,11 @@ test "the checks show the estimate, and where the pairs fall" {
 
   // Moving every mark a little south takes the pairs off the edges of the bins.
   use_offset(tab, "6", "8.2")
-  expect tab.texts(css(".count")).join(" ") == "2 0 0 0 2 0 0 1 2 0"
+  expect tab.texts(css(".count")).join(" ") == "2 0 0 2 0 0 1 2 0 0"
   expect number_in(tab, ".accepted", "width") == 198.0
 
   // One mark is half as tall as two.
-  expect number_in(tab, ".real:nth-of-type(16)", "height") == 113.0
+  expect number_in(tab, ".real:nth-of-type(14)", "height") == 113.0
   expect tab.has_text(css(".chance .finding"), "Of the 4 marks within 3.0σ")
 }
 
@@ -85,9 +85,9 @@ test "the table lists every object once, and follows a decision" {
   expect column(tab, "3") == "Match,Match,Match,Match,Unmatched,Blend,Match,Unmatched,Unmatched"
   expect column(tab, "4") == "Ada,Bo,Cy,Di,Ed,Flo + Gus,Hal,,"
   expect column(tab, "5") == "Andromeda,Bode,Cigar,Draco,,Fornax,Hoag,Izar,Jelly"
-  expect column(tab, "6").starts_with("0.00008°,0.02798°,359.97222°")
+  expect column(tab, "6").starts_with("0.00012°,0.02794°,359.97222°")
   expect column(tab, "7").starts_with("+0.00000°,+0.01667°,+0.01667°,-0.01667°")
-  expect column(tab, "8") == "2.0σ,2.0σ,0.0σ,0.0σ,,,4.0σ,,"
+  expect column(tab, "8") == "1.8σ,1.8σ,0.0σ,0.0σ,,,3.6σ,,"
 
   tab.type("Search", "hoag")
   tab.click("G00008")
