@@ -172,3 +172,18 @@ test "under a measured offset, no mark of a cataloged galaxy is new, whatever th
     expect ledger.entries(survey, Map(), 3.0).count(it => it.outcome == :new) == 0
   }
 }
+
+fn unmarked(edit rng: Rng, count: Int, width: F64) -> List<Source> {
+  List.filled_by(count, _ => {
+    galaxy = anywhere(edit rng, width)
+    reference("R", galaxy.east, north: galaxy.north, sigma: 50)
+  })
+}
+
+test "rough marks don't hide the offset that a dozen precise ones agree on" {
+  var rng = random.new(1)
+  sigmas = List.filled(12, 200) + List.filled(18, 5000)
+  sources = marked_with(edit rng, sigmas, 300.0) + unmarked(edit rng, 200, 300.0)
+  expect poll(sources, chart).estimate is some(found)
+    and found.step.minus(true_shift).length() < 0.3
+}
