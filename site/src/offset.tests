@@ -187,3 +187,31 @@ test "rough marks don't hide the offset that a dozen precise ones agree on" {
   expect poll(sources, chart).estimate is some(found)
     and found.step.minus(true_shift).length() < 0.3
 }
+
+test "an offset that precise pairs give is still found among rough marks or rough references" {
+  (side, sigma, count) = (each(source.Side.all), each(1000, 5000, 20_000), each(3, 20, 100))
+  for seed in 0..5 {
+    var rng = random.new(seed)
+    precise = marked_with(edit rng, List.filled(15, 200), 300.0) + unmarked(edit rng, 200, 300.0)
+    rough = unmarked(edit rng, count, 300.0).map(it => Source { ..it, side, sigma })
+    expect poll(precise + rough, chart).estimate is some(found)
+      and found.step.minus(true_shift).length() < 4.0 * found.error < 0.3
+  }
+}
+
+test "at most 1 in 100 unrelated catalogs gives an estimate, with sigmas of many sizes" {
+  width = each(150.0, 400.0, 1000.0)
+  var believed = 0
+  for seed in 0..100 {
+    var rng = random.new(seed)
+    var sources = unmarked(edit rng, 100, width)
+    for id in 0..100 {
+      put = anywhere(edit rng, width)
+      sources.push(mark("M", put.east, north: put.north, sigma: 100 << (id % 6)))
+    }
+
+    if poll(sources, chart).estimate is not none { believed += 1 }
+  }
+
+  expect believed <= 1
+}
