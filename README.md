@@ -96,8 +96,9 @@ The limits on a file's rows, angles and uncertainties are checked as it's read.
   within 60″, or 20 times the marks' typical sigma if that's more. If none stands out from luck, the
   page warns you and removes none, so a shifted mark may then look new. So may one under a wrong
   offset that you've entered. Yours is taken to have the measured one's error, or else none.
-- Each galaxy has one say in the offset: of marks that could be one, only the most precise votes.
-  Luck can still pass for an offset, which is meant to happen in under 1 of 100 unrelated fields.
+- Each galaxy has one say in the offset: of marks that could be one, only the most precise votes. If
+  nothing stands out, the roughest pairs are left out and it's looked for again. Luck can still pass
+  for an offset, which is meant to happen in under 1 of 100 unrelated fields.
 - The catalog covers all the sky that was marked. "New" only means that it isn't in your file.
 - Chance matches are estimated by moving each mark 10 to 20σ and counting how often it still lands
   on a galaxy. The figure covers every mark within your limit of a partner, including those under

@@ -108,14 +108,33 @@ fn could_repeat(mark: Source, other: Source) -> Bool {
     and could_be_one(mark, mark.position, other)
 }
 
+spec fn is_supported(found: Estimate, votes: [Vote]) -> Bool {
+  found.supporters.size >= 3
+    and share_no_source(found.supporters)
+    and every vote in found.supporters {
+      any cast in votes { cast.mark == vote.mark }
+    }
+}
+
+// Rough votes fit almost any step, and can bury a pile of precise ones. So while none stands out,
+// the roughest are left out and the rest are counted again.
 fn estimate(votes: [Vote], search_radius: F64) -> Estimate? {
-  claim if result is some(found) {
-    found.supporters.size >= 3
-      and share_no_source(found.supporters)
-      and every vote in found.supporters {
-        any cast in votes { cast.mark == vote.mark }
-      }
+  claim if result is some(found) { is_supported(found, votes) }
+
+  var counted: List<Vote> = copy votes
+  loop {
+    invariant every vote in counted {
+      any cast in votes { cast.mark == vote.mark }
+    }
+
+    if outstanding_pile(counted, search_radius) is some(found) { return found }
+    roughest = try counted.map(vote => vote.sigma).max()
+    counted = counted.filter(vote => vote.sigma < roughest / 2.0)
   }
+}
+
+fn outstanding_pile(votes: [Vote], search_radius: F64) -> Estimate? {
+  claim if result is some(found) { is_supported(found, votes) }
 
   typical_sigma = try statistics.median(votes.map(vote => vote.sigma))
   var found = try mean_of(supporters(votes, try highest_pile(votes, 1.5 * typical_sigma)))
