@@ -90,3 +90,8 @@ test "an entry has the largest radius of its members, so what lay inside it stil
   small = Source { ..mark("M", 0.0), radius: 2000 }
   expect reloaded(surveyed([small, large])).map(it => it.radius) == [9000]
 }
+
+test "a mark on a large galaxy's arm doesn't move the galaxy" {
+  large = Source { ..reference("R", 0.0), radius: 60_000 }
+  expect reloaded(surveyed([mark("M", 40.0), large])) == [Source { ..large, name: "G00001" }]
+}
