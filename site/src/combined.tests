@@ -95,3 +95,23 @@ test "a mark on a large galaxy's arm doesn't move the galaxy" {
   large = Source { ..reference("R", 0.0), radius: 60_000 }
   expect reloaded(surveyed([mark("M", 40.0), large])) == [Source { ..large, name: "G00001" }]
 }
+
+type Shift = Int where -30 <= it <= 30
+
+test "no marks move a catalog galaxy further than their errors allow, however they came to join it" (
+  listed: Sketch,
+  marks: List<Sketch>,
+  east: Shift,
+) {
+  sources =
+    drawn([Sketch { ..listed, side: :reference }] + marks.map(it => Sketch { ..it, side: :mark }))
+  survey = surveyed(sources, offset: Point { east: F64(east) })
+  members = survey.groups[0]
+  var decisions: ledger.Decisions = Map()
+  decisions[members] = List.filled(members.size, 0)
+
+  moved =
+    F64(sky.separation(sources[0].position, reloaded(survey, decisions: decisions)[0].position))
+  expect moved == 0.0
+    or members[1..].any(id => moved <= 5.0 * F64(sources[id].sigma).hypot(F64(sources[0].sigma)))
+}
