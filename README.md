@@ -32,7 +32,8 @@ be over 50 objects, counting itself.
 **The export** has a row for each entry. `#` lines at the top give the offset, the expected number
 of chance matches, and how many groups still await review. Those groups' entries follow the
 likeliest reading, and their outcome is `undecided`. A match's `chance_probability` is how often a
-misplaced mark comes as close to a catalog galaxy.
+misplaced mark comes as close to a catalog galaxy. An entry is at the mean of its members, unless a
+mark is over 5σ from all its references, as one on a galaxy's arm is. Then only the references count.
 
 The export can be loaded as a reference catalog, so its sigmas are kept from 0.001″ to 3600″. Like
 any catalog, it has to be within 40,000 rows and 50 MB. Two files of 20,000 rows never give more

@@ -39,10 +39,11 @@ pub fn galaxies(survey: Survey, entries: [Entry], trials: Trials) -> List<Galaxy
 
 // A galaxy is named for its first member, so that deciding about others doesn't rename it.
 fn galaxy(survey: Survey, entry: Entry, trials: Trials) -> Galaxy {
-  (position, error) = if entry.kind == :blend {
-    blend_center(survey, entry.members)
+  locators = locators_of(survey, entry.members)
+  (position, error) = if entry.kind == :blend and locators.size > 1 {
+    blend_center(survey, locators)
   } else {
-    survey.center(entry.members)
+    survey.center(locators)
   }
 
   fit: Fit? = if entry.kind == :matched {
@@ -53,6 +54,19 @@ fn galaxy(survey: Survey, entry: Entry, trials: Trials) -> Galaxy {
 
   sigma = error.round().to_int_clamped(1, sky.degree)
   Galaxy { entry, name: "G{(entry.members[0] + 1).zero_pad(5)}", position, sigma, fit }
+}
+
+// The members that say where a galaxy is. A mark that's further from every reference than errors
+// explain, as one on an arm is, doesn't measure the center. The catalog's position then stands.
+fn locators_of(survey: Survey, members: [Size]) -> List<Size> {
+  references = survey.references_in(members)
+  limit = F64(source.plausible_sigmas)
+  joined = Set.of(references)
+  all_agree = survey.marks_in(members).all(mark => {
+    survey.partners[mark].any(other => joined.has(other) and survey.sigmas(mark, other) <= limit)
+  })
+
+  if all_agree or references.is_empty() { members } else { references }
 }
 
 // A blend's center is known no better than its members agree about it.
