@@ -85,3 +85,15 @@ test "a damaged field gives way to the first one, without its decisions" {
   tab.reload()
   expect tab.is_visible("0 of 11 settled")
 }
+
+test "a tab whose field couldn't be saved doesn't erase the decisions on the one that was" {
+  first = open_field()
+  second = open_tab("/")
+  second.set_storage_full(true)
+  load(second, hand_field)
+  second.set_storage_full(false)
+  call_hal_new(first)
+  call_hal_new(second)
+  first.reload()
+  expect counts(first) == "2 1 4 3"
+}
