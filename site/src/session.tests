@@ -1,4 +1,4 @@
-import test_tabs { BrowserTab, open_tab, wait }
+import test_tabs { BrowserTab, css, open_tab, wait }
 import ./page_steps { choose, counts, hand_field, heading, load, open_field, subtitle }
 
 with test_tabs
@@ -96,4 +96,34 @@ test "a tab whose field couldn't be saved doesn't erase the decisions on the one
   call_hal_new(second)
   first.reload()
   expect counts(first) == "2 1 4 3"
+}
+
+fn set_limit(tab: BrowserTab, sigmas: Str) {
+  tab.click("Checks")
+  tab.type(css("[type=range]"), sigmas)
+  tab.press("tab")
+}
+
+// The ways in which a tab can be behind what's saved.
+type Lapse = frozen | unsaved_field | unsaved_work
+
+test "no change in a tab erases a saved decision that it never saw" {
+  set_time_limit(120s)
+  (lapse, button) = (each(Lapse.all), each("Accept", "Use this", "Undo", "Redo"))
+  tab = open_field()
+  call_hal_new(tab)
+  other_tabs_work = tab.stored(:local, "work")
+  tab.click("Undo")
+
+  tab.set_storage_full(lapse != :frozen)
+  if lapse == :unsaved_field { load(tab, hand_field) }
+  for sigmas in ["2.5", "3.5"] { set_limit(tab, sigmas) }
+  tab.click("Undo")
+  tab.press("n")
+  tab.set_storage_full(false)
+
+  tab.store(:local, "work", other_tabs_work, is_heard: lapse != :frozen)
+  tab.click(button)
+  tab.reload()
+  expect tab.texts(css(".queue strong"))[1] == "2 galaxies, 1 new"
 }
