@@ -10,6 +10,7 @@ import ./session
 action open_invented(scene: Scene) {
   skip if running
 
+  session.catch_up()
   if not session.decisions.is_empty() {
     is_agreed = await dialog.confirm(
       "Leave this field?",
@@ -35,7 +36,12 @@ pub view InventMenu() {
 pub view LoadButton() {
   var is_open = false
 
-  <button class="ghost" on.click={@is_open = true}>
+  fn open_dialog() {
+    session.catch_up()
+    @is_open = true
+  }
+
+  <button class="ghost" on.click={open_dialog()}>
     <Icon name={icons.folder_open}/>"Load files"
   </button>
   if @is_open { <LoadDialog on.close={@is_open = false}/> }

@@ -40,6 +40,8 @@ pub var field_id = if @field == first_field { first_field_id } else { @saved_fie
 var work = @saved_work.value.work_on(@field_id)
 var history = undo.History<Work>.new(max_steps: 200)
 
+live is_field_saved = not @saved_field.has_failed and @saved_field.value.id == @field_id
+
 pub live decisions = @work.decisions
 pub live sure_sigmas = @work.sure_sigmas
 pub live can_undo = @history.can_undo()
@@ -73,6 +75,9 @@ pub fn open(take next: Field) {
   @work = Work {}
   @history.clear()
   @saved_field.set(SavedField.of(@field_id, @field))
+  if @is_field_saved {
+    @saved_work.set(SavedWork { field_id: @field_id, work: @work })
+  }
 }
 
 pub fn settle(members: Part, chosen: Reading) { change(it => it.decisions[members] = chosen) }
@@ -86,25 +91,41 @@ pub fn set_own_offset(step: Point?) { change(it => it.own_offset = step) }
 pub fn set_sure_sigmas(sigmas: SureSigmas) { change(it => it.sure_sigmas = sigmas) }
 
 pub fn take_back() {
-  if @history.undo(edit @work) { save_work() }
+  if catch_up() and @history.undo(edit @work) { save_work() }
 }
 
 pub fn redo() {
-  if @history.redo(edit @work) { save_work() }
+  if catch_up() and @history.redo(edit @work) { save_work() }
 }
 
 fn change(make_change: fn(edit Work)) {
+  if not catch_up() { return }
   @history.change(edit @work, it => make_change(edit it))
   save_work()
 }
 
+// Takes in what other tabs have saved, which a frozen tab doesn't hear of. Returns false if that
+// opened another field.
+pub fn catch_up() -> ignorable Bool {
+  before = @field_id
+  @saved_field.read_again()
+  @saved_work.read_again()
+  @field_id == before
+}
+
 fn save_work() {
   // The first field is saved once it's worked on, since a later version may open with another.
-  if @saved_field.found is none and @field_id == first_field_id {
-    @saved_field.set(@saved_field.value)
+  if @field_id == first_field_id
+      and (@saved_field.has_failed or @saved_field.found?.field() is none) {
+    @saved_field.change(it => it = SavedField.of(first_field_id, first_field))
   }
 
-  @saved_work.set(SavedWork { field_id: @field_id, work: @work })
+  // Work is no use without its field, and would replace the work on the field that is saved.
+  if not @is_field_saved { return }
+
+  // Unlike `set`, this won't write over what another tab saved while this one couldn't.
+  latest = SavedWork { field_id: @field_id, work: @work }
+  @saved_work.change(it => it = copy latest)
 }
 
 fn restore_field() {

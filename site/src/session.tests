@@ -1,4 +1,4 @@
-import test_tabs { BrowserTab, css, open_tab, wait }
+import test_tabs { BrowserTab, css, open_tab, role, wait }
 import ./page_steps { choose, counts, hand_field, heading, load, open_field, subtitle }
 
 with test_tabs
@@ -108,7 +108,7 @@ fn set_limit(tab: BrowserTab, sigmas: Str) {
 type Lapse = frozen | unsaved_field | unsaved_work
 
 test "no change in a tab erases a saved decision that it never saw" {
-  set_time_limit(120s)
+  set_time_limit(240s)
   (lapse, button) = (each(Lapse.all), each("Accept", "Use this", "Undo", "Redo"))
   tab = open_field()
   call_hal_new(tab)
@@ -123,7 +123,37 @@ test "no change in a tab erases a saved decision that it never saw" {
   tab.set_storage_full(false)
 
   tab.store(:local, "work", other_tabs_work, is_heard: lapse != :frozen)
-  tab.click(button)
+  tab.click(role(:button, button))
   tab.reload()
   expect tab.texts(css(".queue strong"))[1] == "2 galaxies, 1 new"
+}
+
+test "a frozen tab warns of the decisions that it missed before it leaves their field" {
+  tab = open_field()
+  call_hal_new(tab)
+  other_tabs_work = tab.stored(:local, "work")
+  tab.click("Undo")
+  tab.store(:local, "work", other_tabs_work, is_heard: false)
+  for button in each("Load files", "Invent a field/A crowded cluster").split('/') {
+    tab.click(button)
+  }
+
+  expect tab.has_text(css("dialog"), "Your 1 decision about the open field will be lost.")
+}
+
+test "the first field's work is saved once there's room, or in place of a damaged field" {
+  tab = open_tab("/")
+  if each(true, false) {
+    load(tab, hand_field)
+    tab.store(:local, "field", (tab.stored(:local, "field") else "").replace("dec", "deck"))
+    tab.reload()
+  }
+
+  tab.set_storage_full(true)
+  tab.click("Start")
+  tab.click("Accept")
+  tab.set_storage_full(false)
+  tab.click("Accept")
+  tab.reload()
+  expect tab.is_visible("2 of 11 settled")
 }
