@@ -157,3 +157,13 @@ test "the first field's work is saved once there's room, or in place of a damage
   tab.reload()
   expect tab.is_visible("2 of 11 settled")
 }
+
+test "the browser asks before a reload loses decisions on a field that couldn't be saved" {
+  tab = open_tab("/")
+  tab.set_storage_full(true)
+  load(tab, hand_field)
+  tab.set_storage_full(false)
+  call_hal_new(tab)
+  tab.reload()
+  expect tab.browser_messages() == ["Leave site?"]
+}
