@@ -167,3 +167,33 @@ test "the browser asks before a reload loses decisions on a field that couldn't 
   tab.reload()
   expect tab.browser_messages() == ["Leave site?"]
 }
+
+test "whichever saves fail, decisions are kept, or else the page warns and asks before they go" {
+  set_time_limit(240s)
+  (field_fails, first_fails, last_fails) = (each(false, true), each(false, true), each(false, true))
+  tab = open_tab("/")
+  tab.set_storage_full(field_fails)
+  load(tab, hand_field)
+  tab.set_storage_full(first_fails)
+  call_hal_new(tab)
+  tab.set_storage_full(last_fails)
+  tab.press("a")
+
+  is_at_risk = field_fails or last_fails
+  expect tab.has_text(css("body"), "Export before you leave") == is_at_risk
+  tab.reload()
+  expect tab.browser_messages().size == Int(is_at_risk)
+  expect is_at_risk or counts(tab) == "2 0 4 3"
+}
+
+test "another tab's new field doesn't take the place of decisions that couldn't be saved" {
+  first = open_field()
+  second = open_tab("/")
+  first.set_storage_full(true)
+  call_hal_new(first)
+  first.set_storage_full(false)
+  second.click("Invent a field")
+  second.click("A crowded cluster")
+  wait(1s)
+  expect counts(first) == "2 1 4 3" and first.has_text(css("body"), "Export before you leave")
+}
