@@ -21,7 +21,8 @@ It's written in Stet, whose pages are experimental, and has been tried only in C
    or change how close a pair must be to match without asking, which starts at 3σ.
 5. **Entries** lists the combined catalog, and **Export** saves it as CSV.
 
-Press `?` for the keys. The field and your decisions are kept in the browser.
+Press `?` for the keys. The field and your decisions are kept in the browser, which has room for about
+5 MB. If they don't fit, the page says so for as long as that lasts, and asks before you leave it.
 
 **Files** are CSV, of up to 20,000 marks and 40,000 catalog rows. They need `ra` and `dec`, in
 degrees or as `12:30:00` (hours) and `-05:15:00`. They may have `id`, `sigma` (the standard error

@@ -24,6 +24,11 @@ view Page() {
     <Masthead/>
     <Summary/>
     <OffsetWarning/>
+    if not session.is_saved {
+      <p class="alert warning" role="alert">
+        "This browser can't keep your work on this field. Export before you leave the page."
+      </p>
+    }
     <main class="workspace">
       <Workbench/>
       <aside id="review" class="panel" aria-label="Review" tabindex="-1">

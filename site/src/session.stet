@@ -1,4 +1,5 @@
 // The field that's open, the scientist's work on it, and all that follows from those.
+import router
 import storage
 import extra/undo
 import ./chance
@@ -23,12 +24,14 @@ const first_field_id = 0
 live saved_field = storage.slot(
   "field",
   SavedField.of(first_field_id, first_field),
+  shows_notice: false,
   on.outside_change: restore_field(),
 )
 
 live saved_work = storage.slot(
   "work",
   SavedWork { field_id: first_field_id, work: Work {} },
+  shows_notice: false,
   on.outside_change: restore_work(),
 )
 
@@ -38,9 +41,11 @@ pub var field = @saved_field.value.field() else first_field
 // A damaged field gives way to the first one, which mustn't inherit its id and so its decisions.
 pub var field_id = if @field == first_field { first_field_id } else { @saved_field.value.id }
 var work = @saved_work.value.work_on(@field_id)
+var has_unsaved_work = false
 var history = undo.History<Work>.new(max_steps: 200)
 
 live is_field_saved = not @saved_field.has_failed and @saved_field.value.id == @field_id
+pub live is_saved = not @saved_field.has_failed and not @has_unsaved_work
 
 pub live decisions = @work.decisions
 pub live sure_sigmas = @work.sure_sigmas
@@ -69,10 +74,17 @@ pub live reference_count = @field.sources.size - @mark_count
 // The groups that have been set aside and not yet settled.
 pub live pending = Set.of(@entries.filter(it => it.standing == :pending).map(it => it.group))
 
+task guard_unsaved_work {
+  run while @has_unsaved_work
+
+  await router.ask_before_leaving("Leave, and lose your work on this field?")
+}
+
 pub fn open(take next: Field) {
   @field = next
   @field_id = 1 + Random.below(1 << 48)
   @work = Work {}
+  @has_unsaved_work = false
   @history.clear()
   @saved_field.set(SavedField.of(@field_id, @field))
   if @is_field_saved {
@@ -121,14 +133,18 @@ fn save_work() {
   }
 
   // Work is no use without its field, and would replace the work on the field that is saved.
-  if not @is_field_saved { return }
+  if @is_field_saved {
+    // Unlike `set`, this won't write over what another tab saved while this one couldn't.
+    latest = SavedWork { field_id: @field_id, work: @work }
+    @saved_work.change(it => it = copy latest)
+  }
 
-  // Unlike `set`, this won't write over what another tab saved while this one couldn't.
-  latest = SavedWork { field_id: @field_id, work: @work }
-  @saved_work.change(it => it = copy latest)
+  @has_unsaved_work = not @is_field_saved or @saved_work.has_failed
 }
 
+// The other tab couldn't see unsaved work, and so hasn't asked whether it may go.
 fn restore_field() {
+  if @has_unsaved_work { return }
   @field = @saved_field.value.field() else return
   @field_id = @saved_field.value.id
   @work = @saved_work.value.work_on(@field_id)
