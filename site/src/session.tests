@@ -197,3 +197,14 @@ test "another tab's new field doesn't take the place of decisions that couldn't 
   wait(1s)
   expect counts(first) == "2 1 4 3" and first.has_text(css("body"), "Export before you leave")
 }
+
+test "an offset and a limit that were entered aren't lost without a warning" {
+  tab = open_field()
+  set_limit(tab, "2")
+  tab.type("East, in arcseconds", "5")
+  tab.click("Use this")
+  tab.click("Invent a field")
+  tab.click("A crowded cluster")
+  expect subtitle(tab).starts_with("marks.csv")
+  expect tab.has_text(css("dialog"), "will be lost: your offset, your match limit.")
+}
