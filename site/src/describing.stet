@@ -3,6 +3,7 @@ import ./partition { Part }
 import ./sky
 import ./survey { Survey }
 import ./wording
+import ./work { Work }
 
 const most_named = 6
 
@@ -44,6 +45,10 @@ fn fit(survey: Survey, a: Size, b: Size) -> Text {
   "{distance}, {survey.sigmas(a, b).to_fixed(1)}σ"
 }
 
-pub fn loss_of(decisions: Size) -> Text {
-  "Your {decisions.with_noun("decision", "decisions")} about the open field will be lost. Export first to keep the result."
+// The warning to give before a field is left, if there's anything to lose.
+pub fn loss_of(done: Work) -> Text? {
+  claim (result is none) == (done == Work {})
+
+  if done.decisions.is_empty() { return none }
+  "Your {done.decisions.size.with_noun("decision", "decisions")} about the open field will be lost. Export first to keep the result."
 }

@@ -11,10 +11,10 @@ action open_invented(scene: Scene) {
   skip if running
 
   session.catch_up()
-  if not session.decisions.is_empty() {
+  if describing.loss_of(session.work) is some(warning) {
     is_agreed = await dialog.confirm(
       "Leave this field?",
-      detail: describing.loss_of(session.decisions.size),
+      detail: warning,
       accept: "Leave it",
       is_destructive: true,
     )

@@ -77,8 +77,8 @@ pub view LoadDialog(on.close) {
           "Check that sigma and radius are in arcseconds."
         </p>
       }
-      if not session.decisions.is_empty() {
-        <p class="alert warning">{describing.loss_of(session.decisions.size)}</p>
+      if describing.loss_of(session.work) is some(warning) {
+        <p class="alert warning">{warning}</p>
       }
       <footer>
         <button type="button" on.click={on.close()}>"Cancel"</button>

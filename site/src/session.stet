@@ -40,7 +40,7 @@ pub var field = @saved_field.value.field() else first_field
 
 // A damaged field gives way to the first one, which mustn't inherit its id and so its decisions.
 pub var field_id = if @field == first_field { first_field_id } else { @saved_field.value.id }
-var work = @saved_work.value.work_on(@field_id)
+pub var work = @saved_work.value.work_on(@field_id)
 var has_unsaved_work = false
 var history = undo.History<Work>.new(max_steps: 200)
 
