@@ -49,6 +49,11 @@ fn fit(survey: Survey, a: Size, b: Size) -> Text {
 pub fn loss_of(done: Work) -> Text? {
   claim (result is none) == (done == Work {})
 
-  if done.decisions.is_empty() { return none }
-  "Your {done.decisions.size.with_noun("decision", "decisions")} about the open field will be lost. Export first to keep the result."
+  untouched = Work {}
+  var lost = List<Text>()
+  if not done.decisions.is_empty() { lost.push(done.decisions.size.with_noun("decision", "decisions")) }
+  if done.own_offset != untouched.own_offset { lost.push("your offset") }
+  if done.sure_sigmas != untouched.sure_sigmas { lost.push("your match limit") }
+  if lost.is_empty() { return none }
+  "Your work on the open field will be lost: {lost.join(", ")}. Export first to keep the result."
 }

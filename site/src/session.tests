@@ -138,7 +138,7 @@ test "a frozen tab warns of the decisions that it missed before it leaves their 
     tab.click(button)
   }
 
-  expect tab.has_text(css("dialog"), "Your 1 decision about the open field will be lost.")
+  expect tab.has_text(css("dialog"), "will be lost: 1 decision.")
 }
 
 test "the first field's work is saved once there's room, or in place of a damaged field" {
