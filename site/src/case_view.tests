@@ -1,4 +1,4 @@
-import test_tabs { css, open_tab }
+import test_tabs { BrowserTab, css, open_tab }
 import ./page_steps { choose, counts, heading, open_field }
 
 with test_tabs
@@ -119,4 +119,20 @@ test "keys that are typed in a field or a dialog settle nothing" {
   tab.click("Entries")
   tab.press_in("Search", "a")
   expect counts(tab) == "1 2 4 2"
+}
+
+const hand_sorted = css(".choice small", text: "Flo + Gus is new · Fornax wasn't marked")
+
+fn sort_fornax_by_hand(tab: BrowserTab) {
+  tab.click("Review Flo, Gus, Fornax")
+  tab.click("Sort them by hand")
+  tab.type("Galaxy of Fornax", "Galaxy 2")
+}
+
+test "sorting by hand isn't lost by a look at one of the group's own galaxies" {
+  tab = open_field()
+  sort_fornax_by_hand(tab)
+  tab.click("Entries")
+  tab.click("G00006")
+  expect tab.is_visible(hand_sorted)
 }
