@@ -1,4 +1,5 @@
 import test_tabs { BrowserTab, css, open_tab }
+import ./commands
 import ./page_steps { choose, counts, heading, open_field }
 
 with test_tabs
@@ -135,4 +136,20 @@ test "sorting by hand isn't lost by a look at one of the group's own galaxies" {
   tab.click("Entries")
   tab.click("G00006")
   expect tab.is_visible(hand_sorted)
+}
+
+test "whatever key is pressed meanwhile, what was sorted by hand can still be accepted" {
+  set_time_limit(240s)
+  tab = open_field()
+  sort_fornax_by_hand(tab)
+  tab.press_in("Export", each(commands.all).keys.replace("mod", "ctrl"))
+  for _ in 0..2 { tab.press("escape") }
+
+  // Another group is looked at in between, and doesn't get the reading.
+  tab.click("Review Hal, Hoag")
+  expect tab.count(css(".choice")) == 2
+  tab.click("Previous group")
+  tab.click(hand_sorted)
+  tab.press("a")
+  expect counts(tab) == "2 1 4 3"
 }
