@@ -16,7 +16,8 @@ It's written in Stet, whose pages are experimental, and has been tried only in C
 2. Marks are blue and catalog galaxies amber, so they add up to white where they agree. **Blink**
    goes between the two, and the **Remove offset** switch shows them before and after alignment.
 3. **Start** goes through the doubtful groups. Pick a reading, or sort the members by hand, and
-   **Accept**. Click any galaxy to open it, even one that was matched without asking.
+   **Accept**. Click any galaxy to open it, even one that was matched without asking. What you've
+   sorted by hand and not accepted stays among its group's readings until the page is reloaded.
 4. **Checks** has the evidence for the offset and for chance matches. There you can enter an offset,
    or change how close a pair must be to match without asking, which starts at 3σ.
 5. **Entries** lists the combined catalog, and **Export** saves it as CSV.

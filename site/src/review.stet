@@ -17,6 +17,9 @@ pub data Case { group: Size, members: Part, standing: Standing, doubt: Doubt?, r
 var anchor: Anchor? = none
 var draft: Draft? = none
 
+// Sorting by hand is slow work, so each group's latest stays on offer. The Int is the field's id.
+var sorted_by_hand = Map<(Int, Part), Reading>()
+
 // The groups that were set aside or have been decided. Like doubts come together, in an order that
 // settling doesn't change.
 pub live queue = Set.of(session.entries.filter(it => it.standing != :automatic).map(it => it.group))
@@ -37,8 +40,7 @@ pub live chosen: Reading = match (@current, @draft) {
 
 pub live proposed = reading.renumbered(@chosen)
 
-pub live offered: List<Reading> =
-  @current.map(case => reading.offered(session.survey, case.members, case.doubt)) else []
+pub live offered: List<Reading> = @current.map(case => readings_of(case)) else []
 
 pub live can_accept =
   @current is some(case) and (case.standing == :pending or @proposed != case.reading)
@@ -52,6 +54,15 @@ pub fn case_of(group: Size) -> Case {
     doubt: doubt_about(group),
     reading: ledger.reading_of(session.survey, members, session.decisions, session.sure_sigmas),
   }
+}
+
+fn readings_of(case: Case) -> List<Reading> {
+  var readings = reading.offered(session.survey, case.members, case.doubt)
+  if @sorted_by_hand.get((session.field_id, case.members)) is some(own) and not readings.has(own) {
+    readings.push(own)
+  }
+
+  readings
 }
 
 fn doubt_about(group: Size) -> Doubt? {
@@ -82,8 +93,10 @@ pub fn pick_next() {
 
 // Moves one member to another galaxy.
 pub fn move(place: Size, galaxy: Size) {
+  case = @current else return
   var moved = @chosen
   moved[place] = galaxy
+  @sorted_by_hand[(session.field_id, case.members)] = reading.renumbered(moved)
   pick(moved)
 }
 
