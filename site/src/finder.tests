@@ -19,3 +19,21 @@ test "a search finds what measuring every source would" (sketches: List<Sketch>,
 
   expect Finder(sources, :mark).within(at(1.0, 2.0), distance).sorted() == expected
 }
+
+// They go northward from the equator, a tenth of an arcsecond apart.
+fn column_of(count: Int) -> List<Source> {
+  List.filled_by(count, id => reference("R", 0.0, north: 0.1 * F64(id), sigma: 1))
+}
+
+fn each_finds_only_itself(ordinary: [Source], others: [Source]) -> Bool {
+  finder = Finder(ordinary + others, :reference)
+  ordinary.all(it => finder.plausible(it, it.position).size == 1)
+}
+
+// This takes under a second, unless each search goes through the whole catalog.
+test "one outsized source doesn't slow the search for all the others" {
+  set_time_limit(20s)
+  expect each_finds_only_itself(column_of(100_000), [
+    reference("Vague", -90_000.0, sigma: sky.degree),
+  ])
+}
