@@ -32,8 +32,13 @@ fn each_finds_only_itself(ordinary: [Source], others: [Source]) -> Bool {
 
 // This takes under a second, unless each search goes through the whole catalog.
 test "one outsized source doesn't slow the search for all the others" {
-  set_time_limit(20s)
   expect each_finds_only_itself(column_of(100_000), [
     reference("Vague", -90_000.0, sigma: sky.degree),
   ])
+}
+
+test "nor do several, wherever they are, and whether it's their sigma or their radius that's large" {
+  (sigma, radius) = each((sky.degree, 0), (1, sky.degree))
+  wide = Source { ..reference("Wide", -90_000.0, north: each(5000.0, -90_000.0)), sigma, radius }
+  expect each_finds_only_itself(column_of(100_000), List.filled(each(2, 20), wide))
 }
