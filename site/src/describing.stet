@@ -51,7 +51,10 @@ pub fn loss_of(done: Work) -> Text? {
 
   untouched = Work {}
   var lost = List<Text>()
-  if not done.decisions.is_empty() { lost.push(done.decisions.size.with_noun("decision", "decisions")) }
+  if not done.decisions.is_empty() {
+    lost.push(done.decisions.size.with_noun("decision", "decisions"))
+  }
+
   if done.own_offset != untouched.own_offset { lost.push("your offset") }
   if done.sure_sigmas != untouched.sure_sigmas { lost.push("your match limit") }
   if lost.is_empty() { return none }

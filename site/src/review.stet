@@ -18,7 +18,7 @@ var anchor: Anchor? = none
 var draft: Draft? = none
 
 // Sorting by hand is slow work, so each group's latest stays on offer. The Int is the field's id.
-var sorted_by_hand = Map<(Int, Part), Reading>()
+var sorted_by_hand = Map<Int, Map<Part, Reading>>()
 
 // The groups that were set aside or have been decided. Like doubts come together, in an order that
 // settling doesn't change.
@@ -58,7 +58,8 @@ pub fn case_of(group: Size) -> Case {
 
 fn readings_of(case: Case) -> List<Reading> {
   var readings = reading.offered(session.survey, case.members, case.doubt)
-  if @sorted_by_hand.get((session.field_id, case.members)) is some(own) and not readings.has(own) {
+  if @sorted_by_hand.get(session.field_id)?.get(case.members) is some(own)
+      and not readings.has(own) {
     readings.push(own)
   }
 
@@ -96,7 +97,7 @@ pub fn move(place: Size, galaxy: Size) {
   case = @current else return
   var moved = @chosen
   moved[place] = galaxy
-  @sorted_by_hand[(session.field_id, case.members)] = reading.renumbered(moved)
+  @sorted_by_hand.get_or_insert(session.field_id, Map())[case.members] = reading.renumbered(moved)
   pick(moved)
 }
 
