@@ -5,11 +5,19 @@ import ./source { Source }
 // The id is the source's place in the list of all sources.
 pub data Listed { id: Size, source: Source }
 
-pub type Finder { pub readonly south_to_north: List<Listed>, widest_reach: Int }
+// The few sources that reach furthest are listed apart too, or they'd widen every search.
+pub type Finder {
+  pub readonly south_to_north: List<Listed>,
+  usual_reach: Int,
+  outsized: List<Listed>,
+}
   claim every later in 0..@south_to_north.size {
     every earlier in 0..later { dec(@south_to_north[earlier]) <= dec(@south_to_north[later]) }
   }
-  claim every listed in @south_to_north { listed.source.reach() <= @widest_reach }
+  claim every listed in @south_to_north {
+    listed.source.reach() <= @usual_reach or @outsized.has(listed)
+  }
+  claim every listed in @outsized { @south_to_north.has(listed) }
 
 fn dec(listed: Listed) -> Int { listed.source.position.dec }
 
@@ -23,15 +31,17 @@ pub fn Finder.new(sources: [Source], side: source.Side) -> Finder {
     listed.id < sources.size and sources[listed.id] == listed.source and listed.source.side == side
   }
 
-  var listed = List<Listed>(), widest_reach = 0
+  var listed = List<Listed>()
   for id, each in sources {
     if each.side != side { continue }
     listed.push(Listed { id, source: each })
-    widest_reach = max(widest_reach, each.reach())
   }
 
   listed.sort_by(dec)
-  Finder { south_to_north: listed, widest_reach }
+  reaches = listed.map(it => it.source.reach()).sorted()
+  usual_reach = reaches.get(reaches.size * 99 / 100) else 0
+  outsized = listed.filter(it => it.source.reach() > usual_reach)
+  Finder { south_to_north: listed, usual_reach, outsized }
 }
 
 // The ids of the sources that could be the same galaxy as `seeker`, if that were at `position`.
@@ -46,11 +56,32 @@ pub fn Finder.plausible(self, seeker: Source, position: Position) -> List<Size> 
     }
   }
 
-  (first, end) = @strip(position, seeker.reach() + @widest_reach)
+  (first, end) = @strip(position, seeker.reach() + @usual_reach)
   var found = List<Size>()
   for at in first..end {
+    invariant every done in 0..at {
+      each = @south_to_north[done]
+      if each.source.reach() <= @usual_reach and could_be_one(seeker, position, each.source) {
+        found.has(each.id)
+      }
+    }
+
     listed = @south_to_north[at]
-    if (dec(listed) - position.dec).abs() > seeker.reach() + listed.source.reach() { continue }
+    if listed.source.reach() > @usual_reach { continue }
+    if could_be_one(seeker, position, listed.source) { found.push(listed.id) }
+  }
+
+  for at, listed in @outsized {
+    invariant every each in @south_to_north {
+      if each.source.reach() <= @usual_reach and could_be_one(seeker, position, each.source) {
+        found.has(each.id)
+      }
+    }
+
+    invariant every done in 0..at {
+      if could_be_one(seeker, position, @outsized[done].source) { found.has(@outsized[done].id) }
+    }
+
     if could_be_one(seeker, position, listed.source) { found.push(listed.id) }
   }
 
@@ -67,6 +98,8 @@ pub fn could_be_one(seeker: Source, position: Position, other: Source) -> Bool {
     (other.position.dec - position.dec).abs() <= seeker.reach() + other.reach()
   }
 
+  // Latitude rules out most pairs without any trigonometry.
+  if (other.position.dec - position.dec).abs() > seeker.reach() + other.reach() { return false }
   source.is_plausible(seeker, other, sky.separation(position, other.position))
 }
 

@@ -42,3 +42,9 @@ test "nor do several, wherever they are, and whether it's their sigma or their r
   wide = Source { ..reference("Wide", -90_000.0, north: each(5000.0, -90_000.0)), sigma, radius }
   expect each_finds_only_itself(column_of(100_000), List.filled(each(2, 20), wide))
 }
+
+test "an outsized source is found once, from near it and from its edge" {
+  wide = Source { ..reference("Wide", 500.0), radius: sky.degree }
+  seeker = mark("M", 500.0, north: each(0.0, 3599.0))
+  expect Finder(column_of(200) + [wide], :reference).plausible(seeker, seeker.position) == [200]
+}

@@ -96,16 +96,13 @@ fn one_per_galaxy(sources: [Source], marks: [Size]) -> List<Size> {
 
   var kept = List<Size>()
   for mark in marks.sorted_by(id => sources[id].reach()) {
-    if not kept.any(other => could_repeat(sources[mark], sources[other])) { kept.push(mark) }
+    seeker = sources[mark]
+    if not kept.any(other => could_be_one(seeker, seeker.position, sources[other])) {
+      kept.push(mark)
+    }
   }
 
   kept
-}
-
-// Latitude rules out most pairs without any trigonometry.
-fn could_repeat(mark: Source, other: Source) -> Bool {
-  (mark.position.dec - other.position.dec).abs() <= mark.reach() + other.reach()
-    and could_be_one(mark, mark.position, other)
 }
 
 spec fn is_supported(found: Estimate, votes: [Vote]) -> Bool {
