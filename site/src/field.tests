@@ -1,3 +1,4 @@
+import random
 import ./fixtures { mark, reference }
 
 // A mark counts as one of its own candidates.
@@ -19,4 +20,15 @@ test "one vague mark doesn't get a roomy field refused, whichever row it's in" {
   var sources = roomy_field()
   sources[each(1, 0)].sigma = 999_000
   expect not Field { title: "", sources }.is_hopelessly_crowded()
+}
+
+// Each of the n marks in the heap has n candidates, and the rest have 2. That makes more than 50
+// for each of the 3,000 once n is over 380.
+test "a field is refused by the average over all its marks, in any order" {
+  heaped = each(380, 381)
+  var sources = roomy_field()
+  for id in 0..heaped { sources[id] = mark("M", -100.0) }
+  var rng = random.new(each(0..5))
+  rng.shuffle(edit sources)
+  expect Field { title: "", sources }.is_hopelessly_crowded() == (heaped == 381)
 }
