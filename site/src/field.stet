@@ -3,10 +3,8 @@ import json { Json }
 import ./finder { Finder }
 import ./plane { Plane, Point }
 import ./source { Side, Source }
-import ./statistics
 
 const most_candidates = 50
-const marks_sampled = 100
 
 // What an invented field really holds, to check the page's answers against.
 pub data AnswerKey { offset: Point, new_galaxies: Size }
@@ -20,14 +18,18 @@ pub fn Field.side(self, side: Side) -> List<Source> { @sources.filter(it => it.s
 // The chart is centered on the marks, since a catalog often covers much more sky than they do.
 pub fn Field.chart(self) -> Plane { Plane.around(@side(:mark).map(it => it.position)) }
 
-// Whether a typical mark could be any of dozens of others. Such a field would be one vast group,
+// Whether the average mark could be any of dozens of others. Such a field would be one vast group,
 // which would take minutes to find, and the cause is nearly always a column in the wrong units.
 pub fn Field.is_hopelessly_crowded(self) -> Bool {
-  sample = statistics.spread(@side(:mark), marks_sampled)
-  candidates = Side.all.sum(side => {
+  marks = @side(:mark)
+  var candidates = 0
+  for side in Side.all {
     finder = Finder(@sources, side)
-    sample.sum(mark => finder.plausible(mark, mark.position).size)
-  })
+    for mark in marks {
+      candidates += finder.plausible(mark, mark.position).size
+      if candidates > most_candidates * marks.size { return true }
+    }
+  }
 
-  candidates > most_candidates * sample.size
+  false
 }

@@ -73,7 +73,7 @@ pub view LoadDialog(on.close) {
       </div>
       if @is_too_crowded {
         <p class="alert danger" role="alert">
-          "A typical mark could be any of more than 50 objects. "
+          "The average mark could be any of more than 50 objects. "
           "Check that sigma and radius are in arcseconds."
         </p>
       }
