@@ -10,6 +10,26 @@ It's written in Stet, whose pages are experimental, and has been tried only in C
     stet test           # runs the tests, for which it needs Node 22.15 or later, and Chromium
     stet prove          # proves the claims
 
+## Questions for the owner
+
+The spec leaves these open. In the first four, a cataloged galaxy can be counted as new.
+
+1. **Should a lone mark wait for review when no offset was found?** Today it's called new, under a
+   warning. That happens to a shift of over 60″, and to a few rough marks on a dense catalog.
+2. **Should the page look for a rotation or a change of scale?** Today it fits only a shift, and
+   gives no warning. In fields 1000″ wide that were turned by 0.6°, half the marks came out new.
+3. **Should a mark beyond the catalog's edge be set aside?** Today it's new, with no warning.
+4. **Should a new offset reopen decisions?** Today it does only if a group's members change. So a
+   mark that you called new under a wrong offset stays new when the right one puts it on its galaxy.
+5. **Should two catalog rows on one spot be a doubt if nobody marked them?** Today they're two
+   entries that aren't marked.
+6. **Should one very large or vague object join all the marks that it covers?** Today they make one
+   group, which is settled as a whole. The close pairs among them could be matched instead.
+7. **Should a column named `err` or `error` be read as sigma?** Today it is, if there's no better
+   one, even if it's a magnitude's error. The dialog shows the typical sigma, but not its column.
+8. **Is the browser's plain storage enough?** A browser that's killed can lose the last minute of
+   decisions, and the largest files don't fit if their ids are long. Its database would mend both.
+
 ## Using it
 
 1. It opens on an invented field. **Invent a field** makes another, and **Load files** takes yours.
@@ -56,6 +76,8 @@ These are proved, for any objects, offset and decisions:
   separation, so a pair across 0° is exactly as close as it would be anywhere else (sky.stet).
 - **A mark's partners are exactly those above,** and a group is exactly the objects that a chain of
   neighbors joins (finder.stet, survey.stet).
+- **A moved mark's sigma takes in the error given for the offset,** up to the largest sigma of 3600″
+  (survey.stet). That this error is the right size is only tested.
 - **Every input object is in exactly one match, blend or unmatched entry.** A match is one mark and
   one reference, an unmatched entry is one object, and a blend is anything else. A known entry has
   both marks and references, a new one only marks, and one that's not marked only references. This
@@ -74,9 +96,12 @@ These are proved, for any objects, offset and decisions:
   have marks that could be one (offset.stet). That those pairs agree with it is only tested.
 - **Saved work gives no decisions to a field with another id** (saving.stet). Keeping the ids in
   step with the fields, across reloads and tabs, is only tested.
+- **There's a warning for leaving a field just when it has a decision, an entered offset or a changed
+  limit** (describing.stet). That the page shows it is only tested.
 
-The compiler also checks that only the code for Accept and for the keys can make a decision
-(app.stet). Undo, Redo, a reload and another tab can bring one back.
+The compiler also checks that only the code for Accept and for the keys calls `session.settle`
+(app.stet). That nothing else in session.stet makes a decision is only tested. Undo, Redo, a reload
+and another tab can bring one back.
 
 The proofs stop at the list of entries, and say nothing of a call that panics. These are only
 tested:
@@ -107,7 +132,8 @@ The limits on a file's rows, angles and uncertainties are checked as it's read.
   on a galaxy. The figure covers every mark within your limit of a partner, including those under
   review, and doesn't change with your decisions.
 - A decision belongs to a group's exact members. If another offset changes them, it asks again.
-- The largest files take a few seconds to match, during which the page doesn't respond.
+- The largest files take a few seconds to match, during which the page doesn't respond. It takes
+  longer if over 1 in 100 objects have a sigma or radius that's as wide as the field.
 
 ## The code
 
