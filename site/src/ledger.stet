@@ -211,6 +211,15 @@ fn entries_of(survey: Survey, group: Size, decisions: Decisions, sure_sigmas: F6
     what_is_beyond_doubt_is_a_clear_group(survey, sure_sigmas, group, ids, id)
   }
 
+  // The two kinds of clear group. Without these steps, the prover needs its longer search.
+  prove if standing == :automatic and members is [a, b] {
+    is_close_lone_pair(survey, sure_sigmas, a, b)
+  }
+
+  prove if standing == :automatic and members is [id] {
+    stand_alone(survey, [id]) and survey.partners[id].is_empty()
+  }
+
   if standing == :automatic { return [entry(survey, group, members, standing)] }
   parts = partition.by_label(members, reading_of(survey, members, decisions, sure_sigmas))
   entries_for(survey, group, parts, standing)

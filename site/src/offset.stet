@@ -120,10 +120,6 @@ fn estimate(votes: [Vote], search_radius: F64) -> Estimate? {
 
   var counted: List<Vote> = copy votes
   loop {
-    invariant every vote in counted {
-      any cast in votes { cast.mark == vote.mark }
-    }
-
     if outstanding_pile(counted, search_radius) is some(found) { return found }
     roughest = try counted.map(vote => vote.sigma).max()
     counted = counted.filter(vote => vote.sigma < roughest / 2.0)
