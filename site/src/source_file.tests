@@ -67,3 +67,8 @@ test "a source reads back as it was written" (
 test "no text makes the reader panic" (text: Text) {
   _ = refusal("id,ra,dec\n{text}") + refusal(text)
 }
+
+test "a heading that the page doesn't use may repeat" {
+  expect marks_in("id,ra,dec,flag,flag\nA,1,2,x,y\n") == marks_in("id,ra,dec\nA,1,2\n")
+  expect refusal("id,ra,dec,ra\nA,1,2,3\n") == "Line 1: two columns have the same name."
+}
