@@ -72,3 +72,25 @@ test "a heading that the page doesn't use may repeat" {
   expect marks_in("id,ra,dec,flag,flag\nA,1,2,x,y\n") == marks_in("id,ra,dec\nA,1,2\n")
   expect refusal("id,ra,dec,ra\nA,1,2,3\n") == "Line 1: two columns have the same name."
 }
+
+// The last three are read when there's no better column, and here there always is one.
+type Unused = flag | mag | name | err | ra_deg
+
+test "columns that the page doesn't use change nothing, whatever they are and wherever" (
+  extras: List<(Unused, u8)>,
+) {
+  var columns: List<(Text, Text)> = [("id", "A"), ("ra", "1"), ("dec", "2"), ("sigma", "3")]
+  plain = marks_in(file_of(columns))
+  for (heading, place) in extras {
+    columns.insert(place % (columns.size + 1), (heading.name, "9"))
+  }
+
+  expect marks_in(file_of(columns)) == plain
+
+  columns.push((each("id", "ra", "dec", "sigma"), "4"))
+  expect refusal(file_of(columns)) == "Line 1: two columns have the same name."
+}
+
+fn file_of(columns: [(Text, Text)]) -> Text {
+  "{columns.map(it => it.0).join(",")}\n{columns.map(it => it.1).join(",")}\n"
+}
