@@ -47,8 +47,9 @@ Press `?` for the keys. The field and your decisions are kept in the browser, wh
 
 **Files** are CSV, of up to 20,000 marks and 40,000 catalog rows. They need `ra` and `dec`, in
 degrees or as `12:30:00` (hours) and `-05:15:00`. They may have `id`, `sigma` (the standard error
-along each axis) and `radius` (of the galaxy's light), the last two in arcseconds. One bad row or
-repeated id refuses the file, with its line number. A field is refused too if the average mark could
+along each axis) and `radius` (of the galaxy's light), the last two in arcseconds. Other columns
+are ignored, and their headings may repeat. One bad row, repeated id or repeated heading of a column
+that's read refuses the file, with its line number. A field is refused too if the average mark could
 be over 50 objects, counting itself.
 
 **The export** has a row for each entry. `#` lines at the top give the offset, the expected number

@@ -68,11 +68,21 @@ fn rows_of(text: Str, limit: Int) -> List<Row> {
   body = without_preamble(text)
   separator = separator_of(body)
   repaired = csv.repair(body, separator, leniency: csv.Leniency { trim_around_quotes: true })
-  var reader = csv.named_reader(repaired, separator)
-  places = find_columns(reader.names)
+
+  // A named reader would refuse any repeated heading, even one that the page has no use for.
+  var reader = csv.reader(repaired, separator)
+  headings: List<Text> = if reader.next() { copy reader.row } else { [] }
+  places = find_columns(headings)
+  if repeats_any(headings, places.values()) {
+    fail csv.ParseError { line: reader.line, kind: :duplicate_column }
+  }
 
   var rows = List<Row>()
   while reader.next() {
+    if reader.row.size != headings.size {
+      fail csv.ParseError { line: reader.line, kind: :wrong_cell_count }
+    }
+
     if reader.row.all(cell => cell.is_blank()) { continue }
     if rows.size == limit {
       fail Problem {
@@ -121,6 +131,11 @@ fn find_columns(headings: [Text]) -> Map<Column, Size> fails Problem {
   }
 
   places
+}
+
+// Whether the heading at any of these places is written twice.
+fn repeats_any(headings: [Text], places: [Size]) -> Bool {
+  places.any(place => headings.count(it => it == headings[place]) > 1)
 }
 
 fn Row.position(self) -> Position fails Problem {

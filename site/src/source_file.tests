@@ -41,6 +41,8 @@ test "a refusal says what's wrong, and where" {
   expect refusal("id,ra,dec\nA,1,2\nA,3,4\n") == "Line 3: the name “A” has already been used."
   expect refusal("id,ra,dec\nA|B,1,2\n") == "Line 2: a name can't have “|” in it."
   expect refusal("ra,dec\n1,2\n3\n").starts_with("Line 3: ")
+  expect refusal("ra,dec\n1,2,3\n").starts_with("Line 2: a row has a different number of cells")
+  expect refusal("# note\n\nra,dec,ra\n1,2,3\n") == "Line 3: two columns have the same name."
 }
 
 test "a file may have the most rows, and no more" {
