@@ -96,3 +96,8 @@ test "columns that the page doesn't use change nothing, whatever they are and wh
 fn file_of(columns: [(Text, Text)]) -> Text {
   "{columns.map(it => it.0).join(",")}\n{columns.map(it => it.1).join(",")}\n"
 }
+
+test "an id that's made up doesn't clash with one that the file gives" {
+  expect marks_in("id,ra,dec\nM2,1,2\n,3,4\n").map(it => it.name) == ["M2", "M2_2"]
+  expect refusal("id,ra,dec\nM2,1,2\nM2,3,4\n") == "Line 3: the name “M2” has already been used."
+}
