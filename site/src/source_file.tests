@@ -101,3 +101,25 @@ test "an id that's made up doesn't clash with one that the file gives" {
   expect marks_in("id,ra,dec\nM2,1,2\n,3,4\n").map(it => it.name) == ["M2", "M2_2"]
   expect refusal("id,ra,dec\nM2,1,2\nM2,3,4\n") == "Line 3: the name “M2” has already been used."
 }
+
+// These are the ids that the page would like to make up.
+const tempting_ids = ["", "", "", "M1", "M2", "M3", "M2_2", "M2_3", "R1", "R2", "R1_2"]
+
+type FewRows = List<u8> where 1 <= it.size <= 6
+
+test "a file is refused just when it gives an id twice, and otherwise all its ids differ" (
+  picks: FewRows,
+  side: Side,
+) {
+  ids: List<Text> = picks.map(pick => "{tempting_ids[pick % tempting_ids.size]}")
+  given = ids.filter(id => not id.is_empty())
+  text = "id,ra,dec\n" + ids.map(id => "{id},1,2\n").join("")
+  if Set.of(given).size < given.size {
+    expect read(text, side, 1) fails Problem { .. }
+    return
+  }
+
+  names = read(text, side, 1).sources.map(it => it.name)
+  expect Set.of(names).size == ids.size
+  for place, id in ids { expect id.is_empty() or names[place] == id }
+}
