@@ -47,10 +47,11 @@ Press `?` for the keys. The field and your decisions are kept in the browser, wh
 
 **Files** are CSV, of up to 20,000 marks and 40,000 catalog rows. They need `ra` and `dec`, in
 degrees or as `12:30:00` (hours) and `-05:15:00`. They may have `id`, `sigma` (the standard error
-along each axis) and `radius` (of the galaxy's light), the last two in arcseconds. Other columns
-are ignored, and their headings may repeat. One bad row, repeated id or repeated heading of a column
-that's read refuses the file, with its line number. A field is refused too if the average mark could
-be over 50 objects, counting itself.
+along each axis) and `radius` (of the galaxy's light), the last two in arcseconds. A row with no id
+is named for its place, as `M2` or `R2`, or as `M2_2` if the file gives that to another. Other
+columns are ignored, and their headings may repeat. One bad row, repeated id or repeated heading of
+a column that's read refuses the file, with its line number. A field is refused too if the average
+mark could be over 50 objects, counting itself.
 
 **The export** has a row for each entry. `#` lines at the top give the offset, the expected number
 of chance matches, and how many groups still await review. Those groups' entries follow the

@@ -37,9 +37,10 @@ pub fn read(text: Str, side: Side, assumed_sigma: Uncertainty) -> Contents fails
 
   if rows.is_empty() { fail Problem { message: "It has headings, but no rows." } }
 
+  given = Set.of(rows.filter_map(row => row.cells.get(:id)))
   var sources = List<Source>(), names = Set<Text>()
   for place, row in rows {
-    name = row.cells.get(:id) else "{if side == :mark { "M" } else { "R" }}{place + 1}"
+    name = row.cells.get(:id) else made_up_name(side, place + 1, given)
     if names.has(name) {
       fail problem(row.line, "the name “{name}” has already been used")
     }
@@ -59,6 +60,20 @@ pub fn read(text: Str, side: Side, assumed_sigma: Uncertainty) -> Contents fails
   }
 
   Contents { sources, assumed: rows.count(row => not row.cells.has(:sigma)) }
+}
+
+// The row's number keeps it apart from the other names that are made up.
+fn made_up_name(side: Side, row_number: Int, given: Set<Text>) -> Text {
+  claim not given.has(result)
+
+  plain = "{if side == :mark { "M" } else { "R" }}{row_number}"
+  var name = plain, tries = 1
+  while given.has(name) {
+    tries += 1
+    name = "{plain}_{tries}"
+  }
+
+  name
 }
 
 fn problem(line: Size, what: Str) -> Problem { Problem { message: "Line {line}: {what}." } }
