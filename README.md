@@ -12,7 +12,7 @@ It's written in Stet, whose pages are experimental, and has been tried only in C
 
 ## Questions for the owner
 
-The spec leaves these open. In the first four, a cataloged galaxy can be counted as new.
+The spec leaves these open. In each, a cataloged galaxy can be counted as new.
 
 1. **Should a lone mark wait for review when no offset was found?** Today it's called new, under a
    warning. That happens to a shift of over 60″, and to a few rough marks on a dense catalog.
@@ -21,14 +21,6 @@ The spec leaves these open. In the first four, a cataloged galaxy can be counted
 3. **Should a mark beyond the catalog's edge be set aside?** Today it's new, with no warning.
 4. **Should a new offset reopen decisions?** Today it does only if a group's members change. So a
    mark that you called new under a wrong offset stays new when the right one puts it on its galaxy.
-5. **Should two catalog rows on one spot be a doubt if nobody marked them?** Today they're two
-   entries that aren't marked.
-6. **Should one very large or vague object join all the marks that it covers?** Today they make one
-   group, which is settled as a whole. The close pairs among them could be matched instead.
-7. **Should a column named `err` or `error` be read as sigma?** Today it is, if there's no better
-   one, even if it's a magnitude's error. The dialog shows the typical sigma, but not its column.
-8. **Is the browser's plain storage enough?** A browser that's killed can lose the last minute of
-   decisions, and the largest files don't fit if their ids are long. Its database would mend both.
 
 ## Using it
 
@@ -120,7 +112,7 @@ tested:
 
 The limits on a file's rows, angles and uncertainties are checked as it's read.
 
-## What it assumes
+## What it assumes, and its limits
 
 - The offset is one shift of the whole field, with no rotation or change of scale. It's looked for
   within 60″, or 20 times the marks' typical sigma if that's more. If none stands out from luck, the
@@ -134,6 +126,13 @@ The limits on a file's rows, angles and uncertainties are checked as it's read.
   on a galaxy. The figure covers every mark within your limit of a partner, including those under
   review, and doesn't change with your decisions.
 - A decision belongs to a group's exact members. If another offset changes them, it asks again.
+- Two catalog rows on one spot that nobody marked are two entries, and aren't a doubt.
+- One very large or vague object joins all the marks that it covers in one group, which is settled
+  as a whole.
+- A column named `err` or `error` is read as sigma if there's no better one, even if it's a
+  magnitude's error. The dialog names the column that it took.
+- Work is kept in the browser's plain storage. A browser that's killed can lose the last minute of
+  decisions, and the largest files don't fit if their ids are long.
 - The largest files take a few seconds to match, during which the page doesn't respond. It takes
   longer if over 1 in 100 objects have a sigma or radius that's as wide as the field.
 

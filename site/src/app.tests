@@ -44,6 +44,17 @@ test "a bad file says why, can be replaced, and leaves the open field alone" {
   expect subtitle(tab).starts_with("Across the wrap")
 }
 
+test "the dialog names the column that it took for sigma" {
+  tab = open_tab("/")
+  tab.click("Load files")
+  drop_file(tab, "mark", "a.csv", "id,ra,dec,err\nA,1,2,0.5\n")
+  drop_file(tab, "reference", "b.csv", "ra,dec,error, PosErr\n1,2,9,0.25\n")
+  expect tab.texts(css(".state")) == [
+    "a.csv has 1 position, with a typical sigma of 0.500\u{2033}. Sigma comes from the column “err”.",
+    "b.csv has 1 position, with a typical sigma of 0.250\u{2033}. Sigma comes from the column “PosErr”.",
+  ]
+}
+
 test "the sigma that's entered is used for rows that have none" {
   tab = open_tab("/")
   tab.click("Load files")

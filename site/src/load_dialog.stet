@@ -128,7 +128,12 @@ view Status(file_name: Str, parsed: Parsed) {
     match parsed {
       :waiting => <span class="muted">"Drop a file here."</span>
       :refused(message) => <span class="danger">"{file_name} wasn't loaded. {message}"</span>
-      :ready(contents) => "{file_name} has {overview(contents)}."
+      :ready(contents) => {
+        "{file_name} has {overview(contents)}."
+
+        // A column called "err" may be a magnitude's.
+        if contents.sigma_heading is some(heading) { " Sigma comes from the column “{heading}”." }
+      }
     }
   </p>
 }

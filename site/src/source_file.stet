@@ -16,8 +16,9 @@ pub const name_separator = "|"
 
 pub data Problem { message: Text }
 
-// `assumed` counts the rows that had no uncertainty of their own.
-pub data Contents { sources: List<Source>, assumed: Size }
+// `assumed` counts the rows that had no uncertainty of their own. The rest had theirs under
+// `sigma_heading`.
+pub data Contents { sources: List<Source>, assumed: Size, sigma_heading: Text? }
 
 // A column may have any of these headings, in any case. The earliest in the list is preferred.
 table Column | headings: Str {
@@ -31,7 +32,7 @@ table Column | headings: Str {
 data Row { line: Size, cells: Map<Column, Text> }
 
 pub fn read(text: Str, side: Side, assumed_sigma: Uncertainty) -> Contents fails Problem {
-  rows = rows_of(text, most_rows(side)) catch csv.ParseError(error) {
+  (rows, sigma_heading) = rows_of(text, most_rows(side)) catch csv.ParseError(error) {
     fail problem(error.line, "{error.kind.message()}")
   }
 
@@ -59,7 +60,7 @@ pub fn read(text: Str, side: Side, assumed_sigma: Uncertainty) -> Contents fails
     })
   }
 
-  Contents { sources, assumed: rows.count(row => not row.cells.has(:sigma)) }
+  Contents { sources, assumed: rows.count(row => not row.cells.has(:sigma)), sigma_heading }
 }
 
 // The row's number keeps it apart from the other names that are made up.
@@ -78,8 +79,9 @@ fn made_up_name(side: Side, row_number: Int, given: Set<Text>) -> Text {
 
 fn problem(line: Size, what: Str) -> Problem { Problem { message: "Line {line}: {what}." } }
 
-// A blank cell is left out of its row.
-fn rows_of(text: Str, limit: Int) -> List<Row> {
+// Returns the rows, and the heading of the column that's taken for sigma. A blank cell is left out
+// of its row.
+fn rows_of(text: Str, limit: Int) -> (List<Row>, Text?) {
   body = without_preamble(text)
   separator = separator_of(body)
   repaired = csv.repair(body, separator, leniency: csv.Leniency { trim_around_quotes: true })
@@ -113,7 +115,7 @@ fn rows_of(text: Str, limit: Int) -> List<Row> {
     rows.push(Row { line: reader.line, cells })
   }
 
-  rows
+  (rows, places.get(:sigma).map(place => "{headings[place].trim()}"))
 }
 
 // The page's own files need no guess, which an odd name in them could mislead.
