@@ -45,3 +45,22 @@ pub fn drawn(sketches: [Sketch]) -> List<Source> {
     }
   })
 }
+
+// A catalog of 11 by 11 galaxies, 100 arcseconds apart. There's a mark for each, one called N for a
+// new galaxy, and any others that are given. `put` says where the volunteers put each mark.
+pub fn grid_of_121(put: fn(Point) -> Point, others: [(Text, Point)] = []) -> List<Source> {
+  galaxies = List.filled_by(121, id => {
+    Point { east: 100.0 * F64(id % 11 - 5), north: 100.0 * F64(id / 11 - 5) }
+  })
+
+  var marked: List<(Text, Point)> = List.filled_by(121, id => ("M{id}", galaxies[id]))
+  marked.push(("N", Point { east: 30.0, north: 40.0 }))
+  marked.extend(others)
+  marks = marked.map(((name, point)) => {
+    mark(name, put(point).east, north: put(point).north, sigma: 1000)
+  })
+
+  marks + List.filled_by(121, id => {
+    reference("R{id}", galaxies[id].east, north: galaxies[id].north, sigma: 300)
+  })
+}

@@ -72,3 +72,9 @@ pub fn pixel_of(tab: BrowserTab, east: F64, north: F64, zoom: F64 = 1.0) -> (F64
 pub fn heading(tab: BrowserTab) -> Text { tab.texts(css("#review h2"))[0] }
 
 pub fn choose(tab: BrowserTab, headline: Str) { tab.click(css(".choice strong", text: headline)) }
+
+pub fn use_offset(tab: BrowserTab, east: Str, north: Str) {
+  tab.type("East, in arcseconds", east)
+  tab.type("North, in arcseconds", north)
+  tab.click("Use this")
+}

@@ -1,15 +1,9 @@
 import test_tabs { BrowserTab, css, role }
 import ./fixtures { mark, reference }
-import ./page_steps { choose, counts, heading, open_field }
+import ./page_steps { choose, counts, heading, open_field, use_offset }
 import ./source { Source }
 
 with test_tabs
-
-fn use_offset(tab: BrowserTab, east: Str, north: Str) {
-  tab.type("East, in arcseconds", east)
-  tab.type("North, in arcseconds", north)
-  tab.click("Use this")
-}
 
 fn number_in(tab: BrowserTab, selector: Literal, name: Str) -> F64? {
   try (try tab.attribute(css(selector), name)).to_float()?.round()

@@ -1,0 +1,57 @@
+// The lone marks that wait for review, since each may be of a cataloged galaxy after all.
+import csv
+import test_tabs { BrowserTab, css }
+import ./fixtures { grid_of_121 }
+import ./page_steps { counts, heading, open_field, use_offset }
+import ./plane { Point }
+
+with test_tabs
+
+fn exported(tab: BrowserTab) -> Text {
+  tab.click("Export")
+  tab.downloads().last()?.text() else panic("a file was saved")
+}
+
+// What the export says of a mark: its entry's kind and outcome, and who decided.
+fn verdict_on(tab: BrowserTab, name: Str) -> Text {
+  row = csv.rows(exported(tab), ',').first_where(it => it.get(8) == name)
+  row.map(it => it[5..8].join(" ")) else "missing"
+}
+
+test "with no offset found, every lone mark waits until one is entered" {
+  tab = open_field(sources: grid_of_121(it => it.plus(Point { east: 50.0, north: 50.0 })))
+  expect counts(tab) == "0 122 0 121"
+  expect verdict_on(tab, "M60") == "unmatched undecided pending"
+  tab.click("Checks")
+  use_offset(tab, "50", "50")
+  expect counts(tab) == "1 0 121 0" and verdict_on(tab, "N") == "unmatched new automatic"
+  tab.click("Undo")
+  expect counts(tab) == "0 122 0 121"
+}
+
+fn open_two_marks() -> BrowserTab {
+  open_field(
+    sources: grid_of_121(it => it).filter(it => not it.is_mark() or it.name is "M60" | "N")
+  )
+}
+
+test "a pair is matched while a lone mark waits, and an offset of nothing ends the wait" {
+  tab = open_two_marks()
+  expect counts(tab) == "0 1 1 120" and tab.texts(css(".queue strong")) == ["No offset yet"]
+  tab.click("Checks")
+  use_offset(tab, "0", "0")
+  expect counts(tab) == "1 0 1 120"
+}
+
+test "a mark that waits says why, and can be accepted as new and unsettled again" {
+  tab = open_two_marks()
+  tab.click("Start")
+  expect heading(tab) == "No offset yet" and tab.texts(css(".choice small")) == ["N is new"]
+  expect tab.has_text(css(".explanation"), "no offset has been measured or entered")
+  tab.click("Accept")
+  tab.reload()
+  expect counts(tab) == "1 0 1 120" and verdict_on(tab, "N") == "unmatched new settled"
+  tab.click("Review N")
+  tab.click("Unsettle")
+  expect counts(tab) == "0 1 1 120"
+}
