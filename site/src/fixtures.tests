@@ -23,7 +23,7 @@ pub fn reference(name: Str, east: F64, north: F64 = 0.0, sigma: Uncertainty = 60
 pub const chart = Plane { center: Position { ra: 0, dec: 0 } }
 
 pub fn surveyed(sources: [Source], offset: Point = Point {}, error: OffsetError = 0) -> Survey {
-  Survey(sources, chart, offset, error)
+  Survey(sources, chart, offset, error, :firm)
 }
 
 type Step = Int where -15 <= it <= 15

@@ -75,7 +75,7 @@ spec fn stand_alone(survey: Survey, ids: [Size]) -> Bool {
 }
 
 // What's called new is a single mark that has no plausible partner anywhere in the catalog, and
-// that no other mark could be a repeat of.
+// that no other mark could be a repeat of. Its galaxy would have been found if it were there.
 spec fn is_new_only_if_alone(survey: Survey, entry: Entry) -> Bool {
   if entry.outcome != :new { return true }
   [id] = entry.members else return false
@@ -84,7 +84,10 @@ spec fn is_new_only_if_alone(survey: Survey, entry: Entry) -> Bool {
   mark.is_mark()
     and not has_plausible_partner(survey.sources, mark, survey.aligned[id])
     and stand_alone(survey, [id])
+    and would_have_found_its_galaxy(survey, id)
 }
+
+spec fn would_have_found_its_galaxy(survey: Survey, id: Size) -> Bool { survey.footing == :firm }
 
 // What's called known is one mark and one reference, close together and with no other neighbor.
 spec fn is_known_only_if_close(survey: Survey, sure_sigmas: F64, entry: Entry) -> Bool {
@@ -108,7 +111,8 @@ spec fn is_unmarked_only_if_alone(survey: Survey, entry: Entry) -> Bool {
 }
 
 // Setting everything aside would keep the rules above. So a source that has no neighbor, or a close
-// pair that has no other, is one automatic entry unless the scientist has settled it.
+// pair that has no other, is one automatic entry unless the scientist has settled it. The only
+// exception is a mark whose galaxy might have been missed.
 spec fn waits_only_if_doubtful(survey: Survey, sure_sigmas: F64, entry: Entry) -> Bool {
   every ids: Part {
     every id in ids {
@@ -123,7 +127,10 @@ spec fn waits_only_if_doubtful(survey: Survey, sure_sigmas: F64, entry: Entry) -
 
 spec fn is_beyond_doubt(survey: Survey, sure_sigmas: F64, ids: [Size]) -> Bool {
   match ids {
-    [id] => stand_alone(survey, [id])
+    [id] =>
+      id < survey.sources.size
+        and stand_alone(survey, [id])
+        and (not survey.sources[id].is_mark() or would_have_found_its_galaxy(survey, id))
     [a, b] =>
       a < b and are_neighbors(survey, a, b) and is_close_lone_pair(survey, sure_sigmas, a, b)
     else => false

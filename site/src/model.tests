@@ -5,7 +5,7 @@ import ./ledger { Decisions }
 import ./plane { Plane, Point }
 import ./sky { Position }
 import ./source { Source }
-import ./survey { Survey }
+import ./survey { Footing, Survey }
 
 // A source on the sheet, in arcseconds.
 data Dot { is_mark: Bool, east: F64, north: F64, sigma: F64, radius: F64 }
@@ -65,13 +65,22 @@ fn is_clear(dots: [Dot], offset: Point, group: [Size], limit: F64) -> Bool {
   a.is_mark != b.is_mark and apart(a, b) <= limit * a.sigma.hypot(b.sigma)
 }
 
-fn expected(dots: [Dot], offset: Point, limit: F64, decisions: Decisions, id: Size) -> Text {
+fn expected(
+  dots: [Dot],
+  offset: Point,
+  footing: Footing,
+  limit: F64,
+  decisions: Decisions,
+  id: Size,
+) -> Text {
   group = group_of(dots, offset, id)
   if decisions.get(group) is some(numbers) {
     mine = numbers[group.find(id) else panic("a source is in its own group")]
     return verdict_on(dots, group.filter(other => group.find(other).map(at => numbers[at]) == mine))
   }
 
+  is_lone_mark = group.size == 1 and dots[id].is_mark
+  if is_lone_mark and footing != :firm { return "undecided" }
   if is_clear(dots, offset, group, limit) { verdict_on(dots, group) } else { "undecided" }
 }
 
@@ -102,6 +111,7 @@ test "the entries are those of a flat model, anywhere on the sky" (
   east: Shift,
   north: Shift,
   limit: Limit,
+  footing: Footing,
   anywhere: Position,
 ) {
   center = each(
@@ -130,7 +140,7 @@ test "the entries are those of a flat model, anywhere on the sky" (
     }
   })
 
-  entries = ledger.entries(Survey(sources, chart, offset, 0), decisions, F64(limit))
+  entries = ledger.entries(Survey(sources, chart, offset, 0, footing), decisions, F64(limit))
   for id in 0..dots.size {
     found = entries.filter(entry => entry.members.has(id)).map(entry => {
       members = entry.members.map(member => "{member}").join("+")
@@ -141,6 +151,6 @@ test "the entries are those of a flat model, anywhere on the sky" (
       }
     })
 
-    expect found == [expected(dots, offset, F64(limit), decisions, id)]
+    expect found == [expected(dots, offset, footing, F64(limit), decisions, id)]
   }
 }

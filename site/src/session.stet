@@ -12,7 +12,7 @@ import ./partition { Part }
 import ./plane { Point }
 import ./reading { Reading }
 import ./saving { SavedField, SavedWork }
-import ./survey { Survey }
+import ./survey { Footing, Survey }
 import ./tally { Tally }
 import ./work { SureSigmas, Work }
 
@@ -62,7 +62,9 @@ pub live offset_origin: OffsetOrigin = match (@work.own_offset, @poll.estimate) 
   (none, none) => :not_found
 }
 
-pub live survey = Survey(@field.sources, @chart, @removed_offset, @poll.error())
+live footing: Footing = if @offset_origin == :not_found { :no_offset } else { :firm }
+
+pub live survey = Survey(@field.sources, @chart, @removed_offset, @poll.error(), @footing)
 pub live trials = chance.run_trials(@survey)
 pub live entries = ledger.entries(@survey, @decisions, @sure_sigmas)
 pub live tally = Tally.of(@entries)

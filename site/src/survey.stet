@@ -9,6 +9,9 @@ import ./source { Source }
 // The standard error of the offset along each axis.
 pub type OffsetError = Int where 0 <= it <= sky.degree
 
+// Whether removing the offset can be trusted to bring a mark to its galaxy.
+pub type Footing = firm | no_offset
+
 // A source is known by its place in `sources`, which is also its place in the next two lists.
 pub type Survey {
   pub readonly sources: List<Source>,
@@ -18,6 +21,7 @@ pub type Survey {
   pub readonly partners: List<List<Size>>,
   // Sources are in one group if a chain of neighbors joins them.
   pub readonly groups: List<Part>,
+  pub readonly footing: Footing,
   offset_error: OffsetError,
 }
   claim @aligned.size == @sources.size and @partners.size == @sources.size
@@ -106,8 +110,9 @@ pub fn Survey.new(
   chart: Plane,
   offset: Point,
   offset_error: OffsetError,
+  footing: Footing,
 ) -> Survey {
-  claim result.sources == sources
+  claim result.sources == sources and result.footing == footing
   claim every id, each in sources {
     if each.is_mark() {
       result.aligned[id].position == chart.moved(each.position, offset.times(-1.0))
@@ -122,7 +127,8 @@ pub fn Survey.new(
 
   references = Finder(sources, :reference)
   partners = List.filled_by(sources.size, id => partners_of(sources[id], aligned[id], references))
-  Survey { sources, aligned, partners, groups: gather(sources, aligned, partners), offset_error }
+  groups = gather(sources, aligned, partners)
+  Survey { sources, aligned, partners, groups, footing, offset_error }
 }
 
 fn align(mark: Source, chart: Plane, offset: Point, offset_error: OffsetError) -> Source {
