@@ -14,12 +14,10 @@ It's written in Stet, whose pages are experimental, and has been tried only in C
 
 The spec leaves these open. In each, a cataloged galaxy can be counted as new.
 
-1. **Should a lone mark wait for review when no offset was found?** Today it's called new, under a
-   warning. That happens to a shift of over 60″, and to a few rough marks on a dense catalog.
-2. **Should the page look for a rotation or a change of scale?** Today it fits only a shift, and
+1. **Should the page look for a rotation or a change of scale?** Today it fits only a shift, and
    gives no warning. In fields 1000″ wide that were turned by 0.6°, half the marks came out new.
-3. **Should a mark beyond the catalog's edge be set aside?** Today it's new, with no warning.
-4. **Should a new offset reopen decisions?** Today it does only if a group's members change. So a
+2. **Should a mark beyond the catalog's edge be set aside?** Today it's new, with no warning.
+3. **Should a new offset reopen decisions?** Today it does only if a group's members change. So a
    mark that you called new under a wrong offset stays new when the right one puts it on its galaxy.
 
 ## Using it
@@ -64,6 +62,11 @@ is it tried where it was put, and a partner that's found there is always left fo
 mark's *neighbors* are its partners and the marks that it could be. Two references are never
 neighbors of each other.
 
+A *lone* mark has no neighbor, and is new without asking, unless it *waits*. Then it's a group to
+review that says why, is exported as `undecided`, and can be accepted as new. It waits:
+
+1. **While no offset has been measured or entered.** Entering any, even 0 and 0, ends that.
+
 These are proved, for any objects, offset and decisions:
 
 - **The wrap is nowhere special.** Turning two positions about the poles never changes their
@@ -77,13 +80,14 @@ These are proved, for any objects, offset and decisions:
   both marks and references, a new one only marks, and one that's not marked only references. This
   and the next four are in ledger.stet.
 - **A mark that could be a reference is never called new,** with the offset removed or without,
-  unless you've decided its group. Nor is one that could be another mark.
+  unless you've decided its group. Nor is one that could be another mark, or a lone one that should
+  wait.
 - **Nothing doubtful is called known without you.** What the page calls known by itself is one mark
   and one reference, within your limit, and neither has any other neighbor. What it calls not marked
   by itself is no mark's partner.
-- **What's clear isn't set aside.** Unless you've decided otherwise, a mark with no neighbor is new,
-  a reference with none is not marked, and a mark is matched to a partner within your limit if
-  neither has another neighbor.
+- **What's clear isn't set aside.** Unless you've decided otherwise, a lone mark is new if it
+  needn't wait, a reference with none is not marked, and a mark is matched to a partner within your
+  limit if neither has another neighbor.
 - **A settled group's entries are the ones that you chose.** Two of its members are in one entry
   just when your decision puts them together. No other group is called settled.
 - **No offset is measured without three supporting pairs,** no two of which share a reference or
@@ -116,7 +120,7 @@ The limits on a file's rows, angles and uncertainties are checked as it's read.
 
 - The offset is one shift of the whole field, with no rotation or change of scale. It's looked for
   within 60″, or 20 times the marks' typical sigma if that's more. If none stands out from luck, the
-  page warns you and removes none, so a shifted mark may then look new. So may one under a wrong
+  page warns you and removes none. A shifted mark may look new under a wrong
   offset that you've entered. Yours is taken to have the measured one's error, or else none.
 - Each galaxy has one say in the offset: of marks that could be one, only the most precise votes. If
   nothing stands out, the roughest pairs are left out and it's looked for again. Luck can still pass

@@ -60,7 +60,7 @@ test "the sigma that's entered is used for rows that have none" {
   tab.click("Load files")
   drop_file(tab, "mark", "marks.csv", "ra,dec\n1,0.002\n")
   drop_file(tab, "reference", "catalog.csv", "ra,dec,sigma\n1,0,0.1\n")
-  (sigma, expected) = each(("1", "1 0 0 1"), ("2", "0 1 0 0"), ("3", "0 0 1 0"))
+  (sigma, expected) = each(("1", "0 1 0 1"), ("2", "0 1 0 0"), ("3", "0 0 1 0"))
   tab.type("Sigma for the 1 with none, in arcseconds", sigma)
   tab.click("Match them")
   expect counts(tab) == expected
@@ -160,7 +160,8 @@ test "the longest export of two 20,000-row files loads as a catalog, and a longe
   marks = unrelated(:mark, 20_000)
   tab = open_field(sources: marks + unrelated(:reference, 20_000))
   tab.click("Export")
-  expect tab.is_visible("Exported 40,000 entries.") and not tab.is_visible(advice)
+  waiting = "Those in 20,000 doubtful groups are marked as undecided."
+  expect tab.is_visible("Exported 40,000 entries. {waiting}") and not tab.is_visible(advice)
 
   tab.click("Load files")
   drop_file(tab, "mark", "marks.csv", source_file.write(marks[1..] + [mark("New", 100.0)]))

@@ -11,12 +11,13 @@ import ./wording
 
 pub view CaseView(case: Case) {
   live galaxies = partition.by_label(case.members, review.chosen)
+  live is_decidable = case.members.size > 1 or case.standing != :automatic
 
   <Heading case={case}/>
   <div class="body" key={case.members}>
     <CloseUp members={case.members} galaxies={@galaxies} shows_shift={case.doubt == :unshifted}/>
     <p class="explanation">{explanation(case)}</p>
-    if case.members.size > 1 {
+    if @is_decidable {
       <fieldset aria-label="What is it?">
         for place, each in review.offered key place { <Choice case={case} offer={each}/> }
         if not review.offered.has(review.proposed) { <Choice case={case} offer={review.proposed}/> }
@@ -24,7 +25,7 @@ pub view CaseView(case: Case) {
     }
     if case.members.size > 2 { <ByHand members={case.members}/> }
   </div>
-  if case.members.size > 1 { <Actions case={case}/> }
+  if @is_decidable { <Actions case={case}/> }
 }
 
 fn title(case: Case) -> Text {

@@ -9,21 +9,32 @@ pub table Doubt | title: Str            | explanation: Str {
   crowded       | "Crowded"             | "These lie too close together for positions alone to say which is which."
   far           | "A loose fit"         | "This pair is too far apart to accept unseen, and too close to call the mark new."
   unshifted     | "Fits only unshifted" | "A mark lies on a catalog galaxy until the offset is removed. That may be luck, or the offset may not apply to it."
+  no_offset     | "No offset yet"       | "Nothing is near this mark, but no offset has been measured or entered, so it may only be shifted from its galaxy."
 }
 
-// A group is clear if it's one source with no partner, or a mark and a reference that are within
-// `sure_sigmas` of each other.
+// A group is clear if it's one source with no partner and no reason to wait, or a mark and a
+// reference that are within `sure_sigmas` of each other.
 pub fn is_clear(survey: Survey, group: [Size], sure_sigmas: F64) -> Bool {
   match group {
-    [only] => survey.partners[only].is_empty()
+    [only] => survey.partners[only].is_empty() and reason_to_wait(survey, only) is none
     [a, b] =>
       survey.sources[a].side != survey.sources[b].side and survey.sigmas(a, b) <= sure_sigmas
     else => false
   }
 }
 
+// Why a source that has no neighbor may still be a mark of a cataloged galaxy.
+fn reason_to_wait(survey: Survey, id: Size) -> Doubt? {
+  if not survey.sources[id].is_mark() { return none }
+  match survey.footing {
+    :no_offset => :no_offset
+    :firm => none
+  }
+}
+
 // What's doubtful about a group that isn't clear.
 pub fn about(survey: Survey, group: [Size], sure_sigmas: F64) -> Doubt {
+  if group is [only] and reason_to_wait(survey, only) is some(reason) { return reason }
   (marks, references) = (survey.marks_in(group), survey.references_in(group))
   if marks.any(mark => survey.partners[mark].any(other => not fits(survey, mark, other))) {
     return :unshifted

@@ -19,7 +19,8 @@ pub view Help(on.close) {
         </li>
         <li>
           <strong>"Settle the doubts. "</strong>
-          "A close pair with nothing near it is matched, and a mark with nothing near it is new. "
+          "A close pair with nothing near it is matched, and a mark with nothing near it is new, "
+          "unless there's no offset yet. "
           "The rest wait for you. Blink to see what comes and goes."
         </li>
         <li>

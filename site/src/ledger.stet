@@ -127,10 +127,9 @@ spec fn waits_only_if_doubtful(survey: Survey, sure_sigmas: F64, entry: Entry) -
 
 spec fn is_beyond_doubt(survey: Survey, sure_sigmas: F64, ids: [Size]) -> Bool {
   match ids {
-    [id] =>
-      id < survey.sources.size
-        and stand_alone(survey, [id])
-        and (not survey.sources[id].is_mark() or would_have_found_its_galaxy(survey, id))
+    [id] => id < survey.sources.size
+      and stand_alone(survey, [id])
+      and (not survey.sources[id].is_mark() or would_have_found_its_galaxy(survey, id))
     [a, b] =>
       a < b and are_neighbors(survey, a, b) and is_close_lone_pair(survey, sure_sigmas, a, b)
     else => false

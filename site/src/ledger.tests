@@ -76,5 +76,6 @@ test "the entries are the same wherever the field is round the sky" (
 
   chart = plane.Plane { center: sky.Position { ra: turn, dec: 0 } }
   offset = Point { east: 2.0, north: -1.0 }
-  expect described(Survey(turned, chart, offset, 0, :firm)) == described(surveyed(sources, offset: offset))
+  expect described(Survey(turned, chart, offset, 0, :firm))
+    == described(surveyed(sources, offset: offset))
 }

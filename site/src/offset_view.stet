@@ -75,13 +75,12 @@ view OwnOffset() {
   }
 }
 
-// Without an offset, every mark may have missed its partner, and the count of new ones means
-// little.
+// Without an offset, every mark may have missed its partner.
 pub view OffsetWarning() {
   if session.offset_origin == :not_found {
     <p class="alert warning" role="alert">
       "No shared offset could be measured, so none was removed, "
-      "and a mark that looks new may only be shifted. "
+      "and each mark with nothing near it waits for review, since it may only be shifted. "
       "Check that both files cover the same patch of sky, or enter the offset under Checks."
     </p>
   }

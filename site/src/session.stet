@@ -16,7 +16,7 @@ import ./survey { Footing, Survey }
 import ./tally { Tally }
 import ./work { SureSigmas, Work }
 
-// This seed's field has every kind of doubt in it.
+// This seed's field has every kind of doubt about neighbors in it.
 const first_field = invent.invent(:wrap, 16)
 
 const first_field_id = 0
