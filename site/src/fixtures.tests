@@ -64,3 +64,10 @@ pub fn grid_of_121(put: fn(Point) -> Point, others: [(Text, Point)] = []) -> Lis
     reference("R{id}", galaxies[id].east, north: galaxies[id].north, sigma: 300)
   })
 }
+
+// The same sources, further round the sky.
+pub fn further_east(sources: [Source], turn: sky.Longitude) -> List<Source> {
+  sources.map(each => {
+    Source { ..each, position: Position { ..each.position, ra: sky.wrapped(each.position.ra + turn) } }
+  })
+}

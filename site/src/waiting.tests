@@ -1,9 +1,10 @@
 // The lone marks that wait for review, since each may be of a cataloged galaxy after all.
 import csv
 import test_tabs { BrowserTab, css }
-import ./fixtures { grid_of_121 }
+import ./fixtures { further_east, grid_of_121 }
 import ./page_steps { counts, heading, open_field, use_offset }
 import ./plane { Point }
+import ./sky
 
 with test_tabs
 
@@ -54,4 +55,28 @@ test "a mark that waits says why, and can be accepted as new and unsettled again
   tab.click("Review N")
   tab.click("Unsettle")
   expect counts(tab) == "0 1 1 120"
+}
+
+test "a lone mark outside the catalog's outline waits, on the wrap or off it" {
+  others: List<(Text, Point)> = [
+    ("X", Point { east: 50.0, north: 510.0 }),
+    ("Y", Point { east: 50.0, north: 490.0 }),
+  ]
+  sources = grid_of_121(it => it.plus(Point { east: 4.0 }), others: others)
+  tab = open_field(sources: further_east(sources, each(0, sky.half_turn)))
+  expect counts(tab) == "2 1 121 0" and tab.texts(css(".queue strong")) == ["Outside the catalog"]
+  expect tab.has_text(css(".alert"), "1 mark waits for review outside the catalog's outline")
+  expect verdict_on(tab, "X") == "unmatched undecided pending"
+  expect verdict_on(tab, "Y") == "unmatched new automatic"
+  tab.click("Start")
+  tab.click("Accept")
+  expect counts(tab) == "3 0 121 0" and tab.count(css(".alert")) == 0
+}
+
+// The catalog keeps the 81 galaxies within 500 arcseconds of the center.
+test "the corners of a square image aren't new for lying beyond a round catalog" {
+  sources = grid_of_121(it => it.plus(Point { east: 4.0 }))
+    .filter(it => it.is_mark() or fixtures.chart.point(it.position).length() < 501.0)
+  tab = open_field(sources: sources)
+  expect counts(tab) == "1 40 81 0" and tab.has_text(css(".alert"), "40 marks wait for review")
 }
