@@ -87,7 +87,11 @@ spec fn is_new_only_if_alone(survey: Survey, entry: Entry) -> Bool {
     and would_have_found_its_galaxy(survey, id)
 }
 
-spec fn would_have_found_its_galaxy(survey: Survey, id: Size) -> Bool { survey.footing == :firm }
+spec fn would_have_found_its_galaxy(survey: Survey, id: Size) -> Bool {
+  survey.footing == :firm
+    and survey.aligned.get(id) is some(moved)
+    and survey.outline.contains(moved.position)
+}
 
 // What's called known is one mark and one reference, close together and with no other neighbor.
 spec fn is_known_only_if_close(survey: Survey, sure_sigmas: F64, entry: Entry) -> Bool {

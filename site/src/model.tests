@@ -65,6 +65,25 @@ fn is_clear(dots: [Dot], offset: Point, group: [Size], limit: F64) -> Bool {
   a.is_mark != b.is_mark and apart(a, b) <= limit * a.sigma.hypot(b.sigma)
 }
 
+fn twice_the_area(a: Dot, b: Dot, c: Dot) -> F64 {
+  ((b.east - a.east) * (c.north - a.north) - (b.north - a.north) * (c.east - a.east)).abs()
+}
+
+// Whether a dot is in any triangle of references, or on its edge.
+fn is_covered(dots: [Dot], dot: Dot) -> Bool {
+  references = dots.filter(it => not it.is_mark)
+  for a in references {
+    for b in references {
+      for c in references {
+        parts = twice_the_area(a, b, dot) + twice_the_area(b, c, dot) + twice_the_area(c, a, dot)
+        if 0.0 < twice_the_area(a, b, c) == parts { return true }
+      }
+    }
+  }
+
+  false
+}
+
 fn expected(
   dots: [Dot],
   offset: Point,
@@ -80,7 +99,8 @@ fn expected(
   }
 
   is_lone_mark = group.size == 1 and dots[id].is_mark
-  if is_lone_mark and footing != :firm { return "undecided" }
+  may_be_new = footing == :firm and is_covered(dots, unshifted(dots[id], offset))
+  if is_lone_mark and not may_be_new { return "undecided" }
   if is_clear(dots, offset, group, limit) { verdict_on(dots, group) } else { "undecided" }
 }
 
@@ -106,12 +126,20 @@ fn dot_of(sketch: Sketch) -> Dot {
   }
 }
 
+// These are too far off to be anyone's partner, and put more of the marks inside the outline.
+const far_corners: List<Dot> = [(-50.0, -50.0), (50.0, -50.0), (50.0, 50.0), (-50.0, 50.0)].map(
+  ((east, north)) => Dot { is_mark: false, east, north, sigma: 0.21, radius: 0.0 }
+)
+
+type CornerCount = Int where 0 <= it <= 4
+
 test "the entries are those of a flat model, anywhere on the sky" (
   few: Few,
   east: Shift,
   north: Shift,
   limit: Limit,
   footing: Footing,
+  corner_count: CornerCount,
   anywhere: Position,
 ) {
   center = each(
@@ -121,7 +149,7 @@ test "the entries are those of a flat model, anywhere on the sky" (
   )
 
   (chart, offset) = (Plane { center }, Point { east: F64(east), north: F64(north) })
-  dots = few.map(it => dot_of(it.sketch))
+  dots = few.map(it => dot_of(it.sketch)) + far_corners[..corner_count]
   var decisions: Decisions = Map()
   for id, each in few {
     group = group_of(dots, offset, id)

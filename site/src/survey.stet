@@ -1,6 +1,7 @@
 // Lays the marks over the catalog, and gathers the sources that could be of the same galaxies.
 import graph { UnionFind }
 import ./finder { Finder, could_be_one }
+import ./outline { Outline }
 import ./partition { Part, appearances, is_ascending }
 import ./plane { Plane, Point }
 import ./sky { Position }
@@ -22,6 +23,8 @@ pub type Survey {
   // Sources are in one group if a chain of neighbors joins them.
   pub readonly groups: List<Part>,
   pub readonly footing: Footing,
+  // The sky that the catalog is taken to cover.
+  pub readonly outline: Outline,
   offset_error: OffsetError,
 }
   claim @aligned.size == @sources.size and @partners.size == @sources.size
@@ -128,7 +131,8 @@ pub fn Survey.new(
   references = Finder(sources, :reference)
   partners = List.filled_by(sources.size, id => partners_of(sources[id], aligned[id], references))
   groups = gather(sources, aligned, partners)
-  Survey { sources, aligned, partners, groups, footing, offset_error }
+  outline = Outline.around(sources.filter(it => not it.is_mark()).map(it => it.position))
+  Survey { sources, aligned, partners, groups, footing, outline, offset_error }
 }
 
 fn align(mark: Source, chart: Plane, offset: Point, offset_error: OffsetError) -> Source {
