@@ -16,8 +16,7 @@ The spec leaves these open. In each, a cataloged galaxy can be counted as new.
 
 1. **Should the page look for a rotation or a change of scale?** Today it fits only a shift, and
    gives no warning. In fields 1000″ wide that were turned by 0.6°, half the marks came out new.
-2. **Should a mark beyond the catalog's edge be set aside?** Today it's new, with no warning.
-3. **Should a new offset reopen decisions?** Today it does only if a group's members change. So a
+2. **Should a new offset reopen decisions?** Today it does only if a group's members change. So a
    mark that you called new under a wrong offset stays new when the right one puts it on its galaxy.
 
 ## Using it
@@ -66,6 +65,12 @@ A *lone* mark has no neighbor, and is new without asking, unless it *waits*. The
 review that says why, is exported as `undecided`, and can be accepted as new. It waits:
 
 1. **While no offset has been measured or entered.** Entering any, even 0 and 0, ends that.
+2. **If it's outside the catalog's outline,** with the offset removed. That's the line that a band
+   stretched round all the galaxies would take. A mark on it, to 0.003″, is inside. A catalog of one
+   or two galaxies, or of any number in a line, has no inside, and one that doesn't fit in half the
+   sky has no outside.
+
+A mark gives the first of these reasons that applies, and the page says how many give the last.
 
 These are proved, for any objects, offset and decisions:
 
@@ -107,6 +112,8 @@ tested:
 - The trigonometry: how large a separation is, and where removing the offset puts a mark. The
   proofs take both as given. model.tests checks them, and the entries, against a flat model that's
   laid on the wrap, on a pole and anywhere else.
+- Where the outline runs. outline.tests checks it against the galaxies' triangles, up to the whole
+  sky.
 - That the estimated offset is right, stands out from luck, and is the same on the wrap as off it.
 - Estimating the chance matches, spotting blends and ranking a group's readings. That a partner
   which fits only unshifted is left for review is tested too.
@@ -125,7 +132,9 @@ The limits on a file's rows, angles and uncertainties are checked as it's read.
 - Each galaxy has one say in the offset: of marks that could be one, only the most precise votes. If
   nothing stands out, the roughest pairs are left out and it's looked for again. Luck can still pass
   for an offset, which is meant to happen in under 1 of 100 unrelated fields.
-- The catalog covers all the sky that was marked. "New" only means that it isn't in your file.
+- The catalog covers all the sky inside its outline. Holes and dents in its coverage can't be told
+  from empty sky, so a known galaxy in one is called new. "New" only means that it isn't in your
+  file.
 - Chance matches are estimated by moving each mark 10 to 20σ and counting how often it still lands
   on a galaxy. The figure covers every mark within your limit of a partner, including those under
   review, and doesn't change with your decisions.
@@ -143,7 +152,7 @@ The limits on a file's rows, angles and uncertainties are checked as it's read.
 ## The code
 
 It's all in site/src. The rules have no vars or views, and build on each other in this order: `sky`,
-`plane`, `source`, `finder`, `offset`, `survey`, `doubt`, `reading`, `ledger`, `chance` and
+`plane`, `source`, `finder`, `offset`, `outline`, `survey`, `doubt`, `reading`, `ledger`, `chance` and
 `combined`. `session`, `review` and `viewing` hold the state, and `app` puts the views together.
 
 It uses Stet's look, data_table, gestures, undo, uploads, icons, dialog, menus, tabs, toasts,

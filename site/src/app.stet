@@ -24,6 +24,7 @@ view Page() {
     <Masthead/>
     <Summary/>
     <OffsetWarning/>
+    <OutlineWarning/>
     if not session.is_saved {
       <p class="alert warning" role="alert">
         "This browser can't keep your work on this field. Export before you leave the page."
@@ -41,6 +42,15 @@ view Page() {
     <toasts.ToastList/>
     <tooltips.Tooltips/>
   </div>
+}
+
+view OutlineWarning() {
+  if review.waiting_outside > 0 {
+    <p class="alert warning" role="status">
+      "{review.waiting_outside.with_noun("mark waits", "marks wait")} for review "
+      "outside the catalog's outline, where even a known galaxy wouldn't be listed."
+    </p>
+  }
 }
 
 view Masthead() {

@@ -113,7 +113,8 @@ test "nothing that's done at random breaks the page" {
 }
 
 // The marks are 5 arcseconds east of their galaxies, which are 30 apart on a grid across the wrap.
-// Every tenth mark is in a gap instead, and every hundredth is a loose fit.
+// Every tenth mark is in a gap instead, and every hundredth is a loose fit. The gaps of the top row
+// are outside the catalog's outline, and so is the one beyond its northwest corner, which makes 21.
 fn largest_field() -> List<Source> {
   var sources = List<Source>()
   for id in 0..source_file.most_rows(:mark) {
@@ -132,14 +133,14 @@ fn largest_field() -> List<Source> {
 test "the largest files are matched, reviewed and exported" {
   set_time_limit(240s)
   tab = open_field(sources: largest_field())
-  expect counts(tab) == "2,000 200 17,800 2,000"
+  expect counts(tab) == "1,979 221 17,800 2,000"
   tab.click("Start")
   tab.click("Accept")
   tab.click("Entries")
   tab.click("Export")
   expect tab.downloads()[0].text().lines().size == 7 + 22_000
   tab.reload()
-  expect counts(tab) == "2,000 199 17,801 2,000"
+  expect counts(tab) == "1,979 220 17,801 2,000"
 }
 
 // No two of these are near each other, so each is an entry of its own.

@@ -70,7 +70,7 @@ test "a finished invented field says what was put in it" {
   tab = open_tab("/")
   tab.click("Start")
   choose(tab, "3 galaxies, 2 new")  // This is wrong, since the first group is one known galaxy.
-  for _ in 0..11 { tab.click("Accept") }
+  for _ in 0..12 { tab.click("Accept") }
   expect tab.texts(css(".conclusion"))
     == ["This field has 14 new galaxies. It was invented with 12."]
 }

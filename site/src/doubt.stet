@@ -10,6 +10,7 @@ pub table Doubt | title: Str            | explanation: Str {
   far           | "A loose fit"         | "This pair is too far apart to accept unseen, and too close to call the mark new."
   unshifted     | "Fits only unshifted" | "A mark lies on a catalog galaxy until the offset is removed. That may be luck, or the offset may not apply to it."
   no_offset     | "No offset yet"       | "Nothing is near this mark, but no offset has been measured or entered, so it may only be shifted from its galaxy."
+  outside       | "Outside the catalog" | "Nothing is near this mark, but it's outside the catalog's outline, where even a known galaxy wouldn't be listed."
 }
 
 // A group is clear if it's one source with no partner and no reason to wait, or a mark and a
@@ -28,6 +29,7 @@ fn reason_to_wait(survey: Survey, id: Size) -> Doubt? {
   if not survey.sources[id].is_mark() { return none }
   match survey.footing {
     :no_offset => :no_offset
+    :firm if not survey.outline.contains(survey.aligned[id].position) => :outside
     :firm => none
   }
 }

@@ -26,6 +26,13 @@ pub fn surveyed(sources: [Source], offset: Point = Point {}, error: OffsetError 
   Survey(sources, chart, offset, error, :firm)
 }
 
+// These stretch the catalog's outline round a small field, and are nobody's partner.
+pub const far_corners: List<Source> = [
+  reference("West", -3000.0, north: -1000.0),
+  reference("East", 3000.0, north: -1000.0),
+  reference("North", 0.0, north: 2000.0),
+]
+
 type Step = Int where -15 <= it <= 15
 type Tenths = Int where 1 <= it <= 15
 type Extent = Int where 0 <= it <= 8
@@ -68,6 +75,9 @@ pub fn grid_of_121(put: fn(Point) -> Point, others: [(Text, Point)] = []) -> Lis
 // The same sources, further round the sky.
 pub fn further_east(sources: [Source], turn: sky.Longitude) -> List<Source> {
   sources.map(each => {
-    Source { ..each, position: Position { ..each.position, ra: sky.wrapped(each.position.ra + turn) } }
+    Source {
+      ..each,
+      position: Position { ..each.position, ra: sky.wrapped(each.position.ra + turn) },
+    }
   })
 }

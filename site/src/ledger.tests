@@ -1,7 +1,6 @@
-import ./fixtures { Sketch, drawn, mark, reference, surveyed }
+import ./fixtures { Sketch, drawn, far_corners, mark, reference, surveyed }
 import ./plane { Point }
 import ./sky
-import ./source
 
 fn described(survey: Survey, decisions: Decisions = Map()) -> List<Text> {
   entries(survey, decisions, 3.0).map(each => {
@@ -17,8 +16,12 @@ fn decided(members: Part, chosen: Reading) -> Decisions {
 }
 
 test "clear groups need no decision" {
-  survey = surveyed([mark("A", -1.0), mark("B", 30.0), reference("R", 1.0), reference("S", 60.0)])
-  expect described(survey) == ["A+R matched known", "B unmatched new", "S unmatched unmarked"]
+  survey = surveyed([
+    mark("A", -1.0), mark("B", 30.0), reference("R", 1.0),
+    reference("S", 60.0, north: 20.0), reference("T", 60.0, north: -20.0),
+  ])
+  expect described(survey)
+    == ["A+R matched known", "B unmatched new", "S unmatched unmarked", "T unmatched unmarked"]
   expect described(surveyed([])).is_empty()
 }
 
@@ -47,8 +50,10 @@ test "a decision about other members, or of the wrong size, doesn't count" {
   expect described(survey, decisions: decided([0, 1, 2], [0, 1])) == ["A+B+R blend undecided"]
 }
 
-test "a mark is called new by itself just when nothing is near it" (sketches: List<Sketch>) {
-  survey = surveyed(drawn(sketches))
+test "a mark in the outline is called new by itself just when nothing is near it" (
+  sketches: List<Sketch>,
+) {
+  survey = surveyed(drawn(sketches) + far_corners)
   all = entries(survey, Map(), 3.0)
   for id, each in survey.sources {
     near = survey.sources.count(other => {
@@ -67,13 +72,7 @@ test "the entries are the same wherever the field is round the sky" (
   turn: sky.Longitude,
 ) {
   sources = drawn(sketches)
-  turned = sources.map(each => {
-    source.Source {
-      ..each,
-      position: sky.Position { ..each.position, ra: sky.wrapped(each.position.ra + turn) },
-    }
-  })
-
+  turned = fixtures.further_east(sources, turn)
   chart = plane.Plane { center: sky.Position { ra: turn, dec: 0 } }
   offset = Point { east: 2.0, north: -1.0 }
   expect described(Survey(turned, chart, offset, 0, :firm))

@@ -168,7 +168,7 @@ test "under a measured offset, no mark of a cataloged galaxy is new, whatever th
     sources = marked_with(edit rng, sigmas, 1000.0)
     polled = poll(sources, chart)
     found = polled.estimate else panic("every galaxy is marked")
-    survey = surveyed(sources, offset: found.step, error: polled.error())
+    survey = surveyed(sources + fixtures.far_corners, offset: found.step, error: polled.error())
     expect ledger.entries(survey, Map(), 3.0).count(it => it.outcome == :new) == 0
   }
 }

@@ -26,6 +26,8 @@ pub live queue = Set.of(session.entries.filter(it => it.standing != :automatic).
   .keys()
   .sorted_by(group => doubt_about(group).map(doubt => Int(doubt)) else Doubt.all.size)
 
+pub live waiting_outside = session.pending.keys().count(group => doubt_about(group) == :outside)
+
 pub live current: Case? = match @anchor {
   some(held) if held.field_id == session.field_id =>
     session.survey.groups.find_where(it => it.has(held.source)).map(group => case_of(group))

@@ -23,7 +23,7 @@ test "work on the first field is kept too" {
   tab.click("Start")
   tab.click("Accept")
   tab.reload()
-  expect tab.is_visible("1 of 11 settled")
+  expect tab.is_visible("1 of 12 settled")
 }
 
 test "another field starts with no decisions, after a warning" {
@@ -83,7 +83,7 @@ test "a damaged field gives way to the first one, without its decisions" {
   call_hal_new(tab)
   tab.store(:local, "field", (tab.stored(:local, "field") else "").replace("dec", "deck"))
   tab.reload()
-  expect tab.is_visible("0 of 11 settled")
+  expect tab.is_visible("0 of 12 settled")
 }
 
 test "a tab whose field couldn't be saved doesn't erase the decisions on the one that was" {
@@ -155,7 +155,7 @@ test "the first field's work is saved once there's room, or in place of a damage
   tab.set_storage_full(false)
   tab.click("Accept")
   tab.reload()
-  expect tab.is_visible("2 of 11 settled")
+  expect tab.is_visible("2 of 12 settled")
 }
 
 test "the browser asks before a reload loses decisions on a field that couldn't be saved" {

@@ -48,8 +48,10 @@ test "a decision waits while another offset breaks up its group" {
   choose(tab, "2 galaxies, 1 new")
   tab.click("Accept")
   tab.click("Checks")
+
+  // Every mark is now lone, and Bo, Cy, Flo, Gus and Hal are outside the outline.
   use_offset(tab, "-20", "0")
-  expect counts(tab) == "8 0 0 8" and tab.is_visible("Your offset")
+  expect counts(tab) == "3 5 0 8" and tab.is_visible("Your offset")
   tab.click("Go back to the estimate")
   expect counts(tab) == "2 1 4 3" and tab.value("East, in arcseconds") == "6"
   for mistake in ["", "east", "1e9"] {
