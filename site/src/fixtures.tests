@@ -81,3 +81,9 @@ pub fn further_east(sources: [Source], turn: sky.Longitude) -> List<Source> {
     }
   })
 }
+
+// Turns a point from north through east about the center, and stretches it from there.
+pub fn warped(point: Point, degrees: F64 = 0.0, percent: F64 = 0.0) -> Point {
+  bearing = point.east.atan2(point.north) + degrees.to_radians()
+  Point.toward(bearing, point.length() * (1.0 + percent / 100.0))
+}

@@ -1,7 +1,7 @@
 // The lone marks that wait for review, since each may be of a cataloged galaxy after all.
 import csv
 import test_tabs { BrowserTab, css }
-import ./fixtures { further_east, grid_of_121 }
+import ./fixtures { further_east, grid_of_121, warped }
 import ./page_steps { counts, heading, open_field, use_offset }
 import ./plane { Point }
 import ./sky
@@ -79,4 +79,47 @@ test "the corners of a square image aren't new for lying beyond a round catalog"
     .filter(it => it.is_mark() or fixtures.chart.point(it.position).length() < 501.0)
   tab = open_field(sources: sources)
   expect counts(tab) == "1 40 81 0" and tab.has_text(css(".alert"), "40 marks wait for review")
+}
+
+fn open_warped(degrees: F64 = 0.0, percent: F64 = 0.0) -> BrowserTab {
+  open_field(sources: grid_of_121(it => warped(it, degrees: degrees, percent: percent)
+    .plus(Point { east: 4.0 })))
+}
+
+fn new_count(tab: BrowserTab) -> Text { tab.texts(css(".summary .figure"))[0] }
+
+// The export's lines that warn of something.
+fn warnings(tab: BrowserTab) -> List<Text> {
+  exported(tab).lines().filter(it => it.starts_with("# warning")).map(it => "{it}")
+}
+
+test "in a turned field no mark is new until it's accepted, whatever offset is entered" {
+  tab = open_warped(degrees: 0.6)
+  tab.click("Checks")
+  for east in [none, some("4"), some("-200")] {
+    if east is some(entered) { use_offset(tab, entered, "0") }
+    expect new_count(tab) == "0"
+      and tab.has_text(css(".alert"), "are turned by about 0.60° against")
+    expect warnings(tab) == ["# warning_field_turned_degrees = 0.60"]
+  }
+
+  tab.click("Undo")
+  tab.click("Entries")
+  tab.type("Search", "G00122")
+  tab.click("G00122")
+  expect heading(tab) == "Turned or stretched field"
+  tab.click("Accept")
+  expect new_count(tab) == "1" and verdict_on(tab, "N") == "unmatched new settled"
+}
+
+test "a stretched field is flagged as that" {
+  tab = open_warped(percent: 1.0)
+  expect new_count(tab) == "0"
+    and tab.has_text(css(".alert"), "are stretched by about 1.0% against")
+  expect warnings(tab) == ["# warning_field_stretched_percent = 1.0"]
+}
+
+test "a turn that's too slight to matter gives no warning" {
+  tab = open_warped(degrees: 0.02)
+  expect counts(tab) == "1 0 121 0" and tab.count(css(".alert")) == 0 and warnings(tab).is_empty()
 }
