@@ -1,4 +1,5 @@
 // Small fields for tests, laid out in arcseconds east and north of the wrap on the equator.
+import random
 import ./plane { Plane, Point }
 import ./sky { Position }
 import ./source { Source, Uncertainty }
@@ -86,4 +87,19 @@ pub fn further_east(sources: [Source], turn: sky.Longitude) -> List<Source> {
 pub fn warped(point: Point, degrees: F64 = 0.0, percent: F64 = 0.0) -> Point {
   bearing = point.east.atan2(point.north) + degrees.to_radians()
   Point.toward(bearing, point.length() * (1.0 + percent / 100.0))
+}
+
+// A square field of scattered galaxies, all of them in the catalog, of which the first few are
+// marked. `put` says where the volunteers aim, and their sigma of 1 arcsecond is honest.
+pub fn scattered(seed: Int, width: F64, listed: Size, marked: Size, put: fn(Point) -> Point) -> List<Source> {
+  var rng = random.new(seed), marks = List<Source>(), references = List<Source>()
+  for id in 0..listed {
+    galaxy = Point { east: rng.float() - 0.5, north: rng.float() - 0.5 }.times(width)
+    references.push(reference("R{id}", galaxy.east, north: galaxy.north, sigma: 100))
+    if id >= marked { continue }
+    hit = put(galaxy).plus(Point { east: rng.normal(), north: rng.normal() })
+    marks.push(mark("M{id}", hit.east, north: hit.north, sigma: 1000))
+  }
+
+  marks + references
 }

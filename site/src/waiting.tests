@@ -1,7 +1,7 @@
 // The lone marks that wait for review, since each may be of a cataloged galaxy after all.
 import csv
 import test_tabs { BrowserTab, css }
-import ./fixtures { further_east, grid_of_121, warped }
+import ./fixtures { further_east, grid_of_121, scattered, warped }
 import ./page_steps { counts, heading, open_field, use_offset }
 import ./plane { Point }
 import ./sky
@@ -122,4 +122,20 @@ test "a stretched field is flagged as that" {
 test "a turn that's too slight to matter gives no warning" {
   tab = open_warped(degrees: 0.02)
   expect counts(tab) == "1 0 121 0" and tab.count(css(".alert")) == 0 and warnings(tab).is_empty()
+}
+
+// The larger shift is too far to be found, and so is the offset of the most distorted fields.
+test "no cataloged galaxy is new however the field is distorted, before its shift is entered or after" {
+  set_time_limit(240s)
+  (degrees, percent) = each((-0.8, 0.0), (0.0, -1.5), (0.5, 1.0), (4.0, 0.0), (0.0, 8.0))
+  (shift, listed, marked) = each((7.0, 400, 200), (150.0, 60, 30))
+  sources = scattered(1, 1000.0, listed, marked, it => {
+    warped(it, degrees: degrees, percent: percent).plus(Point { north: shift })
+  })
+
+  tab = open_field(sources: sources)
+  expect new_count(tab) == "0"
+  tab.click("Checks")
+  use_offset(tab, "0", "{shift}")
+  expect new_count(tab) == "0"
 }
