@@ -20,8 +20,8 @@ const refinements = 8
 // A pile is believed only if luck would raise one as high less often than this.
 const false_alarm_rate = 0.01
 
-// The step from a reference to a mark, and its standard error in arcseconds.
-pub data Vote { mark: Size, reference: Size, step: Point, sigma: F64 }
+// The step from a reference's place to a mark, and its standard error in arcseconds.
+pub data Vote { mark: Size, reference: Size, place: Point, step: Point, sigma: F64 }
 
 pub data Estimate { step: Point, error: F64, supporters: List<Vote> }
 
@@ -80,7 +80,8 @@ fn cast_votes(sources: [Source], chart: Plane, reach: Int) -> List<Vote> {
     if votes.size >= most_votes { break }
     for other in references.within(sources[mark].position, reach) {
       sigma = source.combined_sigma(sources[mark], sources[other]) / F64(sky.arcsecond)
-      votes.push(Vote { mark, reference: other, step: points[mark].minus(points[other]), sigma })
+      place = points[other]
+      votes.push(Vote { mark, reference: other, place, step: points[mark].minus(place), sigma })
     }
   }
 
@@ -160,7 +161,7 @@ fn Vote.sigmas_from(self, step: Point) -> F64 { @step.minus(step).length() / @si
 
 // Each mark and each reference supports a step only once, with the closest vote that's left to it,
 // so a crowd doesn't count for more.
-fn supporters(votes: [Vote], step: Point) -> List<Vote> {
+pub fn supporters(votes: [Vote], step: Point) -> List<Vote> {
   claim share_no_source(result)
   claim every vote in result {
     any cast in votes { cast.mark == vote.mark }

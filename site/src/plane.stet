@@ -16,6 +16,8 @@ pub fn Point.times(self, factor: F64) -> Point {
   Point { east: @east * factor, north: @north * factor }
 }
 
+pub fn Point.dot(self, other: Point) -> F64 { @east * other.east + @north * other.north }
+
 pub fn Point.length(self) -> F64 { @east.hypot(@north) }
 
 // The bearing is in radians, from north through east.

@@ -1,0 +1,224 @@
+// Notices when the marks are turned or stretched against the catalog, which no offset can mend.
+//
+// The offset's votes are fitted with a plain shift, and with warps that can also turn and stretch.
+// A warp is believed only if it explains them far better than both the shift and luck do.
+import math
+import ./offset { Poll, Vote }
+import ./plane { Plane, Point }
+import ./sky
+import ./source { Source }
+import ./statistics
+
+// A turn or a stretch matters if it moves a mark by more than this many of the typical sigma.
+const harmless_sigmas = 2.0
+
+// A warp has to be this many times likelier than the next best explanation.
+const least_odds = 3.0
+
+// Once it's believed, a part of it is named only if it's this many of its own standard errors.
+const named_sigmas = 3.0
+
+const most_sampled_votes = 200
+const most_rounds = 30
+
+// A guess may turn the field by about 14°, or stretch it by a quarter. With much more, any regular
+// pattern could be laid on any other.
+const wildest_guess = 0.25
+
+// A turn goes from north through east, and a stretch is below 0 if the marks are drawn together.
+// Each is none unless it's both real and large enough to matter.
+pub data Distortion { turn_degrees: F64?, stretch_percent: F64? }
+
+// The step from a galaxy to its mark, as it changes across the chart. `upright` and `slanted` make
+// the stretch greater one way than the other.
+data Warp {
+  shift: Point = Point {},
+  turn: F64 = 0.0,
+  stretch: F64 = 0.0,
+  upright: F64 = 0.0,
+  slanted: F64 = 0.0,
+}
+
+// Each shape of warp may change in the first few of these ways.
+const ways = [
+  Warp { shift: Point { east: 1.0 } }, Warp { shift: Point { north: 1.0 } },
+  Warp { turn: 1.0 }, Warp { stretch: 1.0 },
+  Warp { upright: 1.0 }, Warp { slanted: 1.0 },
+]
+
+// The last two ways overlap the others, so they take several sweeps to fit.
+table Shape | way_count: Size | sweeps: Size {
+  shifted   | 2               | 1
+  even      | 4               | 1
+  uneven    | 6               | 8
+}
+
+// The pairs are the votes that support the warp.
+data Fit { shape: Shape, warp: Warp, pairs: List<Vote> }
+
+// `polled` is the poll of these sources, on this chart.
+pub fn find(sources: [Source], chart: Plane, polled: Poll) -> Distortion? {
+  pile = offset.supporters(polled.votes, polled.estimate?.step else Point {})
+  var starts: List<List<Vote>> = [pile]
+
+  // A strong distortion leaves few marks in the pile, or no pile to start from.
+  voters = Set.of(polled.votes.map(vote => vote.mark)).keys()
+  if 2 * pile.size < voters.size { starts.push(best_guess(polled.votes, voters)) }
+
+  fits = starts.flat_map(start => Shape.all.filter_map(shape => grown(shape, start, polled.votes)))
+  density = try fits.map(fit => lucky_density(fit, polled)).max()
+  best = try fits.max_by(fit => evidence(fit, density, polled))
+  rivals = fits.filter(fit => fit.shape == :shifted).map(fit => evidence(fit, density, polled))
+  to_beat = max(rivals.max() else 0.0, 0.0) + least_odds.ln()
+  if evidence(best, density, polled) <= to_beat { return none }
+  what_matters(best, sources.filter(it => it.is_mark()), chart)
+}
+
+// The same, among the pairs that are near an entered offset, which the poll may not have reached.
+pub fn find_near(entered: Point, sources: [Source], chart: Plane) -> Distortion? {
+  moved = sources.map(each => {
+    if not each.is_mark() { return each }
+    Source { ..each, position: chart.moved(each.position, entered.times(-1.0)) }
+  })
+
+  find(moved, chart, offset.poll(moved, chart))
+}
+
+// Any two votes give a turn and a stretch. Among the votes of a sample of the marks, this finds the
+// two whose warp the most agree with, and returns all the votes that support it.
+fn best_guess(votes: [Vote], voters: [Size]) -> List<Vote> {
+  sampled = Set.of(statistics.spread(voters, most_sampled_votes * voters.size / votes.size))
+  sample = votes.filter(vote => sampled.has(vote.mark))
+  var best = Warp {}, most_agreed = 0
+  for at, one in sample {
+    for other in sample[..at] {
+      guess = fitted(:even, [one, other])
+      if guess.turn.hypot(guess.stretch) > wildest_guess { continue }
+      agreed = sample.count(vote => guess.squared_sigmas(vote) <= 9.0)
+      if agreed > most_agreed { (best, most_agreed) = (guess, agreed) }
+    }
+  }
+
+  best.supporters(votes)
+}
+
+// A warp that's fitted to some pairs reaches others, and is fitted again until no more come or go.
+fn grown(shape: Shape, start: [Vote], votes: [Vote]) -> Fit? {
+  var fit = Fit { shape, warp: Warp {}, pairs: start }
+  for _ in 0..most_rounds {
+    if fit.pairs.is_empty() { break }
+    before = Set.of(fit.pairs.map(pair => (pair.mark, pair.reference)))
+    fit.warp = fitted(shape, fit.pairs)
+    fit.pairs = fit.warp.supporters(votes)
+    if fit.pairs.size == before.size and fit.pairs.all(it => before.has((it.mark, it.reference))) {
+      break
+    }
+  }
+
+  if fit.pairs.is_empty() { none } else { fit }
+}
+
+// This is least squares, taken one way at a time.
+fn fitted(shape: Shape, pairs: [Vote]) -> Warp {
+  pivot = middle_of(pairs)
+  var warp = Warp {}
+  for step in 0..shape.sweeps * shape.way_count {
+    way = ways[step % shape.way_count].about(pivot)
+    pull = pairs.sum(pair => weight(pair) * warp.miss(pair).dot(way.at(pair.place)))
+    firmness = way.firmness(pairs)
+    if firmness > 0.0 { warp = warp.plus(way, pull / firmness) }
+  }
+
+  warp
+}
+
+// How many wrong votes fall on a square arcsecond. A cluster makes them uneven, so that's judged
+// both over the whole search and in a ring that stands clear of the fit.
+fn lucky_density(fit: Fit, polled: Poll) -> F64 {
+  sigma = statistics.median(fit.pairs.map(pair => pair.sigma)) else panic("a fit has pairs")
+  (inner, outer) = (6.0 * sigma, 15.0 * sigma)
+  in_ring = polled.votes.count(vote => inner < fit.warp.miss(vote).length() <= outer)
+  overall = F64(polled.votes.size) / polled.search_radius.powi(2)
+  max(overall, F64(in_ring) / (outer.powi(2) - inner.powi(2))) / math.pi
+}
+
+// The logarithm of how much likelier a fit makes the votes than luck alone does. It pays for each
+// way in which it could change, since with enough of those a warp would fit anything.
+fn evidence(fit: Fit, density: F64, polled: Poll) -> F64 {
+  odds = fit.pairs.map(pair => {
+    weight(pair) * (-fit.warp.squared_sigmas(pair) / 2.0).exp() / (math.tau * density)
+  })
+
+  // Some of the pairs are luck too. This settles on how many aren't.
+  var real = F64(odds.size)
+  for _ in 0..most_rounds { real = odds.sum(it => real * it / (1.0 + real * it)) }
+
+  places_tried = 1.0 + fit.pairs.sum(weight) * polled.search_radius.powi(2) / 2.0
+  odds.sum(it => (real * it).log1p()) - real - F64(fit.shape.way_count) / 2.0 * places_tried.ln()
+}
+
+// The chart is centered on the marks, so it's about their middle that they're turned or stretched.
+fn what_matters(fit: Fit, marks: [Source], chart: Plane) -> Distortion? {
+  turn = fit.warp.turn.atan2(1.0 + fit.warp.stretch)
+  even = fit.warp.turn.hypot(1.0 + fit.warp.stretch) - 1.0
+  greatest = even + fit.warp.upright.hypot(fit.warp.slanted).copysign(even)
+
+  places = marks.map(mark => chart.point(mark.position))
+  harmless = harmless_sigmas * (try statistics.median(marks.map(it => sky.in_arcseconds(it.sigma))))
+  noise = named_sigmas / Warp { turn: 1.0 }.about(middle_of(fit.pairs)).firmness(fit.pairs).sqrt()
+  is_turned = turn.abs() > noise and Warp { turn }.moves_any(places, harmless)
+  is_stretched = greatest.abs() > noise
+    and Warp { ..fit.warp, shift: Point {}, turn: 0.0, stretch: even }.moves_any(places, harmless)
+
+  if not is_turned and not is_stretched { return none }
+  Distortion {
+    turn_degrees: if is_turned { turn.to_degrees() } else { none },
+    stretch_percent: if is_stretched { 100.0 * greatest } else { none },
+  }
+}
+
+fn weight(vote: Vote) -> F64 { 1.0 / (vote.sigma * vote.sigma) }
+
+fn middle_of(pairs: [Vote]) -> Point {
+  var total = Point {}
+  for pair in pairs { total = total.plus(pair.place.times(weight(pair))) }
+  total.times(1.0 / pairs.sum(weight))
+}
+
+fn Warp.at(self, place: Point) -> Point {
+  Point {
+    east: @shift.east + (@stretch - @upright) * place.east + (@slanted + @turn) * place.north,
+    north: @shift.north + (@stretch + @upright) * place.north + (@slanted - @turn) * place.east,
+  }
+}
+
+// The same warp, with a pivot in place of the chart's center.
+fn Warp.about(self, pivot: Point) -> Warp { Warp { ..self, shift: @at(pivot.times(-1.0)) } }
+
+fn Warp.plus(self, way: Warp, amount: F64) -> Warp {
+  Warp {
+    shift: @shift.plus(way.shift.times(amount)),
+    turn: @turn + way.turn * amount,
+    stretch: @stretch + way.stretch * amount,
+    upright: @upright + way.upright * amount,
+    slanted: @slanted + way.slanted * amount,
+  }
+}
+
+// How firmly these pairs fix the amount of one way, as the inverse of its variance.
+fn Warp.firmness(self, pairs: [Vote]) -> F64 {
+  pairs.sum(pair => weight(pair) * @at(pair.place).dot(@at(pair.place)))
+}
+
+fn Warp.moves_any(self, places: [Point], distance: F64) -> Bool {
+  places.any(place => @at(place).length() > distance)
+}
+
+fn Warp.miss(self, vote: Vote) -> Point { vote.step.minus(@at(vote.place)) }
+
+fn Warp.squared_sigmas(self, vote: Vote) -> F64 { weight(vote) * @miss(vote).dot(@miss(vote)) }
+
+fn Warp.supporters(self, votes: [Vote]) -> List<Vote> {
+  misses = votes.map(vote => Vote { ..vote, step: @miss(vote) })
+  offset.supporters(misses, Point {}).map(it => Vote { ..it, step: it.step.plus(@at(it.place)) })
+}

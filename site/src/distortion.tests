@@ -1,0 +1,80 @@
+import ./field { Field }
+import ./fixtures { further_east, grid_of_121, mark, scattered, warped }
+import ./invent
+
+fn found_in(sources: [Source]) -> Distortion? {
+  chart = Field { title: "", sources }.chart()
+  find(sources, chart, offset.poll(sources, chart))
+}
+
+// The turn in degrees and the stretch in percent, with a dash for one that isn't named.
+fn sizes_in(sources: [Source]) -> Text {
+  found = found_in(sources)
+  [found?.turn_degrees, found?.stretch_percent].map(it => it?.to_fixed(2) else "-").join(" ")
+}
+
+// The corners are 707 arcseconds out, so 0.162° or 0.283% moves them by two sigmas.
+test "each is named, with its size, just when it moves the outermost mark by two sigmas" {
+  (degrees, percent, expected) = each(
+    (0.0, 0.0, "- -"),
+    (0.16, 0.28, "- -"),
+    (0.17, 0.28, "0.17 -"),
+    (0.16, 0.29, "- 0.29"),
+    (-0.6, -1.0, "-0.60 -1.00"),
+    (10.0, 0.0, "10.00 -"),
+  )
+  sources =
+    grid_of_121(it => warped(it, degrees: degrees, percent: percent).plus(Point { east: 4.0 }))
+  expect sizes_in(further_east(sources, each(0, sky.half_turn))) == expected
+}
+
+test "the outermost mark counts even if it has no partner" {
+  sources = grid_of_121(it => warped(it, degrees: 0.1))
+  expect sizes_in(sources) == "- -" and sizes_in(sources + [mark("Far", 1300.0)]) == "0.10 -"
+}
+
+test "a stretch along just one direction is noticed too" {
+  way = Point.toward(each(0.0, 0.8, math.pi / 2.0), 1.0)
+  expect sizes_in(grid_of_121(it => it.plus(way.times(0.02 * it.dot(way))))) == "- 2.00"
+}
+
+test "a turn is noticed among few pairs, in a crowd, and in a wide field with no pile" {
+  (width, listed, marked, degrees) = each(
+    (1000.0, 15, 15, 0.6),
+    (1000.0, 1000, 30, 0.6),
+    (400.0, 400, 300, 1.5),
+    (6000.0, 2000, 300, 0.6),
+  )
+  for seed in 0..5 {
+    sources = scattered(seed, width, listed, marked, it => warped(it, degrees: degrees))
+    expect found_in(sources)?.turn_degrees is some(found) and found.is_near(degrees, degrees / 4.0)
+  }
+}
+
+// The strays are new galaxies, some of which luck puts near a cataloged one.
+test "fewer than 1 in 100 sound fields are flagged, however few their pairs or many their strays" {
+  set_time_limit(120s)
+  (listed, marked, strays) = each((4, 4, 0), (10, 10, 2), (120, 4, 6), (120, 15, 30), (60, 50, 10))
+  var flagged = 0
+  for seed in 0..300 {
+    sources = scattered(seed, 1000.0, listed, marked, it => it.plus(Point { east: 12.0 }))
+      + scattered(-1 - seed, 1000.0, strays, strays, it => it).filter(it => it.is_mark())
+    if found_in(sources) is not none { flagged += 1 }
+  }
+
+  expect flagged < 3
+}
+
+test "an invented field's blends and crowds aren't flagged, nor is a wrong offset" {
+  invented = invent.invent(each(invent.Scene.all), each(0..10))
+  expect found_in(invented.sources) is none
+  expect find_near(Point { east: 100.0 }, invented.sources, invented.chart()) is none
+}
+
+test "no sources make it panic, or give a size that isn't a number" (
+  sketches: List<fixtures.Sketch>,
+) {
+  found = found_in(fixtures.drawn(sketches))
+  expect (found?.turn_degrees else 0.0).is_finite()
+    and (found?.stretch_percent else 0.0).is_finite()
+}
