@@ -14,9 +14,7 @@ It's written in Stet, whose pages are experimental, and has been tried only in C
 
 The spec leaves these open. In each, a cataloged galaxy can be counted as new.
 
-1. **Should the page look for a rotation or a change of scale?** Today it fits only a shift, and
-   gives no warning. In fields 1000″ wide that were turned by 0.6°, half the marks came out new.
-2. **Should a new offset reopen decisions?** Today it does only if a group's members change. So a
+1. **Should a new offset reopen decisions?** Today it does only if a group's members change. So a
    mark that you called new under a wrong offset stays new when the right one puts it on its galaxy.
 
 ## Using it
@@ -43,10 +41,12 @@ a column that's read refuses the file, with its line number. A field is refused 
 mark could be over 50 objects, counting itself.
 
 **The export** has a row for each entry. `#` lines at the top give the offset, the expected number
-of chance matches, and how many groups still await review. Those groups' entries follow the
-likeliest reading, and their outcome is `undecided`. A match's `chance_probability` is how often a
-misplaced mark comes as close to a catalog galaxy. An entry is at the mean of its members, unless a
-mark is over 5σ from all its references, as one on a galaxy's arm is. Then only the references count.
+of chance matches, and how many groups still await review. A flagged field also gets
+`warning_field_turned_degrees`, from north through east, or `warning_field_stretched_percent`, or
+both. Unsettled groups' entries follow the likeliest reading, and their outcome is `undecided`. A
+match's `chance_probability` is how often a misplaced mark comes as close to a catalog galaxy. An
+entry is at the mean of its members, unless a mark is over 5σ from all its references, as one on a
+galaxy's arm is. Then only the references count.
 
 The export can be loaded as a reference catalog, so its sigmas are kept from 0.001″ to 3600″. Like
 any catalog, it has to be within 40,000 rows and 50 MB. Two files of 20,000 rows never give more
@@ -64,8 +64,12 @@ neighbors of each other.
 A *lone* mark has no neighbor, and is new without asking, unless it *waits*. Then it's a group to
 review that says why, is exported as `undecided`, and can be accepted as new. It waits:
 
-1. **While no offset has been measured or entered.** Entering any, even 0 and 0, ends that.
-2. **If it's outside the catalog's outline,** with the offset removed. That's the line that a band
+1. **If the field is turned or stretched.** It's flagged when the pairs show a turn or a stretch
+   that luck wouldn't give, and that moves the outermost mark, about the marks' middle, by over
+   twice their typical sigma. The page says which it is and how large. Still only a shift is
+   removed, and entering an offset doesn't end this.
+2. **While no offset has been measured or entered.** Entering any, even 0 and 0, ends that.
+3. **If it's outside the catalog's outline,** with the offset removed. That's the line that a band
    stretched round all the galaxies would take. A mark on it, to 0.003″, is inside. A catalog of one
    or two galaxies, or of any number in a line, has no inside, and one that doesn't fit in half the
    sky has no outside.
@@ -112,6 +116,7 @@ tested:
 - The trigonometry: how large a separation is, and where removing the offset puts a mark. The
   proofs take both as given. model.tests checks them, and the entries, against a flat model that's
   laid on the wrap, on a pole and anywhere else.
+- Noticing a turn or a stretch, its size, and how seldom a sound field is flagged.
 - Where the outline runs. outline.tests checks it against the galaxies' triangles, up to the whole
   sky.
 - That the estimated offset is right, stands out from luck, and is the same on the wrap as off it.
@@ -125,13 +130,18 @@ The limits on a file's rows, angles and uncertainties are checked as it's read.
 
 ## What it assumes, and its limits
 
-- The offset is one shift of the whole field, with no rotation or change of scale. It's looked for
+- The offset is one shift of the whole field. It's looked for
   within 60″, or 20 times the marks' typical sigma if that's more. If none stands out from luck, the
   page warns you and removes none. A shifted mark may look new under a wrong
   offset that you've entered. Yours is taken to have the measured one's error, or else none.
 - Each galaxy has one say in the offset: of marks that could be one, only the most precise votes. If
   nothing stands out, the roughest pairs are left out and it's looked for again. Luck can still pass
   for an offset, which is meant to happen in under 1 of 100 unrelated fields.
+- A turn or a stretch is looked for among the pairs in that same reach, and again round an offset
+  that you enter. It can be missed with under about a dozen pairs, with a few marks on a dense
+  catalog, or beyond about 10°. A stretch may be along just one direction, but other distortions
+  aren't looked for. Under 1 in 100 sound fields are flagged, or a few in 100 if the marks scatter
+  two or three times as far as their sigmas say.
 - The catalog covers all the sky inside its outline. Holes and dents in its coverage can't be told
   from empty sky, so a known galaxy in one is called new. "New" only means that it isn't in your
   file.
@@ -152,8 +162,9 @@ The limits on a file's rows, angles and uncertainties are checked as it's read.
 ## The code
 
 It's all in site/src. The rules have no vars or views, and build on each other in this order: `sky`,
-`plane`, `source`, `finder`, `offset`, `outline`, `survey`, `doubt`, `reading`, `ledger`, `chance` and
-`combined`. `session`, `review` and `viewing` hold the state, and `app` puts the views together.
+`plane`, `source`, `finder`, `offset`, `outline`, `survey`, `distortion`, `doubt`, `reading`,
+`ledger`, `chance` and `combined`. `session`, `review` and `viewing` hold the state, and `app` puts
+the views together.
 
 It uses Stet's look, data_table, gestures, undo, uploads, icons, dialog, menus, tabs, toasts,
 tooltips and shortcuts. From extra/zoomable it takes only the buttons, since the sky is redrawn at

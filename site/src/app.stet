@@ -8,7 +8,7 @@ import ./commands
 import ./exporting
 import ./field_buttons { InventMenu, LoadButton }
 import ./help { Help }
-import ./offset_view { OffsetWarning }
+import ./offset_view { DistortionWarning, OffsetWarning }
 import ./queue_view { Queue }
 import ./review
 import ./session
@@ -23,6 +23,7 @@ view Page() {
   <div class="app dark" on.keydown={commands.press(event)}>
     <Masthead/>
     <Summary/>
+    <DistortionWarning/>
     <OffsetWarning/>
     <OutlineWarning/>
     if not session.is_saved {

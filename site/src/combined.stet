@@ -1,6 +1,7 @@
 // The combined catalog's rows, and the file that they're exported in.
 import csv
 import ./chance { Trials }
+import ./distortion { Distortion }
 import ./ledger { Entry }
 import ./plane { Point }
 import ./sky { Position }
@@ -24,6 +25,7 @@ pub data Notes {
   sure_sigmas: F64,
   chance_matches: F64,
   pending_groups: Size,
+  distortion: Distortion?,
 }
 
 const headings: List<Text> = [
@@ -91,7 +93,7 @@ pub fn to_csv(survey: Survey, all: [Galaxy], notes: Notes) -> Text {
   var out = csv.Writer.for_people(',', line_ending: :lf)
   out.write_row(headings)
   for each in all { out.write_row(cells(survey, each)) }
-  preamble(notes) + out.take_text()
+  preamble(notes) + warnings(notes.distortion) + out.take_text()
 }
 
 fn preamble(notes: Notes) -> Text {
@@ -104,6 +106,19 @@ fn preamble(notes: Notes) -> Text {
     # groups_awaiting_review = {notes.pending_groups}
 
     """
+}
+
+fn warnings(found: Distortion?) -> Text {
+  var lines = ""
+  if found?.turn_degrees is some(degrees) {
+    lines.add("# warning_field_turned_degrees = {wording.roughly(degrees)}\n")
+  }
+
+  if found?.stretch_percent is some(percent) {
+    lines.add("# warning_field_stretched_percent = {wording.roughly(percent)}\n")
+  }
+
+  lines
 }
 
 fn cells(survey: Survey, each: Galaxy) -> List<Text> {

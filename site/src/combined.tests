@@ -7,6 +7,7 @@ const notes = Notes {
   sure_sigmas: 3.0,
   chance_matches: 0.0,
   pending_groups: 0,
+  distortion: none,
 }
 
 const trials = Trials { marks: 1, real: [], count: 9, moved: [1.0, 4.0] }

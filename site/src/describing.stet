@@ -1,4 +1,5 @@
 // Puts groups and their readings into words.
+import ./distortion { Distortion }
 import ./partition { Part }
 import ./sky
 import ./survey { Survey }
@@ -45,9 +46,26 @@ fn fit(survey: Survey, a: Size, b: Size) -> Text {
   "{distance}, {survey.sigmas(a, b).to_fixed(1)}σ"
 }
 
+pub fn distortion_of(found: Distortion) -> Text {
+  var parts = List<Text>()
+  if found.turn_degrees is some(degrees) {
+    parts.push("turned by about {wording.roughly(degrees.abs())}°")
+  }
+
+  if found.stretch_percent is some(percent) {
+    verb = if percent < 0.0 { "shrunk" } else { "stretched" }
+    parts.push("{verb} by about {wording.roughly(percent.abs())}%")
+  }
+
+  parts.join(" and ")
+}
+
+expect distortion_of(Distortion { turn_degrees: -0.604, stretch_percent: -1.26 })
+  == "turned by about 0.60° and shrunk by about 1.3%"
+
 // The warning to give before a field is left, if there's anything to lose.
 pub fn loss_of(done: Work) -> Text? {
-  claim (result is none) == (done == Work {})
+  claim (result is none) == (done == Work { seen_distortion: done.seen_distortion })
 
   untouched = Work {}
   var lost = List<Text>()

@@ -2,12 +2,14 @@
 //
 // The offset's votes are fitted with a plain shift, and with warps that can also turn and stretch.
 // A warp is believed only if it explains them far better than both the shift and luck do.
+import json { Json }
 import math
 import ./offset { Poll, Vote }
 import ./plane { Plane, Point }
 import ./sky
 import ./source { Source }
 import ./statistics
+import ./survey { Footing }
 
 // A turn or a stretch matters if it moves a mark by more than this many of the typical sigma.
 const harmless_sigmas = 2.0
@@ -28,6 +30,7 @@ const wildest_guess = 0.25
 // A turn goes from north through east, and a stretch is below 0 if the marks are drawn together.
 // Each is none unless it's both real and large enough to matter.
 pub data Distortion { turn_degrees: F64?, stretch_percent: F64? }
+Distortion is Json
 
 // The step from a galaxy to its mark, as it changes across the chart. `upright` and `slanted` make
 // the stretch greater one way than the other.
@@ -55,6 +58,15 @@ table Shape | way_count: Size | sweeps: Size {
 
 // The pairs are the votes that support the warp.
 data Fit { shape: Shape, warp: Warp, pairs: List<Vote> }
+
+pub fn footing(found: Distortion?, has_offset: Bool) -> Footing {
+  claim (result == :firm) == (found is none and has_offset)
+
+  match found {
+    some(it) => if it.turn_degrees is none { :stretched } else { :turned }
+    none => if has_offset { :firm } else { :no_offset }
+  }
+}
 
 // `polled` is the poll of these sources, on this chart.
 pub fn find(sources: [Source], chart: Plane, polled: Poll) -> Distortion? {

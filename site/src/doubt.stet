@@ -3,14 +3,16 @@ import ./finder
 import ./sky
 import ./survey { Survey }
 
-pub table Doubt | title: Str            | explanation: Str {
-  marked_twice  | "Marked twice?"       | "These marks sit together as if they were of one galaxy."
-  listed_twice  | "Listed twice?"       | "One mark sits among these catalog entries, which may be parts of one galaxy."
-  crowded       | "Crowded"             | "These lie too close together for positions alone to say which is which."
-  far           | "A loose fit"         | "This pair is too far apart to accept unseen, and too close to call the mark new."
-  unshifted     | "Fits only unshifted" | "A mark lies on a catalog galaxy until the offset is removed. That may be luck, or the offset may not apply to it."
-  no_offset     | "No offset yet"       | "Nothing is near this mark, but no offset has been measured or entered, so it may only be shifted from its galaxy."
-  outside       | "Outside the catalog" | "Nothing is near this mark, but it's outside the catalog's outline, where even a known galaxy wouldn't be listed."
+pub table Doubt | title: Str             | explanation: Str {
+  marked_twice  | "Marked twice?"        | "These marks sit together as if they were of one galaxy."
+  listed_twice  | "Listed twice?"        | "One mark sits among these catalog entries, which may be parts of one galaxy."
+  crowded       | "Crowded"              | "These lie too close together for positions alone to say which is which."
+  far           | "A loose fit"          | "This pair is too far apart to accept unseen, and too close to call the mark new."
+  unshifted     | "Fits only unshifted"  | "A mark lies on a catalog galaxy until the offset is removed. That may be luck, or the offset may not apply to it."
+  turned        | "In a turned field"    | "Nothing is near this mark, but the marks are turned against the catalog, so it may have missed its galaxy."
+  stretched     | "In a stretched field" | "Nothing is near this mark, but the marks are stretched or shrunk against the catalog, so it may have missed its galaxy."
+  no_offset     | "No offset yet"        | "Nothing is near this mark, but no offset has been measured or entered, so it may only be shifted from its galaxy."
+  outside       | "Outside the catalog"  | "Nothing is near this mark, but it's outside the catalog's outline, where even a known galaxy wouldn't be listed."
 }
 
 // A group is clear if it's one source with no partner and no reason to wait, or a mark and a
@@ -28,6 +30,8 @@ pub fn is_clear(survey: Survey, group: [Size], sure_sigmas: F64) -> Bool {
 fn reason_to_wait(survey: Survey, id: Size) -> Doubt? {
   if not survey.sources[id].is_mark() { return none }
   match survey.footing {
+    :turned => :turned
+    :stretched => :stretched
     :no_offset => :no_offset
     :firm if not survey.outline.contains(survey.aligned[id].position) => :outside
     :firm => none

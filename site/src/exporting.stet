@@ -12,6 +12,7 @@ pub fn download() {
     sure_sigmas: session.sure_sigmas,
     chance_matches: session.chance_matches,
     pending_groups: session.pending.size,
+    distortion: session.flagged,
   }
 
   Files.download(

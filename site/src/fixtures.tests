@@ -91,7 +91,13 @@ pub fn warped(point: Point, degrees: F64 = 0.0, percent: F64 = 0.0) -> Point {
 
 // A square field of scattered galaxies, all of them in the catalog, of which the first few are
 // marked. `put` says where the volunteers aim, and their sigma of 1 arcsecond is honest.
-pub fn scattered(seed: Int, width: F64, listed: Size, marked: Size, put: fn(Point) -> Point) -> List<Source> {
+pub fn scattered(
+  seed: Int,
+  width: F64,
+  listed: Size,
+  marked: Size,
+  put: fn(Point) -> Point,
+) -> List<Source> {
   var rng = random.new(seed), marks = List<Source>(), references = List<Source>()
   for id in 0..listed {
     galaxy = Point { east: rng.float() - 0.5, north: rng.float() - 0.5 }.times(width)

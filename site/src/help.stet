@@ -20,7 +20,7 @@ pub view Help(on.close) {
         <li>
           <strong>"Settle the doubts. "</strong>
           "A close pair with nothing near it is matched, and a mark with nothing near it is new, "
-          "unless it's outside the catalog or there's no offset yet. "
+          "unless it's outside the catalog, there's no offset yet, or the field is distorted. "
           "The rest wait for you. Blink to see what comes and goes."
         </li>
         <li>

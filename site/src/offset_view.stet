@@ -1,5 +1,6 @@
 // The evidence for the offset, and a way to overrule it.
 import ./camera { Camera }
+import ./describing
 import ./plane { Point }
 import ./session
 import ./statistics
@@ -82,6 +83,15 @@ pub view OffsetWarning() {
       "No shared offset could be measured, so none was removed, "
       "and each mark with nothing near it waits for review, since it may only be shifted. "
       "Check that both files cover the same patch of sky, or enter the offset under Checks."
+    </p>
+  }
+}
+
+pub view DistortionWarning() {
+  if session.flagged is some(found) {
+    <p class="alert warning" role="alert">
+      "The marks are {describing.distortion_of(found)} against the catalog. "
+      "No offset can mend that, so each mark with nothing near it waits for review."
     </p>
   }
 }

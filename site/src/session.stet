@@ -4,6 +4,7 @@ import storage
 import extra/undo
 import ./chance
 import ./combined { OffsetOrigin }
+import ./distortion
 import ./field { Field }
 import ./invent
 import ./ledger
@@ -12,7 +13,7 @@ import ./partition { Part }
 import ./plane { Point }
 import ./reading { Reading }
 import ./saving { SavedField, SavedWork }
-import ./survey { Footing, Survey }
+import ./survey { Survey }
 import ./tally { Tally }
 import ./work { SureSigmas, Work }
 
@@ -62,7 +63,14 @@ pub live offset_origin: OffsetOrigin = match (@work.own_offset, @poll.estimate) 
   (none, none) => :not_found
 }
 
-live footing: Footing = if @offset_origin == :not_found { :no_offset } else { :firm }
+live own_offset = @work.own_offset
+live polled_distortion = distortion.find(@field.sources, @chart, @poll)
+
+live shown_distortion =
+  @polled_distortion else distortion.find_near(try @own_offset, @field.sources, @chart)
+
+pub live flagged = @shown_distortion else @work.seen_distortion
+live footing = distortion.footing(@flagged, @offset_origin != :not_found)
 
 pub live survey = Survey(@field.sources, @chart, @removed_offset, @poll.error(), @footing)
 pub live trials = chance.run_trials(@survey)
@@ -100,7 +108,15 @@ pub fn unsettle(members: Part) {
   change(it => it.decisions.retain((group, _) => group != members))
 }
 
-pub fn set_own_offset(step: Point?) { change(it => it.own_offset = step) }
+pub fn set_own_offset(step: Point?) {
+  if not catch_up() { return }
+  if step != @own_offset {
+    @history.record(@work)
+    @work = Work { ..@work, own_offset: step, seen_distortion: @flagged }
+  }
+
+  save_work()
+}
 
 pub fn set_sure_sigmas(sigmas: SureSigmas) { change(it => it.sure_sigmas = sigmas) }
 

@@ -18,6 +18,16 @@ test "the field and its decisions are there after a reload, and what was undone 
   expect subtitle(tab).starts_with("marks.csv") and counts(tab) == "2 1 4 3"
 }
 
+test "work that was saved before distortions were kept with it still opens" {
+  tab = open_field()
+  call_hal_new(tab)
+  saved = tab.stored(:local, "work") else ""
+  (before, some(_)) = saved.cut_text(`,"sure_sigmas"`) else panic("the limit is saved")
+  tab.store(:local, "work", before + `,"sure_sigmas":3,"own_offset":{"east":6,"north":8}}}`)
+  tab.reload()
+  expect counts(tab) == "2 1 4 3" and tab.is_visible("Your offset")
+}
+
 test "work on the first field is kept too" {
   tab = open_tab("/")
   tab.click("Start")

@@ -11,7 +11,7 @@ import ./source { Source }
 pub type OffsetError = Int where 0 <= it <= sky.degree
 
 // Whether removing the offset can be trusted to bring a mark to its galaxy.
-pub type Footing = firm | no_offset
+pub type Footing = firm | no_offset | turned | stretched
 
 // A source is known by its place in `sources`, which is also its place in the next two lists.
 pub type Survey {

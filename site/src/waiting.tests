@@ -107,7 +107,7 @@ test "in a turned field no mark is new until it's accepted, whatever offset is e
   tab.click("Entries")
   tab.type("Search", "G00122")
   tab.click("G00122")
-  expect heading(tab) == "Turned or stretched field"
+  expect heading(tab) == "In a turned field"
   tab.click("Accept")
   expect new_count(tab) == "1" and verdict_on(tab, "N") == "unmatched new settled"
 }
@@ -117,6 +117,20 @@ test "a stretched field is flagged as that" {
   expect new_count(tab) == "0"
     and tab.has_text(css(".alert"), "are stretched by about 1.0% against")
   expect warnings(tab) == ["# warning_field_stretched_percent = 1.0"]
+}
+
+test "a turn that only an entered offset shows stays flagged under another, and after a reload" {
+  tab = open_field(sources: grid_of_121(it => warped(it, degrees: 0.6)
+    .plus(Point { east: 50.0, north: 50.0 })))
+  expect warnings(tab).is_empty()
+  tab.click("Checks")
+  for entered in ["50", "0"] {
+    use_offset(tab, entered, entered)
+    expect new_count(tab) == "0" and warnings(tab) == ["# warning_field_turned_degrees = 0.60"]
+  }
+
+  tab.reload()
+  expect counts(tab) == "0 122 0 121"
 }
 
 test "a turn that's too slight to matter gives no warning" {

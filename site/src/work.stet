@@ -1,4 +1,5 @@
 import json { Json }
+import ./distortion { Distortion }
 import ./ledger { Decisions }
 import ./plane { Point }
 
@@ -10,6 +11,8 @@ pub data Work {
   decisions: Decisions = Map(),
   sure_sigmas: SureSigmas = 3.0,
   own_offset: Point? = none,
+  // The pairs near one offset may be all that show this, and trying another mustn't hide it.
+  seen_distortion: Distortion? = none,
 }
 
 Work is Json
