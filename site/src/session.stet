@@ -15,6 +15,7 @@ import ./reading { Reading }
 import ./saving { SavedField, SavedWork }
 import ./survey { Survey }
 import ./tally { Tally }
+import ./withdrawal
 import ./work { SureSigmas, Work }
 
 // This seed's field has every kind of doubt about neighbors in it.
@@ -111,8 +112,10 @@ pub fn unsettle(members: Part) {
 pub fn set_own_offset(step: Point?) {
   if not catch_up() { return }
   if step != @own_offset {
+    before = copy @survey
     @history.record(@work)
     @work = Work { ..@work, own_offset: step, seen_distortion: @flagged }
+    @work.decisions = withdrawal.surviving(@decisions, before, @survey, @sure_sigmas)
   }
 
   save_work()

@@ -1,5 +1,5 @@
 import test_tabs { BrowserTab, css }
-import ./fixtures { grid_of_121 }
+import ./fixtures { Sketch, drawn, grid_of_121, surveyed }
 import ./page_steps { choose, counts, open_field, use_offset }
 import ./plane { Point }
 
@@ -39,4 +39,36 @@ test "lone marks that were accepted with no offset don't stay accepted" with tes
   expect counts(tab) == "1 0 121 0" and tab.has_text(css(".toasts"), "2 decisions were withdrawn")
   tab.click("Go back to the estimate")
   expect counts(tab) == "0 122 0 121"
+}
+
+type Shift = Int where -12 <= it <= 12
+type Limit = Int where 1 <= it <= 5
+type Few = List<Sketch> where it.size <= 8
+
+// This goes by the entries, and measures to every reference.
+test "just those decisions go whose new marks come within the limit of any galaxy" (
+  sketches: Few,
+  labels: u8,
+  from: Shift,
+  to: Shift,
+  limit: Limit,
+) {
+  (sources, sure) = (drawn(sketches), F64(limit) - 0.001)
+  before = surveyed(sources, offset: Point { east: F64(from) })
+  after = surveyed(sources, offset: Point { east: F64(to) })
+  decisions: Decisions =
+    Map.of(before.groups, group => (group, group.map(id => Size((labels >> id) & 1))))
+
+  var expected = copy decisions
+  for entry in ledger.entries(before, decisions, sure).filter(it => it.outcome == :new) {
+    for mark in entry.members {
+      for id, each in sources {
+        if not each.is_mark() and after.sigmas(mark, id) <= sure < before.sigmas(mark, id) {
+          _ = expected.swap_remove(before.groups[entry.group])
+        }
+      }
+    }
+  }
+
+  expect surviving(decisions, before, after, sure) == expected
 }
