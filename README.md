@@ -10,13 +10,6 @@ It's written in Stet, whose pages are experimental, and has been tried only in C
     stet test           # runs the tests, for which it needs Node 22.15 or later, and Chromium
     stet prove          # proves the claims
 
-## Questions for the owner
-
-The spec leaves these open. In each, a cataloged galaxy can be counted as new.
-
-1. **Should a new offset reopen decisions?** Today it does only if a group's members change. So a
-   mark that you called new under a wrong offset stays new when the right one puts it on its galaxy.
-
 ## Using it
 
 1. It opens on an invented field. **Invent a field** makes another, and **Load files** takes yours.
@@ -76,6 +69,10 @@ review that says why, is exported as `undecided`, and can be accepted as new. It
 
 A mark gives the first of these reasons that applies, and the page says how many give the last.
 
+A change of offset *withdraws* a decision if it brings a mark that you called new within your limit
+of a catalog galaxy, and the mark wasn't within the limit of that galaxy just before. The page says
+how many it withdrew, and one Undo brings back both the offset and the decisions.
+
 These are proved, for any objects, offset and decisions:
 
 - **The wrap is nowhere special.** Turning two positions about the poles never changes their
@@ -99,6 +96,9 @@ These are proved, for any objects, offset and decisions:
   limit if neither has another neighbor.
 - **A settled group's entries are the ones that you chose.** Two of its members are in one entry
   just when your decision puts them together. No other group is called settled.
+- **A change of offset withdraws just the decisions above,** and alters no other (withdrawal.stet).
+  That's proved of the mark's partners. That they take in every galaxy within your limit is only
+  tested.
 - **No offset is measured without three supporting pairs,** no two of which share a reference or
   have marks that could be one (offset.stet). That those pairs agree with it is only tested.
 - **Saved work gives no decisions to a field with another id** (saving.stet). Keeping the ids in
@@ -148,7 +148,8 @@ The limits on a file's rows, angles and uncertainties are checked as it's read.
 - Chance matches are estimated by moving each mark 10 to 20σ and counting how often it still lands
   on a galaxy. The figure covers every mark within your limit of a partner, including those under
   review, and doesn't change with your decisions.
-- A decision belongs to a group's exact members. If another offset changes them, it asks again.
+- A decision belongs to a group's exact members. If another offset changes them, it asks again. The
+  old decision comes back with the old members, unless it has been withdrawn.
 - Two catalog rows on one spot that nobody marked are two entries, and aren't a doubt.
 - One very large or vague object joins all the marks that it covers in one group, which is settled
   as a whole.
@@ -163,8 +164,8 @@ The limits on a file's rows, angles and uncertainties are checked as it's read.
 
 It's all in site/src. The rules have no vars or views, and build on each other in this order: `sky`,
 `plane`, `source`, `finder`, `offset`, `outline`, `survey`, `distortion`, `doubt`, `reading`,
-`ledger`, `chance` and `combined`. `session`, `review` and `viewing` hold the state, and `app` puts
-the views together.
+`ledger`, `withdrawal`, `chance` and `combined`. `session`, `review` and `viewing` hold the state,
+and `app` puts the views together.
 
 It uses Stet's look, data_table, gestures, undo, uploads, icons, dialog, menus, tabs, toasts,
 tooltips and shortcuts. From extra/zoomable it takes only the buttons, since the sky is redrawn at

@@ -65,7 +65,7 @@ expect distortion_of(Distortion { turn_degrees: -0.604, stretch_percent: -1.26 }
 
 // The warning to give before a field is left, if there's anything to lose.
 pub fn loss_of(done: Work) -> Text? {
-  claim (result is none) == (done == Work { seen_distortion: done.seen_distortion })
+  claim (result is none) == (Work { ..done, seen_distortion: none } == Work {})
 
   untouched = Work {}
   var lost = List<Text>()

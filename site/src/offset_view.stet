@@ -1,4 +1,5 @@
 // The evidence for the offset, and a way to overrule it.
+import widgets/toasts
 import ./camera { Camera }
 import ./describing
 import ./plane { Point }
@@ -63,7 +64,7 @@ view OwnOffset() {
   var north: Arcseconds? = Arcseconds.of(session.removed_offset.north.round_to(2))
 
   fn apply() {
-    session.set_own_offset(Point { east: @east else return, north: @north else return })
+    change_offset(Point { east: @east else return, north: @north else return })
   }
 
   <form on.submit={apply()}>
@@ -72,8 +73,19 @@ view OwnOffset() {
     <button disabled={@east is none or @north is none}>"Use this"</button>
   </form>
   if session.offset_origin == :entered {
-    <button class="link" on.click={session.set_own_offset(none)}>"Go back to the estimate"</button>
+    <button class="link" on.click={change_offset(none)}>"Go back to the estimate"</button>
   }
+}
+
+fn change_offset(step: Point?) {
+  withdrawn = session.set_own_offset(step)
+  if withdrawn == 0 { return }
+  toasts.show(
+    "{withdrawn.with_noun("decision was", "decisions were")} withdrawn, since this offset puts "
+      + "a catalog galaxy within your limit of a mark that you called new.",
+    kind: :warning,
+    duration: 20s,
+  )
 }
 
 // Without an offset, every mark may have missed its partner.

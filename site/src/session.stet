@@ -109,8 +109,10 @@ pub fn unsettle(members: Part) {
   change(it => it.decisions.retain((group, _) => group != members))
 }
 
-pub fn set_own_offset(step: Point?) {
-  if not catch_up() { return }
+// Returns how many decisions that withdrew, which are in the same step for Undo.
+pub fn set_own_offset(step: Point?) -> Int {
+  if not catch_up() { return 0 }
+  decided = @decisions.size
   if step != @own_offset {
     before = copy @survey
     @history.record(@work)
@@ -119,6 +121,7 @@ pub fn set_own_offset(step: Point?) {
   }
 
   save_work()
+  decided - @decisions.size
 }
 
 pub fn set_sure_sigmas(sigmas: SureSigmas) { change(it => it.sure_sigmas = sigmas) }

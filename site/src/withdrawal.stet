@@ -18,7 +18,52 @@ pub fn surviving(
 
   claim every members, decided in result { decisions.get(members) == decided }
 
-  decisions
+  var kept: Decisions = Map()
+  for members, decided in decisions {
+    invariant every group, chosen in decisions {
+      kept.has(group)
+        == (not _rest.has(group) and not is_overtaken(group, chosen, before, after, sure_sigmas))
+    }
+
+    invariant every group, chosen in kept { decisions.get(group) == chosen }
+
+    if not must_go(members, decided, before, after, sure_sigmas) { kept[members] = decided }
+  }
+
+  kept
+}
+
+fn must_go(
+  members: Part,
+  decided: Reading,
+  before: Survey,
+  after: Survey,
+  sure_sigmas: F64,
+) -> Bool {
+  claim result == is_overtaken(members, decided, before, after, sure_sigmas)
+
+  // Saved decisions may be damaged, and then have the wrong size or members that aren't there.
+  if decided.size != members.size { return false }
+  var known = Set<Size>()
+  for at, id in members {
+    invariant every galaxy: Size {
+      known.has(galaxy) == any done in 0..at {
+        decided[done] == galaxy and after.sources.get(members[done])?.side == :reference
+      }
+    }
+
+    if after.sources.get(id)?.side == :reference { known.add(decided[at]) }
+  }
+
+  for at, mark in members {
+    if mark >= after.sources.size or known.has(decided[at]) { continue }
+    for galaxy in after.partners[mark] {
+      is_within = after.sigmas(mark, galaxy) <= sure_sigmas
+      if is_within and not before.sigmas(mark, galaxy) <= sure_sigmas { return true }
+    }
+  }
+
+  false
 }
 
 // Whether a mark that's called new has come within the limit of a catalog galaxy.
