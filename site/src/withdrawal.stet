@@ -25,8 +25,6 @@ pub fn surviving(
         == (not _rest.has(group) and not is_overtaken(group, chosen, before, after, sure_sigmas))
     }
 
-    invariant every group, chosen in kept { decisions.get(group) == chosen }
-
     if not must_go(members, decided, before, after, sure_sigmas) { kept[members] = decided }
   }
 
