@@ -20,7 +20,6 @@ const least_odds = 3.0
 // Once it's believed, a part of it is named only if it's this many of its own standard errors.
 const named_sigmas = 3.0
 
-const most_sampled_votes = 200
 const most_rounds = 30
 
 // A guess may turn the field by about 14°, or stretch it by a quarter. With much more, any regular
@@ -74,8 +73,9 @@ pub fn find(sources: [Source], chart: Plane, polled: Poll) -> Distortion? {
   var starts: List<List<Vote>> = [pile]
 
   // A strong distortion leaves few marks in the pile, or no pile to start from.
-  voters = Set.of(polled.votes.map(vote => vote.mark)).keys()
-  if 2 * pile.size < voters.size { starts.push(best_guess(polled.votes, voters)) }
+  if 2 * pile.size < voters_in(polled.votes).size and best_guess(polled.votes) is some(guess) {
+    starts.push(guess.supporters(polled.votes))
+  }
 
   fits = starts.flat_map(start => Shape.all.filter_map(shape => grown(shape, start, polled.votes)))
   density = try fits.map(fit => lucky_density(fit, polled)).max()
@@ -96,22 +96,42 @@ pub fn find_near(entered: Point, sources: [Source], chart: Plane) -> Distortion?
   find(moved, chart, offset.poll(moved, chart))
 }
 
-// Any two votes give a turn and a stretch. Among the votes of a sample of the marks, this finds the
-// two whose warp the most agree with, and returns all the votes that support it.
-fn best_guess(votes: [Vote], voters: [Size]) -> List<Vote> {
-  sampled = Set.of(statistics.spread(voters, most_sampled_votes * voters.size / votes.size))
-  sample = votes.filter(vote => sampled.has(vote.mark))
-  var best = Warp {}, most_agreed = 0
-  for at, one in sample {
-    for other in sample[..at] {
-      guess = fitted(:even, [one, other])
-      if guess.turn.hypot(guess.stretch) > wildest_guess { continue }
-      agreed = sample.count(vote => guess.squared_sigmas(vote) <= 9.0)
-      if agreed > most_agreed { (best, most_agreed) = (guess, agreed) }
-    }
-  }
+// Takes each of a few votes for a right one, and keeps the guess that most votes then agree with.
+fn best_guess(votes: [Vote]) -> Warp? {
+  others = sample(votes, 100, 2000)
+  judges = sample(votes, 300, 20_000)
+  sample(votes, 40, 200)
+    .filter_map(anchor => guess_from(anchor, others))
+    .max_by(guess => judges.count(vote => guess.squared_sigmas(vote) <= 9.0))
+}
 
-  best.supporters(votes)
+// All the votes of some evenly spaced marks, within about these limits.
+fn sample(votes: [Vote], most_marks: Size, most_votes: Size) -> List<Vote> {
+  voters = voters_in(votes)
+  count = min(most_marks, (most_votes * voters.size).ceil_div(max(votes.size, 1)))
+  chosen = Set.of(statistics.spread(voters, count))
+  votes.filter(vote => chosen.has(vote.mark))
+}
+
+fn voters_in(votes: [Vote]) -> List<Size> { Set.of(votes.map(vote => vote.mark)).keys() }
+
+// Each other vote gives a turn and a stretch about the anchor. If the anchor is right, those of the
+// right votes pile up, as their steps do for a plain offset.
+fn guess_from(anchor: Vote, others: [Vote]) -> Warp? {
+  slopes = others.filter_map(vote => {
+    (arm, gap) = (vote.place.minus(anchor.place), vote.step.minus(anchor.step))
+    if gap.length() >= wildest_guess * arm.length() { return none }
+    slope = Point { east: gap.dot(Warp { turn: 1.0 }.at(arm)), north: gap.dot(arm) }
+    Vote {
+      ..vote,
+      step: slope.times(1.0 / arm.dot(arm)),
+      sigma: vote.sigma.hypot(anchor.sigma) / arm.length(),
+    }
+  })
+
+  slope = try offset.highest_pile(slopes, 1.5 * (try statistics.median(slopes.map(it => it.sigma))))
+  Warp { turn: slope.east, stretch: slope.north }.about(anchor.place)
+    .plus(Warp { shift: anchor.step }, 1.0)
 }
 
 // A warp that's fitted to some pairs reaches others, and is fitted again until no more come or go.

@@ -38,12 +38,13 @@ test "a stretch along just one direction is noticed too" {
   expect sizes_in(grid_of_121(it => it.plus(way.times(0.02 * it.dot(way))))) == "- 2.00"
 }
 
-test "a turn is noticed among few pairs, in a crowd, and in a wide field with no pile" {
+test "a turn is noticed among few pairs, in a crowd, and with no pile in a wide field or a dense one" {
   (width, listed, marked, degrees) = each(
     (1000.0, 15, 15, 0.6),
     (1000.0, 1000, 30, 0.6),
     (400.0, 400, 300, 1.5),
     (6000.0, 2000, 300, 0.6),
+    (1500.0, 10_000, 200, 1.5),
   )
   for seed in 0..5 {
     sources = scattered(seed, width, listed, marked, it => warped(it, degrees: degrees))

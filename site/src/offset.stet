@@ -142,7 +142,7 @@ fn outstanding_pile(votes: [Vote], search_radius: F64) -> Estimate? {
 }
 
 // Finds the block of three cells by three that has the most votes, and returns their middle.
-fn highest_pile(votes: [Vote], cell_size: F64) -> Point? {
+pub fn highest_pile(votes: [Vote], cell_size: F64) -> Point? {
   var blocks = Map<(Int, Int), (Int, Point)>()
   for vote in votes {
     column = (vote.step.east / cell_size).floor().to_int_clamped()
