@@ -87,7 +87,10 @@ pub fn find(sources: [Source], chart: Plane, polled: Poll) -> Distortion? {
 }
 
 // The same, among the pairs that are near an entered offset, which the poll may not have reached.
-pub fn find_near(entered: Point, sources: [Source], chart: Plane) -> Distortion? {
+pub fn find_near(entered: Point, sources: [Source], chart: Plane, polled: Poll) -> Distortion? {
+  is_searched =
+    entered.minus(polled.estimate?.step else Point {}).length() < polled.search_radius / 4.0
+  if is_searched { return none }
   moved = sources.map(each => {
     if not each.is_mark() { return each }
     Source { ..each, position: chart.moved(each.position, entered.times(-1.0)) }

@@ -68,8 +68,10 @@ test "fewer than 1 in 100 sound fields are flagged, however few their pairs or m
 
 test "an invented field's blends and crowds aren't flagged, nor is a wrong offset" {
   invented = invent.invent(each(invent.Scene.all), each(0..10))
-  expect found_in(invented.sources) is none
-  expect find_near(Point { east: 100.0 }, invented.sources, invented.chart()) is none
+  (sources, chart) = (invented.sources, invented.chart())
+  polled = offset.poll(sources, chart)
+  expect find(sources, chart, polled) is none
+  expect find_near(Point { east: 100.0 }, sources, chart, polled) is none
 }
 
 test "no sources make it panic, or give a size that isn't a number" (

@@ -68,7 +68,7 @@ live own_offset = @work.own_offset
 live polled_distortion = distortion.find(@field.sources, @chart, @poll)
 
 live shown_distortion =
-  @polled_distortion else distortion.find_near(try @own_offset, @field.sources, @chart)
+  @polled_distortion else distortion.find_near(try @own_offset, @field.sources, @chart, @poll)
 
 pub live flagged = @shown_distortion else @work.seen_distortion
 live footing = distortion.footing(@flagged, @offset_origin != :not_found)
