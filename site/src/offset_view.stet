@@ -1,5 +1,4 @@
 // The evidence for the offset, and a way to overrule it.
-import widgets/toasts
 import ./camera { Camera }
 import ./describing
 import ./plane { Point }
@@ -11,6 +10,16 @@ const plot_size = 300.0
 const most_dots = 1500
 
 type Arcseconds = F64 where -3600.0 <= it <= 3600.0, "Give up to 3600 arcseconds either way."
+
+// How many decisions went when this offset was chosen.
+data Withdrawn { field_id: Int, offset: Point?, count: Int }
+
+var withdrawn: Withdrawn? = none
+
+fn change_offset(step: Point?) {
+  count = session.set_own_offset(step)
+  @withdrawn = Withdrawn { field_id: session.field_id, offset: step, count }
+}
 
 pub view OffsetCheck() {
   <section class="check offset">
@@ -32,8 +41,22 @@ pub view OffsetCheck() {
         " The field was invented with {wording.step(answers.offset)}."
       }
     </p>
+    <WithdrawalNotice/>
     <OwnOffset key={(session.field_id, wording.step(session.removed_offset))}/>
   </section>
+}
+
+// It stays for as long as its offset does, so Undo takes it away.
+view WithdrawalNotice() {
+  last = @withdrawn else return
+  is_current = last.field_id == session.field_id and last.offset == session.work.own_offset
+
+  if is_current and last.count > 0 {
+    <p class="alert warning" role="alert">
+      "{last.count.with_noun("decision was", "decisions were")} withdrawn, since this offset puts "
+      "a catalog galaxy within your limit of a mark that you called new."
+    </p>
+  }
 }
 
 view VotePlot() {
@@ -75,17 +98,6 @@ view OwnOffset() {
   if session.offset_origin == :entered {
     <button class="link" on.click={change_offset(none)}>"Go back to the estimate"</button>
   }
-}
-
-fn change_offset(step: Point?) {
-  withdrawn = session.set_own_offset(step)
-  if withdrawn == 0 { return }
-  toasts.show(
-    "{withdrawn.with_noun("decision was", "decisions were")} withdrawn, since this offset puts "
-      + "a catalog galaxy within your limit of a mark that you called new.",
-    kind: :warning,
-    duration: 20s,
-  )
 }
 
 // Without an offset, every mark may have missed its partner.

@@ -21,11 +21,11 @@ test "a mark that was called new under a wrong offset isn't once it's on its gal
   expect not tab.has_text(css("body"), "withdrawn")
 
   tab.click("Go back to the estimate")
-  expect counts(tab) == "1 0 121 0" and tab.has_text(css(".toasts"), "1 decision was withdrawn")
+  expect counts(tab) == "1 0 121 0" and tab.has_text(css(".alert"), "1 decision was withdrawn")
   expect tab.texts(css(".queue small")) == ["M1, R1"] and tab.is_visible("1 of 1 settled")
   tab.click("Undo")
   expect counts(tab) == "2 119 1 1" and tab.is_visible("Your offset")
-  expect tab.value("East, in arcseconds") == "0"
+  expect tab.value("East, in arcseconds") == "0" and tab.count(css(".alert")) == 0
   tab.click("Redo")
   tab.reload()
   expect counts(tab) == "1 0 121 0"
@@ -36,7 +36,7 @@ test "lone marks that were accepted with no offset don't stay accepted" with tes
   tab.click("Start")
   for _ in 0..2 { tab.click("Accept") }
   use_offset(tab, "50", "50")
-  expect counts(tab) == "1 0 121 0" and tab.has_text(css(".toasts"), "2 decisions were withdrawn")
+  expect counts(tab) == "1 0 121 0" and tab.has_text(css(".alert"), "2 decisions were withdrawn")
   tab.click("Go back to the estimate")
   expect counts(tab) == "0 122 0 121"
 }
