@@ -10,6 +10,13 @@ It's written in Stet, whose pages are experimental, and has been tried only in C
     stet test           # runs the tests, for which it needs Node 22.15 or later, and Chromium
     stet prove          # proves the claims
 
+## Questions for the owner
+
+1. **Should a mark that waits for two reasons give both?** Today it gives one, so in a flagged
+   field, or with no offset, those outside the outline aren't counted apart.
+2. **Should a file with both `ra` and `RA` be refused?** Today it loads, and the first is read. Only
+   a heading that's written the same way twice counts as repeated.
+
 ## Using it
 
 1. It opens on an invented field. **Invent a field** makes another, and **Load files** takes yours.
@@ -86,14 +93,15 @@ These are proved, for any objects, offset and decisions:
   both marks and references, a new one only marks, and one that's not marked only references. This
   and the next four are in ledger.stet.
 - **A mark that could be a reference is never called new,** with the offset removed or without,
-  unless you've decided its group. Nor is one that could be another mark, or a lone one that should
-  wait.
+  unless you've decided its group. Nor is one that could be another mark, or a lone one while
+  there's no offset, while the field is flagged, or outside the outline. Flagging the field and
+  finding the outline are only tested.
 - **Nothing doubtful is called known without you.** What the page calls known by itself is one mark
   and one reference, within your limit, and neither has any other neighbor. What it calls not marked
   by itself is no mark's partner.
 - **What's clear isn't set aside.** Unless you've decided otherwise, a lone mark is new if it
-  needn't wait, a reference with none is not marked, and a mark is matched to a partner within your
-  limit if neither has another neighbor.
+  needn't wait, a reference with no neighbor is not marked, and a mark is matched to a partner
+  within your limit if neither has another neighbor.
 - **A settled group's entries are the ones that you chose.** Two of its members are in one entry
   just when your decision puts them together. No other group is called settled.
 - **A change of offset withdraws just the decisions above,** and alters no other (withdrawal.stet).
@@ -123,25 +131,25 @@ tested:
 - Estimating the chance matches, spotting blends and ranking a group's readings. That a partner
   which fits only unshifted is left for review is tested too.
 - Reading files, writing the export, loading it again, saving, and all that the page shows. That
-  includes handing the rules the right offset, limit and decisions. The page tests read the figures,
-  the table, the pictures and the export back against a field that was worked out by hand.
+  includes handing the rules the right offset, flag, limit and decisions. The page tests read the
+  figures, the table, the pictures and the export back against a field that was worked out by hand.
 
 The limits on a file's rows, angles and uncertainties are checked as it's read.
 
 ## What it assumes, and its limits
 
-- The offset is one shift of the whole field. It's looked for
-  within 60″, or 20 times the marks' typical sigma if that's more. If none stands out from luck, the
-  page warns you and removes none. A shifted mark may look new under a wrong
-  offset that you've entered. Yours is taken to have the measured one's error, or else none.
+- The offset is one shift of the whole field. It's looked for within 60″, or 20 times the marks'
+  typical sigma if that's more. If none stands out from luck, the page warns you and removes none. A
+  shifted mark may look new under a wrong offset that you've entered. Yours is taken to have the
+  measured one's error, or else none.
 - Each galaxy has one say in the offset: of marks that could be one, only the most precise votes. If
   nothing stands out, the roughest pairs are left out and it's looked for again. Luck can still pass
   for an offset, which is meant to happen in under 1 of 100 unrelated fields.
 - A turn or a stretch is looked for among the pairs in that same reach, and again round an offset
   that you enter. It can be missed with under about a dozen pairs, with a few marks on a dense
-  catalog, or beyond about 10°. A stretch may be along just one direction, but other distortions
-  aren't looked for. Under 1 in 100 sound fields are flagged, or a few in 100 if the marks scatter
-  two or three times as far as their sigmas say.
+  catalog, or when it takes most marks out of that reach or is over about 14°. A stretch may be
+  along just one direction, but other distortions aren't looked for. Under 1 in 100 sound fields are
+  flagged, but more if the marks scatter much further than their sigmas say.
 - The catalog covers all the sky inside its outline. Holes and dents in its coverage can't be told
   from empty sky, so a known galaxy in one is called new. "New" only means that it isn't in your
   file.

@@ -1,7 +1,8 @@
 // Notices when the marks are turned or stretched against the catalog, which no offset can mend.
 //
 // The offset's votes are fitted with a plain shift, and with warps that can also turn and stretch.
-// A warp is believed only if it explains them far better than both the shift and luck do.
+// A warp is believed only if it explains them better than both the shift and luck do, after paying
+// for its extra freedom.
 import json { Json }
 import math
 import ./offset { Poll, Vote }

@@ -64,6 +64,7 @@ pub live offset_origin: OffsetOrigin = match (@work.own_offset, @poll.estimate) 
   (none, none) => :not_found
 }
 
+// This stands apart from the rest of the work, so that a decision doesn't start the search again.
 live own_offset = @work.own_offset
 live polled_distortion = distortion.find(@field.sources, @chart, @poll)
 
