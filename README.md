@@ -12,10 +12,10 @@ It's written in Stet, whose pages are experimental, and has been tried only in C
 
 ## Questions for the owner
 
-1. **Should a mark that waits for two reasons give both?** Today it gives one, so in a flagged
-   field, or with no offset, those outside the outline aren't counted apart.
-2. **Should a file with both `ra` and `RA` be refused?** Today it loads, and the first is read. Only
-   a heading that's written the same way twice counts as repeated.
+1. **Is a mark on an arm judged by itself, or by its volunteers' mean?** Today it's both: the
+   catalog's position stands if any one mark, or their mean, is over 5σ from it.
+2. **Should one mark that fits only unshifted hold back its consensus?** Today it doesn't. If the
+   mean is within your limit with the offset removed, it's a match.
 
 ## Using it
 
@@ -35,10 +35,14 @@ Press `?` for the keys. The field and your decisions are kept in the browser, wh
 **Files** are CSV, of up to 20,000 marks and 40,000 catalog rows. They need `ra` and `dec`, in
 degrees or as `12:30:00` (hours) and `-05:15:00`. They may have `id`, `sigma` (the standard error
 along each axis) and `radius` (of the galaxy's light), the last two in arcseconds. A row with no id
-is named for its place, as `M2` or `R2`, or as `M2_2` if the file gives that to another. Other
-columns are ignored, and their headings may repeat. One bad row, repeated id or repeated heading of
-a column that's read refuses the file, with its line number. A field is refused too if the average
-mark could be over 50 objects, counting itself.
+is named for its place, as `M2` or `R2`, or as `M2_2` if the file gives that to another. Marks may
+have `volunteer`, or else `user_name`, whose names are trimmed, compared exactly and never blank.
+Other columns are ignored, as those two are in a catalog, and their headings may repeat. One bad
+row, repeated id or repeated heading of a column that's read refuses the file, with its line number.
+Headings that differ only in case count as repeated.
+
+A field is refused too if the average mark could be over 50 objects, counting itself. Volunteers'
+marks count as the most that any one of them made, or as one for each hundred if that's more.
 
 **The export** has a row for each entry. `#` lines at the top give the offset, the expected number
 of chance matches, and how many groups still await review. A flagged field also gets
@@ -79,6 +83,44 @@ A mark gives the first of these reasons that applies, and the page says how many
 A change of offset *withdraws* a decision if it brings a mark that you called new within your limit
 of a catalog galaxy, and the mark wasn't within the limit of that galaxy just before. The page says
 how many it withdrew, and one Undo brings back both the offset and the decisions.
+
+### When marks name their volunteers
+
+Partners and groups are as above, and so is all that this doesn't mention.
+
+1. **Consensus.** All the marks that a chain of "could be one" joins, from mark to mark, are a
+   *consensus* if no volunteer made two of them, and each is within 4 of its own sigmas of their
+   mean, weighted by 1/σ². A mark that joins no other is one too. It stands at that mean, with that
+   mean's sigma, to which the offset's error is added once.
+2. **Known.** A group of just one consensus and one catalog galaxy is matched without asking if
+   they're within your limit. One volunteer is enough.
+3. **New.** In Checks you set how many volunteers a new galaxy needs, from 1 to 100, starting at 2.
+   A group of just one consensus that has enough is new, unless it waits as a lone mark at its mean
+   would. With too few it's `unconfirmed`, and never waits.
+4. **Settled groups.** An entry with no catalog galaxy is new or unconfirmed by that same number.
+   Withdrawal covers both, and looks at the entry's weighted mean as well as each mark.
+5. **Review.** Any other group with marks is reviewed. Unless it looks like one galaxy that was
+   recorded twice, its first reading is a guess by one rule: *each galaxy takes each volunteer's
+   nearest mark that could be it.* Catalog galaxies go first, the marks left over start new ones,
+   and a consensus stays whole. Its limit is that a volunteer who marked only a close neighbor is
+   counted for the galaxy that went first, so a new galaxy can lose marks, or be missed.
+6. **Entries.** Marks that are all by different volunteers count as one mark at their weighted mean,
+   so they're a match with one catalog galaxy, and unmatched with none. Two marks by one volunteer,
+   or two catalog rows, make a blend. The table and the export have a last column, `volunteers`, and
+   the `#` lines have `volunteers_needed`.
+7. **Evidence.** A consensus counts once, at its mean, in the offset's votes and in the chance
+   matches. The marks' typical sigma, which sets how far the offset is looked for and how large a
+   turn matters, is still that of single marks.
+
+These must always hold:
+
+- No entry is new, even one that you settled, unless as many different volunteers as you need marked
+  it.
+- Every object is in exactly one entry, and no mark that has a partner is new or unconfirmed without
+  you.
+- None of this changes the answers or the export for marks that name no volunteers.
+
+### What's proved
 
 These are proved, for any objects, offset and decisions:
 
