@@ -89,8 +89,9 @@ fn rows_of(text: Str, limit: Int) -> (List<Row>, Text?) {
   // A named reader would refuse any repeated heading, even one that the page has no use for.
   var reader = csv.reader(repaired, separator)
   headings: List<Text> = if reader.next() { copy reader.row } else { [] }
-  places = find_columns(headings)
-  if repeats_any(headings, places.values()) {
+  lowered = headings.map(heading => heading.trim().lower_ascii())
+  places = find_columns(lowered)
+  if repeats_any(lowered, places.values()) {
     fail csv.ParseError { line: reader.line, kind: :duplicate_column }
   }
 
@@ -135,8 +136,7 @@ fn without_preamble(text: Str) -> Text {
   skipped + rest
 }
 
-fn find_columns(headings: [Text]) -> Map<Column, Size> fails Problem {
-  lowered = headings.map(heading => heading.trim().lower_ascii())
+fn find_columns(lowered: [Text]) -> Map<Column, Size> fails Problem {
   var places = Map<Column, Size>()
   for column in Column.all {
     found = column.headings.words().list().filter_map(word => lowered.find_where(it => it == word))

@@ -75,6 +75,12 @@ test "a heading that the page doesn't use may repeat" {
   expect refusal("id,ra,dec,ra\nA,1,2,3\n") == "Line 1: two columns have the same name."
 }
 
+test "headings that differ only in case count as repeated" {
+  headings = each("id,ra,dec,RA", "ra, dec, id, Ra", "ID,ra,dec,id")
+  expect refusal("{headings}\n1,2,3,4\n") == "Line 1: two columns have the same name."
+  expect marks_in("ra,dec,flag,FLAG\n1,2,x,y\n").size == 1
+}
+
 // The last three are read when there's no better column, and here there always is one.
 type Unused = flag | mag | name | err | ra_deg
 
