@@ -55,6 +55,18 @@ test "the dialog names the column that it took for sigma" {
   ]
 }
 
+test "the dialog names the volunteers' column and counts them, for the marks alone" {
+  tab = open_tab("/")
+  tab.click("Load files")
+  text = "ra,dec,User_name\n1,2,ann\n1,3, ann\n1,4,Ann\n"
+  drop_file(tab, "mark", "a.csv", text)
+  drop_file(tab, "reference", "b.csv", text)
+  expect tab.texts(css(".state")) == [
+    "a.csv has 3 positions, with a typical sigma of 1.000\u{2033}. The column “User_name” names 2 volunteers.",
+    "b.csv has 3 positions, with a typical sigma of 0.300\u{2033}.",
+  ]
+}
+
 test "the sigma that's entered is used for rows that have none" {
   tab = open_tab("/")
   tab.click("Load files")

@@ -65,7 +65,8 @@ pub view LoadDialog(on.close) {
         "Each file is a CSV with the columns " <code>"ra"</code> " and " <code>"dec"</code>
         ", in degrees or as 12:30:00 and -05:15:00. It may also have " <code>"id"</code> ", "
         <code>"sigma"</code> " and " <code>"radius"</code>
-        ". The last two are in arcseconds. Nothing leaves this browser."
+        ". The last two are in arcseconds. Marks may say who made them, under "
+        <code>"volunteer"</code> " or " <code>"user_name"</code> ". Nothing leaves this browser."
       </p>
       <div class="slots">
         <FileSlot title="Volunteers' marks" slot={edit @marks} parsed={@parsed_marks}/>
@@ -133,6 +134,10 @@ view Status(file_name: Str, parsed: Parsed) {
 
         // A column called "err" may be a magnitude's.
         if contents.sigma_heading is some(heading) { " Sigma comes from the column “{heading}”." }
+        if contents.volunteer_heading is some(heading) {
+          count = Set.of(contents.sources.map(it => it.volunteer)).size
+          " The column “{heading}” names {count.with_noun("volunteer", "volunteers")}."
+        }
       }
     }
   </p>

@@ -12,12 +12,14 @@ pub type Radius = Int where 0 <= it <= sky.degree
 pub type Side = mark | reference
 
 // One row of an input file. The radius is that of the galaxy's light, or 0 if it isn't known.
+// Either all of a field's marks name their volunteer or none does, and a reference never has one.
 pub data Source {
   name: Text,
   side: Side,
   position: Position,
   sigma: Uncertainty = arcsecond,
   radius: Radius = 0,
+  volunteer: Text? = none,
 }
 
 pub fn Source.is_mark(self) -> Bool { @side == :mark }
@@ -41,6 +43,8 @@ pub fn is_plausible(a: Source, b: Source, distance: Int) -> Bool {
   distance * distance <= plausible_sigmas * plausible_sigmas * variance
     or distance <= max(a.radius, b.radius)
 }
+
+pub fn names_volunteers(sources: [Source]) -> Bool { sources.any(it => it.volunteer is not none) }
 
 pub fn mark_ids(sources: [Source]) -> List<Size> {
   var ids = List<Size>()

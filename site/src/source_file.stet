@@ -1,6 +1,7 @@
 // Reads a CSV file of marks, or of catalog galaxies. One bad row refuses the whole file, since a
 // catalog that's silently missing a galaxy would make its mark look new.
 import csv
+import unicode
 import ./angles
 import ./sky { Position }
 import ./source { Side, Source, Uncertainty }
@@ -18,7 +19,12 @@ pub data Problem { message: Text }
 
 // `assumed` counts the rows that had no uncertainty of their own. The rest had theirs under
 // `sigma_heading`.
-pub data Contents { sources: List<Source>, assumed: Size, sigma_heading: Text? }
+pub data Contents {
+  sources: List<Source>,
+  assumed: Size,
+  sigma_heading: Text?,
+  volunteer_heading: Text?,
+}
 
 // A column may have any of these headings, in any case. The earliest in the list is preferred.
 table Column | headings: Str {
@@ -27,12 +33,13 @@ table Column | headings: Str {
   dec        | "dec dec_deg de dej2000 _dej2000 decj2000 de_icrs delta_j2000"
   sigma      | "sigma_arcsec sigma uncertainty pos_err poserr error err"
   radius     | "radius_arcsec radius"
+  volunteer  | "volunteer user_name"
 }
 
 data Row { line: Size, cells: Map<Column, Text> }
 
 pub fn read(text: Str, side: Side, assumed_sigma: Uncertainty) -> Contents fails Problem {
-  (rows, sigma_heading) = rows_of(text, most_rows(side)) catch csv.ParseError(error) {
+  (rows, headings) = rows_of(text, side) catch csv.ParseError(error) {
     fail problem(error.line, "{error.kind.message()}")
   }
 
@@ -57,10 +64,16 @@ pub fn read(text: Str, side: Side, assumed_sigma: Uncertainty) -> Contents fails
       position: row.position(),
       sigma: row.sigma() else assumed_sigma,
       radius: row.radius(),
+      volunteer: if headings.has(:volunteer) { row.volunteer() } else { none },
     })
   }
 
-  Contents { sources, assumed: rows.count(row => not row.cells.has(:sigma)), sigma_heading }
+  Contents {
+    sources,
+    assumed: rows.count(row => not row.cells.has(:sigma)),
+    sigma_heading: headings.get(:sigma),
+    volunteer_heading: headings.get(:volunteer),
+  }
 }
 
 // The row's number keeps it apart from the other names that are made up.
@@ -79,9 +92,9 @@ fn made_up_name(side: Side, row_number: Int, given: Set<Text>) -> Text {
 
 fn problem(line: Size, what: Str) -> Problem { Problem { message: "Line {line}: {what}." } }
 
-// Returns the rows, and the heading of the column that's taken for sigma. A blank cell is left out
-// of its row.
-fn rows_of(text: Str, limit: Int) -> (List<Row>, Text?) {
+// Returns the rows and the heading of each column that's read. A blank cell is left out of its row.
+fn rows_of(text: Str, side: Side) -> (List<Row>, Map<Column, Text>) {
+  limit = most_rows(side)
   body = without_preamble(text)
   separator = separator_of(body)
   repaired = csv.repair(body, separator, leniency: csv.Leniency { trim_around_quotes: true })
@@ -90,7 +103,7 @@ fn rows_of(text: Str, limit: Int) -> (List<Row>, Text?) {
   var reader = csv.reader(repaired, separator)
   headings: List<Text> = if reader.next() { copy reader.row } else { [] }
   lowered = headings.map(heading => heading.trim().lower_ascii())
-  places = find_columns(lowered)
+  places = find_columns(lowered, side)
   if repeats_any(lowered, places.values()) {
     fail csv.ParseError { line: reader.line, kind: :duplicate_column }
   }
@@ -116,7 +129,7 @@ fn rows_of(text: Str, limit: Int) -> (List<Row>, Text?) {
     rows.push(Row { line: reader.line, cells })
   }
 
-  (rows, places.get(:sigma).map(place => "{headings[place].trim()}"))
+  (rows, Map.of(places.keys(), column => (column, "{headings[places[column]].trim()}")))
 }
 
 // The page's own files need no guess, which an odd name in them could mislead.
@@ -136,9 +149,10 @@ fn without_preamble(text: Str) -> Text {
   skipped + rest
 }
 
-fn find_columns(lowered: [Text]) -> Map<Column, Size> fails Problem {
+fn find_columns(lowered: [Text], side: Side) -> Map<Column, Size> fails Problem {
   var places = Map<Column, Size>()
   for column in Column.all {
+    if column == :volunteer and side == :reference { continue }
     found = column.headings.words().list().filter_map(word => lowered.find_where(it => it == word))
     if found.first() is some(place) { places[column] = place }
   }
@@ -177,10 +191,19 @@ fn Row.radius(self) -> source.Radius fails Problem {
     else fail problem(@line, "“{cell}” isn't a radius from 0 to 3600 arcseconds")
 }
 
+// People type these names, so they may be padded with any kind of space.
+fn Row.volunteer(self) -> Text fails Problem {
+  name = unicode.trim(@cells.get(:volunteer) else "")
+  if name.is_empty() { fail problem(@line, "the volunteer's name is blank") }
+  name
+}
+
 // Writes sources as `read` takes them. Seven decimal places of a degree keep every milliarcsecond.
 pub fn write(sources: [Source]) -> Text {
   var out = csv.Writer.for_programs(',')
-  out.write_row(["id", "ra", "dec", "sigma_arcsec", "radius_arcsec"])
+  var headings: List<Text> = ["id", "ra", "dec", "sigma_arcsec", "radius_arcsec"]
+  if source.names_volunteers(sources) { headings.push("volunteer") }
+  out.write_row(headings)
   for each in sources {
     out.write_cell(each.name)
     for angle in [each.position.ra, each.position.dec] {
@@ -188,6 +211,7 @@ pub fn write(sources: [Source]) -> Text {
     }
 
     for angle in [each.sigma, each.radius] { out.write_cell(sky.in_arcseconds(angle).to_fixed(3)) }
+    if each.volunteer is some(name) { out.write_cell(name) }
     out.end_row()
   }
 

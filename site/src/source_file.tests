@@ -129,3 +129,19 @@ test "a file is refused just when it gives an id twice, and otherwise all its id
   expect Set.of(names).size == ids.size
   for place, id in ids { expect id.is_empty() or names[place] == id }
 }
+
+test "a mark's volunteer is trimmed, and comes from `volunteer`, or else `user_name`" {
+  text = each(
+    "ra,dec,User_Name\n1,2, Ann \n1,2,ann\u{a0}\n",
+    "user_name,ra,dec,volunteer\n,1,2,Ann\nx,1,2,\" ann\"\n",
+  )
+  expect marks_in(text).map(it => it.volunteer else "nobody") == ["Ann", "ann"]
+}
+
+test "a blank volunteer refuses the marks, but a catalog's column is ignored" {
+  blank = each("", "  ", "\u{a0}")
+  text = "ra,dec,volunteer,user_name\n1,2,a,a\n3,4,{blank},b\n"
+  expect refusal(text) == "Line 3: the volunteer's name is blank."
+  expect read(text.replace("user_name", each("user_name", "volunteer")), :reference, 1)
+    == read("ra,dec\n1,2\n3,4\n", :reference, 1)
+}
