@@ -6,6 +6,9 @@ import ./source { Side, Source }
 
 const most_candidates = 50
 
+// This many volunteers may all mark one galaxy, and it's still just one candidate.
+const volunteers_a_candidate = 100
+
 // What an invented field really holds, to check the page's answers against.
 pub data AnswerKey { offset: Point, new_galaxies: Size }
 AnswerKey is Json
@@ -22,14 +25,28 @@ pub fn Field.chart(self) -> Plane { Plane.around(@side(:mark).map(it => it.posit
 // which would take minutes to find, and the cause is nearly always a column in the wrong units.
 pub fn Field.is_hopelessly_crowded(self) -> Bool {
   marks = @side(:mark)
+  var numbers = Map<Text?, Size>(), makers = List<Size>()
+  for each in @sources {
+    next = numbers.size
+    makers.push(numbers.get_or_insert(each.volunteer, next))
+  }
+
   var candidates = 0
   for side in Side.all {
     finder = Finder(@sources, side)
     for mark in marks {
-      candidates += finder.plausible(mark, mark.position).size
+      candidates += fewest_objects(finder.plausible(mark, mark.position).map(id => makers[id]))
       if candidates > most_candidates * marks.size { return true }
     }
   }
 
   false
+}
+
+// How many objects some sources stand for, given a number for who made each. Those that name no
+// volunteer all have one number, so each of them counts.
+fn fewest_objects(makers: [Size]) -> Int {
+  var made = Map<Size, Int>()
+  for maker in makers { made.get_or_insert(maker, 0) += 1 }
+  max(made.values().max() else 0, makers.size.ceil_div(volunteers_a_candidate))
 }

@@ -1,5 +1,5 @@
 import random
-import ./fixtures { mark, reference }
+import ./fixtures { heaps_on_121, mark, mark_by, reference, rounds_on_121, unsigned }
 
 // A mark counts as one of its own candidates.
 test "a field is refused once a typical mark has over 50 candidates" {
@@ -31,4 +31,24 @@ test "a field is refused by the average over all its marks, in any order" {
   var rng = random.new(each(0..5))
   rng.shuffle(edit sources)
   expect Field { title: "", sources }.is_hopelessly_crowded() == (heaped == 381)
+}
+
+fn is_refused(sources: [Source]) -> Bool { Field { title: "", sources }.is_hopelessly_crowded() }
+
+test "volunteers who agree aren't a crowd, unless their sigmas are in the wrong units" {
+  expect not is_refused(heaps_on_121(60)) and is_refused(unsigned(heaps_on_121(60)))
+  expect is_refused(rounds_on_121()
+    .map(it => if it.is_mark() { Source { ..it, sigma: 1_000_000 } } else { it }))
+}
+
+test "volunteers' marks count as the most that one of them made" {
+  repeats = each(50, 51)
+  heap = List.filled(repeats, mark_by("a", "A", 0.0)) + List.filled(40, mark_by("b", "B", 0.0))
+  expect is_refused(heap) == (repeats == 51)
+}
+
+test "a hundred marks count as one, even if each has its own volunteer" {
+  count = each(200, 201)
+  marks = List.filled_by(count, who => mark_by("v{who}", "M", 0.0))
+  expect is_refused(marks + List.filled(48, reference("R", 0.0))) == (count == 201)
 }
