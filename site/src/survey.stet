@@ -1,5 +1,6 @@
 // Lays the marks over the catalog, and gathers the sources that could be of the same galaxies.
 import graph { UnionFind }
+import ./consensus { are_the_chains }
 import ./finder { Finder, could_be_one }
 import ./outline { Outline }
 import ./partition { Part, appearances, is_ascending }
@@ -13,13 +14,15 @@ pub type OffsetError = Int where 0 <= it <= sky.degree
 // Whether removing the offset can be trusted to bring a mark to its galaxy.
 pub type Footing = firm | no_offset | turned | stretched
 
-// A source is known by its place in `sources`, which is also its place in the next two lists.
+// A source is known by its place in `sources`, which is also its place in the next three lists.
 pub type Survey {
   pub readonly sources: List<Source>,
   // Each source as it is once the marks' shared offset has been removed.
   pub readonly aligned: List<Source>,
   // The references that each mark could be of, by the rule in `is_partner`.
   pub readonly partners: List<List<Size>>,
+  // The first mark of each one's chain. Only the marks of one chain can be a consensus.
+  pub readonly chains: List<Size>,
   // Sources are in one group if a chain of neighbors joins them.
   pub readonly groups: List<Part>,
   pub readonly footing: Footing,
@@ -31,6 +34,7 @@ pub type Survey {
   // The offset changes no reference.
   claim every id, each in @sources { each.is_mark() or @aligned[id] == each }
   claim are_the_partners(@partners, @sources, @aligned)
+  claim are_the_chains(@chains, @sources)
   // Every source is in exactly one group.
   claim every id in 0..@sources.size { appearances(@groups, id) == 1 }
   claim every group in @groups {
@@ -130,9 +134,10 @@ pub fn Survey.new(
 
   references = Finder(sources, :reference)
   partners = List.filled_by(sources.size, id => partners_of(sources[id], aligned[id], references))
-  groups = gather(sources, aligned, partners)
+  chains = consensus.chains(sources)
+  groups = gather(sources, aligned, partners, chains)
   outline = Outline.around(sources.filter(it => not it.is_mark()).map(it => it.position))
-  Survey { sources, aligned, partners, groups, footing, outline, offset_error }
+  Survey { sources, aligned, partners, chains, groups, footing, outline, offset_error }
 }
 
 fn align(mark: Source, chart: Plane, offset: Point, offset_error: OffsetError) -> Source {
@@ -173,8 +178,14 @@ fn partners_of(mark: Source, aligned: Source, references: Finder) -> List<Size> 
 }
 
 // Marks are joined to each other too, since a new galaxy may have been marked twice.
-fn gather(sources: [Source], aligned: [Source], partners: [List<Size>]) -> List<Part> {
+fn gather(
+  sources: [Source],
+  aligned: [Source],
+  partners: [List<Size>],
+  chains: [Size],
+) -> List<Part> {
   proved require partners.size == sources.size and are_the_partners(partners, sources, aligned)
+  proved require are_the_chains(chains, sources)
   claim every id in 0..sources.size { appearances(result, id) == 1 }
   claim every group in result {
     every id in group { id < sources.size }
@@ -184,18 +195,13 @@ fn gather(sources: [Source], aligned: [Source], partners: [List<Size>]) -> List<
   claim every group in result { is_cut_off(group, sources, aligned) }
   claim every group in result { is_one_piece(group, sources, aligned) }
 
-  marks = Finder(sources, :mark)
   var joined = UnionFind.new()
   for id, each in sources {
     invariant joins_neighbors_below(id, joined, sources, aligned)
     invariant joins_only_neighbors(joined, sources, aligned)
 
     if not each.is_mark() { continue }
-    neighbors = partners[id] + marks.plausible(each, each.position)
-    prove every other: Size {
-      neighbors.has(other) == leads_to(sources, aligned, id, other)
-    }
-
+    neighbors = partners[id] + [chains[id]]
     for at, other in neighbors {
       invariant joins_neighbors_below(id, joined, sources, aligned)
       invariant joins_only_neighbors(joined, sources, aligned)
@@ -244,6 +250,18 @@ pub fn Survey.marks_in(self, part: [Size]) -> List<Size> {
 
 pub fn Survey.references_in(self, part: [Size]) -> List<Size> {
   part.filter(id => not @sources[id].is_mark())
+}
+
+// Whether the marks of a group are just one consensus.
+pub fn Survey.is_consensus(self, marks: [Size]) -> Bool {
+  marks.all(id => @chains[id] == @chains[marks[0]]) and consensus.agree(@sources, marks)
+}
+
+// The one mark that these count as, once the offset has been removed.
+pub fn Survey.mean(self, marks: [Size]) -> Source {
+  if marks is [only] { return @aligned[only] }
+  moved = marks.map(id => Source { ..@aligned[id], sigma: @sources[id].sigma })
+  consensus.weighted_mean(moved, @offset_error)
 }
 
 pub fn Survey.distance(self, a: Size, b: Size) -> Int {
