@@ -1,6 +1,7 @@
 // Estimates how many matches are luck, by moving the marks to where they don't belong and seeing
-// how often they still land on a catalog galaxy.
+// how often they still land on a catalog galaxy. Here a consensus is one mark, at its mean.
 import math
+import ./consensus
 import ./finder { Finder }
 import ./plane { Plane, Point }
 import ./sky
@@ -19,18 +20,20 @@ const golden_angle = math.pi * 0.7639320225002102
 pub data Trials { marks: Size, real: List<F64>, count: Size, moved: List<F64> }
 
 pub fn run_trials(survey: Survey) -> Trials {
-  marks = source.mark_ids(survey.sources)
+  sightings = consensus.sightings(survey.sources, survey.chains, source.mark_ids(survey.sources))
   references = Finder(survey.sources, :reference)
   errors = references.south_to_north.map(listed => F64(listed.source.sigma))
   typical_error = statistics.median(errors) else 0.0
-  sample = statistics.spread(marks, most_marks_moved)
+  sample = statistics.spread(sightings, most_marks_moved)
   moves = wanted_trials.ceil_div(max(sample.size, 1))
 
-  moved = sample.flat_map(mark => trials_of(survey, references, mark, typical_error, moves))
-  real =
-    marks.filter_map(mark => survey.partners[mark].map(other => survey.sigmas(mark, other)).min())
+  moved = sample.flat_map(marks => trials_of(survey, references, marks, typical_error, moves))
+  real = sightings.filter_map(marks => {
+    survey.partners_of_any(marks).map(other => survey.mean_sigmas(marks, other)).min()
+  })
+
   Trials {
-    marks: marks.size,
+    marks: sightings.size,
     real: real.sorted(),
     count: sample.size * moves,
     moved: moved.sorted(),
@@ -42,19 +45,18 @@ pub fn run_trials(survey: Survey) -> Trials {
 fn trials_of(
   survey: Survey,
   references: Finder,
-  mark: Size,
+  marks: [Size],
   typical_error: F64,
   moves: Int,
 ) -> List<F64> {
-  seeker = survey.aligned[mark]
+  (seeker, partners) = (survey.mean(marks), survey.partners_of_any(marks))
   sigma = F64(seeker.sigma).hypot(typical_error) / F64(sky.arcsecond)
   chart = Plane { center: seeker.position }
   var nearest = List<F64>()
   for turn in 0..moves {
     length = 10.0 * sigma * (1.0 + 3.0 * (F64(turn) + 0.5) / F64(moves)).sqrt()
-    position = chart.position(Point.toward(golden_angle * F64(turn + mark), length))
-    strangers =
-      references.plausible(seeker, position).filter(id => not survey.partners[mark].has(id))
+    position = chart.position(Point.toward(golden_angle * F64(turn + marks[0]), length))
+    strangers = references.plausible(seeker, position).filter(id => not partners.has(id))
     distances = strangers.map(id => {
       F64(sky.separation(position, survey.aligned[id].position))
         / source.combined_sigma(seeker, survey.sources[id])

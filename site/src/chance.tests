@@ -1,5 +1,5 @@
 import random
-import ./fixtures { mark, reference, surveyed }
+import ./fixtures { mark, mark_by, reference, round, surveyed }
 import ./source { Source }
 
 test "the expected number comes from the marks that found nothing" {
@@ -44,4 +44,13 @@ test "the histogram scales luck to the number of marks" {
 test "if a misplaced mark always finds a galaxy, every match may be luck" {
   trials = Trials { marks: 3, real: [0.5, 1.0, 4.0], count: 2, moved: [1.0, 2.0] }
   expect trials.expected_matches(3.0) == 2.0
+}
+
+test "a consensus has the trials of one mark at its mean, and other marks each have their own" {
+  catalog =
+    List.filled_by(49, id => reference("R", 9.0 * F64(id % 7 - 3), north: 9.0 * F64(id / 7 - 3)))
+  trials = run_trials(surveyed(round("M", 1.0).reversed() + catalog))
+  expect trials == run_trials(surveyed([mark("Mean", 1.0, sigma: 447)] + catalog))
+  expect trials.real.size == 1 and not trials.moved.is_empty()
+  expect run_trials(surveyed(round("M", 1.0) + [mark_by("a", "again", 1.0)] + catalog)).marks == 6
 }

@@ -81,3 +81,13 @@ test "no sources make it panic, or give a size that isn't a number" (
   expect (found?.turn_degrees else 0.0).is_finite()
     and (found?.stretch_percent else 0.0).is_finite()
 }
+
+test "volunteers' agreement doesn't change how large a turn has to be" {
+  (degrees, expected) = each((0.15, "- -"), (0.17, "0.17 -"), (0.6, "0.60 -"), (4.0, "4.00 -"))
+  sources = grid_of_121(it => warped(it, degrees: degrees)).flat_map(it => {
+    place = fixtures.chart.point(it.position)
+    if it.is_mark() { fixtures.round(it.name, place.east, north: place.north) } else { [it] }
+  })
+
+  expect sizes_in(sources) == expected
+}

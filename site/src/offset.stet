@@ -3,6 +3,7 @@
 // Each mark is paired with every reference near it. The steps of the wrong pairs are scattered,
 // while those of the right ones pile up at the offset. Each galaxy has one say, however often it
 // was marked, since the repeats of a single wrong pair would pile up too.
+import ./consensus
 import ./finder { Finder, could_be_one }
 import ./plane { Plane, Point }
 import ./sky
@@ -72,20 +73,36 @@ fn cast_votes(sources: [Source], chart: Plane, reach: Int) -> List<Vote> {
 
   references = Finder(sources, :reference)
   points = sources.map(each => chart.point(each.position))
-  voters = one_per_galaxy(sources, statistics.spread(source.mark_ids(sources), most_voters))
+  (electorate, means) = electorate_of(sources)
+  voters = one_per_galaxy(sources, electorate)
   var votes = List<Vote>()
   for mark in voters {
     invariant every vote in votes { voters.has(vote.mark) }
 
     if votes.size >= most_votes { break }
-    for other in references.within(sources[mark].position, reach) {
-      sigma = source.combined_sigma(sources[mark], sources[other]) / F64(sky.arcsecond)
+    voter = means.get(mark) else sources[mark]
+    point = chart.point(voter.position)
+    for other in references.within(voter.position, reach) {
+      sigma = source.combined_sigma(voter, sources[other]) / F64(sky.arcsecond)
       place = points[other]
-      votes.push(Vote { mark, reference: other, place, step: points[mark].minus(place), sigma })
+      votes.push(Vote { mark, reference: other, place, step: point.minus(place), sigma })
     }
   }
 
   votes
+}
+
+// The marks that may vote, and the means that some of them vote at. A consensus goes by its first
+// mark, and has its place before any single mark, since it's the better measured.
+fn electorate_of(sources: [Source]) -> (List<Size>, Map<Size, Source>) {
+  marks = source.mark_ids(sources)
+  if not source.names_volunteers(sources) { return (statistics.spread(marks, most_voters), Map()) }
+
+  sightings = consensus.sightings(sources, consensus.chains(sources), marks)
+  agreed = statistics.spread(sightings.filter(it => it.size > 1), most_voters)
+  single = statistics.spread(sightings.filter(it => it.size == 1), most_voters - agreed.size)
+  means = Map.of(agreed, it => (it[0], consensus.mean_of(sources, it)))
+  ((agreed + single).map(it => it[0]), means)
 }
 
 // Leaves out each mark that could be one that's already kept. The most precise go first, so a large

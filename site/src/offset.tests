@@ -1,5 +1,5 @@
 import random { Rng }
-import ./fixtures { chart, mark, reference, surveyed }
+import ./fixtures { chart, mark, mark_by, reference, round, rounds_on_121, surveyed }
 import ./ledger
 
 // Four galaxies, too far apart for any wrong pairs.
@@ -214,4 +214,17 @@ test "at most 1 in 100 unrelated catalogs gives an estimate, with sigmas of many
   }
 
   expect believed <= 1
+}
+
+// Each round's first mark is an arcsecond from its mean here. A mean's sigma is 0.447.
+test "a consensus votes once, at its mean and with its mean's sigma" {
+  found = poll(rounds_on_121().reversed(), chart).estimate else panic("every galaxy is marked")
+  expect found.step.minus(Point { east: 4.0 }).length() < 0.001 and found.supporters.size == 121
+  expect found.error.is_near(0.447.hypot(0.3) / 11.0, 0.0001)
+}
+
+test "agreement doesn't shorten the search, and marks that are no consensus still have one say" {
+  rough = round("M", -150.0).map(it => Source { ..it, sigma: 5000 })
+  expect poll(rough + catalog, chart).search_radius == 100.0
+  expect poll(round("M", -150.0) + [mark_by("a", "again", -150.0)] + catalog, chart).votes.size == 1
 }

@@ -13,6 +13,7 @@ import ./partition { Part }
 import ./plane { Point }
 import ./reading { Reading }
 import ./saving { SavedField, SavedWork }
+import ./source
 import ./survey { Survey }
 import ./tally { Tally }
 import ./withdrawal
@@ -80,6 +81,7 @@ pub live entries = ledger.entries(@survey, @decisions, @sure_sigmas)
 pub live tally = Tally.of(@entries)
 pub live galaxies = combined.galaxies(@survey, @entries, @trials)
 pub live chance_matches = @trials.expected_matches(@sure_sigmas)
+pub live has_volunteers = source.names_volunteers(@field.sources)
 pub live mark_count = @field.sources.count(it => it.is_mark())
 pub live reference_count = @field.sources.size - @mark_count
 

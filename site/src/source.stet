@@ -29,6 +29,10 @@ pub fn Source.reach(self) -> Int { plausible_sigmas * @sigma + @radius }
 
 pub fn combined_sigma(a: Source, b: Source) -> F64 { F64(a.sigma).hypot(F64(b.sigma)) }
 
+pub fn sigmas_apart(a: Source, b: Source) -> F64 {
+  F64(sky.separation(a.position, b.position)) / combined_sigma(a, b)
+}
+
 // Whether two sources that are `distance` apart could be one galaxy: they agree within their
 // uncertainties, or one lies inside the other.
 pub fn is_plausible(a: Source, b: Source, distance: Int) -> Bool {

@@ -280,6 +280,17 @@ pub fn Survey.sigmas(self, a: Size, b: Size) -> F64 {
   F64(@distance(a, b)) / sigma
 }
 
+// The same, from the mean of some marks to a reference.
+pub fn Survey.mean_sigmas(self, marks: [Size], reference: Size) -> F64 {
+  source.sigmas_apart(@mean(marks), @aligned[reference])
+}
+
+// The references that any of these marks could be of.
+pub fn Survey.partners_of_any(self, marks: [Size]) -> List<Size> {
+  if marks is [only] { return @partners[only] }
+  Set.of(marks.flat_map(id => @partners[id])).keys()
+}
+
 // The best position for a galaxy that these sources are all of, and its standard error.
 pub fn Survey.center(self, part: [Size]) -> (Position, F64) {
   weighted = part.map(id => (@aligned[id].position, 1.0 / F64(@aligned[id].sigma).powi(2)))
