@@ -13,7 +13,7 @@ const notes = Notes {
 const trials = Trials { marks: 1, real: [], count: 9, moved: [1.0, 4.0] }
 
 fn exported(survey: Survey, decisions: ledger.Decisions = Map()) -> Text {
-  to_csv(survey, galaxies(survey, ledger.entries(survey, decisions, 3.0), trials), notes)
+  to_csv(survey, galaxies(survey, ledger.entries(survey, decisions, 3.0, 2), trials), notes)
 }
 
 test "every name is in the file once, whatever was decided" (
@@ -81,7 +81,7 @@ test "every entry loads again where it was, whatever the sources and however the
     for group in survey.groups { decisions[group] = List.filled(group.size, 0) }
   }
 
-  written = galaxies(survey, ledger.entries(survey, decisions, 3.0), trials)
+  written = galaxies(survey, ledger.entries(survey, decisions, 3.0, 2), trials)
   expect reloaded(survey, decisions: decisions).map(it => (it.name, it.position, it.sigma))
     == written.map(it => (it.name, it.position, it.sigma))
 }

@@ -9,6 +9,9 @@ import ./source { Source }
 // A mark agrees with a mean that's within this many of its own sigmas.
 const agreeing_sigmas = 4
 
+// How many volunteers a new galaxy needs.
+pub type Needed = Int where 1 <= it <= 100, "Give from 1 to 100 volunteers."
+
 // For each source, the first of the marks that a chain of "could be one" joins it to. A chain goes
 // from mark to mark, so no offset changes it, and a reference is in one of its own.
 pub fn chains(sources: [Source]) -> List<Size> {
@@ -59,6 +62,8 @@ pub spec fn parts_no_link(ids: [Size], sources: [Source]) -> Bool {
 
 // Whether the marks of one chain are a consensus. If they name no volunteers, only a lone one is.
 pub fn agree(sources: [Source], marks: [Size]) -> Bool {
+  claim result == are_agreed(sources, marks)
+
   if marks.size <= 1 { return marks.size == 1 }
   if not are_independent(sources, marks) { return false }
   center = mean_of(sources, marks).position
@@ -67,14 +72,50 @@ pub fn agree(sources: [Source], marks: [Size]) -> Bool {
   )
 }
 
+pub spec fn are_agreed(sources: [Source], marks: [Size]) -> Bool {
+  if marks.size <= 1 { return marks.size == 1 }
+  are_by_different_volunteers(sources, marks) and every id in marks {
+    id < sources.size and sky.separation(sources[id].position, mean_of(sources, marks).position) <= 4 * sources[id].sigma
+  }
+}
+
 // Whether no volunteer made two of these marks. Those that name nobody may all be one person's.
 pub fn are_independent(sources: [Source], marks: [Size]) -> Bool {
+  claim result == are_by_different_volunteers(sources, marks)
+
   marks.size <= 1 or volunteers(sources, marks) == marks.size
+}
+
+pub spec fn are_by_different_volunteers(sources: [Source], marks: [Size]) -> Bool {
+  marks.size <= 1 or every at in 0..marks.size { is_first_of_its_volunteer(sources, marks, at) }
+}
+
+// Marks that name no volunteers can't confirm each other, and needn't.
+pub fn are_enough(sources: [Source], marks: [Size], needed: Needed) -> Bool {
+  marks.all(id => sources[id].volunteer is none) or volunteers(sources, marks) >= needed
 }
 
 // How many different volunteers these sources name.
 pub fn volunteers(sources: [Source], ids: [Size]) -> Size {
-  Set.of(ids.filter_map(id => sources[id].volunteer)).size
+  claim result == head_count(sources, ids)
+
+  var seen = Set<Text>()
+  for id in ids {
+    if sources[id].volunteer is some(name) { seen.add(name) }
+  }
+
+  seen.size
+}
+
+// Each volunteer is counted at the first of these sources that names them.
+pub spec fn head_count(sources: [Source], ids: [Size]) -> Int {
+  range_list(0, ids.size).count(at => is_first_of_its_volunteer(sources, ids, at))
+}
+
+spec fn is_first_of_its_volunteer(sources: [Source], ids: [Size], at: Int) -> Bool {
+  if not 0 <= at < ids.size { return false }
+  name = sources.get(ids[at])?.volunteer
+  name is not none and every earlier in 0..at { sources.get(ids[earlier])?.volunteer != name }
 }
 
 // The one mark that these count as, where they were put.

@@ -75,6 +75,7 @@ pub fn loss_of(done: Work) -> Text? {
 
   if done.own_offset != untouched.own_offset { lost.push("your offset") }
   if done.sure_sigmas != untouched.sure_sigmas { lost.push("your match limit") }
+  if done.volunteers_needed != untouched.volunteers_needed { lost.push("the number of volunteers that you need") }
   if lost.is_empty() { return none }
   "Your work on the open field will be lost: {lost.join(", ")}. Export first to keep the result."
 }

@@ -1,4 +1,5 @@
 // Decides which groups can be left to the page, and says what's doubtful about the rest.
+import ./consensus { Needed }
 import ./finder
 import ./sky
 import ./survey { Survey }
@@ -15,42 +16,48 @@ pub table Doubt | title: Str             | explanation: Str {
   outside       | "Outside the catalog"  | "Nothing is near this mark, but it's outside the catalog's outline, where even a known galaxy wouldn't be listed."
 }
 
-// A group is clear if it's one source with no partner and no reason to wait, or a mark and a
-// reference that are within `sure_sigmas` of each other.
-pub fn is_clear(survey: Survey, group: [Size], sure_sigmas: F64) -> Bool {
-  match group {
-    [only] => survey.partners[only].is_empty() and reason_to_wait(survey, only) is none
-    [a, b] =>
-      survey.sources[a].side != survey.sources[b].side and survey.sigmas(a, b) <= sure_sigmas
+// A group is clear if it's a reference that nobody marked, or a consensus, as a lone mark is. That
+// has to be within `sure_sigmas` of the group's one reference, or else have no reason to wait.
+pub fn is_clear(survey: Survey, group: [Size], sure_sigmas: F64, needed: Needed) -> Bool {
+  (marks, references) = (survey.marks_in(group), survey.references_in(group))
+  if marks.is_empty() { return references.size == 1 }
+  if not survey.is_consensus(marks) { return false }
+  match references[..] {
+    [] => not consensus.are_enough(survey.sources, marks, needed)
+      or reason_to_wait(survey, marks) is none
+    [only] => survey.mean_sigmas(marks, only) <= sure_sigmas
     else => false
   }
 }
 
-// Why a source that has no neighbor may still be a mark of a cataloged galaxy.
-fn reason_to_wait(survey: Survey, id: Size) -> Doubt? {
-  if not survey.sources[id].is_mark() { return none }
+// Why a consensus that has no neighbor may still be of a cataloged galaxy.
+fn reason_to_wait(survey: Survey, marks: [Size]) -> Doubt? {
   match survey.footing {
     :turned => :turned
     :stretched => :stretched
     :no_offset => :no_offset
-    :firm if not survey.outline.contains(survey.aligned[id].position) => :outside
+    :firm if not survey.outline.contains(survey.mean(marks).position) => :outside
     :firm => none
   }
 }
 
 // What's doubtful about a group that isn't clear.
 pub fn about(survey: Survey, group: [Size], sure_sigmas: F64) -> Doubt {
-  if group is [only] and reason_to_wait(survey, only) is some(reason) { return reason }
   (marks, references) = (survey.marks_in(group), survey.references_in(group))
+  is_consensus = survey.is_consensus(marks)
+  if is_consensus and references.is_empty() and reason_to_wait(survey, marks) is some(reason) {
+    return reason
+  }
+
   if marks.any(mark => survey.partners[mark].any(other => not fits(survey, mark, other))) {
     return :unshifted
   }
 
-  match (marks[..], references[..]) {
-    ([_], [_]) => :far
-    (_, []) if surround(survey, marks[1..], marks[0], sure_sigmas) => :marked_twice
-    (_, [only]) if surround(survey, marks, only, sure_sigmas) => :marked_twice
-    ([only], _) if surround(survey, references, only, sure_sigmas) => :listed_twice
+  match (is_consensus, references[..]) {
+    (true, [_]) => :far
+    (true, [_, _, ..]) if surround(survey, references, marks, sure_sigmas) => :listed_twice
+    (false, []) if surround(survey, marks[1..], marks[..1], sure_sigmas) => :marked_twice
+    (false, [_]) if surround(survey, marks, references, sure_sigmas) => :marked_twice
     else => :crowded
   }
 }
@@ -61,12 +68,20 @@ pub fn fits(survey: Survey, mark: Size, reference: Size) -> Bool {
   finder.could_be_one(moved, moved.position, survey.sources[reference])
 }
 
-// Whether several sources look like records of a single one. Either each of them agrees with it,
-// or they straddle it, so that their center agrees with it, and better than any of them does.
-fn surround(survey: Survey, several: [Size], single: Size, sure_sigmas: F64) -> Bool {
-  if several.all(id => survey.sigmas(id, single) <= sure_sigmas) { return true }
+// Whether several sources look like records of a single one, which may be a consensus. Either each
+// of them agrees with it, or they straddle it, so that their center agrees with it, and better than
+// any of them does.
+fn surround(survey: Survey, several: [Size], single: [Size], sure_sigmas: F64) -> Bool {
+  target = survey.mean(single)
+  distances = several.map(id => if single is [only] {
+    survey.sigmas(id, only)
+  } else {
+    survey.mean_sigmas(single, id)
+  })
+
+  if distances.all(sigmas => sigmas <= sure_sigmas) { return true }
   (center, center_sigma) = survey.midpoint(several)
-  miss = sky.separation(center, survey.aligned[single].position)
-  agrees = F64(miss) <= sure_sigmas * center_sigma.hypot(F64(survey.aligned[single].sigma))
-  agrees and several.all(id => miss < survey.distance(id, single))
+  miss = sky.separation(center, target.position)
+  agrees = F64(miss) <= sure_sigmas * center_sigma.hypot(F64(target.sigma))
+  agrees and several.all(id => miss < sky.separation(survey.aligned[id].position, target.position))
 }

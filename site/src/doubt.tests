@@ -1,11 +1,15 @@
-import ./fixtures { mark, reference, surveyed }
+import ./fixtures { mark, reference, round, surveyed }
 import ./plane { Point }
 import ./source { Source }
 
 fn doubt_of(sources: [Source], offset: Point = Point {}) -> Doubt? {
   survey = surveyed(sources, offset: offset)
   expect survey.groups.size == 1
-  if is_clear(survey, survey.groups[0], 3.0) { none } else { about(survey, survey.groups[0], 3.0) }
+  if is_clear(survey, survey.groups[0], 3.0, 2) {
+    none
+  } else {
+    about(survey, survey.groups[0], 3.0)
+  }
 }
 
 test "a distance is weighed against both uncertainties" {
@@ -40,4 +44,11 @@ test "a blend is spotted when one of its halves is much better measured" {
 test "a pair that only the offset's error makes plausible is a loose fit" {
   survey = surveyed([mark("M", 0.0), reference("R", 6.0)], error: 1000)
   expect survey.groups == [[0, 1]] and about(survey, [0, 1], 3.0) == :far
+}
+
+test "a consensus is doubted as one mark at its mean would be" {
+  expect doubt_of(round("M", 2.0) + [reference("R", 0.0)]) is none
+  expect doubt_of(round("M", 2.5) + [reference("R", 0.0)]) == :far
+  expect doubt_of(round("M", 0.0) + [reference("R", -4.0), reference("S", 4.0)]) == :listed_twice
+  expect doubt_of(round("M", 0.0) + [reference("R", 0.0), reference("S", 4.0)]) == :crowded
 }

@@ -15,7 +15,7 @@ test "the galaxies that were left out of the catalog are new, or waiting for rev
   invented = invent(each(Scene.all), each(0..6))
   answers = invented.answers else panic("an invented field has its answers")
   survey = Survey(invented.sources, invented.chart(), answers.offset, 0, :firm)
-  entries = ledger.entries(survey, Map(), 3.0)
+  entries = ledger.entries(survey, Map(), 3.0, 2)
   new = entries.count(entry => entry.outcome == :new)
   waiting = entries
     .filter(entry => entry.outcome == :undecided)
@@ -43,5 +43,8 @@ test "a field gives the same offset and entries on the wrap as away from it" {
 fn matched(open: Field) -> (Point, List<ledger.Entry>) {
   found =
     offset.poll(open.sources, open.chart()).estimate else panic("most galaxies are in both lists")
-  (found.step, ledger.entries(Survey(open.sources, open.chart(), found.step, 0, :firm), Map(), 3.0))
+  (
+    found.step,
+    ledger.entries(Survey(open.sources, open.chart(), found.step, 0, :firm), Map(), 3.0, 2),
+  )
 }

@@ -1,4 +1,5 @@
 // The combined catalog: what the page worked out, with the scientist's decisions laid over it.
+import ./consensus { Needed, head_count }
 import ./doubt { Doubt }
 import ./partition { Part, appearances, follows_labels }
 import ./reading { Reading }
@@ -24,6 +25,7 @@ pub table Kind | label: Str {
 pub table Outcome | label: Str {
   known           | "Known"
   new             | "New"
+  unconfirmed     | "Unconfirmed"
   unmarked        | "Not marked"
   undecided       | "Undecided"
 }
@@ -31,13 +33,30 @@ pub table Outcome | label: Str {
 // One galaxy. While its group is pending, this is only the likeliest reading's guess at it.
 pub data Entry { group: Size, members: Part, standing: Standing, kind: Kind, outcome: Outcome }
 
-pub fn entries(survey: Survey, decisions: Decisions, sure_sigmas: F64) -> List<Entry> {
+pub fn entries(
+  survey: Survey,
+  decisions: Decisions,
+  sure_sigmas: F64,
+  needed: Needed,
+) -> List<Entry> {
   // Every input object appears in exactly one entry.
   claim every id in 0..survey.sources.size { times_listed(result, id) == 1 }
+
+  // No galaxy is new on the word of too few volunteers, whoever decided it.
+  claim every entry in result {
+    if entry.outcome == :new {
+      every id in entry.members {
+        survey.sources.get(id)?.volunteer is none
+          or head_count(survey.sources, entry.members) >= needed
+      }
+    }
+  }
+
   claim every entry in result { is_sound(survey, decisions, sure_sigmas, entry) }
   claim every entry in result { follows_decision(survey, decisions, entry) }
-  claim every entry in result { is_labeled_rightly(survey, entry) }
+  claim every entry in result { is_labeled_rightly(survey, needed, entry) }
   claim every entry in result { waits_only_if_doubtful(survey, sure_sigmas, entry) }
+  claim every entry in result { lets_a_consensus_through(survey, sure_sigmas, needed, entry) }
 
   var all = List<Entry>()
   for group in 0..survey.groups.size {
@@ -45,7 +64,7 @@ pub fn entries(survey: Survey, decisions: Decisions, sure_sigmas: F64) -> List<E
       times_listed(all, id) == appearances(survey.groups[..group], id)
     }
 
-    all.append(entries_of(survey, group, decisions, sure_sigmas))
+    all.append(entries_of(survey, group, decisions, sure_sigmas, needed))
   }
 
   all
@@ -74,35 +93,56 @@ spec fn stand_alone(survey: Survey, ids: [Size]) -> Bool {
   is_cut_off(ids, survey.sources, survey.aligned)
 }
 
-// What's called new is a single mark that has no plausible partner anywhere in the catalog, and
-// that no other mark could be a repeat of. Its galaxy would have been found if it were there.
+// What's called new or unconfirmed is one consensus. None of its marks has a plausible partner
+// anywhere in the catalog, and no other mark could be a repeat of one. If it's new, its galaxy
+// would have been found if it were there.
 spec fn is_new_only_if_alone(survey: Survey, entry: Entry) -> Bool {
-  if entry.outcome != :new { return true }
-  [id] = entry.members else return false
-  if id >= survey.sources.size { return false }
-  mark = survey.sources[id]
-  mark.is_mark()
-    and not has_plausible_partner(survey.sources, mark, survey.aligned[id])
-    and stand_alone(survey, [id])
-    and would_have_found_its_galaxy(survey, id)
+  if entry.outcome is not :new | :unconfirmed { return true }
+  have_no_partner = every id in entry.members {
+    id < survey.sources.size
+      and survey.sources[id].is_mark()
+      and not has_plausible_partner(survey.sources, survey.sources[id], survey.aligned[id])
+  }
+
+  have_no_partner
+    and stand_alone(survey, entry.members)
+    and is_one_consensus(survey, entry.members)
+    and (entry.outcome != :new
+      or would_have_found_its_galaxy(survey, survey.mean(entry.members).position))
 }
 
-spec fn would_have_found_its_galaxy(survey: Survey, id: Size) -> Bool {
-  survey.footing == :firm
-    and survey.aligned.get(id) is some(moved)
-    and survey.outline.contains(moved.position)
+spec fn is_one_consensus(survey: Survey, marks: [Size]) -> Bool {
+  are_one_chain = every id in marks { survey.chains.get(id) == survey.chains.get(marks[0]) }
+  are_one_chain and consensus.are_agreed(survey.sources, marks)
 }
 
-// What's called known is one mark and one reference, close together and with no other neighbor.
+spec fn would_have_found_its_galaxy(survey: Survey, position: sky.Position) -> Bool {
+  survey.footing == :firm and survey.outline.contains(position)
+}
+
+// What's called known is one consensus and one reference, close together and with no other
+// neighbor.
 spec fn is_known_only_if_close(survey: Survey, sure_sigmas: F64, entry: Entry) -> Bool {
   if entry.outcome != :known { return true }
-  [a, b] = entry.members else return false
-  survey.groups.has(entry.members) and is_close_lone_pair(survey, sure_sigmas, a, b)
+  marks = survey.marks_in(entry.members)
+  [galaxy] = survey.references_in(entry.members) else return false
+  survey.groups.has(entry.members)
+    and stand_alone(survey, entry.members)
+    and is_one_consensus(survey, marks)
+    and is_mean_within(survey, sure_sigmas, marks, galaxy)
+}
+
+spec fn is_mean_within(survey: Survey, sure_sigmas: F64, marks: [Size], galaxy: Size) -> Bool {
+  listed = survey.aligned.get(galaxy) else return false
+  mean = survey.mean(marks)
+  distance = F64(sky.separation(mean.position, listed.position))
+  distance / F64(mean.sigma).hypot(F64(listed.sigma)) <= sure_sigmas
 }
 
 spec fn is_close_lone_pair(survey: Survey, sure_sigmas: F64, a: Size, b: Size) -> Bool {
   if a >= survey.sources.size or b >= survey.sources.size { return false }
-  (one, other) = (survey.aligned[a], survey.aligned[b])
+  (mark, galaxy) = if survey.sources[a].is_mark() { (a, b) } else { (b, a) }
+  (one, other) = (survey.aligned[mark], survey.aligned[galaxy])
   distance = F64(sky.separation(one.position, other.position))
   survey.sources[a].side != survey.sources[b].side
     and distance / F64(one.sigma).hypot(F64(other.sigma)) <= sure_sigmas
@@ -133,11 +173,40 @@ spec fn is_beyond_doubt(survey: Survey, sure_sigmas: F64, ids: [Size]) -> Bool {
   match ids {
     [id] => id < survey.sources.size
       and stand_alone(survey, [id])
-      and (not survey.sources[id].is_mark() or would_have_found_its_galaxy(survey, id))
+      and (not survey.sources[id].is_mark()
+        or would_have_found_its_galaxy(survey, survey.aligned[id].position))
     [a, b] =>
       a < b and are_neighbors(survey, a, b) and is_close_lone_pair(survey, sure_sigmas, a, b)
     else => false
   }
+}
+
+// So is a consensus that's by itself or with one close reference. With too few volunteers, it's
+// never set aside.
+spec fn lets_a_consensus_through(
+  survey: Survey,
+  sure_sigmas: F64,
+  needed: Needed,
+  entry: Entry,
+) -> Bool {
+  group = survey.groups.get(entry.group) else return false
+  marks = survey.marks_in(group)
+  is_clear = is_one_consensus(survey, marks) and match survey.references_in(group)[..] {
+    [] => are_too_few(survey, needed, marks)
+      or would_have_found_its_galaxy(survey, survey.mean(marks).position)
+    [galaxy] => is_mean_within(survey, sure_sigmas, marks, galaxy)
+    else => false
+  }
+
+  if is_clear and entry.standing != :settled {
+    entry.standing == :automatic and entry.members == group
+  } else {
+    true
+  }
+}
+
+spec fn are_too_few(survey: Survey, needed: Needed, ids: [Size]) -> Bool {
+  0 < head_count(survey.sources, ids) < needed
 }
 
 spec fn are_neighbors(survey: Survey, a: Size, b: Size) -> Bool {
@@ -147,13 +216,14 @@ spec fn are_neighbors(survey: Survey, a: Size, b: Size) -> Bool {
 proof fn what_is_beyond_doubt_is_a_clear_group(
   survey: Survey,
   sure_sigmas: F64,
+  needed: Needed,
   group: Size,
   ids: Part,
   id: Size,
 ) {
   require group < survey.groups.size and survey.groups[group].has(id) and ids.has(id)
   require is_beyond_doubt(survey, sure_sigmas, ids)
-  claim survey.groups[group] == ids and doubt.is_clear(survey, ids, sure_sigmas)
+  claim survey.groups[group] == ids and doubt.is_clear(survey, ids, sure_sigmas, needed)
 
   members = survey.groups[group]
   prove is_cut_off(ids, survey.sources, survey.aligned)
@@ -176,19 +246,22 @@ spec fn follows_decision(survey: Survey, decisions: Decisions, entry: Entry) -> 
 }
 
 // An entry's words are true of its members, and only one that awaits review is undecided.
-spec fn is_labeled_rightly(survey: Survey, entry: Entry) -> Bool {
+spec fn is_labeled_rightly(survey: Survey, needed: Needed, entry: Entry) -> Bool {
   if any id in entry.members { id >= survey.sources.size } { return false }
   has_mark = any id in entry.members { survey.sources[id].side == :mark }
   has_reference = any id in entry.members { survey.sources[id].side == :reference }
+  is_doubled = survey.references_in(entry.members).size > 1
+    or not consensus.are_by_different_volunteers(survey.sources, survey.marks_in(entry.members))
   is_kind_right = match entry.kind {
-    :unmatched => entry.members.size == 1
-    :matched => entry.members.size == 2 and has_mark and has_reference
-    :blend => entry.members.size > 2 or (entry.members.size == 2 and has_mark != has_reference)
+    :unmatched => not is_doubled and has_mark != has_reference
+    :matched => not is_doubled and has_mark and has_reference
+    :blend => is_doubled
   }
 
   is_outcome_right = match entry.outcome {
     :known => has_mark and has_reference
-    :new => has_mark and not has_reference
+    :new => has_mark and not has_reference and not are_too_few(survey, needed, entry.members)
+    :unconfirmed => has_mark and not has_reference and are_too_few(survey, needed, entry.members)
     :unmarked => has_reference and not has_mark
     :undecided => true
   }
@@ -198,7 +271,13 @@ spec fn is_labeled_rightly(survey: Survey, entry: Entry) -> Bool {
     and (entry.outcome == :undecided) == (entry.standing == :pending)
 }
 
-fn entries_of(survey: Survey, group: Size, decisions: Decisions, sure_sigmas: F64) -> List<Entry> {
+fn entries_of(
+  survey: Survey,
+  group: Size,
+  decisions: Decisions,
+  sure_sigmas: F64,
+  needed: Needed,
+) -> List<Entry> {
   require group < survey.groups.size
   claim every id: Size {
     times_listed(result, id) == survey.groups[group].count_of(id)
@@ -206,11 +285,12 @@ fn entries_of(survey: Survey, group: Size, decisions: Decisions, sure_sigmas: F6
 
   claim every entry in result { is_sound(survey, decisions, sure_sigmas, entry) }
   claim every entry in result { follows_decision(survey, decisions, entry) }
-  claim every entry in result { is_labeled_rightly(survey, entry) }
+  claim every entry in result { is_labeled_rightly(survey, needed, entry) }
   claim every entry in result { waits_only_if_doubtful(survey, sure_sigmas, entry) }
+  claim every entry in result { lets_a_consensus_through(survey, sure_sigmas, needed, entry) }
 
   members = survey.groups[group]
-  standing = standing_of(survey, members, decisions, sure_sigmas)
+  standing = standing_of(survey, members, decisions, sure_sigmas, needed)
   prove every ids: Part {
     every id in ids {
       if members.has(id) and is_beyond_doubt(survey, sure_sigmas, ids) {
@@ -218,27 +298,24 @@ fn entries_of(survey: Survey, group: Size, decisions: Decisions, sure_sigmas: F6
       }
     }
   } by {
-    what_is_beyond_doubt_is_a_clear_group(survey, sure_sigmas, group, ids, id)
+    what_is_beyond_doubt_is_a_clear_group(survey, sure_sigmas, needed, group, ids, id)
   }
 
-  // The two kinds of clear group. Without these steps, the prover needs its longer search.
-  prove if standing == :automatic and members is [a, b] {
-    is_close_lone_pair(survey, sure_sigmas, a, b)
-  }
-
-  prove if standing == :automatic and members is [id] {
-    stand_alone(survey, [id]) and survey.partners[id].is_empty()
-  }
-
-  if standing == :automatic { return [entry(survey, group, members, standing)] }
-  parts = partition.by_label(members, reading_of(survey, members, decisions, sure_sigmas))
-  entries_for(survey, group, parts, standing)
+  if standing == :automatic { return [entry(survey, group, members, standing, needed)] }
+  parts = partition.by_label(members, reading_of(survey, members, decisions, sure_sigmas, needed))
+  entries_for(survey, group, parts, standing, needed)
 }
 
-fn entries_for(survey: Survey, group: Size, parts: [Part], standing: Standing) -> List<Entry> {
+fn entries_for(
+  survey: Survey,
+  group: Size,
+  parts: [Part],
+  standing: Standing,
+  needed: Needed,
+) -> List<Entry> {
   claim every id: Size { times_listed(result, id) == appearances(parts, id) }
 
-  parts.map(part => entry(survey, group, part, standing))
+  parts.map(part => entry(survey, group, part, standing, needed))
 }
 
 pub fn standing_of(
@@ -246,9 +323,10 @@ pub fn standing_of(
   members: Part,
   decisions: Decisions,
   sure_sigmas: F64,
+  needed: Needed,
 ) -> Standing {
   if decision_on(members, decisions) is not none { return :settled }
-  if doubt.is_clear(survey, members, sure_sigmas) { :automatic } else { :pending }
+  if doubt.is_clear(survey, members, sure_sigmas, needed) { :automatic } else { :pending }
 }
 
 // The reading that stands: the scientist's, or else the likeliest.
@@ -257,16 +335,17 @@ pub fn reading_of(
   members: Part,
   decisions: Decisions,
   sure_sigmas: F64,
+  needed: Needed,
 ) -> Reading {
   claim result.size == members.size
   claim if decision_on(members, decisions) is some(decided) { result == decided }
 
   decision_on(members, decisions)
-    else reading.offered(survey, members, doubt_about(survey, members, sure_sigmas))[0]
+    else reading.offered(survey, members, doubt_about(survey, members, sure_sigmas, needed))[0]
 }
 
-pub fn doubt_about(survey: Survey, members: Part, sure_sigmas: F64) -> Doubt? {
-  if doubt.is_clear(survey, members, sure_sigmas) {
+pub fn doubt_about(survey: Survey, members: Part, sure_sigmas: F64, needed: Needed) -> Doubt? {
+  if doubt.is_clear(survey, members, sure_sigmas, needed) {
     none
   } else {
     doubt.about(survey, members, sure_sigmas)
@@ -278,24 +357,32 @@ fn decision_on(members: Part, decisions: Decisions) -> Reading? {
   if decided.size == members.size { decided } else { none }
 }
 
-fn entry(survey: Survey, group: Size, members: Part, standing: Standing) -> Entry {
-  claim if not members.is_empty() { is_labeled_rightly(survey, result) }
+fn entry(survey: Survey, group: Size, members: Part, standing: Standing, needed: Needed) -> Entry {
+  claim if not members.is_empty() { is_labeled_rightly(survey, needed, result) }
 
+  marks = survey.marks_in(members)
+  references = members.size - marks.size
+  kind = kind_of(consensus.are_independent(survey.sources, marks), marks.size, references)
+  outcome = if standing == :pending {
+    Outcome.undecided
+  } else {
+    outcome_of(survey, members, needed)
+  }
+
+  Entry { group, members, standing, kind, outcome }
+}
+
+table kind_of(are_independent: Bool, marks: Int, references: Int) -> Kind {
+  true | 0 | 1 => :unmatched
+  true | _ | 0 => :unmatched
+  true | _ | 1 => :matched
+  _    | _ | _ => :blend
+}
+
+// What these sources are, if they're taken for one galaxy.
+pub fn outcome_of(survey: Survey, members: Part, needed: Needed) -> Outcome {
   marks = members.count(id => survey.sources[id].is_mark())
-  references = members.size - marks
-  outcome = if standing == :pending { Outcome.undecided } else { outcome_of(marks, references) }
-  Entry { group, members, standing, kind: kind_of(marks, references), outcome }
-}
-
-table kind_of(marks: Int, references: Int) -> Kind {
-  1 | 1 => :matched
-  1 | 0 => :unmatched
-  0 | 1 => :unmatched
-  _ | _ => :blend
-}
-
-table outcome_of(marks: Int, references: Int) -> Outcome {
-  0 | _ => :unmarked
-  _ | 0 => :new
-  _ | _ => :known
+  if marks == 0 { return :unmarked }
+  if marks < members.size { return :known }
+  if consensus.are_enough(survey.sources, members, needed) { :new } else { :unconfirmed }
 }

@@ -1,9 +1,9 @@
-import ./fixtures { Sketch, drawn, far_corners, mark, reference, surveyed }
+import ./fixtures { Sketch, drawn, far_corners, mark, mark_by, reference, round, surveyed }
 import ./plane { Point }
 import ./sky
 
-fn described(survey: Survey, decisions: Decisions = Map()) -> List<Text> {
-  entries(survey, decisions, 3.0).map(each => {
+fn described(survey: Survey, decisions: Decisions = Map(), needed: Needed = 2) -> List<Text> {
+  entries(survey, decisions, 3.0, needed).map(each => {
     names = each.members.map(id => survey.sources[id].name).join("+")
     "{names} {each.kind.name} {each.outcome.name}"
   })
@@ -54,7 +54,7 @@ test "a mark in the outline is called new by itself just when nothing is near it
   sketches: List<Sketch>,
 ) {
   survey = surveyed(drawn(sketches) + far_corners)
-  all = entries(survey, Map(), 3.0)
+  all = entries(survey, Map(), 3.0, 2)
   for id, each in survey.sources {
     near = survey.sources.count(other => {
       distance = F64(sky.separation(each.position, other.position))
@@ -77,4 +77,31 @@ test "the entries are the same wherever the field is round the sky" (
   offset = Point { east: 2.0, north: -1.0 }
   expect described(Survey(turned, chart, offset, 0, :firm))
     == described(surveyed(sources, offset: offset))
+}
+
+test "a consensus is known with any number of volunteers, and new only with enough" {
+  survey = surveyed(round("", 0.0) + [mark_by("a", "M", 60.0), reference("R", 60.0)] + far_corners)
+  (needed, outcome) = each((5, "new"), (6, "unconfirmed"))
+  expect described(survey, needed: needed)[..2]
+    == ["a+b+c+d+e unmatched {outcome}", "M+R matched known"]
+}
+
+test "one volunteer can't confirm a galaxy by marking it again, even if that's accepted" {
+  survey = surveyed([mark_by("a", "A", 0.0), mark_by("a", "B", 1.0)])
+  expect described(survey) == ["A+B blend undecided"]
+  expect described(survey, decisions: decided([0, 1], [0, 0])) == ["A+B blend unconfirmed"]
+}
+
+test "a consensus isn't new or unconfirmed by itself if just one of its marks has a partner" {
+  survey = surveyed(round("", 6.5) + [reference("R", 0.0)] + far_corners)
+  expect survey.partners.count(it => not it.is_empty()) == 1
+  expect entries(survey, Map(), 5.0, each(1, 100))
+    .all(it => it.group > 0 or it.outcome == :undecided)
+}
+
+// The outline's southern edge is 1,000 arcseconds south.
+test "it's the mean that has to be inside the outline" {
+  (north, outcome) = each((-999.5, "new"), (-1000.5, "undecided"))
+  marks = [mark_by("a", "A", 0.0, north: north - 1.0), mark_by("b", "B", 0.0, north: north + 1.0)]
+  expect described(surveyed(marks + far_corners))[0] == "A+B unmatched {outcome}"
 }

@@ -168,7 +168,7 @@ test "the entries are those of a flat model, anywhere on the sky" (
     }
   })
 
-  entries = ledger.entries(Survey(sources, chart, offset, 0, footing), decisions, F64(limit))
+  entries = ledger.entries(Survey(sources, chart, offset, 0, footing), decisions, F64(limit), 2)
   for id in 0..dots.size {
     found = entries.filter(entry => entry.members.has(id)).map(entry => {
       members = entry.members.map(member => "{member}").join("+")

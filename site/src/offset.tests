@@ -169,7 +169,7 @@ test "under a measured offset, no mark of a cataloged galaxy is new, whatever th
     polled = poll(sources, chart)
     found = polled.estimate else panic("every galaxy is marked")
     survey = surveyed(sources + fixtures.far_corners, offset: found.step, error: polled.error())
-    expect ledger.entries(survey, Map(), 3.0).count(it => it.outcome == :new) == 0
+    expect ledger.entries(survey, Map(), 3.0, 2).count(it => it.outcome == :new) == 0
   }
 }
 

@@ -22,7 +22,7 @@ pub fn offered(survey: Survey, group: [Size], doubt: Doubt?) -> List<Reading> {
   together: Reading = List.filled(group.size, 0)
   apart: Reading = List.filled_by(group.size, place => place)
   var readings = List<Reading>()
-  if doubt is some(:marked_twice | :listed_twice) { readings.push(together) }
+  if doubt is not some(:crowded | :far | :unshifted) { readings.push(together) }
   for pairs in likeliest_pairings(survey, group) {
     add_new(edit readings, reading_of(group, pairs))
   }

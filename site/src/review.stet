@@ -52,9 +52,9 @@ pub fn case_of(group: Size) -> Case {
   Case {
     group,
     members,
-    standing: ledger.standing_of(session.survey, members, session.decisions, session.sure_sigmas),
+    standing: ledger.standing_of(session.survey, members, session.decisions, session.sure_sigmas, session.needed),
     doubt: doubt_about(group),
-    reading: ledger.reading_of(session.survey, members, session.decisions, session.sure_sigmas),
+    reading: ledger.reading_of(session.survey, members, session.decisions, session.sure_sigmas, session.needed),
   }
 }
 
@@ -69,7 +69,7 @@ fn readings_of(case: Case) -> List<Reading> {
 }
 
 fn doubt_about(group: Size) -> Doubt? {
-  ledger.doubt_about(session.survey, session.survey.groups[group], session.sure_sigmas)
+  ledger.doubt_about(session.survey, session.survey.groups[group], session.sure_sigmas, session.needed)
 }
 
 pub fn open_source(id: Size) {

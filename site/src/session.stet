@@ -4,6 +4,7 @@ import storage
 import extra/undo
 import ./chance
 import ./combined { OffsetOrigin }
+import ./consensus { Needed }
 import ./distortion
 import ./field { Field }
 import ./invent
@@ -52,6 +53,7 @@ pub live is_saved = not @saved_field.has_failed and not @has_unsaved_work
 
 pub live decisions = @work.decisions
 pub live sure_sigmas = @work.sure_sigmas
+pub live needed = @work.volunteers_needed
 pub live can_undo = @history.can_undo()
 pub live can_redo = @history.can_redo()
 
@@ -77,7 +79,7 @@ live footing = distortion.footing(@flagged, @offset_origin != :not_found)
 
 pub live survey = Survey(@field.sources, @chart, @removed_offset, @poll.error(), @footing)
 pub live trials = chance.run_trials(@survey)
-pub live entries = ledger.entries(@survey, @decisions, @sure_sigmas)
+pub live entries = ledger.entries(@survey, @decisions, @sure_sigmas, @needed)
 pub live tally = Tally.of(@entries)
 pub live galaxies = combined.galaxies(@survey, @entries, @trials)
 pub live chance_matches = @trials.expected_matches(@sure_sigmas)
@@ -128,6 +130,8 @@ pub fn set_own_offset(step: Point?) -> Int {
 }
 
 pub fn set_sure_sigmas(sigmas: SureSigmas) { change(it => it.sure_sigmas = sigmas) }
+
+pub fn set_needed(count: Needed) { change(it => it.volunteers_needed = count) }
 
 pub fn take_back() {
   if catch_up() and @history.undo(edit @work) { save_work() }

@@ -60,7 +60,7 @@ test "just those decisions go whose new marks come within the limit of any galax
     Map.of(before.groups, group => (group, group.map(id => Size((labels >> id) & 1))))
 
   var expected = copy decisions
-  for entry in ledger.entries(before, decisions, sure).filter(it => it.outcome == :new) {
+  for entry in ledger.entries(before, decisions, sure, 2).filter(it => it.outcome == :new) {
     for mark in entry.members {
       for id, each in sources {
         if not each.is_mark() and after.sigmas(mark, id) <= sure < before.sigmas(mark, id) {

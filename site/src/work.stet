@@ -1,4 +1,5 @@
 import json { Json }
+import ./consensus { Needed }
 import ./distortion { Distortion }
 import ./ledger { Decisions }
 import ./plane { Point }
@@ -13,6 +14,7 @@ pub data Work {
   own_offset: Point? = none,
   // The pairs near one offset may be all that show this, and trying another mustn't hide it.
   seen_distortion: Distortion? = none,
+  volunteers_needed: Needed = 2,
 }
 
 Work is Json
