@@ -8,7 +8,7 @@ import ./source { Source }
 import ./survey { Footing, Survey }
 
 // A source on the sheet, in arcseconds.
-data Dot { is_mark: Bool, east: F64, north: F64, sigma: F64, radius: F64 }
+data Dot { is_mark: Bool, east: F64, north: F64, sigma: F64, radius: F64, volunteer: Int? = none }
 
 fn apart(a: Dot, b: Dot) -> F64 { (a.east - b.east).hypot(a.north - b.north) }
 
@@ -45,24 +45,64 @@ fn group_of(dots: [Dot], offset: Point, start: Size) -> List<Size> {
   group.sorted()
 }
 
-fn verdict_on(dots: [Dot], galaxy: [Size]) -> Text {
-  marks = galaxy.count(id => dots[id].is_mark)
-  kind = if galaxy.size == 1 {
-    "unmatched"
-  } else if galaxy.size == 2 and marks == 1 {
+// What the scientist has chosen. A mean is on no grid, so rounding may put it on either side of the
+// edge of a rule. `slack` moves those edges out by this many arcseconds.
+data Settings { offset: Point, footing: Footing, limit: F64, needed: Int, slack: F64 = 0.0 }
+
+fn heads(marks: [Dot]) -> Int { Set.of(marks.map(it => it.volunteer)).size }
+
+fn are_too_few(marks: [Dot], needed: Int) -> Bool {
+  marks[0].volunteer is not none and heads(marks) < needed
+}
+
+fn verdict_on(dots: [Dot], galaxy: [Size], needed: Int) -> Text {
+  marks = galaxy.map(id => dots[id]).filter(it => it.is_mark)
+  references = galaxy.size - marks.size
+  kind = if references > 1 or heads(marks) < marks.size {
+    "blend"
+  } else if references == 1 and marks.size > 0 {
     "matched"
   } else {
-    "blend"
+    "unmatched"
   }
 
-  outcome = if marks == 0 { "unmarked" } else if marks == galaxy.size { "new" } else { "known" }
+  outcome = match (marks.size, references) {
+    (0, _) => "unmarked"
+    (_, 0) => if are_too_few(marks, needed) { "unconfirmed" } else { "new" }
+    else => "known"
+  }
+
   "{galaxy.map(id => "{id}").join("+")} {kind} {outcome}"
 }
 
-fn is_clear(dots: [Dot], offset: Point, group: [Size], limit: F64) -> Bool {
-  if group.size != 2 { return group.size == 1 }
-  (a, b) = (unshifted(dots[group[0]], offset), unshifted(dots[group[1]], offset))
-  a.is_mark != b.is_mark and apart(a, b) <= limit * a.sigma.hypot(b.sigma)
+// The mean of a group's marks, if they're one consensus.
+fn consensus_of(marks: [Dot], slack: F64) -> Dot? {
+  if marks is [only] { return only }
+  if heads(marks) < marks.size or group_of(marks, Point {}, 0).size < marks.size { return none }
+  weight = marks.sum(it => it.sigma.powi(-2))
+  mean = Dot {
+    is_mark: true,
+    east: marks.sum(it => it.east * it.sigma.powi(-2)) / weight,
+    north: marks.sum(it => it.north * it.sigma.powi(-2)) / weight,
+    sigma: 1.0 / weight.sqrt(),
+    radius: 0.0,
+  }
+
+  if marks.all(it => apart(it, mean) <= 4.0 * it.sigma + slack) { mean } else { none }
+}
+
+fn is_clear(dots: [Dot], group: [Size], chosen: Settings) -> Bool {
+  members = group.map(id => unshifted(dots[id], chosen.offset))
+  (marks, references) = (members.filter(it => it.is_mark), members.filter(it => not it.is_mark))
+  if marks.is_empty() { return true }
+  slack = if marks.size == 1 { 0.0 } else { chosen.slack }
+  mean = consensus_of(marks, slack) else return false
+  match references[..] {
+    [] => are_too_few(marks, chosen.needed)
+      or (chosen.footing == :firm and is_covered(dots, mean, slack))
+    [galaxy] => apart(mean, galaxy) <= chosen.limit * mean.sigma.hypot(galaxy.sigma) + slack
+    else => false
+  }
 }
 
 fn twice_the_area(a: Dot, b: Dot, c: Dot) -> F64 {
@@ -70,13 +110,14 @@ fn twice_the_area(a: Dot, b: Dot, c: Dot) -> F64 {
 }
 
 // Whether a dot is in any triangle of references, or on its edge.
-fn is_covered(dots: [Dot], dot: Dot) -> Bool {
+fn is_covered(dots: [Dot], dot: Dot, slack: F64) -> Bool {
   references = dots.filter(it => not it.is_mark)
   for a in references {
     for b in references {
       for c in references {
         parts = twice_the_area(a, b, dot) + twice_the_area(b, c, dot) + twice_the_area(c, a, dot)
-        if 0.0 < twice_the_area(a, b, c) == parts { return true }
+        (whole, rim) = (twice_the_area(a, b, c), apart(a, b) + apart(b, c) + apart(c, a))
+        if 0.0 < whole and parts <= whole + slack * rim { return true }
       }
     }
   }
@@ -84,24 +125,15 @@ fn is_covered(dots: [Dot], dot: Dot) -> Bool {
   false
 }
 
-fn expected(
-  dots: [Dot],
-  offset: Point,
-  footing: Footing,
-  limit: F64,
-  decisions: Decisions,
-  id: Size,
-) -> Text {
-  group = group_of(dots, offset, id)
+fn expected(dots: [Dot], chosen: Settings, decisions: Decisions, id: Size) -> Text {
+  group = group_of(dots, chosen.offset, id)
   if decisions.get(group) is some(numbers) {
     mine = numbers[group.find(id) else panic("a source is in its own group")]
-    return verdict_on(dots, group.filter(other => group.find(other).map(at => numbers[at]) == mine))
+    galaxy = group.filter(other => group.find(other).map(at => numbers[at]) == mine)
+    return verdict_on(dots, galaxy, chosen.needed)
   }
 
-  is_lone_mark = group.size == 1 and dots[id].is_mark
-  may_be_new = footing == :firm and is_covered(dots, unshifted(dots[id], offset))
-  if is_lone_mark and not may_be_new { return "undecided" }
-  if is_clear(dots, offset, group, limit) { verdict_on(dots, group) } else { "undecided" }
+  if is_clear(dots, group, chosen) { verdict_on(dots, group, chosen.needed) } else { "undecided" }
 }
 
 type Shift = Int where -12 <= it <= 12
@@ -142,14 +174,51 @@ test "the entries are those of a flat model, anywhere on the sky" (
   corner_count: CornerCount,
   anywhere: Position,
 ) {
+  dots = few.map(it => dot_of(it.sketch)) + far_corners[..corner_count]
+  offset = Point { east: F64(east), north: F64(north) }
+  compare(dots, few, Settings { offset, footing, limit: F64(limit), needed: 2 }, anywhere)
+}
+
+type VolunteerCount = Int where 1 <= it <= 6
+type Needed = Int where 1 <= it <= 3
+
+test "so are they when the marks name their volunteers" (
+  few: Few,
+  volunteers: VolunteerCount,
+  needed: Needed,
+  east: Shift,
+  limit: Limit,
+  footing: Footing,
+  corner_count: CornerCount,
+  anywhere: Position,
+) {
+  // Drawn together, they agree more often.
+  shrink = each(1, 5)
+  dots = List.filled_by(few.size, id => {
+    sketch = few[id].sketch
+    closer = Sketch { ..sketch, east: sketch.east / shrink, north: sketch.north / shrink }
+    Dot { ..dot_of(closer), volunteer: if sketch.side == :mark { id % volunteers } else { none } }
+  })
+
+  chosen = Settings {
+    offset: Point { east: F64(east / shrink) },
+    footing,
+    limit: F64(limit),
+    needed,
+    slack: 0.005,
+  }
+
+  compare(dots + far_corners[..corner_count], few, chosen, anywhere)
+}
+
+fn compare(dots: [Dot], few: Few, chosen: Settings, anywhere: Position) {
   center = each(
     anywhere,
     Position { ra: 0, dec: 60 * sky.degree },
     Position { ra: sky.half_turn, dec: 90 * sky.degree - 2000 },
   )
 
-  (chart, offset) = (Plane { center }, Point { east: F64(east), north: F64(north) })
-  dots = few.map(it => dot_of(it.sketch)) + far_corners[..corner_count]
+  (chart, offset) = (Plane { center }, chosen.offset)
   var decisions: Decisions = Map()
   for id, each in few {
     group = group_of(dots, offset, id)
@@ -165,10 +234,12 @@ test "the entries are those of a flat model, anywhere on the sky" (
       position: chart.position(Point { east: dot.east, north: dot.north }),
       sigma: sky.from_degrees(dot.sigma / 3600.0),
       radius: sky.from_degrees(dot.radius / 3600.0),
+      volunteer: dot.volunteer.map(number => "v{number}"),
     }
   })
 
-  entries = ledger.entries(Survey(sources, chart, offset, 0, footing), decisions, F64(limit), 2)
+  survey = Survey(sources, chart, offset, 0, chosen.footing)
+  entries = ledger.entries(survey, decisions, chosen.limit, chosen.needed)
   for id in 0..dots.size {
     found = entries.filter(entry => entry.members.has(id)).map(entry => {
       members = entry.members.map(member => "{member}").join("+")
@@ -179,6 +250,7 @@ test "the entries are those of a flat model, anywhere on the sky" (
       }
     })
 
-    expect found == [expected(dots, offset, footing, F64(limit), decisions, id)]
+    expect found == [expected(dots, chosen, decisions, id)]
+      or found == [expected(dots, Settings { ..chosen, slack: -chosen.slack }, decisions, id)]
   }
 }
