@@ -2,6 +2,7 @@
 import fields
 import extra/data_table
 import ./combined { Galaxy }
+import ./consensus
 import ./review
 import ./session
 import ./wording
@@ -17,6 +18,7 @@ data Row {
   ra: Int,
   dec: Int,
   sigmas: F64?,
+  volunteers: Int,
 }
 
 pub Row is fields.Fields
@@ -33,6 +35,7 @@ fn row_of(galaxy: Galaxy) -> Row {
     ra: galaxy.position.ra,
     dec: galaxy.position.dec,
     sigmas: galaxy.fit?.sigmas,
+    volunteers: consensus.volunteers(survey.sources, entry.members),
   }
 }
 
@@ -46,7 +49,8 @@ pub view CatalogView() {
     data_table.column("ra", "RA", searchable: false),
     data_table.column("dec", "Dec", searchable: false),
     data_table.column("sigmas", "Apart", searchable: false),
-  ]
+    data_table.column("volunteers", "Volunteers", searchable: false),
+  ].filter(it => session.has_volunteers or it.field != "volunteers")
   live rows = session.galaxies.map(galaxy => row_of(galaxy))
   live table = data_table.table(@rows, row => row.name, @columns)
 
@@ -66,6 +70,7 @@ view Cell(row: Row, field: Str) {
     "references" => "{row.references}"
     "ra" => "{wording.longitude(row.ra, 5)}°"
     "dec" => "{wording.latitude(row.dec, 5)}°"
+    "volunteers" => "{row.volunteers}"
     else => if row.sigmas is some(sigmas) { "{sigmas.to_fixed(1)}σ" }
   }
 }

@@ -1,6 +1,7 @@
 // The combined catalog's rows, and the file that they're exported in.
 import csv
 import ./chance { Trials }
+import ./consensus { Needed }
 import ./distortion { Distortion }
 import ./ledger { Entry }
 import ./plane { Point }
@@ -10,7 +11,7 @@ import ./source_file
 import ./survey { Survey }
 import ./wording
 
-// How well a match's two sources agree. `chance` is how often a misplaced mark does as well.
+// How well a match's two sides agree. `chance` is how often a misplaced mark does as well.
 pub data Fit { distance: Int, sigmas: F64, chance: F64 }
 
 // `sigma` is kept to what a file may give, so that the export can be loaded again.
@@ -23,6 +24,7 @@ pub data Notes {
   offset: Point,
   offset_origin: OffsetOrigin,
   sure_sigmas: F64,
+  needed: Needed,
   chance_matches: F64,
   pending_groups: Size,
   distortion: Distortion?,
@@ -49,7 +51,7 @@ fn galaxy(survey: Survey, entry: Entry, trials: Trials) -> Galaxy {
   }
 
   fit: Fit? = if entry.kind == :matched {
-    fit_of(survey, entry.members[0], entry.members[1], trials)
+    fit_of(survey, survey.marks_in(entry.members), survey.references_in(entry.members)[0], trials)
   } else {
     none
   }
@@ -59,30 +61,35 @@ fn galaxy(survey: Survey, entry: Entry, trials: Trials) -> Galaxy {
 }
 
 // The members that say where a galaxy is. A mark that's further from every reference than errors
-// explain, as one on an arm is, doesn't measure the center. The catalog's position then stands.
+// explain, as one on an arm is, doesn't measure the center, and nor does a mean that's so far. The
+// catalog's position then stands.
 fn locators_of(survey: Survey, members: [Size]) -> List<Size> {
-  references = survey.references_in(members)
+  (marks, references) = (survey.marks_in(members), survey.references_in(members))
   limit = F64(source.plausible_sigmas)
   joined = Set.of(references)
-  all_agree = survey.marks_in(members).all(mark => {
+  all_agree = marks.all(mark => {
     survey.partners[mark].any(other => joined.has(other) and survey.sigmas(mark, other) <= limit)
   })
 
-  if all_agree or references.is_empty() { members } else { references }
+  is_mean_far = marks.size > 1
+    and consensus.are_independent(survey.sources, marks)
+    and references.all(other => survey.mean_sigmas(marks, other) > limit)
+  if (all_agree and not is_mean_far) or references.is_empty() { members } else { references }
 }
 
 // A blend's center is known no better than its members agree about it.
 fn blend_center(survey: Survey, members: [Size]) -> (Position, F64) {
   (position, sigma) = survey.midpoint(members)
-  squares = members.sum(id => F64(sky.separation(position, survey.aligned[id].position)).powi(2))
-  (position, max(sigma, (squares / F64(2 * members.size * (members.size - 1))).sqrt()))
+  pooled = survey.pooled(members)
+  squares = pooled.sum(it => F64(sky.separation(position, it.position)).powi(2))
+  (position, max(sigma, (squares / F64(2 * pooled.size * (pooled.size - 1))).sqrt()))
 }
 
 // The match counts as one more trial, so that a chance is never given as 0.
-fn fit_of(survey: Survey, a: Size, b: Size, trials: Trials) -> Fit {
-  sigmas = survey.sigmas(a, b)
+fn fit_of(survey: Survey, marks: [Size], reference: Size, trials: Trials) -> Fit {
+  sigmas = survey.mean_sigmas(marks, reference)
   chance = F64(trials.moved_within(sigmas) + 1) / F64(trials.count + 1)
-  Fit { distance: survey.distance(a, b), sigmas, chance }
+  Fit { distance: survey.mean_distance(marks, reference), sigmas, chance }
 }
 
 pub fn names(survey: Survey, ids: [Size]) -> Text {
@@ -91,9 +98,19 @@ pub fn names(survey: Survey, ids: [Size]) -> Text {
 
 pub fn to_csv(survey: Survey, all: [Galaxy], notes: Notes) -> Text {
   var out = csv.Writer.for_people(',', line_ending: :lf)
-  out.write_row(headings)
-  for each in all { out.write_row(cells(survey, each)) }
-  preamble(notes) + warnings(notes.distortion) + out.take_text()
+  has_volunteers = source.names_volunteers(survey.sources)
+  out.write_row(if has_volunteers { headings + ["volunteers"] } else { headings })
+  for each in all {
+    var row = cells(survey, each)
+    if has_volunteers {
+      row.push("{consensus.volunteers(survey.sources, each.entry.members)}")
+    }
+
+    out.write_row(row)
+  }
+
+  needed = if has_volunteers { "# volunteers_needed = {notes.needed}\n" } else { "" }
+  preamble(notes) + needed + warnings(notes.distortion) + out.take_text()
 }
 
 fn preamble(notes: Notes) -> Text {

@@ -1,10 +1,11 @@
-import ./fixtures { Sketch, drawn, mark, reference, surveyed }
+import ./fixtures { Sketch, drawn, mark, mark_by, reference, round, surveyed }
 import ./source { Source }
 
 const notes = Notes {
   offset: Point {},
   offset_origin: :measured,
   sure_sigmas: 3.0,
+  needed: 2,
   chance_matches: 0.0,
   pending_groups: 0,
   distortion: none,
@@ -115,4 +116,35 @@ test "no marks move a catalog galaxy further than their errors allow, however th
     F64(sky.separation(sources[0].position, reloaded(survey, decisions: decisions)[0].position))
   expect moved == 0.0
     or members[1..].any(id => moved <= 5.0 * F64(sources[id].sigma).hypot(F64(sources[0].sigma)))
+}
+
+// The mean has a sigma of 0.447, or 0.6 with the offset's error, which is that of the reference.
+test "different volunteers' marks are one mark in a match's position and separation" {
+  file =
+    exported(surveyed(round("", 1.8) + [reference("R", 0.0), reference("S", 36.0)], error: 400))
+  expect file.lines()[6] == "# volunteers_needed = 2"
+  expect file.lines()[7].ends_with(",chance_probability,volunteers")
+  expect file.lines()[8..] == [
+    "G00001,0.0002500,0.0000000,0.424,0.000,match,known,automatic,a|b|c|d|e,R,1.800,2.12,0.20000,5",
+    "G00007,0.0100000,0.0000000,0.600,0.000,unmatched,unmarked,automatic,,S,,,,0",
+  ]
+}
+
+fn as_one_galaxy(sources: [Source]) -> (Position, Int) {
+  survey = surveyed(sources)
+  galaxy =
+    reloaded(survey, decisions: Map.of(survey.groups, it => (it, List.filled(it.size, Size(0)))))[0]
+  (galaxy.position, galaxy.sigma)
+}
+
+test "they're one mark in a blend of catalog rows too" {
+  halves = [reference("R", -2.0), reference("S", 2.0)]
+  expect as_one_galaxy(round("", 0.9) + halves)
+    == as_one_galaxy([mark("M", 0.9, sigma: 447)] + halves)
+}
+
+test "volunteers on an arm don't move the galaxy, whether one of them is too far or their mean is" {
+  marks = each(round("", 40.0), round("", 3.5), round("", 0.0) + [mark_by("f", "f", 9.0)])
+  large = Source { ..reference("R", 0.0, sigma: 300), radius: 60_000 }
+  expect as_one_galaxy(marks + [large]) == (large.position, 300)
 }

@@ -285,15 +285,29 @@ pub fn Survey.mean_sigmas(self, marks: [Size], reference: Size) -> F64 {
   source.sigmas_apart(@mean(marks), @aligned[reference])
 }
 
+pub fn Survey.mean_distance(self, marks: [Size], reference: Size) -> Int {
+  sky.separation(@mean(marks).position, @aligned[reference].position)
+}
+
 // The references that any of these marks could be of.
 pub fn Survey.partners_of_any(self, marks: [Size]) -> List<Size> {
   if marks is [only] { return @partners[only] }
   Set.of(marks.flat_map(id => @partners[id])).keys()
 }
 
+// These sources with the offset removed. Marks that are all by different volunteers count as one.
+pub fn Survey.pooled(self, part: [Size]) -> List<Source> {
+  marks = @marks_in(part)
+  if marks.size < 2 or not consensus.are_independent(@sources, marks) {
+    return part.map(id => @aligned[id])
+  }
+
+  [@mean(marks)] + @references_in(part).map(id => @aligned[id])
+}
+
 // The best position for a galaxy that these sources are all of, and its standard error.
 pub fn Survey.center(self, part: [Size]) -> (Position, F64) {
-  weighted = part.map(id => (@aligned[id].position, 1.0 / F64(@aligned[id].sigma).powi(2)))
+  weighted = @pooled(part).map(it => (it.position, 1.0 / F64(it.sigma).powi(2)))
   (plane.mean(weighted), 1.0 / weighted.sum(each => each.1).sqrt())
 }
 
@@ -301,7 +315,13 @@ pub fn Survey.center(self, part: [Size]) -> (Position, F64) {
 // places on a galaxy, so the best measured of them is no likelier to be its center. The marks share
 // the offset's error, so that doesn't average out.
 pub fn Survey.midpoint(self, part: [Size]) -> (Position, F64) {
-  shared = F64(@marks_in(part).size * @offset_error)
-  variance = part.sum(id => F64(@sources[id].sigma).powi(2)) + shared.powi(2)
-  (plane.mean(part.map(id => (@aligned[id].position, 1.0))), variance.sqrt() / F64(part.size))
+  pooled = @pooled(part)
+  variance = if pooled.size < part.size {
+    pooled.sum(it => F64(it.sigma).powi(2))
+  } else {
+    shared = F64(@marks_in(part).size * @offset_error)
+    part.sum(id => F64(@sources[id].sigma).powi(2)) + shared.powi(2)
+  }
+
+  (plane.mean(pooled.map(it => (it.position, 1.0))), variance.sqrt() / F64(pooled.size))
 }
