@@ -8,6 +8,7 @@ pub table Doubt | title: Str             | explanation: Str {
   marked_twice  | "Marked twice?"        | "These marks sit together as if they were of one galaxy."
   listed_twice  | "Listed twice?"        | "One mark sits among these catalog entries, which may be parts of one galaxy."
   crowded       | "Crowded"              | "These lie too close together for positions alone to say which is which."
+  scattered     | "Volunteers disagree"  | "No volunteer made two of these marks, but they're further apart than their uncertainties explain."
   far           | "A loose fit"          | "This pair is too far apart to accept unseen, and too close to call the mark new."
   unshifted     | "Fits only unshifted"  | "A mark lies on a catalog galaxy until the offset is removed. That may be luck, or the offset may not apply to it."
   turned        | "In a turned field"    | "Nothing is near this mark, but the marks are turned against the catalog, so it may have missed its galaxy."
@@ -56,6 +57,7 @@ pub fn about(survey: Survey, group: [Size], sure_sigmas: F64) -> Doubt {
   match (is_consensus, references[..]) {
     (true, [_]) => :far
     (true, [_, _, ..]) if surround(survey, references, marks, sure_sigmas) => :listed_twice
+    (false, [] | [_]) if consensus.are_independent(survey.sources, marks) => :scattered
     (false, []) if surround(survey, marks[1..], marks[..1], sure_sigmas) => :marked_twice
     (false, [_]) if surround(survey, marks, references, sure_sigmas) => :marked_twice
     else => :crowded

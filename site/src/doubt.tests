@@ -1,4 +1,4 @@
-import ./fixtures { mark, reference, round, surveyed }
+import ./fixtures { mark, mark_by, reference, round, surveyed }
 import ./plane { Point }
 import ./source { Source }
 
@@ -51,4 +51,10 @@ test "a consensus is doubted as one mark at its mean would be" {
   expect doubt_of(round("M", 2.5) + [reference("R", 0.0)]) == :far
   expect doubt_of(round("M", 0.0) + [reference("R", -4.0), reference("S", 4.0)]) == :listed_twice
   expect doubt_of(round("M", 0.0) + [reference("R", 0.0), reference("S", 4.0)]) == :crowded
+}
+
+test "volunteers who disagree aren't said to have marked a galaxy twice" {
+  listed = List.filled(each(0, 1), reference("R", 0.0))
+  expect doubt_of(round("M", 0.0) + [mark_by("f", "F", 5.0)] + listed) == :scattered
+  expect doubt_of(round("M", 0.0) + [mark_by("a", "A", 1.0)] + listed) == :marked_twice
 }

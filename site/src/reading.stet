@@ -1,5 +1,10 @@
 // The ways in which a group could be divided into galaxies.
+import ./consensus
 import ./doubt { Doubt }
+import ./finder { Finder }
+import ./partition { Part }
+import ./sky { Position }
+import ./source { Source }
 import ./survey { Survey }
 
 // A number for each member of a group. Members that have the same number are one galaxy.
@@ -9,10 +14,13 @@ pub type Reading = List<Size>
 const most_pairs_tried = 12
 const most_pairings_offered = 3
 
+const gathering_rounds = 3
+
 // A source that's left over costs half as much as a pair at the edge of what's plausible.
 const edge_cost = 25.0
 
-data Pair { mark: Size, reference: Size }
+// `marks` is a consensus or a single mark. It fits if it could be the reference once it's aligned.
+data Pair { marks: Part, reference: Size, sigmas: F64, fits: Bool }
 
 // The readings that are worth offering, with the likeliest first.
 pub fn offered(survey: Survey, group: [Size], doubt: Doubt?) -> List<Reading> {
@@ -22,12 +30,14 @@ pub fn offered(survey: Survey, group: [Size], doubt: Doubt?) -> List<Reading> {
   together: Reading = List.filled(group.size, 0)
   apart: Reading = List.filled_by(group.size, place => place)
   var readings = List<Reading>()
-  if doubt is not some(:crowded | :far | :unshifted) { readings.push(together) }
-  for pairs in likeliest_pairings(survey, group) {
-    add_new(edit readings, reading_of(group, pairs))
+  if doubt is none | some(:marked_twice | :listed_twice) { readings.push(together) }
+  sightings = consensus.sightings(survey.sources, survey.chains, survey.marks_in(group))
+  for pairs in likeliest_pairings(survey, sightings) {
+    add_new(edit readings, reading_of(survey, group, sightings, pairs))
   }
 
   add_new(edit readings, together)
+  add_new(edit readings, reading_of(survey, group, sightings, []))
   add_new(edit readings, apart)
   readings
 }
@@ -49,48 +59,116 @@ pub fn renumbered(labels: [Size]) -> Reading {
   reading
 }
 
-fn reading_of(group: [Size], pairs: [Pair]) -> Reading {
-  mark_of = Map.of(pairs, pair => (pair.reference, pair.mark))
-  renumbered(group.map(id => mark_of.get(id) else id))
+// The marks that aren't in these pairs are of new galaxies.
+fn reading_of(survey: Survey, group: [Size], sightings: [Part], pairs: [Pair]) -> Reading {
+  claim result.size == group.size
+
+  var galaxy_of = Map<Size, Size>()
+  for pair in pairs {
+    for id in pair.marks { galaxy_of[id] = pair.reference }
+  }
+
+  left = sightings.filter(marks => not galaxy_of.has(marks[0]))
+  loose =
+    left.filter(it => it is [id] and survey.sources[id].volunteer is not none).map(it => it[0])
+  for marks in left.filter(it => it.size > 1) + gathered(survey, loose) {
+    for id in marks { galaxy_of[id] = marks[0] }
+  }
+
+  renumbered(group.map(id => galaxy_of.get(id) else id))
+}
+
+// Each mark that's still free starts a galaxy, which takes each volunteer's nearest mark. The first
+// may be on the galaxy's edge, so they're chosen again from their mean.
+fn gathered(survey: Survey, ids: [Size]) -> List<Part> {
+  marks = ids.map(id => survey.sources[id])
+  finder = Finder(marks, :mark)
+  var taken = Set<Size>(), galaxies = List<Part>()
+  for at, first in marks {
+    if taken.has(at) { continue }
+    var chosen: List<Size> = [at]
+    for _ in 0..gathering_rounds {
+      if chosen.is_empty() { break }
+      center = consensus.mean_of(marks, chosen).position
+      chosen = nearest_of_each(marks, finder, taken, first, center)
+    }
+
+    for each in chosen { taken.add(each) }
+    galaxies.push(chosen.map(each => ids[each]))
+  }
+
+  galaxies
+}
+
+// Each volunteer's nearest free mark that could be `seeker`, if that were at `center`.
+fn nearest_of_each(
+  marks: [Source],
+  finder: Finder,
+  taken: Set<Size>,
+  seeker: Source,
+  center: Position,
+) -> List<Size> {
+  free = finder.plausible(seeker, center).filter(at => not taken.has(at))
+  var nearest = Map<Text?, Size>()
+  for at in free.sorted_by(it => sky.separation(center, marks[it].position)) {
+    if not nearest.has(marks[at].volunteer) { nearest[marks[at].volunteer] = at }
+  }
+
+  nearest.values()
 }
 
 // Taking the closest pair first can strand its neighbors, so each pair gets a turn at going first.
-fn likeliest_pairings(survey: Survey, group: [Size]) -> List<List<Pair>> {
-  all_pairs = group
-    .flat_map(mark => survey.partners[mark].map(reference => Pair { mark, reference }))
-    .sorted_by(pair => survey.sigmas(pair.mark, pair.reference))
-  fitting = all_pairs.filter(pair => doubt.fits(survey, pair.mark, pair.reference))
-  var pairings = List<List<Pair>>()
-  pairings.push(pair_off(fitting))
+fn likeliest_pairings(survey: Survey, sightings: [Part]) -> List<List<Pair>> {
+  all_pairs = sightings.flat_map(marks => pairs_of(survey, marks)).sorted_by(pair => pair.sigmas)
+  fitting = all_pairs.filter(pair => pair.fits)
+  closest_first = pair_off(survey, fitting)
+
+  // Where a galaxy has gathered several, that would only move one mark among many.
+  if Set.of(closest_first.map(it => it.reference)).size < closest_first.size {
+    return [closest_first]
+  }
+
+  var pairings: List<List<Pair>> = [closest_first]
   for first in all_pairs[..min(all_pairs.size, most_pairs_tried)] {
-    pairs = pair_off([first] + copy fitting)
+    pairs = pair_off(survey, [first] + copy fitting)
     if not pairings.has(pairs) { pairings.push(pairs) }
   }
 
-  pairings.sort_by(pairs => pairs.sum(pair => cost(survey, pair) - edge_cost))
+  pairings.sort_by(pairs => pairs.sum(pair => cost(pair) - edge_cost))
   pairings.truncate(most_pairings_offered)
   pairings
 }
 
-// Takes each pair in turn, unless one of its sources has been taken.
-fn pair_off(candidates: [Pair]) -> List<Pair> {
-  var taken = Set<Size>(), pairs = List<Pair>()
+fn pairs_of(survey: Survey, marks: Part) -> List<Pair> {
+  survey.partners_of_any(marks).map(reference => {
+    fits = marks.any(mark => doubt.fits(survey, mark, reference))
+    Pair { marks, reference, sigmas: survey.mean_sigmas(marks, reference), fits }
+  })
+}
+
+// Takes each pair in turn, unless its marks have been taken, or its reference already has a mark by
+// one of their volunteers. Marks that name no volunteer count as one person's.
+fn pair_off(survey: Survey, candidates: [Pair]) -> List<Pair> {
+  var taken = Set<Size>(), marked_by = Set<(Size, Text?)>(), pairs = List<Pair>()
   for pair in candidates {
-    if taken.has(pair.mark) or taken.has(pair.reference) { continue }
-    taken.add(pair.mark)
-    taken.add(pair.reference)
+    if taken.has(pair.marks[0]) { continue }
+    if pair.marks.any(id => marked_by.has((pair.reference, survey.sources[id].volunteer))) {
+      continue
+    }
+
+    taken.add(pair.marks[0])
+    for id in pair.marks {
+      marked_by.add((pair.reference, survey.sources[id].volunteer))
+    }
+
     pairs.push(pair)
   }
 
-  pairs.sorted_by(pair => pair.mark)
+  pairs.sorted_by(pair => pair.marks[0])
 }
 
 // This is the pair's chi-square, but a mark inside a large galaxy is never worse than the edge.
-fn cost(survey: Survey, pair: Pair) -> F64 {
-  chi_square = survey.sigmas(pair.mark, pair.reference).powi(2)
-  if doubt.fits(survey, pair.mark, pair.reference) {
-    min(chi_square, edge_cost)
-  } else {
-    chi_square
-  }
+fn cost(pair: Pair) -> F64 {
+  chi_square = pair.sigmas.powi(2)
+  if pair.fits { min(chi_square, edge_cost) } else { chi_square }
 }

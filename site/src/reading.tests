@@ -1,4 +1,5 @@
-import ./fixtures { mark, reference, surveyed }
+import random
+import ./fixtures { mark, mark_by, reference, round, surveyed }
 import ./plane { Point }
 
 test "the closer of two references is offered first" {
@@ -28,4 +29,39 @@ test "renumbering keeps who is with whom" (labels: List<u8>) {
       expect (reading[a] == reading[b]) == (labels[a] == labels[b])
     }
   }
+}
+
+// Each reading of a field that's one group, with a digit for each member's galaxy.
+fn readings_in(sources: [Source]) -> List<Text> {
+  survey = surveyed(sources)
+  [group] = survey.groups else panic("they're all neighbors")
+  offered(survey, group, doubt.about(survey, group, 3.0)).map(it => it.map(n => "{n}").join(""))
+}
+
+test "each galaxy gathers its own marks, whether it's in the catalog or not" {
+  catalog = [reference("R", 0.0), reference("S", 6.0)]
+  (listed, expected) = each((0, "0000011111"), (1, "00000111110"), (2, "000001111101"))
+  expect readings_in(round("", 0.0) + round("", 6.0) + catalog[..listed])[0] == expected
+}
+
+test "a consensus stays whole, and is offered to each galaxy and as a new one" {
+  expect readings_in(round("", 0.0) + [reference("R", 0.0), reference("S", 3.0)])
+    == ["0000001", "0000010", "0000000", "0000012", "0123456"]
+}
+
+test "a volunteer's slip is left by itself, and doesn't split the galaxy even if it comes first" {
+  slip = mark_by("a", "Slip", 7.5)
+  expect readings_in([slip] + round("", 0.0))[0] == "011111"
+  expect readings_in([slip] + round("", 0.0) + [reference("R", 0.0)])[0] == "0111111"
+}
+
+test "with honest scatter, two galaxies that everyone marked get nearly all of their own marks" {
+  var rng = random.new(each(0..10))
+  marks = List.filled_by(200, id => {
+    mark_by("v{id / 2}", "M", 6.0 * F64(id % 2) + rng.normal(), north: rng.normal())
+  })
+
+  first = readings_in(marks + [reference("R", 0.0), reference("S", 6.0)][..each(0, 1, 2)])[0]
+  expect first.bytes.all(digit => digit is '0' | '1')
+  expect first.bytes[..200].chunks(2).list().count(pair => pair == "01".bytes) >= 95
 }
