@@ -46,9 +46,11 @@ view Page() {
 }
 
 view OutlineWarning() {
+  noun = if session.has_volunteers { "group" } else { "mark" }
+
   if review.waiting_outside > 0 {
     <p class="alert warning" role="status">
-      "{review.waiting_outside.with_noun("mark waits", "marks wait")} for review "
+      "{review.waiting_outside.with_noun("{noun} waits", "{noun}s wait")} for review "
       "outside the catalog's outline, where even a known galaxy wouldn't be listed."
     </p>
   }

@@ -18,6 +18,7 @@ pub view ByHand(members: Part) {
           <i class="dot {member.side.name}"></i>
           <span>
             {member.name} <small>" ± {wording.arcseconds(sky.in_arcseconds(member.sigma))}"</small>
+            if member.volunteer is some(name) { <small>" by {name}"</small> }
           </span>
           <select
             aria-label="Galaxy of {member.name}"

@@ -3,6 +3,7 @@ import icons { Icon }
 import ./by_hand { ByHand }
 import ./close_up_view { CloseUp }
 import ./describing
+import ./ledger
 import ./partition
 import ./reading { Reading }
 import ./review { Case }
@@ -29,20 +30,30 @@ pub view CaseView(case: Case) {
 }
 
 fn title(case: Case) -> Text {
-  case.doubt?.title
-    else describing.headline(session.survey, partition.by_label(case.members, case.reading))
+  case.doubt?.title else describing.headline(
+    session.survey,
+    partition.by_label(case.members, case.reading),
+    session.needed,
+  )
 }
 
 fn explanation(case: Case) -> Text {
-  if case.doubt is some(doubt) { return doubt.explanation }
-  if case.members.size > 1 {
-    return "These two agree within their uncertainties, and nothing else is close."
+  are_several = session.survey.marks_in(case.members).size > 1
+  marked = if are_several { "these marks" } else { "this mark" }
+  if case.doubt is some(doubt) {
+    return doubt.explanation.replace(
+      "this mark",
+      if are_several { "this consensus" } else { "this mark" },
+    )
   }
 
-  if session.field.sources[case.members[0]].is_mark() {
-    "No catalog galaxy could be this mark, with the offset removed or without."
-  } else {
-    "This galaxy is in the catalog, and nobody marked it."
+  match ledger.outcome_of(session.survey, case.members, session.needed) {
+    :known if are_several => "The volunteers agree, their mean is within your limit of the galaxy, and nothing else is close."
+    :known => "These two agree within their uncertainties, and nothing else is close."
+    :new => "No catalog galaxy could be {marked}, with the offset removed or without."
+    :unconfirmed =>
+      "No catalog galaxy could be {marked}, but a new galaxy needs {session.needed} volunteers."
+    else => "This galaxy is in the catalog, and nobody marked it."
   }
 }
 
@@ -82,8 +93,8 @@ view Choice(case: Case, offer: Reading) {
       on.change={review.pick(offer)}
     />
     <span>
-      <strong>{describing.headline(session.survey, @galaxies)}</strong>
-      <small>{describing.detail(session.survey, @galaxies)}</small>
+      <strong>{describing.headline(session.survey, @galaxies, session.needed)}</strong>
+      <small>{describing.detail(session.survey, @galaxies, session.needed)}</small>
     </span>
   </label>
 }

@@ -18,7 +18,9 @@ pub view ChanceCheck() {
     <p class="muted">
       "Blue is how far each mark is from its nearest partner. "
       "Pink is the same after the marks are moved to where they don't belong."
-      if session.has_volunteers { " Marks that volunteers agree on count as one, at their mean." }
+      if session.has_volunteers {
+        " Marks that volunteers agree on count as one, at their mean."
+      }
     </p>
     <Histogram/>
     <p class="finding">

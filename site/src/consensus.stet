@@ -75,7 +75,9 @@ pub fn agree(sources: [Source], marks: [Size]) -> Bool {
 pub spec fn are_agreed(sources: [Source], marks: [Size]) -> Bool {
   if marks.size <= 1 { return marks.size == 1 }
   are_by_different_volunteers(sources, marks) and every id in marks {
-    id < sources.size and sky.separation(sources[id].position, mean_of(sources, marks).position) <= 4 * sources[id].sigma
+    id < sources.size
+      and sky.separation(sources[id].position, mean_of(sources, marks).position)
+        <= 4 * sources[id].sigma
   }
 }
 

@@ -1,5 +1,7 @@
 // Puts groups and their readings into words.
+import ./consensus { Needed }
 import ./distortion { Distortion }
+import ./ledger
 import ./partition { Part }
 import ./sky
 import ./survey { Survey }
@@ -8,7 +10,7 @@ import ./work { Work }
 
 const most_named = 6
 
-pub fn names(survey: Survey, ids: [Size], separator: Str) -> Text {
+fn names(survey: Survey, ids: [Size], separator: Str) -> Text {
   shortened(ids.map(id => survey.sources[id].name), separator)
 }
 
@@ -17,33 +19,60 @@ fn shortened(items: [Text], separator: Str) -> Text {
   "{items[..most_named].join(separator)} and {items.size - most_named} more"
 }
 
-pub fn headline(survey: Survey, galaxies: [Part]) -> Text {
-  new = galaxies.count(galaxy => survey.references_in(galaxy).is_empty())
-  if galaxies.size > 1 {
-    return "{galaxies.size} galaxies, {if new == 0 { "none" } else { "{new}" }} new"
+// How many made these marks, if there are several marks and they say.
+pub fn makers(survey: Survey, marks: [Size]) -> Text? {
+  count = consensus.volunteers(survey.sources, marks)
+  if marks.size < 2 or count == 0 { return none }
+  volunteers = count.with_noun("volunteer", "volunteers")
+  if count == marks.size { volunteers } else { "{volunteers} ({marks.size.with_commas()} marks)" }
+}
+
+pub fn members(survey: Survey, group: [Size]) -> Text {
+  volunteers = makers(survey, survey.marks_in(group)) else return names(survey, group, ", ")
+  shortened([volunteers] + survey.references_in(group).map(id => survey.sources[id].name), ", ")
+}
+
+pub fn headline(survey: Survey, galaxies: [Part], needed: Needed) -> Text {
+  outcomes = galaxies.map(galaxy => ledger.outcome_of(survey, galaxy, needed))
+  match outcomes[..] {
+    [:new] => "One new galaxy"
+    [:unconfirmed] => "One unconfirmed galaxy"
+    [_] => "One known galaxy"
+    else => {
+      (new, unconfirmed) =
+        (outcomes.count(it => it == :new), outcomes.count(it => it == :unconfirmed))
+      rest = if unconfirmed == 0 { "" } else { ", {unconfirmed} unconfirmed" }
+      "{galaxies.size} galaxies, {if new == 0 { "none" } else { "{new}" }} new{rest}"
+    }
   }
-
-  if new == 1 { "One new galaxy" } else { "One known galaxy" }
 }
 
-pub fn detail(survey: Survey, galaxies: [Part]) -> Text {
-  shortened(galaxies.map(galaxy => sentence(survey, galaxy)), " · ")
+pub fn detail(survey: Survey, galaxies: [Part], needed: Needed) -> Text {
+  shortened(galaxies.map(galaxy => sentence(survey, galaxy, needed)), " · ")
 }
 
-fn sentence(survey: Survey, galaxy: Part) -> Text {
+fn sentence(survey: Survey, galaxy: Part, needed: Needed) -> Text {
   (marks, references) = (survey.marks_in(galaxy), survey.references_in(galaxy))
-  (marked, listed) = (names(survey, marks, " + "), names(survey, references, " + "))
-  match (marks[..], references[..]) {
-    ([], _) => "{listed} wasn't marked"
-    (_, []) => "{marked} is new"
-    ([mark], [reference]) => "{marked} is {listed} ({fit(survey, mark, reference)})"
-    else => "{marked} is {listed}"
+  listed = names(survey, references, " + ")
+  if marks.is_empty() { return "{listed} wasn't marked" }
+
+  outcome = ledger.outcome_of(survey, galaxy, needed)
+  match (makers(survey, marks), outcome) {
+    (none, :known) => "{names(survey, marks, " + ")} is {listed}{fit(survey, marks, references)}"
+    (none, _) => "{names(survey, marks, " + ")} is {outcome.name}"
+    (some(volunteers), :known) => "{volunteers} marked {listed}{fit(survey, marks, references)}"
+    (some(volunteers), :new) => "{volunteers} marked a new galaxy"
+    (some(volunteers), _) => "{volunteers} marked an unconfirmed galaxy"
   }
 }
 
-fn fit(survey: Survey, a: Size, b: Size) -> Text {
-  distance = wording.arcseconds(sky.in_arcseconds(survey.distance(a, b)), places: 1)
-  "{distance}, {survey.sigmas(a, b).to_fixed(1)}σ"
+// Only a match has one.
+fn fit(survey: Survey, marks: [Size], references: [Size]) -> Text {
+  [reference] = references else return ""
+  if not consensus.are_independent(survey.sources, marks) { return "" }
+  distance = sky.in_arcseconds(survey.mean_distance(marks, reference))
+  sigmas = survey.mean_sigmas(marks, reference)
+  " ({wording.arcseconds(distance, places: 1)}, {sigmas.to_fixed(1)}σ)"
 }
 
 pub fn distortion_of(found: Distortion) -> Text {
@@ -75,7 +104,10 @@ pub fn loss_of(done: Work) -> Text? {
 
   if done.own_offset != untouched.own_offset { lost.push("your offset") }
   if done.sure_sigmas != untouched.sure_sigmas { lost.push("your match limit") }
-  if done.volunteers_needed != untouched.volunteers_needed { lost.push("the number of volunteers that you need") }
+  if done.volunteers_needed != untouched.volunteers_needed {
+    lost.push("the number of volunteers that you need")
+  }
+
   if lost.is_empty() { return none }
   "Your work on the open field will be lost: {lost.join(", ")}. Export first to keep the result."
 }

@@ -73,14 +73,21 @@ pub fn grid_of_121(put: fn(Point) -> Point, others: [(Text, Point)] = []) -> Lis
   })
 }
 
-pub fn mark_by(volunteer: Str, name: Str, east: F64, north: F64 = 0.0, sigma: Uncertainty = 1000) -> Source {
+pub fn mark_by(
+  volunteer: Str,
+  name: Str,
+  east: F64,
+  north: F64 = 0.0,
+  sigma: Uncertainty = 1000,
+) -> Source {
   Source { ..mark(name, east, north: north, sigma: sigma), volunteer }
 }
 
 // Five volunteers' marks: one on a place, and one an arcsecond to each side of it.
 pub fn round(name: Str, east: F64, north: F64 = 0.0) -> List<Source> {
-  [("a", 0.0, 0.0), ("b", 0.0, 1.0), ("c", 0.0, -1.0), ("d", 1.0, 0.0), ("e", -1.0, 0.0)]
-    .map(((who, across, up)) => mark_by(who, "{name}{who}", east + across, north: north + up))
+  [("a", 0.0, 0.0), ("b", 0.0, 1.0), ("c", 0.0, -1.0), ("d", 1.0, 0.0), ("e", -1.0, 0.0)].map(
+    ((who, across, up)) => mark_by(who, "{name}{who}", east + across, north: north + up)
+  )
 }
 
 // The catalog of `grid_of_121`, with a round on each galaxy, a round N on a new one, and a stray
@@ -95,10 +102,16 @@ pub fn rounds_on_121(changes: [Source] = [], shift: Point = Point { east: 4.0 })
 
   all += round("N", 30.0, north: 40.0) + [mark_by("a", "S", 170.0, north: 20.0)] + catalog
   for change in changes {
-    if all.find_where(it => it.name == change.name) is some(id) { all[id] = change } else { all.push(change) }
+    if all.find_where(it => it.name == change.name) is some(id) {
+      all[id] = change
+    } else {
+      all.push(change)
+    }
   }
 
-  all.filter(it => it.is_mark()).map(it => Source { ..it, position: chart.moved(it.position, shift) })
+  all
+      .filter(it => it.is_mark())
+      .map(it => Source { ..it, position: chart.moved(it.position, shift) })
     + all.filter(it => not it.is_mark())
 }
 
@@ -106,11 +119,17 @@ pub fn rounds_on_121(changes: [Source] = [], shift: Point = Point { east: 4.0 })
 pub fn heaps_on_121(volunteers: Size) -> List<Source> {
   grid_of_121(it => it.plus(Point { east: 4.0 })).filter(it => it.name != "N").flat_map(each => {
     if not each.is_mark() { return List.filled(1, each) }
-    List.filled_by(volunteers, who => Source { ..each, name: "{each.name}v{who}", volunteer: "v{who}" })
+    List.filled_by(volunteers, who => Source {
+      ..each,
+      name: "{each.name}v{who}",
+      volunteer: "v{who}",
+    })
   })
 }
 
-pub fn unsigned(sources: [Source]) -> List<Source> { sources.map(it => Source { ..it, volunteer: none }) }
+pub fn unsigned(sources: [Source]) -> List<Source> {
+  sources.map(it => Source { ..it, volunteer: none })
+}
 
 // The same sources, further round the sky.
 pub fn further_east(sources: [Source], turn: sky.Longitude) -> List<Source> {

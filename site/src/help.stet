@@ -24,6 +24,11 @@ pub view Help(on.close) {
           "The rest wait for you. Blink to see what comes and goes."
         </li>
         <li>
+          <strong>"Count the volunteers. "</strong>
+          "If marks say who made them, those that different volunteers agree on count as one. "
+          "A galaxy that too few of them marked is unconfirmed, and not new."
+        </li>
+        <li>
           <strong>"Export. "</strong>
           "Every object is in exactly one match, blend or unmatched entry, "
           "and the file says how many matches to put down to luck."

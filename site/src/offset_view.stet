@@ -100,12 +100,16 @@ view OwnOffset() {
   }
 }
 
+fn lone_noun() -> Str {
+  if session.has_volunteers { "consensus of enough volunteers" } else { "mark" }
+}
+
 // Without an offset, every mark may have missed its partner.
 pub view OffsetWarning() {
   if session.offset_origin == :not_found {
     <p class="alert warning" role="alert">
       "No shared offset could be measured, so none was removed, "
-      "and each mark with nothing near it waits for review, since it may only be shifted. "
+      "and each {lone_noun()} with nothing near it waits for review, since it may only be shifted. "
       "Check that both files cover the same patch of sky, or enter the offset under Checks."
     </p>
   }
@@ -115,7 +119,7 @@ pub view DistortionWarning() {
   if session.flagged is some(found) {
     <p class="alert warning" role="alert">
       "The marks are {describing.distortion_of(found)} against the catalog. "
-      "No offset can mend that, so each mark with nothing near it waits for review."
+      "No offset can mend that, so each {lone_noun()} with nothing near it waits for review."
     </p>
   }
 }

@@ -55,7 +55,9 @@ pub fn open_field(sources: [Source] = hand_field) -> BrowserTab {
 }
 
 // The new galaxies, the groups to review, the matches and the galaxies that weren't marked.
-pub fn counts(tab: BrowserTab) -> Text { tab.texts(css(".summary .figure"))[..4].join(" ") }
+pub fn counts(tab: BrowserTab) -> Text {
+  tab.texts(css(".summary > :not(.unconfirmed) .figure"))[..4].join(" ")
+}
 
 pub fn subtitle(tab: BrowserTab) -> Text { tab.texts(css(".masthead hgroup p"))[0] }
 
@@ -77,4 +79,9 @@ pub fn use_offset(tab: BrowserTab, east: Str, north: Str) {
   tab.type("East, in arcseconds", east)
   tab.type("North, in arcseconds", north)
   tab.click("Use this")
+}
+
+pub fn exported(tab: BrowserTab) -> Text {
+  tab.click("Export")
+  tab.downloads().last()?.text() else panic("a file was saved")
 }

@@ -43,7 +43,7 @@ view Conclusion() {
 
 view QueueRow(group: Size) {
   live case = review.case_of(group)
-  live names = describing.names(session.survey, @case.members, ", ")
+  live names = describing.members(session.survey, @case.members)
 
   <li>
     <button class="plain" aria-label="Review {@names}" on.click={review.open(group)}>
@@ -53,7 +53,13 @@ view QueueRow(group: Size) {
           if @case.standing == :pending and @case.doubt is some(doubt) {
             {doubt.title}
           } else {
-            {describing.headline(session.survey, partition.by_label(@case.members, @case.reading))}
+            {
+              describing.headline(
+                session.survey,
+                partition.by_label(@case.members, @case.reading),
+                session.needed,
+              )
+            }
           }
         </strong>
         <small>{@names}</small>

@@ -52,9 +52,13 @@ pub fn case_of(group: Size) -> Case {
   Case {
     group,
     members,
-    standing: ledger.standing_of(session.survey, members, session.decisions, session.sure_sigmas, session.needed),
+    standing: ledger.standing_of(
+      session.survey, members, session.decisions, session.sure_sigmas, session.needed,
+    ),
     doubt: doubt_about(group),
-    reading: ledger.reading_of(session.survey, members, session.decisions, session.sure_sigmas, session.needed),
+    reading: ledger.reading_of(
+      session.survey, members, session.decisions, session.sure_sigmas, session.needed,
+    ),
   }
 }
 
@@ -69,7 +73,12 @@ fn readings_of(case: Case) -> List<Reading> {
 }
 
 fn doubt_about(group: Size) -> Doubt? {
-  ledger.doubt_about(session.survey, session.survey.groups[group], session.sure_sigmas, session.needed)
+  ledger.doubt_about(
+    session.survey,
+    session.survey.groups[group],
+    session.sure_sigmas,
+    session.needed,
+  )
 }
 
 pub fn open_source(id: Size) {

@@ -9,6 +9,11 @@ pub view Summary() {
     <Figure label="New galaxies" figure={@tally.new.with_commas()} class="new">
       if session.pending.is_empty() { "not in the catalog" } else { "so far" }
     </Figure>
+    if session.has_volunteers {
+      <Figure label="Unconfirmed" figure={@tally.unconfirmed.with_commas()} class="unconfirmed">
+        "too few volunteers"
+      </Figure>
+    }
     <Figure
       label="To review"
       figure={session.pending.size.with_commas()}

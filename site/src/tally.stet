@@ -1,10 +1,22 @@
 import ./ledger { Entry }
 
 // How many galaxies there are of each sort. Every entry is counted under just one.
-pub data Tally { new: Size, unconfirmed: Size, matched: Size, blended: Size, unmarked: Size, undecided: Size }
+pub data Tally {
+  new: Size,
+  unconfirmed: Size,
+  matched: Size,
+  blended: Size,
+  unmarked: Size,
+  undecided: Size,
+}
 
 pub fn Tally.of(entries: [Entry]) -> Tally {
-  claim result.new + result.unconfirmed + result.matched + result.blended + result.unmarked + result.undecided
+  claim result.new
+      + result.unconfirmed
+      + result.matched
+      + result.blended
+      + result.unmarked
+      + result.undecided
     == entries.size
 
   Tally {

@@ -2,16 +2,11 @@
 import csv
 import test_tabs { BrowserTab, css }
 import ./fixtures { further_east, grid_of_121, scattered, warped }
-import ./page_steps { counts, heading, open_field, use_offset }
+import ./page_steps { counts, exported, heading, open_field, use_offset }
 import ./plane { Point }
 import ./sky
 
 with test_tabs
-
-fn exported(tab: BrowserTab) -> Text {
-  tab.click("Export")
-  tab.downloads().last()?.text() else panic("a file was saved")
-}
 
 // What the export says of a mark: its entry's kind and outcome, and who decided.
 fn verdict_on(tab: BrowserTab, name: Str) -> Text {

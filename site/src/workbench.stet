@@ -3,7 +3,9 @@ import widgets/tabs
 import ./catalog_view { CatalogView }
 import ./chance_view { ChanceCheck }
 import ./offset_view { OffsetCheck }
+import ./session
 import ./sky_view { SkyToolbar, SkyView }
+import ./volunteers_view { VolunteersCheck }
 
 table Sheet | label: Str {
   sky       | "Sky"
@@ -31,7 +33,11 @@ pub view Workbench() {
       match @sheet {
         :sky => <SkyView/>
         :entries => <CatalogView/>
-        :checks => <div class="checks"><OffsetCheck/><ChanceCheck/></div>
+        :checks => <div class="checks">
+          if session.has_volunteers { <VolunteersCheck/> }
+          <OffsetCheck/>
+          <ChanceCheck/>
+        </div>
       }
     </tabs.Panel>
   </section>

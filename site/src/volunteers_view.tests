@@ -1,0 +1,147 @@
+// The whole page, on a field whose marks name their volunteers.
+import csv
+import test_tabs { BrowserTab, css }
+import ./fixtures { further_east, mark_by, reference, round, rounds_on_121, unsigned }
+import ./page_steps { choose, counts, exported, heading, open_field }
+import ./plane { Point }
+import ./sky
+import ./source { Source }
+
+with test_tabs
+
+const needed_field = "Volunteers that a new galaxy needs"
+
+fn open_with(changes: [Source]) -> BrowserTab {
+  open_field(sources: rounds_on_121(changes: changes))
+}
+
+fn figures(tab: BrowserTab) -> Text {
+  "{counts(tab)}, {tab.texts(css(".unconfirmed .figure")).join("")} unconfirmed"
+}
+
+fn need(tab: BrowserTab, count: Str) {
+  tab.click("Checks")
+  tab.type(needed_field, count)
+  tab.press("tab")
+}
+
+// The export's rows of data.
+fn rows(tab: BrowserTab) -> List<List<Text>> {
+  csv.rows(exported(tab), ',').filter(it => it[0].starts_with("G"))
+}
+
+fn verdict(row: [Text]) -> Text { "{row[8]} {row[5..8].join(" ")} {row[13]}" }
+
+test "volunteers who agree are matched or new without asking, and a stray click is unconfirmed" {
+  turn = each(0, 180)
+  tab = open_field(sources: further_east(rounds_on_121(), turn * sky.degree))
+  expect figures(tab) == "1 0 121 0, 1 unconfirmed"
+  tab.click("Checks")
+  expect tab.has_text(css(".offset .finding"), "4.00\u{2033} E, 0.00\u{2033} ")
+  expect tab.has_text(css(".offset .finding"), "give or take 0.05\u{2033}, from 121 pairs.")
+  expect tab.has_text(css(".chance .finding"), "Of the 121 marks within 3.0σ")
+
+  all = rows(tab)
+  expect all.size == 123 and all[..121].all(it => verdict(it).ends_with(" match known automatic 5"))
+  expect all[121..].map(it => verdict(it))
+    == ["Na|Nb|Nc|Nd|Ne unmatched new automatic 5", "S unmatched unconfirmed automatic 1"]
+  expect all[121][1..4].join(" ") == "{turn}.0083333 0.0111111 0.450"
+
+  tab.click("Entries")
+  tab.type("Search", "G00606")
+  expect tab.texts(css("tr > :last-child")) == ["Volunteers", "5"]
+}
+
+test "without the column, the same marks are all doubts, and nothing speaks of volunteers" {
+  tab = open_field(sources: unsigned(rounds_on_121()))
+  expect counts(tab) == "1 122 0 0" and not tab.is_visible("Unconfirmed")
+  expect not exported(tab).contains("volunteers")
+  tab.click("Checks")
+  expect not tab.is_visible(needed_field)
+  tab.click("Entries")
+  expect tab.texts(css("thead tr > :last-child")) == ["Apart"]
+}
+
+test "the number needed can be changed, undone and reloaded, and isn't lost without a warning" {
+  tab = open_with([])
+  need(tab, "1")
+  expect figures(tab) == "2 0 121 0, 0 unconfirmed"
+  need(tab, "6")
+  for mistake in ["0", "101", "2.5", ""] { need(tab, mistake) }
+  expect figures(tab) == "0 0 121 0, 2 unconfirmed"
+  tab.click("Undo")
+  expect figures(tab) == "2 0 121 0, 0 unconfirmed" and tab.value(needed_field) == "1"
+  tab.reload()
+  expect figures(tab) == "2 0 121 0, 0 unconfirmed"
+  expect exported(tab).contains("\n# volunteers_needed = 1\n")
+  tab.click("Load files")
+  expect tab.has_text(css("dialog"), "will be lost: the number of volunteers that you need.")
+}
+
+test "a second volunteer confirms a click" {
+  tab = open_with([mark_by("b", "T", 170.0, north: 21.0)])
+  expect figures(tab) == "2 0 121 0, 0 unconfirmed"
+  expect verdict(rows(tab)[122]) == "S|T unmatched new automatic 2"
+}
+
+test "a second click by the same volunteer doesn't, even once it's accepted" {
+  tab = open_with([mark_by("a", "T", 170.0, north: 21.0)])
+  expect figures(tab) == "1 1 121 0, 0 unconfirmed"
+  tab.click("Start")
+  expect tab.texts(css(".choice strong"))
+    == ["One unconfirmed galaxy", "2 galaxies, none new, 2 unconfirmed"]
+  tab.click("Accept")
+  expect verdict(rows(tab)[122]) == "S|T blend unconfirmed settled 1"
+  need(tab, "1")
+  expect verdict(rows(tab)[122]) == "S|T blend new settled 1"
+}
+
+test "a mark that's over 4 sigmas from the mean sends its round to review" {
+  (west, expected) = each((4.0, "1 0 121 0"), (6.0, "0 1 121 0"))
+  expect counts(open_with([mark_by("e", "Ne", 30.0 - west, north: 40.0)])) == expected
+}
+
+test "it's the mean that has to be within the limit" {
+  tab = open_with(round("M60", 0.0, north: 2.0))
+  expect counts(tab) == "1 1 120 0"
+  tab.click("Review 5 volunteers, R60")
+  expect heading(tab) == "A loose fit"
+  expect tab.texts(css(".choice small"))[..2] == [
+    "5 volunteers marked R60 (2.0\u{2033}, 3.7σ)",
+    "5 volunteers marked a new galaxy · R60 wasn't marked",
+  ]
+  tab.click("Checks")
+  tab.type(css("[type=range]"), "4")
+  tab.press("tab")
+  expect counts(tab) == "1 0 121 0"
+}
+
+test "two close catalog galaxies are first read with a round each" {
+  tab = open_with(round("T", 0.0, north: 6.0) + [reference("Twin", 0.0, north: 6.0, sigma: 300)])
+  expect tab.texts(css(".queue small")) == ["5 volunteers (10 marks), R60, Twin"]
+  tab.click("Start")
+  tab.click("Accept")
+  expect rows(tab).filter(it => it[7] == "settled").map(it => "{it[9]} {verdict(it)}") == [
+    "R60 M60a|M60b|M60c|M60d|M60e match known settled 5",
+    "Twin Ta|Tb|Tc|Td|Te match known settled 5",
+  ]
+}
+
+test "a round beside a catalog galaxy's own is first read as one new galaxy" {
+  tab = open_with(round("T", 0.0, north: 6.0))
+  tab.click("Start")
+  expect tab.texts(css(".choice:has(:checked) small"))
+    == ["5 volunteers marked R60 (0.0\u{2033}, 0.0σ) · 5 volunteers marked a new galaxy"]
+  tab.click("Accept")
+  expect figures(tab) == "2 0 121 0, 1 unconfirmed"
+}
+
+test "a consensus waits as a lone mark would, but an unconfirmed one never does" {
+  tab = open_with(round("X", 50.0, north: 510.0) + [mark_by("b", "Y", 250.0, north: 510.0)])
+  expect figures(tab) == "1 1 121 0, 2 unconfirmed"
+  expect tab.texts(css(".queue strong")) == ["Outside the catalog"]
+  expect tab.has_text(css(".alert"), "1 group waits for review outside")
+  page_steps.load(tab, rounds_on_121(shift: Point { east: 50.0, north: 50.0 }))
+  expect figures(tab) == "0 122 0 121, 1 unconfirmed"
+  expect tab.has_text(css(".alert"), "No shared offset could be measured")
+}
