@@ -50,11 +50,16 @@ pub view OffsetCheck() {
 view WithdrawalNotice() {
   last = @withdrawn else return
   is_current = last.field_id == session.field_id and last.offset == session.work.own_offset
+  overtaken = if session.has_volunteers {
+    "what you called new or unconfirmed"
+  } else {
+    "a mark that you called new"
+  }
 
   if is_current and last.count > 0 {
     <p class="alert warning" role="alert">
       "{last.count.with_noun("decision was", "decisions were")} withdrawn, since this offset puts "
-      "a catalog galaxy within your limit of a mark that you called new."
+      "a catalog galaxy within your limit of {overtaken}."
     </p>
   }
 }

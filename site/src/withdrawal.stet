@@ -1,4 +1,5 @@
 // Takes back the decisions that a change of offset has overtaken.
+import ./finder { could_be_one }
 import ./ledger { Decisions }
 import ./partition { Part }
 import ./reading { Reading }
@@ -13,7 +14,7 @@ pub fn surviving(
   sure_sigmas: F64,
 ) -> Decisions {
   claim every members, decided in decisions {
-    result.has(members) != is_overtaken(members, decided, before, after, sure_sigmas)
+    result.has(members) != is_withdrawn(members, decided, before, after, sure_sigmas)
   }
 
   claim every members, decided in result { decisions.get(members) == decided }
@@ -22,13 +23,26 @@ pub fn surviving(
   for members, decided in decisions {
     invariant every group, chosen in decisions {
       kept.has(group)
-        == (not _rest.has(group) and not is_overtaken(group, chosen, before, after, sure_sigmas))
+        == (not _rest.has(group) and not is_withdrawn(group, chosen, before, after, sure_sigmas))
     }
 
-    if not must_go(members, decided, before, after, sure_sigmas) { kept[members] = decided }
+    if must_go(members, decided, before, after, sure_sigmas) { continue }
+    if must_go_for_a_mean(members, decided, before, after, sure_sigmas) { continue }
+    kept[members] = decided
   }
 
   kept
+}
+
+spec fn is_withdrawn(
+  members: Part,
+  decided: Reading,
+  before: Survey,
+  after: Survey,
+  sure_sigmas: F64,
+) -> Bool {
+  is_overtaken(members, decided, before, after, sure_sigmas)
+    or is_a_mean_overtaken(members, decided, before, after, sure_sigmas)
 }
 
 fn must_go(
@@ -64,7 +78,7 @@ fn must_go(
   false
 }
 
-// Whether a mark that's called new has come within the limit of a catalog galaxy.
+// Whether a mark that's called new or unconfirmed has come within the limit of a catalog galaxy.
 spec fn is_overtaken(
   members: Part,
   decided: Reading,
@@ -85,5 +99,57 @@ spec fn is_overtaken(
 spec fn is_called_new(members: Part, decided: Reading, survey: Survey, at: Size) -> Bool {
   every other, id in members {
     decided.get(other) != decided.get(at) or survey.sources.get(id)?.side != :reference
+  }
+}
+
+fn must_go_for_a_mean(
+  members: Part,
+  decided: Reading,
+  before: Survey,
+  after: Survey,
+  sure_sigmas: F64,
+) -> Bool {
+  claim result == is_a_mean_overtaken(members, decided, before, after, sure_sigmas)
+
+  if decided.size != members.size { return false }
+  for marks in partition.by_label(members, decided) {
+    if marks.size < 2 or not marks.all(id => is_a_volunteers_mark(after, id)) { continue }
+
+    // Marks that lie round a galaxy can have their mean on it, though it's no partner of theirs.
+    mean = after.mean(marks)
+    for galaxy, listed in after.sources {
+      if listed.is_mark() or not could_be_one(mean, mean.position, listed) { continue }
+      is_within = after.mean_sigmas(marks, galaxy) <= sure_sigmas
+      if is_within and not before.mean_sigmas(marks, galaxy) <= sure_sigmas { return true }
+    }
+  }
+
+  false
+}
+
+fn is_a_volunteers_mark(survey: Survey, id: Size) -> Bool {
+  survey.sources.get(id) is some(it) and it.is_mark() and it.volunteer is not none
+}
+
+// Whether an entry that has only volunteers' marks has had its mean come within the limit of a
+// catalog galaxy.
+spec fn is_a_mean_overtaken(
+  members: Part,
+  decided: Reading,
+  before: Survey,
+  after: Survey,
+  sure_sigmas: F64,
+) -> Bool {
+  decided.size == members.size and any marks in partition.by_label(members, decided) {
+    are_signed = every id in marks {
+      after.sources.get(id)?.side == :mark and after.sources.get(id)?.volunteer is not none
+    }
+
+    marks.size > 1 and are_signed and any galaxy, listed in after.sources {
+      listed.side == :reference
+        and could_be_one(after.mean(marks), after.mean(marks).position, listed)
+        and after.mean_sigmas(marks, galaxy) <= sure_sigmas
+        and not before.mean_sigmas(marks, galaxy) <= sure_sigmas
+    }
   }
 }

@@ -1,7 +1,10 @@
 import test_tabs { BrowserTab, css }
-import ./fixtures { Sketch, drawn, grid_of_121, surveyed }
+import ./fixtures {
+  Sketch, drawn, grid_of_121, mark_by, reference, round, rounds_on_121, surveyed, unsigned,
+}
 import ./page_steps { choose, counts, open_field, use_offset }
 import ./plane { Point }
+import ./source
 
 fn open_shifted(east: F64, north: F64) -> BrowserTab {
   tab = open_field(sources: grid_of_121(it => it.plus(Point { east, north })))
@@ -71,4 +74,42 @@ test "just those decisions go whose new marks come within the limit of any galax
   }
 
   expect surviving(decisions, before, after, sure) == expected
+}
+
+test "a decision goes when its entry's mean comes within the limit, though each mark already was"
+    with test_tabs {
+  tab = open_field(sources: rounds_on_121(changes: round("M60", 0.0, north: 2.0)))
+  tab.click("Start")
+  choose(tab, "2 galaxies, 1 new")
+  tab.click("Accept")
+  tab.click("Checks")
+  (needed, new) = each(("2", 1), ("6", 0))
+  tab.type("Volunteers that a new galaxy needs", needed)
+  tab.press("tab")
+  expect counts(tab) == "{2 * new} 0 120 1"
+  use_offset(tab, "4", "2")
+  expect counts(tab) == "{new} 120 1 0" and tab.has_text(css(".alert"), "1 decision was withdrawn")
+}
+
+// Whether calling all the marks one galaxy outlasts a change of offset from 60 arcseconds to none.
+fn outlasts(marks: [source.Source]) -> Bool {
+  sources = marks + [reference("R", 0.0)]
+  before = surveyed(sources, offset: Point { east: 60.0 })
+  decisions: Decisions =
+    Map.of(before.groups[..1], group => (group, group.map(id => Size(id / marks.size))))
+  not surviving(decisions, before, surveyed(sources), 3.0).is_empty()
+}
+
+test "a mean is judged against a galaxy that's none of its marks' partner, but only with volunteers" {
+  ring = List.filled_by(8, who => {
+    place = Point.toward(F64(45 * who).to_radians(), 7.0)
+    mark_by("v{who}", "M", place.east, north: place.north)
+  })
+
+  expect not outlasts(ring) and outlasts(unsigned(ring)) and outlasts(ring[..3])
+}
+
+test "one volunteer's mark that comes within the limit is enough, wherever the mean is" {
+  expect not outlasts(round("", 4.0)) and outlasts(round("", 5.0))
+  expect not outlasts([mark_by("a", "Unconfirmed", 0.0)])
 }
