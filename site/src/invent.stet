@@ -6,10 +6,12 @@ import ./plane { Plane, Point }
 import ./sky { Position }
 import ./source { Side, Source }
 
-pub table Scene | title: Str          | ra: F64 | dec: F64 | scattered: Int | clustered: Int {
-  wrap          | "Across the wrap"   | 359.985 | 12.5     | 130            | 7
-  cluster       | "A crowded cluster" | 194.95  | 27.98    | 110            | 70
-  pole          | "Around the pole"   | 40.0    | 89.98    | 130            | 7
+pub table Scene | title: Str | ra: F64 | dec: F64 | scattered: Int | clustered: Int
+    | volunteers: Int {
+  wrap    | "Across the wrap"   | 359.985 | 12.5  | 130 | 7  | 0
+  cluster | "A crowded cluster" | 194.95  | 27.98 | 110 | 70 | 0
+  pole    | "Around the pole"   | 40.0    | 89.98 | 130 | 7  | 0
+  team    | "Five volunteers"   | 150.12  | 2.21  | 90  | 7  | 5
 }
 
 // The field's size, in arcseconds.
@@ -26,10 +28,16 @@ table Fate | marks: Int | references: Int | weight: F64 {
 // Each field also gets these galaxies, which were recorded as two.
 const blends = [(2, 1), (2, 1), (1, 2), (2, 0)]
 
+// Where the volunteers are named, each notices this share of the galaxies, and also clicks on
+// nothing.
+const share_noticed = 0.85
+const stray_clicks_each = 4
+
 type Inventor {
   rng: Rng,
   chart: Plane,
   offset: Point,
+  volunteers: List<Text>,
   sources: List<Source> = [],
   new_galaxies: Size = 0,
 }
@@ -38,7 +46,8 @@ pub fn invent(scene: Scene, seed: Int) -> Field {
   var rng = random.new(seed)
   center = Position { ra: sky.from_degrees(scene.ra), dec: sky.from_degrees(scene.dec) }
   offset = Point.toward(math.tau * rng.float(), 6.0 + 4.0 * rng.float())
-  var inventor = Inventor { rng, chart: Plane { center }, offset }
+  volunteers = List.filled_by(scene.volunteers, at => "Volunteer {at + 1}")
+  var inventor = Inventor { rng, chart: Plane { center }, offset, volunteers }
   for _ in 0..scene.scattered { inventor.add_galaxy(inventor.anywhere()) }
 
   core = inventor.anywhere().times(0.5)
@@ -46,6 +55,11 @@ pub fn invent(scene: Scene, seed: Int) -> Field {
   for _ in 0..scene.clustered { inventor.add_galaxy(core.plus(inventor.scatter(spread))) }
   for (marks, references) in blends { inventor.add_blend(marks, references) }
   inventor.add_stray()
+  for volunteer in volunteers {
+    for _ in 0..stray_clicks_each {
+      inventor.add_source(:mark, inventor.anywhere(), 1.2, volunteer)
+    }
+  }
 
   inventor.rng.shuffle(edit inventor.sources)
   sources = named(inventor.sources, :mark, "M") + named(inventor.sources, :reference, "R")
@@ -105,6 +119,13 @@ fn Inventor.add_stray(edit self) {
 }
 
 fn Inventor.record(edit self, side: Side, at: Point, radius: F64) {
+  if side == :reference or @volunteers.is_empty() { return @add_source(side, at, radius, none) }
+  for volunteer in copy @volunteers {
+    if @rng.chance(share_noticed) { @add_source(side, at, radius, volunteer) }
+  }
+}
+
+fn Inventor.add_source(edit self, side: Side, at: Point, radius: F64, volunteer: Text?) {
   sigma = if side == :mark { 10 * @rng.between(45, 95) } else { 10 * @rng.between(15, 35) }
   shift = if side == :mark { @offset } else { Point {} }
   error = @scatter(sky.in_arcseconds(sigma))
@@ -115,5 +136,6 @@ fn Inventor.record(edit self, side: Side, at: Point, radius: F64) {
     position,
     sigma,
     radius: sky.from_degrees(radius / 3600.0),
+    volunteer,
   })
 }

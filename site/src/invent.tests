@@ -1,6 +1,7 @@
 import ./ledger
 import ./offset
 import ./survey { Survey }
+import ./tally
 
 test "the offset that was put in a field is found again" {
   invented = invent(each(Scene.all), each(0..6))
@@ -47,4 +48,14 @@ fn matched(open: Field) -> (Point, List<ledger.Entry>) {
     found.step,
     ledger.entries(Survey(open.sources, open.chart(), found.step, 0, :firm), Map(), 3.0, 2),
   )
+}
+
+test "five volunteers' stray clicks are mostly unconfirmed, and their first readings are about right" {
+  invented = invent(:team, each(0..6))
+  answers = invented.answers else panic("an invented field has its answers")
+  expect Set.of(invented.side(:mark).map(it => it.volunteer)).size == 5
+  survey = Survey(invented.sources, invented.chart(), answers.offset, 0, :firm)
+  accepted = Map.of(survey.groups, it => (it, ledger.reading_of(survey, it, Map(), 3.0, 2)))
+  found = tally.Tally.of(ledger.entries(survey, accepted, 3.0, 2))
+  expect found.unconfirmed >= 15 and (found.new - answers.new_galaxies).abs() <= 2
 }
