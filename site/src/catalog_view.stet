@@ -3,6 +3,7 @@ import fields
 import extra/data_table
 import ./combined { Galaxy }
 import ./consensus
+import ./describing
 import ./review
 import ./session
 import ./wording
@@ -14,6 +15,7 @@ data Row {
   outcome: Text,
   kind: Text,
   marks: Text,
+  shown_marks: Text,
   references: Text,
   ra: Int,
   dec: Int,
@@ -25,12 +27,16 @@ pub Row is fields.Fields
 
 fn row_of(galaxy: Galaxy) -> Row {
   (survey, entry) = (session.survey, galaxy.entry)
+  ids = survey.marks_in(entry.members)
+  marks = ids.map(id => survey.sources[id].name).join(" + ")
   Row {
     name: galaxy.name,
     group: entry.group,
     outcome: entry.outcome.label,
     kind: entry.kind.label,
-    marks: survey.marks_in(entry.members).map(id => survey.sources[id].name).join(" + "),
+    marks,
+    // A hundred volunteers' marks would make one row taller than the window.
+    shown_marks: if session.has_volunteers { describing.names(survey, ids, " + ") } else { marks },
     references: survey.references_in(entry.members).map(id => survey.sources[id].name).join(" + "),
     ra: galaxy.position.ra,
     dec: galaxy.position.dec,
@@ -66,7 +72,7 @@ view Cell(row: Row, field: Str) {
     "name" => <button class="link" on.click={review.open(row.group)}>{row.name}</button>
     "outcome" => <span class="outcome" data-outcome={row.outcome}>{row.outcome}</span>
     "kind" => "{row.kind}"
-    "marks" => "{row.marks}"
+    "marks" => "{row.shown_marks}"
     "references" => "{row.references}"
     "ra" => "{wording.longitude(row.ra, 5)}°"
     "dec" => "{wording.latitude(row.dec, 5)}°"

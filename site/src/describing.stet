@@ -10,7 +10,7 @@ import ./work { Work }
 
 const most_named = 6
 
-fn names(survey: Survey, ids: [Size], separator: Str) -> Text {
+pub fn names(survey: Survey, ids: [Size], separator: Str) -> Text {
   shortened(ids.map(id => survey.sources[id].name), separator)
 }
 

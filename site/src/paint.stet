@@ -17,7 +17,9 @@ const night = "#05070f"
 const grid_color = "rgb(130 150 210 / 0.14)"
 const wrap_color = "rgb(160 175 230 / 0.6)"
 const label_color = "#8c97b8"
+const label_backing = "rgb(5 7 15 / 0.85)"
 const new_color = "#5ee6a0"
+const unconfirmed_color = "rgb(160 175 230 / 0.45)"
 const pending_color = "#ff7ac6"
 
 // A glow fades out at this many times its radius.
@@ -32,28 +34,38 @@ pub fn clear(pen: CanvasRenderingContext2D, camera: Camera) {
   pen.font = "11px system-ui, sans-serif"
 }
 
-pub fn grid_lines(pen: CanvasRenderingContext2D, lines: [grid.Line], camera: Camera) {
+pub fn grid_lines(pen: CanvasRenderingContext2D, lines: [grid.Line]) {
   pen.line_width = 1
-  pen.fill_style = label_color
   for line in lines {
     pen.stroke_style = if line.course == :wrap { wrap_color } else { grid_color }
     pen.set_line_dash(if line.course == :wrap { [5.0, 5.0] } else { [] })
     pen.begin_path()
     for pixel in line.pixels { pen.line_to(pixel.x, pixel.y) }
     pen.stroke()
-    if line.label_at(camera) is some(at) { pen.fill_text(line.label, at.x, at.y) }
   }
 
   pen.set_line_dash([])
 }
 
-pub fn glows(pen: CanvasRenderingContext2D, all: [Glow], side: Side) {
+// Each is on a patch of night, so that it can be read over whatever has been drawn there.
+pub fn grid_labels(pen: CanvasRenderingContext2D, lines: [grid.Line], camera: Camera) {
+  for line in lines {
+    at = line.label_at(camera) else continue
+    pen.fill_style = label_backing
+    pen.fill_rect(at.x - 3.0, at.y - 11.0, pen.measure_text(line.label).width + 6.0, 14)
+    pen.fill_style = label_color
+    pen.fill_text(line.label, at.x, at.y)
+  }
+}
+
+// Unless it `adds_up`, a glow covers what's under it, so that a heap of them keeps its color.
+pub fn glows(pen: CanvasRenderingContext2D, all: [Glow], side: Side, adds_up: Bool) {
   light = pen.create_radial_gradient(0, 0, 0, 0, 0, halo)
   for (distance, strength) in [(0.0, 1.0), (0.16, 0.95), (0.34, 0.45), (0.6, 0.12), (1.0, 0.0)] {
     light.add_color_stop(distance, "rgb({light_of(side)} / {strength})")
   }
 
-  pen.global_composite_operation = :lighter
+  pen.global_composite_operation = if adds_up { :lighter } else { :source_over }
   pen.fill_style = light
   for glow in all {
     if glow.side != side or glow.radius < least_glow { continue }
@@ -83,6 +95,11 @@ pub fn flag(pen: CanvasRenderingContext2D, shown: Flag) {
       pen.stroke_style = new_color
       pen.arc(x, y, radius, 0, tau)
     }
+    :unconfirmed => {
+      pen.stroke_style = unconfirmed_color
+      pen.set_line_dash([2.0, 3.0])
+      pen.arc(x, y, radius, 0, tau)
+    }
     :pending => {
       pen.stroke_style = pending_color
       pen.round_rect(x - radius, y - radius, 2.0 * radius, 2.0 * radius, 3)
@@ -97,6 +114,7 @@ pub fn flag(pen: CanvasRenderingContext2D, shown: Flag) {
   }
 
   pen.stroke()
+  pen.set_line_dash([])
 }
 
 pub fn scale_bar(pen: CanvasRenderingContext2D, shown: Camera) {

@@ -8,7 +8,7 @@ import ./source { Side, Source }
 // A source is drawn as a spot of light, which is as large as its galaxy or its uncertainty.
 pub data Glow { at: Pixel, radius: F64, side: Side }
 
-pub type Emphasis = new | pending | open
+pub type Emphasis = new | unconfirmed | pending | open
 
 // A ring or a frame round some sources.
 pub data Flag { at: Pixel, radius: F64, emphasis: Emphasis }
@@ -30,7 +30,7 @@ pub fn glows(sources: [Source], points: [Point], camera: Camera) -> List<Glow> {
   shown
 }
 
-// Each new galaxy gets a flag, and so does each group that's waiting for review.
+// Each new or unconfirmed galaxy gets a flag, and so does each group that's waiting for review.
 pub fn flags(
   entries: [Entry],
   groups: [List<Size>],
@@ -40,6 +40,10 @@ pub fn flags(
   var found = List<Flag>(), flagged_groups = Set<Size>()
   for entry in entries {
     if entry.outcome == :new { found.push(flag_round(entry.members, :new, points, camera)) }
+    if entry.outcome == :unconfirmed {
+      found.push(flag_round(entry.members, :unconfirmed, points, camera))
+    }
+
     if entry.standing == :pending and not flagged_groups.has(entry.group) {
       flagged_groups.add(entry.group)
       found.push(flag_round(groups[entry.group], :pending, points, camera))

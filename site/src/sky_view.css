@@ -57,6 +57,7 @@ canvas {
 .legend li { display: flex; align-items: center; gap: 0.45rem; margin: 0; }
 .ring, .frame { width: 0.85rem; height: 0.85rem; border: 1.5px solid; }
 .ring { border-radius: 50%; color: var(--new); }
+.ring.faint { border-style: dashed; color: rgb(160 175 230 / 0.6); }
 .frame { border-radius: 3px; color: var(--pending); }
 .legend .hint { margin-left: auto; }
 

@@ -38,13 +38,18 @@ fn draw(canvas: HTMLCanvasElement) {
   pen = canvas.get_context("2d") else return
   pen.scale(sharpness, sharpness)
   paint.clear(pen, shown)
-  paint.grid_lines(pen, grid.lines(session.chart, shown), shown)
-  for side in viewing.layers.sides() { paint.glows(pen, @glows, side) }
+  lines = grid.lines(session.chart, shown)
+  paint.grid_lines(pen, lines)
+  for side in viewing.layers.sides() {
+    paint.glows(pen, @glows, side, adds_up: side == :reference or not session.has_volunteers)
+  }
+
   if viewing.shows_flags {
     for flag in @flags { paint.flag(pen, flag) }
   }
 
   if @crosshair is some(flag) { paint.flag(pen, flag) }
+  paint.grid_labels(pen, lines, shown)
   paint.scale_bar(pen, shown)
   corner = Pixel { x: shown.width - 34.0, y: 38.0 }
   paint.compass(pen, corner, grid.north_at(corner, session.chart, shown))
@@ -138,6 +143,7 @@ view Legend() {
     <li><i class="dot reference"></i>"Catalog galaxy"</li>
     <li><i class="dot both"></i>"They agree"</li>
     <li><i class="ring"></i>"New"</li>
+    if session.has_volunteers { <li><i class="ring faint"></i>"Unconfirmed"</li> }
     <li><i class="frame"></i>"To review"</li>
     <li class="hint">"Click any galaxy to look closer"</li>
   </ul>

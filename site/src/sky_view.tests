@@ -1,4 +1,6 @@
 import test_tabs { BrowserTab, wait }
+import ./fixtures { mark_by }
+import ./source { Source }
 import ./page_steps { choose, counts, hand_field, heading, load, open_field, pixel_of, sky_canvas }
 
 with test_tabs
@@ -131,4 +133,36 @@ test "new galaxies and doubtful groups are outlined, until they're settled or hi
   expect rims(tab) == "green none none"
   tab.click("Outlines")
   expect rims(tab) == "none none none"
+}
+
+// One volunteer made all the marks of the hand-made field, and these many others marked Ed too.
+fn open_with_others(count: Size) -> BrowserTab {
+  signed = hand_field.map(it => Source { ..it, volunteer: if it.is_mark() { "a" } else { none } })
+  tab = open_field(
+    sources: List.filled_by(count, who => mark_by("v{who}", "Ed{who}", 56.0, north: -22.0)) + signed
+  )
+
+  // Two piles of four votes tie in this field, and more marks move the chart enough to tip them.
+  tab.click("Checks")
+  page_steps.use_offset(tab, "6", "8")
+  tab.click("Sky")
+  tab
+}
+
+test "a heap of volunteers' marks stays blue, since white means that the catalog agrees" {
+  tab = open_with_others(20)
+  expect lights(tab) == "white blue amber" and rims(tab) == "green pink none"
+}
+
+// The most red in a column of nine pixels.
+fn reddest_near(tab: BrowserTab, x: F64, y: F64) -> Int {
+  List.filled_by(9, step => tab.color_at(sky_canvas, x, y + F64(step - 4)).r).max() else 0
+}
+
+test "an unconfirmed galaxy has a faint outline" {
+  tab = open_with_others(0)
+  (x, y) = pixel_of(tab, 52.0, -30.0)
+  expect 35 < reddest_near(tab, x - 9.0, y) < 90
+  tab.click("Outlines")
+  expect reddest_near(tab, x - 9.0, y) <= 35
 }

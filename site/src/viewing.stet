@@ -16,9 +16,10 @@ pub table Layers | label: Str {
   catalog        | "Catalog"
 }
 
+// They're drawn in this order, so that a heap of marks can't cover its catalog galaxy.
 pub fn Layers.sides(self) -> List<Side> {
   match self {
-    :both => [:reference, :mark]
+    :both => [:mark, :reference]
     :marks => [:mark]
     :catalog => [:reference]
   }

@@ -145,3 +145,10 @@ test "a consensus waits as a lone mark would, but an unconfirmed one never does"
   expect figures(tab) == "0 122 0 121, 1 unconfirmed"
   expect tab.has_text(css(".alert"), "No shared offset could be measured")
 }
+
+test "the table shortens a long list of marks, and can still be searched for any of them" {
+  tab = open_with(["f", "g", "h"].map(who => mark_by(who, "N{who}{who}", 30.0, north: 40.0)))
+  tab.click("Entries")
+  tab.type("Search", "Nhh")
+  expect tab.texts(css("tbody tr > :nth-child(4)")) == ["Na + Nb + Nc + Nd + Ne + Nff and 2 more"]
+}
