@@ -16,9 +16,19 @@ stop { stop-color: currentColor; }
 .glow.reference { fill: url(#glow-reference); }
 .neighbors { opacity: 0.4; }
 
+/* A heap's light doesn't add up, since white means that the catalog agrees. */
+.heap .glow { mix-blend-mode: normal; }
+.close-up .heap { opacity: 0.3; }
+
 .error { fill: rgb(5 7 15 / 0.35); stroke: currentColor; stroke-width: 1.5; }
 .bond { stroke: white; stroke-width: 2.5; stroke-linecap: round; }
 .trail { stroke: var(--mark); stroke-dasharray: 2 4; }
+.leader { stroke: currentColor; }
+.leader.mark, .name.mark { color: #a8d6ff; }
+
+.crowd .error.mark { fill: none; stroke-width: 1; }
+.crowd .error.reference { fill: rgb(5 7 15 / 0.7); stroke-width: 2; }
+.crowd .bond { stroke-width: 1; }
 
 .name {
   fill: currentColor;
