@@ -9,5 +9,7 @@
 .catalog :global(tbody tr:hover) { --row-background: var(--muted); }
 
 /* This leaves room for the Volunteers column beside the review panel. */
-.catalog :global(:is(th, td) + :is(th, td)) { padding-inline: 0.4rem; }
-.catalog :global(.wrap) { min-width: 6rem; }
+@media (min-width: 75rem) {
+  .catalog :global(:is(th, td) + :is(th, td)) { padding-inline: 0.4rem; }
+  .catalog :global(.wrap) { min-width: 6rem; }
+}
