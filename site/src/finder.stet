@@ -98,8 +98,11 @@ pub fn could_be_one(seeker: Source, position: Position, other: Source) -> Bool {
     (other.position.dec - position.dec).abs() <= seeker.reach() + other.reach()
   }
 
-  // Latitude rules out most pairs without any trigonometry.
-  if (other.position.dec - position.dec).abs() > seeker.reach() + other.reach() { return false }
+  // Most pairs are ruled out without any trigonometry.
+  if sky.least_separation(position, other.position) > seeker.reach() + other.reach() {
+    return false
+  }
+
   source.is_plausible(seeker, other, sky.separation(position, other.position))
 }
 

@@ -38,11 +38,18 @@ pub fn longitude_gap(from: Longitude, to: Longitude) -> Int {
 
 // The angle between two positions, along a great circle.
 pub fn separation(a: Position, b: Position) -> Int {
-  claim (a.dec - b.dec).abs() <= result <= half_turn
+  claim (a.dec - b.dec).abs() <= least_separation(a, b) <= result <= half_turn
 
-  // The arc is never shorter than the change in latitude. Saying so keeps rounding from making it
-  // so, which lets a search skip whatever is too far north or south.
-  max(arc(a.dec, b.dec, longitude_gap(a.ra, b.ra)), (a.dec - b.dec).abs())
+  // The arc is never shorter than that. Saying so keeps rounding from making it so, which lets a
+  // search skip whatever is plainly too far.
+  max(arc(a.dec, b.dec, longitude_gap(a.ra, b.ra)), least_separation(a, b))
+}
+
+// A bound that needs no trigonometry. An arc is at least 2/π of its gap in longitude times the
+// cosine of its higher latitude, and that cosine is at least the degrees to the pole over 90.
+pub fn least_separation(a: Position, b: Position) -> Int {
+  degrees_to_pole = (90 * degree - max(a.dec.abs(), b.dec.abs())) / degree
+  max((a.dec - b.dec).abs(), longitude_gap(a.ra, b.ra).abs() * degrees_to_pole / 150)
 }
 
 // This is the haversine formula, which keeps its precision at small angles.

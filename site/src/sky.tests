@@ -28,3 +28,11 @@ test "a separation agrees with the chord between two directions" (a: Position, b
   expect (2.0 * (radians(separation(a, b)) / 2.0).sin()).is_near(chord, 1e-8)
   expect separation(a, b) == separation(b, a)
 }
+
+test "the quick bound never lengthens an arc" (a: Position, b: Position, step: u16) {
+  beside = Position { ..a, ra: wrapped(a.ra + step) }
+  for other in [b, Position { ..b, dec: a.dec }, beside] {
+    along = arc(a.dec, other.dec, longitude_gap(a.ra, other.ra))
+    expect separation(a, other) == max(along, (a.dec - other.dec).abs())
+  }
+}

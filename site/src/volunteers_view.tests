@@ -2,10 +2,11 @@
 import csv
 import test_tabs { BrowserTab, css }
 import ./fixtures { further_east, mark_by, reference, round, rounds_on_121, unsigned }
-import ./page_steps { choose, counts, exported, heading, open_field }
+import ./page_steps { choose, counts, drop_file, exported, heading, open_field }
 import ./plane { Point }
 import ./sky
 import ./source { Source }
+import ./source_file
 
 with test_tabs
 
@@ -151,4 +152,44 @@ test "the table shortens a long list of marks, and can still be searched for any
   tab.click("Entries")
   tab.type("Search", "Nhh")
   expect tab.texts(css("tbody tr > :nth-child(4)")) == ["Na + Nb + Nc + Nd + Ne + Nff and 2 more"]
+}
+
+test "100 volunteers on every galaxy are loaded, matched and saved" {
+  set_time_limit(120s)
+  tab = open_field(sources: fixtures.heaps_on_121(100))
+  tab.reload()
+  all = rows(tab)
+  expect all.size == 121 and all.all(it => verdict(it).ends_with(" match known automatic 100"))
+  tab.click("Entries")
+  tab.click("G00001")
+  expect tab.texts(css(".close-up .name")) == ["R0", "100 volunteers"]
+}
+
+test "wrong units and a blank volunteer are refused" {
+  (marks, catalog) =
+    (rounds_on_121().filter(it => it.is_mark()), rounds_on_121().filter(it => not it.is_mark()))
+  tab = test_tabs.open_tab("/")
+  tab.click("Load files")
+  drop_file(tab, "reference", "b.csv", source_file.write(catalog))
+  drop_file(tab, "mark", "a.csv", source_file.write(marks.map(it => Source {
+    ..it,
+    sigma: 1_000_000,
+  })))
+
+  expect tab.has_text(css("dialog .alert"), "more than 50 objects")
+    and tab.is_disabled("Match them")
+  drop_file(tab, "mark", "a.csv", source_file.write(marks).replace(",b", ","))
+  expect tab.is_visible("a.csv wasn't loaded. Line 3: the volunteer's name is blank.")
+}
+
+test "a field with volunteers can be invented, and fits a phone" {
+  tab = test_tabs.open_tab("/")
+  tab.resize(360, 740)
+  for button in ["Invent a field", "Five volunteers", "Start", "Checks", "Entries"] {
+    tab.click(button)
+    expect not tab.overflows_horizontally(css("html"))
+      and not tab.overflows_horizontally(css(".sheet"))
+  }
+
+  expect tab.is_visible("too few volunteers")
 }
