@@ -20,11 +20,45 @@ pub fn chains(sources: [Source]) -> List<Size> {
   marks = Finder(sources, :mark)
   var joined = UnionFind.new()
   for id, each in sources {
+    invariant joins_links_below(id, joined, sources) and joins_only_links(joined, sources)
+
     if not each.is_mark() { continue }
-    for other in marks.plausible(each, each.position) { _ = joined.union(id, other) }
+    linked = marks.plausible(each, each.position)
+    prove every other: Size { linked.has(other) == are_linked(sources, id, other) }
+
+    for at, other in linked {
+      invariant joins_links_below(id, joined, sources) and joins_only_links(joined, sources)
+      invariant every done in 0..at { are_joined(joined, id, linked[done]) }
+
+      _ = joined.union(id, other)
+    }
   }
 
   joined.labels(sources.size)
+}
+
+pub spec fn are_joined(joined: UnionFind, a: Size, b: Size) -> Bool {
+  joined.smallest_in_set(a) == joined.smallest_in_set(b)
+}
+
+spec fn joins_links_below(end: Size, joined: UnionFind, sources: [Source]) -> Bool {
+  every a in 0..end {
+    every b in 0..sources.size {
+      if are_linked(sources, a, b) { are_joined(joined, a, b) }
+    }
+  }
+}
+
+spec fn joins_only_links(joined: UnionFind, sources: [Source]) -> Bool {
+  every island: Part {
+    if parts_no_link(island, sources) {
+      every a in 0..sources.size {
+        every b in 0..sources.size {
+          if are_joined(joined, a, b) { island.has(a) == island.has(b) }
+        }
+      }
+    }
+  }
 }
 
 // Linked marks are in one chain, and there's no way to split a chain without parting two of them.
@@ -102,7 +136,13 @@ pub fn volunteers(sources: [Source], ids: [Size]) -> Size {
   claim result == head_count(sources, ids)
 
   var seen = Set<Text>()
-  for id in ids {
+  for at, id in ids {
+    invariant seen.size
+      == range_list(0, at).count(done => is_first_of_its_volunteer(sources, ids, done))
+    invariant every name: Text {
+      seen.has(name) == any done in 0..at { sources.get(ids[done])?.volunteer == name }
+    }
+
     if sources[id].volunteer is some(name) { seen.add(name) }
   }
 

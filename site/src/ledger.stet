@@ -4,7 +4,8 @@ import ./doubt { Doubt }
 import ./partition { Part, appearances, follows_labels }
 import ./reading { Reading }
 import ./sky
-import ./survey { Survey, has_plausible_partner, is_cut_off, leads_to }
+import ./source { Source }
+import ./survey { Survey, has_plausible_partner, is_cut_off, is_partner, leads_to }
 
 // A decision is kept under its group's members. So if a change of offset gives a group a new
 // member, it's asked about again, and an old answer is never stretched to cover it.
@@ -64,6 +65,9 @@ pub fn entries(
       times_listed(all, id) == appearances(survey.groups[..group], id)
     }
 
+    invariant every entry in all { is_sound(survey, decisions, sure_sigmas, entry) }
+    invariant every entry in all { lets_a_consensus_through(survey, sure_sigmas, needed, entry) }
+
     all.append(entries_of(survey, group, decisions, sure_sigmas, needed))
   }
 
@@ -108,12 +112,20 @@ spec fn is_new_only_if_alone(survey: Survey, entry: Entry) -> Bool {
     and stand_alone(survey, entry.members)
     and is_one_consensus(survey, entry.members)
     and (entry.outcome != :new
-      or would_have_found_its_galaxy(survey, survey.mean(entry.members).position))
+      or would_have_found_its_galaxy(survey, mean_of(survey, entry.members).position))
 }
 
 spec fn is_one_consensus(survey: Survey, marks: [Size]) -> Bool {
   are_one_chain = every id in marks { survey.chains.get(id) == survey.chains.get(marks[0]) }
   are_one_chain and consensus.are_agreed(survey.sources, marks)
+}
+
+spec fn mean_of(survey: Survey, marks: [Size]) -> Source {
+  if marks is [only] and only < survey.aligned.size {
+    survey.aligned[only]
+  } else {
+    survey.mean(marks)
+  }
 }
 
 spec fn would_have_found_its_galaxy(survey: Survey, position: sky.Position) -> Bool {
@@ -134,7 +146,7 @@ spec fn is_known_only_if_close(survey: Survey, sure_sigmas: F64, entry: Entry) -
 
 spec fn is_mean_within(survey: Survey, sure_sigmas: F64, marks: [Size], galaxy: Size) -> Bool {
   listed = survey.aligned.get(galaxy) else return false
-  mean = survey.mean(marks)
+  mean = mean_of(survey, marks)
   distance = F64(sky.separation(mean.position, listed.position))
   distance / F64(mean.sigma).hypot(F64(listed.sigma)) <= sure_sigmas
 }
@@ -190,23 +202,29 @@ spec fn lets_a_consensus_through(
   entry: Entry,
 ) -> Bool {
   group = survey.groups.get(entry.group) else return false
-  marks = survey.marks_in(group)
-  is_clear = is_one_consensus(survey, marks) and match survey.references_in(group)[..] {
-    [] => are_too_few(survey, needed, marks)
-      or would_have_found_its_galaxy(survey, survey.mean(marks).position)
-    [galaxy] => is_mean_within(survey, sure_sigmas, marks, galaxy)
-    else => false
+  if entry.standing == :settled or not is_a_clear_group(survey, sure_sigmas, needed, group) {
+    return true
   }
 
-  if is_clear and entry.standing != :settled {
-    entry.standing == :automatic and entry.members == group
-  } else {
-    true
+  entry.standing == :automatic and entry.members == group
+}
+
+spec fn is_a_clear_group(survey: Survey, sure_sigmas: F64, needed: Needed, group: [Size]) -> Bool {
+  opaque
+
+  (marks, references) = (survey.marks_in(group), survey.references_in(group))
+  if marks.is_empty() { return references.size == 1 }
+  is_one_consensus(survey, marks) and match references[..] {
+    [] => are_too_few(survey, needed, marks)
+      or would_have_found_its_galaxy(survey, mean_of(survey, marks).position)
+    [galaxy] => is_mean_within(survey, sure_sigmas, marks, galaxy)
+    else => false
   }
 }
 
 spec fn are_too_few(survey: Survey, needed: Needed, ids: [Size]) -> Bool {
-  0 < head_count(survey.sources, ids) < needed
+  are_named = any id in ids { survey.sources.get(id)?.volunteer is not none }
+  are_named and head_count(survey.sources, ids) < needed
 }
 
 spec fn are_neighbors(survey: Survey, a: Size, b: Size) -> Bool {
@@ -223,7 +241,8 @@ proof fn what_is_beyond_doubt_is_a_clear_group(
 ) {
   require group < survey.groups.size and survey.groups[group].has(id) and ids.has(id)
   require is_beyond_doubt(survey, sure_sigmas, ids)
-  claim survey.groups[group] == ids and doubt.is_clear(survey, ids, sure_sigmas, needed)
+  claim survey.groups[group] == ids
+    and is_a_clear_group(survey, sure_sigmas, needed, survey.groups[group])
 
   members = survey.groups[group]
   prove is_cut_off(ids, survey.sources, survey.aligned)
@@ -232,9 +251,39 @@ proof fn what_is_beyond_doubt_is_a_clear_group(
   prove members[0] == ids[0]
   prove if members.size > 1 { ids.size == 2 and members[1] == ids[1] }
   prove if members.size > 2 { ids.has(members[2]) }
-  prove if ids.size == 1 and survey.partners[id].size > 0 {
-    leads_to(survey.sources, survey.aligned, id, survey.partners[id][0])
+  prove members == ids
+  prove survey.marks_in(members).size + survey.references_in(members).size == members.size
+  prove survey.marks_in(members).size <= 1 and survey.references_in(members).size <= 1
+}
+
+proof fn a_clear_group_is_sound(survey: Survey, sure_sigmas: F64, needed: Needed, entry: Entry) {
+  require entry.group < survey.groups.size and survey.groups[entry.group] == entry.members
+  require is_a_clear_group(survey, sure_sigmas, needed, entry.members)
+  require is_labeled_rightly(survey, needed, entry)
+  claim is_new_only_if_alone(survey, entry)
+  claim is_known_only_if_close(survey, sure_sigmas, entry)
+  claim is_unmarked_only_if_alone(survey, entry)
+
+  members = entry.members
+  prove stand_alone(survey, members)
+  (marks, references) = (survey.marks_in(members), survey.references_in(members))
+  if entry.outcome is :new | :unconfirmed {
+    prove every id in members { survey.sources[id].is_mark() }
+    prove marks == members and references.is_empty()
+
+    // A mark's partner would be in its group.
+    prove every id in members {
+      if not survey.partners[id].is_empty() {
+        is_partner(survey.sources, survey.aligned, id, survey.partners[id][0])
+          and leads_to(survey.sources, survey.aligned, id, survey.partners[id][0])
+      }
+    }
+
+    prove every id in members { survey.partners[id].is_empty() }
   }
+
+  prove if entry.outcome == :known { not marks.is_empty() and not references.is_empty() }
+  prove if entry.outcome == :unmarked { marks.is_empty() and references == members }
 }
 
 // An entry is settled just when its group was decided. It then has all the members to which the
@@ -301,7 +350,12 @@ fn entries_of(
     what_is_beyond_doubt_is_a_clear_group(survey, sure_sigmas, needed, group, ids, id)
   }
 
-  if standing == :automatic { return [entry(survey, group, members, standing, needed)] }
+  if standing == :automatic {
+    whole = entry(survey, group, members, standing, needed)
+    proof a_clear_group_is_sound(survey, sure_sigmas, needed, whole)
+    return [whole]
+  }
+
   parts = partition.by_label(members, reading_of(survey, members, decisions, sure_sigmas, needed))
   entries_for(survey, group, parts, standing, needed)
 }
@@ -325,6 +379,11 @@ pub fn standing_of(
   sure_sigmas: F64,
   needed: Needed,
 ) -> Standing {
+  claim (result == :settled) == is_decided(members, decisions)
+  claim if result != :settled {
+    (result == :automatic) == is_a_clear_group(survey, sure_sigmas, needed, members)
+  }
+
   if decision_on(members, decisions) is not none { return :settled }
   if doubt.is_clear(survey, members, sure_sigmas, needed) { :automatic } else { :pending }
 }
@@ -361,7 +420,7 @@ fn entry(survey: Survey, group: Size, members: Part, standing: Standing, needed:
   claim if not members.is_empty() { is_labeled_rightly(survey, needed, result) }
 
   marks = survey.marks_in(members)
-  references = members.size - marks.size
+  references = survey.references_in(members).size
   kind = kind_of(consensus.are_independent(survey.sources, marks), marks.size, references)
   outcome = if standing == :pending {
     Outcome.undecided

@@ -1,6 +1,6 @@
 // Lays the marks over the catalog, and gathers the sources that could be of the same galaxies.
 import graph { UnionFind }
-import ./consensus { are_the_chains }
+import ./consensus { are_joined, are_the_chains }
 import ./finder { Finder, could_be_one }
 import ./outline { Outline }
 import ./partition { Part, appearances, is_ascending }
@@ -197,13 +197,20 @@ fn gather(
 
   var joined = UnionFind.new()
   for id, each in sources {
-    invariant joins_neighbors_below(id, joined, sources, aligned)
+    invariant joins_neighbors_below(id, joined, sources, aligned, chains)
     invariant joins_only_neighbors(joined, sources, aligned)
 
     if not each.is_mark() { continue }
     neighbors = partners[id] + [chains[id]]
+    prove every island: Part {
+      if is_cut_off(island, sources, aligned) {
+        consensus.parts_no_link(island, sources)
+          and every other in neighbors { island.has(id) == island.has(other) }
+      }
+    }
+
     for at, other in neighbors {
-      invariant joins_neighbors_below(id, joined, sources, aligned)
+      invariant joins_neighbors_below(id, joined, sources, aligned, chains)
       invariant joins_only_neighbors(joined, sources, aligned)
       invariant every done in 0..at { are_joined(joined, id, neighbors[done]) }
 
@@ -215,19 +222,19 @@ fn gather(
   partition.by_label(ids, joined.labels(sources.size))
 }
 
-spec fn are_joined(joined: UnionFind, a: Size, b: Size) -> Bool {
-  joined.smallest_in_set(a) == joined.smallest_in_set(b)
-}
-
+// Marks that could be one are joined by way of the first of their chain.
 spec fn joins_neighbors_below(
   end: Size,
   joined: UnionFind,
   sources: [Source],
   aligned: [Source],
+  chains: [Size],
 ) -> Bool {
   every a in 0..end {
-    every b in 0..sources.size {
-      if leads_to(sources, aligned, a, b) { are_joined(joined, a, b) }
+    is_in_its_chain =
+      sources.get(a)?.side != :mark or (a < chains.size and are_joined(joined, a, chains[a]))
+    is_in_its_chain and every b in 0..sources.size {
+      if is_partner(sources, aligned, a, b) { are_joined(joined, a, b) }
     }
   }
 }
@@ -245,10 +252,16 @@ spec fn joins_only_neighbors(joined: UnionFind, sources: [Source], aligned: [Sou
 }
 
 pub fn Survey.marks_in(self, part: [Size]) -> List<Size> {
+  require part.all(id => id < @sources.size)
+  claim never panics
+
   part.filter(id => @sources[id].is_mark())
 }
 
 pub fn Survey.references_in(self, part: [Size]) -> List<Size> {
+  require part.all(id => id < @sources.size)
+  claim never panics
+
   part.filter(id => not @sources[id].is_mark())
 }
 
