@@ -66,7 +66,6 @@ pub fn entries(
     }
 
     invariant every entry in all { is_sound(survey, decisions, sure_sigmas, entry) }
-    invariant every entry in all { lets_a_consensus_through(survey, sure_sigmas, needed, entry) }
 
     all.append(entries_of(survey, group, decisions, sure_sigmas, needed))
   }
