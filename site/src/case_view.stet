@@ -38,15 +38,9 @@ fn title(case: Case) -> Text {
 }
 
 fn explanation(case: Case) -> Text {
+  if case.doubt is some(doubt) { return doubt.explanation }
   are_several = session.survey.marks_in(case.members).size > 1
   marked = if are_several { "these marks" } else { "this mark" }
-  if case.doubt is some(doubt) {
-    return doubt.explanation.replace(
-      "this mark",
-      if are_several { "this consensus" } else { "this mark" },
-    )
-  }
-
   match ledger.outcome_of(session.survey, case.members, session.needed) {
     :known if are_several => "The volunteers agree, their mean is within your limit of the galaxy, and nothing else is close."
     :known => "These two agree within their uncertainties, and nothing else is close."

@@ -11,10 +11,10 @@ pub table Doubt | title: Str             | explanation: Str {
   scattered     | "Volunteers disagree"  | "No volunteer made two of these marks, but they're further apart than their uncertainties explain."
   far           | "A loose fit"          | "This pair is too far apart to accept unseen, and too close to call the mark new."
   unshifted     | "Fits only unshifted"  | "A mark lies on a catalog galaxy until the offset is removed. That may be luck, or the offset may not apply to it."
-  turned        | "In a turned field"    | "Nothing is near this mark, but the marks are turned against the catalog, so it may have missed its galaxy."
-  stretched     | "In a stretched field" | "Nothing is near this mark, but the marks are stretched or shrunk against the catalog, so it may have missed its galaxy."
-  no_offset     | "No offset yet"        | "Nothing is near this mark, but no offset has been measured or entered, so it may only be shifted from its galaxy."
-  outside       | "Outside the catalog"  | "Nothing is near this mark, but it's outside the catalog's outline, where even a known galaxy wouldn't be listed."
+  turned        | "In a turned field"    | "Nothing is near what was marked, but the marks are turned against the catalog, so it may have missed its galaxy."
+  stretched     | "In a stretched field" | "Nothing is near what was marked, but the marks are stretched or shrunk against the catalog, so it may have missed its galaxy."
+  no_offset     | "No offset yet"        | "Nothing is near what was marked, but no offset has been measured or entered, so it may only be shifted from its galaxy."
+  outside       | "Outside the catalog"  | "Nothing is near what was marked, but it's outside the catalog's outline, where even a known galaxy wouldn't be listed."
 }
 
 // A group is clear if it's a reference that nobody marked, or a consensus, as a lone mark is. That

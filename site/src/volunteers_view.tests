@@ -79,6 +79,15 @@ test "the number needed can be changed, undone and reloaded, and isn't lost with
   expect tab.has_text(css("dialog"), "will be lost: the number of volunteers that you need.")
 }
 
+test "an unconfirmed click says what it lacks" {
+  tab = open_with([])
+  tab.click("Entries")
+  tab.type("Search", "Unconfirmed")
+  tab.click("G00611")
+  expect heading(tab) == "One unconfirmed galaxy"
+  expect tab.has_text(css(".explanation"), "but a new galaxy needs 2 volunteers.")
+}
+
 test "a second volunteer confirms a click" {
   tab = open_with([mark_by("b", "T", 170.0, north: 21.0)])
   expect figures(tab) == "2 0 121 0, 0 unconfirmed"
