@@ -32,7 +32,10 @@ pub fn Field.is_hopelessly_crowded(self) -> Bool {
   }
 
   var candidates = 0
-  for side in Side.all {
+
+  // The references go first. With wrong units they reach the limit far sooner than heaps of marks
+  // do.
+  for side in [Side.reference, :mark] {
     finder = Finder(@sources, side)
     for mark in marks {
       candidates += fewest_objects(finder.plausible(mark, mark.position).map(id => makers[id]))

@@ -52,3 +52,8 @@ test "a hundred marks count as one, even if each has its own volunteer" {
   marks = List.filled_by(count, who => mark_by("v{who}", "M", 0.0))
   expect is_refused(marks + List.filled(48, reference("R", 0.0))) == (count == 201)
 }
+
+// This takes a moment, unless each mark is measured against all the others.
+test "wrong units are refused promptly, however many volunteers there are" {
+  expect is_refused(heaps_on_121(165).map(it => Source { ..it, sigma: 1_000_000 }))
+}
