@@ -20,13 +20,15 @@ It's written in Stet, whose pages are experimental, and has been tried only in C
 ## Using it
 
 1. It opens on an invented field. **Invent a field** makes another, and **Load files** takes yours.
+   The invented field **Five volunteers** names who made each mark, and has stray clicks.
 2. Marks are blue and catalog galaxies amber, so they add up to white where they agree. **Blink**
    goes between the two, and the **Remove offset** switch shows them before and after alignment.
 3. **Start** goes through the doubtful groups. Pick a reading, or sort the members by hand, and
    **Accept**. Click any galaxy to open it, even one that was matched without asking. What you've
    sorted by hand and not accepted stays among its group's readings until the page is reloaded.
 4. **Checks** has the evidence for the offset and for chance matches. There you can enter an offset,
-   or change how close a pair must be to match without asking, which starts at 3σ.
+   or change how close a pair must be to match without asking, which starts at 3σ. If the marks name
+   their volunteers, you can set how many a new galaxy needs.
 5. **Entries** lists the combined catalog, and **Export** saves it as CSV.
 
 Press `?` for the keys. The field and your decisions are kept in the browser, which has room for about
@@ -93,17 +95,18 @@ Partners and groups are as above, and so is all that this doesn't mention.
    mean, weighted by 1/σ². A mark that joins no other is one too. It stands at that mean, with that
    mean's sigma, to which the offset's error is added once.
 2. **Known.** A group of just one consensus and one catalog galaxy is matched without asking if
-   they're within your limit. One volunteer is enough.
+   they're within your limit. One volunteer is enough. It's the mean that's judged, even if one of
+   the marks fits only unshifted.
 3. **New.** In Checks you set how many volunteers a new galaxy needs, from 1 to 100, starting at 2.
    A group of just one consensus that has enough is new, unless it waits as a lone mark at its mean
-   would. With too few it's `unconfirmed`, and never waits.
+   would. With too few it's `unconfirmed`, has a faint dashed ring on the sky, and never waits.
 4. **Settled groups.** An entry with no catalog galaxy is new or unconfirmed by that same number.
    Withdrawal covers both, and looks at the entry's weighted mean as well as each mark.
 5. **Review.** Any other group with marks is reviewed. Unless it looks like one galaxy that was
    recorded twice, its first reading is a guess by one rule: *each galaxy takes each volunteer's
    nearest mark that could be it.* Catalog galaxies go first, the marks left over start new ones,
-   and a consensus stays whole. Its limit is that a volunteer who marked only a close neighbor is
-   counted for the galaxy that went first, so a new galaxy can lose marks, or be missed.
+   and a consensus goes whole, as one mark. Its limit is that a volunteer who marked only a close
+   neighbor is counted for the galaxy that went first, so a new galaxy can lose marks, or be missed.
 6. **Entries.** Marks that are all by different volunteers count as one mark at their weighted mean,
    so they're a match with one catalog galaxy, and unmatched with none. Two marks by one volunteer,
    or two catalog rows, make a blend. The table and the export have a last column, `volunteers`, and
@@ -127,28 +130,33 @@ These are proved, for any objects, offset and decisions:
 - **The wrap is nowhere special.** Turning two positions about the poles never changes their
   separation, so a pair across 0° is exactly as close as it would be anywhere else (sky.stet).
 - **A mark's partners are exactly those above,** and a group is exactly the objects that a chain of
-  neighbors joins (finder.stet, survey.stet).
+  neighbors joins (finder.stet, survey.stet). The chains from mark to mark are exact too
+  (consensus.stet).
 - **A moved mark's sigma takes in the error given for the offset,** up to the largest sigma of 3600″
   (survey.stet). That this error is the right size is only tested.
-- **Every input object is in exactly one match, blend or unmatched entry.** A match is one mark and
-  one reference, an unmatched entry is one object, and a blend is anything else. A known entry has
-  both marks and references, a new one only marks, and one that's not marked only references. This
-  and the next four are in ledger.stet.
-- **A mark that could be a reference is never called new,** with the offset removed or without,
-  unless you've decided its group. Nor is one that could be another mark, or a lone one while
-  there's no offset, while the field is flagged, or outside the outline. Flagging the field and
-  finding the outline are only tested.
-- **Nothing doubtful is called known without you.** What the page calls known by itself is one mark
-  and one reference, within your limit, and neither has any other neighbor. What it calls not marked
-  by itself is no mark's partner.
-- **What's clear isn't set aside.** Unless you've decided otherwise, a lone mark is new if it
-  needn't wait, a reference with no neighbor is not marked, and a mark is matched to a partner
-  within your limit if neither has another neighbor.
+- **Every input object is in exactly one match, blend or unmatched entry.** A blend has two
+  references, or two marks that aren't by different volunteers. Otherwise an entry is a match if it
+  has both sides, and unmatched if it has one. A known entry has both marks and references, a new or
+  unconfirmed one only marks, and one that's not marked only references. This and the next five are
+  in ledger.stet. In them a lone mark is a consensus, and the only kind if no volunteers are named.
+- **No entry is new with fewer different volunteers than you need,** even one that you settled, if
+  its marks name any. None that has enough is unconfirmed.
+- **A mark that could be a reference is never called new or unconfirmed,** with the offset removed or
+  without, unless you've decided its group. What the page calls either by itself is one whole
+  consensus. It isn't new while there's no offset, while the field is flagged, or with its mean
+  outside the outline. Flagging the field and finding the outline are only tested.
+- **Nothing doubtful is called known without you.** What the page calls known by itself is one
+  consensus and one reference, within your limit, and neither has any other neighbor. What it calls
+  not marked by itself is no mark's partner.
+- **What's clear isn't set aside.** Unless you've decided otherwise, a consensus with no neighbor is
+  unconfirmed if it has too few volunteers, and else new if it needn't wait. A reference with no
+  neighbor is not marked, and a consensus is matched to a partner within your limit if neither has
+  another neighbor.
 - **A settled group's entries are the ones that you chose.** Two of its members are in one entry
   just when your decision puts them together. No other group is called settled.
 - **A change of offset withdraws just the decisions above,** and alters no other (withdrawal.stet).
-  That's proved of the mark's partners. That they take in every galaxy within your limit is only
-  tested.
+  That's proved of a mark's partners, and of the galaxies that a mean could be. That those take in
+  every galaxy within your limit is only tested.
 - **No offset is measured without three supporting pairs,** no two of which share a reference or
   have marks that could be one (offset.stet). That those pairs agree with it is only tested.
 - **Saved work gives no decisions to a field with another id** (saving.stet). Keeping the ids in
@@ -163,9 +171,10 @@ and another tab can bring one back.
 The proofs stop at the list of entries, and say nothing of a call that panics. These are only
 tested:
 
-- The trigonometry: how large a separation is, and where removing the offset puts a mark. The
-  proofs take both as given. model.tests checks them, and the entries, against a flat model that's
-  laid on the wrap, on a pole and anywhere else.
+- The trigonometry: how large a separation is, where removing the offset puts a mark, and where a
+  mean is and with what sigma. The proofs take these as given. model.tests checks them, and the
+  entries, against a flat model that's laid on the wrap, on a pole and anywhere else.
+- That a consensus counts once, at its mean, in the offset's votes and the chance matches.
 - Noticing a turn or a stretch, its size, and how seldom a sound field is flagged.
 - Where the outline runs. outline.tests checks it against the galaxies' triangles, up to the whole
   sky.
@@ -175,6 +184,7 @@ tested:
 - Reading files, writing the export, loading it again, saving, and all that the page shows. That
   includes handing the rules the right offset, flag, limit and decisions. The page tests read the
   figures, the table, the pictures and the export back against a field that was worked out by hand.
+  The table's color, and the grid's labels lying over the outlines, were only checked by eye.
 
 The limits on a file's rows, angles and uncertainties are checked as it's read.
 
@@ -198,6 +208,10 @@ The limits on a file's rows, angles and uncertainties are checked as it's read.
 - Chance matches are estimated by moving each mark 10 to 20σ and counting how often it still lands
   on a galaxy. The figure covers every mark within your limit of a partner, including those under
   review, and doesn't change with your decisions.
+- Marks that are no consensus each count in the chance matches, as they do with no volunteers. So one
+  double click makes all of that galaxy's marks count, and sends it to review.
+- A close-up names up to a dozen objects, and a galaxy's volunteers count as one. With more, all the
+  marks share one label, and with a dozen catalog galaxies there are none.
 - A decision belongs to a group's exact members. If another offset changes them, it asks again. The
   old decision comes back with the old members, unless it has been withdrawn.
 - Two catalog rows on one spot that nobody marked are two entries, and aren't a doubt.
@@ -208,14 +222,15 @@ The limits on a file's rows, angles and uncertainties are checked as it's read.
 - Work is kept in the browser's plain storage. A browser that's killed can lose the last minute of
   decisions, and the largest files don't fit if their ids are long.
 - The largest files take a few seconds to match, during which the page doesn't respond. It takes
-  longer if over 1 in 100 objects have a sigma or radius that's as wide as the field.
+  longer if over 1 in 100 objects have a sigma or radius that's as wide as the field. It can take
+  minutes if 20,000 marks are all at one declination, or thousands of volunteers marked each galaxy.
 
 ## The code
 
 It's all in site/src. The rules have no vars or views, and build on each other in this order: `sky`,
-`plane`, `source`, `finder`, `offset`, `outline`, `survey`, `distortion`, `doubt`, `reading`,
-`ledger`, `withdrawal`, `chance` and `combined`. `session`, `review` and `viewing` hold the state,
-and `app` puts the views together.
+`plane`, `source`, `finder`, `consensus`, `offset`, `outline`, `survey`, `distortion`, `doubt`,
+`reading`, `ledger`, `withdrawal`, `chance` and `combined`. `session`, `review` and `viewing` hold
+the state, and `app` puts the views together.
 
 It uses Stet's look, data_table, gestures, undo, uploads, icons, dialog, menus, tabs, toasts,
 tooltips and shortcuts. From extra/zoomable it takes only the buttons, since the sky is redrawn at
