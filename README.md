@@ -12,10 +12,9 @@ It's written in Stet, whose pages are experimental, and has been tried only in C
 
 ## Questions for the owner
 
-1. **Is a mark on an arm judged by itself, or by its volunteers' mean?** Today it's both: the
-   catalog's position stands if any one mark, or their mean, is over 5σ from it.
-2. **Should one mark that fits only unshifted hold back its consensus?** Today it doesn't. If the
-   mean is within your limit with the offset removed, it's a match.
+1. **Should a repeat count in a galaxy that you settled it into, away from its earlier mark?** Today
+   it stays where you put it, but isn't counted as a volunteer there. So a "new galaxy" that you
+   accepted, and that was only two second clicks, is still settled and is now unconfirmed.
 
 ## Using it
 
@@ -45,14 +44,15 @@ Headings that differ only in case count as repeated.
 
 A field is refused too if the average mark could be over 50 objects, counting itself. Volunteers'
 marks count as the most that any one of them made, or as one for each hundred if that's more.
+Repeats count here, since this limit is on the time that matching takes.
 
 **The export** has a row for each entry. `#` lines at the top give the offset, the expected number
 of chance matches, and how many groups still await review. A flagged field also gets
 `warning_field_turned_degrees`, from north through east, or `warning_field_stretched_percent`, or
 both. Unsettled groups' entries follow the likeliest reading, and their outcome is `undecided`. A
 match's `chance_probability` is how often a misplaced mark comes as close to a catalog galaxy. An
-entry is at the mean of its members, unless a mark is over 5σ from all its references, as one on a
-galaxy's arm is. Then only the references count.
+entry is at the mean of its members, unless any one mark, or its volunteers' mean, is over 5σ from
+all its references, as one on a galaxy's arm is. Then only the references count.
 
 The export can be loaded as a reference catalog, so its sigmas are kept from 0.001″ to 3600″. Like
 any catalog, it has to be within 40,000 rows and 50 MB. Two files of 20,000 rows never give more
@@ -115,13 +115,37 @@ Partners and groups are as above, and so is all that this doesn't mention.
    matches. The marks' typical sigma, which sets how far the offset is looked for and how large a
    turn matters, is still that of single marks.
 
-These must always hold:
+### Double clicks
+
+A mark is a *repeat* if the same volunteer has an earlier mark in the file, not itself a repeat,
+within half the smaller of their two sigmas. Marks that name no volunteer are never repeats. There's
+no setting. If a field has repeats, Checks says how many, and so does `repeated_clicks` in the
+export's `#` lines.
+
+1. **The earlier mark stands for both,** or the first of them if there are several. A repeat is
+   listed among its entry's marks, and that's all. It counts for nothing in a consensus and its mean,
+   the offset, the chance matches, the readings on offer or withdrawal, nor in an entry's kind,
+   position, sigma, radius, separation or volunteers. The rules above go by the other marks.
+2. **A repeat's only neighbor is its earlier mark,** so it doesn't join two groups. But if that mark
+   has no partner, the repeat's own partners are its neighbors too, since a mark with a partner is
+   never new or unconfirmed without you.
+3. **You can part a repeat from its earlier mark,** by hand or in work that you saved before. It
+   still doesn't count. An entry whose marks are all repeats has no volunteers, and is placed by the
+   marks that they repeat.
+4. **Work that you saved before this rule stays settled.** If leaving repeats out would change the
+   members of a group that you had settled, that field keeps its old offset and groups, in which
+   repeats count. Checks says so, and has a button that leaves them out, as a change of offset does.
+
+### What must always hold
 
 - No entry is new, even one that you settled, unless as many different volunteers as you need marked
   it.
 - Every object is in exactly one entry, and no mark that has a partner is new or unconfirmed without
   you.
-- None of this changes the answers or the export for marks that name no volunteers.
+- Clicking twice gives a volunteer no more weight than clicking once.
+- The rules for volunteers don't change the answers or the export for marks that name none, and
+  those for double clicks don't for files with no repeats.
+- Saved work still opens, and a group that you've settled stays settled.
 
 ### What's proved
 
@@ -208,8 +232,9 @@ The limits on a file's rows, angles and uncertainties are checked as it's read.
 - Chance matches are estimated by moving each mark 10 to 20σ and counting how often it still lands
   on a galaxy. The figure covers every mark within your limit of a partner, including those under
   review, and doesn't change with your decisions.
-- Marks that are no consensus each count in the chance matches, as they do with no volunteers. So one
-  double click makes all of that galaxy's marks count, and sends it to review.
+- Marks that are no consensus each count in the chance matches, as they do with no volunteers. So a
+  second click that's too far off to be a repeat makes all of that galaxy's marks count, and sends it
+  to review.
 - A close-up names up to a dozen objects, and a galaxy's volunteers count as one. With more, all the
   marks share one label, and with a dozen catalog galaxies there are none.
 - A decision belongs to a group's exact members. If another offset changes them, it asks again. The
