@@ -118,7 +118,7 @@ pub fn Finder.within(self, position: Position, distance: Int) -> List<Size> {
 }
 
 // A strip of latitude goes all the way round the sky, so the wrap needs no special care.
-fn Finder.strip(self, position: Position, half_width: Int) -> (Size, Size) {
+pub fn Finder.strip(self, position: Position, half_width: Int) -> (Size, Size) {
   require half_width >= 0
   claim result.0 <= result.1 <= @south_to_north.size
   claim every at, listed in @south_to_north {

@@ -5,6 +5,7 @@ import ./finder { Finder, could_be_one }
 import ./outline { Outline }
 import ./partition { Part, appearances, is_ascending }
 import ./plane { Plane, Point }
+import ./repeats { Repeats, are_the_repeats }
 import ./sky { Position }
 import ./source { Source }
 
@@ -21,6 +22,7 @@ pub type Survey {
   pub readonly aligned: List<Source>,
   // The references that each mark could be of, by the rule in `is_partner`.
   pub readonly partners: List<List<Size>>,
+  pub readonly repeats: Repeats,
   // The first mark of each one's chain. Only the marks of one chain can be a consensus.
   pub readonly chains: List<Size>,
   // Sources are in one group if a chain of neighbors joins them.
@@ -34,6 +36,7 @@ pub type Survey {
   // The offset changes no reference.
   claim every id, each in @sources { each.is_mark() or @aligned[id] == each }
   claim are_the_partners(@partners, @sources, @aligned)
+  claim are_the_repeats(@repeats, @sources)
   claim are_the_chains(@chains, @sources)
   // Every source is in exactly one group.
   claim every id in 0..@sources.size { appearances(@groups, id) == 1 }
@@ -134,10 +137,11 @@ pub fn Survey.new(
 
   references = Finder(sources, :reference)
   partners = List.filled_by(sources.size, id => partners_of(sources[id], aligned[id], references))
+  repeated = repeats.find(sources)
   chains = consensus.chains(sources)
   groups = gather(sources, aligned, partners, chains)
   outline = Outline.around(sources.filter(it => not it.is_mark()).map(it => it.position))
-  Survey { sources, aligned, partners, chains, groups, footing, outline, offset_error }
+  Survey { sources, aligned, partners, repeats: repeated, chains, groups, footing, outline, offset_error }
 }
 
 fn align(mark: Source, chart: Plane, offset: Point, offset_error: OffsetError) -> Source {

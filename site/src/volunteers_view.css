@@ -9,3 +9,4 @@
 
 label { display: flex; align-items: center; gap: 0.75rem; margin: 0; }
 input { width: 5rem; }
+.repeats { flex-basis: 100%; }
