@@ -110,7 +110,12 @@ pub fn to_csv(survey: Survey, all: [Galaxy], notes: Notes) -> Text {
   }
 
   needed = if has_volunteers { "# volunteers_needed = {notes.needed}\n" } else { "" }
-  repeated = if survey.repeats.is_empty() { "" } else { "# repeated_clicks = {survey.repeats.size}\n" }
+  repeated = if survey.repeats.is_empty() {
+    ""
+  } else {
+    "# repeated_clicks = {survey.repeats.size}\n"
+  }
+
   preamble(notes) + needed + repeated + warnings(notes.distortion) + out.take_text()
 }
 

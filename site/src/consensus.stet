@@ -3,6 +3,7 @@ import graph { UnionFind }
 import ./finder { Finder, could_be_one }
 import ./partition { Part }
 import ./plane
+import ./repeats { Repeats }
 import ./sky
 import ./source { Source }
 
@@ -13,21 +14,26 @@ const agreeing_sigmas = 4
 pub type Needed = Int where 1 <= it <= 100, "Give from 1 to 100 volunteers."
 
 // For each source, the first of the marks that a chain of "could be one" joins it to. A chain goes
-// from mark to mark, so no offset changes it, and a reference is in one of its own.
-pub fn chains(sources: [Source]) -> List<Size> {
-  claim are_the_chains(result, sources)
+// from mark to mark, so no offset changes it. A reference is in one of its own, and so is a repeat
+// that's left out.
+pub fn chains(sources: [Source], left_out: Repeats = Map()) -> List<Size> {
+  claim are_the_chains(result, sources, left_out)
 
   marks = Finder(sources, :mark)
   var joined = UnionFind.new()
   for id, each in sources {
-    invariant joins_links_below(id, joined, sources) and joins_only_links(joined, sources)
+    invariant joins_links_below(id, joined, sources, left_out)
+      and joins_only_links(joined, sources, left_out)
 
-    if not each.is_mark() { continue }
-    linked = marks.plausible(each, each.position)
-    prove every other: Size { linked.has(other) == are_linked(sources, id, other) }
+    if not each.is_mark() or left_out.has(id) { continue }
+    linked = marks.plausible(each, each.position).filter(other => not left_out.has(other))
+    prove every other: Size {
+      linked.has(other) == are_linked(sources, left_out, id, other)
+    }
 
     for at, other in linked {
-      invariant joins_links_below(id, joined, sources) and joins_only_links(joined, sources)
+      invariant joins_links_below(id, joined, sources, left_out)
+        and joins_only_links(joined, sources, left_out)
       invariant every done in 0..at { are_joined(joined, id, linked[done]) }
 
       _ = joined.union(id, other)
@@ -41,17 +47,22 @@ pub spec fn are_joined(joined: UnionFind, a: Size, b: Size) -> Bool {
   joined.smallest_in_set(a) == joined.smallest_in_set(b)
 }
 
-spec fn joins_links_below(end: Size, joined: UnionFind, sources: [Source]) -> Bool {
+spec fn joins_links_below(
+  end: Size,
+  joined: UnionFind,
+  sources: [Source],
+  left_out: Repeats,
+) -> Bool {
   every a in 0..end {
     every b in 0..sources.size {
-      if are_linked(sources, a, b) { are_joined(joined, a, b) }
+      if are_linked(sources, left_out, a, b) { are_joined(joined, a, b) }
     }
   }
 }
 
-spec fn joins_only_links(joined: UnionFind, sources: [Source]) -> Bool {
+spec fn joins_only_links(joined: UnionFind, sources: [Source], left_out: Repeats) -> Bool {
   every island: Part {
-    if parts_no_link(island, sources) {
+    if parts_no_link(island, sources, left_out) {
       every a in 0..sources.size {
         every b in 0..sources.size {
           if are_joined(joined, a, b) { island.has(a) == island.has(b) }
@@ -62,16 +73,16 @@ spec fn joins_only_links(joined: UnionFind, sources: [Source]) -> Bool {
 }
 
 // Linked marks are in one chain, and there's no way to split a chain without parting two of them.
-pub spec fn are_the_chains(firsts: [Size], sources: [Source]) -> Bool {
+pub spec fn are_the_chains(firsts: [Size], sources: [Source], left_out: Repeats) -> Bool {
   if firsts.size != sources.size { return false }
   takes_in_links = every a in 0..sources.size {
     every b in 0..sources.size {
-      if are_linked(sources, a, b) { firsts[a] == firsts[b] }
+      if are_linked(sources, left_out, a, b) { firsts[a] == firsts[b] }
     }
   }
 
   takes_in_no_more = every island: Part {
-    if parts_no_link(island, sources) {
+    if parts_no_link(island, sources, left_out) {
       every id, first in firsts { island.has(id) == island.has(first) }
     }
   }
@@ -79,17 +90,17 @@ pub spec fn are_the_chains(firsts: [Size], sources: [Source]) -> Bool {
   takes_in_links and takes_in_no_more and every first in firsts { first < sources.size }
 }
 
-pub spec fn are_linked(sources: [Source], a: Size, b: Size) -> Bool {
-  if a >= sources.size or b >= sources.size { return false }
+pub spec fn are_linked(sources: [Source], left_out: Repeats, a: Size, b: Size) -> Bool {
+  if a >= sources.size or b >= sources.size or left_out.has(a) or left_out.has(b) { return false }
   sources[a].is_mark()
     and sources[b].is_mark()
     and could_be_one(sources[a], sources[a].position, sources[b])
 }
 
-pub spec fn parts_no_link(ids: [Size], sources: [Source]) -> Bool {
+pub spec fn parts_no_link(ids: [Size], sources: [Source], left_out: Repeats) -> Bool {
   every a in 0..sources.size {
     every b in 0..sources.size {
-      if are_linked(sources, a, b) { ids.has(a) == ids.has(b) }
+      if are_linked(sources, left_out, a, b) { ids.has(a) == ids.has(b) }
     }
   }
 }
@@ -124,11 +135,6 @@ pub fn are_independent(sources: [Source], marks: [Size]) -> Bool {
 
 pub spec fn are_by_different_volunteers(sources: [Source], marks: [Size]) -> Bool {
   marks.size <= 1 or every at in 0..marks.size { is_first_of_its_volunteer(sources, marks, at) }
-}
-
-// Marks that name no volunteers can't confirm each other, and needn't.
-pub fn are_enough(sources: [Source], marks: [Size], needed: Needed) -> Bool {
-  marks.all(id => sources[id].volunteer is none) or volunteers(sources, marks) >= needed
 }
 
 // How many different volunteers these sources name.

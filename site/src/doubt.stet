@@ -20,12 +20,11 @@ pub table Doubt | title: Str             | explanation: Str {
 // A group is clear if it's a reference that nobody marked, or a consensus, as a lone mark is. That
 // has to be within `sure_sigmas` of the group's one reference, or else have no reason to wait.
 pub fn is_clear(survey: Survey, group: [Size], sure_sigmas: F64, needed: Needed) -> Bool {
-  (marks, references) = (survey.marks_in(group), survey.references_in(group))
+  (marks, references) = (survey.counted_marks(group), survey.references_in(group))
   if marks.is_empty() { return references.size == 1 }
   if not survey.is_consensus(marks) { return false }
   match references[..] {
-    [] => not consensus.are_enough(survey.sources, marks, needed)
-      or reason_to_wait(survey, marks) is none
+    [] => not survey.are_enough(marks, needed) or reason_to_wait(survey, marks) is none
     [only] => survey.mean_sigmas(marks, only) <= sure_sigmas
     else => false
   }
@@ -44,7 +43,7 @@ fn reason_to_wait(survey: Survey, marks: [Size]) -> Doubt? {
 
 // What's doubtful about a group that isn't clear.
 pub fn about(survey: Survey, group: [Size], sure_sigmas: F64) -> Doubt {
-  (marks, references) = (survey.marks_in(group), survey.references_in(group))
+  (marks, references) = (survey.counted_marks(group), survey.references_in(group))
   is_consensus = survey.is_consensus(marks)
   if is_consensus and references.is_empty() and reason_to_wait(survey, marks) is some(reason) {
     return reason

@@ -43,12 +43,14 @@ pub fn entries(
   // Every input object appears in exactly one entry.
   claim every id in 0..survey.sources.size { times_listed(result, id) == 1 }
 
-  // No galaxy is new on the word of too few volunteers, whoever decided it.
+  // No galaxy is new on the word of too few volunteers, whoever decided it. A repeat is nobody's
+  // word.
   claim every entry in result {
     if entry.outcome == :new {
       every id in entry.members {
         survey.sources.get(id)?.volunteer is none
-          or head_count(survey.sources, entry.members) >= needed
+          or head_count(survey.sources, entry.members.filter(it => not survey.repeats.has(it)))
+            >= needed
       }
     }
   }
@@ -93,12 +95,12 @@ spec fn is_decided(group: Part, decisions: Decisions) -> Bool {
 }
 
 spec fn stand_alone(survey: Survey, ids: [Size]) -> Bool {
-  is_cut_off(ids, survey.sources, survey.aligned)
+  is_cut_off(ids, survey.sources, survey.aligned, survey.repeats)
 }
 
-// What's called new or unconfirmed is one consensus. None of its marks has a plausible partner
-// anywhere in the catalog, and no other mark could be a repeat of one. If it's new, its galaxy
-// would have been found if it were there.
+// What's called new or unconfirmed is one consensus and its repeats. None of those has a plausible
+// partner anywhere in the catalog, or any other neighbor. If it's new, its galaxy would have been
+// found if it were there.
 spec fn is_new_only_if_alone(survey: Survey, entry: Entry) -> Bool {
   if entry.outcome is not :new | :unconfirmed { return true }
   have_no_partner = every id in entry.members {
@@ -107,11 +109,12 @@ spec fn is_new_only_if_alone(survey: Survey, entry: Entry) -> Bool {
       and not has_plausible_partner(survey.sources, survey.sources[id], survey.aligned[id])
   }
 
+  marks = survey.counted(entry.members)
   have_no_partner
     and stand_alone(survey, entry.members)
-    and is_one_consensus(survey, entry.members)
+    and is_one_consensus(survey, marks)
     and (entry.outcome != :new
-      or would_have_found_its_galaxy(survey, mean_of(survey, entry.members).position))
+      or would_have_found_its_galaxy(survey, mean_of(survey, marks).position))
 }
 
 spec fn is_one_consensus(survey: Survey, marks: [Size]) -> Bool {
@@ -135,7 +138,7 @@ spec fn would_have_found_its_galaxy(survey: Survey, position: sky.Position) -> B
 // neighbor.
 spec fn is_known_only_if_close(survey: Survey, sure_sigmas: F64, entry: Entry) -> Bool {
   if entry.outcome != :known { return true }
-  marks = survey.marks_in(entry.members)
+  marks = survey.counted_marks(entry.members)
   [galaxy] = survey.references_in(entry.members) else return false
   survey.groups.has(entry.members)
     and stand_alone(survey, entry.members)
@@ -211,7 +214,7 @@ spec fn lets_a_consensus_through(
 spec fn is_a_clear_group(survey: Survey, sure_sigmas: F64, needed: Needed, group: [Size]) -> Bool {
   opaque
 
-  (marks, references) = (survey.marks_in(group), survey.references_in(group))
+  (marks, references) = (survey.counted_marks(group), survey.references_in(group))
   if marks.is_empty() { return references.size == 1 }
   is_one_consensus(survey, marks) and match references[..] {
     [] => are_too_few(survey, needed, marks)
@@ -223,11 +226,12 @@ spec fn is_a_clear_group(survey: Survey, sure_sigmas: F64, needed: Needed, group
 
 spec fn are_too_few(survey: Survey, needed: Needed, ids: [Size]) -> Bool {
   are_named = any id in ids { survey.sources.get(id)?.volunteer is not none }
-  are_named and head_count(survey.sources, ids) < needed
+  are_named and head_count(survey.sources, survey.counted(ids)) < needed
 }
 
 spec fn are_neighbors(survey: Survey, a: Size, b: Size) -> Bool {
-  leads_to(survey.sources, survey.aligned, a, b) or leads_to(survey.sources, survey.aligned, b, a)
+  leads_to(survey.sources, survey.aligned, survey.repeats, a, b)
+    or leads_to(survey.sources, survey.aligned, survey.repeats, b, a)
 }
 
 proof fn what_is_beyond_doubt_is_a_clear_group(
@@ -244,7 +248,7 @@ proof fn what_is_beyond_doubt_is_a_clear_group(
     and is_a_clear_group(survey, sure_sigmas, needed, survey.groups[group])
 
   members = survey.groups[group]
-  prove is_cut_off(ids, survey.sources, survey.aligned)
+  prove stand_alone(survey, ids)
   prove every member in members { ids.has(member) }
   prove every each in ids { members.has(each) }
   prove members[0] == ids[0]
@@ -274,7 +278,7 @@ proof fn a_clear_group_is_sound(survey: Survey, sure_sigmas: F64, needed: Needed
     prove every id in members {
       if not survey.partners[id].is_empty() {
         is_partner(survey.sources, survey.aligned, id, survey.partners[id][0])
-          and leads_to(survey.sources, survey.aligned, id, survey.partners[id][0])
+          and leads_to(survey.sources, survey.aligned, survey.repeats, id, survey.partners[id][0])
       }
     }
 
@@ -299,7 +303,10 @@ spec fn is_labeled_rightly(survey: Survey, needed: Needed, entry: Entry) -> Bool
   has_mark = any id in entry.members { survey.sources[id].side == :mark }
   has_reference = any id in entry.members { survey.sources[id].side == :reference }
   is_doubled = survey.references_in(entry.members).size > 1
-    or not consensus.are_by_different_volunteers(survey.sources, survey.marks_in(entry.members))
+    or not consensus.are_by_different_volunteers(
+      survey.sources,
+      survey.counted_marks(entry.members),
+    )
   is_kind_right = match entry.kind {
     :unmatched => not is_doubled and has_mark != has_reference
     :matched => not is_doubled and has_mark and has_reference
@@ -418,9 +425,8 @@ fn decision_on(members: Part, decisions: Decisions) -> Reading? {
 fn entry(survey: Survey, group: Size, members: Part, standing: Standing, needed: Needed) -> Entry {
   claim if not members.is_empty() { is_labeled_rightly(survey, needed, result) }
 
-  marks = survey.marks_in(members)
-  references = survey.references_in(members).size
-  kind = kind_of(consensus.are_independent(survey.sources, marks), marks.size, references)
+  are_independent = consensus.are_independent(survey.sources, survey.counted_marks(members))
+  kind = kind_of(are_independent, survey.marks_in(members).size, survey.references_in(members).size)
   outcome = if standing == :pending {
     Outcome.undecided
   } else {
@@ -442,5 +448,5 @@ pub fn outcome_of(survey: Survey, members: Part, needed: Needed) -> Outcome {
   marks = members.count(id => survey.sources[id].is_mark())
   if marks == 0 { return :unmarked }
   if marks < members.size { return :known }
-  if consensus.are_enough(survey.sources, members, needed) { :new } else { :unconfirmed }
+  if survey.are_enough(members, needed) { :new } else { :unconfirmed }
 }

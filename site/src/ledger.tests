@@ -105,3 +105,35 @@ test "it's the mean that has to be inside the outline" {
   marks = [mark_by("a", "A", 0.0, north: north - 1.0), mark_by("b", "B", 0.0, north: north + 1.0)]
   expect described(surveyed(marks + far_corners))[0] == "A+B unmatched {outcome}"
 }
+
+test "a repeat is in its earlier mark's entry, and makes it neither a doubt nor a blend" {
+  twice = [mark_by("a", "A", 0.0), mark_by("a", "Again", 0.4)]
+  expect described(surveyed(twice)) == ["A+Again unmatched unconfirmed"]
+  expect described(surveyed(twice + [reference("R", 0.0)])) == ["A+Again+R matched known"]
+}
+
+// Two marks could be one up to 7.07 arcseconds apart, and a mark and a reference up to 5.83.
+test "a repeat doesn't join its earlier mark to another mark, or to a second catalog galaxy" {
+  twice = [mark_by("a", "A", 0.0), mark_by("a", "Again", 0.4)]
+  expect described(surveyed(twice + [mark_by("b", "B", 7.3)]))
+    == ["A+Again unmatched unconfirmed", "B unmatched unconfirmed"]
+  expect described(surveyed(twice + [reference("R", 0.0), reference("S", 6.0)]))
+    == ["A+Again+R matched known", "S unmatched unmarked"]
+}
+
+test "a repeat that has a partner isn't new or unconfirmed by itself, though its earlier mark has none" {
+  survey = surveyed(
+    [mark_by("a", "A", 0.0), mark_by("a", "Again", 0.4), reference("R", 6.0)] + far_corners
+  )
+  expect described(survey, needed: each(1, 2))[..2]
+    == ["A+Again unmatched undecided", "R unmatched undecided"]
+}
+
+test "repeats that are parted from their earlier marks stay there, and confirm nothing" {
+  survey = surveyed(round("", 0.0) + [mark_by("a", "A", 0.0), mark_by("c", "C", 0.0, north: -1.0)])
+  expect described(
+    survey,
+    decisions: decided([0, 1, 2, 3, 4, 5, 6], [0, 0, 0, 0, 0, 1, 1]),
+    needed: each(1, 2),
+  ) == ["a+b+c+d+e unmatched new", "A+C unmatched unconfirmed"]
+}

@@ -8,7 +8,16 @@ import ./source { Source }
 import ./survey { Footing, Survey }
 
 // A source on the sheet, in arcseconds.
-data Dot { is_mark: Bool, east: F64, north: F64, sigma: F64, radius: F64, volunteer: Int? = none }
+// `repeat_of` is the place of the earlier mark that stands for it.
+data Dot {
+  is_mark: Bool,
+  east: F64,
+  north: F64,
+  sigma: F64,
+  radius: F64,
+  volunteer: Int? = none,
+  repeat_of: Size? = none,
+}
 
 fn apart(a: Dot, b: Dot) -> F64 { (a.east - b.east).hypot(a.north - b.north) }
 
@@ -21,9 +30,40 @@ fn unshifted(dot: Dot, offset: Point) -> Dot {
   Dot { ..dot, east: dot.east - offset.east, north: dot.north - offset.north }
 }
 
-fn leads_to(dots: [Dot], offset: Point, a: Dot, b: Dot) -> Bool {
+fn with_repeats_found(dots: [Dot]) -> List<Dot> {
+  var done = List<Dot>()
+  for dot in dots {
+    repeat_of = done.find_where(earlier => {
+      dot.volunteer is not none
+        and earlier.volunteer == dot.volunteer
+        and earlier.repeat_of is none
+        and apart(earlier, dot) <= min(earlier.sigma, dot.sigma) / 2.0
+    })
+
+    done.push(Dot { ..dot, repeat_of })
+  }
+
+  done
+}
+
+fn leads_to(dots: [Dot], offset: Point, from: Size, to: Size) -> Bool {
+  (a, b) = (dots[from], dots[to])
   if not a.is_mark { return false }
-  if b.is_mark { return is_plausible(a, b) }
+  if a.repeat_of is some(earlier) {
+    return to == earlier
+      or (is_partner(dots, offset, a, b)
+        and not dots.any(it => is_partner(dots, offset, dots[earlier], it)))
+  }
+
+  if b.is_mark {
+    b.repeat_of is none and is_plausible(a, b)
+  } else {
+    is_partner(dots, offset, a, b)
+  }
+}
+
+fn is_partner(dots: [Dot], offset: Point, a: Dot, b: Dot) -> Bool {
+  if b.is_mark { return false }
   has_partner = dots.any(it => not it.is_mark and is_plausible(unshifted(a, offset), it))
   is_plausible(if has_partner { unshifted(a, offset) } else { a }, b)
 }
@@ -31,12 +71,10 @@ fn leads_to(dots: [Dot], offset: Point, a: Dot, b: Dot) -> Bool {
 fn group_of(dots: [Dot], offset: Point, start: Size) -> List<Size> {
   var group: List<Size> = [start], done = 0
   while done < group.size {
-    here = dots[group[done]]
-    for id, other in dots {
+    here = group[done]
+    for id in 0..dots.size {
       if group.has(id) { continue }
-      if leads_to(dots, offset, here, other) or leads_to(dots, offset, other, here) {
-        group.push(id)
-      }
+      if leads_to(dots, offset, here, id) or leads_to(dots, offset, id, here) { group.push(id) }
     }
 
     done += 1
@@ -49,7 +87,9 @@ fn group_of(dots: [Dot], offset: Point, start: Size) -> List<Size> {
 // edge of a rule. `slack` moves those edges out by this many arcseconds.
 data Settings { offset: Point, footing: Footing, limit: F64, needed: Int, slack: F64 = 0.0 }
 
-fn heads(marks: [Dot]) -> Int { Set.of(marks.map(it => it.volunteer)).size }
+fn counted(marks: [Dot]) -> List<Dot> { marks.filter(it => it.repeat_of is none) }
+
+fn heads(marks: [Dot]) -> Int { Set.of(counted(marks).map(it => it.volunteer)).size }
 
 fn are_too_few(marks: [Dot], needed: Int) -> Bool {
   marks[0].volunteer is not none and heads(marks) < needed
@@ -58,7 +98,7 @@ fn are_too_few(marks: [Dot], needed: Int) -> Bool {
 fn verdict_on(dots: [Dot], galaxy: [Size], needed: Int) -> Text {
   marks = galaxy.map(id => dots[id]).filter(it => it.is_mark)
   references = galaxy.size - marks.size
-  kind = if references > 1 or heads(marks) < marks.size {
+  kind = if references > 1 or heads(marks) < counted(marks).size {
     "blend"
   } else if references == 1 and marks.size > 0 {
     "matched"
@@ -92,7 +132,7 @@ fn consensus_of(marks: [Dot], slack: F64) -> Dot? {
 }
 
 fn is_clear(dots: [Dot], group: [Size], chosen: Settings) -> Bool {
-  members = group.map(id => unshifted(dots[id], chosen.offset))
+  members = counted(group.map(id => unshifted(dots[id], chosen.offset)))
   (marks, references) = (members.filter(it => it.is_mark), members.filter(it => not it.is_mark))
   if marks.is_empty() { return true }
   slack = if marks.size == 1 { 0.0 } else { chosen.slack }
@@ -211,7 +251,56 @@ test "so are they when the marks name their volunteers" (
   compare(dots + far_corners[..corner_count], few, chosen, anywhere)
 }
 
-fn compare(dots: [Dot], few: Few, chosen: Settings, anywhere: Position) {
+type Place = Int where 0 <= it <= 9
+type Slip = Int where -3 <= it <= 3
+
+// Another click beside one of the marks, by its volunteer, with a sigma and radius of its own.
+data Click { beside: Place, slip: Slip, sorted: Sorted }
+type Clicks = List<Click> where 1 <= it.size <= 5
+
+test "and when volunteers click again, on the spot or a little way off" (
+  few: Few,
+  clicks: Clicks,
+  volunteers: VolunteerCount,
+  needed: Needed,
+  east: Shift,
+  limit: Limit,
+  anywhere: Position,
+) {
+  var all: List<Sorted> = copy few
+  var dots = List.filled_by(few.size, id => {
+    sketch = few[id].sketch
+    closer = Sketch { ..sketch, east: sketch.east / 2, north: sketch.north / 2 }
+    Dot { ..dot_of(closer), volunteer: if sketch.side == :mark { id % volunteers } else { none } }
+  })
+
+  for click in clicks {
+    marks = dots.filter(it => it.is_mark)
+    if marks.is_empty() { break }
+    (first, own) = (marks[click.beside % marks.size], dot_of(click.sorted.sketch))
+    dots.push(Dot {
+      ..first,
+      east: first.east + F64(click.slip) / 4.0,
+      sigma: own.sigma,
+      radius: own.radius,
+    })
+
+    all.push(click.sorted)
+  }
+
+  chosen = Settings {
+    offset: Point { east: F64(east / 3) },
+    footing: :firm,
+    limit: F64(limit),
+    needed,
+    slack: 0.005,
+  }
+
+  compare(dots + far_corners, all, chosen, anywhere)
+}
+
+fn compare(put: [Dot], few: [Sorted], chosen: Settings, anywhere: Position) {
+  dots = with_repeats_found(put)
   center = each(
     anywhere,
     Position { ra: 0, dec: 60 * sky.degree },

@@ -27,6 +27,16 @@ pub fn offered(survey: Survey, group: [Size], doubt: Doubt?) -> List<Reading> {
   claim not result.is_empty()
   claim every reading in result { reading.size == group.size }
 
+  // A repeat has no say, and goes where its earlier mark does.
+  counted = survey.counted(group)
+  places = Map.of(List.filled_by(counted.size, place => place), place => (counted[place], place))
+  readings_of(survey, counted, doubt)
+    .map(reading => group.map(id => reading[places[survey.stand_in(id)]]))
+}
+
+fn readings_of(survey: Survey, group: [Size], doubt: Doubt?) -> List<Reading> {
+  claim not result.is_empty()
+
   together: Reading = List.filled(group.size, 0)
   apart: Reading = List.filled_by(group.size, place => place)
   var readings = List<Reading>()

@@ -65,3 +65,11 @@ test "with honest scatter, two galaxies that everyone marked get nearly all of t
   expect first.bytes.all(digit => digit is '0' | '1')
   expect first.bytes[..200].chunks(2).list().count(pair => pair == "01".bytes) >= 95
 }
+
+test "repeats change no reading, and go with their earlier marks even if they're nearer" {
+  marks = round("", 0.0) + round("", 6.0)
+  again = [mark_by("b", "Again", 0.0, north: 0.6), mark_by("d", "Again", 6.6)]
+  listed = [reference("R", 0.0), reference("S", 6.0)][..each(0, 1, 2)]
+  expect readings_in(marks + listed + again)
+    == readings_in(marks + listed).map(it => "{it}{Char(it[1])}{Char(it[8])}")
+}

@@ -1,6 +1,6 @@
 // Lays the marks over the catalog, and gathers the sources that could be of the same galaxies.
 import graph { UnionFind }
-import ./consensus { are_joined, are_the_chains }
+import ./consensus { Needed, are_joined, are_the_chains }
 import ./finder { Finder, could_be_one }
 import ./outline { Outline }
 import ./partition { Part, appearances, is_ascending }
@@ -37,7 +37,7 @@ pub type Survey {
   claim every id, each in @sources { each.is_mark() or @aligned[id] == each }
   claim are_the_partners(@partners, @sources, @aligned)
   claim are_the_repeats(@repeats, @sources)
-  claim are_the_chains(@chains, @sources)
+  claim are_the_chains(@chains, @sources, @repeats)
   // Every source is in exactly one group.
   claim every id in 0..@sources.size { appearances(@groups, id) == 1 }
   claim every group in @groups {
@@ -46,9 +46,9 @@ pub type Survey {
   // A group is always listed in the same order, since a decision is kept under that list.
   claim every group in @groups { not group.is_empty() and is_ascending(group) }
   // Nothing in a group has a neighbor outside it.
-  claim every group in @groups { is_cut_off(group, @sources, @aligned) }
+  claim every group in @groups { is_cut_off(group, @sources, @aligned, @repeats) }
   // And no group takes in more than that needs.
-  claim every group in @groups { is_one_piece(group, @sources, @aligned) }
+  claim every group in @groups { is_one_piece(group, @sources, @aligned, @repeats) }
   // No mark's plausible partners are overlooked.
   claim every id, mark in @sources {
     if mark.is_mark() and has_plausible_partner(@sources, mark, @aligned[id]) {
@@ -76,27 +76,49 @@ spec fn are_the_partners(partners: [List<Size>], sources: [Source], aligned: [So
   }
 }
 
-// A mark's neighbors are its partners, and the marks that it could be a repeat of. Two references
-// are never neighbors.
-pub spec fn leads_to(sources: [Source], aligned: [Source], id: Size, other: Size) -> Bool {
+// A mark's neighbors are its partners, and the marks that it could be. Two references are never
+// neighbors. A repeat follows its earlier mark, and leads nowhere else unless it has a partner and
+// that mark has none.
+pub spec fn leads_to(
+  sources: [Source],
+  aligned: [Source],
+  followers: Repeats,
+  id: Size,
+  other: Size,
+) -> Bool {
   if id >= sources.size or other >= sources.size or not sources[id].is_mark() { return false }
+  if followers.get(id) is some(earlier) {
+    is_stranded = every each in 0..sources.size { not is_partner(sources, aligned, earlier, each) }
+    return other == earlier or (is_stranded and is_partner(sources, aligned, id, other))
+  }
+
   if not sources[other].is_mark() { return is_partner(sources, aligned, id, other) }
-  could_be_one(sources[id], sources[id].position, sources[other])
+  not followers.has(other) and could_be_one(sources[id], sources[id].position, sources[other])
 }
 
 // Whether none of these sources has a neighbor among the rest.
-pub spec fn is_cut_off(ids: [Size], sources: [Source], aligned: [Source]) -> Bool {
+pub spec fn is_cut_off(
+  ids: [Size],
+  sources: [Source],
+  aligned: [Source],
+  followers: Repeats,
+) -> Bool {
   every a in 0..sources.size {
     every b in 0..sources.size {
-      if leads_to(sources, aligned, a, b) { ids.has(a) == ids.has(b) }
+      if leads_to(sources, aligned, followers, a, b) { ids.has(a) == ids.has(b) }
     }
   }
 }
 
 // Whether every way of splitting these sources would part two neighbors.
-pub spec fn is_one_piece(ids: [Size], sources: [Source], aligned: [Source]) -> Bool {
+pub spec fn is_one_piece(
+  ids: [Size],
+  sources: [Source],
+  aligned: [Source],
+  followers: Repeats,
+) -> Bool {
   every island: Part {
-    if is_cut_off(island, sources, aligned) {
+    if is_cut_off(island, sources, aligned, followers) {
       every a in ids {
         every b in ids { island.has(a) == island.has(b) }
       }
@@ -138,10 +160,20 @@ pub fn Survey.new(
   references = Finder(sources, :reference)
   partners = List.filled_by(sources.size, id => partners_of(sources[id], aligned[id], references))
   repeated = repeats.find(sources)
-  chains = consensus.chains(sources)
-  groups = gather(sources, aligned, partners, chains)
+  chains = consensus.chains(sources, left_out: repeated)
+  groups = gather(sources, aligned, repeated, partners, chains)
   outline = Outline.around(sources.filter(it => not it.is_mark()).map(it => it.position))
-  Survey { sources, aligned, partners, repeats: repeated, chains, groups, footing, outline, offset_error }
+  Survey {
+    sources,
+    aligned,
+    partners,
+    repeats: repeated,
+    chains,
+    groups,
+    footing,
+    outline,
+    offset_error,
+  }
 }
 
 fn align(mark: Source, chart: Plane, offset: Point, offset_error: OffsetError) -> Source {
@@ -185,37 +217,44 @@ fn partners_of(mark: Source, aligned: Source, references: Finder) -> List<Size> 
 fn gather(
   sources: [Source],
   aligned: [Source],
+  followers: Repeats,
   partners: [List<Size>],
   chains: [Size],
 ) -> List<Part> {
   proved require partners.size == sources.size and are_the_partners(partners, sources, aligned)
-  proved require are_the_chains(chains, sources)
+  proved require are_the_chains(chains, sources, followers)
   claim every id in 0..sources.size { appearances(result, id) == 1 }
   claim every group in result {
     every id in group { id < sources.size }
   }
 
   claim every group in result { not group.is_empty() and is_ascending(group) }
-  claim every group in result { is_cut_off(group, sources, aligned) }
-  claim every group in result { is_one_piece(group, sources, aligned) }
+  claim every group in result { is_cut_off(group, sources, aligned, followers) }
+  claim every group in result { is_one_piece(group, sources, aligned, followers) }
 
   var joined = UnionFind.new()
   for id, each in sources {
-    invariant joins_neighbors_below(id, joined, sources, aligned, chains)
-    invariant joins_only_neighbors(joined, sources, aligned)
+    invariant joins_neighbors_below(id, joined, sources, aligned, followers, chains)
+    invariant joins_only_neighbors(joined, sources, aligned, followers)
 
     if not each.is_mark() { continue }
-    neighbors = partners[id] + [chains[id]]
+    direct: List<Size> = match followers.get(id) {
+      none => partners[id]
+      some(earlier) if partners[earlier].is_empty() => partners[id] + [earlier]
+      some(earlier) => [earlier]
+    }
+
+    neighbors = direct + [chains[id]]
     prove every island: Part {
-      if is_cut_off(island, sources, aligned) {
-        consensus.parts_no_link(island, sources)
+      if is_cut_off(island, sources, aligned, followers) {
+        consensus.parts_no_link(island, sources, followers)
           and every other in neighbors { island.has(id) == island.has(other) }
       }
     }
 
     for at, other in neighbors {
-      invariant joins_neighbors_below(id, joined, sources, aligned, chains)
-      invariant joins_only_neighbors(joined, sources, aligned)
+      invariant joins_neighbors_below(id, joined, sources, aligned, followers, chains)
+      invariant joins_only_neighbors(joined, sources, aligned, followers)
       invariant every done in 0..at { are_joined(joined, id, neighbors[done]) }
 
       _ = joined.union(id, other)
@@ -232,20 +271,27 @@ spec fn joins_neighbors_below(
   joined: UnionFind,
   sources: [Source],
   aligned: [Source],
+  followers: Repeats,
   chains: [Size],
 ) -> Bool {
   every a in 0..end {
     is_in_its_chain =
       sources.get(a)?.side != :mark or (a < chains.size and are_joined(joined, a, chains[a]))
     is_in_its_chain and every b in 0..sources.size {
-      if is_partner(sources, aligned, a, b) { are_joined(joined, a, b) }
+      is_direct = followers.has(a) or not sources[b].is_mark()
+      if is_direct and leads_to(sources, aligned, followers, a, b) { are_joined(joined, a, b) }
     }
   }
 }
 
-spec fn joins_only_neighbors(joined: UnionFind, sources: [Source], aligned: [Source]) -> Bool {
+spec fn joins_only_neighbors(
+  joined: UnionFind,
+  sources: [Source],
+  aligned: [Source],
+  followers: Repeats,
+) -> Bool {
   every island: Part {
-    if is_cut_off(island, sources, aligned) {
+    if is_cut_off(island, sources, aligned, followers) {
       every a in 0..sources.size {
         every b in 0..sources.size {
           if are_joined(joined, a, b) { island.has(a) == island.has(b) }
@@ -269,7 +315,33 @@ pub fn Survey.references_in(self, part: [Size]) -> List<Size> {
   part.filter(id => not @sources[id].is_mark())
 }
 
-// Whether the marks of a group are just one consensus.
+// These sources, apart from the repeats.
+pub fn Survey.counted(self, part: [Size]) -> List<Size> {
+  claim never panics
+
+  part.filter(id => not @repeats.has(id))
+}
+
+pub fn Survey.counted_marks(self, part: [Size]) -> List<Size> {
+  require part.all(id => id < @sources.size)
+  claim never panics
+
+  @marks_in(@counted(part))
+}
+
+// The source itself, unless it's a repeat.
+pub fn Survey.stand_in(self, id: Size) -> Size { @repeats.get(id) else id }
+
+pub fn Survey.volunteers(self, part: [Size]) -> Size {
+  consensus.volunteers(@sources, @counted(part))
+}
+
+// Marks that name no volunteers can't confirm each other, and needn't.
+pub fn Survey.are_enough(self, marks: [Size], needed: Needed) -> Bool {
+  marks.all(id => @sources[id].volunteer is none) or @volunteers(marks) >= needed
+}
+
+// Whether the counted marks of a group are just one consensus.
 pub fn Survey.is_consensus(self, marks: [Size]) -> Bool {
   marks.all(id => @chains[id] == @chains[marks[0]]) and consensus.agree(@sources, marks)
 }
