@@ -19,6 +19,7 @@ pub view ByHand(members: Part) {
           <span>
             {member.name} <small>" ± {wording.arcseconds(sky.in_arcseconds(member.sigma))}"</small>
             if member.volunteer is some(name) { <small>" by {name}"</small> }
+            if session.survey.repeats.has(id) { <small>", a repeat"</small> }
           </span>
           <select
             aria-label="Galaxy of {member.name}"

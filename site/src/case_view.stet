@@ -12,19 +12,23 @@ import ./wording
 
 pub view CaseView(case: Case) {
   live galaxies = partition.by_label(case.members, review.chosen)
-  live is_decidable = case.members.size > 1 or case.standing != :automatic
+  live counted = session.survey.counted(case.members).size
+  live is_decidable = @counted > 1 or case.standing != :automatic
 
   <Heading case={case}/>
   <div class="body" key={case.members}>
     <CloseUp members={case.members} galaxies={@galaxies} shows_shift={case.doubt == :unshifted}/>
     <p class="explanation">{explanation(case)}</p>
+    if @counted < case.members.size {
+      <p class="explanation">"{(case.members.size - @counted).with_noun("repeated click isn't", "repeated clicks aren't")} counted."</p>
+    }
     if @is_decidable {
       <fieldset aria-label="What is it?">
         for place, each in review.offered key place { <Choice case={case} offer={each}/> }
         if not review.offered.has(review.proposed) { <Choice case={case} offer={review.proposed}/> }
       </fieldset>
     }
-    if case.members.size > 2 { <ByHand members={case.members}/> }
+    if @counted > 2 { <ByHand members={case.members}/> }
   </div>
   if @is_decidable { <Actions case={case}/> }
 }
@@ -39,7 +43,7 @@ fn title(case: Case) -> Text {
 
 fn explanation(case: Case) -> Text {
   if case.doubt is some(doubt) { return doubt.explanation }
-  are_several = session.survey.marks_in(case.members).size > 1
+  are_several = session.survey.counted_marks(case.members).size > 1
   marked = if are_several { "these marks" } else { "this mark" }
   match ledger.outcome_of(session.survey, case.members, session.needed) {
     :known if are_several => "The volunteers agree, their mean is within your limit of the galaxy, and nothing else is close."
@@ -58,7 +62,7 @@ view Heading(case: Case) {
     </button>
     <hgroup>
       <h2>{title(case)}</h2>
-      <p>{wording.position(session.survey.center(case.members).0)}</p>
+      <p>{wording.position(session.survey.center(session.survey.measured(case.members)).0)}</p>
     </hgroup>
     if review.queue.find(case.group) is some(place) {
       <button

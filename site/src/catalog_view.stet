@@ -2,7 +2,6 @@
 import fields
 import extra/data_table
 import ./combined { Galaxy }
-import ./consensus
 import ./describing
 import ./review
 import ./session
@@ -41,7 +40,7 @@ fn row_of(galaxy: Galaxy) -> Row {
     ra: galaxy.position.ra,
     dec: galaxy.position.dec,
     sigmas: galaxy.fit?.sigmas,
-    volunteers: consensus.volunteers(survey.sources, entry.members),
+    volunteers: survey.volunteers(entry.members),
   }
 }
 

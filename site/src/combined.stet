@@ -43,7 +43,8 @@ pub fn galaxies(survey: Survey, entries: [Entry], trials: Trials) -> List<Galaxy
 
 // A galaxy is named for its first member, so that deciding about others doesn't rename it.
 fn galaxy(survey: Survey, entry: Entry, trials: Trials) -> Galaxy {
-  locators = locators_of(survey, entry.members)
+  members = survey.measured(entry.members)
+  locators = locators_of(survey, members)
   (position, error) = if entry.kind == :blend and locators.size > 1 {
     blend_center(survey, locators)
   } else {
@@ -51,7 +52,7 @@ fn galaxy(survey: Survey, entry: Entry, trials: Trials) -> Galaxy {
   }
 
   fit: Fit? = if entry.kind == :matched {
-    fit_of(survey, survey.marks_in(entry.members), survey.references_in(entry.members)[0], trials)
+    fit_of(survey, survey.marks_in(members), survey.references_in(members)[0], trials)
   } else {
     none
   }
@@ -102,9 +103,7 @@ pub fn to_csv(survey: Survey, all: [Galaxy], notes: Notes) -> Text {
   out.write_row(if has_volunteers { headings + ["volunteers"] } else { headings })
   for each in all {
     var row = cells(survey, each)
-    if has_volunteers {
-      row.push("{consensus.volunteers(survey.sources, each.entry.members)}")
-    }
+    if has_volunteers { row.push("{survey.volunteers(each.entry.members)}") }
 
     out.write_row(row)
   }
@@ -146,12 +145,13 @@ fn warnings(found: Distortion?) -> Text {
 
 fn cells(survey: Survey, each: Galaxy) -> List<Text> {
   members = each.entry.members
+  radius = survey.measured(members).map(id => survey.sources[id].radius).max() else 0
   [
     each.name,
     wording.longitude(each.position.ra, 7),
     sky.in_degrees(each.position.dec).to_fixed(7),
     sky.in_arcseconds(each.sigma).to_fixed(3),
-    sky.in_arcseconds(members.map(id => survey.sources[id].radius).max() else 0).to_fixed(3),
+    sky.in_arcseconds(radius).to_fixed(3),
     each.entry.kind.label.lower_ascii(),
     each.entry.outcome.name,
     each.entry.standing.name,

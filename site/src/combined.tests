@@ -148,3 +148,24 @@ test "volunteers on an arm don't move the galaxy, whether one of them is too far
   large = Source { ..reference("R", 0.0, sigma: 300), radius: 60_000 }
   expect as_one_galaxy(marks + [large]) == (large.position, 300)
 }
+
+test "a repeat changes nothing in a row but its list of marks" {
+  once = round("", 1.0) + [reference("R", 0.0)]
+  again = Source { ..mark_by("d", "Again", 2.2, sigma: 500), radius: 9000 }
+  row = exported(surveyed(once)).lines().last() else ""
+  expect exported(surveyed(once + [again])).ends_with("\n{row.replace("d|e", "d|e|Again")}\n")
+}
+
+test "an entry that has only repeats is placed by the mark that they repeat" {
+  survey = surveyed([
+    mark_by("a", "A", 1.0),
+    mark_by("a", "B", 1.4),
+    mark_by("a", "C", 1.3),
+    reference("R", 0.0, sigma: 1000),
+  ])
+  var decisions: ledger.Decisions = Map()
+  decisions[[0, 1, 2, 3]] = [0, 1, 1, 1]
+  expect exported(survey, decisions: decisions).ends_with(
+    "G00002,0.0001389,0.0000000,0.707,0.000,match,known,settled,B|C,R,1.000,0.71,0.10000,0\n"
+  )
+}

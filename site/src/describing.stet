@@ -19,9 +19,9 @@ fn shortened(items: [Text], separator: Str) -> Text {
   "{items[..most_named].join(separator)} and {items.size - most_named} more"
 }
 
-// How many made these marks, if there are several marks and they say.
-pub fn makers(survey: Survey, marks: [Size]) -> Text? {
-  count = consensus.volunteers(survey.sources, marks)
+// How many made these marks, if there are several besides repeats and they say.
+pub fn makers(survey: Survey, all: [Size]) -> Text? {
+  (marks, count) = (survey.counted(all), survey.volunteers(all))
   if marks.size < 2 or count == 0 { return none }
   volunteers = count.with_noun("volunteer", "volunteers")
   if count == marks.size { volunteers } else { "{volunteers} ({marks.size.with_commas()} marks)" }
@@ -67,9 +67,10 @@ fn sentence(survey: Survey, galaxy: Part, needed: Needed) -> Text {
 }
 
 // Only a match has one.
-fn fit(survey: Survey, marks: [Size], references: [Size]) -> Text {
+fn fit(survey: Survey, all: [Size], references: [Size]) -> Text {
   [reference] = references else return ""
-  if not consensus.are_independent(survey.sources, marks) { return "" }
+  if not consensus.are_independent(survey.sources, survey.counted(all)) { return "" }
+  marks = survey.measured(all)
   distance = sky.in_arcseconds(survey.mean_distance(marks, reference))
   sigmas = survey.mean_sigmas(marks, reference)
   " ({wording.arcseconds(distance, places: 1)}, {sigmas.to_fixed(1)}σ)"

@@ -1,7 +1,9 @@
 // The whole page, on fields in which volunteers clicked twice.
+import csv
 import test_tabs { BrowserTab, css }
-import ./fixtures { mark_by, rounds_on_121, unsigned }
-import ./page_steps { counts, exported, open_field }
+import ./fixtures { mark_by, reference, round, rounds_on_121, unsigned }
+import ./page_steps { counts, exported, heading, open_field }
+import ./sky
 import ./source { Source }
 
 with test_tabs
@@ -21,12 +23,92 @@ const one_repeat: List<Text> = ["1 mark is a repeat", "# repeated_clicks = 1"]
 
 const center_again = mark_by("a", "Again", 0.0, north: 0.3)
 
-test "Checks and the export count the repeats, if there are any" {
-  expect repeats_in(open_with([])).is_empty()
-  expect repeats_in(open_with([center_again])) == one_repeat
+// What the export says of the galaxy that has this mark.
+fn entry_of(tab: BrowserTab, mark: Str) -> Text {
+  [row] = csv.rows(exported(tab), ',')
+      .filter(it => it.get(8) is some(marks) and "|{marks}|".contains("|{mark}|"))
+    else panic("a mark is in one entry")
+  north = (row[2].to_float() else panic("dec is a number")) * 3600.0
+  apart = if row[10].is_empty() { "" } else { ", {row[10]} apart" }
+  "{row[5..8].join(" ")} by {row[13]}, at {(north.round_to(2) + 0.0).to_fixed(2)} ± {row[3]}{apart}"
+}
+
+test "a field with no repeats says nothing of them" { expect repeats_in(open_with([])).is_empty() }
+
+test "a galaxy that was clicked twice is matched without asking" {
+  tab = open_with([center_again])
+  expect counts(tab) == "1 0 121 0" and repeats_in(tab) == one_repeat
+  expect entry_of(tab, "Again") == "match known automatic by 5, at 0.00 ± 0.250, 0.000 apart"
+  tab.click("Entries")
+  tab.type("Search", "Again")
+  expect tab.texts(css("tbody td:nth-last-child(-n+2)")) == ["0.0σ", "5"]
+  tab.click("G00301")
+  expect tab.texts(css(".explanation"))[1] == "1 repeated click isn't counted."
+  expect tab.texts(css(".choice:has(:checked) small"))
+    == ["5 volunteers marked R60 (0.0\u{2033}, 0.0σ)"]
 }
 
 test "without the volunteer column there are no repeats" {
   tab = open_field(sources: unsigned(rounds_on_121(changes: [center_again])))
   expect counts(tab) == "1 122 0 0" and repeats_in(tab).is_empty()
+}
+
+test "a stray click that's repeated stays where the earlier mark is" {
+  again = mark_by("a", "Again", 170.0, north: 20.4)
+  (place, north) = each((611, "20.00"), (0, "20.40"))
+  var sources = rounds_on_121(changes: [again])
+  sources.insert(place, sources.remove(611))
+  tab = open_field(sources: sources)
+  expect counts(tab) == "1 0 121 0" and repeats_in(tab) == one_repeat
+  expect entry_of(tab, "S") == "unmatched unconfirmed automatic by 1, at {north} ± 1.001"
+}
+
+test "the same click by another volunteer is no repeat, and confirms it" {
+  tab = open_with([mark_by("b", "T", 170.0, north: 20.4)])
+  expect counts(tab) == "2 0 121 0" and repeats_in(tab).is_empty()
+  expect entry_of(tab, "S") == "unmatched new automatic by 2, at 20.20 ± 0.709"
+}
+
+test "a second click beyond half the smaller sigma is still reviewed" {
+  (north, sigma) = each((20.6, 1000), (20.4, 500))
+  tab = open_with([mark_by("a", "T", 170.0, north: north, sigma: sigma)])
+  expect counts(tab) == "1 1 121 0" and repeats_in(tab).is_empty()
+  expect tab.texts(css(".queue small")) == ["1 volunteer (2 marks)"]
+}
+
+test "a third click is a repeat only if it's by the first" {
+  (north, to_review, repeated) = each((19.6, 0, 2), (20.8, 1, 1))
+  tab = open_with([mark_by("a", "T", 170.0, north: 20.4), mark_by("a", "U", 170.0, north: north)])
+  expect counts(tab) == "1 {to_review} 121 0"
+  expect repeats_in(tab)[1] == "# repeated_clicks = {repeated}"
+}
+
+const twins_with_copies = round("T", 0.0, north: 6.0) + [
+  reference("Twin", 0.0, north: 6.0, sigma: 300),
+  mark_by("a", "CopyA", 0.0),
+  mark_by("c", "CopyC", 0.0, north: -1.0),
+]
+
+test "two double clicks on a catalog galaxy aren't first read as a new one" {
+  tab = open_with(twins_with_copies)
+  expect counts(tab) == "1 1 120 0"
+  tab.click("Start")
+  expect tab.texts(css(".choice:has(:checked) :is(strong, small)")) == [
+    "2 galaxies, none new",
+    "5 volunteers marked R60 (0.0\u{2033}, 0.0σ) · 5 volunteers marked Twin (0.0\u{2033}, 0.0σ)",
+  ]
+  tab.click("Accept")
+  expect counts(tab) == "1 0 122 0"
+  expect entry_of(tab, "CopyC") == "match known settled by 5, at 0.00 ± 0.250, 0.000 apart"
+  expect entry_of(tab, "Ta") == "match known settled by 5, at 6.00 ± 0.250, 0.000 apart"
+}
+
+test "a mark that's sorted by hand takes its repeat with it" {
+  tab = open_with(twins_with_copies)
+  tab.click("Start")
+  tab.click(css("summary"))
+  tab.type("Galaxy of M60c", "Galaxy 3")
+  tab.click("Accept")
+  expect entry_of(tab, "CopyC") == "unmatched unconfirmed settled by 1, at -1.00 ± 1.001"
+  expect exported(tab).contains(`"M60c|CopyC"`)
 }

@@ -103,11 +103,15 @@ pub fn pick_next() {
   pick(@offered[place])
 }
 
-// Moves one member to another galaxy.
+// Moves one member to another galaxy, with its repeats.
 pub fn move(place: Size, galaxy: Size) {
   case = @current else return
   var moved = @chosen
   moved[place] = galaxy
+  for at, id in case.members {
+    if session.survey.repeats.get(id) == case.members[place] { moved[at] = galaxy }
+  }
+
   @sorted_by_hand.get_or_insert(session.field_id, Map())[case.members] = reading.renumbered(moved)
   pick(moved)
 }

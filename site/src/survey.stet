@@ -332,6 +332,13 @@ pub fn Survey.counted_marks(self, part: [Size]) -> List<Size> {
 // The source itself, unless it's a repeat.
 pub fn Survey.stand_in(self, id: Size) -> Size { @repeats.get(id) else id }
 
+// The members by which a galaxy is measured. If its marks are all repeats that the scientist has
+// parted from their earlier marks, those stand in for them.
+pub fn Survey.measured(self, part: [Size]) -> List<Size> {
+  if not @counted_marks(part).is_empty() { return @counted(part) }
+  Set.of(part.map(id => @stand_in(id))).keys()
+}
+
 pub fn Survey.volunteers(self, part: [Size]) -> Size {
   consensus.volunteers(@sources, @counted(part))
 }
