@@ -1,5 +1,6 @@
 // Estimates how many matches are luck, by moving the marks to where they don't belong and seeing
-// how often they still land on a catalog galaxy. Here a consensus is one mark, at its mean.
+// how often they still land on a catalog galaxy. Here a consensus is one mark, at its mean,
+// and a repeat is none.
 import math
 import ./consensus
 import ./finder { Finder }
@@ -20,14 +21,21 @@ const golden_angle = math.pi * 0.7639320225002102
 pub data Trials { marks: Size, real: List<F64>, count: Size, moved: List<F64> }
 
 pub fn run_trials(survey: Survey) -> Trials {
-  sightings = consensus.sightings(survey.sources, survey.chains, source.mark_ids(survey.sources))
+  counted = survey.counted(source.mark_ids(survey.sources))
+  sightings = consensus.sightings(survey.sources, survey.chains, counted)
   references = Finder(survey.sources, :reference)
   errors = references.south_to_north.map(listed => F64(listed.source.sigma))
   typical_error = statistics.median(errors) else 0.0
   sample = statistics.spread(sightings, most_marks_moved)
   moves = wanted_trials.ceil_div(max(sample.size, 1))
 
-  moved = sample.flat_map(marks => trials_of(survey, references, marks, typical_error, moves))
+  // A mark's first move goes by its place in the file, which the repeats before it mustn't change.
+  repeated = survey.repeats.keys()
+  moved = sample.flat_map(marks => {
+    place = marks[0] - repeated.partition_point(id => id < marks[0])
+    trials_of(survey, references, marks, place, typical_error, moves)
+  })
+
   real = sightings.filter_map(marks => {
     survey.partners_of_any(marks).map(other => survey.mean_sigmas(marks, other)).min()
   })
@@ -46,6 +54,7 @@ fn trials_of(
   survey: Survey,
   references: Finder,
   marks: [Size],
+  first_turn: Int,
   typical_error: F64,
   moves: Int,
 ) -> List<F64> {
@@ -55,7 +64,7 @@ fn trials_of(
   var nearest = List<F64>()
   for turn in 0..moves {
     length = 10.0 * sigma * (1.0 + 3.0 * (F64(turn) + 0.5) / F64(moves)).sqrt()
-    position = chart.position(Point.toward(golden_angle * F64(turn + marks[0]), length))
+    position = chart.position(Point.toward(golden_angle * F64(turn + first_turn), length))
     strangers = references.plausible(seeker, position).filter(id => not partners.has(id))
     distances = strangers.map(id => {
       F64(sky.separation(position, survey.aligned[id].position))

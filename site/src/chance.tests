@@ -52,5 +52,13 @@ test "a consensus has the trials of one mark at its mean, and other marks each h
   trials = run_trials(surveyed(round("M", 1.0).reversed() + catalog))
   expect trials == run_trials(surveyed([mark("Mean", 1.0, sigma: 447)] + catalog))
   expect trials.real.size == 1 and not trials.moved.is_empty()
-  expect run_trials(surveyed(round("M", 1.0) + [mark_by("a", "again", 1.0)] + catalog)).marks == 6
+  expect run_trials(surveyed(round("M", 1.0) + [mark_by("a", "again", 1.6)] + catalog)).marks == 6
+}
+
+test "repeats change no trial, wherever they are in the file" {
+  catalog =
+    List.filled_by(49, id => reference("R", 9.0 * F64(id % 7 - 3), north: 9.0 * F64(id / 7 - 3)))
+  (first, second, again) = (round("M", 1.0), round("N", 14.0), [mark_by("a", "again", 1.4)])
+  expect run_trials(surveyed(first + again + second + catalog))
+    == run_trials(surveyed(first + second + catalog))
 }

@@ -1,7 +1,8 @@
 import ./fixtures { at, mark_by, reference, round, surveyed, unsigned }
 
 fn counted_as(sources: [Source]) -> Text {
-  sightings(sources, chains(sources), source.mark_ids(sources))
+  survey = surveyed(sources)
+  sightings(sources, survey.chains, survey.counted(source.mark_ids(sources)))
     .map(marks => marks.map(id => sources[id].name).join("+"))
     .join(" ")
 }
@@ -12,8 +13,9 @@ test "a chain of marks by different volunteers counts once, across the wrap" {
   expect counted_as([]) == ""
 }
 
-test "one volunteer's second mark breaks up the whole chain" {
-  expect counted_as(round("", 0.0) + [mark_by("a", "again", 0.0)]) == "a b c d e again"
+test "one volunteer's second mark breaks up the whole chain, unless it's a repeat" {
+  expect counted_as(round("", 0.0) + [mark_by("a", "again", 0.0)]) == "a+b+c+d+e"
+  expect counted_as(round("", 0.0) + [mark_by("a", "again", 0.6)]) == "a b c d e again"
 }
 
 test "each mark has to be within 4 of its own sigmas of the weighted mean" {

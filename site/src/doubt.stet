@@ -53,12 +53,14 @@ pub fn about(survey: Survey, group: [Size], sure_sigmas: F64) -> Doubt {
     return :unshifted
   }
 
-  match (is_consensus, references[..]) {
-    (true, [_]) => :far
-    (true, [_, _, ..]) if surround(survey, references, marks, sure_sigmas) => :listed_twice
+  // A reference that's only a repeat's partner has no bearing on what the marks look like.
+  partners = survey.partners_of_any(marks).sorted()
+  match (is_consensus, partners[..]) {
+    (true, [] | [_]) => :far
+    (true, [_, _, ..]) if surround(survey, partners, marks, sure_sigmas) => :listed_twice
     (false, [] | [_]) if consensus.are_independent(survey.sources, marks) => :scattered
     (false, []) if surround(survey, marks[1..], marks[..1], sure_sigmas) => :marked_twice
-    (false, [_]) if surround(survey, marks, references, sure_sigmas) => :marked_twice
+    (false, [_]) if surround(survey, marks, partners, sure_sigmas) => :marked_twice
     else => :crowded
   }
 }

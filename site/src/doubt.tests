@@ -58,3 +58,7 @@ test "volunteers who disagree aren't said to have marked a galaxy twice" {
   expect doubt_of(round("M", 0.0) + [mark_by("f", "F", 5.0)] + listed) == :scattered
   expect doubt_of(round("M", 0.0) + [mark_by("a", "A", 1.0)] + listed) == :marked_twice
 }
+
+test "a galaxy that only a repeat could be is a loose fit" {
+  expect doubt_of([mark_by("a", "A", 0.0), mark_by("a", "Again", 0.4), reference("R", 6.0)]) == :far
+}

@@ -2,6 +2,7 @@
 import json { Json }
 import ./finder { Finder }
 import ./plane { Plane, Point }
+import ./repeats
 import ./source { Side, Source }
 
 const most_candidates = 50
@@ -17,6 +18,17 @@ AnswerKey is Json
 pub data Field { title: Text, sources: List<Source>, answers: AnswerKey? = none }
 
 pub fn Field.side(self, side: Side) -> List<Source> { @sources.filter(it => it.side == side) }
+
+// The field as if nobody had clicked twice. Its sources have other ids.
+pub fn Field.without_repeats(self) -> Field {
+  repeated = repeats.find(@sources)
+  var sources = List<Source>()
+  for id, each in @sources {
+    if not repeated.has(id) { sources.push(each) }
+  }
+
+  Field { ..self, sources }
+}
 
 // The chart is centered on the marks, since a catalog often covers much more sky than they do.
 pub fn Field.chart(self) -> Plane { Plane.around(@side(:mark).map(it => it.position)) }

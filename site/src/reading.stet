@@ -40,8 +40,15 @@ fn readings_of(survey: Survey, group: [Size], doubt: Doubt?) -> List<Reading> {
   together: Reading = List.filled(group.size, 0)
   apart: Reading = List.filled_by(group.size, place => place)
   var readings = List<Reading>()
-  if doubt is none | some(:marked_twice | :listed_twice) { readings.push(together) }
-  sightings = consensus.sightings(survey.sources, survey.chains, survey.marks_in(group))
+  marks = survey.marks_in(group)
+  if doubt is none { readings.push(together) }
+  if doubt is some(:marked_twice | :listed_twice) {
+    // That leaves out a reference that's only a repeat's partner.
+    blend = Set.of(marks + survey.partners_of_any(marks))
+    readings.push(renumbered(group.map(id => if blend.has(id) { marks[0] } else { id })))
+  }
+
+  sightings = consensus.sightings(survey.sources, survey.chains, marks)
   for pairs in likeliest_pairings(survey, sightings) {
     add_new(edit readings, reading_of(survey, group, sightings, pairs))
   }

@@ -73,3 +73,9 @@ test "repeats change no reading, and go with their earlier marks even if they're
   expect readings_in(marks + listed + again)
     == readings_in(marks + listed).map(it => "{it}{Char(it[1])}{Char(it[8])}")
 }
+
+test "a galaxy that's only a repeat's partner is left out of the first reading" {
+  twice = [mark_by("a", "A", 0.0), mark_by("a", "B", -1.0)]
+  expect readings_in(twice)[0] == "00"
+  expect readings_in(twice + [mark_by("a", "Again", 0.4), reference("R", 6.0)])[0] == "0001"
+}

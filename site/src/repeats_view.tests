@@ -1,8 +1,11 @@
 // The whole page, on fields in which volunteers clicked twice.
 import csv
+import random
 import test_tabs { BrowserTab, css }
 import ./fixtures { mark_by, reference, round, rounds_on_121, unsigned }
+import ./invent
 import ./page_steps { counts, exported, heading, open_field }
+import ./plane { Plane, Point }
 import ./sky
 import ./source { Source }
 
@@ -51,6 +54,51 @@ test "a galaxy that was clicked twice is matched without asking" {
 test "without the volunteer column there are no repeats" {
   tab = open_field(sources: unsigned(rounds_on_121(changes: [center_again])))
   expect counts(tab) == "1 122 0 0" and repeats_in(tab).is_empty()
+}
+
+test "a field with every click doubled has the same offset, evidence and galaxies" {
+  once = rounds_on_121()
+  copies = once.filter(it => it.is_mark()).map(it => Source { ..it, name: "{it.name}2" })
+  tab = open_field(sources: once + copies)
+  if each(false, true) { tab.reload() }
+  expect counts(tab) == "1 0 121 0"
+  expect repeats_in(tab) == ["611 marks are repeats", "# repeated_clicks = 611"]
+  expect tab.has_text(css(".offset .finding"), "4.00\u{2033} E, 0.00\u{2033} ")
+  expect tab.has_text(css(".offset .finding"), "give or take 0.05\u{2033}, from 121 pairs.")
+  expect tab.has_text(css(".chance .finding"), "Of the 121 marks within 3.0σ")
+  expect entry_of(tab, "Na") == "unmatched new automatic by 5, at 40.00 ± 0.450"
+  expect entry_of(tab, "S") == "unmatched unconfirmed automatic by 1, at 20.00 ± 1.001"
+}
+
+// The export, without the galaxies' names, the marks' or the count of repeats. A catalog galaxy
+// that nobody marked may have to wait for review as a repeat's partner, so it has no outcome here.
+fn findings(tab: BrowserTab) -> List<List<Text>> {
+  csv.rows(exported(tab), ',')
+    .filter(it => not it[0].starts_with("# repeated_clicks"))
+    .map(it => if it.size == 1 {
+      it
+    } else {
+      it[1..if it[8].is_empty() { 6 } else { 8 }] + it[9..]
+    })
+    .sorted()
+}
+
+test "double clicks all through a scattered field change nothing that's found" {
+  seed = each(0..3)
+  var rng = random.new(seed), twice = List<Source>()
+  once = invent.invent(:team, seed).sources
+  for first in once {
+    twice.push(first)
+    if not first.is_mark() or not rng.chance(0.3) { continue }
+    slip = Point.toward(6.0 * rng.float(), 0.45 * sky.in_arcseconds(first.sigma))
+    position = Plane { center: first.position }.position(slip)
+    twice.push(Source { ..first, name: "{first.name}b", position, sigma: 3 * first.sigma / 2 })
+  }
+
+  tab = open_field(sources: once)
+  expected = findings(tab)
+  page_steps.load(tab, twice)
+  expect findings(tab) == expected and not repeats_in(tab).is_empty()
 }
 
 test "a stray click that's repeated stays where the earlier mark is" {

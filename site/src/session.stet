@@ -57,8 +57,10 @@ pub live needed = @work.volunteers_needed
 pub live can_undo = @history.can_undo()
 pub live can_redo = @history.can_redo()
 
-pub live chart = @field.chart()
-pub live poll = offset.poll(@field.sources, @chart)
+// What the offset and any distortion are measured from.
+live evidence = @field.without_repeats()
+pub live chart = @evidence.chart()
+pub live poll = offset.poll(@evidence.sources, @chart)
 pub live removed_offset = @work.own_offset else @poll.estimate?.step else Point {}
 
 pub live offset_origin: OffsetOrigin = match (@work.own_offset, @poll.estimate) {
@@ -69,10 +71,10 @@ pub live offset_origin: OffsetOrigin = match (@work.own_offset, @poll.estimate) 
 
 // This stands apart from the rest of the work, so that a decision doesn't start the search again.
 live own_offset = @work.own_offset
-live polled_distortion = distortion.find(@field.sources, @chart, @poll)
+live polled_distortion = distortion.find(@evidence.sources, @chart, @poll)
 
 live shown_distortion =
-  @polled_distortion else distortion.find_near(try @own_offset, @field.sources, @chart, @poll)
+  @polled_distortion else distortion.find_near(try @own_offset, @evidence.sources, @chart, @poll)
 
 pub live flagged = @shown_distortion else @work.seen_distortion
 live footing = distortion.footing(@flagged, @offset_origin != :not_found)
