@@ -68,7 +68,7 @@ fn must_go(
   }
 
   for at, mark in members {
-    if mark >= after.sources.size or known.has(decided[at]) { continue }
+    if mark >= after.sources.size or after.repeats.has(mark) or known.has(decided[at]) { continue }
     for galaxy in after.partners[mark] {
       is_within = after.sigmas(mark, galaxy) <= sure_sigmas
       if is_within and not before.sigmas(mark, galaxy) <= sure_sigmas { return true }
@@ -79,6 +79,7 @@ fn must_go(
 }
 
 // Whether a mark that's called new or unconfirmed has come within the limit of a catalog galaxy.
+// A repeat's earlier mark is judged in its place.
 spec fn is_overtaken(
   members: Part,
   decided: Reading,
@@ -88,6 +89,7 @@ spec fn is_overtaken(
 ) -> Bool {
   decided.size == members.size and any at, mark in members {
     mark < after.sources.size
+      and not after.repeats.has(mark)
       and is_called_new(members, decided, after, at)
       and any galaxy in after.partners[mark] {
         after.sigmas(mark, galaxy) <= sure_sigmas and not before.sigmas(mark, galaxy) <= sure_sigmas
@@ -112,7 +114,8 @@ fn must_go_for_a_mean(
   claim result == is_a_mean_overtaken(members, decided, before, after, sure_sigmas)
 
   if decided.size != members.size { return false }
-  for marks in partition.by_label(members, decided) {
+  for part in partition.by_label(members, decided) {
+    marks = after.counted(part)
     if marks.size < 2 or not marks.all(id => is_a_volunteers_mark(after, id)) { continue }
 
     // Marks that lie round a galaxy can have their mean on it, though it's no partner of theirs.
@@ -140,7 +143,8 @@ spec fn is_a_mean_overtaken(
   after: Survey,
   sure_sigmas: F64,
 ) -> Bool {
-  decided.size == members.size and any marks in partition.by_label(members, decided) {
+  decided.size == members.size and any part in partition.by_label(members, decided) {
+    marks = after.counted(part)
     are_signed = every id in marks {
       after.sources.get(id)?.side == :mark and after.sources.get(id)?.volunteer is not none
     }

@@ -113,3 +113,11 @@ test "one volunteer's mark that comes within the limit is enough, wherever the m
   expect not outlasts(round("", 4.0)) and outlasts(round("", 5.0))
   expect not outlasts([mark_by("a", "Unconfirmed", 0.0)])
 }
+
+// A mark is within the limit up to 3.5 arcseconds, and the mean of these two up to 2.78.
+test "a repeat withdraws nothing, by itself or by moving a mean" {
+  expect outlasts([mark_by("a", "A", 3.7), mark_by("a", "Again", 3.3)])
+  expect not outlasts([mark_by("a", "A", 3.3), mark_by("a", "Again", 3.7)])
+  pair = [mark_by("a", "A", 2.0, north: 3.0), mark_by("b", "B", 2.0, north: -3.0)]
+  expect not outlasts(pair + List.filled(9, mark_by("a", "Again", 2.0, north: 3.0)))
+}
