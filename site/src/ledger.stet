@@ -95,7 +95,7 @@ spec fn is_decided(group: Part, decisions: Decisions) -> Bool {
 }
 
 spec fn stand_alone(survey: Survey, ids: [Size]) -> Bool {
-  is_cut_off(ids, survey.sources, survey.aligned, survey.repeats)
+  is_cut_off(ids, survey.sources, survey.aligned, survey.followers)
 }
 
 // What's called new or unconfirmed is one consensus and its repeats. None of those has a plausible
@@ -230,8 +230,8 @@ spec fn are_too_few(survey: Survey, needed: Needed, ids: [Size]) -> Bool {
 }
 
 spec fn are_neighbors(survey: Survey, a: Size, b: Size) -> Bool {
-  leads_to(survey.sources, survey.aligned, survey.repeats, a, b)
-    or leads_to(survey.sources, survey.aligned, survey.repeats, b, a)
+  leads_to(survey.sources, survey.aligned, survey.followers, a, b)
+    or leads_to(survey.sources, survey.aligned, survey.followers, b, a)
 }
 
 proof fn what_is_beyond_doubt_is_a_clear_group(
@@ -278,7 +278,7 @@ proof fn a_clear_group_is_sound(survey: Survey, sure_sigmas: F64, needed: Needed
     prove every id in members {
       if not survey.partners[id].is_empty() {
         is_partner(survey.sources, survey.aligned, id, survey.partners[id][0])
-          and leads_to(survey.sources, survey.aligned, survey.repeats, id, survey.partners[id][0])
+          and leads_to(survey.sources, survey.aligned, survey.followers, id, survey.partners[id][0])
       }
     }
 

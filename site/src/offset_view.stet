@@ -12,14 +12,15 @@ const most_dots = 1500
 type Arcseconds = F64 where -3600.0 <= it <= 3600.0, "Give up to 3600 arcseconds either way."
 
 // How many decisions went when this offset was chosen.
-data Withdrawn { field_id: Int, offset: Point?, count: Int }
+data Withdrawn { field_id: Int, offset: Point?, keeps_old_groups: Bool, count: Int }
 
 var withdrawn: Withdrawn? = none
 
-fn change_offset(step: Point?) {
-  count = session.set_own_offset(step)
-  @withdrawn = Withdrawn { field_id: session.field_id, offset: step, count }
+fn note_withdrawn(count: Int) {
+  @withdrawn = Withdrawn { field_id: session.field_id, offset: session.work.own_offset, keeps_old_groups: session.keeps_old_groups, count }
 }
+
+fn change_offset(step: Point?) { note_withdrawn(session.set_own_offset(step)) }
 
 pub view OffsetCheck() {
   <section class="check offset">
@@ -41,15 +42,24 @@ pub view OffsetCheck() {
         " The field was invented with {wording.step(answers.offset)}."
       }
     </p>
+    if session.keeps_old_groups { <OldGroupsNotice/> }
     <WithdrawalNotice/>
     <OwnOffset key={(session.field_id, wording.step(session.removed_offset))}/>
   </section>
 }
 
+view OldGroupsNotice() {
+  <p class="old-groups">
+    "Repeats still count in this offset and in who is grouped with whom, since leaving them out "
+    "would change a group that you had settled. "
+    <button class="link" on.click={note_withdrawn(session.leave_repeats_out())}>"Leave repeats out"</button>
+  </p>
+}
+
 // It stays for as long as its offset does, so Undo takes it away.
 view WithdrawalNotice() {
   last = @withdrawn else return
-  is_current = last.field_id == session.field_id and last.offset == session.work.own_offset
+  is_current = last.field_id == session.field_id and last.offset == session.work.own_offset and last.keeps_old_groups == session.keeps_old_groups
   overtaken = if session.has_volunteers {
     "what you called new or unconfirmed"
   } else {

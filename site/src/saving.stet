@@ -9,7 +9,7 @@ import ./work { Work }
 pub data SavedField { id: Int, title: Text, marks: Text, catalog: Text, answers: AnswerKey? = none }
 SavedField is Json
 
-pub data SavedWork { field_id: Int, work: Work }
+pub data SavedWork { field_id: Int, work: Work, knows_repeats: Bool = false }
 SavedWork is Json
 
 pub fn SavedField.of(id: Int, open: Field) -> SavedField {
@@ -32,6 +32,8 @@ pub fn SavedField.field(self) -> Field? {
 
   Field { title: @title, sources, answers: @answers }
 }
+
+pub fn SavedWork.of(field_id: Int, work: Work) -> SavedWork { SavedWork { field_id, work, knows_repeats: true } }
 
 // Decisions go by the places of sources in their field, so they'd be nonsense in any other.
 pub fn SavedWork.work_on(self, field_id: Int) -> Work {

@@ -10,6 +10,7 @@ import ./field { Field }
 import ./invent
 import ./ledger
 import ./offset
+import ./old_work
 import ./partition { Part }
 import ./plane { Point }
 import ./reading { Reading }
@@ -34,7 +35,7 @@ live saved_field = storage.slot(
 
 live saved_work = storage.slot(
   "work",
-  SavedWork { field_id: first_field_id, work: Work {} },
+  SavedWork.of(first_field_id, Work {}),
   shows_notice: false,
   on.outside_change: restore_work(),
 )
@@ -44,7 +45,7 @@ pub var field = @saved_field.value.field() else first_field
 
 // A damaged field gives way to the first one, which mustn't inherit its id and so its decisions.
 pub var field_id = if @field == first_field { first_field_id } else { @saved_field.value.id }
-pub var work = @saved_work.value.work_on(@field_id)
+pub var work = restored(@saved_work.value, @field_id, @field)
 var has_unsaved_work = false
 var history = undo.History<Work>.new(max_steps: 200)
 
@@ -54,11 +55,11 @@ pub live is_saved = not @saved_field.has_failed and not @has_unsaved_work
 pub live decisions = @work.decisions
 pub live sure_sigmas = @work.sure_sigmas
 pub live needed = @work.volunteers_needed
+pub live keeps_old_groups = @work.keeps_old_groups
 pub live can_undo = @history.can_undo()
 pub live can_redo = @history.can_redo()
 
-// What the offset and any distortion are measured from.
-live evidence = @field.without_repeats()
+live evidence = old_work.evidence(@field, @keeps_old_groups)
 pub live chart = @evidence.chart()
 pub live poll = offset.poll(@evidence.sources, @chart)
 pub live removed_offset = @work.own_offset else @poll.estimate?.step else Point {}
@@ -79,7 +80,15 @@ live shown_distortion =
 pub live flagged = @shown_distortion else @work.seen_distortion
 live footing = distortion.footing(@flagged, @offset_origin != :not_found)
 
-pub live survey = Survey(@field.sources, @chart, @removed_offset, @poll.error(), @footing)
+pub live survey = Survey(
+  @field.sources,
+  @chart,
+  @removed_offset,
+  @poll.error(),
+  @footing,
+  repeats_join: @keeps_old_groups,
+)
+
 pub live trials = chance.run_trials(@survey)
 pub live entries = ledger.entries(@survey, @decisions, @sure_sigmas, @needed)
 pub live tally = Tally.of(@entries)
@@ -105,9 +114,7 @@ pub fn open(take next: Field) {
   @has_unsaved_work = false
   @history.clear()
   @saved_field.set(SavedField.of(@field_id, @field))
-  if @is_field_saved {
-    @saved_work.set(SavedWork { field_id: @field_id, work: @work })
-  }
+  if @is_field_saved { @saved_work.set(SavedWork.of(@field_id, @work)) }
 }
 
 pub fn settle(members: Part, chosen: Reading) { change(it => it.decisions[members] = chosen) }
@@ -116,14 +123,20 @@ pub fn unsettle(members: Part) {
   change(it => it.decisions.retain((group, _) => group != members))
 }
 
+pub fn set_own_offset(step: Point?) -> Int { realign(it => it.own_offset = step) }
+
+pub fn leave_repeats_out() -> Int { realign(it => it.keeps_old_groups = false) }
+
 // Returns how many decisions that withdrew, which are in the same step for Undo.
-pub fn set_own_offset(step: Point?) -> Int {
+fn realign(make_change: fn(edit Work)) -> Int {
   if not catch_up() { return 0 }
   decided = @decisions.size
-  if step != @own_offset {
+  var changed = copy @work
+  make_change(edit changed)
+  if changed != @work {
     before = copy @survey
     @history.record(@work)
-    @work = Work { ..@work, own_offset: step, seen_distortion: @flagged }
+    @work = Work { ..changed, seen_distortion: @flagged }
     @work.decisions = withdrawal.surviving(@decisions, before, @survey, @sure_sigmas)
   }
 
@@ -168,11 +181,15 @@ fn save_work() {
   // Work is no use without its field, and would replace the work on the field that is saved.
   if @is_field_saved {
     // Unlike `set`, this won't write over what another tab saved while this one couldn't.
-    latest = SavedWork { field_id: @field_id, work: @work }
+    latest = SavedWork.of(@field_id, @work)
     @saved_work.change(it => it = copy latest)
   }
 
   @has_unsaved_work = not @is_field_saved or @saved_work.has_failed
+}
+
+fn restored(saved: SavedWork, id: Int, of: Field) -> Work {
+  if saved.knows_repeats { saved.work_on(id) } else { old_work.carried_over(saved.work_on(id), of) }
 }
 
 // The other tab couldn't see unsaved work, and so hasn't asked whether it may go.
@@ -180,13 +197,13 @@ fn restore_field() {
   if @has_unsaved_work { return }
   @field = @saved_field.value.field() else return
   @field_id = @saved_field.value.id
-  @work = @saved_work.value.work_on(@field_id)
+  @work = restored(@saved_work.value, @field_id, @field)
   @history.clear()
 }
 
 // The history goes, or Undo would erase what the other tab did.
 fn restore_work() {
   if @saved_work.value.field_id != @field_id { return }
-  @work = @saved_work.value.work
+  @work = restored(@saved_work.value, @field_id, @field)
   @history.clear()
 }

@@ -23,6 +23,8 @@ pub type Survey {
   // The references that each mark could be of, by the rule in `is_partner`.
   pub readonly partners: List<List<Size>>,
   pub readonly repeats: Repeats,
+  // The repeats that only follow their earlier marks. It's all of them, unless old groups are kept.
+  pub readonly followers: Repeats,
   // The first mark of each one's chain. Only the marks of one chain can be a consensus.
   pub readonly chains: List<Size>,
   // Sources are in one group if a chain of neighbors joins them.
@@ -46,9 +48,9 @@ pub type Survey {
   // A group is always listed in the same order, since a decision is kept under that list.
   claim every group in @groups { not group.is_empty() and is_ascending(group) }
   // Nothing in a group has a neighbor outside it.
-  claim every group in @groups { is_cut_off(group, @sources, @aligned, @repeats) }
+  claim every group in @groups { is_cut_off(group, @sources, @aligned, @followers) }
   // And no group takes in more than that needs.
-  claim every group in @groups { is_one_piece(group, @sources, @aligned, @repeats) }
+  claim every group in @groups { is_one_piece(group, @sources, @aligned, @followers) }
   // No mark's plausible partners are overlooked.
   claim every id, mark in @sources {
     if mark.is_mark() and has_plausible_partner(@sources, mark, @aligned[id]) {
@@ -136,15 +138,18 @@ pub spec fn has_plausible_partner(sources: [Source], mark: Source, aligned: Sour
   }
 }
 
-// The offset is the step on this chart from a galaxy to where the volunteers mark it.
+// The offset is the step on this chart from a galaxy to where the volunteers mark it. With
+// `repeats_join`, a repeat has neighbors as any other mark does.
 pub fn Survey.new(
   sources: [Source],
   chart: Plane,
   offset: Point,
   offset_error: OffsetError,
   footing: Footing,
+  repeats_join: Bool = false,
 ) -> Survey {
   claim result.sources == sources and result.footing == footing
+  claim if repeats_join { result.followers.is_empty() } else { identical(result.followers, result.repeats) }
   claim every id, each in sources {
     if each.is_mark() {
       result.aligned[id].position == chart.moved(each.position, offset.times(-1.0))
@@ -161,13 +166,15 @@ pub fn Survey.new(
   partners = List.filled_by(sources.size, id => partners_of(sources[id], aligned[id], references))
   repeated = repeats.find(sources)
   chains = consensus.chains(sources, left_out: repeated)
-  groups = gather(sources, aligned, repeated, partners, chains)
+  followers: Repeats = if repeats_join { Map() } else { repeated }
+  joining = if repeats_join { consensus.chains(sources, left_out: followers) } else { chains }
+  groups = gather(sources, aligned, followers, partners, joining)
   outline = Outline.around(sources.filter(it => not it.is_mark()).map(it => it.position))
   Survey {
     sources,
     aligned,
     partners,
-    repeats: repeated,
+    repeats: repeated, followers,
     chains,
     groups,
     footing,

@@ -15,6 +15,8 @@ pub data Work {
   // The pairs near one offset may be all that show this, and trying another mustn't hide it.
   seen_distortion: Distortion? = none,
   volunteers_needed: Needed = 2,
+  // Repeats still count in the offset and in joining groups, as they did when those were settled.
+  keeps_old_groups: Bool = false,
 }
 
 Work is Json

@@ -1,0 +1,90 @@
+// The decisions here are in the form that the page saved before it knew of repeats.
+import test_tabs { BrowserTab, css }
+import ./fixtures { mark_by, reference, rounds_on_121 }
+import ./page_steps { counts, exported, open_field }
+import ./source { Source }
+
+with test_tabs
+
+fn open_old(changes: [Source], decisions: Str) -> BrowserTab {
+  tab = open_field(sources: rounds_on_121(changes: changes))
+  (start, some(_)) =
+    (tab.stored(:local, "work") else "").cut_text(`"decisions"`) else panic("work is saved")
+  tab.store(
+    :local,
+    "work",
+    start + `"decisions":` + decisions + `,"sure_sigmas":3,"volunteers_needed":2}}`,
+  )
+  tab.reload()
+  tab.click("Checks")
+  tab
+}
+
+fn settled(tab: BrowserTab) -> List<Text> {
+  exported(tab)
+    .lines()
+    .filter(it => it.contains("settled"))
+    .map(line => line.replace(`"`, "").split(',').list()[5..10].join(" "))
+}
+
+const keeps_old = "Leave repeats out"
+
+test "a double click that was settled as a blend is still settled, and no blend" {
+  tab = open_old([mark_by("a", "Again", 170.0, north: 20.4)], "[[[610,611],[0,0]]]")
+  expect settled(tab) == ["unmatched unconfirmed settled S|Again "]
+    and not tab.is_visible(keeps_old)
+}
+
+test "second clicks that were settled as a galaxy stay one, but aren't new" {
+  copies = [mark_by("a", "A", 0.0), mark_by("c", "C", 0.0, north: -1.0)]
+  tab = open_old(copies, "[[[300,301,302,303,304,611,612,673],[0,0,0,0,0,1,1,0]]]")
+  expect counts(tab) == "1 0 121 0"
+  expect settled(tab)
+    == ["match known settled M60a|M60b|M60c|M60d|M60e R60", "unmatched unconfirmed settled A|C "]
+}
+
+const bridged = [mark_by("a", "Again", 170.0, north: 20.4), mark_by("b", "B", 170.0, north: 27.3)]
+
+test "a settled group that only a repeat joined is kept, until repeats are left out" {
+  tab = open_old(bridged, "[[[610,611,612],[0,0,0]]]")
+  kept: List<Text> = ["unmatched new settled S|Again|B "]
+  expect settled(tab) == kept
+  tab.type("Volunteers that a new galaxy needs", "1")
+  tab.press("tab")
+  tab.reload()
+  expect settled(tab) == kept
+
+  tab.click("Checks")
+  tab.click(keeps_old)
+  expect settled(tab).is_empty() and counts(tab) == "3 0 121 0"
+  tab.click("Undo")
+  expect settled(tab) == kept
+  tab.click("Redo")
+  tab.reload()
+  tab.click("Checks")
+  expect settled(tab).is_empty() and not tab.is_visible(keeps_old)
+}
+
+// With the old offset's error of 0.095 arcseconds, S could be a galaxy 5.24 away. With the new one
+// of 0.049 that's 5.226.
+test "so is one that only the old offset joined" {
+  marks = rounds_on_121().filter(it => it.name.ends_with("a"))
+  copies = marks.map(it => Source {
+    ..it,
+    name: "{it.name}2",
+    position: fixtures.chart.moved(it.position, Point { east: -4.0 }),
+  })
+
+  tab = open_old(
+    copies + [reference("Edge", 170.0, north: 25.233, sigma: 300)],
+    "[[[610,854],[0,0]]]",
+  )
+  expect settled(tab) == ["match known settled S Edge"] and counts(tab) == "1 0 122 0"
+  expect tab.has_text(css(".offset .finding"), "give or take 0.09")
+  tab.click(keeps_old)
+  expect counts(tab) == "1 0 121 1" and tab.has_text(css(".offset .finding"), "give or take 0.05")
+}
+
+test "a decision that had no group even then keeps nothing" {
+  expect not open_old(bridged, "[[[610,612],[0,0]]]").is_visible(keeps_old)
+}
