@@ -20,7 +20,9 @@ pub view CaseView(case: Case) {
     <CloseUp members={case.members} galaxies={@galaxies} shows_shift={case.doubt == :unshifted}/>
     <p class="explanation">{explanation(case)}</p>
     if @counted < case.members.size {
-      <p class="explanation">"{(case.members.size - @counted).with_noun("repeated click isn't", "repeated clicks aren't")} counted."</p>
+      <p class="explanation">
+        "{(case.members.size - @counted).with_noun("repeated click isn't", "repeated clicks aren't")} counted."
+      </p>
     }
     if @is_decidable {
       <fieldset aria-label="What is it?">

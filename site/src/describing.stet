@@ -95,7 +95,8 @@ expect distortion_of(Distortion { turn_degrees: -0.604, stretch_percent: -1.26 }
 
 // The warning to give before a field is left, if there's anything to lose.
 pub fn loss_of(done: Work) -> Text? {
-  claim (result is none) == (Work { ..done, seen_distortion: none, keeps_old_groups: false } == Work {})
+  claim (result is none)
+    == (Work { ..done, seen_distortion: none, keeps_old_groups: false } == Work {})
 
   untouched = Work {}
   var lost = List<Text>()

@@ -255,6 +255,15 @@ proof fn what_is_beyond_doubt_is_a_clear_group(
   prove if members.size > 1 { ids.size == 2 and members[1] == ids[1] }
   prove if members.size > 2 { ids.has(members[2]) }
   prove members == ids
+  prove every member in members {
+    if survey.repeats.get(member) is some(earlier) {
+      leads_to(survey.sources, survey.aligned, survey.followers, member, earlier)
+        and ids.has(earlier)
+    }
+  }
+
+  prove every member in members { not survey.repeats.has(member) }
+  prove survey.counted(members) == members
   prove survey.marks_in(members).size + survey.references_in(members).size == members.size
   prove survey.marks_in(members).size <= 1 and survey.references_in(members).size <= 1
 }
@@ -269,12 +278,39 @@ proof fn a_clear_group_is_sound(survey: Survey, sure_sigmas: F64, needed: Needed
 
   members = entry.members
   prove stand_alone(survey, members)
-  (marks, references) = (survey.marks_in(members), survey.references_in(members))
+  (marks, references) = (survey.counted_marks(members), survey.references_in(members))
+
+  // A repeat's earlier mark is in its group, so a group with any mark has one that counts.
+  prove every id in members {
+    if survey.repeats.get(id) is some(earlier) {
+      leads_to(survey.sources, survey.aligned, survey.followers, id, earlier)
+        and members.has(earlier)
+        and survey.counted(members).has(earlier)
+        and marks.has(earlier)
+    }
+  }
+
+  prove every id in members {
+    if survey.sources[id].is_mark() and not survey.repeats.has(id) {
+      survey.counted(members).has(id) and marks.has(id)
+    }
+  }
+
   if entry.outcome is :new | :unconfirmed {
     prove every id in members { survey.sources[id].is_mark() }
-    prove marks == members and references.is_empty()
+    prove marks == survey.counted(members) and not marks.is_empty() and references.is_empty()
 
     // A mark's partner would be in its group.
+    prove every id in members {
+      every other in 0..survey.sources.size {
+        if not survey.followers.has(id) and is_partner(survey.sources, survey.aligned, id, other) {
+          leads_to(survey.sources, survey.aligned, survey.followers, id, other)
+            and members.has(other)
+        }
+      }
+    }
+
+    // So would a repeat's, since its earlier mark has none.
     prove every id in members {
       if not survey.partners[id].is_empty() {
         is_partner(survey.sources, survey.aligned, id, survey.partners[id][0])

@@ -17,7 +17,12 @@ data Withdrawn { field_id: Int, offset: Point?, keeps_old_groups: Bool, count: I
 var withdrawn: Withdrawn? = none
 
 fn note_withdrawn(count: Int) {
-  @withdrawn = Withdrawn { field_id: session.field_id, offset: session.work.own_offset, keeps_old_groups: session.keeps_old_groups, count }
+  @withdrawn = Withdrawn {
+    field_id: session.field_id,
+    offset: session.work.own_offset,
+    keeps_old_groups: session.keeps_old_groups,
+    count,
+  }
 }
 
 fn change_offset(step: Point?) { note_withdrawn(session.set_own_offset(step)) }
@@ -52,14 +57,18 @@ view OldGroupsNotice() {
   <p class="old-groups">
     "Repeats still count in this offset and in who is grouped with whom, since leaving them out "
     "would change a group that you had settled. "
-    <button class="link" on.click={note_withdrawn(session.leave_repeats_out())}>"Leave repeats out"</button>
+    <button class="link" on.click={note_withdrawn(session.leave_repeats_out())}>
+      "Leave repeats out"
+    </button>
   </p>
 }
 
 // It stays for as long as its offset does, so Undo takes it away.
 view WithdrawalNotice() {
   last = @withdrawn else return
-  is_current = last.field_id == session.field_id and last.offset == session.work.own_offset and last.keeps_old_groups == session.keeps_old_groups
+  is_current = last.field_id == session.field_id
+    and last.offset == session.work.own_offset
+    and last.keeps_old_groups == session.keeps_old_groups
   overtaken = if session.has_volunteers {
     "what you called new or unconfirmed"
   } else {

@@ -33,7 +33,9 @@ pub fn SavedField.field(self) -> Field? {
   Field { title: @title, sources, answers: @answers }
 }
 
-pub fn SavedWork.of(field_id: Int, work: Work) -> SavedWork { SavedWork { field_id, work, knows_repeats: true } }
+pub fn SavedWork.of(field_id: Int, work: Work) -> SavedWork {
+  SavedWork { field_id, work, knows_repeats: true }
+}
 
 // Decisions go by the places of sources in their field, so they'd be nonsense in any other.
 pub fn SavedWork.work_on(self, field_id: Int) -> Work {

@@ -39,6 +39,9 @@ pub type Survey {
   claim every id, each in @sources { each.is_mark() or @aligned[id] == each }
   claim are_the_partners(@partners, @sources, @aligned)
   claim are_the_repeats(@repeats, @sources)
+  claim every id, earlier in @followers { @repeats.get(id) == earlier }
+  // So a repeat is always in the same group as its earlier mark.
+  claim every id, earlier in @repeats { leads_to(@sources, @aligned, @followers, id, earlier) }
   claim are_the_chains(@chains, @sources, @repeats)
   // Every source is in exactly one group.
   claim every id in 0..@sources.size { appearances(@groups, id) == 1 }
@@ -149,7 +152,12 @@ pub fn Survey.new(
   repeats_join: Bool = false,
 ) -> Survey {
   claim result.sources == sources and result.footing == footing
-  claim if repeats_join { result.followers.is_empty() } else { identical(result.followers, result.repeats) }
+  claim if repeats_join {
+    result.followers.is_empty()
+  } else {
+    identical(result.followers, result.repeats)
+  }
+
   claim every id, each in sources {
     if each.is_mark() {
       result.aligned[id].position == chart.moved(each.position, offset.times(-1.0))
@@ -174,7 +182,8 @@ pub fn Survey.new(
     sources,
     aligned,
     partners,
-    repeats: repeated, followers,
+    repeats: repeated,
+    followers,
     chains,
     groups,
     footing,
@@ -230,6 +239,10 @@ fn gather(
 ) -> List<Part> {
   proved require partners.size == sources.size and are_the_partners(partners, sources, aligned)
   proved require are_the_chains(chains, sources, followers)
+  proved require every id, earlier in followers {
+    earlier < id < sources.size and sources[id].is_mark()
+  }
+
   claim every id in 0..sources.size { appearances(result, id) == 1 }
   claim every group in result {
     every id in group { id < sources.size }
@@ -245,13 +258,7 @@ fn gather(
     invariant joins_only_neighbors(joined, sources, aligned, followers)
 
     if not each.is_mark() { continue }
-    direct: List<Size> = match followers.get(id) {
-      none => partners[id]
-      some(earlier) if partners[earlier].is_empty() => partners[id] + [earlier]
-      some(earlier) => [earlier]
-    }
-
-    neighbors = direct + [chains[id]]
+    neighbors = direct_neighbors(sources, aligned, followers, partners, id) + [chains[id]]
     prove every island: Part {
       if is_cut_off(island, sources, aligned, followers) {
         consensus.parts_no_link(island, sources, followers)
@@ -272,6 +279,38 @@ fn gather(
   partition.by_label(ids, joined.labels(sources.size))
 }
 
+// A mark's neighbors, apart from those in its chain.
+fn direct_neighbors(
+  sources: [Source],
+  aligned: [Source],
+  followers: Repeats,
+  partners: [List<Size>],
+  id: Size,
+) -> List<Size> {
+  proved require partners.size == sources.size and are_the_partners(partners, sources, aligned)
+  proved require id < sources.size
+    and sources[id].is_mark()
+    and (followers.get(id) else 0) < sources.size
+  claim every other: Size {
+    result.has(other) == leads_directly_to(sources, aligned, followers, id, other)
+  }
+
+  earlier = followers.get(id) else return partners[id]
+  prove partners[earlier].is_empty() or is_partner(sources, aligned, earlier, partners[earlier][0])
+  if partners[earlier].is_empty() { partners[id] + [earlier] } else { [earlier] }
+}
+
+spec fn leads_directly_to(
+  sources: [Source],
+  aligned: [Source],
+  followers: Repeats,
+  id: Size,
+  other: Size,
+) -> Bool {
+  leads_to(sources, aligned, followers, id, other)
+    and (followers.has(id) or sources.get(other)?.side == :reference)
+}
+
 // Marks that could be one are joined by way of the first of their chain.
 spec fn joins_neighbors_below(
   end: Size,
@@ -285,8 +324,7 @@ spec fn joins_neighbors_below(
     is_in_its_chain =
       sources.get(a)?.side != :mark or (a < chains.size and are_joined(joined, a, chains[a]))
     is_in_its_chain and every b in 0..sources.size {
-      is_direct = followers.has(a) or not sources[b].is_mark()
-      if is_direct and leads_to(sources, aligned, followers, a, b) { are_joined(joined, a, b) }
+      if leads_directly_to(sources, aligned, followers, a, b) { are_joined(joined, a, b) }
     }
   }
 }
