@@ -60,6 +60,7 @@ pub fn entries(
   claim every entry in result { is_labeled_rightly(survey, needed, entry) }
   claim every entry in result { waits_only_if_doubtful(survey, sure_sigmas, entry) }
   claim every entry in result { lets_a_consensus_through(survey, sure_sigmas, needed, entry) }
+  claim every entry in result { has_what_it_repeats(survey, entry) }
 
   var all = List<Entry>()
   for group in 0..survey.groups.size {
@@ -333,6 +334,13 @@ spec fn follows_decision(survey: Survey, decisions: Decisions, entry: Entry) -> 
   entry.standing == :settled and follows_labels(entry.members, group, decisions[group])
 }
 
+// The page never makes another galaxy of a second click, even in a first reading.
+spec fn has_what_it_repeats(survey: Survey, entry: Entry) -> Bool {
+  entry.standing == :settled or every id in entry.members {
+    if survey.repeats.get(id) is some(earlier) { entry.members.has(earlier) }
+  }
+}
+
 // An entry's words are true of its members, and only one that awaits review is undecided.
 spec fn is_labeled_rightly(survey: Survey, needed: Needed, entry: Entry) -> Bool {
   if any id in entry.members { id >= survey.sources.size } { return false }
@@ -379,6 +387,7 @@ fn entries_of(
   claim every entry in result { is_labeled_rightly(survey, needed, entry) }
   claim every entry in result { waits_only_if_doubtful(survey, sure_sigmas, entry) }
   claim every entry in result { lets_a_consensus_through(survey, sure_sigmas, needed, entry) }
+  claim every entry in result { has_what_it_repeats(survey, entry) }
 
   members = survey.groups[group]
   standing = standing_of(survey, members, decisions, sure_sigmas, needed)
@@ -390,6 +399,13 @@ fn entries_of(
     }
   } by {
     what_is_beyond_doubt_is_a_clear_group(survey, sure_sigmas, needed, group, ids, id)
+  }
+
+  prove every id in members {
+    if survey.repeats.get(id) is some(earlier) {
+      leads_to(survey.sources, survey.aligned, survey.followers, id, earlier)
+        and members.has(earlier)
+    }
   }
 
   if standing == :automatic {
@@ -440,6 +456,9 @@ pub fn reading_of(
 ) -> Reading {
   claim result.size == members.size
   claim if decision_on(members, decisions) is some(decided) { result == decided }
+  claim if decision_on(members, decisions) is none {
+    reading.parts_no_repeat(survey, members, result)
+  }
 
   decision_on(members, decisions)
     else reading.offered(survey, members, doubt_about(survey, members, sure_sigmas, needed))[0]

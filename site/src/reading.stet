@@ -26,12 +26,21 @@ data Pair { marks: Part, reference: Size, sigmas: F64, fits: Bool }
 pub fn offered(survey: Survey, group: [Size], doubt: Doubt?) -> List<Reading> {
   claim not result.is_empty()
   claim every reading in result { reading.size == group.size }
+  claim every reading in result { parts_no_repeat(survey, group, reading) }
 
   // A repeat has no say, and goes where its earlier mark does.
   counted = survey.counted(group)
   places = Map.of(List.filled_by(counted.size, place => place), place => (counted[place], place))
   readings_of(survey, counted, doubt)
     .map(reading => group.map(id => reading[places[survey.stand_in(id)]]))
+}
+
+pub spec fn parts_no_repeat(survey: Survey, group: [Size], reading: [Size]) -> Bool {
+  every a, id in group {
+    every b, other in group {
+      if survey.repeats.get(id) == other { reading.get(a) == reading.get(b) }
+    }
+  }
 }
 
 fn readings_of(survey: Survey, group: [Size], doubt: Doubt?) -> List<Reading> {
