@@ -15,6 +15,8 @@ It's written in Stet, whose pages are experimental, and has been tried only in C
 1. **Should a repeat count in a galaxy that you settled it into, away from its earlier mark?** Today
    it stays where you put it, but isn't counted as a volunteer there. So a "new galaxy" that you
    accepted, and that was only two second clicks, is still settled and is now unconfirmed.
+2. **Should a repeat that could be a catalog galaxy send its mark to review, if that mark couldn't be
+   any?** Today it does, since a mark with a partner is never new or unconfirmed without you.
 
 ## Using it
 
@@ -128,7 +130,7 @@ export's `#` lines.
    position, sigma, radius, separation or volunteers. The rules above go by the other marks.
 2. **A repeat's only neighbor is its earlier mark,** so it doesn't join two groups. But if that mark
    has no partner, the repeat's own partners are its neighbors too, since a mark with a partner is
-   never new or unconfirmed without you.
+   never new or unconfirmed without you. A first reading leaves such a galaxy apart.
 3. **You can part a repeat from its earlier mark,** by hand or in work that you saved before. It
    still doesn't count. An entry whose marks are all repeats has no volunteers, and is placed by the
    marks that they repeat.
@@ -156,22 +158,27 @@ These are proved, for any objects, offset and decisions:
 - **A mark's partners are exactly those above,** and a group is exactly the objects that a chain of
   neighbors joins (finder.stet, survey.stet). The chains from mark to mark are exact too
   (consensus.stet).
+- **The repeats are exactly those above,** each with the first mark that it could repeat
+  (repeats.stet). Unless you part them, a repeat is in that mark's entry, even in a first reading
+  (ledger.stet).
 - **A moved mark's sigma takes in the error given for the offset,** up to the largest sigma of 3600″
   (survey.stet). That this error is the right size is only tested.
 - **Every input object is in exactly one match, blend or unmatched entry.** A blend has two
-  references, or two marks that aren't by different volunteers. Otherwise an entry is a match if it
-  has both sides, and unmatched if it has one. A known entry has both marks and references, a new or
-  unconfirmed one only marks, and one that's not marked only references. This and the next five are
-  in ledger.stet. In them a lone mark is a consensus, and the only kind if no volunteers are named.
+  references, or two marks that aren't repeats and aren't by different volunteers. Otherwise an entry
+  is a match if it has both sides, and unmatched if it has one. A known entry has both marks and
+  references, a new or unconfirmed one only marks, and one that's not marked only references. This
+  and the next five are in ledger.stet. In them a lone mark is a consensus, and the only kind if no
+  volunteers are named. A consensus is judged without its repeats, and brings them along.
 - **No entry is new with fewer different volunteers than you need,** even one that you settled, if
-  its marks name any. None that has enough is unconfirmed.
+  its marks name any. Repeats don't count toward that. None that has enough is unconfirmed.
 - **A mark that could be a reference is never called new or unconfirmed,** with the offset removed or
-  without, unless you've decided its group. What the page calls either by itself is one whole
-  consensus. It isn't new while there's no offset, while the field is flagged, or with its mean
-  outside the outline. Flagging the field and finding the outline are only tested.
+  without, unless you've decided its group. That goes for a repeat too. What the page calls either by
+  itself is one whole consensus. It isn't new while there's no offset, while the field is flagged, or
+  with its mean outside the outline. Flagging the field and finding the outline are only tested.
 - **Nothing doubtful is called known without you.** What the page calls known by itself is one
   consensus and one reference, within your limit, and neither has any other neighbor. What it calls
-  not marked by itself is no mark's partner.
+  not marked by itself is no mark's neighbor, so it can be the partner only of a repeat whose earlier
+  mark has another.
 - **What's clear isn't set aside.** Unless you've decided otherwise, a consensus with no neighbor is
   unconfirmed if it has too few volunteers, and else new if it needn't wait. A reference with no
   neighbor is not marked, and a consensus is matched to a partner within your limit if neither has
@@ -199,6 +206,11 @@ tested:
   mean is and with what sigma. The proofs take these as given. model.tests checks them, and the
   entries, against a flat model that's laid on the wrap, on a pole and anywhere else.
 - That a consensus counts once, at its mean, in the offset's votes and the chance matches.
+- That a repeat counts for nothing in the offset, the chance matches, the readings on offer, or an
+  entry's position, sigma, radius and separation. repeats_view.tests compares whole exports with and
+  without double clicks.
+- That work from before the rule on repeats keeps its settled groups. It's proved only that carrying
+  it over alters no decision (old_work.stet).
 - Noticing a turn or a stretch, its size, and how seldom a sound field is flagged.
 - Where the outline runs. outline.tests checks it against the galaxies' triangles, up to the whole
   sky.
@@ -253,9 +265,9 @@ The limits on a file's rows, angles and uncertainties are checked as it's read.
 ## The code
 
 It's all in site/src. The rules have no vars or views, and build on each other in this order: `sky`,
-`plane`, `source`, `finder`, `consensus`, `offset`, `outline`, `survey`, `distortion`, `doubt`,
-`reading`, `ledger`, `withdrawal`, `chance` and `combined`. `session`, `review` and `viewing` hold
-the state, and `app` puts the views together.
+`plane`, `source`, `finder`, `repeats`, `consensus`, `offset`, `outline`, `survey`, `distortion`,
+`doubt`, `reading`, `ledger`, `withdrawal`, `chance`, `combined` and `old_work`. `session`, `review`
+and `viewing` hold the state, and `app` puts the views together.
 
 It uses Stet's look, data_table, gestures, undo, uploads, icons, dialog, menus, tabs, toasts,
 tooltips and shortcuts. From extra/zoomable it takes only the buttons, since the sky is redrawn at

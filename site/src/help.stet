@@ -26,6 +26,7 @@ pub view Help(on.close) {
         <li>
           <strong>"Count the volunteers. "</strong>
           "If marks say who made them, those that different volunteers agree on count as one. "
+          "A double click counts once. "
           "A galaxy that too few of them marked is unconfirmed, and not new."
         </li>
         <li>
