@@ -14,7 +14,8 @@ It's written in Stet, whose pages are experimental, and has been tried only in C
 
 1. **Should a repeat count in a galaxy that you settled it into, away from its earlier mark?** Today
    it stays where you put it, but isn't counted as a volunteer there. So a "new galaxy" that you
-   accepted, and that was only two second clicks, is still settled and is now unconfirmed.
+   accepted, and that was only two second clicks, is still settled and is now unconfirmed. One that
+   was made of the first clicks is still new, until you unsettle it.
 2. **Should a repeat that could be a catalog galaxy send its mark to review, if that mark couldn't be
    any?** Today it does, since a mark with a partner is never new or unconfirmed without you.
 
