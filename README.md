@@ -152,49 +152,61 @@ export's `#` lines.
 
 ### What's proved
 
-These are proved, for any objects, offset and decisions:
+These are proved, for any objects, offset and decisions.
+
+About positions and groups:
 
 - **The wrap is nowhere special.** Turning two positions about the poles never changes their
   separation, so a pair across 0° is exactly as close as it would be anywhere else (sky.stet).
 - **A mark's partners are exactly those above,** and a group is exactly the objects that a chain of
   neighbors joins (finder.stet, survey.stet). The chains from mark to mark are exact too
-  (consensus.stet).
+  (consensus.stet). In a field that keeps its old groups, a repeat has neighbors as any mark does.
 - **The repeats are exactly those above,** each with the first mark that it could repeat
-  (repeats.stet). Unless you part them, a repeat is in that mark's entry, even in a first reading
-  (ledger.stet).
+  (repeats.stet).
 - **A moved mark's sigma takes in the error given for the offset,** up to the largest sigma of 3600″
   (survey.stet). That this error is the right size is only tested.
-- **Every input object is in exactly one match, blend or unmatched entry.** A blend has two
-  references, or two marks that aren't repeats and aren't by different volunteers. Otherwise an entry
-  is a match if it has both sides, and unmatched if it has one. A known entry has both marks and
-  references, a new or unconfirmed one only marks, and one that's not marked only references. This
-  and the next five are in ledger.stet. In them a lone mark is a consensus, and the only kind if no
-  volunteers are named. A consensus is judged without its repeats, and brings them along.
+- **No offset is measured without three supporting pairs,** no two of which share a reference or
+  have marks that could be one (offset.stet). That those pairs agree with it is only tested.
+
+About entries (ledger.stet). Here a single mark that joins no other counts as a consensus, whether
+or not volunteers are named. A consensus is judged without its repeats.
+
+- **Every input object is in exactly one match, blend or unmatched entry.**
+- **An entry's labels fit its members.** A blend has two references, or two marks that aren't repeats
+  and aren't by different volunteers. Any other entry is a match if it has both marks and a
+  reference, and else unmatched. A known entry has both, a new or unconfirmed one has only marks, and
+  one that's not marked has only references. A repeat does count as a mark for this, so one that's
+  parted from its earlier mark can make a catalog galaxy a known match (see REVIEWS.md).
 - **No entry is new with fewer different volunteers than you need,** even one that you settled, if
   its marks name any. Repeats don't count toward that. None that has enough is unconfirmed.
 - **A mark that could be a reference is never called new or unconfirmed,** with the offset removed or
-  without, unless you've decided its group. That goes for a repeat too. What the page calls either by
-  itself is one whole consensus. It isn't new while there's no offset, while the field is flagged, or
-  with its mean outside the outline. Flagging the field and finding the outline are only tested.
+  without, unless you've settled its group. That goes for a repeat too.
+- **Nothing doubtful is called new without you.** What the page calls new or unconfirmed by itself is
+  one whole consensus. It isn't new while there's no offset, while the field is flagged, or with its
+  mean outside the outline.
 - **Nothing doubtful is called known without you.** What the page calls known by itself is one
   consensus and one reference, within your limit, and neither has any other neighbor. What it calls
-  not marked by itself is no mark's neighbor, so it can be the partner only of a repeat whose earlier
-  mark has another.
+  not marked by itself is no mark's neighbor.
 - **What's clear isn't set aside.** Unless you've decided otherwise, a consensus with no neighbor is
   unconfirmed if it has too few volunteers, and else new if it needn't wait. A reference with no
   neighbor is not marked, and a consensus is matched to a partner within your limit if neither has
   another neighbor.
+- **Until you settle its group, a repeat is in its earlier mark's entry.** No reading that the page
+  works out parts them either (reading.stet). That they stay together when you accept one, or move
+  the earlier mark by hand, is only tested.
 - **A settled group's entries are the ones that you chose.** Two of its members are in one entry
   just when your decision puts them together. No other group is called settled.
+
+About your work:
+
 - **A change of offset withdraws just the decisions above,** and alters no other (withdrawal.stet).
-  That's proved of a mark's partners, and of the galaxies that a mean could be. That those take in
-  every galaxy within your limit is only tested.
-- **No offset is measured without three supporting pairs,** no two of which share a reference or
-  have marks that could be one (offset.stet). That those pairs agree with it is only tested.
+  That's proved for the galaxies that a mark, or an entry's mean, could be. Working out which are
+  within your limit, and that none is missed, is only tested.
 - **Saved work gives no decisions to a field with another id** (saving.stet). Keeping the ids in
   step with the fields, across reloads and tabs, is only tested.
-- **There's a warning for leaving a field just when it has a decision, an entered offset or a changed
-  limit** (describing.stet). That the page shows it is only tested.
+- **There's a warning for leaving a field just when you'd lose something:** a decision, an entered
+  offset, or a change to your limit or to the volunteers needed (describing.stet). That the page
+  shows it is only tested.
 
 The compiler also checks that only the code for Accept and for the keys calls `session.settle`
 (app.stet). That nothing else in session.stet makes a decision is only tested. Undo, Redo, a reload
@@ -209,7 +221,7 @@ tested:
 - That a consensus counts once, at its mean, in the offset's votes and the chance matches.
 - That a repeat counts for nothing in the offset, the chance matches, the readings on offer, or an
   entry's position, sigma, radius and separation. repeats_view.tests compares whole exports with and
-  without double clicks.
+  without double clicks, but parts no repeat from its earlier mark.
 - That work from before the rule on repeats keeps its settled groups. It's proved only that carrying
   it over alters no decision (old_work.stet).
 - Noticing a turn or a stretch, its size, and how seldom a sound field is flagged.
