@@ -1,5 +1,5 @@
 import ./field { Field }
-import ./fixtures { further_east, grid_of_121, mark, scattered, warped }
+import ./fixtures { Scatter, further_east, grid_of_121, mark, scattered, stretched, warped }
 import ./invent
 
 fn found_in(sources: [Source]) -> Distortion? {
@@ -36,6 +36,41 @@ test "the outermost mark counts even if it has no partner" {
 test "a stretch along just one direction is noticed too" {
   way = Point.toward(each(0.0, 0.8, math.pi / 2.0), 1.0)
   expect sizes_in(grid_of_121(it => it.plus(way.times(0.02 * it.dot(way))))) == "- 2.00"
+}
+
+// Whether a stretch is named to within a fifth of this one, and no turn is.
+fn is_only_stretched(sources: [Source], percent: F64) -> Bool {
+  found = found_in(sources) else return false
+  found.turn_degrees is none
+    and found.stretch_percent is some(size)
+    and size.is_near(percent, percent.abs() / 5.0)
+}
+
+test "a scattered field that's stretched from east to west is said to be that, and not turned" {
+  set_time_limit(120s)
+  field = Scatter { width: 1500.0, known: 500, volunteers: each(0, 5) }
+  for seed in 0..10 {
+    sources = field.sources(seed, it => stretched(it, 5.0).plus(Point { east: 4.0 }))
+    expect is_only_stretched(sources, 5.0)
+  }
+}
+
+const deep = Scatter {
+  width: 780.0,
+  known: 3000,
+  unmarked: 32_000,
+  known_sigma: 200,
+  row_sigma: 50,
+}
+
+test "so is one on a deep catalog, whether its rows are shuffled or run from west to east" {
+  set_time_limit(120s)
+  var sources = deep.sources(1, it => stretched(it, 0.3).plus(Point { east: 2.0 }))
+  if each(false, true) {
+    sources.sort_by(it => (it.side.name, sky.longitude_gap(0, it.position.ra)))
+  }
+
+  expect is_only_stretched(sources, 0.3)
 }
 
 test "a turn is noticed among few pairs, in a crowd, and with no pile in a wide field or a dense one" {

@@ -167,3 +167,60 @@ pub fn scattered(
 
   marks + references
 }
+
+// Makes a point's distance from the center greater along one bearing, in degrees east of north.
+pub fn stretched(point: Point, percent: F64, bearing: F64 = 90.0) -> Point {
+  way = Point.toward(bearing.to_radians(), 1.0)
+  point.plus(way.times(percent / 100.0 * point.dot(way)))
+}
+
+// A square of scattered galaxies, in which each mark and catalog row is off by a random error of
+// its own sigma. The catalog has the `known` and the `unmarked`, and every volunteer marks the
+// `known` and the `new`. With no volunteers, each of those has one mark that names nobody.
+pub data Scatter {
+  width: F64,
+  known: Size,
+  new: Size = 0,
+  unmarked: Size = 0,
+  volunteers: Size = 0,
+  known_sigma: Uncertainty = 1000,
+  new_sigma: Uncertainty = 1000,
+  row_sigma: Uncertainty = 300,
+}
+
+// `put` says where the volunteers aim. The names of new galaxies' marks start with N.
+pub fn Scatter.sources(self, seed: Int, put: fn(Point) -> Point) -> List<Source> {
+  var rng = random.new(seed), marks = List<Source>(), references = List<Source>()
+  for id in 0..@known + @new + @unmarked {
+    galaxy = Point { east: rng.float() - 0.5, north: rng.float() - 0.5 }.times(@width)
+    is_new = @known <= id < @known + @new
+    if not is_new {
+      row = blurred(edit rng, galaxy, @row_sigma)
+      references.push(reference("R{id}", row.east, north: row.north, sigma: @row_sigma))
+    }
+
+    if id >= @known + @new { continue }
+    (letter, sigma) = if is_new { ("N", @new_sigma) } else { ("M", @known_sigma) }
+    for who in 0..max(@volunteers, 1) {
+      hit = blurred(edit rng, put(galaxy), sigma)
+      made = mark_by("v{who}", "{letter}{id}v{who}", hit.east, north: hit.north, sigma: sigma)
+      marks.push(if @volunteers == 0 { Source { ..made, volunteer: none } } else { made })
+    }
+  }
+
+  marks + references
+}
+
+pub fn blurred(edit rng: random.Rng, point: Point, sigma: Uncertainty) -> Point {
+  point.plus(Point { east: rng.normal(), north: rng.normal() }.times(sky.in_arcseconds(sigma)))
+}
+
+// The catalog of `grid_of_121` with no new galaxy, and one mark or a round on each of the others.
+pub fn plain_grid(has_rounds: Bool, put: fn(Point) -> Point) -> List<Source> {
+  all = if has_rounds { rounds_on_121(shift: Point {}) } else { grid_of_121(it => it) }
+  all.filter(it => it.name[0] is 'M' | 'R').map(each => {
+    if not each.is_mark() { return each }
+    aim = put(chart.point(each.position))
+    Source { ..each, position: at(aim.east, aim.north) }
+  })
+}

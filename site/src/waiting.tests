@@ -1,7 +1,7 @@
 // The lone marks that wait for review, since each may be of a cataloged galaxy after all.
 import csv
 import test_tabs { BrowserTab, css }
-import ./fixtures { further_east, grid_of_121, scattered, warped }
+import ./fixtures { further_east, grid_of_121, plain_grid, scattered, stretched, warped }
 import ./page_steps { counts, exported, heading, open_field, use_offset }
 import ./plane { Point }
 import ./sky
@@ -112,6 +112,24 @@ test "a stretched field is flagged as that" {
   expect new_count(tab) == "0"
     and tab.has_text(css(".alert"), "are stretched by about 1.0% against")
   expect warnings(tab) == ["# warning_field_stretched_percent = 1.0"]
+}
+
+test "so is a grid that's stretched along one direction, and none of its galaxies is new" {
+  (has_rounds, percent, bearing, words) = each(
+    (false, 5.0, 90.0, "stretched by about 5.0%"),
+    (false, 5.0, 0.0, "stretched by about 5.0%"),
+    (false, 5.0, 45.0, "stretched by about 5.0%"),
+    (false, -5.0, 90.0, "shrunk by about 5.0%"),
+    (true, 3.0, 90.0, "stretched by about 3.0%"),
+  )
+  tab = open_field(sources: plain_grid(has_rounds, it => stretched(it, percent, bearing: bearing)
+    .plus(Point { east: 4.0 })))
+  tab.click("Checks")
+  for is_entered in [false, true] {
+    if is_entered { use_offset(tab, "4", "0") }
+    expect new_count(tab) == "0" and tab.has_text(css(".alert"), "The marks are {words} against")
+    expect warnings(tab) == ["# warning_field_stretched_percent = {percent.to_fixed(1)}"]
+  }
 }
 
 test "a turn that only an entered offset shows stays flagged under another, and after a reload" {
