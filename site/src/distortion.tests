@@ -1,5 +1,7 @@
 import ./field { Field }
-import ./fixtures { Scatter, further_east, grid_of_121, mark, scattered, stretched, warped }
+import ./fixtures {
+  Scatter, further_east, grid_of_121, mark, plain_grid, scattered, stretched, warped,
+}
 import ./invent
 
 fn found_in(sources: [Source]) -> Distortion? {
@@ -71,6 +73,77 @@ test "so is one on a deep catalog, whether its rows are shuffled or run from wes
   }
 
   expect is_only_stretched(sources, 0.3)
+}
+
+type Layout = grid | grid_with_rounds | sparse | team | mostly_new | wide
+type RowOrder = shuffled | west_to_east | south_to_north | inside_out
+type Bearing = Int where 0 <= it < 180
+type Percent = Int where 2 <= it <= 10
+type Degrees = Int where -2 <= it <= 2
+
+fn laid_out(layout: Layout, seed: Int, put: fn(Point) -> Point) -> List<Source> {
+  match layout {
+    :grid => plain_grid(false, put)
+    :grid_with_rounds => plain_grid(true, put)
+    :sparse => Scatter { width: 1000.0, known: 60 }.sources(seed, put)
+    :team => Scatter { width: 1200.0, known: 200, volunteers: 3 }.sources(seed, put)
+    :mostly_new => Scatter { width: 1000.0, known: 120, new: 200, unmarked: 100 }.sources(seed, put)
+    :wide => Scatter { width: 4000.0, known: 600 }.sources(seed, put)
+  }
+}
+
+fn in_order(sources: [Source], order: RowOrder) -> List<Source> {
+  sources.sorted_by(each => {
+    place = fixtures.chart.point(each.position)
+    rank = match order {
+      :shuffled => (1000.0 * place.length()).sin()
+      :west_to_east => place.east
+      :south_to_north => place.north
+      :inside_out => place.length()
+    }
+
+    (not each.is_mark(), rank)
+  })
+}
+
+test "any stretch along one direction is named with its size, and a turn just if there is one" (
+  layout: Layout,
+  order: RowOrder,
+  seed: u16,
+  bearing: Bearing,
+  size: Percent,
+  is_shrunk: Bool,
+  degrees: Degrees,
+) {
+  set_time_limit(240s)
+  percent = if is_shrunk { -F64(size) } else { F64(size) }
+  sources = laid_out(layout, seed, it => {
+    warped(stretched(it, percent, bearing: F64(bearing)), degrees: F64(degrees))
+      .plus(Point { east: 4.0 })
+  })
+
+  found = found_in(in_order(sources, order))
+  expect found?.stretch_percent is some(named) and named.is_near(percent, F64(size) / 5.0)
+  expect (found?.turn_degrees is none) == (degrees == 0)
+  expect (found?.turn_degrees else 0.0).is_near(F64(degrees), 0.2)
+}
+
+test "on a deep catalog it doesn't matter how the rows are ordered, or where the precise marks are" {
+  set_time_limit(240s)
+  (order, bearing, percent, is_west_sharper) = each(
+    (RowOrder.west_to_east, 90.0, 1.2, false),
+    (RowOrder.south_to_north, 0.0, -0.3, false),
+    (RowOrder.inside_out, 30.0, 0.6, false),
+    (RowOrder.shuffled, 90.0, 0.3, true),
+  )
+  var sources =
+    deep.sources(2, it => stretched(it, percent, bearing: bearing).plus(Point { east: 2.0 }))
+  for edit each in sources {
+    is_in_the_west = sky.longitude_gap(0, each.position.ra) < -300 * sky.arcsecond
+    if is_west_sharper and each.is_mark() and is_in_the_west { each.sigma -= 1 }
+  }
+
+  expect is_only_stretched(in_order(sources, order), percent)
 }
 
 test "a turn is noticed among few pairs, in a crowd, and with no pile in a wide field or a dense one" {
