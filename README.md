@@ -247,10 +247,13 @@ The limits on a file's rows, angles and uncertainties are checked as it's read.
   nothing stands out, the roughest pairs are left out and it's looked for again. Luck can still pass
   for an offset, which is meant to happen in under 1 of 100 unrelated fields.
 - A turn or a stretch is looked for among the pairs in that same reach, and again round an offset
-  that you enter. It can be missed with under about a dozen pairs, with a few marks on a dense
-  catalog, or when it takes most marks out of that reach or is over about 14°. A stretch may be
-  along just one direction, but other distortions aren't looked for. Under 1 in 100 sound fields are
-  flagged, but more if the marks scatter much further than their sigmas say.
+  that you enter. A stretch may be along just one direction, and its size is then along that one.
+  Other distortions aren't looked for. Either can be missed with under about a dozen pairs, with a few
+  marks on a dense catalog, or when it takes most marks out of that reach or is over about 14° or 20%.
+  On a dense catalog, so can one that moves marks by tens of sigmas. Usually no offset is found then,
+  so marks wait until you enter one. Under 1 in 100 sound fields are flagged, but more if the marks
+  scatter much further than their sigmas say.
+- On a deep catalog only some marks vote. They're the most precise of each part of the field.
 - The catalog covers all the sky inside its outline. Holes and dents in its coverage can't be told
   from empty sky, so a known galaxy in one is called new. "New" only means that it isn't in your
   file.

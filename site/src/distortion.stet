@@ -27,6 +27,9 @@ const most_rounds = 30
 // pattern could be laid on any other.
 const wildest_guess = 0.25
 
+// Pairs that lie within about this many sigmas of a line say nothing of the field across it.
+const line_sigmas = 3.0
+
 // A turn goes from north through east, and a stretch is below 0 if the marks are drawn together.
 // Each is none unless it's both real and large enough to matter.
 pub data Distortion { turn_degrees: F64?, stretch_percent: F64? }
@@ -42,18 +45,14 @@ data Warp {
   slanted: F64 = 0.0,
 }
 
-// Each shape of warp may change in the first few of these ways.
-const ways = [
-  Warp { shift: Point { east: 1.0 } }, Warp { shift: Point { north: 1.0 } },
-  Warp { turn: 1.0 }, Warp { stretch: 1.0 },
-  Warp { upright: 1.0 }, Warp { slanted: 1.0 },
-]
+const east = Point { east: 1.0 }
+const north = Point { north: 1.0 }
 
-// The last two ways overlap the others, so they take several sweeps to fit.
-table Shape | way_count: Size | sweeps: Size {
-  shifted   | 2               | 1
-  even      | 4               | 1
-  uneven    | 6               | 8
+// How many ways each shape of warp may change in.
+table Shape | way_count: Size {
+  shifted   | 2
+  even      | 4
+  uneven    | 6
 }
 
 // The pairs are the votes that support the warp.
@@ -74,8 +73,8 @@ pub fn find(sources: [Source], chart: Plane, polled: Poll) -> Distortion? {
   var starts: List<List<Vote>> = [pile]
 
   // A strong distortion leaves few marks in the pile, or no pile to start from.
-  if 2 * pile.size < voters_in(polled.votes).size and best_guess(polled.votes) is some(guess) {
-    starts.push(guess.supporters(polled.votes))
+  if 2 * pile.size < voters_in(polled.votes).size {
+    starts.append(best_guesses(polled).map(guess => guess.supporters(polled.votes)))
   }
 
   fits = starts.flat_map(start => Shape.all.filter_map(shape => grown(shape, start, polled.votes)))
@@ -100,13 +99,25 @@ pub fn find_near(entered: Point, sources: [Source], chart: Plane, polled: Poll) 
   find(moved, chart, offset.poll(moved, chart))
 }
 
-// Takes each of a few votes for a right one, and keeps the guess that most votes then agree with.
-fn best_guess(votes: [Vote]) -> Warp? {
+// The even warp that most votes agree with, and the uneven one. The first comes from taking each of
+// a few votes for a right one.
+fn best_guesses(polled: Poll) -> List<Warp> {
+  votes = polled.votes
+  plain = Warp { shift: polled.estimate?.step else offset.highest_pile(votes) else return [] }
   others = sample(votes, 100, 2000)
   judges = sample(votes, 300, 20_000)
-  sample(votes, 40, 200)
-    .filter_map(anchor => guess_from(anchor, others))
-    .max_by(guess => judges.count(vote => guess.squared_sigmas(vote) <= 9.0))
+  evens = sample(votes, 40, 200).filter_map(anchor => guess_from(anchor, others))
+
+  // On a regular pattern, the best even warp may lay one row on another.
+  best_evens = likeliest(evens, judges, 4)
+  unevens =
+    uneven_guesses(plain, votes, 40) + best_evens.flat_map(it => uneven_guesses(it, votes, 10))
+  likeliest(best_evens, judges, 1) + likeliest(unevens, judges, 1)
+}
+
+fn likeliest(guesses: [Warp], judges: [Vote], most: Size) -> List<Warp> {
+  scored = guesses.map(guess => (guess, judges.count(vote => guess.squared_sigmas(vote) <= 9.0)))
+  scored.sorted_by(it => -it.1)[..min(most, scored.size)].map(it => it.0)
 }
 
 // All the votes of some evenly spaced marks, within about these limits.
@@ -122,20 +133,59 @@ fn voters_in(votes: [Vote]) -> List<Size> { Set.of(votes.map(vote => vote.mark))
 // Each other vote gives a turn and a stretch about the anchor. If the anchor is right, those of the
 // right votes pile up, as their steps do for a plain offset.
 fn guess_from(anchor: Vote, others: [Vote]) -> Warp? {
+  slopes = others.filter_map(vote => slope_from(anchor, vote))
+  even_through(anchor, try offset.highest_pile(slopes))
+}
+
+// A vote whose step is the turn and the stretch that would make both of these right.
+fn slope_from(anchor: Vote, vote: Vote) -> Vote? {
+  (arm, gap) = (vote.place.minus(anchor.place), vote.step.minus(anchor.step))
+  if gap.length() >= wildest_guess * arm.length() { return none }
+  slope = Point { east: gap.dot(Warp { turn: 1.0 }.at(arm)), north: gap.dot(arm) }
+  Vote {
+    ..vote,
+    step: slope.times(1.0 / arm.dot(arm)),
+    sigma: vote.sigma.hypot(anchor.sigma) / arm.length(),
+  }
+}
+
+fn even_through(anchor: Vote, slope: Point) -> Warp {
+  Warp { turn: slope.east, stretch: slope.north }.about(anchor.place)
+    .plus(Warp { shift: anchor.step }, 1.0)
+}
+
+// In a field that's stretched along one direction, a shift or an even warp is right only along a
+// strip. So its supporters are taken two at a time for right ones. On a deep catalog, the other
+// votes are those that it misses by least.
+fn uneven_guesses(start: Warp, votes: [Vote], tries: Size) -> List<Warp> {
+  var others = sample(votes, 200, votes.size).sorted_by(vote => start.miss(vote).length())
+  others.truncate(2000)
+  anchors = statistics.spread(start.supporters(votes), tries + 1)
+  var guesses = List<Warp>()
+  for at in 1..anchors.size {
+    guesses.push(guess_across(anchors[at - 1], anchors[at], others) else continue)
+  }
+
+  guesses
+}
+
+// Two right votes fix the warp along the line between them. Each other vote then says how it
+// changes across that line, and the right ones pile up.
+fn guess_across(anchor: Vote, second: Vote, others: [Vote]) -> Warp? {
+  along = even_through(anchor, try slope_from(anchor, second)?.step)
+  arm = second.place.minus(anchor.place)
+  across = Warp { turn: 1.0 }.at(arm).times(1.0 / arm.length())
   slopes = others.filter_map(vote => {
-    (arm, gap) = (vote.place.minus(anchor.place), vote.step.minus(anchor.step))
-    if gap.length() >= wildest_guess * arm.length() { return none }
-    slope = Point { east: gap.dot(Warp { turn: 1.0 }.at(arm)), north: gap.dot(arm) }
+    (aside, miss) = (vote.place.minus(anchor.place).dot(across), along.miss(vote))
+    if miss.length() >= wildest_guess * aside.abs() { return none }
     Vote {
       ..vote,
-      step: slope.times(1.0 / arm.dot(arm)),
-      sigma: vote.sigma.hypot(anchor.sigma) / arm.length(),
+      step: miss.times(1.0 / aside),
+      sigma: vote.sigma.hypot(anchor.sigma) / aside.abs(),
     }
   })
 
-  slope = try offset.highest_pile(slopes, 1.5 * (try statistics.median(slopes.map(it => it.sigma))))
-  Warp { turn: slope.east, stretch: slope.north }.about(anchor.place)
-    .plus(Warp { shift: anchor.step }, 1.0)
+  along.plus(Warp.one_way(across, try offset.highest_pile(slopes)).about(anchor.place), 1.0)
 }
 
 // A warp that's fitted to some pairs reaches others, and is fitted again until no more come or go.
@@ -154,18 +204,41 @@ fn grown(shape: Shape, start: [Vote], votes: [Vote]) -> Fit? {
   if fit.pairs.is_empty() { none } else { fit }
 }
 
-// This is least squares, taken one way at a time.
+// This is least squares. No way overlaps another, so each can be fitted by itself.
 fn fitted(shape: Shape, pairs: [Vote]) -> Warp {
-  pivot = middle_of(pairs)
   var warp = Warp {}
-  for step in 0..shape.sweeps * shape.way_count {
-    way = ways[step % shape.way_count].about(pivot)
-    pull = pairs.sum(pair => weight(pair) * warp.miss(pair).dot(way.at(pair.place)))
+  for way in [Warp { shift: east }, Warp { shift: north }] + slopes_of(shape, pairs) {
+    pull = pairs.sum(pair => weight(pair) * pair.step.dot(way.at(pair.place)))
     firmness = way.firmness(pairs)
     if firmness > 0.0 { warp = warp.plus(way, pull / firmness) }
   }
 
   warp
+}
+
+// The ways, besides a shift, in which a warp of this shape is fitted to these pairs.
+fn slopes_of(shape: Shape, pairs: [Vote]) -> List<Warp> {
+  pivot = middle_of(pairs)
+  match shape {
+    :shifted => []
+    :even => [Warp { turn: 1.0 }.about(pivot), Warp { stretch: 1.0 }.about(pivot)]
+    :uneven => axes_of(pairs, pivot)
+      .flat_map(axis => [east, north].map(step => Warp.one_way(axis, step).about(pivot)))
+      .filter(way => way.firmness(pairs) > line_sigmas.powi(2) * F64(pairs.size))
+  }
+}
+
+// The directions in which the pairs are spread the most and the least.
+fn axes_of(pairs: [Vote], pivot: Point) -> List<Point> {
+  var upright = 0.0, slanted = 0.0
+  for pair in pairs {
+    arm = pair.place.minus(pivot)
+    upright += weight(pair) * (arm.north.powi(2) - arm.east.powi(2))
+    slanted += weight(pair) * 2.0 * arm.east * arm.north
+  }
+
+  bearing = slanted.atan2(upright) / 2.0
+  [Point.toward(bearing, 1.0), Point.toward(bearing + math.pi / 2.0, 1.0)]
 }
 
 // How many wrong votes fall on a square arcsecond. A cluster makes them uneven, so that's judged
@@ -201,9 +274,9 @@ fn what_matters(fit: Fit, marks: [Source], chart: Plane) -> Distortion? {
 
   places = marks.map(mark => chart.point(mark.position))
   harmless = harmless_sigmas * (try statistics.median(marks.map(it => sky.in_arcseconds(it.sigma))))
-  noise = named_sigmas / Warp { turn: 1.0 }.about(middle_of(fit.pairs)).firmness(fit.pairs).sqrt()
-  is_turned = turn.abs() > noise and Warp { turn }.moves_any(places, harmless)
-  is_stretched = greatest.abs() > noise
+  is_turned = turn.abs() > named_sigmas * slope_error(fit.shape, fit.pairs)
+    and Warp { turn }.moves_any(places, harmless)
+  is_stretched = greatest.abs() > named_sigmas * slope_error(:even, fit.pairs)
     and Warp { ..fit.warp, shift: Point {}, turn: 0.0, stretch: even }.moves_any(places, harmless)
 
   if not is_turned and not is_stretched { return none }
@@ -213,12 +286,28 @@ fn what_matters(fit: Fit, marks: [Source], chart: Plane) -> Distortion? {
   }
 }
 
+// The standard error of the turn, which for an even warp is also that of the stretch. In a long,
+// thin field an uneven warp's is far larger.
+fn slope_error(shape: Shape, pairs: [Vote]) -> F64 {
+  slopes_of(shape, pairs).sum(way => way.turn.powi(2) / way.firmness(pairs)).sqrt()
+}
+
 fn weight(vote: Vote) -> F64 { 1.0 / (vote.sigma * vote.sigma) }
 
 fn middle_of(pairs: [Vote]) -> Point {
   var total = Point {}
   for pair in pairs { total = total.plus(pair.place.times(weight(pair))) }
   total.times(1.0 / pairs.sum(weight))
+}
+
+// The warp that grows by `step` for each arcsecond along an axis, and doesn't change across it.
+fn Warp.one_way(axis: Point, step: Point) -> Warp {
+  Warp {
+    turn: (step.east * axis.north - step.north * axis.east) / 2.0,
+    stretch: (step.north * axis.north + step.east * axis.east) / 2.0,
+    upright: (step.north * axis.north - step.east * axis.east) / 2.0,
+    slanted: (step.east * axis.north + step.north * axis.east) / 2.0,
+  }
 }
 
 fn Warp.at(self, place: Point) -> Point {

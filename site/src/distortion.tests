@@ -128,6 +128,14 @@ test "any stretch along one direction is named with its size, and a turn just if
   expect (found?.turn_degrees else 0.0).is_near(F64(degrees), 0.2)
 }
 
+test "a grid that's shrunk until its edge could be the next row is still measured rightly" {
+  sources = plain_grid(each(false, true), it => {
+    stretched(it, -10.0, bearing: 9.0).plus(Point { east: 4.0 })
+  })
+
+  expect is_only_stretched(in_order(sources, :west_to_east), -10.0)
+}
+
 test "on a deep catalog it doesn't matter how the rows are ordered, or where the precise marks are" {
   set_time_limit(240s)
   (order, bearing, percent, is_west_sharper) = each(

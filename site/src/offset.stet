@@ -14,9 +14,13 @@ import ./survey { OffsetError }
 const least_search_radius = 60 * sky.arcsecond
 const most_voters = 1500
 const most_votes = 100_000
+const patches_across = 4
 const fewest_supporters = 3
 const supporting_sigmas = 3.0
 const refinements = 8
+
+// The fractions of its multiples are spread evenly, and in no order.
+const golden_ratio = 1.618033988749895
 
 // A pile is believed only if luck would raise one as high less often than this.
 const false_alarm_rate = 0.01
@@ -75,21 +79,46 @@ fn cast_votes(sources: [Source], chart: Plane, reach: Int) -> List<Vote> {
   points = sources.map(each => chart.point(each.position))
   (electorate, means) = electorate_of(sources)
   voters = one_per_galaxy(sources, electorate)
-  var votes = List<Vote>()
-  for mark in voters {
-    invariant every vote in votes { voters.has(vote.mark) }
+  var ballots = Map<Size, List<Vote>>(), count = 0
+  for mark in in_turn(sources, points, voters) {
+    invariant every id, ballot in ballots {
+      every vote in ballot { vote.mark == id }
+    }
 
-    if votes.size >= most_votes { break }
+    if count >= most_votes { break }
     voter = means.get(mark) else sources[mark]
     point = chart.point(voter.position)
-    for other in references.within(voter.position, reach) {
+    ballots[mark] = references.within(voter.position, reach).map(other => {
       sigma = source.combined_sigma(voter, sources[other]) / F64(sky.arcsecond)
       place = points[other]
-      votes.push(Vote { mark, reference: other, place, step: point.minus(place), sigma })
-    }
+      Vote { mark, reference: other, place, step: point.minus(place), sigma }
+    })
+
+    count += ballots[mark].size
   }
 
-  votes
+  voters.flat_map(mark => ballots.get(mark) else [])
+}
+
+// On a deep catalog only the first voters are heard, and they have to speak for the whole field. So
+// it's cut into patches, which take turns to send their most precise voter. Equal ones are drawn
+// from all through the file, which may be sorted.
+fn in_turn(sources: [Source], points: [Point], voters: [Size]) -> List<Size> {
+  easts = voters.map(id => points[id].east).sorted()
+  norths = voters.map(id => points[id].north).sorted()
+  var sent = Map<(Int, Int), Int>(), turns = Map<Size, Int>()
+  for id in voters.sorted_by(it => (sources[it].reach(), (F64(it) * golden_ratio).floor_mod(1.0))) {
+    patch = (band_of(points[id].east, easts), band_of(points[id].north, norths))
+    sent.get_or_insert(patch, 0) += 1
+    turns[id] = sent[patch]
+  }
+
+  voters.sorted_by(id => turns[id])
+}
+
+// Each band has as many of the sorted values as another.
+fn band_of(value: F64, sorted: [F64]) -> Int {
+  patches_across * sorted.partition_point(it => it < value) / sorted.size
 }
 
 // The marks that may vote, and the means that some of them vote at. A consensus goes by its first
@@ -148,7 +177,7 @@ fn outstanding_pile(votes: [Vote], search_radius: F64) -> Estimate? {
   claim if result is some(found) { is_supported(found, votes) }
 
   typical_sigma = try statistics.median(votes.map(vote => vote.sigma))
-  var found = try mean_of(supporters(votes, try highest_pile(votes, 1.5 * typical_sigma)))
+  var found = try mean_of(supporters(votes, try highest_pile(votes)))
   for _ in 0..refinements { found = try mean_of(supporters(votes, found.step)) }
 
   places_tried = (search_radius / typical_sigma).powi(2)
@@ -159,7 +188,8 @@ fn outstanding_pile(votes: [Vote], search_radius: F64) -> Estimate? {
 }
 
 // Finds the block of three cells by three that has the most votes, and returns their middle.
-pub fn highest_pile(votes: [Vote], cell_size: F64) -> Point? {
+pub fn highest_pile(votes: [Vote]) -> Point? {
+  cell_size = 1.5 * (try statistics.median(votes.map(vote => vote.sigma)))
   var blocks = Map<(Int, Int), (Int, Point)>()
   for vote in votes {
     column = (vote.step.east / cell_size).floor().to_int_clamped()

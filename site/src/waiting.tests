@@ -122,8 +122,10 @@ test "so is a grid that's stretched along one direction, and none of its galaxie
     (false, -5.0, 90.0, "shrunk by about 5.0%"),
     (true, 3.0, 90.0, "stretched by about 3.0%"),
   )
-  tab = open_field(sources: plain_grid(has_rounds, it => stretched(it, percent, bearing: bearing)
-    .plus(Point { east: 4.0 })))
+  tab = open_field(
+    sources: plain_grid(has_rounds, it => stretched(it, percent, bearing: bearing)
+      .plus(Point { east: 4.0 }))
+  )
   tab.click("Checks")
   for is_entered in [false, true] {
     if is_entered { use_offset(tab, "4", "0") }
