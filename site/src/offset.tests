@@ -1,5 +1,5 @@
 import random { Rng }
-import ./fixtures { chart, mark, mark_by, reference, round, rounds_on_121, surveyed }
+import ./fixtures { Scatter, chart, mark, mark_by, reference, round, rounds_on_121, surveyed }
 import ./ledger
 
 // Four galaxies, too far apart for any wrong pairs.
@@ -141,6 +141,22 @@ test "the search reaches 60 arcseconds, or 20 times the marks' typical sigma" {
     marks = List.filled_by(8, id => mark("M", 300.0 * F64(id), north: shift, sigma: sigma))
     expect (poll(marks + galaxies, chart).estimate is none) == (shift > reach)
   }
+}
+
+test "an offset near the edge of the search is as good as its error says, and makes nothing new" {
+  set_time_limit(120s)
+  (east, known_sigma, row_sigma) =
+    each((60.0, 1000, 300), (58.0, 3000, 300), (55.0, 1000, 5000), (62.0, 1000, 300))
+  sources = Scatter { width: 8000.0, known: 1000, known_sigma, row_sigma }.sources(
+    each(0..3),
+    it => it.plus(Point { east }),
+  )
+  polled = poll(sources, chart)
+  expect polled.estimate is not none or east > 60.0
+  found = polled.estimate else return
+  expect found.step.minus(Point { east }).length() < 4.0 * found.error
+  survey = surveyed(sources, offset: found.step, error: polled.error())
+  expect ledger.entries(survey, Map(), 3.0, 2).count(it => it.outcome == :new) == 0
 }
 
 const true_shift = Point { east: 12.0, north: -9.0 }
