@@ -1,5 +1,7 @@
 import random { Rng }
-import ./fixtures { Scatter, chart, mark, mark_by, reference, round, rounds_on_121, surveyed }
+import ./fixtures {
+  Scatter, blurred, chart, mark, mark_by, reference, round, rounds_on_121, surveyed,
+}
 import ./ledger
 
 // Four galaxies, too far apart for any wrong pairs.
@@ -157,6 +159,48 @@ test "an offset near the edge of the search is as good as its error says, and ma
   expect found.step.minus(Point { east }).length() < 4.0 * found.error
   survey = surveyed(sources, offset: found.step, error: polled.error())
   expect ledger.entries(survey, Map(), 3.0, 2).count(it => it.outcome == :new) == 0
+}
+
+type Length = Int where 30 <= it <= 80
+type Bearing = Int where 0 <= it < 360
+type Pairs = Int where 16 <= it <= 300
+type MarkSigma = Int where 200 <= it <= 3000
+type RowSigma = Int where 50 <= it <= 8000
+
+// The galaxies are too far apart for any wrong pairs, and their rows have two sigmas by turns.
+test "an offset anywhere in reach is found from its whole pile, and any other is right or not given" (
+  seed: u16,
+  length: Length,
+  bearing: Bearing,
+  count: Pairs,
+  mark_sigma: MarkSigma,
+  even_sigma: RowSigma,
+  odd_sigma: RowSigma,
+) {
+  set_time_limit(120s)
+  shift = Point.toward(F64(bearing).to_radians(), F64(length))
+  var rng = random.new(seed), sources = List<Source>(), steps = List<(Point, F64)>()
+  for id in 0..count {
+    galaxy = Point { east: 250.0 * F64(id % 17 - 8), north: 250.0 * F64(id / 17 - 8) }
+    row_sigma = if id % 2 == 0 { even_sigma } else { odd_sigma }
+    (put, row) =
+      (blurred(edit rng, galaxy.plus(shift), mark_sigma), blurred(edit rng, galaxy, row_sigma))
+    sources.push(mark("M", put.east, north: put.north, sigma: mark_sigma))
+    sources.push(reference("R", row.east, north: row.north, sigma: row_sigma))
+    steps.push((put.minus(row), F64(mark_sigma).hypot(F64(row_sigma)) / 1000.0))
+  }
+
+  estimate = poll(sources, chart).estimate
+  expect estimate is not none or length > 60
+  found = estimate else return
+  expect found.step.minus(shift).length() < 6.0 * found.error
+  if length > 60 { return }
+
+  // The rougher pairs may all have been left out, and those on the rim may be coming and going.
+  misses = steps
+    .filter(((_, sigma)) => found.supporters.any(it => it.sigma.is_near(sigma, 1e-9)))
+    .map(((step, sigma)) => step.minus(found.step).length() / sigma)
+  expect misses.count(it => it < 2.9) <= found.supporters.size <= misses.count(it => it < 3.1)
 }
 
 const true_shift = Point { east: 12.0, north: -9.0 }
