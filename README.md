@@ -148,7 +148,8 @@ export's `#` lines.
 - Clicking twice gives a volunteer no more weight than clicking once.
 - The rules for volunteers don't change the answers or the export for marks that name none, and
   those for double clicks don't for files with no repeats.
-- Saved work still opens, and a group that you've settled stays settled.
+- Saved work still opens, and a group that you've settled stays settled for as long as its members
+  are the same.
 
 ### What's proved
 
@@ -240,9 +241,10 @@ The limits on a file's rows, angles and uncertainties are checked as it's read.
 ## What it assumes, and its limits
 
 - The offset is one shift of the whole field. It's looked for within 60″, or 20 times the marks'
-  typical sigma if that's more. If none stands out from luck, the page warns you and removes none. A
-  shifted mark may look new under a wrong offset that you've entered. Yours is taken to have the
-  measured one's error, or else none.
+  typical sigma if that's more. Pairs up to 5σ further out are counted too, so one at the edge is
+  measured as well as any, and so is one up to 2σ beyond it. If none stands out from luck, or its
+  pairs may be cut off, the page warns you and removes none. A shifted mark may look new under a wrong
+  offset that you've entered. Yours is taken to have the measured one's error, or else none.
 - Each galaxy has one say in the offset: of marks that could be one, only the most precise votes. If
   nothing stands out, the roughest pairs are left out and it's looked for again. Luck can still pass
   for an offset, which is meant to happen in under 1 of 100 unrelated fields.

@@ -103,7 +103,7 @@ pub fn find_near(entered: Point, sources: [Source], chart: Plane, polled: Poll) 
 // a few votes for a right one.
 fn best_guesses(polled: Poll) -> List<Warp> {
   votes = polled.votes
-  plain = Warp { shift: polled.estimate?.step else offset.highest_pile(votes) else return [] }
+  plain = Warp { shift: polled.estimate?.step else offset.commonest_step(votes) else return [] }
   others = sample(votes, 100, 2000)
   judges = sample(votes, 300, 20_000)
   evens = sample(votes, 40, 200).filter_map(anchor => guess_from(anchor, others))
@@ -134,7 +134,7 @@ fn voters_in(votes: [Vote]) -> List<Size> { Set.of(votes.map(vote => vote.mark))
 // right votes pile up, as their steps do for a plain offset.
 fn guess_from(anchor: Vote, others: [Vote]) -> Warp? {
   slopes = others.filter_map(vote => slope_from(anchor, vote))
-  even_through(anchor, try offset.highest_pile(slopes))
+  even_through(anchor, try offset.commonest_step(slopes))
 }
 
 // A vote whose step is the turn and the stretch that would make both of these right.
@@ -185,7 +185,7 @@ fn guess_across(anchor: Vote, second: Vote, others: [Vote]) -> Warp? {
     }
   })
 
-  along.plus(Warp.one_way(across, try offset.highest_pile(slopes)).about(anchor.place), 1.0)
+  along.plus(Warp.one_way(across, try offset.commonest_step(slopes)).about(anchor.place), 1.0)
 }
 
 // A warp that's fitted to some pairs reaches others, and is fitted again until no more come or go.
@@ -247,7 +247,7 @@ fn lucky_density(fit: Fit, polled: Poll) -> F64 {
   sigma = statistics.median(fit.pairs.map(pair => pair.sigma)) else panic("a fit has pairs")
   (inner, outer) = (6.0 * sigma, 15.0 * sigma)
   in_ring = polled.votes.count(vote => inner < fit.warp.miss(vote).length() <= outer)
-  overall = F64(polled.votes.size) / polled.search_radius.powi(2)
+  overall = polled.votes.sum(vote => vote.reach(polled.search_radius).powi(-2))
   max(overall, F64(in_ring) / (outer.powi(2) - inner.powi(2))) / math.pi
 }
 

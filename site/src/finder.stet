@@ -106,15 +106,23 @@ pub fn could_be_one(seeker: Source, position: Position, other: Source) -> Bool {
   source.is_plausible(seeker, other, sky.separation(position, other.position))
 }
 
-// The ids of the sources within `distance` of a position.
-pub fn Finder.within(self, position: Position, distance: Int) -> List<Size> {
-  (first, end) = @strip(position, distance)
+// The ids of the sources whose errors would let them be within `distance` of `seeker`.
+pub fn Finder.within(self, seeker: Source, distance: Int) -> List<Size> {
+  (first, end) = @strip(seeker.position, distance + seeker.reach() + @usual_reach)
   var found = List<Size>()
   for listed in @south_to_north[first..end] {
-    if sky.separation(position, listed.source.position) <= distance { found.push(listed.id) }
+    if listed.source.reach() > @usual_reach { continue }
+    if could_be_within(seeker, listed.source, distance) { found.push(listed.id) }
   }
 
-  found
+  found + @outsized.filter(it => could_be_within(seeker, it.source, distance)).map(it => it.id)
+}
+
+fn could_be_within(a: Source, b: Source, distance: Int) -> Bool {
+  // Most pairs are ruled out without any trigonometry.
+  sky.least_separation(a.position, b.position) <= distance + a.reach() + b.reach()
+    and F64(sky.separation(a.position, b.position) - distance)
+      <= F64(source.plausible_sigmas) * source.combined_sigma(a, b)
 }
 
 // A strip of latitude goes all the way round the sky, so the wrap needs no special care.

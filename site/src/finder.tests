@@ -4,20 +4,22 @@ test "a search reaches across the wrap, and keeps to its side" {
   sources = [reference("west", -2.0), mark("M", 1.0), reference("east", 3.0), reference("far", 9.0)]
   finder = Finder(sources, :reference)
   expect finder.plausible(sources[1], sources[1].position) == [0, 2]
-  expect finder.within(at(-1.0, 0.0), 3999) == [0]
-  expect finder.within(at(-1.0, 0.0), 4000) == [0, 2]
+
+  // Five sigmas are 5 arcseconds, and "far" is 10 away.
+  expect finder.within(mark("", -1.0), 4999) == [0, 2]
+  expect finder.within(mark("", -1.0), 5000) == [0, 2, 3]
 }
 
 test "a search finds what measuring every source would" (sketches: List<Sketch>, distance: u16) {
   sources = drawn(sketches)
+  seeker = mark("", 1.0, north: 2.0, sigma: 100)
   var expected = List<Size>()
   for id, each in sources {
-    if each.is_mark() and sky.separation(at(1.0, 2.0), each.position) <= distance {
-      expected.push(id)
-    }
+    beyond = F64(sky.separation(seeker.position, each.position) - Int(distance))
+    if each.is_mark() and beyond <= 5.0 * F64(each.sigma).hypot(100.0) { expected.push(id) }
   }
 
-  expect Finder(sources, :mark).within(at(1.0, 2.0), distance).sorted() == expected
+  expect Finder(sources, :mark).within(seeker, distance).sorted() == expected
 }
 
 // They go northward from the equator, a tenth of an arcsecond apart.

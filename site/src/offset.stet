@@ -2,7 +2,8 @@
 //
 // Each mark is paired with every reference near it. The steps of the wrong pairs are scattered,
 // while those of the right ones pile up at the offset. Each galaxy has one say, however often it
-// was marked, since the repeats of a single wrong pair would pile up too.
+// was marked, since the repeats of a single wrong pair would pile up too. Votes are cast a few
+// sigmas beyond the search, since the mean of a pile that's cut off would be too near.
 import ./consensus
 import ./finder { Finder, could_be_one }
 import ./plane { Plane, Point }
@@ -28,6 +29,13 @@ const false_alarm_rate = 0.01
 // The step from a reference's place to a mark, and its standard error in arcseconds.
 pub data Vote { mark: Size, reference: Size, place: Point, step: Point, sigma: F64 }
 
+// How long a step with this vote's error may be, and still be cast.
+pub fn Vote.reach(self, search_radius: F64) -> F64 {
+  search_radius + F64(source.plausible_sigmas) * @sigma
+}
+
+fn Vote.is_within(self, search_radius: F64) -> Bool { @step.length() <= search_radius }
+
 pub data Estimate { step: Point, error: F64, supporters: List<Vote> }
 
 // There's no estimate if no pile stands out.
@@ -35,6 +43,13 @@ pub data Poll { search_radius: F64, votes: List<Vote>, estimate: Estimate? }
 
 // Three pairs of the largest sigmas give an error of under a degree.
 pub fn Poll.error(self) -> OffsetError { sky.from_degrees((@estimate?.error else 0.0) / 3600.0) }
+
+// The votes inside the search, and the part of the pile that's beyond it.
+pub fn Poll.shown(self) -> List<Vote> {
+  pile = @estimate?.supporters else []
+  @votes.filter(it => it.is_within(@search_radius))
+    + pile.filter(it => not it.is_within(@search_radius))
+}
 
 pub fn poll(sources: [Source], chart: Plane) -> Poll {
   // No offset is measured on the word of one galaxy, or of two.
@@ -88,13 +103,13 @@ fn cast_votes(sources: [Source], chart: Plane, reach: Int) -> List<Vote> {
     if count >= most_votes { break }
     voter = means.get(mark) else sources[mark]
     point = chart.point(voter.position)
-    ballots[mark] = references.within(voter.position, reach).map(other => {
+    ballots[mark] = references.within(voter, reach).map(other => {
       sigma = source.combined_sigma(voter, sources[other]) / F64(sky.arcsecond)
       place = points[other]
       Vote { mark, reference: other, place, step: point.minus(place), sigma }
     })
 
-    count += ballots[mark].size
+    count += ballots[mark].count(vote => vote.is_within(sky.in_arcseconds(reach)))
   }
 
   voters.flat_map(mark => ballots.get(mark) else [])
@@ -176,20 +191,39 @@ fn estimate(votes: [Vote], search_radius: F64) -> Estimate? {
 fn outstanding_pile(votes: [Vote], search_radius: F64) -> Estimate? {
   claim if result is some(found) { is_supported(found, votes) }
 
-  typical_sigma = try statistics.median(votes.map(vote => vote.sigma))
-  var found = try mean_of(supporters(votes, try highest_pile(votes)))
+  inside = votes.filter(vote => vote.is_within(search_radius))
+  sigma = try (typical_sigma(inside) else typical_sigma(votes))
+  var found = try mean_of(supporters(votes, try highest_pile(votes, sigma)))
   for _ in 0..refinements { found = try mean_of(supporters(votes, found.step)) }
 
-  places_tried = (search_radius / typical_sigma).powi(2)
+  // A pile that crosses the edge of the search is judged with the votes beyond it.
+  expected = if found.fits_in(_ => search_radius) {
+    background(inside, found.step, _ => search_radius)
+  } else if found.fits_in(vote => vote.reach(search_radius)) {
+    background(votes, found.step, vote => vote.reach(search_radius))
+  } else {
+    return none
+  }
+
+  places_tried = (search_radius / sigma).powi(2)
   count = found.supporters.size
-  luck = statistics.poisson_tail_bound(count, background(votes, found.step, search_radius))
+  luck = statistics.poisson_tail_bound(count, expected)
   is_believed = count >= fewest_supporters and luck * places_tried < false_alarm_rate
   if is_believed { found } else { none }
 }
 
+// Whether every step that could support this one is within the radius for votes like it.
+fn Estimate.fits_in(self, radius_for: fn(Vote) -> F64) -> Bool {
+  @supporters.all(vote => @step.length() + supporting_sigmas * vote.sigma <= radius_for(vote))
+}
+
+fn typical_sigma(votes: [Vote]) -> F64? { statistics.median(votes.map(vote => vote.sigma)) }
+
+pub fn commonest_step(votes: [Vote]) -> Point? { highest_pile(votes, try typical_sigma(votes)) }
+
 // Finds the block of three cells by three that has the most votes, and returns their middle.
-pub fn highest_pile(votes: [Vote]) -> Point? {
-  cell_size = 1.5 * (try statistics.median(votes.map(vote => vote.sigma)))
+fn highest_pile(votes: [Vote], sigma: F64) -> Point? {
+  cell_size = 1.5 * sigma
   var blocks = Map<(Int, Int), (Int, Point)>()
   for vote in votes {
     column = (vote.step.east / cell_size).floor().to_int_clamped()
@@ -242,8 +276,8 @@ fn mean_of(votes: [Vote]) -> Estimate? {
 // How many supporters luck would give a step. A cluster makes the scatter uneven, so it's judged
 // both over the whole search and in a ring of 21 times the pile's area. The ring stands well clear
 // of the pile, whose own blends and loose fits would otherwise count against it.
-fn background(votes: [Vote], step: Point, search_radius: F64) -> F64 {
-  overall = votes.sum(vote => (supporting_sigmas * vote.sigma / search_radius).powi(2))
+fn background(votes: [Vote], step: Point, radius_for: fn(Vote) -> F64) -> F64 {
+  overall = votes.sum(vote => (supporting_sigmas * vote.sigma / radius_for(vote)).powi(2))
   in_ring = votes.count(vote => 2.0 < vote.sigmas_from(step) / supporting_sigmas <= 5.0)
   lucky_votes = max(overall, F64(in_ring) / 21.0)
 

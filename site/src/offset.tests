@@ -139,9 +139,12 @@ test "the offset is found in a crowd too, however often each galaxy was marked" 
 test "the search reaches 60 arcseconds, or 20 times the marks' typical sigma" {
   (sigma, reach) = each((800, 60.0), (5000, 100.0))
   galaxies = List.filled_by(8, id => reference("R", 300.0 * F64(id)))
-  for shift in [reach - 1.0, reach + 1.0] {
+
+  // A pile that's over two sigmas further out might be cut off.
+  edge = reach + 2.0 * sky.in_arcseconds(sigma).hypot(0.6)
+  for shift in [reach - 1.0, edge - 0.1, edge + 0.1] {
     marks = List.filled_by(8, id => mark("M", 300.0 * F64(id), north: shift, sigma: sigma))
-    expect (poll(marks + galaxies, chart).estimate is none) == (shift > reach)
+    expect (poll(marks + galaxies, chart).estimate is none) == (shift > edge)
   }
 }
 

@@ -86,7 +86,7 @@ view WithdrawalNotice() {
 view VotePlot() {
   live radius = session.poll.search_radius
   live lens = Camera.around([Point {}], 1.12 * @radius, plot_size, plot_size)
-  live dots = statistics.spread(session.poll.votes, most_dots).map(vote => @lens.pixel(vote.step))
+  live dots = statistics.spread(session.poll.shown(), most_dots).map(vote => @lens.pixel(vote.step))
   live removed = @lens.pixel(session.removed_offset)
   middle = plot_size / 2.0
 
