@@ -1,5 +1,7 @@
 import random
-import ./fixtures { mark, mark_by, reference, round, surveyed }
+import ./combined
+import ./fixtures { Scatter, mark, mark_by, reference, round, surveyed }
+import ./ledger
 import ./source { Source }
 
 test "the expected number comes from the marks that found nothing" {
@@ -32,6 +34,50 @@ test "the estimate is near the number of chance matches in a field where that's 
   expect trials.rate(3.0).is_near(0.081, 0.01)
   expect trials.expected_matches(3.0).is_near(163.0, 24.0)
   expect trials.expected_matches(3.0).is_near(F64(trials.real_within(3.0) - 1000), 36.0)
+}
+
+type MarkSigma = Int where 300 <= it <= 3000
+type RowSigma = Int where 100 <= it <= 1000
+
+// How often a point is within this many arcseconds of one of the field's scattered catalog rows.
+fn luck_in(field: Scatter, distance: F64) -> F64 {
+  1.0
+    - (-math.pi * distance.powi(2) * F64(field.known + field.unmarked) / field.width.powi(2)).exp()
+}
+
+fn three_sigmas(field: Scatter, sigma: Int) -> F64 {
+  3.0 * F64(sigma).hypot(F64(field.row_sigma)) / 1000.0
+}
+
+test "with any sigmas, the figure and each match's chance are what the catalog's density makes them" (
+  seed: u16,
+  known_sigma: MarkSigma,
+  new_sigma: MarkSigma,
+  row_sigma: RowSigma,
+) {
+  set_time_limit(120s)
+  field = Scatter {
+    width: 2000.0,
+    known: 600,
+    new: 600,
+    unmarked: 2400,
+    known_sigma,
+    new_sigma,
+    row_sigma,
+  }
+
+  survey = surveyed(field.sources(seed, it => it))
+  trials = run_trials(survey)
+
+  // About 7 of the cataloged galaxies' marks are over three sigmas off, and pass for uncataloged.
+  lucky = 600.0 * luck_in(field, three_sigmas(field, new_sigma))
+    + 7.0 * luck_in(field, three_sigmas(field, known_sigma))
+  expect trials.expected_matches(3.0).is_near(lucky, 0.25 * lucky + 2.0)
+  for galaxy in combined.galaxies(survey, ledger.entries(survey, Map(), 3.0, 2), trials) {
+    fit = galaxy.fit else continue
+    chance = luck_in(field, sky.in_arcseconds(fit.distance))
+    expect fit.chance.is_near(chance, 0.3 * chance + 0.005)
+  }
 }
 
 test "the histogram scales luck to the number of marks" {
