@@ -53,9 +53,9 @@ Repeats count here, since this limit is on the time that matching takes.
 of chance matches, and how many groups still await review. A flagged field also gets
 `warning_field_turned_degrees`, from north through east, or `warning_field_stretched_percent`, or
 both. Unsettled groups' entries follow the likeliest reading, and their outcome is `undecided`. A
-match's `chance_probability` is how often a misplaced mark comes as close to a catalog galaxy. An
-entry is at the mean of its members, unless any one mark, or its volunteers' mean, is over 5σ from
-all its references, as one on a galaxy's arm is. Then only the references count.
+match's `chance_probability` is how often a misplaced mark with its sigma comes as close to a catalog
+galaxy. An entry is at the mean of its members, unless any one mark, or its volunteers' mean, is over
+5σ from all its references, as one on a galaxy's arm is. Then only the references count.
 
 The export can be loaded as a reference catalog, so its sigmas are kept from 0.001″ to 3600″. Like
 any catalog, it has to be within 40,000 rows and 50 MB. Two files of 20,000 rows never give more
@@ -260,8 +260,12 @@ The limits on a file's rows, angles and uncertainties are checked as it's read.
   from empty sky, so a known galaxy in one is called new. "New" only means that it isn't in your
   file.
 - Chance matches are estimated by moving each mark 10 to 20σ and counting how often it still lands
-  on a galaxy. The figure covers every mark within your limit of a partner, including those under
-  review, and doesn't change with your decisions.
+  on a galaxy. Each mark gets the rate for its own sigma, and those with no partner within your limit
+  say how many like them found one by luck. The figure covers every mark within your limit of a
+  partner, including those under review, and doesn't change with your decisions.
+- Cataloged galaxies' marks that miss your limit pass for uncataloged ones in that figure. That's 1
+  in 100 at 3σ, but 14 at 2σ, so with a tight limit it runs high. It runs low for marks so rough that
+  moving them takes them off the catalog.
 - Marks that are no consensus each count in the chance matches, as they do with no volunteers. So a
   second click that's too far off to be a repeat makes all of that galaxy's marks count, and sends it
   to review.

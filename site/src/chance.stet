@@ -1,51 +1,113 @@
 // Estimates how many matches are luck, by moving the marks to where they don't belong and seeing
 // how often they still land on a catalog galaxy. Here a consensus is one mark, at its mean,
 // and a repeat is none.
+//
+// A rough mark has a wider circle to be lucky in. So marks are tried in bands of like sigma, and
+// each takes its band's rate, scaled for the area of its own circle.
 import math
 import ./consensus
 import ./finder { Finder }
+import ./partition { Part }
 import ./plane { Plane, Point }
 import ./sky
-import ./source
+import ./source { Source }
 import ./statistics
 import ./survey { Survey }
 
 const most_marks_moved = 1000
 const wanted_trials = 6000
+const fewest_trials = 200
+
+// The errors in a band differ by at most this factor.
+const band_width = 2.0
 
 // Turning by this angle again and again spreads directions evenly.
 const golden_angle = math.pi * 0.7639320225002102
 
-// Each list has the distances, in standard errors, to the nearest plausible reference. `real` is
-// for the marks where they are, and `moved` for the trials. Those that found none are left out.
-pub data Trials { marks: Size, real: List<F64>, count: Size, moved: List<F64> }
+// `variance` is that of a mark's step to an average reference, so the area of its circles goes by
+// it. `nearest` is its distance from its nearest partner, in standard errors.
+pub data Sighting { variance: F64, nearest: F64? }
+
+// `moved` has the same distance for each of `count` trials that found a plausible reference, in
+// order. `variance` is the mean for those trials.
+pub data Band { sightings: List<Sighting>, variance: F64, count: Size, moved: List<F64> }
+
+pub data Trials { catalog_variance: F64, bands: List<Band> }
+
+// Marks that count as one, at their mean, with its error against a typical reference.
+data Seeker { marks: Part, mean: Source, error: F64 }
 
 pub fn run_trials(survey: Survey) -> Trials {
-  counted = survey.counted(source.mark_ids(survey.sources))
-  sightings = consensus.sightings(survey.sources, survey.chains, counted)
   references = Finder(survey.sources, :reference)
-  errors = references.south_to_north.map(listed => F64(listed.source.sigma))
+  errors = references.south_to_north.map(listed => F64(listed.source.sigma)).sorted()
   typical_error = statistics.median(errors) else 0.0
-  sample = statistics.spread(sightings, most_marks_moved)
-  moves = wanted_trials.ceil_div(max(sample.size, 1))
+
+  // The few vaguest rows are left out, or one of them could swamp all the rest.
+  usual = errors[..errors.size - errors.size / 100]
+  catalog_variance = usual.sum(error => error * error) / F64(max(usual.size, 1))
+
+  counted = survey.counted(source.mark_ids(survey.sources))
+  seekers = consensus.sightings(survey.sources, survey.chains, counted).map(marks => {
+    mean = survey.mean(marks)
+    Seeker { marks, mean, error: F64(mean.sigma).hypot(typical_error) }
+  })
+
+  // A very rough mark's trials take longer, and far more of them hit, so it gets fewer.
+  rough_error = 4.0 * (statistics.median(seekers.map(it => it.error)) else 0.0)
+  bands = in_bands(seekers).map(band => {
+    share = rough_error / band[0].error
+    wanted = (F64(wanted_trials) * share).to_int_clamped(fewest_trials, wanted_trials)
+    try_band(survey, references, band, wanted, catalog_variance)
+  })
+
+  Trials { catalog_variance, bands }
+}
+
+// Each band starts at the most precise seeker that's left, and keeps the order of the file.
+fn in_bands(seekers: [Seeker]) -> List<List<Seeker>> {
+  var left: List<Seeker> = copy seekers, bands = List<List<Seeker>>()
+  while left.map(it => it.error).min() is some(least) {
+    bands.push(left.filter(it => it.error <= band_width * least))
+    left.retain(it => it.error > band_width * least)
+  }
+
+  bands
+}
+
+fn try_band(
+  survey: Survey,
+  references: Finder,
+  seekers: [Seeker],
+  wanted: Size,
+  catalog_variance: F64,
+) -> Band {
+  sample = statistics.spread(seekers, min(most_marks_moved, wanted))
+  moves = wanted.ceil_div(sample.size)
 
   // A mark's first move goes by its place in the file, which the repeats before it mustn't change.
   repeated = survey.repeats.keys()
-  moved = sample.flat_map(marks => {
-    place = marks[0] - repeated.partition_point(id => id < marks[0])
-    trials_of(survey, references, marks, place, typical_error, moves)
+  moved = sample.flat_map(seeker => {
+    place = seeker.marks[0] - repeated.partition_point(id => id < seeker.marks[0])
+    trials_of(survey, references, seeker, place, moves)
   })
 
-  real = sightings.filter_map(marks => {
-    survey.partners_of_any(marks).map(other => survey.mean_sigmas(marks, other)).min()
+  sightings = seekers.map(seeker => Sighting {
+    variance: variance_of(seeker.mean, catalog_variance),
+    nearest: survey.partners_of_any(seeker.marks)
+      .map(other => source.sigmas_apart(seeker.mean, survey.aligned[other]))
+      .min(),
   })
 
-  Trials {
-    marks: sightings.size,
-    real: real.sorted(),
+  Band {
+    sightings,
+    variance: sample.sum(it => variance_of(it.mean, catalog_variance)) / F64(sample.size),
     count: sample.size * moves,
     moved: moved.sorted(),
   }
+}
+
+fn variance_of(mark: Source, catalog_variance: F64) -> F64 {
+  F64(mark.sigma).powi(2) + catalog_variance
 }
 
 // A mark is moved by 10 to 20 standard errors, which clears its own galaxy and stays in its
@@ -53,22 +115,21 @@ pub fn run_trials(survey: Survey) -> Trials {
 fn trials_of(
   survey: Survey,
   references: Finder,
-  marks: [Size],
+  seeker: Seeker,
   first_turn: Int,
-  typical_error: F64,
   moves: Int,
 ) -> List<F64> {
-  (seeker, partners) = (survey.mean(marks), survey.partners_of_any(marks))
-  sigma = F64(seeker.sigma).hypot(typical_error) / F64(sky.arcsecond)
-  chart = Plane { center: seeker.position }
+  (mark, partners) = (seeker.mean, survey.partners_of_any(seeker.marks))
+  sigma = seeker.error / F64(sky.arcsecond)
+  chart = Plane { center: mark.position }
   var nearest = List<F64>()
   for turn in 0..moves {
     length = 10.0 * sigma * (1.0 + 3.0 * (F64(turn) + 0.5) / F64(moves)).sqrt()
     position = chart.position(Point.toward(golden_angle * F64(turn + first_turn), length))
-    strangers = references.plausible(seeker, position).filter(id => not partners.has(id))
+    strangers = references.plausible(mark, position).filter(id => not partners.has(id))
     distances = strangers.map(id => {
       F64(sky.separation(position, survey.aligned[id].position))
-        / source.combined_sigma(seeker, survey.sources[id])
+        / source.combined_sigma(mark, survey.sources[id])
     })
 
     if distances.min() is some(distance) { nearest.push(distance) }
@@ -77,20 +138,58 @@ fn trials_of(
   nearest
 }
 
-pub fn Trials.moved_within(self, sigmas: F64) -> Size { @moved.partition_point(it => it <= sigmas) }
+fn Sighting.is_within(self, sigmas: F64) -> Bool { @nearest is some(it) and it <= sigmas }
 
-pub fn Trials.real_within(self, sigmas: F64) -> Size { @real.partition_point(it => it <= sigmas) }
+fn Band.hits(self, sigmas: F64) -> Size { @moved.partition_point(it => it <= sigmas) }
 
-// The share of misplaced marks that land this close to a catalog galaxy.
-pub fn Trials.rate(self, sigmas: F64) -> F64 { F64(@moved_within(sigmas)) / F64(max(@count, 1)) }
+// Turns the band's rate into that of a mark with this variance. A circle of twice the area is empty
+// only if both of its halves are.
+fn Band.scaled(self, rate: F64, variance: F64) -> F64 {
+  1.0 - (1.0 - rate).pow(variance / @variance)
+}
+
+// For each sighting, how often it would land this close to a catalog galaxy if it were misplaced.
+fn Band.rates(self, sigmas: F64) -> List<F64> {
+  rate = F64(@hits(sigmas)) / F64(@count)
+  @sightings.map(it => @scaled(rate, it.variance))
+}
 
 // Only a mark of an uncataloged galaxy can match by luck alone. The marks that have no reference
-// this close are the ones that didn't, so the rate says how many more did.
+// this close are the ones that didn't, so each one's rate says how many more like it did. That
+// can't be more than if the whole band were uncataloged.
+fn Band.expected_matches(self, sigmas: F64) -> F64 {
+  rates = @rates(sigmas)
+  if @hits(sigmas) == @count { return rates.sum() }
+  var lucky = 0.0
+  for at, rate in rates {
+    if not @sightings[at].is_within(sigmas) { lucky += rate / (1.0 - rate) }
+  }
+
+  min(lucky, rates.sum())
+}
+
 pub fn Trials.expected_matches(self, sigmas: F64) -> F64 {
-  close = @real_within(sigmas)
-  rate = @rate(sigmas)
-  if rate >= 1.0 { return F64(close) }
-  min(F64(@marks - close) * rate / (1.0 - rate), F64(close))
+  min(@bands.sum(band => band.expected_matches(sigmas)), F64(@real_within(sigmas)))
+}
+
+pub fn Trials.real_within(self, sigmas: F64) -> Size {
+  @bands.sum(band => band.sightings.count(it => it.is_within(sigmas)))
+}
+
+// How many of the marks would land this close to a catalog galaxy, if all were misplaced.
+fn Trials.lucky_within(self, sigmas: F64) -> F64 { @bands.sum(band => band.rates(sigmas).sum()) }
+
+// The same, as a share of the marks.
+pub fn Trials.rate(self, sigmas: F64) -> F64 {
+  @lucky_within(sigmas) / F64(max(@bands.sum(band => band.sightings.size), 1))
+}
+
+// How often a misplaced mark with this one's sigma comes this close. The match counts as one more
+// trial, so that a chance is never given as 0.
+pub fn Trials.chance(self, mark: Source, sigmas: F64) -> F64 {
+  variance = variance_of(mark, @catalog_variance)
+  band = @bands.min_by(it => (it.variance / variance).ln().abs()) else panic("a match has a mark")
+  band.scaled(F64(band.hits(sigmas) + 1) / F64(band.count + 1), variance)
 }
 
 // `by_luck` is how many of the marks would fall in this bin if all were misplaced.
@@ -102,6 +201,6 @@ pub fn Trials.histogram(self) -> List<Bin> {
     (from, to) = (F64(place) / 2.0, F64(place + 1) / 2.0)
     below = if place == 0 { -1.0 } else { from }  // The first bin has the exact hits too.
     real = @real_within(to) - @real_within(below)
-    Bin { from, to, real, by_luck: (@rate(to) - @rate(below)) * F64(@marks) }
+    Bin { from, to, real, by_luck: @lucky_within(to) - @lucky_within(below) }
   })
 }

@@ -4,16 +4,34 @@ import ./fixtures { Scatter, mark, mark_by, reference, round, surveyed }
 import ./ledger
 import ./source { Source }
 
+// These many marks of one sigma, of which the first few have partners at the `real` distances.
+fn one_band(marks: Size, real: [F64], count: Size, moved: [F64]) -> Trials {
+  sightings = List.filled_by(marks, at => Sighting { variance: 1.0, nearest: real.get(at) })
+  Trials { catalog_variance: 0.0, bands: [Band { sightings, variance: 1.0, count, moved }] }
+}
+
 test "the expected number comes from the marks that found nothing" {
-  trials = Trials { marks: 10, real: [0.5, 1.0, 2.0, 4.0], count: 8, moved: [1.0, 3.0, 4.5] }
+  (real, moved) = ([0.5, 1.0, 2.0, 4.0], [1.0, 3.0, 4.5])
+  trials = one_band(10, real, 8, moved)
   expect trials.rate(3.0) == 0.25
   expect trials.expected_matches(3.0).is_near(7.0 / 3.0, 1e-9)
-  expect Trials { ..trials, marks: 100 }.expected_matches(3.0) == 3.0
+  expect one_band(100, real, 8, moved).expected_matches(3.0) == 3.0
+}
+
+// A circle of twice the area is empty 9 times in 16, so its odds of a hit are 7 to 9.
+test "a mark that's rougher than its band stands for more, but one mark can't stand for many" {
+  var trials = one_band(3, [0.5, 1.0], 4, [1.0])
+  trials.bands[0].sightings[2].variance = 2.0
+  expect trials.expected_matches(3.0).is_near(7.0 / 9.0, 1e-9)
+  trials.bands += one_band(1, [], 100, List.filled(99, 1.0)).bands
+  expect trials.expected_matches(3.0).is_near(7.0 / 9.0 + 0.99, 1e-9)
 }
 
 test "a mark's own galaxy is never counted as luck, however large it is" {
   trials = run_trials(surveyed([mark("M", 0.0), Source { ..reference("R", 2.0), radius: 60_000 }]))
-  expect trials.real == [2.0] and trials.moved.is_empty()
+  expect trials.bands is [band]
+    and band.sightings.map(it => it.nearest) == [2.0]
+    and band.moved.is_empty()
   expect run_trials(surveyed([])).expected_matches(3.0) == 0.0
 }
 
@@ -81,14 +99,13 @@ test "with any sigmas, the figure and each match's chance are what the catalog's
 }
 
 test "the histogram scales luck to the number of marks" {
-  bins =
-    Trials { marks: 10, real: [0.0, 0.5, 0.7, 9.0], count: 8, moved: [0.6, 0.9, 4.9] }.histogram()
+  bins = one_band(10, [0.0, 0.5, 0.7, 9.0], 8, [0.6, 0.9, 4.9]).histogram()
   expect bins.map(bin => bin.real) == [2, 1, 0, 0, 0, 0, 0, 0, 0, 0]
   expect bins[1].by_luck == 2.5 and bins[9].by_luck == 1.25
 }
 
 test "if a misplaced mark always finds a galaxy, every match may be luck" {
-  trials = Trials { marks: 3, real: [0.5, 1.0, 4.0], count: 2, moved: [1.0, 2.0] }
+  trials = one_band(3, [0.5, 1.0, 4.0], 2, [1.0, 2.0])
   expect trials.expected_matches(3.0) == 2.0
 }
 
@@ -97,8 +114,9 @@ test "a consensus has the trials of one mark at its mean, and other marks each h
     List.filled_by(49, id => reference("R", 9.0 * F64(id % 7 - 3), north: 9.0 * F64(id / 7 - 3)))
   trials = run_trials(surveyed(round("M", 1.0).reversed() + catalog))
   expect trials == run_trials(surveyed([mark("Mean", 1.0, sigma: 447)] + catalog))
-  expect trials.real.size == 1 and not trials.moved.is_empty()
-  expect run_trials(surveyed(round("M", 1.0) + [mark_by("a", "again", 1.6)] + catalog)).marks == 6
+  expect trials.real_within(5.0) == 1 and trials.rate(5.0) > 0.0
+  again = run_trials(surveyed(round("M", 1.0) + [mark_by("a", "again", 1.6)] + catalog))
+  expect again.bands.sum(band => band.sightings.size) == 6
 }
 
 test "repeats change no trial, wherever they are in the file" {

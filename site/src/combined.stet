@@ -11,7 +11,8 @@ import ./source_file
 import ./survey { Survey }
 import ./wording
 
-// How well a match's two sides agree. `chance` is how often a misplaced mark does as well.
+// How well a match's two sides agree. `chance` is how often a misplaced mark of the same sigma does
+// as well.
 pub data Fit { distance: Int, sigmas: F64, chance: F64 }
 
 // `sigma` is kept to what a file may give, so that the export can be loaded again.
@@ -86,10 +87,9 @@ fn blend_center(survey: Survey, members: [Size]) -> (Position, F64) {
   (position, max(sigma, (squares / F64(2 * pooled.size * (pooled.size - 1))).sqrt()))
 }
 
-// The match counts as one more trial, so that a chance is never given as 0.
 fn fit_of(survey: Survey, marks: [Size], reference: Size, trials: Trials) -> Fit {
   sigmas = survey.mean_sigmas(marks, reference)
-  chance = F64(trials.moved_within(sigmas) + 1) / F64(trials.count + 1)
+  chance = trials.chance(survey.mean(marks), sigmas)
   Fit { distance: survey.mean_distance(marks, reference), sigmas, chance }
 }
 

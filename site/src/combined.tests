@@ -11,7 +11,11 @@ const notes = Notes {
   distortion: none,
 }
 
-const trials = Trials { marks: 1, real: [], count: 9, moved: [1.0, 4.0] }
+// Against so vague a catalog, a mark's own sigma makes no difference to its chance.
+const trials = Trials {
+  catalog_variance: 1e30,
+  bands: [chance.Band { sightings: [], variance: 1e30, count: 9, moved: [1.0, 4.0] }],
+}
 
 fn exported(survey: Survey, decisions: ledger.Decisions = Map()) -> Text {
   to_csv(survey, galaxies(survey, ledger.entries(survey, decisions, 3.0, 2), trials), notes)
