@@ -1,4 +1,4 @@
-// The chance matches that the page and the export give, for marks whose sigmas differ.
+// The chance matches that the page and the export give.
 import csv
 import test_tabs { BrowserTab, css }
 import ./fixtures { Scatter, mark, plain_grid }
@@ -42,4 +42,18 @@ test "a rough mark's match is likelier to be luck than a precise one's that's as
   expect [rough, precise].all(it => it[5..8].join(" ") == "match known automatic")
   expect rough[12].to_float() is some(chance) and 0.1 <= chance <= 0.4
   expect precise[12].to_float() is some(chance) and chance < 0.01
+}
+
+test "many volunteers don't raise the chance matches, and nor does a decision change them" {
+  set_time_limit(120s)
+  sources = Scatter { width: 700.0, known: 360, new: 40, volunteers: each(5, 40) }.sources(
+    1,
+    it => it.plus(Point { east: 4.0 }),
+  )
+  tab = open_field(sources: sources)
+  figure = chance_matches(tab)
+  expect figure < 2.5
+  tab.click("Start")
+  tab.click("Accept")
+  expect chance_matches(tab) == figure
 }
