@@ -98,6 +98,39 @@ test "with any sigmas, the figure and each match's chance are what the catalog's
   }
 }
 
+type Volunteers = Int where 3 <= it <= 40
+type Percent = Int where 0 <= it <= 15
+
+// The names say which galaxy each mark is of, which the page can't see.
+test "the figure is about that of one mark at each galaxy's mean, however many marked it and how" (
+  seed: u16,
+  volunteers: Volunteers,
+  overlooked: Percent,
+  clicked_again: Percent,
+) {
+  set_time_limit(120s)
+  all = Scatter { width: 500.0, known: 100, new: 100, unmarked: 100, volunteers }.sources(
+    seed,
+    it => it,
+  )
+  var rng = random.new(seed + 1), marks = List<Source>(), galaxies = Map<Text, List<Source>>()
+  for first in all.filter(it => it.is_mark()) {
+    if rng.below(100) < overlooked { continue }
+    marks.push(first)
+    galaxies.get_or_insert(first.name.cut('v').0, []).push(first)
+    if rng.below(100) >= clicked_again { continue }
+    slip = Point.toward(math.tau * rng.float(), 0.6 + rng.float())
+    marks.push(Source { ..first, position: fixtures.chart.moved(first.position, slip) })
+  }
+
+  catalog = all.filter(it => not it.is_mark())
+  means = galaxies.values().map(it => consensus.weighted_mean(it, 0))
+  (found, truth) = (run_trials(surveyed(marks + catalog)), run_trials(surveyed(means + catalog)))
+  expect F64(found.real_within(3.0)).is_near(F64(truth.real_within(3.0)), 20.0)
+  expect found.expected_matches(3.0)
+    .is_near(truth.expected_matches(3.0), 0.5 + truth.expected_matches(3.0) / 2.0)
+}
+
 test "the histogram scales luck to the number of marks" {
   bins = one_band(10, [0.0, 0.5, 0.7, 9.0], 8, [0.6, 0.9, 4.9]).histogram()
   expect bins.map(bin => bin.real) == [2, 1, 0, 0, 0, 0, 0, 0, 0, 0]
