@@ -117,6 +117,11 @@ Partners and groups are as above, and so is all that this doesn't mention.
 7. **Evidence.** A consensus counts once, at its mean, in the offset's votes and in the chance
    matches. The marks' typical sigma, which sets how far the offset is looked for and how large a
    turn matters, is still that of single marks.
+8. **Chance matches count galaxies.** Marks that are no consensus are gathered by the rule in 5,
+   without the catalog, and each galaxy counts once, at its mean. One that could be another with at
+   least twice as many volunteers is taken for second clicks, and doesn't count. The limit is that
+   two close galaxies count as one if different volunteers marked them, or if few marked the second.
+   One counts twice if over half of its volunteers clicked it again, too far off to be repeats.
 
 ### Double clicks
 
@@ -219,7 +224,8 @@ tested:
 - The trigonometry: how large a separation is, where removing the offset puts a mark, and where a
   mean is and with what sigma. The proofs take these as given. model.tests checks them, and the
   entries, against a flat model that's laid on the wrap, on a pole and anywhere else.
-- That a consensus counts once, at its mean, in the offset's votes and the chance matches.
+- That a consensus counts once, at its mean, in the offset's votes and the chance matches, and that
+  other marks count about once for each galaxy in the chance matches.
 - That a repeat counts for nothing in the offset, the chance matches, the readings on offer, or an
   entry's position, sigma, radius and separation. repeats_view.tests compares whole exports with and
   without double clicks, but parts no repeat from its earlier mark.
@@ -266,9 +272,8 @@ The limits on a file's rows, angles and uncertainties are checked as it's read.
 - Cataloged galaxies' marks that miss your limit pass for uncataloged ones in that figure. That's 1
   in 100 at 3σ, but 14 at 2σ, so with a tight limit it runs high. It runs low for marks so rough that
   moving them takes them off the catalog.
-- Marks that are no consensus each count in the chance matches, as they do with no volunteers. So a
-  second click that's too far off to be a repeat makes all of that galaxy's marks count, and sends it
-  to review.
+- Marks that name no volunteers each count in the chance matches, even if they're of one galaxy.
+- A second click that's too far off to be a repeat sends its galaxy to review.
 - A close-up names up to a dozen objects, and a galaxy's volunteers count as one. With more, all the
   marks share one label, and with a dozen catalog galaxies there are none.
 - A decision belongs to a group's exact members. If another offset changes them, it asks again. The
@@ -287,9 +292,9 @@ The limits on a file's rows, angles and uncertainties are checked as it's read.
 ## The code
 
 It's all in site/src. The rules have no vars or views, and build on each other in this order: `sky`,
-`plane`, `source`, `finder`, `repeats`, `consensus`, `offset`, `outline`, `survey`, `distortion`,
-`doubt`, `reading`, `ledger`, `withdrawal`, `chance`, `combined` and `old_work`. `session`, `review`
-and `viewing` hold the state, and `app` puts the views together.
+`plane`, `source`, `finder`, `repeats`, `consensus`, `gathering`, `offset`, `outline`, `survey`,
+`distortion`, `doubt`, `reading`, `ledger`, `withdrawal`, `chance`, `combined` and `old_work`.
+`session`, `review` and `viewing` hold the state, and `app` puts the views together.
 
 It uses Stet's look, data_table, gestures, undo, uploads, icons, dialog, menus, tabs, toasts,
 tooltips and shortcuts. From extra/zoomable it takes only the buttons, since the sky is redrawn at

@@ -1,12 +1,12 @@
 // Estimates how many matches are luck, by moving the marks to where they don't belong and seeing
-// how often they still land on a catalog galaxy. Here a consensus is one mark, at its mean,
-// and a repeat is none.
+// how often they still land on a catalog galaxy. Here the volunteers' marks on one galaxy are one
+// mark, at their mean, and a repeat is none.
 //
 // A rough mark has a wider circle to be lucky in. So marks are tried in bands of like sigma, and
 // each takes its band's rate, scaled for the area of its own circle.
 import math
-import ./consensus
 import ./finder { Finder }
+import ./gathering
 import ./partition { Part }
 import ./plane { Plane, Point }
 import ./sky
@@ -34,8 +34,9 @@ pub data Band { sightings: List<Sighting>, variance: F64, count: Size, moved: Li
 
 pub data Trials { catalog_variance: F64, bands: List<Band> }
 
-// Marks that count as one, at their mean, with its error against a typical reference.
-data Seeker { marks: Part, mean: Source, error: F64 }
+// Marks that count as one, at their mean. The errors are those of the mean and of the roughest
+// mark, against a typical reference.
+data Seeker { marks: Part, mean: Source, error: F64, roughest_error: F64 }
 
 pub fn run_trials(survey: Survey) -> Trials {
   references = Finder(survey.sources, :reference)
@@ -47,15 +48,21 @@ pub fn run_trials(survey: Survey) -> Trials {
   catalog_variance = usual.sum(error => error * error) / F64(max(usual.size, 1))
 
   counted = survey.counted(source.mark_ids(survey.sources))
-  seekers = consensus.sightings(survey.sources, survey.chains, counted).map(marks => {
+  seekers = gathering.galaxies(survey.sources, survey.chains, counted).map(marks => {
     mean = survey.mean(marks)
-    Seeker { marks, mean, error: F64(mean.sigma).hypot(typical_error) }
+    roughest = marks.map(id => survey.aligned[id].sigma).max() else panic("a galaxy has marks")
+    Seeker {
+      marks,
+      mean,
+      error: F64(mean.sigma).hypot(typical_error),
+      roughest_error: F64(roughest).hypot(typical_error),
+    }
   })
 
   // A very rough mark's trials take longer, and far more of them hit, so it gets fewer.
-  rough_error = 4.0 * (statistics.median(seekers.map(it => it.error)) else 0.0)
+  costly_error = 4.0 * (statistics.median(seekers.map(it => it.error)) else 0.0)
   bands = in_bands(seekers).map(band => {
-    share = rough_error / band[0].error
+    share = costly_error / band[0].error
     wanted = (F64(wanted_trials) * share).to_int_clamped(fewest_trials, wanted_trials)
     try_band(survey, references, band, wanted, catalog_variance)
   })
@@ -111,7 +118,8 @@ fn variance_of(mark: Source, catalog_variance: F64) -> F64 {
 }
 
 // A mark is moved by 10 to 20 standard errors, which clears its own galaxy and stays in its
-// neighborhood. So a mark in a cluster is tried against the cluster.
+// neighborhood. So a mark in a cluster is tried against the cluster. A mean goes as far as its
+// roughest mark would, or it would only ever land among its marks' own partners.
 fn trials_of(
   survey: Survey,
   references: Finder,
@@ -120,7 +128,7 @@ fn trials_of(
   moves: Int,
 ) -> List<F64> {
   (mark, partners) = (seeker.mean, survey.partners_of_any(seeker.marks))
-  sigma = seeker.error / F64(sky.arcsecond)
+  sigma = seeker.roughest_error / F64(sky.arcsecond)
   chart = Plane { center: mark.position }
   var nearest = List<F64>()
   for turn in 0..moves {

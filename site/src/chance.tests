@@ -3,6 +3,7 @@ import ./combined
 import ./fixtures { Scatter, mark, mark_by, reference, round, surveyed }
 import ./ledger
 import ./source { Source }
+import ./consensus
 
 // These many marks of one sigma, of which the first few have partners at the `real` distances.
 fn one_band(marks: Size, real: [F64], count: Size, moved: [F64]) -> Trials {
@@ -98,6 +99,13 @@ test "with any sigmas, the figure and each match's chance are what the catalog's
   }
 }
 
+test "a mean of many marks is lucky as often as its own sigma says" {
+  field = Scatter { width: 1000.0, known: 150, new: 150, unmarked: 2000, volunteers: each(5, 40) }
+  expected = luck_in(field, three_sigmas(field, (1_000_000 / field.volunteers).isqrt()))
+  trials = run_trials(surveyed(field.sources(each(0..3), it => it)))
+  expect trials.rate(3.0).is_near(expected, 0.35 * expected)
+}
+
 type Volunteers = Int where 3 <= it <= 40
 type Percent = Int where 0 <= it <= 15
 
@@ -142,14 +150,27 @@ test "if a misplaced mark always finds a galaxy, every match may be luck" {
   expect trials.expected_matches(3.0) == 2.0
 }
 
-test "a consensus has the trials of one mark at its mean, and other marks each have their own" {
+test "a consensus counts as one mark at its mean, with a second click on it or without" {
   catalog =
     List.filled_by(49, id => reference("R", 9.0 * F64(id % 7 - 3), north: 9.0 * F64(id / 7 - 3)))
   trials = run_trials(surveyed(round("M", 1.0).reversed() + catalog))
-  expect trials == run_trials(surveyed([mark("Mean", 1.0, sigma: 447)] + catalog))
+  single = run_trials(surveyed([mark("Mean", 1.0, sigma: 447)] + catalog))
+  expect trials.bands.map(it => (it.sightings, it.count))
+    == single.bands.map(it => (it.sightings, it.count))
   expect trials.real_within(5.0) == 1 and trials.rate(5.0) > 0.0
-  again = run_trials(surveyed(round("M", 1.0) + [mark_by("a", "again", 1.6)] + catalog))
-  expect again.bands.sum(band => band.sightings.size) == 6
+  expect run_trials(surveyed(round("M", 1.0) + [mark_by("a", "again", 1.6)] + catalog)) == trials
+}
+
+test "marks that are no consensus count once for each galaxy, unless they name no volunteers" {
+  (marks, count) = each(
+    (round("M", 0.0) + round("N", 6.0), 2),
+    (round("M", 0.0) + round("N", 2.5), 2),
+    (round("M", 0.0) + round("N", 6.0)[..1], 2),
+    (round("M", 0.0) + round("N", 2.5)[..2], 1),
+    (round("M", 0.0) + [mark_by("f", "F", 5.5)], 1),
+    (fixtures.unsigned(round("M", 0.0)), 5),
+  )
+  expect run_trials(surveyed(marks)).bands.sum(band => band.sightings.size) == count
 }
 
 test "repeats change no trial, wherever they are in the file" {

@@ -19,7 +19,7 @@ pub view ChanceCheck() {
       "Blue is how far each mark is from its nearest partner. "
       "Pink is the same after the marks are moved to where they don't belong."
       if session.has_volunteers {
-        " Marks that volunteers agree on count as one, at their mean."
+        " The marks that seem to be of one galaxy count as one, at their mean."
       }
     </p>
     <Histogram/>

@@ -1,10 +1,8 @@
 // The ways in which a group could be divided into galaxies.
 import ./consensus
 import ./doubt { Doubt }
-import ./finder { Finder }
+import ./gathering
 import ./partition { Part }
-import ./sky { Position }
-import ./source { Source }
 import ./survey { Survey }
 
 // A number for each member of a group. Members that have the same number are one galaxy.
@@ -13,8 +11,6 @@ pub type Reading = List<Size>
 // Trying every pair first is only worth its time in a small group.
 const most_pairs_tried = 12
 const most_pairings_offered = 3
-
-const gathering_rounds = 3
 
 // A source that's left over costs half as much as a pair at the edge of what's plausible.
 const edge_cost = 25.0
@@ -97,50 +93,11 @@ fn reading_of(survey: Survey, group: [Size], sightings: [Part], pairs: [Pair]) -
   left = sightings.filter(marks => not galaxy_of.has(marks[0]))
   loose =
     left.filter(it => it is [id] and survey.sources[id].volunteer is not none).map(it => it[0])
-  for marks in left.filter(it => it.size > 1) + gathered(survey, loose) {
+  for marks in left.filter(it => it.size > 1) + gathering.gathered(survey.sources, loose) {
     for id in marks { galaxy_of[id] = marks[0] }
   }
 
   renumbered(group.map(id => galaxy_of.get(id) else id))
-}
-
-// Each mark that's still free starts a galaxy, which takes each volunteer's nearest mark. The first
-// may be on the galaxy's edge, so they're chosen again from their mean.
-fn gathered(survey: Survey, ids: [Size]) -> List<Part> {
-  marks = ids.map(id => survey.sources[id])
-  finder = Finder(marks, :mark)
-  var taken = Set<Size>(), galaxies = List<Part>()
-  for at, first in marks {
-    if taken.has(at) { continue }
-    var chosen: List<Size> = [at]
-    for _ in 0..gathering_rounds {
-      if chosen.is_empty() { break }
-      center = consensus.mean_of(marks, chosen).position
-      chosen = nearest_of_each(marks, finder, taken, first, center)
-    }
-
-    for each in chosen { taken.add(each) }
-    galaxies.push(chosen.map(each => ids[each]))
-  }
-
-  galaxies
-}
-
-// Each volunteer's nearest free mark that could be `seeker`, if that were at `center`.
-fn nearest_of_each(
-  marks: [Source],
-  finder: Finder,
-  taken: Set<Size>,
-  seeker: Source,
-  center: Position,
-) -> List<Size> {
-  free = finder.plausible(seeker, center).filter(at => not taken.has(at))
-  var nearest = Map<Text?, Size>()
-  for at in free.sorted_by(it => sky.separation(center, marks[it].position)) {
-    if not nearest.has(marks[at].volunteer) { nearest[marks[at].volunteer] = at }
-  }
-
-  nearest.values()
 }
 
 // Taking the closest pair first can strand its neighbors, so each pair gets a turn at going first.

@@ -1,6 +1,7 @@
 import random
 import ./fixtures { mark, mark_by, reference, round, surveyed }
 import ./plane { Point }
+import ./source { Source }
 
 test "the closer of two references is offered first" {
   survey = surveyed([mark("M", 0.0), reference("R", -4.0), reference("S", 0.5)])
