@@ -160,3 +160,40 @@ test "a mark that's sorted by hand takes its repeat with it" {
   expect entry_of(tab, "CopyC") == "unmatched unconfirmed settled by 1, at -1.00 ± 1.001"
   expect exported(tab).contains(`"M60c|CopyC"`)
 }
+
+test "a catalog galaxy that's given only a repeat lists it, and is still not marked" {
+  tab = open_with([
+    reference("Twin", 0.0, north: 4.0, sigma: 300),
+    mark_by("a", "A", 0.0, north: 0.3),
+  ])
+  tab.click("Start")
+  tab.click(css("summary"))
+  tab.type("Galaxy of A", "Galaxy 2")
+  expect tab.texts(css(".choice:has(:checked) small"))
+    == ["5 volunteers marked R60 (0.0\u{2033}, 0.0σ) · Twin wasn't marked"]
+  tab.click("Accept")
+  if each(false, true) { tab.reload() }
+  expect counts(tab) == "1 0 121 1"
+  expect entry_of(tab, "A") == "unmatched unmarked settled by 0, at 4.00 ± 0.300"
+  expect exported(tab).contains(",A,Twin,,,,0\n")
+}
+
+// Only the repeat is near enough to RQ to join the northern marks to the southern ones.
+test "a repeat that joins a new galaxy to a match doesn't make one blend of them" {
+  tab = open_with([
+    reference("RQ", 0.0, north: 50.0, sigma: 300),
+    mark_by("a", "UpA", 0.0, north: 55.4),
+    mark_by("a", "DownA", 0.0, north: 45.5),
+    mark_by("b", "UpB", 0.0, north: 55.6),
+    mark_by("b", "DownB", 0.0, north: 45.4),
+    mark_by("a", "Again", 0.0, north: 55.1),
+  ])
+  expect counts(tab) == "1 1 121 0"
+  tab.click("Start")
+  expect tab.texts(css(".choice:has(:checked) strong")) == ["2 galaxies, 1 new"]
+  expect heading(tab) == "Crowded"
+  tab.click("Accept")
+  expect counts(tab) == "2 0 122 0"
+  expect entry_of(tab, "Again") == "unmatched new settled by 2, at 55.50 ± 0.709"
+  expect exported(tab).contains(",UpA|UpB|Again,,") and exported(tab).contains(",DownA|DownB,RQ,")
+}
