@@ -1,3 +1,4 @@
+import ./field { Field }
 import ./fixtures { Sketch, drawn, mark, mark_by, reference, round, surveyed }
 import ./source { Source }
 
@@ -172,4 +173,81 @@ test "an entry that has only repeats is placed by the mark that they repeat" {
   expect exported(survey, decisions: decisions).ends_with(
     "G00002,0.0001389,0.0000000,0.707,0.000,match,known,settled,B|C,R,1.000,0.71,0.10000,0\n"
   )
+}
+
+type Spot = Int where -9 <= it <= 9
+type Slip = Int where -4 <= it <= 4
+type Small = Int where 0 <= it <= 2
+
+// A mark or a catalog row on a line. A mark may be clicked again, with a larger sigma, which can
+// give the repeat a partner that the mark hasn't. The labels are the galaxies to sort them into.
+data Placed { east: Spot, volunteer: Small?, label: Small, again: Again? }
+data Again { slip: Slip, roughness: Small, label: Small }
+type Line = List<Placed> where it.size <= 9
+
+// The field, and each source's label.
+fn clicked(line: Line) -> (List<Source>, Map<Text, Size>) {
+  var marks = List<Source>(), rows = List<Source>(), labels = Map<Text, Size>()
+  for at, each in line {
+    (name, east) = ("S{at}", 1.3 * F64(each.east))
+    labels[name] = each.label
+    who = each.volunteer else {
+      rows.push(reference(name, east, sigma: 300))
+      continue
+    }
+
+    marks.push(mark_by("v{who}", name, east))
+    again = each.again else continue
+    labels["{name}b"] = again.label
+    marks.push(
+      mark_by(
+        "v{who}",
+        "{name}b",
+        east + F64(again.slip) / 10.0,
+        sigma: 1000 + 500 * again.roughness,
+      )
+    )
+  }
+
+  (marks + rows, labels)
+}
+
+// The export's row for each entry that has more than repeats, without those.
+fn counted_rows(survey: Survey, decisions: ledger.Decisions) -> List<List<Text>> {
+  all = galaxies(survey, ledger.entries(survey, decisions, 3.0, 2), chance.run_trials(survey))
+  all
+    .filter_map(each => {
+      members = survey.counted(each.entry.members)
+      if members.is_empty() { return none }
+      var row = cells(survey, each)
+      row[8] = names(survey, survey.marks_in(members))
+      some(row)
+    })
+    .sorted()
+}
+
+test "wherever a repeat is put, every other entry is as if it had been put by itself" (line: Line) {
+  (sources, labels) = clicked(line)
+  survey = surveyed(sources)
+  put = Map.of(survey.groups, group => (group, group.map(id => labels[sources[id].name])))
+  apart = Map.of(survey.groups, group => {
+    (
+      group,
+      group.map(id => if survey.repeats.has(id) { Size(3 + id) } else { labels[sources[id].name] }),
+    )
+  })
+
+  expect counted_rows(survey, put) == counted_rows(survey, apart)
+}
+
+// A repeat can send a galaxy to review, and it changes the numbers in the galaxies' names.
+test "the first readings are those of the field without its repeats" (line: Line) {
+  sources = clicked(line).0
+  [twice, once] = [sources, Field { title: "", sources }.without_repeats().sources].map(it => {
+    counted_rows(surveyed(it + fixtures.far_corners), Map())
+      .map(row => row[1..6] + row[8..])
+      .sorted()
+  }) else panic("there are two")
+
+  expect twice == once
 }

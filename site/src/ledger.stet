@@ -341,10 +341,14 @@ spec fn has_what_it_repeats(survey: Survey, entry: Entry) -> Bool {
   }
 }
 
-// An entry's words are true of its members, and only one that awaits review is undecided.
+// An entry's words are true of its members, and only one that awaits review is undecided. A repeat
+// doesn't make a galaxy marked.
 spec fn is_labeled_rightly(survey: Survey, needed: Needed, entry: Entry) -> Bool {
   if any id in entry.members { id >= survey.sources.size } { return false }
-  has_mark = any id in entry.members { survey.sources[id].side == :mark }
+  is_marked = any id in entry.members {
+    survey.sources[id].side == :mark and not survey.repeats.has(id)
+  }
+
   has_reference = any id in entry.members { survey.sources[id].side == :reference }
   is_doubled = survey.references_in(entry.members).size > 1
     or not consensus.are_by_different_volunteers(
@@ -352,16 +356,16 @@ spec fn is_labeled_rightly(survey: Survey, needed: Needed, entry: Entry) -> Bool
       survey.counted_marks(entry.members),
     )
   is_kind_right = match entry.kind {
-    :unmatched => not is_doubled and has_mark != has_reference
-    :matched => not is_doubled and has_mark and has_reference
+    :unmatched => not is_doubled and not (is_marked and has_reference)
+    :matched => not is_doubled and is_marked and has_reference
     :blend => is_doubled
   }
 
   is_outcome_right = match entry.outcome {
-    :known => has_mark and has_reference
-    :new => has_mark and not has_reference and not are_too_few(survey, needed, entry.members)
-    :unconfirmed => has_mark and not has_reference and are_too_few(survey, needed, entry.members)
-    :unmarked => has_reference and not has_mark
+    :known => is_marked and has_reference
+    :new => is_marked and not has_reference and not are_too_few(survey, needed, entry.members)
+    :unconfirmed => not has_reference and are_too_few(survey, needed, entry.members)
+    :unmarked => has_reference and not is_marked
     :undecided => true
   }
 

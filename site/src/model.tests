@@ -100,15 +100,15 @@ fn verdict_on(dots: [Dot], galaxy: [Size], needed: Int) -> Text {
   references = galaxy.size - marks.size
   kind = if references > 1 or heads(marks) < counted(marks).size {
     "blend"
-  } else if references == 1 and marks.size > 0 {
+  } else if references == 1 and counted(marks).size > 0 {
     "matched"
   } else {
     "unmatched"
   }
 
-  outcome = match (marks.size, references) {
-    (0, _) => "unmarked"
+  outcome = match (counted(marks).size, references) {
     (_, 0) => if are_too_few(marks, needed) { "unconfirmed" } else { "new" }
+    (0, _) => "unmarked"
     else => "known"
   }
 
