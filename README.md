@@ -10,15 +10,6 @@ It's written in Stet, whose pages are experimental, and has been tried only in C
     stet test           # runs the tests, for which it needs Node 22.15 or later, and Chromium
     stet prove          # proves the claims
 
-## Questions for the owner
-
-1. **Should a repeat count in a galaxy that you settled it into, away from its earlier mark?** Today
-   it stays where you put it, but isn't counted as a volunteer there. So a "new galaxy" that you
-   accepted, and that was only two second clicks, is still settled and is now unconfirmed. One that
-   was made of the first clicks is still new, until you unsettle it.
-2. **Should a repeat that could be a catalog galaxy send its mark to review, if that mark couldn't be
-   any?** Today it does, since a mark with a partner is never new or unconfirmed without you.
-
 ## Using it
 
 1. It opens on an invented field. **Invent a field** makes another, and **Load files** takes yours.
@@ -132,14 +123,19 @@ export's `#` lines.
 
 1. **The earlier mark stands for both,** or the first of them if there are several. A repeat is
    listed among its entry's marks, and that's all. It counts for nothing in a consensus and its mean,
-   the offset, the chance matches, the readings on offer or withdrawal, nor in an entry's kind,
+   the offset, the chance matches, the readings on offer or withdrawal, nor in an entry's name, kind,
    position, sigma, radius, separation or volunteers. The rules above go by the other marks.
 2. **A repeat's only neighbor is its earlier mark,** so it doesn't join two groups. But if that mark
    has no partner, the repeat's own partners are its neighbors too, since a mark with a partner is
-   never new or unconfirmed without you. A first reading leaves such a galaxy apart.
+   never new or unconfirmed without you. What it joins in that way is reviewed as one group, whose
+   first reading is what each part would have by itself. The others vary one part at a time, up to a
+   dozen readings, and the last makes one galaxy of them all.
 3. **You can part a repeat from its earlier mark,** by hand or in work that you saved before. It
-   still doesn't count. An entry whose marks are all repeats has no volunteers, and is placed by the
-   marks that they repeat.
+   stays where you put it, and still doesn't count. A catalog galaxy that has only repeats lists
+   them, and is otherwise as if nobody had marked it. An entry with nothing but repeats has no
+   volunteers, is unconfirmed, and is placed by the marks that they repeat. That goes for a "new
+   galaxy" that you once accepted too, if it was only second clicks. One that was made of the first
+   clicks is still new, until you unsettle it.
 4. **Work that you saved before this rule stays settled.** If leaving repeats out would change the
    members of a group that you had settled, that field keeps its old offset and groups, in which
    repeats count. Checks says so, and has a button that leaves them out, as a change of offset does.
@@ -150,7 +146,8 @@ export's `#` lines.
   it.
 - Every object is in exactly one entry, and no mark that has a partner is new or unconfirmed without
   you.
-- Clicking twice gives a volunteer no more weight than clicking once.
+- Clicking twice gives a volunteer no more weight than clicking once, wherever the repeat is put.
+- Nothing is new without you in a field that's flagged, and under 1 in 100 sound fields are flagged.
 - The rules for volunteers don't change the answers or the export for marks that name none, and
   those for double clicks don't for files with no repeats.
 - Saved work still opens, and a group that you've settled stays settled for as long as its members
@@ -178,11 +175,10 @@ About entries (ledger.stet). Here a single mark that joins no other counts as a 
 or not volunteers are named. A consensus is judged without its repeats.
 
 - **Every input object is in exactly one match, blend or unmatched entry.**
-- **An entry's labels fit its members.** A blend has two references, or two marks that aren't repeats
-  and aren't by different volunteers. Any other entry is a match if it has both marks and a
-  reference, and else unmatched. A known entry has both, a new or unconfirmed one has only marks, and
-  one that's not marked has only references. A repeat does count as a mark for this, so one that's
-  parted from its earlier mark can make a catalog galaxy a known match (see REVIEWS.md).
+- **An entry's labels fit its members.** Repeats don't count as marks here. A blend has two
+  references, or two marks that aren't by different volunteers. Any other entry is a match if it has
+  both a mark and a reference, and else unmatched. A known entry has both, a new or unconfirmed one
+  has no reference, and one that's not marked has a reference and no mark.
 - **No entry is new with fewer different volunteers than you need,** even one that you settled, if
   its marks name any. Repeats don't count toward that. None that has enough is unconfirmed.
 - **A mark that could be a reference is never called new or unconfirmed,** with the offset removed or
@@ -227,14 +223,15 @@ tested:
 - That a consensus counts once, at its mean, in the offset's votes and the chance matches, and that
   other marks count about once for each galaxy in the chance matches.
 - That a repeat counts for nothing in the offset, the chance matches, the readings on offer, or an
-  entry's position, sigma, radius and separation. repeats_view.tests compares whole exports with and
-  without double clicks, but parts no repeat from its earlier mark.
+  entry's name, position, sigma, radius and separation. repeats_view.tests compares whole exports with
+  and without double clicks, and combined.tests compares rows with the repeats sorted anywhere.
 - That work from before the rule on repeats keeps its settled groups. It's proved only that carrying
   it over alters no decision (old_work.stet).
 - Noticing a turn or a stretch, its size, and how seldom a sound field is flagged.
 - Where the outline runs. outline.tests checks it against the galaxies' triangles, up to the whole
   sky.
-- That the estimated offset is right, stands out from luck, and is the same on the wrap as off it.
+- That the estimated offset is right, up to the edge of the search, stands out from luck, and is the
+  same on the wrap as off it.
 - Estimating the chance matches, spotting blends and ranking a group's readings. That a partner
   which fits only unshifted is left for review is tested too.
 - Reading files, writing the export, loading it again, saving, and all that the page shows. That

@@ -42,7 +42,8 @@ pub fn galaxies(survey: Survey, entries: [Entry], trials: Trials) -> List<Galaxy
   entries.map(entry => galaxy(survey, entry, trials))
 }
 
-// A galaxy is named for its first member, so that deciding about others doesn't rename it.
+// A galaxy is named for its first member, so that deciding about others doesn't rename it. A repeat
+// names one only if it has nothing else.
 fn galaxy(survey: Survey, entry: Entry, trials: Trials) -> Galaxy {
   members = survey.measured(entry.members)
   locators = locators_of(survey, members)
@@ -59,7 +60,8 @@ fn galaxy(survey: Survey, entry: Entry, trials: Trials) -> Galaxy {
   }
 
   sigma = error.round().to_int_clamped(1, sky.degree)
-  Galaxy { entry, name: "G{(entry.members[0] + 1).zero_pad(5)}", position, sigma, fit }
+  first = survey.counted(entry.members).first() else entry.members[0]
+  Galaxy { entry, name: "G{(first + 1).zero_pad(5)}", position, sigma, fit }
 }
 
 // The members that say where a galaxy is. A mark that's further from every reference than errors

@@ -161,7 +161,7 @@ test "a repeat changes nothing in a row but its list of marks" {
   expect exported(surveyed(once + [again])).ends_with("\n{row.replace("d|e", "d|e|Again")}\n")
 }
 
-test "an entry that has only repeats is placed by the mark that they repeat" {
+test "repeats by themselves are placed by the mark that they repeat, and don't move a galaxy" {
   survey = surveyed([
     mark_by("a", "A", 1.0),
     mark_by("a", "B", 1.4),
@@ -169,10 +169,13 @@ test "an entry that has only repeats is placed by the mark that they repeat" {
     reference("R", 0.0, sigma: 1000),
   ])
   var decisions: ledger.Decisions = Map()
+  decisions[[0, 1, 2, 3]] = [0, 1, 1, 0]
+  expect exported(survey, decisions: decisions)
+    .ends_with("G00002,0.0002778,0.0000000,1.000,0.000,unmatched,unconfirmed,settled,B|C,,,,,0\n")
+
   decisions[[0, 1, 2, 3]] = [0, 1, 1, 1]
-  expect exported(survey, decisions: decisions).ends_with(
-    "G00002,0.0001389,0.0000000,0.707,0.000,match,known,settled,B|C,R,1.000,0.71,0.10000,0\n"
-  )
+  expect exported(survey, decisions: decisions)
+    .ends_with("G00004,0.0000000,0.0000000,1.000,0.000,unmatched,unmarked,settled,B|C,R,,,,0\n")
 }
 
 type Spot = Int where -9 <= it <= 9

@@ -54,9 +54,9 @@ pub fn detail(survey: Survey, galaxies: [Part], needed: Needed) -> Text {
 fn sentence(survey: Survey, galaxy: Part, needed: Needed) -> Text {
   (marks, references) = (survey.marks_in(galaxy), survey.references_in(galaxy))
   listed = names(survey, references, " + ")
-  if marks.is_empty() { return "{listed} wasn't marked" }
-
   outcome = ledger.outcome_of(survey, galaxy, needed)
+  if outcome == :unmarked { return "{listed} wasn't marked" }
+
   match (makers(survey, marks), outcome) {
     (none, :known) => "{names(survey, marks, " + ")} is {listed}{fit(survey, marks, references)}"
     (none, _) => "{names(survey, marks, " + ")} is {outcome.name}"
@@ -69,8 +69,8 @@ fn sentence(survey: Survey, galaxy: Part, needed: Needed) -> Text {
 // Only a match has one.
 fn fit(survey: Survey, all: [Size], references: [Size]) -> Text {
   [reference] = references else return ""
-  if not consensus.are_independent(survey.sources, survey.counted(all)) { return "" }
-  marks = survey.measured(all)
+  marks = survey.counted(all)
+  if not consensus.are_independent(survey.sources, marks) { return "" }
   distance = sky.in_arcseconds(survey.mean_distance(marks, reference))
   sigmas = survey.mean_sigmas(marks, reference)
   " ({wording.arcseconds(distance, places: 1)}, {sigmas.to_fixed(1)}σ)"

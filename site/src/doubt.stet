@@ -17,6 +17,15 @@ pub table Doubt | title: Str             | explanation: Str {
   outside       | "Outside the catalog"  | "Nothing is near what was marked, but it's outside the catalog's outline, where even a known galaxy wouldn't be listed."
 }
 
+// What's doubtful about a group, unless it's clear.
+pub fn of(survey: Survey, group: [Size], sure_sigmas: F64, needed: Needed) -> Doubt? {
+  if is_clear(survey, group, sure_sigmas, needed) {
+    none
+  } else {
+    about(survey, group, sure_sigmas)
+  }
+}
+
 // A group is clear if it's a reference that nobody marked, or a consensus, as a lone mark is. That
 // has to be within `sure_sigmas` of the group's one reference, or else have no reason to wait.
 pub fn is_clear(survey: Survey, group: [Size], sure_sigmas: F64, needed: Needed) -> Bool {
@@ -41,7 +50,7 @@ fn reason_to_wait(survey: Survey, marks: [Size]) -> Doubt? {
   }
 }
 
-// What's doubtful about a group that isn't clear.
+// The group mustn't be clear.
 pub fn about(survey: Survey, group: [Size], sure_sigmas: F64) -> Doubt {
   (marks, references) = (survey.counted_marks(group), survey.references_in(group))
   is_consensus = survey.is_consensus(marks)
@@ -51,6 +60,11 @@ pub fn about(survey: Survey, group: [Size], sure_sigmas: F64) -> Doubt {
 
   if marks.any(mark => survey.partners[mark].any(other => not fits(survey, mark, other))) {
     return :unshifted
+  }
+
+  // Marks that only a repeat joins don't look like one galaxy's.
+  if survey.pieces(group).count(piece => not survey.marks_in(piece).is_empty()) > 1 {
+    return :crowded
   }
 
   // A reference that's only a repeat's partner has no bearing on what the marks look like.

@@ -1,6 +1,6 @@
 // The combined catalog: what the page worked out, with the scientist's decisions laid over it.
 import ./consensus { Needed, head_count }
-import ./doubt { Doubt }
+import ./doubt
 import ./partition { Part, appearances, follows_labels }
 import ./reading { Reading }
 import ./sky
@@ -418,7 +418,18 @@ fn entries_of(
     return [whole]
   }
 
-  parts = partition.by_label(members, reading_of(survey, members, decisions, sure_sigmas, needed))
+  labels = reading_of(survey, members, decisions, sure_sigmas, needed)
+  parts = partition.by_label(members, labels)
+  prove every part in parts {
+    every a, id in members {
+      every b, earlier in members {
+        if standing != :settled and survey.repeats.get(id) == earlier and part.has(id) {
+          labels[a] == labels[b] and part.has(earlier)
+        }
+      }
+    }
+  }
+
   entries_for(survey, group, parts, standing, needed)
 }
 
@@ -464,16 +475,7 @@ pub fn reading_of(
     reading.parts_no_repeat(survey, members, result)
   }
 
-  decision_on(members, decisions)
-    else reading.offered(survey, members, doubt_about(survey, members, sure_sigmas, needed))[0]
-}
-
-pub fn doubt_about(survey: Survey, members: Part, sure_sigmas: F64, needed: Needed) -> Doubt? {
-  if doubt.is_clear(survey, members, sure_sigmas, needed) {
-    none
-  } else {
-    doubt.about(survey, members, sure_sigmas)
-  }
+  decision_on(members, decisions) else reading.offered(survey, members, sure_sigmas, needed)[0]
 }
 
 fn decision_on(members: Part, decisions: Decisions) -> Reading? {
@@ -484,8 +486,9 @@ fn decision_on(members: Part, decisions: Decisions) -> Reading? {
 fn entry(survey: Survey, group: Size, members: Part, standing: Standing, needed: Needed) -> Entry {
   claim if not members.is_empty() { is_labeled_rightly(survey, needed, result) }
 
-  are_independent = consensus.are_independent(survey.sources, survey.counted_marks(members))
-  kind = kind_of(are_independent, survey.marks_in(members).size, survey.references_in(members).size)
+  marks = survey.counted_marks(members)
+  are_independent = consensus.are_independent(survey.sources, marks)
+  kind = kind_of(are_independent, marks.size, survey.references_in(members).size)
   outcome = if standing == :pending {
     Outcome.undecided
   } else {
@@ -504,8 +507,9 @@ table kind_of(are_independent: Bool, marks: Int, references: Int) -> Kind {
 
 // What these sources are, if they're taken for one galaxy.
 pub fn outcome_of(survey: Survey, members: Part, needed: Needed) -> Outcome {
-  marks = members.count(id => survey.sources[id].is_mark())
-  if marks == 0 { return :unmarked }
-  if marks < members.size { return :known }
+  if not survey.references_in(members).is_empty() {
+    return if survey.counted_marks(members).is_empty() { :unmarked } else { :known }
+  }
+
   if survey.are_enough(members, needed) { :new } else { :unconfirmed }
 }

@@ -43,6 +43,14 @@ test "second clicks that were settled as a galaxy stay one, but aren't new" {
     == ["match known settled M60a|M60b|M60c|M60d|M60e R60", "unmatched unconfirmed settled A|C "]
 }
 
+test "a second click that was settled as a catalog galaxy's mark leaves it not marked" {
+  changes = [mark_by("a", "A", 0.0, north: 0.3), reference("Twin", 0.0, north: 4.0, sigma: 300)]
+  tab = open_old(changes, "[[[300,301,302,303,304,611,672,733],[0,0,0,0,0,1,0,1]]]")
+  expect counts(tab) == "1 0 121 1"
+  expect settled(tab)
+    == ["match known settled M60a|M60b|M60c|M60d|M60e R60", "unmatched unmarked settled A Twin"]
+}
+
 const bridged = [mark_by("a", "Again", 170.0, north: 20.4), mark_by("b", "B", 170.0, north: 27.3)]
 
 test "a settled group that only a repeat joined is kept, until repeats are left out" {

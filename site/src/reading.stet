@@ -1,5 +1,5 @@
 // The ways in which a group could be divided into galaxies.
-import ./consensus
+import ./consensus { Needed }
 import ./doubt { Doubt }
 import ./gathering
 import ./partition { Part }
@@ -12,6 +12,9 @@ pub type Reading = List<Size>
 const most_pairs_tried = 12
 const most_pairings_offered = 3
 
+// One vague repeat can join any number of groups.
+const most_readings_by_piece = 12
+
 // A source that's left over costs half as much as a pair at the edge of what's plausible.
 const edge_cost = 25.0
 
@@ -19,7 +22,7 @@ const edge_cost = 25.0
 data Pair { marks: Part, reference: Size, sigmas: F64, fits: Bool }
 
 // The readings that are worth offering, with the likeliest first.
-pub fn offered(survey: Survey, group: [Size], doubt: Doubt?) -> List<Reading> {
+pub fn offered(survey: Survey, group: [Size], sure_sigmas: F64, needed: Needed) -> List<Reading> {
   claim not result.is_empty()
   claim every reading in result { reading.size == group.size }
   claim every reading in result { parts_no_repeat(survey, group, reading) }
@@ -27,7 +30,7 @@ pub fn offered(survey: Survey, group: [Size], doubt: Doubt?) -> List<Reading> {
   // A repeat has no say, and goes where its earlier mark does.
   counted = survey.counted(group)
   places = Map.of(List.filled_by(counted.size, place => place), place => (counted[place], place))
-  readings_of(survey, counted, doubt)
+  readings_by_piece(survey, group, sure_sigmas, needed)
     .map(reading => group.map(id => reading[places[survey.stand_in(id)]]))
 }
 
@@ -39,21 +42,51 @@ pub spec fn parts_no_repeat(survey: Survey, group: [Size], reading: [Size]) -> B
   }
 }
 
+// The readings of a group's counted members. Each piece is read as the group that it would be
+// without the repeats, and after the likeliest reading of all they're varied one at a time.
+fn readings_by_piece(
+  survey: Survey,
+  group: [Size],
+  sure_sigmas: F64,
+  needed: Needed,
+) -> List<Reading> {
+  claim not result.is_empty()
+
+  pieces = survey.pieces(group)
+  offers =
+    pieces.map(piece => readings_of(survey, piece, doubt.of(survey, piece, sure_sigmas, needed)))
+  if offers is [only] { return only }
+  var likeliest = Map<Size, Size>()
+  for at, piece in pieces { sort_into(edit likeliest, piece, offers[at][0]) }
+
+  counted = survey.counted(group)
+  var readings: List<Reading> = [renumbered(counted.map(id => likeliest[id]))]
+  for at, piece in pieces {
+    for other in offers[at][1..] {
+      if readings.size >= most_readings_by_piece { break }
+      var varied = copy likeliest
+      sort_into(edit varied, piece, other)
+      readings.push(renumbered(counted.map(id => varied[id])))
+    }
+  }
+
+  readings + [List.filled(counted.size, 0)]
+}
+
+// A galaxy's label is the id of a member of its piece, so no two pieces share one.
+fn sort_into(edit galaxy_of: Map<Size, Size>, piece: [Size], reading: Reading) {
+  for at, id in piece { galaxy_of[id] = piece[reading[at]] }
+}
+
 fn readings_of(survey: Survey, group: [Size], doubt: Doubt?) -> List<Reading> {
   claim not result.is_empty()
 
   together: Reading = List.filled(group.size, 0)
   apart: Reading = List.filled_by(group.size, place => place)
   var readings = List<Reading>()
-  marks = survey.marks_in(group)
-  if doubt is none { readings.push(together) }
-  if doubt is some(:marked_twice | :listed_twice) {
-    // That leaves out a reference that's only a repeat's partner.
-    blend = Set.of(marks + survey.partners_of_any(marks))
-    readings.push(renumbered(group.map(id => if blend.has(id) { marks[0] } else { id })))
-  }
+  if doubt is none | some(:marked_twice | :listed_twice) { readings.push(together) }
 
-  sightings = consensus.sightings(survey.sources, survey.chains, marks)
+  sightings = consensus.sightings(survey.sources, survey.chains, survey.marks_in(group))
   for pairs in likeliest_pairings(survey, sightings) {
     add_new(edit readings, reading_of(survey, group, sightings, pairs))
   }

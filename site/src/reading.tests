@@ -5,22 +5,23 @@ import ./source { Source }
 
 test "the closer of two references is offered first" {
   survey = surveyed([mark("M", 0.0), reference("R", -4.0), reference("S", 0.5)])
-  expect offered(survey, [0, 1, 2], :crowded) == [[0, 1, 0], [0, 0, 1], [0, 0, 0], [0, 1, 2]]
+  expect readings_of(survey, [0, 1, 2], :crowded) == [[0, 1, 0], [0, 0, 1], [0, 0, 0], [0, 1, 2]]
 }
 
 test "a blend is offered as one galaxy first" {
   survey = surveyed([mark("A", -4.0), mark("B", 3.0), reference("R", 0.0)])
-  expect offered(survey, [0, 1, 2], :marked_twice) == [[0, 0, 0], [0, 1, 1], [0, 1, 0], [0, 1, 2]]
+  expect readings_of(survey, [0, 1, 2], :marked_twice)
+    == [[0, 0, 0], [0, 1, 1], [0, 1, 0], [0, 1, 2]]
 }
 
 test "two fair pairs beat one closer pair that strands the others" {
   survey = surveyed([mark("A", 0.0), mark("B", 3.0), reference("R", 2.0), reference("S", 5.5)])
-  expect offered(survey, [0, 1, 2, 3], :crowded)[0] == [0, 1, 0, 1]
+  expect readings_of(survey, [0, 1, 2, 3], :crowded)[0] == [0, 1, 0, 1]
 }
 
 test "a pair that fits only unshifted is offered, but not first" {
   survey = surveyed([mark("M", 0.0), reference("R", 0.0)], offset: Point { east: 9.0 })
-  expect offered(survey, [0, 1], :unshifted) == [[0, 1], [0, 0]]
+  expect readings_of(survey, [0, 1], :unshifted) == [[0, 1], [0, 0]]
 }
 
 test "renumbering keeps who is with whom" (labels: List<u8>) {
@@ -36,7 +37,7 @@ test "renumbering keeps who is with whom" (labels: List<u8>) {
 fn readings_in(sources: [Source]) -> List<Text> {
   survey = surveyed(sources)
   [group] = survey.groups else panic("they're all neighbors")
-  offered(survey, group, doubt.about(survey, group, 3.0)).map(it => it.map(n => "{n}").join(""))
+  offered(survey, group, 3.0, 2).map(it => it.map(n => "{n}").join(""))
 }
 
 test "each galaxy gathers its own marks, whether it's in the catalog or not" {
@@ -79,4 +80,14 @@ test "a galaxy that's only a repeat's partner is left out of the first reading" 
   twice = [mark_by("a", "A", 0.0), mark_by("a", "B", -1.0)]
   expect readings_in(twice)[0] == "00"
   expect readings_in(twice + [mark_by("a", "Again", 0.4), reference("R", 6.0)])[0] == "0001"
+}
+
+test "groups that only a repeat joins keep their own readings, and can be read as one" {
+  (upper, lower) = (
+    [mark_by("a", "A", 5.4), mark_by("b", "B", 5.6)],
+    [mark_by("a", "C", -4.5), mark_by("b", "D", -4.6), reference("R", 0.0, sigma: 300)],
+  )
+  expect readings_in(upper) == ["00", "01"] and readings_in(lower) == ["000", "001", "012"]
+  expect readings_in(upper[..] + lower + [mark_by("a", "Again", 5.1)])
+    == ["001110", "012220", "001120", "001230", "000000"]
 }

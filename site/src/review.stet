@@ -24,7 +24,7 @@ var sorted_by_hand = Map<Int, Map<Part, Reading>>()
 // settling doesn't change.
 pub live queue = Set.of(session.entries.filter(it => it.standing != :automatic).map(it => it.group))
   .keys()
-  .sorted_by(group => doubt_about(group).map(doubt => Int(doubt)) else Doubt.all.size)
+  .sorted_by(group => doubt_about(group).map(it => Int(it)) else Doubt.all.size)
 
 pub live waiting_outside = session.pending.keys().count(group => doubt_about(group) == :outside)
 
@@ -63,7 +63,7 @@ pub fn case_of(group: Size) -> Case {
 }
 
 fn readings_of(case: Case) -> List<Reading> {
-  var readings = reading.offered(session.survey, case.members, case.doubt)
+  var readings = reading.offered(session.survey, case.members, session.sure_sigmas, session.needed)
   if @sorted_by_hand.get(session.field_id)?.get(case.members) is some(own)
       and not readings.has(own) {
     readings.push(own)
@@ -73,12 +73,7 @@ fn readings_of(case: Case) -> List<Reading> {
 }
 
 fn doubt_about(group: Size) -> Doubt? {
-  ledger.doubt_about(
-    session.survey,
-    session.survey.groups[group],
-    session.sure_sigmas,
-    session.needed,
-  )
+  doubt.of(session.survey, session.survey.groups[group], session.sure_sigmas, session.needed)
 }
 
 pub fn open_source(id: Size) {

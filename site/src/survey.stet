@@ -377,11 +377,24 @@ pub fn Survey.counted_marks(self, part: [Size]) -> List<Size> {
 // The source itself, unless it's a repeat.
 pub fn Survey.stand_in(self, id: Size) -> Size { @repeats.get(id) else id }
 
-// The members by which a galaxy is measured. If its marks are all repeats that the scientist has
+// The members by which a galaxy is measured. If it has nothing but repeats that the scientist has
 // parted from their earlier marks, those stand in for them.
 pub fn Survey.measured(self, part: [Size]) -> List<Size> {
-  if not @counted_marks(part).is_empty() { return @counted(part) }
-  Set.of(part.map(id => @stand_in(id))).keys()
+  counted = @counted(part)
+  if counted.is_empty() { Set.of(part.map(id => @stand_in(id))).keys() } else { counted }
+}
+
+// The groups that one would fall into without its repeats.
+pub fn Survey.pieces(self, group: [Size]) -> List<Part> {
+  counted = @counted(group)
+  if counted.size == group.size { return [counted] }
+  places = Map.of(List.filled_by(counted.size, place => place), place => (counted[place], place))
+  var joined = UnionFind.new()
+  for place, id in counted {
+    for other in @partners[id] + [@chains[id]] { _ = joined.union(place, places[other]) }
+  }
+
+  partition.by_label(counted, joined.labels(counted.size))
 }
 
 pub fn Survey.volunteers(self, part: [Size]) -> Size {
