@@ -110,9 +110,16 @@ fn best_guesses(polled: Poll) -> List<Warp> {
 
   // On a regular pattern, the best even warp may lay one row on another.
   best_evens = likeliest(evens, judges, 4)
-  unevens =
-    uneven_guesses(plain, votes, 40) + best_evens.flat_map(it => uneven_guesses(it, votes, 10))
+  tries = tries_for(plain, polled)
+  unevens = uneven_guesses(plain, votes, tries)
+    + best_evens.flat_map(even => uneven_guesses(even, votes, tries / 4))
   likeliest(best_evens, judges, 1) + likeliest(unevens, judges, 1)
+}
+
+// The more of a pile is luck, the more tries it takes to draw two right votes from it.
+fn tries_for(plain: Warp, polled: Poll) -> Size {
+  lucky = polled.votes.sum(vote => (3.0 * vote.sigma / vote.reach(polled.search_radius)).powi(2))
+  if F64(plain.supporters(polled.votes).size) > 4.0 * lucky { 16 } else { 40 }
 }
 
 fn likeliest(guesses: [Warp], judges: [Vote], most: Size) -> List<Warp> {
