@@ -31,6 +31,20 @@ test "the checks show the estimate, and where the pairs fall" {
   expect tab.has_text(css(".chance .finding"), "Of the 4 marks within 3.0σ")
 }
 
+// The marks are an arcsecond to either side of the edge of the search, by turns.
+test "an offset on the edge of the search is measured, and drawn, from both sides of it" {
+  tab = open_field(sources: List.filled_by(16, id => {
+    north = 200.0 * F64(id / 2)
+    if id % 2 == 1 { return reference("R{id}", 0.0, north: north) }
+    mark("M{id}", 59.0 + F64(id % 4), north: north)
+  }))
+
+  tab.click("Checks")
+  expect tab.has_text(css(".offset .finding"), "60.00\u{2033} E, 0.00\u{2033} ")
+  expect tab.has_text(css(".offset .finding"), "give or take 0.35\u{2033}, from 8 pairs.")
+  expect tab.count(css(".vote")) == 8 and counts(tab) == "0 0 8 0"
+}
+
 test "a stricter limit asks about more pairs, and never makes a mark new" {
   tab = open_field()
   tab.click("Checks")
