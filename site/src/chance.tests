@@ -180,3 +180,20 @@ test "repeats change no trial, wherever they are in the file" {
   expect run_trials(surveyed(first + again + second + catalog))
     == run_trials(surveyed(first + second + catalog))
 }
+
+test "whatever the sources, the figure is within the matches and each chance is a probability" (
+  sketches: List<fixtures.Sketch>,
+  others: List<Source>,
+  volunteers: Volunteers,
+) {
+  var sources = fixtures.drawn(sketches) + others
+  for id in 0..sources.size {
+    sources[id].volunteer = if sources[id].is_mark() { "v{id % volunteers}" } else { none }
+  }
+
+  survey = surveyed(sources)
+  trials = run_trials(survey)
+  expect 0.0 <= trials.expected_matches(3.0) <= F64(trials.real_within(3.0))
+  galaxies = combined.galaxies(survey, ledger.entries(survey, Map(), 3.0, 2), trials)
+  expect galaxies.filter_map(it => it.fit).all(fit => 0.0 < fit.chance <= 1.0)
+}
