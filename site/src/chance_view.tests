@@ -1,16 +1,16 @@
 // The chance matches that the page and the export give.
-import csv
 import test_tabs { BrowserTab, css }
+import ./export_reader { exported }
 import ./fixtures { Scatter, mark, plain_grid }
-import ./page_steps { exported, open_field }
+import ./page_steps { open_field }
 import ./plane { Point }
 
 with test_tabs
 
 // The export's figure, which the page has to agree with.
 fn chance_matches(tab: BrowserTab) -> F64 {
-  line = exported(tab).lines()[4].strip_prefix("# expected_chance_matches = ")
-  figure = line?.to_float() else panic("the export has the figure")
+  note = exported(tab).note("expected_chance_matches")
+  figure = note?.to_float() else panic("the export has the figure")
   shown = tab.texts(css(".summary .figure")).last()?.strip_prefix("≈ ")?.to_float()
   expect shown is some(it) and it.is_near(figure, 0.051)
   figure
@@ -36,12 +36,11 @@ test "a rough mark's match is likelier to be luck than a precise one's that's as
     else => it
   })
 
-  rows = csv.rows(exported(open_field(sources: sources)), ',')
-  [rough, precise] =
-    rows.filter(it => it.get(8) is some("M60" | "M62")) else panic("both are there")
-  expect [rough, precise].all(it => it[5..8].join(" ") == "match known automatic")
-  expect rough[12].to_float() is some(chance) and 0.1 <= chance <= 0.4
-  expect precise[12].to_float() is some(chance) and chance < 0.01
+  file = exported(open_field(sources: sources))
+  (rough, precise) = (file.row_of("M60"), file.row_of("M62"))
+  expect [rough, precise].all(it => it.verdict() == "match known automatic")
+  expect rough.chance_probability.to_float() is some(chance) and 0.1 <= chance <= 0.4
+  expect precise.chance_probability.to_float() is some(chance) and chance < 0.01
 }
 
 test "many volunteers don't raise the chance matches, and nor does a decision change them" {

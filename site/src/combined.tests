@@ -1,3 +1,4 @@
+import ./export_reader { Row, in_one_order, read_export }
 import ./field { Field }
 import ./fixtures { Sketch, drawn, mark, mark_by, reference, round, surveyed }
 import ./source { Source }
@@ -34,9 +35,10 @@ test "every name is in the file once, whatever was decided" (
     }
   }
 
-  rows = csv.rows(exported(survey, decisions: decisions), ',')[7..]
-  found =
-    rows.flat_map(row => "{row[8]} {row[9]}".replace("|", " ").words().list().map(name => "{name}"))
+  rows = read_export(exported(survey, decisions: decisions)).rows
+  found = rows.flat_map(
+    row => "{row.marks} {row.references}".replace("|", " ").words().list().map(name => "{name}")
+  )
   expect found.sorted() == survey.sources.map(it => it.name).sorted()
 }
 
@@ -216,17 +218,16 @@ fn clicked(line: Line) -> (List<Source>, Map<Text, Size>) {
 }
 
 // The export's row for each entry that has more than repeats, without those.
-fn counted_rows(survey: Survey, decisions: ledger.Decisions) -> List<List<Text>> {
+fn counted_rows(survey: Survey, decisions: ledger.Decisions) -> List<Row> {
   all = galaxies(survey, ledger.entries(survey, decisions, 3.0, 2), chance.run_trials(survey))
-  all
-    .filter_map(each => {
-      members = survey.counted(each.entry.members)
-      if members.is_empty() { return none }
-      var row = cells(survey, each)
-      row[8] = names(survey, survey.marks_in(members))
-      some(row)
-    })
-    .sorted()
+  var rows = List<Row>()
+  for at, row in read_export(to_csv(survey, all, notes)).rows {
+    members = survey.counted(all[at].entry.members)
+    if members.is_empty() { continue }
+    rows.push(Row { ..row, marks: names(survey, survey.marks_in(members)) })
+  }
+
+  in_one_order(rows)
 }
 
 test "wherever a repeat is put, every other entry is as if it had been put by itself" (line: Line) {
@@ -247,9 +248,8 @@ test "wherever a repeat is put, every other entry is as if it had been put by it
 test "the first readings are those of the field without its repeats" (line: Line) {
   sources = clicked(line).0
   [twice, once] = [sources, Field { title: "", sources }.without_repeats().sources].map(it => {
-    counted_rows(surveyed(it + fixtures.far_corners), Map())
-      .map(row => row[1..6] + row[8..])
-      .sorted()
+    rows = counted_rows(surveyed(it + fixtures.far_corners), Map())
+    in_one_order(rows.map(row => Row { ..row, id: "", outcome: "", decided: "" }))
   }) else panic("there are two")
 
   expect twice == once

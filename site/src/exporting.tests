@@ -1,5 +1,6 @@
 import csv
 import test_tabs
+import ./export_reader { exported }
 import ./page_steps { drop_file, open_field }
 
 // With the offset's error of 0.5, a mark's error of 0.8 becomes 0.943. A reference's is 0.6, so a
@@ -44,10 +45,12 @@ test "the export gives the offset and the limit that were entered" with test_tab
   tab.click("Use this")
   tab.type("Match a lone pair without asking, up to 3.0σ", "4.5")
   tab.press("tab")
-  tab.click("Export")
-  expect tab.downloads()[0].text().lines()[..4].join("; ")
-    == "# offset = entered; # offset_removed_east_arcsec = 5.500; "
-      + "# offset_removed_north_arcsec = 8.250; # match_limit_sigma = 4.5"
+  expect exported(tab).notes[..4] == [
+    "offset = entered",
+    "offset_removed_east_arcsec = 5.500",
+    "offset_removed_north_arcsec = 8.250",
+    "match_limit_sigma = 4.5",
+  ]
 }
 
 test "a mark with no id is exported under one of its own" with test_tabs {
@@ -56,6 +59,5 @@ test "a mark with no id is exported under one of its own" with test_tabs {
   drop_file(tab, "mark", "marks.csv", "id,ra,dec\nM2,1,2\n,1.1,2\n")
   drop_file(tab, "reference", "catalog.csv", "ra,dec,flag,flag\n1,2,a,b\n")
   tab.click("Match them")
-  tab.click("Export")
-  expect csv.rows(tab.downloads()[0].text(), ',')[7..].map(row => row[8]) == ["M2", "M2_2"]
+  expect exported(tab).rows.map(row => row.marks) == ["M2", "M2_2"]
 }

@@ -1,7 +1,8 @@
 // The decisions here are in the form that the page saved before it knew of repeats.
 import test_tabs { BrowserTab, css }
+import ./export_reader { exported }
 import ./fixtures { mark_by, reference, rounds_on_121 }
-import ./page_steps { counts, exported, open_field }
+import ./page_steps { counts, open_field }
 import ./source { Source }
 
 with test_tabs
@@ -20,18 +21,13 @@ fn open_old(changes: [Source], decisions: Str) -> BrowserTab {
   tab
 }
 
-fn settled(tab: BrowserTab) -> List<Text> {
-  exported(tab)
-    .lines()
-    .filter(it => it.contains("settled"))
-    .map(line => line.replace(`"`, "").split(',').list()[5..10].join(" "))
-}
+fn settled(tab: BrowserTab) -> List<Text> { exported(tab).settled().map(it => it.summary()) }
 
 const keeps_old = "Leave repeats out"
 
 test "a double click that was settled as a blend is still settled, and no blend" {
   tab = open_old([mark_by("a", "Again", 170.0, north: 20.4)], "[[[610,611],[0,0]]]")
-  expect settled(tab) == ["unmatched unconfirmed settled S|Again "]
+  expect settled(tab) == ["S|Again: unmatched unconfirmed settled by 1"]
     and not tab.is_visible(keeps_old)
 }
 
@@ -39,23 +35,27 @@ test "second clicks that were settled as a galaxy stay one, but aren't new" {
   copies = [mark_by("a", "A", 0.0), mark_by("c", "C", 0.0, north: -1.0)]
   tab = open_old(copies, "[[[300,301,302,303,304,611,612,673],[0,0,0,0,0,1,1,0]]]")
   expect counts(tab) == "1 0 121 0"
-  expect settled(tab)
-    == ["match known settled M60a|M60b|M60c|M60d|M60e R60", "unmatched unconfirmed settled A|C "]
+  expect settled(tab) == [
+    "M60a|M60b|M60c|M60d|M60e R60: match known settled by 5",
+    "A|C: unmatched unconfirmed settled by 0",
+  ]
 }
 
 test "a second click that was settled as a catalog galaxy's mark leaves it not marked" {
   changes = [mark_by("a", "A", 0.0, north: 0.3), reference("Twin", 0.0, north: 4.0, sigma: 300)]
   tab = open_old(changes, "[[[300,301,302,303,304,611,672,733],[0,0,0,0,0,1,0,1]]]")
   expect counts(tab) == "1 0 121 1"
-  expect settled(tab)
-    == ["match known settled M60a|M60b|M60c|M60d|M60e R60", "unmatched unmarked settled A Twin"]
+  expect settled(tab) == [
+    "M60a|M60b|M60c|M60d|M60e R60: match known settled by 5",
+    "A Twin: unmatched unmarked settled by 0",
+  ]
 }
 
 const bridged = [mark_by("a", "Again", 170.0, north: 20.4), mark_by("b", "B", 170.0, north: 27.3)]
 
 test "a settled group that only a repeat joined is kept, until repeats are left out" {
   tab = open_old(bridged, "[[[610,611,612],[0,0,0]]]")
-  kept: List<Text> = ["unmatched new settled S|Again|B "]
+  kept: List<Text> = ["S|Again|B: unmatched new settled by 2"]
   expect settled(tab) == kept
   tab.type("Volunteers that a new galaxy needs", "1")
   tab.press("tab")
@@ -87,7 +87,7 @@ test "so is one that only the old offset joined" {
     copies + [reference("Edge", 170.0, north: 25.233, sigma: 300)],
     "[[[610,854],[0,0]]]",
   )
-  expect settled(tab) == ["match known settled S Edge"] and counts(tab) == "1 0 122 0"
+  expect settled(tab) == ["S Edge: match known settled by 1"] and counts(tab) == "1 0 122 0"
   expect tab.has_text(css(".offset .finding"), "give or take 0.09")
   tab.click(keeps_old)
   expect counts(tab) == "1 0 121 1" and tab.has_text(css(".offset .finding"), "give or take 0.05")

@@ -80,8 +80,3 @@ pub fn use_offset(tab: BrowserTab, east: Str, north: Str) {
   tab.type("North, in arcseconds", north)
   tab.click("Use this")
 }
-
-pub fn exported(tab: BrowserTab) -> Text {
-  tab.click("Export")
-  tab.downloads().last()?.text() else panic("a file was saved")
-}

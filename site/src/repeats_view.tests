@@ -1,10 +1,10 @@
 // The whole page, on fields in which volunteers clicked twice.
-import csv
 import random
 import test_tabs { BrowserTab, css }
+import ./export_reader { Row, exported, in_one_order }
 import ./fixtures { mark_by, reference, round, rounds_on_121, unsigned }
 import ./invent
-import ./page_steps { counts, exported, heading, open_field }
+import ./page_steps { counts, heading, open_field }
 import ./plane { Plane, Point }
 import ./sky
 import ./source { Source }
@@ -18,30 +18,20 @@ fn open_with(changes: [Source]) -> BrowserTab {
 // What Checks and the export say of repeats.
 fn repeats_in(tab: BrowserTab) -> List<Text> {
   tab.click("Checks")
-  tab.texts(css(".repeats strong"))
-    + exported(tab).lines().filter(it => it.contains("repeat")).map(it => "{it}")
+  tab.texts(css(".repeats strong")) + exported(tab).notes.filter(it => it.contains("repeat"))
 }
 
-const one_repeat: List<Text> = ["1 mark is a repeat", "# repeated_clicks = 1"]
+const one_repeat: List<Text> = ["1 mark is a repeat", "repeated_clicks = 1"]
 
 const center_again = mark_by("a", "Again", 0.0, north: 0.3)
-
-// What the export says of the galaxy that has this mark.
-fn entry_of(tab: BrowserTab, mark: Str) -> Text {
-  [row] = csv.rows(exported(tab), ',')
-      .filter(it => it.get(8) is some(marks) and "|{marks}|".contains("|{mark}|"))
-    else panic("a mark is in one entry")
-  north = (row[2].to_float() else panic("dec is a number")) * 3600.0
-  apart = if row[10].is_empty() { "" } else { ", {row[10]} apart" }
-  "{row[5..8].join(" ")} by {row[13]}, at {(north.round_to(2) + 0.0).to_fixed(2)} ± {row[3]}{apart}"
-}
 
 test "a field with no repeats says nothing of them" { expect repeats_in(open_with([])).is_empty() }
 
 test "a galaxy that was clicked twice is matched without asking" {
   tab = open_with([center_again])
   expect counts(tab) == "1 0 121 0" and repeats_in(tab) == one_repeat
-  expect entry_of(tab, "Again") == "match known automatic by 5, at 0.00 ± 0.250, 0.000 apart"
+  expect exported(tab).row_of("Again").verdict_and_place()
+    == "match known automatic by 5, at 0.00 ± 0.250, 0.000 apart"
   tab.click("Entries")
   tab.type("Search", "Again")
   expect tab.texts(css("tbody td:nth-last-child(-n+2)")) == ["0.0σ", "5"]
@@ -62,25 +52,26 @@ test "a field with every click doubled has the same offset, evidence and galaxie
   tab = open_field(sources: once + copies)
   if each(false, true) { tab.reload() }
   expect counts(tab) == "1 0 121 0"
-  expect repeats_in(tab) == ["611 marks are repeats", "# repeated_clicks = 611"]
+  expect repeats_in(tab) == ["611 marks are repeats", "repeated_clicks = 611"]
   expect tab.has_text(css(".offset .finding"), "4.00\u{2033} E, 0.00\u{2033} ")
   expect tab.has_text(css(".offset .finding"), "give or take 0.05\u{2033}, from 121 pairs.")
   expect tab.has_text(css(".chance .finding"), "Of the 121 marks within 3.0σ")
-  expect entry_of(tab, "Na") == "unmatched new automatic by 5, at 40.00 ± 0.450"
-  expect entry_of(tab, "S") == "unmatched unconfirmed automatic by 1, at 20.00 ± 1.001"
+  expect exported(tab).row_of("Na").verdict_and_place()
+    == "unmatched new automatic by 5, at 40.00 ± 0.450"
+  expect exported(tab).row_of("S").verdict_and_place()
+    == "unmatched unconfirmed automatic by 1, at 20.00 ± 1.001"
 }
 
 // The export, without the galaxies' names, the marks' or the count of repeats. A catalog galaxy
 // that nobody marked may have to wait for review as a repeat's partner, so it has no outcome here.
-fn findings(tab: BrowserTab) -> List<List<Text>> {
-  csv.rows(exported(tab), ',')
-    .filter(it => not it[0].starts_with("# repeated_clicks"))
-    .map(it => if it.size == 1 {
-      it
-    } else {
-      it[1..if it[8].is_empty() { 6 } else { 8 }] + it[9..]
-    })
-    .sorted()
+fn findings(tab: BrowserTab) -> (List<Text>, List<Row>) {
+  file = exported(tab)
+  rows = file.rows.map(row => {
+    nameless = Row { ..row, id: "", marks: "" }
+    if row.marks.is_empty() { Row { ..nameless, outcome: "", decided: "" } } else { nameless }
+  })
+
+  (file.notes.filter(it => not it.starts_with("repeated_clicks")), in_one_order(rows))
 }
 
 test "double clicks all through a scattered field change nothing that's found" {
@@ -108,13 +99,15 @@ test "a stray click that's repeated stays where the earlier mark is" {
   sources.insert(place, sources.remove(611))
   tab = open_field(sources: sources)
   expect counts(tab) == "1 0 121 0" and repeats_in(tab) == one_repeat
-  expect entry_of(tab, "S") == "unmatched unconfirmed automatic by 1, at {north} ± 1.001"
+  expect exported(tab).row_of("S").verdict_and_place()
+    == "unmatched unconfirmed automatic by 1, at {north} ± 1.001"
 }
 
 test "the same click by another volunteer is no repeat, and confirms it" {
   tab = open_with([mark_by("b", "T", 170.0, north: 20.4)])
   expect counts(tab) == "2 0 121 0" and repeats_in(tab).is_empty()
-  expect entry_of(tab, "S") == "unmatched new automatic by 2, at 20.20 ± 0.709"
+  expect exported(tab).row_of("S").verdict_and_place()
+    == "unmatched new automatic by 2, at 20.20 ± 0.709"
 }
 
 test "a second click beyond half the smaller sigma is still reviewed" {
@@ -128,7 +121,7 @@ test "a third click is a repeat only if it's by the first" {
   (north, to_review, repeated) = each((19.6, 0, 2), (20.8, 1, 1))
   tab = open_with([mark_by("a", "T", 170.0, north: 20.4), mark_by("a", "U", 170.0, north: north)])
   expect counts(tab) == "1 {to_review} 121 0"
-  expect repeats_in(tab)[1] == "# repeated_clicks = {repeated}"
+  expect repeats_in(tab)[1] == "repeated_clicks = {repeated}"
 }
 
 const twins_with_copies = round("T", 0.0, north: 6.0) + [
@@ -147,8 +140,10 @@ test "two double clicks on a catalog galaxy aren't first read as a new one" {
   ]
   tab.click("Accept")
   expect counts(tab) == "1 0 122 0"
-  expect entry_of(tab, "CopyC") == "match known settled by 5, at 0.00 ± 0.250, 0.000 apart"
-  expect entry_of(tab, "Ta") == "match known settled by 5, at 6.00 ± 0.250, 0.000 apart"
+  expect exported(tab).row_of("CopyC").verdict_and_place()
+    == "match known settled by 5, at 0.00 ± 0.250, 0.000 apart"
+  expect exported(tab).row_of("Ta").verdict_and_place()
+    == "match known settled by 5, at 6.00 ± 0.250, 0.000 apart"
 }
 
 test "a mark that's sorted by hand takes its repeat with it" {
@@ -157,8 +152,9 @@ test "a mark that's sorted by hand takes its repeat with it" {
   tab.click(css("summary"))
   tab.type("Galaxy of M60c", "Galaxy 3")
   tab.click("Accept")
-  expect entry_of(tab, "CopyC") == "unmatched unconfirmed settled by 1, at -1.00 ± 1.001"
-  expect exported(tab).contains(`"M60c|CopyC"`)
+  expect exported(tab).row_of("CopyC").verdict_and_place()
+    == "unmatched unconfirmed settled by 1, at -1.00 ± 1.001"
+  expect exported(tab).row_of("CopyC").marks == "M60c|CopyC"
 }
 
 test "a catalog galaxy that's given only a repeat lists it, and is still not marked" {
@@ -174,8 +170,11 @@ test "a catalog galaxy that's given only a repeat lists it, and is still not mar
   tab.click("Accept")
   if each(false, true) { tab.reload() }
   expect counts(tab) == "1 0 121 1"
-  expect entry_of(tab, "A") == "unmatched unmarked settled by 0, at 4.00 ± 0.300"
-  expect exported(tab).contains(",A,Twin,,,,0\n")
+  expect exported(tab).row_of("A").verdict_and_place()
+    == "unmatched unmarked settled by 0, at 4.00 ± 0.300"
+  twin = exported(tab).row_of("A")
+  expect twin.marks == "A" and twin.references == "Twin"
+  expect twin.separation_sigma == "" and twin.chance_probability == ""
 }
 
 // Only the repeat is near enough to RQ to join the northern marks to the southern ones.
@@ -194,6 +193,8 @@ test "a repeat that joins a new galaxy to a match doesn't make one blend of them
   expect heading(tab) == "Crowded"
   tab.click("Accept")
   expect counts(tab) == "2 0 122 0"
-  expect entry_of(tab, "Again") == "unmatched new settled by 2, at 55.50 ± 0.709"
-  expect exported(tab).contains(",UpA|UpB|Again,,") and exported(tab).contains(",DownA|DownB,RQ,")
+  expect exported(tab).row_of("Again").verdict_and_place()
+    == "unmatched new settled by 2, at 55.50 ± 0.709"
+  expect exported(tab).settled().map(it => it.summary())
+    == ["UpA|UpB|Again: unmatched new settled by 2", "DownA|DownB RQ: match known settled by 2"]
 }

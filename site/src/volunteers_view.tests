@@ -1,8 +1,8 @@
 // The whole page, on a field whose marks name their volunteers.
-import csv
 import test_tabs { BrowserTab, css }
+import ./export_reader { exported }
 import ./fixtures { further_east, mark_by, reference, round, rounds_on_121, unsigned }
-import ./page_steps { choose, counts, drop_file, exported, heading, open_field }
+import ./page_steps { choose, counts, drop_file, heading, open_field }
 import ./plane { Point }
 import ./sky
 import ./source { Source }
@@ -26,13 +26,6 @@ fn need(tab: BrowserTab, count: Str) {
   tab.press("tab")
 }
 
-// The export's rows of data.
-fn rows(tab: BrowserTab) -> List<List<Text>> {
-  csv.rows(exported(tab), ',').filter(it => it[0].starts_with("G"))
-}
-
-fn verdict(row: [Text]) -> Text { "{row[8]} {row[5..8].join(" ")} {row[13]}" }
-
 test "volunteers who agree are matched or new without asking, and a stray click is unconfirmed" {
   turn = each(0, 180)
   tab = open_field(sources: further_east(rounds_on_121(), turn * sky.degree))
@@ -42,11 +35,12 @@ test "volunteers who agree are matched or new without asking, and a stray click 
   expect tab.has_text(css(".offset .finding"), "give or take 0.05\u{2033}, from 121 pairs.")
   expect tab.has_text(css(".chance .finding"), "Of the 121 marks within 3.0σ")
 
-  all = rows(tab)
-  expect all.size == 123 and all[..121].all(it => verdict(it).ends_with(" match known automatic 5"))
-  expect all[121..].map(it => verdict(it))
-    == ["Na|Nb|Nc|Nd|Ne unmatched new automatic 5", "S unmatched unconfirmed automatic 1"]
-  expect all[121][1..4].join(" ") == "{turn}.0083333 0.0111111 0.450"
+  all = exported(tab).rows
+  expect all.size == 123 and all[..121].all(it => it.verdict() == "match known automatic by 5")
+  expect all[121..].map(it => it.summary())
+    == ["Na|Nb|Nc|Nd|Ne: unmatched new automatic by 5", "S: unmatched unconfirmed automatic by 1"]
+  expect all[121].ra == "{turn}.0083333" and all[121].dec == "0.0111111"
+  expect all[121].sigma_arcsec == "0.450"
 
   tab.click("Entries")
   tab.type("Search", "G00606")
@@ -56,7 +50,7 @@ test "volunteers who agree are matched or new without asking, and a stray click 
 test "without the column, the same marks are all doubts, and nothing speaks of volunteers" {
   tab = open_field(sources: unsigned(rounds_on_121()))
   expect counts(tab) == "1 122 0 0" and not tab.is_visible("Unconfirmed")
-  expect not exported(tab).contains("volunteers")
+  expect not exported(tab).text.contains("volunteers")
   tab.click("Checks")
   expect not tab.is_visible(needed_field)
   tab.click("Entries")
@@ -74,7 +68,7 @@ test "the number needed can be changed, undone and reloaded, and isn't lost with
   expect figures(tab) == "2 0 121 0, 0 unconfirmed" and tab.value(needed_field) == "1"
   tab.reload()
   expect figures(tab) == "2 0 121 0, 0 unconfirmed"
-  expect exported(tab).contains("\n# volunteers_needed = 1\n")
+  expect exported(tab).note("volunteers_needed") == "1"
   tab.click("Load files")
   expect tab.has_text(css("dialog"), "will be lost: the number of volunteers that you need.")
 }
@@ -91,7 +85,7 @@ test "an unconfirmed click says what it lacks" {
 test "a second volunteer confirms a click" {
   tab = open_with([mark_by("b", "T", 170.0, north: 21.0)])
   expect figures(tab) == "2 0 121 0, 0 unconfirmed"
-  expect verdict(rows(tab)[122]) == "S|T unmatched new automatic 2"
+  expect exported(tab).row_of("S").summary() == "S|T: unmatched new automatic by 2"
 }
 
 test "a second click by the same volunteer doesn't, even once it's accepted" {
@@ -101,9 +95,9 @@ test "a second click by the same volunteer doesn't, even once it's accepted" {
   expect tab.texts(css(".choice strong"))
     == ["One unconfirmed galaxy", "2 galaxies, none new, 2 unconfirmed"]
   tab.click("Accept")
-  expect verdict(rows(tab)[122]) == "S|T blend unconfirmed settled 1"
+  expect exported(tab).row_of("S").summary() == "S|T: blend unconfirmed settled by 1"
   need(tab, "1")
-  expect verdict(rows(tab)[122]) == "S|T blend new settled 1"
+  expect exported(tab).row_of("S").summary() == "S|T: blend new settled by 1"
 }
 
 test "a mark that's over 4 sigmas from the mean sends its round to review" {
@@ -131,9 +125,9 @@ test "two close catalog galaxies are first read with a round each" {
   expect tab.texts(css(".queue small")) == ["5 volunteers (10 marks), R60, Twin"]
   tab.click("Start")
   tab.click("Accept")
-  expect rows(tab).filter(it => it[7] == "settled").map(it => "{it[9]} {verdict(it)}") == [
-    "R60 M60a|M60b|M60c|M60d|M60e match known settled 5",
-    "Twin Ta|Tb|Tc|Td|Te match known settled 5",
+  expect exported(tab).settled().map(it => it.summary()) == [
+    "M60a|M60b|M60c|M60d|M60e R60: match known settled by 5",
+    "Ta|Tb|Tc|Td|Te Twin: match known settled by 5",
   ]
 }
 
@@ -167,8 +161,8 @@ test "100 volunteers on every galaxy are loaded, matched and saved" {
   set_time_limit(120s)
   tab = open_field(sources: fixtures.heaps_on_121(100))
   tab.reload()
-  all = rows(tab)
-  expect all.size == 121 and all.all(it => verdict(it).ends_with(" match known automatic 100"))
+  all = exported(tab).rows
+  expect all.size == 121 and all.all(it => it.verdict() == "match known automatic by 100")
   tab.click("Entries")
   tab.click("G00001")
   expect tab.texts(css(".close-up .name")) == ["R0", "100 volunteers"]

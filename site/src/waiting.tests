@@ -1,26 +1,21 @@
 // The lone marks that wait for review, since each may be of a cataloged galaxy after all.
-import csv
 import test_tabs { BrowserTab, css }
+import ./export_reader { exported }
 import ./fixtures { further_east, grid_of_121, plain_grid, scattered, stretched, warped }
-import ./page_steps { counts, exported, heading, open_field, use_offset }
+import ./page_steps { counts, heading, open_field, use_offset }
 import ./plane { Point }
 import ./sky
 
 with test_tabs
 
-// What the export says of a mark: its entry's kind and outcome, and who decided.
-fn verdict_on(tab: BrowserTab, name: Str) -> Text {
-  row = csv.rows(exported(tab), ',').first_where(it => it.get(8) == name)
-  row.map(it => it[5..8].join(" ")) else "missing"
-}
-
 test "with no offset found, every lone mark waits until one is entered" {
   tab = open_field(sources: grid_of_121(it => it.plus(Point { east: 50.0, north: 50.0 })))
   expect counts(tab) == "0 122 0 121"
-  expect verdict_on(tab, "M60") == "unmatched undecided pending"
+  expect exported(tab).row_of("M60").verdict() == "unmatched undecided pending"
   tab.click("Checks")
   use_offset(tab, "50", "50")
-  expect counts(tab) == "1 0 121 0" and verdict_on(tab, "N") == "unmatched new automatic"
+  expect counts(tab) == "1 0 121 0"
+    and exported(tab).row_of("N").verdict() == "unmatched new automatic"
   tab.click("Undo")
   expect counts(tab) == "0 122 0 121"
 }
@@ -46,7 +41,8 @@ test "a mark that waits says why, and can be accepted as new and unsettled again
   expect tab.has_text(css(".explanation"), "no offset has been measured or entered")
   tab.click("Accept")
   tab.reload()
-  expect counts(tab) == "1 0 1 120" and verdict_on(tab, "N") == "unmatched new settled"
+  expect counts(tab) == "1 0 1 120"
+    and exported(tab).row_of("N").verdict() == "unmatched new settled"
   tab.click("Review N")
   tab.click("Unsettle")
   expect counts(tab) == "0 1 1 120"
@@ -61,8 +57,8 @@ test "a lone mark outside the catalog's outline waits, on the wrap or off it" {
   tab = open_field(sources: further_east(sources, each(0, sky.half_turn)))
   expect counts(tab) == "2 1 121 0" and tab.texts(css(".queue strong")) == ["Outside the catalog"]
   expect tab.has_text(css(".alert"), "1 mark waits for review outside the catalog's outline")
-  expect verdict_on(tab, "X") == "unmatched undecided pending"
-  expect verdict_on(tab, "Y") == "unmatched new automatic"
+  expect exported(tab).row_of("X").verdict() == "unmatched undecided pending"
+  expect exported(tab).row_of("Y").verdict() == "unmatched new automatic"
   tab.click("Start")
   tab.click("Accept")
   expect counts(tab) == "3 0 121 0" and tab.count(css(".alert")) == 0
@@ -85,7 +81,7 @@ fn new_count(tab: BrowserTab) -> Text { tab.texts(css(".summary .figure"))[0] }
 
 // The export's lines that warn of something.
 fn warnings(tab: BrowserTab) -> List<Text> {
-  exported(tab).lines().filter(it => it.starts_with("# warning")).map(it => "{it}")
+  exported(tab).notes.filter(it => it.starts_with("warning"))
 }
 
 test "in a turned field no mark is new until it's accepted, whatever offset is entered" {
@@ -95,7 +91,7 @@ test "in a turned field no mark is new until it's accepted, whatever offset is e
     if east is some(entered) { use_offset(tab, entered, "0") }
     expect new_count(tab) == "0"
       and tab.has_text(css(".alert"), "are turned by about 0.60° against")
-    expect warnings(tab) == ["# warning_field_turned_degrees = 0.60"]
+    expect warnings(tab) == ["warning_field_turned_degrees = 0.60"]
   }
 
   tab.click("Undo")
@@ -104,14 +100,14 @@ test "in a turned field no mark is new until it's accepted, whatever offset is e
   tab.click("G00122")
   expect heading(tab) == "In a turned field"
   tab.click("Accept")
-  expect new_count(tab) == "1" and verdict_on(tab, "N") == "unmatched new settled"
+  expect new_count(tab) == "1" and exported(tab).row_of("N").verdict() == "unmatched new settled"
 }
 
 test "a stretched field is flagged as that" {
   tab = open_warped(percent: 1.0)
   expect new_count(tab) == "0"
     and tab.has_text(css(".alert"), "are stretched by about 1.0% against")
-  expect warnings(tab) == ["# warning_field_stretched_percent = 1.0"]
+  expect warnings(tab) == ["warning_field_stretched_percent = 1.0"]
 }
 
 test "so is a grid that's stretched along one direction, and none of its galaxies is new" {
@@ -130,7 +126,7 @@ test "so is a grid that's stretched along one direction, and none of its galaxie
   for is_entered in [false, true] {
     if is_entered { use_offset(tab, "4", "0") }
     expect new_count(tab) == "0" and tab.has_text(css(".alert"), "The marks are {words} against")
-    expect warnings(tab) == ["# warning_field_stretched_percent = {percent.to_fixed(1)}"]
+    expect warnings(tab) == ["warning_field_stretched_percent = {percent.to_fixed(1)}"]
   }
 }
 
@@ -141,7 +137,7 @@ test "a turn that only an entered offset shows stays flagged under another, and 
   tab.click("Checks")
   for entered in ["50", "0"] {
     use_offset(tab, entered, entered)
-    expect new_count(tab) == "0" and warnings(tab) == ["# warning_field_turned_degrees = 0.60"]
+    expect new_count(tab) == "0" and warnings(tab) == ["warning_field_turned_degrees = 0.60"]
   }
 
   tab.reload()

@@ -1,4 +1,5 @@
 import test_tabs { BrowserTab, css, role }
+import ./export_reader { exported }
 import ./fixtures { mark, reference }
 import ./page_steps { choose, counts, heading, open_field, use_offset }
 import ./source { Source }
@@ -77,8 +78,7 @@ test "a decision waits while another offset breaks up its group" {
 test "a field with no measurable offset says so, until one is entered" {
   tab = open_field(sources: [mark("M", 10.0), reference("R", 0.0)])
   expect tab.has_text(role(:alert), "No shared offset could be measured")
-  tab.click("Export")
-  expect tab.downloads()[0].text().starts_with("# offset = not_found\n")
+  expect exported(tab).note("offset") == "not_found"
   tab.click("Checks")
   use_offset(tab, "10", "0")
   expect counts(tab) == "0 0 1 0" and tab.count(role(:alert)) == 0
@@ -135,12 +135,12 @@ test "the chance matches are the same on the page and in the file, and as worked
   tab = open_field(sources: grid_field())
   tab.click("Checks")
   use_offset(tab, "0", "0")
-  tab.click("Export")
   finding = tab.texts(css(".chance .finding"))[0]
   expected = figure_after(finding, "about ")
   expect expected.is_near(17.5, 1.0) and figure_after(finding, "close ").is_near(25.9, 1.0)
   expect tab.texts(css(".summary .figure"))[5] == "≈ {expected.to_fixed(1)}"
-  expect figure_after(tab.downloads()[0].text(), "chance_matches = ").is_near(expected, 0.051)
+  expect exported(tab).note("expected_chance_matches")?.to_float() is some(written)
+    and written.is_near(expected, 0.051)
 
   // The bin from 2.5 to 3 has 31% of a circle's area, or 12 of the 150 marks, at 2.25 pixels each.
   expect (number_in(tab, ".luck:nth-of-type(13)", "height") else 0.0).is_near(27.0, 3.0)
