@@ -1,7 +1,7 @@
 import csv
 import test_tabs
 import ./export_reader { exported }
-import ./page_steps { drop_file, open_field }
+import ./page_steps { drop_file, open_field, set_limit, use_offset }
 
 // With the offset's error of 0.5, a mark's error of 0.8 becomes 0.943. A reference's is 0.6, so a
 // match lies 0.288 of the way from its reference to its mark.
@@ -39,12 +39,8 @@ test "the exported catalog is the one that was worked out by hand" with test_tab
 
 test "the export gives the offset and the limit that were entered" with test_tabs {
   tab = open_field()
-  tab.click("Checks")
-  tab.type("East, in arcseconds", "5.5")
-  tab.type("North, in arcseconds", "8.25")
-  tab.click("Use this")
-  tab.type("Match a lone pair without asking, up to 3.0σ", "4.5")
-  tab.press("tab")
+  use_offset(tab, "5.5", "8.25")
+  set_limit(tab, "4.5")
   expect exported(tab).notes[..4] == [
     "offset = entered",
     "offset_removed_east_arcsec = 5.500",

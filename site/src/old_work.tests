@@ -2,13 +2,13 @@
 import test_tabs { BrowserTab, css }
 import ./export_reader { exported }
 import ./fixtures { mark_by, reference, rounds_on_121 }
-import ./page_steps { counts, open_field }
+import ./page_steps { counts, open_with, set_needed }
 import ./source { Source }
 
 with test_tabs
 
 fn open_old(changes: [Source], decisions: Str) -> BrowserTab {
-  tab = open_field(sources: rounds_on_121(changes: changes))
+  tab = open_with(changes)
   (start, some(_)) =
     (tab.stored(:local, "work") else "").cut_text(`"decisions"`) else panic("work is saved")
   tab.store(
@@ -57,8 +57,7 @@ test "a settled group that only a repeat joined is kept, until repeats are left 
   tab = open_old(bridged, "[[[610,611,612],[0,0,0]]]")
   kept: List<Text> = ["S|Again|B: unmatched new settled by 2"]
   expect settled(tab) == kept
-  tab.type("Volunteers that a new galaxy needs", "1")
-  tab.press("tab")
+  set_needed(tab, "1")
   tab.reload()
   expect settled(tab) == kept
 

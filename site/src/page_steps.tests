@@ -1,6 +1,6 @@
 // Steps that the page tests share, and a small field whose answers have been worked out by hand.
 import test_tabs { BrowserTab, css, open_tab, wait }
-import ./fixtures { mark, reference }
+import ./fixtures { mark, reference, rounds_on_121 }
 import ./source { Source }
 import ./source_file
 
@@ -54,6 +54,11 @@ pub fn open_field(sources: [Source] = hand_field) -> BrowserTab {
   tab
 }
 
+// Opens the grid on which five volunteers marked each galaxy, with these changes.
+pub fn open_with(changes: [Source]) -> BrowserTab {
+  open_field(sources: rounds_on_121(changes: changes))
+}
+
 // The new galaxies, the groups to review, the matches and the galaxies that weren't marked.
 pub fn counts(tab: BrowserTab) -> Text {
   tab.texts(css(".summary > :not(.unconfirmed) .figure"))[..4].join(" ")
@@ -75,8 +80,24 @@ pub fn heading(tab: BrowserTab) -> Text { tab.texts(css("#review h2"))[0] }
 
 pub fn choose(tab: BrowserTab, headline: Str) { tab.click(css(".choice strong", text: headline)) }
 
+// The next three steps are taken in Checks, and leave it open.
 pub fn use_offset(tab: BrowserTab, east: Str, north: Str) {
+  tab.click("Checks")
   tab.type("East, in arcseconds", east)
   tab.type("North, in arcseconds", north)
   tab.click("Use this")
+}
+
+pub fn set_limit(tab: BrowserTab, sigmas: Str) {
+  tab.click("Checks")
+  tab.type(css("[type=range]"), sigmas)
+  tab.press("tab")
+}
+
+pub const needed_field = "Volunteers that a new galaxy needs"
+
+pub fn set_needed(tab: BrowserTab, count: Str) {
+  tab.click("Checks")
+  tab.type(needed_field, count)
+  tab.press("tab")
 }

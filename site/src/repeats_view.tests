@@ -4,16 +4,12 @@ import test_tabs { BrowserTab, css }
 import ./export_reader { Row, exported, in_one_order }
 import ./fixtures { mark_by, reference, round, rounds_on_121, unsigned }
 import ./invent
-import ./page_steps { counts, heading, open_field }
+import ./page_steps { counts, heading, open_field, open_with }
 import ./plane { Plane, Point }
 import ./sky
 import ./source { Source }
 
 with test_tabs
-
-fn open_with(changes: [Source]) -> BrowserTab {
-  open_field(sources: rounds_on_121(changes: changes))
-}
 
 // What Checks and the export say of repeats.
 fn repeats_in(tab: BrowserTab) -> List<Text> {

@@ -1,5 +1,5 @@
 import test_tabs { BrowserTab, css, open_tab, role, wait }
-import ./page_steps { choose, counts, hand_field, heading, load, open_field, subtitle }
+import ./page_steps { choose, counts, hand_field, heading, load, open_field, set_limit, subtitle }
 
 with test_tabs
 
@@ -106,12 +106,6 @@ test "a tab whose field couldn't be saved doesn't erase the decisions on the one
   call_hal_new(second)
   first.reload()
   expect counts(first) == "2 1 4 3"
-}
-
-fn set_limit(tab: BrowserTab, sigmas: Str) {
-  tab.click("Checks")
-  tab.type(css("[type=range]"), sigmas)
-  tab.press("tab")
 }
 
 // The ways in which a tab can be behind what's saved.

@@ -143,7 +143,6 @@ fn open_with_others(count: Size) -> BrowserTab {
   )
 
   // Two piles of four votes tie in this field, and more marks move the chart enough to tip them.
-  tab.click("Checks")
   page_steps.use_offset(tab, "6", "8")
   tab.click("Sky")
   tab

@@ -2,7 +2,9 @@
 import test_tabs { BrowserTab, css }
 import ./export_reader { exported }
 import ./fixtures { further_east, mark_by, reference, round, rounds_on_121, unsigned }
-import ./page_steps { choose, counts, drop_file, heading, open_field }
+import ./page_steps {
+  choose, counts, drop_file, heading, needed_field, open_field, open_with, set_limit, set_needed,
+}
 import ./plane { Point }
 import ./sky
 import ./source { Source }
@@ -10,20 +12,8 @@ import ./source_file
 
 with test_tabs
 
-const needed_field = "Volunteers that a new galaxy needs"
-
-fn open_with(changes: [Source]) -> BrowserTab {
-  open_field(sources: rounds_on_121(changes: changes))
-}
-
 fn figures(tab: BrowserTab) -> Text {
   "{counts(tab)}, {tab.texts(css(".unconfirmed .figure")).join("")} unconfirmed"
-}
-
-fn need(tab: BrowserTab, count: Str) {
-  tab.click("Checks")
-  tab.type(needed_field, count)
-  tab.press("tab")
 }
 
 test "volunteers who agree are matched or new without asking, and a stray click is unconfirmed" {
@@ -59,10 +49,10 @@ test "without the column, the same marks are all doubts, and nothing speaks of v
 
 test "the number needed can be changed, undone and reloaded, and isn't lost without a warning" {
   tab = open_with([])
-  need(tab, "1")
+  set_needed(tab, "1")
   expect figures(tab) == "2 0 121 0, 0 unconfirmed"
-  need(tab, "6")
-  for mistake in ["0", "101", "2.5", ""] { need(tab, mistake) }
+  set_needed(tab, "6")
+  for mistake in ["0", "101", "2.5", ""] { set_needed(tab, mistake) }
   expect figures(tab) == "0 0 121 0, 2 unconfirmed"
   tab.click("Undo")
   expect figures(tab) == "2 0 121 0, 0 unconfirmed" and tab.value(needed_field) == "1"
@@ -96,7 +86,7 @@ test "a second click by the same volunteer doesn't, even once it's accepted" {
     == ["One unconfirmed galaxy", "2 galaxies, none new, 2 unconfirmed"]
   tab.click("Accept")
   expect exported(tab).row_of("S").summary() == "S|T: blend unconfirmed settled by 1"
-  need(tab, "1")
+  set_needed(tab, "1")
   expect exported(tab).row_of("S").summary() == "S|T: blend new settled by 1"
 }
 
@@ -114,9 +104,7 @@ test "it's the mean that has to be within the limit" {
     "5 volunteers marked R60 (2.0\u{2033}, 3.7σ)",
     "5 volunteers marked a new galaxy · R60 wasn't marked",
   ]
-  tab.click("Checks")
-  tab.type(css("[type=range]"), "4")
-  tab.press("tab")
+  set_limit(tab, "4")
   expect counts(tab) == "1 0 121 0"
 }
 

@@ -12,7 +12,6 @@ test "with no offset found, every lone mark waits until one is entered" {
   tab = open_field(sources: grid_of_121(it => it.plus(Point { east: 50.0, north: 50.0 })))
   expect counts(tab) == "0 122 0 121"
   expect exported(tab).row_of("M60").verdict() == "unmatched undecided pending"
-  tab.click("Checks")
   use_offset(tab, "50", "50")
   expect counts(tab) == "1 0 121 0"
     and exported(tab).row_of("N").verdict() == "unmatched new automatic"
@@ -29,7 +28,6 @@ fn open_two_marks() -> BrowserTab {
 test "a pair is matched while a lone mark waits, and an offset of nothing ends the wait" {
   tab = open_two_marks()
   expect counts(tab) == "0 1 1 120" and tab.texts(css(".queue strong")) == ["No offset yet"]
-  tab.click("Checks")
   use_offset(tab, "0", "0")
   expect counts(tab) == "1 0 1 120"
 }
@@ -160,7 +158,6 @@ test "no cataloged galaxy is new however the field is distorted, before its shif
 
   tab = open_field(sources: sources)
   expect new_count(tab) == "0"
-  tab.click("Checks")
   use_offset(tab, "0", "{shift}")
   expect new_count(tab) == "0"
 }

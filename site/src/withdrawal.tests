@@ -1,15 +1,11 @@
 import test_tabs { BrowserTab, css }
-import ./fixtures {
-  Sketch, drawn, grid_of_121, mark_by, reference, round, rounds_on_121, surveyed, unsigned,
-}
-import ./page_steps { choose, counts, open_field, use_offset }
+import ./fixtures { Sketch, drawn, grid_of_121, mark_by, reference, round, surveyed, unsigned }
+import ./page_steps { choose, counts, open_field, open_with, set_needed, use_offset }
 import ./plane { Point }
 import ./source
 
 fn open_shifted(east: F64, north: F64) -> BrowserTab {
-  tab = open_field(sources: grid_of_121(it => it.plus(Point { east, north })))
-  tab.click("Checks")
-  tab
+  open_field(sources: grid_of_121(it => it.plus(Point { east, north })))
 }
 
 test "a mark that was called new under a wrong offset isn't once it's on its galaxy"
@@ -78,14 +74,12 @@ test "just those decisions go whose new marks come within the limit of any galax
 
 test "a decision goes when its entry's mean comes within the limit, though each mark already was"
     with test_tabs {
-  tab = open_field(sources: rounds_on_121(changes: round("M60", 0.0, north: 2.0)))
+  tab = open_with(round("M60", 0.0, north: 2.0))
   tab.click("Start")
   choose(tab, "2 galaxies, 1 new")
   tab.click("Accept")
-  tab.click("Checks")
   (needed, new) = each(("2", 1), ("6", 0))
-  tab.type("Volunteers that a new galaxy needs", needed)
-  tab.press("tab")
+  set_needed(tab, needed)
   expect counts(tab) == "{2 * new} 0 120 1"
   use_offset(tab, "4", "2")
   expect counts(tab) == "{new} 120 1 0" and tab.has_text(css(".alert"), "1 decision was withdrawn")

@@ -1,7 +1,7 @@
 import test_tabs { BrowserTab, css, role }
 import ./export_reader { exported }
 import ./fixtures { mark, reference }
-import ./page_steps { choose, counts, heading, open_field, use_offset }
+import ./page_steps { choose, counts, heading, open_field, set_limit, use_offset }
 import ./source { Source }
 
 with test_tabs
@@ -49,9 +49,9 @@ test "an offset on the edge of the search is measured, and drawn, from both side
 test "a stricter limit asks about more pairs, and never makes a mark new" {
   tab = open_field()
   tab.click("Checks")
+  expect tab.value("Match a lone pair without asking, up to 3.0σ") == "3"
   (limit, expected) = each(("1.5", "1 4 2 2"), ("4.5", "1 1 5 2"))
-  tab.type("Match a lone pair without asking, up to 3.0σ", limit)
-  tab.press("tab")
+  set_limit(tab, limit)
   expect counts(tab) == expected
   tab.click("Undo")
   expect counts(tab) == "1 2 4 2"
@@ -79,7 +79,6 @@ test "a field with no measurable offset says so, until one is entered" {
   tab = open_field(sources: [mark("M", 10.0), reference("R", 0.0)])
   expect tab.has_text(role(:alert), "No shared offset could be measured")
   expect exported(tab).note("offset") == "not_found"
-  tab.click("Checks")
   use_offset(tab, "10", "0")
   expect counts(tab) == "0 0 1 0" and tab.count(role(:alert)) == 0
 }
@@ -133,7 +132,6 @@ fn figure_after(text: Str, words: Str) -> F64 {
 // in all. So the 50 marks that missed stand for 17.5 that hit.
 test "the chance matches are the same on the page and in the file, and as worked out by hand" {
   tab = open_field(sources: grid_field())
-  tab.click("Checks")
   use_offset(tab, "0", "0")
   finding = tab.texts(css(".chance .finding"))[0]
   expected = figure_after(finding, "about ")
@@ -146,7 +144,6 @@ test "the chance matches are the same on the page and in the file, and as worked
   expect (number_in(tab, ".luck:nth-of-type(13)", "height") else 0.0).is_near(27.0, 3.0)
 
   // Half the limit has a quarter of the area, or 6.5%, so the 50 that missed stand for 3.5.
-  tab.type("Match a lone pair without asking, up to 3.0σ", "1.5")
-  tab.press("tab")
+  set_limit(tab, "1.5")
   expect figure_after(tab.texts(css(".chance .finding"))[0], "about ").is_near(3.5, 0.5)
 }
