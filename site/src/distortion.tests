@@ -1,7 +1,5 @@
 import ./field { Field }
-import ./fixtures {
-  Scatter, further_east, grid_of_121, mark, plain_grid, scattered, stretched, warped,
-}
+import ./fixtures { Scatter, further_east, grid_of_121, mark, plain_grid, stretched, warped }
 import ./invent
 
 fn found_in(sources: [Source]) -> Distortion? {
@@ -163,7 +161,7 @@ test "a turn is noticed among few pairs, in a crowd, and with no pile in a wide 
     (1500.0, 10_000, 200, 1.5),
   )
   for seed in 0..5 {
-    sources = scattered(seed, width, listed, marked, it => warped(it, degrees: degrees))
+    sources = Scatter.exact(width, listed, marked).sources(seed, it => warped(it, degrees: degrees))
     expect found_in(sources)?.turn_degrees is some(found) and found.is_near(degrees, degrees / 4.0)
   }
 }
@@ -174,9 +172,9 @@ test "fewer than 1 in 100 sound fields are flagged, however few their pairs or m
   (listed, marked, strays) = each((4, 4, 0), (10, 10, 2), (120, 4, 6), (120, 15, 30), (60, 50, 10))
   var flagged = 0
   for seed in 0..300 {
-    sources = scattered(seed, 1000.0, listed, marked, it => it.plus(Point { east: 12.0 }))
-      + scattered(-1 - seed, 1000.0, strays, strays, it => it).filter(it => it.is_mark())
-    if found_in(sources) is not none { flagged += 1 }
+    sound = Scatter.exact(1000.0, listed, marked).sources(seed, it => it.plus(Point { east: 12.0 }))
+    others = Scatter.exact(1000.0, strays, strays).sources(-1 - seed, it => it)
+    if found_in(sound + others.filter(it => it.is_mark())) is not none { flagged += 1 }
   }
 
   expect flagged < 3

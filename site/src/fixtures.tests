@@ -54,25 +54,6 @@ pub fn drawn(sketches: [Sketch]) -> List<Source> {
   })
 }
 
-// A catalog of 11 by 11 galaxies, 100 arcseconds apart. There's a mark for each, one called N for a
-// new galaxy, and any others that are given. `put` says where the volunteers put each mark.
-pub fn grid_of_121(put: fn(Point) -> Point, others: [(Text, Point)] = []) -> List<Source> {
-  galaxies = List.filled_by(121, id => {
-    Point { east: 100.0 * F64(id % 11 - 5), north: 100.0 * F64(id / 11 - 5) }
-  })
-
-  var marked: List<(Text, Point)> = List.filled_by(121, id => ("M{id}", galaxies[id]))
-  marked.push(("N", Point { east: 30.0, north: 40.0 }))
-  marked.extend(others)
-  marks = marked.map(((name, point)) => {
-    mark(name, put(point).east, north: put(point).north, sigma: 1000)
-  })
-
-  marks + List.filled_by(121, id => {
-    reference("R{id}", galaxies[id].east, north: galaxies[id].north, sigma: 300)
-  })
-}
-
 pub fn mark_by(
   volunteer: Str,
   name: Str,
@@ -90,17 +71,55 @@ pub fn round(name: Str, east: F64, north: F64 = 0.0) -> List<Source> {
   )
 }
 
-// The catalog of `grid_of_121`, with a round on each galaxy, a round N on a new one, and a stray
-// click S. Each of `changes` replaces its namesake, or else is added. Then the marks are shifted.
-pub fn rounds_on_121(changes: [Source] = [], shift: Point = Point { east: 4.0 }) -> List<Source> {
-  catalog = grid_of_121(it => it).filter(it => not it.is_mark())
-  var all = List<Source>()
-  for id, galaxy in catalog {
-    place = chart.point(galaxy.position)
-    all.append(round("M{id}", place.east.round(), north: place.north.round()))
-  }
+// The grid's galaxies are 11 by 11, and 100 arcseconds apart.
+const grid_points: List<Point> = List.filled_by(121, id => {
+  Point { east: 100.0 * F64(id % 11 - 5), north: 100.0 * F64(id / 11 - 5) }
+})
 
-  all += round("N", 30.0, north: 40.0) + [mark_by("a", "S", 170.0, north: 20.0)] + catalog
+pub const grid_catalog: List<Source> = List.filled_by(121, id => {
+  reference("R{id}", grid_points[id].east, north: grid_points[id].north, sigma: 300)
+})
+
+fn mark_at(name: Str, point: Point) -> Source {
+  mark(name, point.east, north: point.north, sigma: 1000)
+}
+
+// One mark for each of the grid's galaxies. `put` says where the volunteers put it.
+fn grid_marks(put: fn(Point) -> Point) -> List<Source> {
+  List.filled_by(121, id => mark_at("M{id}", put(grid_points[id])))
+}
+
+pub const grid_rounds: List<Source> = List
+  .filled_by(121, id => round("M{id}", grid_points[id].east, north: grid_points[id].north))
+  .flat_map(it => it)
+
+// The grid's catalog, with these marks where `put` takes them.
+pub fn over_grid(marks: [Source], put: fn(Point) -> Point) -> List<Source> {
+  moved = marks.map(each => {
+    aim = put(chart.point(each.position))
+    Source { ..each, position: at(aim.east, aim.north) }
+  })
+
+  moved + grid_catalog
+}
+
+// The grid with one mark or a round on each galaxy, and nothing else.
+pub fn plain_grid(has_rounds: Bool, put: fn(Point) -> Point) -> List<Source> {
+  over_grid(if has_rounds { grid_rounds } else { grid_marks(it => it) }, put)
+}
+
+// The grid with a mark on each galaxy, one called N for a new galaxy, and any others that are
+// given.
+pub fn grid_of_121(put: fn(Point) -> Point, others: [(Text, Point)] = []) -> List<Source> {
+  new = mark_at("N", put(Point { east: 30.0, north: 40.0 }))
+  grid_marks(put) + [new] + others.map(((name, point)) => mark_at(name, put(point))) + grid_catalog
+}
+
+// The grid with a round on each galaxy, a round N on a new one, and a stray click S. Each of
+// `changes` replaces its namesake, or else is added. Then the marks are shifted.
+pub fn rounds_on_121(changes: [Source] = [], shift: Point = Point { east: 4.0 }) -> List<Source> {
+  stray = mark_by("a", "S", 170.0, north: 20.0)
+  var all = grid_rounds + round("N", 30.0, north: 40.0) + [stray] + grid_catalog
   for change in changes {
     if all.find_where(it => it.name == change.name) is some(id) {
       all[id] = change
@@ -115,16 +134,17 @@ pub fn rounds_on_121(changes: [Source] = [], shift: Point = Point { east: 4.0 })
     + all.filter(it => not it.is_mark())
 }
 
-// The same catalog, with a mark by each of these many volunteers 4 arcseconds east of every galaxy.
+// The grid with a mark by each of these many volunteers 4 arcseconds east of every galaxy.
 pub fn heaps_on_121(volunteers: Size) -> List<Source> {
-  grid_of_121(it => it.plus(Point { east: 4.0 })).filter(it => it.name != "N").flat_map(each => {
-    if not each.is_mark() { return List.filled(1, each) }
+  heaps = grid_marks(it => it.plus(Point { east: 4.0 })).flat_map(each => {
     List.filled_by(volunteers, who => Source {
       ..each,
       name: "{each.name}v{who}",
       volunteer: "v{who}",
     })
   })
+
+  heaps + grid_catalog
 }
 
 pub fn unsigned(sources: [Source]) -> List<Source> {
@@ -147,27 +167,6 @@ pub fn warped(point: Point, degrees: F64 = 0.0, percent: F64 = 0.0) -> Point {
   Point.toward(bearing, point.length() * (1.0 + percent / 100.0))
 }
 
-// A square field of scattered galaxies, all of them in the catalog, of which the first few are
-// marked. `put` says where the volunteers aim, and their sigma of 1 arcsecond is honest.
-pub fn scattered(
-  seed: Int,
-  width: F64,
-  listed: Size,
-  marked: Size,
-  put: fn(Point) -> Point,
-) -> List<Source> {
-  var rng = random.new(seed), marks = List<Source>(), references = List<Source>()
-  for id in 0..listed {
-    galaxy = Point { east: rng.float() - 0.5, north: rng.float() - 0.5 }.times(width)
-    references.push(reference("R{id}", galaxy.east, north: galaxy.north, sigma: 100))
-    if id >= marked { continue }
-    hit = put(galaxy).plus(Point { east: rng.normal(), north: rng.normal() })
-    marks.push(mark("M{id}", hit.east, north: hit.north, sigma: 1000))
-  }
-
-  marks + references
-}
-
 // Makes a point's distance from the center greater along one bearing, in degrees east of north.
 pub fn stretched(point: Point, percent: F64, bearing: F64 = 90.0) -> Point {
   way = Point.toward(bearing.to_radians(), 1.0)
@@ -186,6 +185,13 @@ pub data Scatter {
   known_sigma: Uncertainty = 1000,
   new_sigma: Uncertainty = 1000,
   row_sigma: Uncertainty = 300,
+  // The rows are then right on their galaxies, whatever their sigma says.
+  are_rows_exact: Bool = false,
+}
+
+// A scatter whose catalog is as good as exact, and has every galaxy. Only the first few are marked.
+pub fn Scatter.exact(width: F64, listed: Size, marked: Size) -> Scatter {
+  Scatter { width, known: marked, unmarked: listed - marked, row_sigma: 100, are_rows_exact: true }
 }
 
 // `put` says where the volunteers aim. The names of new galaxies' marks start with N.
@@ -195,7 +201,7 @@ pub fn Scatter.sources(self, seed: Int, put: fn(Point) -> Point) -> List<Source>
     galaxy = Point { east: rng.float() - 0.5, north: rng.float() - 0.5 }.times(@width)
     is_new = @known <= id < @known + @new
     if not is_new {
-      row = blurred(edit rng, galaxy, @row_sigma)
+      row = if @are_rows_exact { galaxy } else { blurred(edit rng, galaxy, @row_sigma) }
       references.push(reference("R{id}", row.east, north: row.north, sigma: @row_sigma))
     }
 
@@ -213,14 +219,4 @@ pub fn Scatter.sources(self, seed: Int, put: fn(Point) -> Point) -> List<Source>
 
 pub fn blurred(edit rng: random.Rng, point: Point, sigma: Uncertainty) -> Point {
   point.plus(Point { east: rng.normal(), north: rng.normal() }.times(sky.in_arcseconds(sigma)))
-}
-
-// The catalog of `grid_of_121` with no new galaxy, and one mark or a round on each of the others.
-pub fn plain_grid(has_rounds: Bool, put: fn(Point) -> Point) -> List<Source> {
-  all = if has_rounds { rounds_on_121(shift: Point {}) } else { grid_of_121(it => it) }
-  all.filter(it => it.name[0] is 'M' | 'R').map(each => {
-    if not each.is_mark() { return each }
-    aim = put(chart.point(each.position))
-    Source { ..each, position: at(aim.east, aim.north) }
-  })
 }

@@ -1,7 +1,7 @@
 // The lone marks that wait for review, since each may be of a cataloged galaxy after all.
 import test_tabs { BrowserTab, css }
 import ./export_reader { exported }
-import ./fixtures { further_east, grid_of_121, plain_grid, scattered, stretched, warped }
+import ./fixtures { Scatter, further_east, grid_of_121, plain_grid, stretched, warped }
 import ./page_steps { counts, heading, open_field, use_offset }
 import ./plane { Point }
 import ./sky
@@ -152,7 +152,7 @@ test "no cataloged galaxy is new however the field is distorted, before its shif
   set_time_limit(240s)
   (degrees, percent) = each((-0.8, 0.0), (0.0, -1.5), (0.5, 1.0), (4.0, 0.0), (0.0, 8.0))
   (shift, listed, marked) = each((7.0, 400, 200), (150.0, 60, 30))
-  sources = scattered(1, 1000.0, listed, marked, it => {
+  sources = Scatter.exact(1000.0, listed, marked).sources(1, it => {
     warped(it, degrees: degrees, percent: percent).plus(Point { north: shift })
   })
 
