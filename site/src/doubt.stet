@@ -51,7 +51,7 @@ fn reason_to_wait(survey: Survey, marks: [Size]) -> Doubt? {
 }
 
 // The group mustn't be clear.
-pub fn about(survey: Survey, group: [Size], sure_sigmas: F64) -> Doubt {
+fn about(survey: Survey, group: [Size], sure_sigmas: F64) -> Doubt {
   (marks, references) = (survey.counted_marks(group), survey.references_in(group))
   is_consensus = survey.is_consensus(marks)
   if is_consensus and references.is_empty() and reason_to_wait(survey, marks) is some(reason) {

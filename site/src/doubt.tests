@@ -5,11 +5,7 @@ import ./source { Source }
 fn doubt_of(sources: [Source], offset: Point = Point {}) -> Doubt? {
   survey = surveyed(sources, offset: offset)
   expect survey.groups.size == 1
-  if is_clear(survey, survey.groups[0], 3.0, 2) {
-    none
-  } else {
-    about(survey, survey.groups[0], 3.0)
-  }
+  of(survey, survey.groups[0], 3.0, 2)
 }
 
 test "a distance is weighed against both uncertainties" {
@@ -43,7 +39,7 @@ test "a blend is spotted when one of its halves is much better measured" {
 
 test "a pair that only the offset's error makes plausible is a loose fit" {
   survey = surveyed([mark("M", 0.0), reference("R", 6.0)], error: 1000)
-  expect survey.groups == [[0, 1]] and about(survey, [0, 1], 3.0) == :far
+  expect survey.groups == [[0, 1]] and of(survey, [0, 1], 3.0, 2) == :far
 }
 
 test "a consensus is doubted as one mark at its mean would be" {
