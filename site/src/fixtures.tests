@@ -103,6 +103,11 @@ pub fn over_grid(marks: [Source], put: fn(Point) -> Point) -> List<Source> {
   moved + grid_catalog
 }
 
+// The grid with a round on each galaxy and then these marks, all of them moved 4 arcseconds east.
+pub fn rounds_and(added: [Source]) -> List<Source> {
+  over_grid(grid_rounds + added, it => it.plus(Point { east: 4.0 }))
+}
+
 // The grid with one mark or a round on each galaxy, and nothing else.
 pub fn plain_grid(has_rounds: Bool, put: fn(Point) -> Point) -> List<Source> {
   over_grid(if has_rounds { grid_rounds } else { grid_marks(it => it) }, put)

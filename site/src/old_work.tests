@@ -1,14 +1,13 @@
 // The decisions here are in the form that the page saved before it knew of repeats.
 import test_tabs { BrowserTab, css }
 import ./export_reader { exported }
-import ./fixtures { mark_by, reference, rounds_on_121 }
-import ./page_steps { counts, open_with, set_needed }
+import ./fixtures { mark_by, reference, rounds_and, rounds_on_121 }
+import ./page_steps { counts, open_field, open_with, set_needed, use_offset }
 import ./source { Source }
 
 with test_tabs
 
-fn open_old(changes: [Source], decisions: Str) -> BrowserTab {
-  tab = open_with(changes)
+fn reopen_with(tab: BrowserTab, decisions: Str) {
   (start, some(_)) =
     (tab.stored(:local, "work") else "").cut_text(`"decisions"`) else panic("work is saved")
   tab.store(
@@ -18,6 +17,11 @@ fn open_old(changes: [Source], decisions: Str) -> BrowserTab {
   )
   tab.reload()
   tab.click("Checks")
+}
+
+fn open_old(changes: [Source], decisions: Str) -> BrowserTab {
+  tab = open_with(changes)
+  reopen_with(tab, decisions)
   tab
 }
 
@@ -70,6 +74,26 @@ test "a settled group that only a repeat joined is kept, until repeats are left 
   tab.reload()
   tab.click("Checks")
   expect settled(tab).is_empty() and not tab.is_visible(keeps_old)
+}
+
+test "it's kept under an entered offset too, and leaving repeats out keeps that offset" {
+  tab = open_field(sources: rounds_and([
+    mark_by("a", "S", 170.0, north: 20.0),
+    mark_by("a", "T", 170.0, north: 20.4),
+    mark_by("b", "U", 170.0, north: 27.3),
+  ]))
+  reopen_with(tab, "[[[605,606,607],[0,0,0]]]")
+  use_offset(tab, "4", "0")
+  tab.reload()
+  expect counts(tab) == "1 0 121 0" and settled(tab) == ["S|T|U: unmatched new settled by 2"]
+
+  tab.click("Checks")
+  tab.click(keeps_old)
+  file = exported(tab)
+  expect counts(tab) == "0 0 121 0" and file.note("offset") == "entered"
+  expect file.note("offset_removed_east_arcsec") == "4.000"
+  expect ["S", "U"].map(mark => file.row_of(mark).summary())
+    == ["S|T: unmatched unconfirmed automatic by 1", "U: unmatched unconfirmed automatic by 1"]
 }
 
 // With the old offset's error of 0.095 arcseconds, S could be a galaxy 5.24 away. With the new one

@@ -35,16 +35,16 @@ pub fn drop_file(tab: BrowserTab, side: Literal, name: Str, text: Str) {
   tab.drop_files(css(".slot.{side}"), [name])
 }
 
-pub fn load(tab: BrowserTab, sources: [Source]) {
+pub fn load_files(tab: BrowserTab, marks: Str, catalog: Str) {
   tab.click("Load files")
-  drop_file(tab, "mark", "marks.csv", source_file.write(sources.filter(it => it.is_mark())))
-  drop_file(
-    tab,
-    "reference",
-    "catalog.csv",
-    source_file.write(sources.filter(it => not it.is_mark())),
-  )
+  drop_file(tab, "mark", "marks.csv", marks)
+  drop_file(tab, "reference", "catalog.csv", catalog)
   tab.click("Match them")
+}
+
+pub fn load(tab: BrowserTab, sources: [Source]) {
+  (marks, catalog) = (sources.filter(it => it.is_mark()), sources.filter(it => not it.is_mark()))
+  load_files(tab, source_file.write(marks), source_file.write(catalog))
 }
 
 pub fn open_field(sources: [Source] = hand_field) -> BrowserTab {

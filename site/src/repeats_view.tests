@@ -2,12 +2,15 @@
 import random
 import test_tabs { BrowserTab, css }
 import ./export_reader { Row, exported, in_one_order }
-import ./fixtures { mark_by, reference, round, rounds_on_121, unsigned }
+import ./fixtures {
+  grid_rounds, mark_by, over_grid, reference, round, rounds_and, rounds_on_121, stretched, unsigned,
+}
 import ./invent
-import ./page_steps { counts, heading, open_field, open_with }
+import ./page_steps { counts, heading, load_files, open_field, open_with }
 import ./plane { Plane, Point }
 import ./sky
 import ./source { Source }
+import ./source_file
 
 with test_tabs
 
@@ -193,4 +196,44 @@ test "a repeat that joins a new galaxy to a match doesn't make one blend of them
     == "unmatched new settled by 2, at 55.50 ± 0.709"
   expect exported(tab).settled().map(it => it.summary())
     == ["UpA|UpB|Again: unmatched new settled by 2", "DownA|DownB RQ: match known settled by 2"]
+}
+
+test "a repeat that was sorted into another galaxy goes back when that's unsettled, until Undo" {
+  twin = reference("Twin", 0.0, north: 4.0, sigma: 300)
+  tab = open_field(sources: rounds_and([mark_by("a", "A", 0.0, north: 0.3)]) + [twin])
+  tab.click("Start")
+  tab.click(css("summary"))
+  tab.type("Galaxy of A", "Galaxy 2")
+  tab.click("Accept")
+  expect counts(tab) == "0 0 121 1"
+
+  tab.click("Review 5 volunteers, R60, Twin")
+  tab.click("Unsettle")
+  expect counts(tab) == "0 1 120 0"
+  expect exported(tab).row_of("A").summary()
+    == "M60a|M60b|M60c|M60d|M60e|A R60: match undecided pending by 5"
+
+  tab.click("Undo")
+  expect counts(tab) == "0 0 121 1"
+  expect exported(tab).row_of("A").summary() == "A Twin: unmatched unmarked settled by 0"
+}
+
+test "a stretched field with a repeat is flagged, and the export's warning comes last" {
+  tab = open_field(sources: over_grid(grid_rounds + [center_again], it => {
+    stretched(it, 3.0).plus(Point { east: 4.0 })
+  }))
+
+  expect counts(tab).starts_with("0 ")
+  notes = exported(tab).notes
+  expect notes[notes.size - 3..]
+    == ["volunteers_needed = 2", "repeated_clicks = 1", "warning_field_stretched_percent = 3.0"]
+}
+
+test "an export with volunteers and a repeat loads as the catalog, and its new galaxy is then known" {
+  sources = rounds_and(round("N", 30.0, north: 40.0) + [center_again])
+  tab = open_field(sources: sources)
+  expect counts(tab) == "1 0 121 0"
+  load_files(tab, source_file.write(sources.filter(it => it.is_mark())), exported(tab).text)
+  expect counts(tab) == "0 0 122 0"
+  expect exported(tab).row_of("Na").summary() == "Na|Nb|Nc|Nd|Ne G00606: match known automatic by 5"
 }

@@ -128,6 +128,17 @@ test "so is a grid that's stretched along one direction, and none of its galaxie
   }
 }
 
+test "a field that's both turned and stretched is flagged for both, with the turn first" {
+  tab = open_field(sources: plain_grid(false, it => {
+    warped(stretched(it, 3.0), degrees: 1.0).plus(Point { east: 4.0 })
+  }))
+
+  expect new_count(tab) == "0"
+  expect tab.has_text(css(".alert"), "are turned by about 1.0° and stretched by about 3.0% against")
+  expect warnings(tab)
+    == ["warning_field_turned_degrees = 1.0", "warning_field_stretched_percent = 3.0"]
+}
+
 test "a turn that only an entered offset shows stays flagged under another, and after a reload" {
   tab = open_field(sources: grid_of_121(it => warped(it, degrees: 0.6)
     .plus(Point { east: 50.0, north: 50.0 })))
