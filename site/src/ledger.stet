@@ -1,11 +1,12 @@
 // The combined catalog: what the page worked out, with the scientist's decisions laid over it.
 import ./consensus { Needed, head_count }
 import ./doubt
+import ./grouping { has_plausible_partner, is_cut_off, is_partner, leads_to }
 import ./partition { Part, appearances, follows_labels }
 import ./reading { Reading }
 import ./sky
 import ./source { Source }
-import ./survey { Survey, has_plausible_partner, is_cut_off, is_partner, leads_to }
+import ./survey { Survey }
 
 // A decision is kept under its group's members. So if a change of offset gives a group a new
 // member, it's asked about again, and an old answer is never stretched to cover it.

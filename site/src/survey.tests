@@ -1,3 +1,4 @@
+import ./finder { could_be_one }
 import ./fixtures { Sketch, at, drawn, mark, reference, surveyed }
 
 test "the offset is taken off the marks alone" {
