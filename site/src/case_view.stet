@@ -5,6 +5,7 @@ import ./close_up_view { CloseUp }
 import ./describing
 import ./ledger
 import ./partition
+import ./placing
 import ./reading { Reading }
 import ./review { Case }
 import ./session
@@ -64,7 +65,9 @@ view Heading(case: Case) {
     </button>
     <hgroup>
       <h2>{title(case)}</h2>
-      <p>{wording.position(session.survey.center(session.survey.measured(case.members)).0)}</p>
+      <p>
+        {wording.position(placing.center(session.survey, session.survey.measured(case.members)).0)}
+      </p>
     </hgroup>
     if review.queue.find(case.group) is some(place) {
       <button

@@ -4,6 +4,7 @@ import ./chance { Trials }
 import ./consensus { Needed }
 import ./distortion { Distortion }
 import ./ledger { Entry }
+import ./placing
 import ./plane { Point }
 import ./sky { Position }
 import ./source { Uncertainty }
@@ -46,13 +47,7 @@ pub fn galaxies(survey: Survey, entries: [Entry], trials: Trials) -> List<Galaxy
 // names one only if it has nothing else.
 fn galaxy(survey: Survey, entry: Entry, trials: Trials) -> Galaxy {
   members = survey.measured(entry.members)
-  locators = locators_of(survey, members)
-  (position, error) = if entry.kind == :blend and locators.size > 1 {
-    blend_center(survey, locators)
-  } else {
-    survey.center(locators)
-  }
-
+  (position, error) = placing.of_galaxy(survey, members, is_blend: entry.kind == :blend)
   fit: Fit? = if entry.kind == :matched {
     fit_of(survey, survey.marks_in(members), survey.references_in(members)[0], trials)
   } else {
@@ -62,31 +57,6 @@ fn galaxy(survey: Survey, entry: Entry, trials: Trials) -> Galaxy {
   sigma = error.round().to_int_clamped(1, sky.degree)
   first = survey.counted(entry.members).first() else entry.members[0]
   Galaxy { entry, name: "G{(first + 1).zero_pad(5)}", position, sigma, fit }
-}
-
-// The members that say where a galaxy is. A mark that's further from every reference than errors
-// explain, as one on an arm is, doesn't measure the center, and nor does a mean that's so far. The
-// catalog's position then stands.
-fn locators_of(survey: Survey, members: [Size]) -> List<Size> {
-  (marks, references) = (survey.marks_in(members), survey.references_in(members))
-  limit = F64(source.plausible_sigmas)
-  joined = Set.of(references)
-  all_agree = marks.all(mark => {
-    survey.partners[mark].any(other => joined.has(other) and survey.sigmas(mark, other) <= limit)
-  })
-
-  is_mean_far = marks.size > 1
-    and consensus.are_independent(survey.sources, marks)
-    and references.all(other => survey.mean_sigmas(marks, other) > limit)
-  if (all_agree and not is_mean_far) or references.is_empty() { members } else { references }
-}
-
-// A blend's center is known no better than its members agree about it.
-fn blend_center(survey: Survey, members: [Size]) -> (Position, F64) {
-  (position, sigma) = survey.midpoint(members)
-  pooled = survey.pooled(members)
-  squares = pooled.sum(it => F64(sky.separation(position, it.position)).powi(2))
-  (position, max(sigma, (squares / F64(2 * pooled.size * (pooled.size - 1))).sqrt()))
 }
 
 fn fit_of(survey: Survey, marks: [Size], reference: Size, trials: Trials) -> Fit {

@@ -1,6 +1,7 @@
 // Decides which groups can be left to the page, and says what's doubtful about the rest.
 import ./consensus { Needed }
 import ./finder
+import ./placing
 import ./sky
 import ./survey { Survey }
 
@@ -97,7 +98,7 @@ fn surround(survey: Survey, several: [Size], single: [Size], sure_sigmas: F64) -
   })
 
   if distances.all(sigmas => sigmas <= sure_sigmas) { return true }
-  (center, center_sigma) = survey.midpoint(several)
+  (center, center_sigma) = placing.midpoint(survey, several)
   miss = sky.separation(center, target.position)
   agrees = F64(miss) <= sure_sigmas * center_sigma.hypot(F64(target.sigma))
   agrees and several.all(id => miss < sky.separation(survey.aligned[id].position, target.position))

@@ -7,7 +7,7 @@ import ./outline { Outline }
 import ./partition { Part, appearances, is_ascending }
 import ./plane { Plane, Point }
 import ./repeats { Repeats, are_the_repeats }
-import ./sky { Position }
+import ./sky
 import ./source { Source }
 
 // The standard error of the offset along each axis.
@@ -33,7 +33,7 @@ pub type Survey {
   pub readonly footing: Footing,
   // The sky that the catalog is taken to cover.
   pub readonly outline: Outline,
-  offset_error: OffsetError,
+  pub readonly offset_error: OffsetError,
 }
   claim @aligned.size == @sources.size and @partners.size == @sources.size
   // The offset changes no reference.
@@ -228,35 +228,4 @@ pub fn Survey.mean_distance(self, marks: [Size], reference: Size) -> Int {
 pub fn Survey.partners_of_any(self, marks: [Size]) -> List<Size> {
   if marks is [only] { return @partners[only] }
   Set.of(marks.flat_map(id => @partners[id])).keys()
-}
-
-// These sources with the offset removed. Marks that are all by different volunteers count as one.
-pub fn Survey.pooled(self, part: [Size]) -> List<Source> {
-  marks = @marks_in(part)
-  if marks.size < 2 or not consensus.are_independent(@sources, marks) {
-    return part.map(id => @aligned[id])
-  }
-
-  [@mean(marks)] + @references_in(part).map(id => @aligned[id])
-}
-
-// The best position for a galaxy that these sources are all of, and its standard error.
-pub fn Survey.center(self, part: [Size]) -> (Position, F64) {
-  weighted = @pooled(part).map(it => (it.position, 1.0 / F64(it.sigma).powi(2)))
-  (plane.mean(weighted), 1.0 / weighted.sum(each => each.1).sqrt())
-}
-
-// The plain middle of these sources, and its standard error. The parts of a blend are different
-// places on a galaxy, so the best measured of them is no likelier to be its center. The marks share
-// the offset's error, so that doesn't average out.
-pub fn Survey.midpoint(self, part: [Size]) -> (Position, F64) {
-  pooled = @pooled(part)
-  variance = if pooled.size < part.size {
-    pooled.sum(it => F64(it.sigma).powi(2))
-  } else {
-    shared = F64(@marks_in(part).size * @offset_error)
-    part.sum(id => F64(@sources[id].sigma).powi(2)) + shared.powi(2)
-  }
-
-  (plane.mean(pooled.map(it => (it.position, 1.0))), variance.sqrt() / F64(pooled.size))
 }

@@ -44,14 +44,7 @@ test "a mark is in the group of each source that it could be one with" (sketches
   }
 }
 
-test "a center leans toward the more certain position" {
-  survey = surveyed([mark("M", -10.0), reference("R", 15.0)])
-  (position, sigma) = survey.center([0, 1])
-  expect position == at(6.0, 0.0) and sigma.is_near(480.0, 1e-6)
-  expect survey.sigmas(0, 1) == 25.0
-}
-
-test "the offset's error comes between a mark and a reference, and doesn't average out" {
+test "the offset's error comes between a mark and a reference, but not between two marks" {
   sources = [
     mark("A", 0.0, sigma: 300),
     mark("B", 1.0, sigma: 400),
@@ -59,7 +52,4 @@ test "the offset's error comes between a mark and a reference, and doesn't avera
   ]
   survey = surveyed(sources, error: 400)
   expect survey.sigmas(0, 1) == 2.0 and survey.sigmas(0, 2) == 10.0
-
-  repeats = surveyed(List.filled(4, mark("M", 0.0, sigma: 600)), error: 400)
-  expect repeats.midpoint([0, 1, 2, 3]).1 == 500.0
 }
