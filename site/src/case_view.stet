@@ -2,6 +2,7 @@
 import icons { Icon }
 import ./by_hand { ByHand }
 import ./close_up_view { CloseUp }
+import ./counting
 import ./describing
 import ./ledger
 import ./partition
@@ -13,7 +14,7 @@ import ./wording
 
 pub view CaseView(case: Case) {
   live galaxies = partition.by_label(case.members, review.chosen)
-  live counted = session.survey.counted(case.members).size
+  live counted = counting.members(session.survey, case.members).size
   live is_decidable = @counted > 1 or case.standing != :automatic
 
   <Heading case={case}/>
@@ -46,7 +47,7 @@ fn title(case: Case) -> Text {
 
 fn explanation(case: Case) -> Text {
   if case.doubt is some(doubt) { return doubt.explanation }
-  are_several = session.survey.counted_marks(case.members).size > 1
+  are_several = counting.marks(session.survey, case.members).size > 1
   marked = if are_several { "these marks" } else { "this mark" }
   match ledger.outcome_of(session.survey, case.members, session.needed) {
     :known if are_several => "The volunteers agree, their mean is within your limit of the galaxy, and nothing else is close."
@@ -66,7 +67,9 @@ view Heading(case: Case) {
     <hgroup>
       <h2>{title(case)}</h2>
       <p>
-        {wording.position(placing.center(session.survey, session.survey.measured(case.members)).0)}
+        {wording.position(
+          placing.center(session.survey, counting.measured(session.survey, case.members)).0
+        )}
       </p>
     </hgroup>
     if review.queue.find(case.group) is some(place) {

@@ -2,6 +2,7 @@
 import fields
 import extra/data_table
 import ./combined { Galaxy }
+import ./counting
 import ./describing
 import ./review
 import ./session
@@ -40,7 +41,7 @@ fn row_of(galaxy: Galaxy) -> Row {
     ra: galaxy.position.ra,
     dec: galaxy.position.dec,
     sigmas: galaxy.fit?.sigmas,
-    volunteers: survey.volunteers(entry.members),
+    volunteers: counting.volunteers(survey, entry.members),
   }
 }
 

@@ -5,6 +5,7 @@
 // A rough mark has a wider circle to be lucky in. So marks are tried in bands of like sigma, and
 // each takes its band's rate, scaled for the area of its own circle.
 import math
+import ./counting
 import ./finder { Finder }
 import ./gathering
 import ./partition { Part }
@@ -47,7 +48,7 @@ pub fn run_trials(survey: Survey) -> Trials {
   usual = errors[..errors.size - errors.size / 100]
   catalog_variance = usual.sum(error => error * error) / F64(max(usual.size, 1))
 
-  counted = survey.counted(source.mark_ids(survey.sources))
+  counted = counting.members(survey, source.mark_ids(survey.sources))
   seekers = gathering.galaxies(survey.sources, survey.chains, counted).map(marks => {
     mean = survey.mean(marks)
     roughest = marks.map(id => survey.aligned[id].sigma).max() else panic("a galaxy has marks")

@@ -2,6 +2,7 @@
 import csv
 import ./chance { Trials }
 import ./consensus { Needed }
+import ./counting
 import ./distortion { Distortion }
 import ./ledger { Entry }
 import ./placing
@@ -46,7 +47,7 @@ pub fn galaxies(survey: Survey, entries: [Entry], trials: Trials) -> List<Galaxy
 // A galaxy is named for its first member, so that deciding about others doesn't rename it. A repeat
 // names one only if it has nothing else.
 fn galaxy(survey: Survey, entry: Entry, trials: Trials) -> Galaxy {
-  members = survey.measured(entry.members)
+  members = counting.measured(survey, entry.members)
   (position, error) = placing.of_galaxy(survey, members, is_blend: entry.kind == :blend)
   fit: Fit? = if entry.kind == :matched {
     fit_of(survey, survey.marks_in(members), survey.references_in(members)[0], trials)
@@ -55,7 +56,7 @@ fn galaxy(survey: Survey, entry: Entry, trials: Trials) -> Galaxy {
   }
 
   sigma = error.round().to_int_clamped(1, sky.degree)
-  first = survey.counted(entry.members).first() else entry.members[0]
+  first = counting.members(survey, entry.members).first() else entry.members[0]
   Galaxy { entry, name: "G{(first + 1).zero_pad(5)}", position, sigma, fit }
 }
 
@@ -75,7 +76,9 @@ pub fn to_csv(survey: Survey, all: [Galaxy], notes: Notes) -> Text {
   out.write_row(if has_volunteers { headings + ["volunteers"] } else { headings })
   for each in all {
     var row = cells(survey, each)
-    if has_volunteers { row.push("{survey.volunteers(each.entry.members)}") }
+    if has_volunteers {
+      row.push("{counting.volunteers(survey, each.entry.members)}")
+    }
 
     out.write_row(row)
   }
@@ -117,7 +120,7 @@ fn warnings(found: Distortion?) -> Text {
 
 fn cells(survey: Survey, each: Galaxy) -> List<Text> {
   members = each.entry.members
-  radius = survey.measured(members).map(id => survey.sources[id].radius).max() else 0
+  radius = counting.measured(survey, members).map(id => survey.sources[id].radius).max() else 0
   [
     each.name,
     wording.longitude(each.position.ra, 7),

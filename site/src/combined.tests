@@ -222,7 +222,7 @@ fn counted_rows(survey: Survey, decisions: ledger.Decisions) -> List<Row> {
   all = galaxies(survey, ledger.entries(survey, decisions, 3.0, 2), chance.run_trials(survey))
   var rows = List<Row>()
   for at, row in read_export(to_csv(survey, all, notes)).rows {
-    members = survey.counted(all[at].entry.members)
+    members = counting.members(survey, all[at].entry.members)
     if members.is_empty() { continue }
     rows.push(Row { ..row, marks: names(survey, survey.marks_in(members)) })
   }

@@ -1,8 +1,9 @@
+import ./counting
 import ./fixtures { at, mark_by, reference, round, surveyed, unsigned }
 
 fn counted_as(sources: [Source]) -> Text {
   survey = surveyed(sources)
-  sightings(sources, survey.chains, survey.counted(source.mark_ids(sources)))
+  sightings(sources, survey.chains, counting.members(survey, source.mark_ids(sources)))
     .map(marks => marks.map(id => sources[id].name).join("+"))
     .join(" ")
 }

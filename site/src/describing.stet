@@ -1,5 +1,6 @@
 // Puts groups and their readings into words.
 import ./consensus { Needed }
+import ./counting
 import ./distortion { Distortion }
 import ./ledger
 import ./partition { Part }
@@ -21,7 +22,7 @@ fn shortened(items: [Text], separator: Str) -> Text {
 
 // How many made these marks, if there are several besides repeats and they say.
 pub fn makers(survey: Survey, all: [Size]) -> Text? {
-  (marks, count) = (survey.counted(all), survey.volunteers(all))
+  (marks, count) = (counting.members(survey, all), counting.volunteers(survey, all))
   if marks.size < 2 or count == 0 { return none }
   volunteers = count.with_noun("volunteer", "volunteers")
   if count == marks.size { volunteers } else { "{volunteers} ({marks.size.with_commas()} marks)" }
@@ -69,7 +70,7 @@ fn sentence(survey: Survey, galaxy: Part, needed: Needed) -> Text {
 // Only a match has one.
 fn fit(survey: Survey, all: [Size], references: [Size]) -> Text {
   [reference] = references else return ""
-  marks = survey.counted(all)
+  marks = counting.members(survey, all)
   if not consensus.are_independent(survey.sources, marks) { return "" }
   distance = sky.in_arcseconds(survey.mean_distance(marks, reference))
   sigmas = survey.mean_sigmas(marks, reference)

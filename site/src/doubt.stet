@@ -1,5 +1,6 @@
 // Decides which groups can be left to the page, and says what's doubtful about the rest.
 import ./consensus { Needed }
+import ./counting
 import ./finder
 import ./placing
 import ./sky
@@ -30,11 +31,11 @@ pub fn of(survey: Survey, group: [Size], sure_sigmas: F64, needed: Needed) -> Do
 // A group is clear if it's a reference that nobody marked, or a consensus, as a lone mark is. That
 // has to be within `sure_sigmas` of the group's one reference, or else have no reason to wait.
 pub fn is_clear(survey: Survey, group: [Size], sure_sigmas: F64, needed: Needed) -> Bool {
-  (marks, references) = (survey.counted_marks(group), survey.references_in(group))
+  (marks, references) = (counting.marks(survey, group), survey.references_in(group))
   if marks.is_empty() { return references.size == 1 }
   if not survey.is_consensus(marks) { return false }
   match references[..] {
-    [] => not survey.are_enough(marks, needed) or reason_to_wait(survey, marks) is none
+    [] => not counting.are_enough(survey, marks, needed) or reason_to_wait(survey, marks) is none
     [only] => survey.mean_sigmas(marks, only) <= sure_sigmas
     else => false
   }
@@ -53,7 +54,7 @@ fn reason_to_wait(survey: Survey, marks: [Size]) -> Doubt? {
 
 // The group mustn't be clear.
 fn about(survey: Survey, group: [Size], sure_sigmas: F64) -> Doubt {
-  (marks, references) = (survey.counted_marks(group), survey.references_in(group))
+  (marks, references) = (counting.marks(survey, group), survey.references_in(group))
   is_consensus = survey.is_consensus(marks)
   if is_consensus and references.is_empty() and reason_to_wait(survey, marks) is some(reason) {
     return reason
@@ -64,7 +65,7 @@ fn about(survey: Survey, group: [Size], sure_sigmas: F64) -> Doubt {
   }
 
   // Marks that only a repeat joins don't look like one galaxy's.
-  if survey.pieces(group).count(piece => not survey.marks_in(piece).is_empty()) > 1 {
+  if counting.pieces(survey, group).count(piece => not survey.marks_in(piece).is_empty()) > 1 {
     return :crowded
   }
 

@@ -19,7 +19,10 @@ pub data Field { title: Text, sources: List<Source>, answers: AnswerKey? = none 
 
 pub fn Field.side(self, side: Side) -> List<Source> { @sources.filter(it => it.side == side) }
 
-// The field as if nobody had clicked twice. Its sources have other ids.
+// The field as if nobody had clicked twice, for measuring the offset and any distortion. Those pick
+// their voters by place in the file, so skipping a repeat isn't enough, and it mustn't take a
+// place. The sources then have other ids, so whatever has to do with groups uses counting.stet
+// instead.
 pub fn Field.without_repeats(self) -> Field {
   repeated = repeats.find(@sources)
   var sources = List<Source>()

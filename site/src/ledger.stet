@@ -1,5 +1,6 @@
 // The combined catalog: what the page worked out, with the scientist's decisions laid over it.
 import ./consensus { Needed, head_count }
+import ./counting
 import ./doubt
 import ./grouping { has_plausible_partner, is_cut_off, is_partner, leads_to }
 import ./partition { Part, appearances, follows_labels }
@@ -111,7 +112,7 @@ spec fn is_new_only_if_alone(survey: Survey, entry: Entry) -> Bool {
       and not has_plausible_partner(survey.sources, survey.sources[id], survey.aligned[id])
   }
 
-  marks = survey.counted(entry.members)
+  marks = counting.members(survey, entry.members)
   have_no_partner
     and stand_alone(survey, entry.members)
     and is_one_consensus(survey, marks)
@@ -140,7 +141,7 @@ spec fn would_have_found_its_galaxy(survey: Survey, position: sky.Position) -> B
 // neighbor.
 spec fn is_known_only_if_close(survey: Survey, sure_sigmas: F64, entry: Entry) -> Bool {
   if entry.outcome != :known { return true }
-  marks = survey.counted_marks(entry.members)
+  marks = counting.marks(survey, entry.members)
   [galaxy] = survey.references_in(entry.members) else return false
   survey.groups.has(entry.members)
     and stand_alone(survey, entry.members)
@@ -216,7 +217,7 @@ spec fn lets_a_consensus_through(
 spec fn is_a_clear_group(survey: Survey, sure_sigmas: F64, needed: Needed, group: [Size]) -> Bool {
   opaque
 
-  (marks, references) = (survey.counted_marks(group), survey.references_in(group))
+  (marks, references) = (counting.marks(survey, group), survey.references_in(group))
   if marks.is_empty() { return references.size == 1 }
   is_one_consensus(survey, marks) and match references[..] {
     [] => are_too_few(survey, needed, marks)
@@ -228,7 +229,7 @@ spec fn is_a_clear_group(survey: Survey, sure_sigmas: F64, needed: Needed, group
 
 spec fn are_too_few(survey: Survey, needed: Needed, ids: [Size]) -> Bool {
   are_named = any id in ids { survey.sources.get(id)?.volunteer is not none }
-  are_named and head_count(survey.sources, survey.counted(ids)) < needed
+  are_named and head_count(survey.sources, counting.members(survey, ids)) < needed
 }
 
 spec fn are_neighbors(survey: Survey, a: Size, b: Size) -> Bool {
@@ -265,7 +266,7 @@ proof fn what_is_beyond_doubt_is_a_clear_group(
   }
 
   prove every member in members { not survey.repeats.has(member) }
-  prove survey.counted(members) == members
+  prove counting.members(survey, members) == members
   prove survey.marks_in(members).size + survey.references_in(members).size == members.size
   prove survey.marks_in(members).size <= 1 and survey.references_in(members).size <= 1
 }
@@ -280,27 +281,29 @@ proof fn a_clear_group_is_sound(survey: Survey, sure_sigmas: F64, needed: Needed
 
   members = entry.members
   prove stand_alone(survey, members)
-  (marks, references) = (survey.counted_marks(members), survey.references_in(members))
+  (marks, references) = (counting.marks(survey, members), survey.references_in(members))
 
   // A repeat's earlier mark is in its group, so a group with any mark has one that counts.
   prove every id in members {
     if survey.repeats.get(id) is some(earlier) {
       leads_to(survey.sources, survey.aligned, survey.followers, id, earlier)
         and members.has(earlier)
-        and survey.counted(members).has(earlier)
+        and counting.members(survey, members).has(earlier)
         and marks.has(earlier)
     }
   }
 
   prove every id in members {
     if survey.sources[id].is_mark() and not survey.repeats.has(id) {
-      survey.counted(members).has(id) and marks.has(id)
+      counting.members(survey, members).has(id) and marks.has(id)
     }
   }
 
   if entry.outcome is :new | :unconfirmed {
     prove every id in members { survey.sources[id].is_mark() }
-    prove marks == survey.counted(members) and not marks.is_empty() and references.is_empty()
+    prove marks == counting.members(survey, members)
+      and not marks.is_empty()
+      and references.is_empty()
 
     // A mark's partner would be in its group.
     prove every id in members {
@@ -354,7 +357,7 @@ spec fn is_labeled_rightly(survey: Survey, needed: Needed, entry: Entry) -> Bool
   is_doubled = survey.references_in(entry.members).size > 1
     or not consensus.are_by_different_volunteers(
       survey.sources,
-      survey.counted_marks(entry.members),
+      counting.marks(survey, entry.members),
     )
   is_kind_right = match entry.kind {
     :unmatched => not is_doubled and not (is_marked and has_reference)
@@ -487,7 +490,7 @@ fn decision_on(members: Part, decisions: Decisions) -> Reading? {
 fn entry(survey: Survey, group: Size, members: Part, standing: Standing, needed: Needed) -> Entry {
   claim if not members.is_empty() { is_labeled_rightly(survey, needed, result) }
 
-  marks = survey.counted_marks(members)
+  marks = counting.marks(survey, members)
   are_independent = consensus.are_independent(survey.sources, marks)
   kind = kind_of(are_independent, marks.size, survey.references_in(members).size)
   outcome = if standing == :pending {
@@ -509,8 +512,8 @@ table kind_of(are_independent: Bool, marks: Int, references: Int) -> Kind {
 // What these sources are, if they're taken for one galaxy.
 pub fn outcome_of(survey: Survey, members: Part, needed: Needed) -> Outcome {
   if not survey.references_in(members).is_empty() {
-    return if survey.counted_marks(members).is_empty() { :unmarked } else { :known }
+    return if counting.marks(survey, members).is_empty() { :unmarked } else { :known }
   }
 
-  if survey.are_enough(members, needed) { :new } else { :unconfirmed }
+  if counting.are_enough(survey, members, needed) { :new } else { :unconfirmed }
 }

@@ -1,5 +1,6 @@
 // The ways in which a group could be divided into galaxies.
 import ./consensus { Needed }
+import ./counting
 import ./doubt { Doubt }
 import ./gathering
 import ./partition { Part }
@@ -28,10 +29,10 @@ pub fn offered(survey: Survey, group: [Size], sure_sigmas: F64, needed: Needed) 
   claim every reading in result { parts_no_repeat(survey, group, reading) }
 
   // A repeat has no say, and goes where its earlier mark does.
-  counted = survey.counted(group)
+  counted = counting.members(survey, group)
   places = Map.of(List.filled_by(counted.size, place => place), place => (counted[place], place))
   readings_by_piece(survey, group, sure_sigmas, needed)
-    .map(reading => group.map(id => reading[places[survey.stand_in(id)]]))
+    .map(reading => group.map(id => reading[places[counting.stand_in(survey, id)]]))
 }
 
 pub spec fn parts_no_repeat(survey: Survey, group: [Size], reading: [Size]) -> Bool {
@@ -52,14 +53,14 @@ fn readings_by_piece(
 ) -> List<Reading> {
   claim not result.is_empty()
 
-  pieces = survey.pieces(group)
+  pieces = counting.pieces(survey, group)
   offers =
     pieces.map(piece => readings_of(survey, piece, doubt.of(survey, piece, sure_sigmas, needed)))
   if offers is [only] { return only }
   var likeliest = Map<Size, Size>()
   for at, piece in pieces { sort_into(edit likeliest, piece, offers[at][0]) }
 
-  counted = survey.counted(group)
+  counted = counting.members(survey, group)
   var readings: List<Reading> = [renumbered(counted.map(id => likeliest[id]))]
   for at, piece in pieces {
     for other in offers[at][1..] {

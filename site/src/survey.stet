@@ -1,6 +1,5 @@
-// Lays the marks over the catalog, and gathers the sources that could be of the same galaxies.
-import graph { UnionFind }
-import ./consensus { Needed, are_the_chains }
+// The marks laid over the catalog with the offset removed, and the distances between them.
+import ./consensus { are_the_chains }
 import ./finder { Finder }
 import ./grouping { are_the_partners, has_plausible_partner, is_cut_off, is_one_piece, leads_to }
 import ./outline { Outline }
@@ -139,52 +138,6 @@ pub fn Survey.references_in(self, part: [Size]) -> List<Size> {
   claim never panics
 
   part.filter(id => not @sources[id].is_mark())
-}
-
-// These sources, apart from the repeats.
-pub fn Survey.counted(self, part: [Size]) -> List<Size> {
-  claim never panics
-
-  part.filter(id => not @repeats.has(id))
-}
-
-pub fn Survey.counted_marks(self, part: [Size]) -> List<Size> {
-  require part.all(id => id < @sources.size)
-  claim never panics
-
-  @marks_in(@counted(part))
-}
-
-// The source itself, unless it's a repeat.
-pub fn Survey.stand_in(self, id: Size) -> Size { @repeats.get(id) else id }
-
-// The members by which a galaxy is measured. If it has nothing but repeats that the scientist has
-// parted from their earlier marks, those stand in for them.
-pub fn Survey.measured(self, part: [Size]) -> List<Size> {
-  counted = @counted(part)
-  if counted.is_empty() { Set.of(part.map(id => @stand_in(id))).keys() } else { counted }
-}
-
-// The groups that one would fall into without its repeats.
-pub fn Survey.pieces(self, group: [Size]) -> List<Part> {
-  counted = @counted(group)
-  if counted.size == group.size { return [counted] }
-  places = Map.of(List.filled_by(counted.size, place => place), place => (counted[place], place))
-  var joined = UnionFind.new()
-  for place, id in counted {
-    for other in @partners[id] + [@chains[id]] { _ = joined.union(place, places[other]) }
-  }
-
-  partition.by_label(counted, joined.labels(counted.size))
-}
-
-pub fn Survey.volunteers(self, part: [Size]) -> Size {
-  consensus.volunteers(@sources, @counted(part))
-}
-
-// Marks that name no volunteers can't confirm each other, and needn't.
-pub fn Survey.are_enough(self, marks: [Size], needed: Needed) -> Bool {
-  marks.all(id => @sources[id].volunteer is none) or @volunteers(marks) >= needed
 }
 
 // Whether the counted marks of a group are just one consensus.

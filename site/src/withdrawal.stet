@@ -1,4 +1,5 @@
 // Takes back the decisions that a change of offset has overtaken.
+import ./counting
 import ./finder { could_be_one }
 import ./ledger { Decisions }
 import ./partition { Part }
@@ -115,7 +116,7 @@ fn must_go_for_a_mean(
 
   if decided.size != members.size { return false }
   for part in partition.by_label(members, decided) {
-    marks = after.counted(part)
+    marks = counting.members(after, part)
     if marks.size < 2 or not marks.all(id => is_a_volunteers_mark(after, id)) { continue }
 
     // Marks that lie round a galaxy can have their mean on it, though it's no partner of theirs.
@@ -144,7 +145,7 @@ spec fn is_a_mean_overtaken(
   sure_sigmas: F64,
 ) -> Bool {
   decided.size == members.size and any part in partition.by_label(members, decided) {
-    marks = after.counted(part)
+    marks = counting.members(after, part)
     are_signed = every id in marks {
       after.sources.get(id)?.side == :mark and after.sources.get(id)?.volunteer is not none
     }
