@@ -37,13 +37,13 @@ pub fn partners_of(mark: Source, aligned: Source, references: Finder) -> List<Si
 pub fn gather(
   sources: [Source],
   aligned: [Source],
-  followers: Repeats,
+  repeats: Repeats,
   partners: [List<Size>],
   chains: [Size],
 ) -> List<Part> {
   proved require partners.size == sources.size and are_the_partners(partners, sources, aligned)
-  proved require are_the_chains(chains, sources, followers)
-  proved require every id, earlier in followers {
+  proved require are_the_chains(chains, sources, repeats)
+  proved require every id, earlier in repeats {
     earlier < id < sources.size and sources[id].is_mark()
   }
 
@@ -53,26 +53,26 @@ pub fn gather(
   }
 
   claim every group in result { not group.is_empty() and is_ascending(group) }
-  claim every group in result { is_cut_off(group, sources, aligned, followers) }
-  claim every group in result { is_one_piece(group, sources, aligned, followers) }
+  claim every group in result { is_cut_off(group, sources, aligned, repeats) }
+  claim every group in result { is_one_piece(group, sources, aligned, repeats) }
 
   var joined = UnionFind.new()
   for id, each in sources {
-    invariant joins_neighbors_below(id, joined, sources, aligned, followers, chains)
-    invariant joins_only_neighbors(joined, sources, aligned, followers)
+    invariant joins_neighbors_below(id, joined, sources, aligned, repeats, chains)
+    invariant joins_only_neighbors(joined, sources, aligned, repeats)
 
     if not each.is_mark() { continue }
-    neighbors = direct_neighbors(sources, aligned, followers, partners, id) + [chains[id]]
+    neighbors = direct_neighbors(sources, aligned, repeats, partners, id) + [chains[id]]
     prove every island: Part {
-      if is_cut_off(island, sources, aligned, followers) {
-        consensus.parts_no_link(island, sources, followers)
+      if is_cut_off(island, sources, aligned, repeats) {
+        consensus.parts_no_link(island, sources, repeats)
           and every other in neighbors { island.has(id) == island.has(other) }
       }
     }
 
     for at, other in neighbors {
-      invariant joins_neighbors_below(id, joined, sources, aligned, followers, chains)
-      invariant joins_only_neighbors(joined, sources, aligned, followers)
+      invariant joins_neighbors_below(id, joined, sources, aligned, repeats, chains)
+      invariant joins_only_neighbors(joined, sources, aligned, repeats)
       invariant every done in 0..at { are_joined(joined, id, neighbors[done]) }
 
       _ = joined.union(id, other)
@@ -87,19 +87,19 @@ pub fn gather(
 fn direct_neighbors(
   sources: [Source],
   aligned: [Source],
-  followers: Repeats,
+  repeats: Repeats,
   partners: [List<Size>],
   id: Size,
 ) -> List<Size> {
   proved require partners.size == sources.size and are_the_partners(partners, sources, aligned)
   proved require id < sources.size
     and sources[id].is_mark()
-    and (followers.get(id) else 0) < sources.size
+    and (repeats.get(id) else 0) < sources.size
   claim every other: Size {
-    result.has(other) == leads_directly_to(sources, aligned, followers, id, other)
+    result.has(other) == leads_directly_to(sources, aligned, repeats, id, other)
   }
 
-  earlier = followers.get(id) else return partners[id]
+  earlier = repeats.get(id) else return partners[id]
   prove partners[earlier].is_empty() or is_partner(sources, aligned, earlier, partners[earlier][0])
   if partners[earlier].is_empty() { partners[id] + [earlier] } else { [earlier] }
 }
@@ -132,18 +132,18 @@ pub spec fn are_the_partners(partners: [List<Size>], sources: [Source], aligned:
 pub spec fn leads_to(
   sources: [Source],
   aligned: [Source],
-  followers: Repeats,
+  repeats: Repeats,
   id: Size,
   other: Size,
 ) -> Bool {
   if id >= sources.size or other >= sources.size or not sources[id].is_mark() { return false }
-  if followers.get(id) is some(earlier) {
+  if repeats.get(id) is some(earlier) {
     is_stranded = every each in 0..sources.size { not is_partner(sources, aligned, earlier, each) }
     return other == earlier or (is_stranded and is_partner(sources, aligned, id, other))
   }
 
   if not sources[other].is_mark() { return is_partner(sources, aligned, id, other) }
-  not followers.has(other) and could_be_one(sources[id], sources[id].position, sources[other])
+  not repeats.has(other) and could_be_one(sources[id], sources[id].position, sources[other])
 }
 
 // Whether none of these sources has a neighbor among the rest.
@@ -151,11 +151,11 @@ pub spec fn is_cut_off(
   ids: [Size],
   sources: [Source],
   aligned: [Source],
-  followers: Repeats,
+  repeats: Repeats,
 ) -> Bool {
   every a in 0..sources.size {
     every b in 0..sources.size {
-      if leads_to(sources, aligned, followers, a, b) { ids.has(a) == ids.has(b) }
+      if leads_to(sources, aligned, repeats, a, b) { ids.has(a) == ids.has(b) }
     }
   }
 }
@@ -165,10 +165,10 @@ pub spec fn is_one_piece(
   ids: [Size],
   sources: [Source],
   aligned: [Source],
-  followers: Repeats,
+  repeats: Repeats,
 ) -> Bool {
   every island: Part {
-    if is_cut_off(island, sources, aligned, followers) {
+    if is_cut_off(island, sources, aligned, repeats) {
       every a in ids {
         every b in ids { island.has(a) == island.has(b) }
       }
@@ -189,12 +189,12 @@ pub spec fn has_plausible_partner(sources: [Source], mark: Source, aligned: Sour
 spec fn leads_directly_to(
   sources: [Source],
   aligned: [Source],
-  followers: Repeats,
+  repeats: Repeats,
   id: Size,
   other: Size,
 ) -> Bool {
-  leads_to(sources, aligned, followers, id, other)
-    and (followers.has(id) or sources.get(other)?.side == :reference)
+  leads_to(sources, aligned, repeats, id, other)
+    and (repeats.has(id) or sources.get(other)?.side == :reference)
 }
 
 // Marks that could be one are joined by way of the first of their chain.
@@ -203,14 +203,14 @@ spec fn joins_neighbors_below(
   joined: UnionFind,
   sources: [Source],
   aligned: [Source],
-  followers: Repeats,
+  repeats: Repeats,
   chains: [Size],
 ) -> Bool {
   every a in 0..end {
     is_in_its_chain =
       sources.get(a)?.side != :mark or (a < chains.size and are_joined(joined, a, chains[a]))
     is_in_its_chain and every b in 0..sources.size {
-      if leads_directly_to(sources, aligned, followers, a, b) { are_joined(joined, a, b) }
+      if leads_directly_to(sources, aligned, repeats, a, b) { are_joined(joined, a, b) }
     }
   }
 }
@@ -219,10 +219,10 @@ spec fn joins_only_neighbors(
   joined: UnionFind,
   sources: [Source],
   aligned: [Source],
-  followers: Repeats,
+  repeats: Repeats,
 ) -> Bool {
   every island: Part {
-    if is_cut_off(island, sources, aligned, followers) {
+    if is_cut_off(island, sources, aligned, repeats) {
       every a in 0..sources.size {
         every b in 0..sources.size {
           if are_joined(joined, a, b) { island.has(a) == island.has(b) }

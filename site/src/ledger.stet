@@ -2,12 +2,12 @@
 import ./consensus { Needed, head_count }
 import ./counting
 import ./doubt
-import ./grouping { has_plausible_partner, is_cut_off, is_partner, leads_to }
+import ./grouping { has_plausible_partner, is_cut_off, is_partner }
 import ./partition { Part, appearances, follows_labels }
 import ./reading { Reading }
 import ./sky
 import ./source { Source }
-import ./survey { Survey }
+import ./survey { Survey, known_repeats }
 
 // A decision is kept under its group's members. So if a change of offset gives a group a new
 // member, it's asked about again, and an old answer is never stretched to cover it.
@@ -97,8 +97,18 @@ spec fn is_decided(group: Part, decisions: Decisions) -> Bool {
   decisions.get(group) is some(decided) and decided.size == group.size
 }
 
+spec fn leads_to(survey: Survey, id: Size, other: Size) -> Bool {
+  known = known_repeats(survey.repeats, survey.keeps_old_groups)
+  grouping.leads_to(survey.sources, survey.aligned, known, id, other)
+}
+
 spec fn stand_alone(survey: Survey, ids: [Size]) -> Bool {
-  is_cut_off(ids, survey.sources, survey.aligned, survey.followers)
+  is_cut_off(
+    ids,
+    survey.sources,
+    survey.aligned,
+    known_repeats(survey.repeats, survey.keeps_old_groups),
+  )
 }
 
 // What's called new or unconfirmed is one consensus and its repeats. None of those has a plausible
@@ -233,8 +243,7 @@ spec fn are_too_few(survey: Survey, needed: Needed, ids: [Size]) -> Bool {
 }
 
 spec fn are_neighbors(survey: Survey, a: Size, b: Size) -> Bool {
-  leads_to(survey.sources, survey.aligned, survey.followers, a, b)
-    or leads_to(survey.sources, survey.aligned, survey.followers, b, a)
+  leads_to(survey, a, b) or leads_to(survey, b, a)
 }
 
 proof fn what_is_beyond_doubt_is_a_clear_group(
@@ -260,8 +269,7 @@ proof fn what_is_beyond_doubt_is_a_clear_group(
   prove members == ids
   prove every member in members {
     if survey.repeats.get(member) is some(earlier) {
-      leads_to(survey.sources, survey.aligned, survey.followers, member, earlier)
-        and ids.has(earlier)
+      leads_to(survey, member, earlier) and ids.has(earlier)
     }
   }
 
@@ -286,7 +294,7 @@ proof fn a_clear_group_is_sound(survey: Survey, sure_sigmas: F64, needed: Needed
   // A repeat's earlier mark is in its group, so a group with any mark has one that counts.
   prove every id in members {
     if survey.repeats.get(id) is some(earlier) {
-      leads_to(survey.sources, survey.aligned, survey.followers, id, earlier)
+      leads_to(survey, id, earlier)
         and members.has(earlier)
         and counting.members(survey, members).has(earlier)
         and marks.has(earlier)
@@ -308,9 +316,9 @@ proof fn a_clear_group_is_sound(survey: Survey, sure_sigmas: F64, needed: Needed
     // A mark's partner would be in its group.
     prove every id in members {
       every other in 0..survey.sources.size {
-        if not survey.followers.has(id) and is_partner(survey.sources, survey.aligned, id, other) {
-          leads_to(survey.sources, survey.aligned, survey.followers, id, other)
-            and members.has(other)
+        if (survey.keeps_old_groups or not survey.repeats.has(id))
+            and is_partner(survey.sources, survey.aligned, id, other) {
+          leads_to(survey, id, other) and members.has(other)
         }
       }
     }
@@ -319,7 +327,7 @@ proof fn a_clear_group_is_sound(survey: Survey, sure_sigmas: F64, needed: Needed
     prove every id in members {
       if not survey.partners[id].is_empty() {
         is_partner(survey.sources, survey.aligned, id, survey.partners[id][0])
-          and leads_to(survey.sources, survey.aligned, survey.followers, id, survey.partners[id][0])
+          and leads_to(survey, id, survey.partners[id][0])
       }
     }
 
@@ -411,8 +419,7 @@ fn entries_of(
 
   prove every id in members {
     if survey.repeats.get(id) is some(earlier) {
-      leads_to(survey.sources, survey.aligned, survey.followers, id, earlier)
-        and members.has(earlier)
+      leads_to(survey, id, earlier) and members.has(earlier)
     }
   }
 

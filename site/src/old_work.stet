@@ -33,6 +33,13 @@ fn groups(open: Field, own_offset: Point?, keeps_old_groups: Bool) -> Set<Part> 
   poll = offset.poll(measured.sources, chart)
   step = own_offset else poll.estimate?.step else Point {}
   Set.of(
-    Survey(open.sources, chart, step, poll.error(), :firm, repeats_join: keeps_old_groups).groups
+    Survey(
+      open.sources,
+      chart,
+      step,
+      poll.error(),
+      :firm,
+      keeps_old_groups: keeps_old_groups,
+    ).groups
   )
 }

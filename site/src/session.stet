@@ -86,7 +86,7 @@ pub live survey = Survey(
   @removed_offset,
   @poll.error(),
   @footing,
-  repeats_join: @keeps_old_groups,
+  keeps_old_groups: @keeps_old_groups,
 )
 
 pub live trials = chance.run_trials(@survey)

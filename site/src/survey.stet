@@ -23,12 +23,12 @@ pub type Survey {
   // The references that each mark could be of, by the rule in `grouping.is_partner`.
   pub readonly partners: List<List<Size>>,
   pub readonly repeats: Repeats,
-  // The repeats that only follow their earlier marks. It's all of them, unless old groups are kept.
-  pub readonly followers: Repeats,
   // The first mark of each one's chain. Only the marks of one chain can be a consensus.
   pub readonly chains: List<Size>,
   // Sources are in one group if a chain of neighbors joins them.
   pub readonly groups: List<Part>,
+  // The groups were found as if no mark were a repeat. old_work.stet says when that's wanted.
+  pub readonly keeps_old_groups: Bool,
   pub readonly footing: Footing,
   // The sky that the catalog is taken to cover.
   pub readonly outline: Outline,
@@ -39,9 +39,10 @@ pub type Survey {
   claim every id, each in @sources { each.is_mark() or @aligned[id] == each }
   claim are_the_partners(@partners, @sources, @aligned)
   claim are_the_repeats(@repeats, @sources)
-  claim every id, earlier in @followers { @repeats.get(id) == earlier }
-  // So a repeat is always in the same group as its earlier mark.
-  claim every id, earlier in @repeats { leads_to(@sources, @aligned, @followers, id, earlier) }
+  // A repeat is always in the same group as its earlier mark.
+  claim every id, earlier in @repeats {
+    leads_to(@sources, @aligned, known_repeats(@repeats, @keeps_old_groups), id, earlier)
+  }
   claim are_the_chains(@chains, @sources, @repeats)
   // Every source is in exactly one group.
   claim every id in 0..@sources.size { appearances(@groups, id) == 1 }
@@ -51,9 +52,13 @@ pub type Survey {
   // A group is always listed in the same order, since a decision is kept under that list.
   claim every group in @groups { not group.is_empty() and is_ascending(group) }
   // Nothing in a group has a neighbor outside it.
-  claim every group in @groups { is_cut_off(group, @sources, @aligned, @followers) }
+  claim every group in @groups {
+    is_cut_off(group, @sources, @aligned, known_repeats(@repeats, @keeps_old_groups))
+  }
   // And no group takes in more than that needs.
-  claim every group in @groups { is_one_piece(group, @sources, @aligned, @followers) }
+  claim every group in @groups {
+    is_one_piece(group, @sources, @aligned, known_repeats(@repeats, @keeps_old_groups))
+  }
   // No mark's plausible partners are overlooked.
   claim every id, mark in @sources {
     if mark.is_mark() and has_plausible_partner(@sources, mark, @aligned[id]) {
@@ -61,23 +66,22 @@ pub type Survey {
     }
   }
 
-// The offset is the step on this chart from a galaxy to where the volunteers mark it. With
-// `repeats_join`, a repeat has neighbors as any other mark does.
+// The repeats that the rule for neighbors is told of.
+pub spec fn known_repeats(all: Repeats, keeps_old_groups: Bool) -> Repeats {
+  if keeps_old_groups { Map() } else { all }
+}
+
+// The offset is the step on this chart from a galaxy to where the volunteers mark it.
 pub fn Survey.new(
   sources: [Source],
   chart: Plane,
   offset: Point,
   offset_error: OffsetError,
   footing: Footing,
-  repeats_join: Bool = false,
+  keeps_old_groups: Bool = false,
 ) -> Survey {
   claim result.sources == sources and result.footing == footing
-  claim if repeats_join {
-    result.followers.is_empty()
-  } else {
-    identical(result.followers, result.repeats)
-  }
-
+  claim result.keeps_old_groups == keeps_old_groups
   claim every id, each in sources {
     if each.is_mark() {
       result.aligned[id].position == chart.moved(each.position, offset.times(-1.0))
@@ -95,18 +99,21 @@ pub fn Survey.new(
     List.filled_by(sources.size, id => grouping.partners_of(sources[id], aligned[id], references))
   repeated = repeats.find(sources)
   chains = consensus.chains(sources, left_out: repeated)
-  followers: Repeats = if repeats_join { Map() } else { repeated }
-  joining = if repeats_join { consensus.chains(sources, left_out: followers) } else { chains }
-  groups = grouping.gather(sources, aligned, followers, partners, joining)
+  groups = if keeps_old_groups {
+    grouping.gather(sources, aligned, Map(), partners, consensus.chains(sources))
+  } else {
+    grouping.gather(sources, aligned, repeated, partners, chains)
+  }
+
   outline = Outline.around(sources.filter(it => not it.is_mark()).map(it => it.position))
   Survey {
     sources,
     aligned,
     partners,
     repeats: repeated,
-    followers,
     chains,
     groups,
+    keeps_old_groups,
     footing,
     outline,
     offset_error,
