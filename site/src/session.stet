@@ -6,17 +6,16 @@ import ./chance
 import ./combined { OffsetOrigin }
 import ./consensus { Needed }
 import ./distortion
+import ./evidence { Evidence }
 import ./field { Field }
 import ./invent
 import ./ledger
-import ./offset
 import ./old_work
 import ./partition { Part }
 import ./plane { Point }
 import ./reading { Reading }
 import ./saving { SavedField, SavedWork }
 import ./source
-import ./survey { Survey }
 import ./tally { Tally }
 import ./withdrawal
 import ./work { SureSigmas, Work }
@@ -59,10 +58,13 @@ pub live keeps_old_groups = @work.keeps_old_groups
 pub live can_undo = @history.can_undo()
 pub live can_redo = @history.can_redo()
 
-live evidence = old_work.evidence(@field, @keeps_old_groups)
-pub live chart = @evidence.chart()
-pub live poll = offset.poll(@evidence.sources, @chart)
-pub live removed_offset = @work.own_offset else @poll.estimate?.step else Point {}
+// This stands apart from the rest of the work, so that a decision doesn't start the search again.
+live own_offset = @work.own_offset
+
+live evidence = Evidence.of(@field, @keeps_old_groups)
+pub live chart = @evidence.chart
+pub live poll = @evidence.poll
+pub live removed_offset = @evidence.removed_offset(@own_offset)
 
 pub live offset_origin: OffsetOrigin = match (@work.own_offset, @poll.estimate) {
   (some(_), _) => :entered
@@ -70,8 +72,6 @@ pub live offset_origin: OffsetOrigin = match (@work.own_offset, @poll.estimate) 
   (none, none) => :not_found
 }
 
-// This stands apart from the rest of the work, so that a decision doesn't start the search again.
-live own_offset = @work.own_offset
 live polled_distortion = distortion.find(@evidence.sources, @chart, @poll)
 
 live shown_distortion =
@@ -80,15 +80,7 @@ live shown_distortion =
 pub live flagged = @shown_distortion else @work.seen_distortion
 live footing = distortion.footing(@flagged, @offset_origin != :not_found)
 
-pub live survey = Survey(
-  @field.sources,
-  @chart,
-  @removed_offset,
-  @poll.error(),
-  @footing,
-  keeps_old_groups: @keeps_old_groups,
-)
-
+pub live survey = @evidence.survey(@field, @own_offset, @footing)
 pub live trials = chance.run_trials(@survey)
 pub live entries = ledger.entries(@survey, @decisions, @sure_sigmas, @needed)
 pub live tally = Tally.of(@entries)
