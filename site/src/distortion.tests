@@ -1,3 +1,4 @@
+import math
 import ./field { Field }
 import ./fixtures { Scatter, further_east, grid_of_121, mark, plain_grid, stretched, warped }
 import ./invent

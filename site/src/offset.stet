@@ -34,7 +34,11 @@ pub fn Vote.reach(self, search_radius: F64) -> F64 {
   search_radius + F64(source.plausible_sigmas) * @sigma
 }
 
+pub fn Vote.weight(self) -> F64 { 1.0 / (@sigma * @sigma) }
+
 fn Vote.is_within(self, search_radius: F64) -> Bool { @step.length() <= search_radius }
+
+pub fn voters_in(votes: [Vote]) -> List<Size> { Set.of(votes.map(vote => vote.mark)).keys() }
 
 pub data Estimate { step: Point, error: F64, supporters: List<Vote> }
 
