@@ -6,6 +6,7 @@
 // sigmas beyond the search, since the mean of a pile that's cut off would be too near.
 import ./consensus
 import ./finder { Finder, could_be_one }
+import ./piles { Ring, supporting_sigmas }
 import ./plane { Plane, Point }
 import ./sky
 import ./source { Source }
@@ -17,7 +18,6 @@ const most_voters = 1500
 const most_votes = 100_000
 const patches_across = 4
 const fewest_supporters = 3
-const supporting_sigmas = 3.0
 const refinements = 8
 
 // The fractions of its multiples are spread evenly, and in no order.
@@ -225,22 +225,7 @@ fn typical_sigma(votes: [Vote]) -> F64? { statistics.median(votes.map(vote => vo
 
 pub fn commonest_step(votes: [Vote]) -> Point? { highest_pile(votes, try typical_sigma(votes)) }
 
-// Finds the block of three cells by three that has the most votes, and returns their middle.
-fn highest_pile(votes: [Vote], sigma: F64) -> Point? {
-  cell_size = 1.5 * sigma
-  var blocks = Map<(Int, Int), (Int, Point)>()
-  for vote in votes {
-    column = (vote.step.east / cell_size).floor().to_int_clamped()
-    row = (vote.step.north / cell_size).floor().to_int_clamped()
-    for place in 0..9 {
-      edit block = blocks.get_or_insert((column + place % 3, row + place / 3), (0, Point {}))
-      block = (block.0 + 1, block.1.plus(vote.step))
-    }
-  }
-
-  (count, total) = try blocks.values().max_by(block => block.0)
-  total.times(1.0 / F64(count))
-}
+fn highest_pile(votes: [Vote], sigma: F64) -> Point? { piles.highest(votes, sigma, it => it.step) }
 
 fn Vote.sigmas_from(self, step: Point) -> F64 { @step.minus(step).length() / @sigma }
 
@@ -277,13 +262,14 @@ fn mean_of(votes: [Vote]) -> Estimate? {
   Estimate { step: total.times(1.0 / weight), error: 1.0 / weight.sqrt(), supporters: votes }
 }
 
-// How many supporters luck would give a step. A cluster makes the scatter uneven, so it's judged
-// both over the whole search and in a ring of 21 times the pile's area. The ring stands well clear
-// of the pile, whose own blends and loose fits would otherwise count against it.
+// How many supporters luck would give a step. That's judged both over the whole search and in the
+// ring round the pile, in which each vote is measured in its own sigmas.
 fn background(votes: [Vote], step: Point, radius_for: fn(Vote) -> F64) -> F64 {
   overall = votes.sum(vote => (supporting_sigmas * vote.sigma / radius_for(vote)).powi(2))
-  in_ring = votes.count(vote => 2.0 < vote.sigmas_from(step) / supporting_sigmas <= 5.0)
-  lucky_votes = max(overall, F64(in_ring) / 21.0)
+  ring = Ring.around_pile(1.0)
+  in_ring = votes.count(vote => ring.has(vote.sigmas_from(step)))
+  piles_in_ring = ring.area_over_pi() / supporting_sigmas.powi(2)
+  lucky_votes = max(overall, F64(in_ring) / piles_in_ring)
 
   // In a crowd, some of those votes would fall on the same reference.
   references = F64(Set.of(votes.map(vote => vote.reference)).size)

@@ -1,6 +1,7 @@
 // Fits a warp to the offset's votes, and says how well it explains them.
 import math
 import ./offset { Poll, Vote }
+import ./piles { Ring }
 import ./plane { Point }
 import ./statistics
 import ./warp { Warp }
@@ -77,14 +78,14 @@ fn axes_of(pairs: [Vote], pivot: Point) -> List<Point> {
   [Point.toward(bearing, 1.0), Point.toward(bearing + math.pi / 2.0, 1.0)]
 }
 
-// How many wrong votes fall on a square arcsecond. A cluster makes them uneven, so that's judged
-// both over the whole search and in a ring that stands clear of the fit.
+// How many wrong votes fall on a square arcsecond. That's judged both over the whole search and in
+// the ring round the fit's pile.
 pub fn lucky_density(fit: Fit, polled: Poll) -> F64 {
   sigma = statistics.median(fit.pairs.map(pair => pair.sigma)) else panic("a fit has pairs")
-  (inner, outer) = (6.0 * sigma, 15.0 * sigma)
-  in_ring = polled.votes.count(vote => inner < fit.warp.miss(vote).length() <= outer)
+  ring = Ring.around_pile(sigma)
+  in_ring = polled.votes.count(vote => ring.has(fit.warp.miss(vote).length()))
   overall = polled.votes.sum(vote => vote.reach(polled.search_radius).powi(-2))
-  max(overall, F64(in_ring) / (outer.powi(2) - inner.powi(2))) / math.pi
+  max(overall, F64(in_ring) / ring.area_over_pi()) / math.pi
 }
 
 // The logarithm of how much likelier a fit makes the votes than luck alone does. It pays for each
