@@ -24,6 +24,10 @@ const least_odds = 3.0
 // Once it's believed, a part of it is named only if it's this many of its own standard errors.
 const named_sigmas = 3.0
 
+// An entered offset that's within this share of the search's radius from the measured one has the
+// same pairs near it, and needs no search of its own.
+const searched_share = 0.25
+
 // A turn goes from north through east, and a stretch is below 0 if the marks are drawn together.
 // Each is none unless it's both real and large enough to matter.
 pub data Distortion { turn_degrees: F64?, stretch_percent: F64? }
@@ -43,7 +47,7 @@ pub fn find(sources: [Source], chart: Plane, polled: Poll) -> Distortion? {
   pile = offset.supporters(polled.votes, polled.estimate?.step else Point {})
   var starts: List<List<Vote>> = [pile]
 
-  // A strong distortion leaves few marks in the pile, or no pile to start from.
+  // A strong distortion leaves under half of the marks in the pile, or no pile to start from.
   if 2 * pile.size < offset.voters_in(polled.votes).size {
     starts.append(warp_search.best_guesses(polled).map(guess => guess.supporters(polled.votes)))
   }
@@ -61,8 +65,8 @@ pub fn find(sources: [Source], chart: Plane, polled: Poll) -> Distortion? {
 
 // The same, among the pairs that are near an entered offset, which the poll may not have reached.
 pub fn find_near(entered: Point, sources: [Source], chart: Plane, polled: Poll) -> Distortion? {
-  is_searched =
-    entered.minus(polled.estimate?.step else Point {}).length() < polled.search_radius / 4.0
+  is_searched = entered.minus(polled.estimate?.step else Point {}).length()
+    < searched_share * polled.search_radius
   if is_searched { return none }
   moved = sources.map(each => {
     if not each.is_mark() { return each }

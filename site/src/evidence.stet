@@ -1,5 +1,5 @@
-// The steps from a field to its survey. The page and old_work.stet both take them from here, so they
-// always come to the same groups.
+// The steps from a field to its survey. The page and old_work.stet both take them from here, so
+// they always come to the same groups.
 import ./field { Field }
 import ./offset { Poll }
 import ./plane { Plane, Point }

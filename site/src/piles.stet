@@ -1,4 +1,5 @@
-// Where right guesses pile up among scattered wrong ones. The offset's votes do, and a warp's slopes.
+// Where right guesses pile up among scattered wrong ones. The offset's votes do, and a warp's
+// slopes.
 import ./plane { Point }
 
 // A pile's radius. A guess supports a value that's within this many of its own sigmas.

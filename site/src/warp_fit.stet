@@ -17,9 +17,9 @@ const north = Point { north: 1.0 }
 
 // How many ways each shape of warp may change in.
 pub table Shape | way_count: Size {
-  shifted   | 2
-  even      | 4
-  uneven    | 6
+  shifted       | 2
+  even          | 4
+  uneven        | 6
 }
 
 // The pairs are the votes that support the warp.

@@ -1,4 +1,4 @@
-// Guesses at the warp of a field that's so distorted that its votes make no pile to start a fit from.
+// Guesses at the warp of a field that's too distorted for a fit to start from the offset's pile.
 import ./offset { Poll, Vote }
 import ./piles { supporting_sigmas }
 import ./plane { Point }
@@ -9,7 +9,34 @@ import ./warp { Warp }
 // pattern could be laid on any other.
 const wildest_guess = 0.25
 
-// How much a warp's step grows for each arcsecond in some direction, and the standard error of that.
+// A sample has all the votes of some evenly spaced marks, within about these limits. They bound the
+// time that the search takes, however deep the catalog is.
+data Quota { marks: Size, votes: Size }
+
+// Each of these votes is taken in turn for a right one, so each costs a whole guess.
+const anchor_quota = Quota { marks: 40, votes: 200 }
+
+// These give their slopes from each anchor, for an even warp.
+const even_quota = Quota { marks: 100, votes: 2000 }
+
+// These give theirs for an uneven warp. The marks are taken first, and then the best of their
+// votes.
+const uneven_quota = Quota { marks: 200, votes: 2000 }
+
+// The guesses are ranked by how many of these support them.
+const judge_quota = Quota { marks: 300, votes: 20_000 }
+
+// On a regular pattern the best even warp may lay one row on another, so this many are followed up.
+const evens_followed = 4
+
+// The more of a pile is luck, the more tries it takes to draw two right votes from it. It's mostly
+// real if it has over this many times the votes that luck would put there.
+const mostly_real_ratio = 4.0
+const tries_if_mostly_real = 16
+const tries_otherwise = 40
+
+// How much a warp's step grows for each arcsecond in some direction, and the standard error of
+// that.
 data Slope { growth: Point, error: F64 }
 
 // The even warp that most votes agree with, and the uneven one. The first comes from taking each of
@@ -17,22 +44,23 @@ data Slope { growth: Point, error: F64 }
 pub fn best_guesses(polled: Poll) -> List<Warp> {
   votes = polled.votes
   plain = Warp { shift: polled.estimate?.step else offset.commonest_step(votes) else return [] }
-  others = sample(votes, 100, 2000)
-  judges = sample(votes, 300, 20_000)
-  evens = sample(votes, 40, 200).filter_map(anchor => guess_from(anchor, others))
+  others = sample(votes, even_quota)
+  judges = sample(votes, judge_quota)
+  evens = sample(votes, anchor_quota).filter_map(anchor => guess_from(anchor, others))
+  best_evens = likeliest(evens, judges, most: evens_followed)
 
-  // On a regular pattern, the best even warp may lay one row on another.
-  best_evens = likeliest(evens, judges, 4)
+  // The plain shift gets all of these tries, and the even warps share as many again.
   tries = tries_for(plain, polled)
   unevens = uneven_guesses(plain, votes, tries)
-    + best_evens.flat_map(even => uneven_guesses(even, votes, tries / 4))
-  likeliest(best_evens, judges, 1) + likeliest(unevens, judges, 1)
+    + best_evens.flat_map(even => uneven_guesses(even, votes, tries / evens_followed))
+  likeliest(best_evens, judges, most: 1) + likeliest(unevens, judges, most: 1)
 }
 
-// The more of a pile is luck, the more tries it takes to draw two right votes from it.
 fn tries_for(plain: Warp, polled: Poll) -> Size {
-  lucky = polled.votes.sum(vote => (supporting_sigmas * vote.sigma / vote.reach(polled.search_radius)).powi(2))
-  if F64(plain.supporters(polled.votes).size) > 4.0 * lucky { 16 } else { 40 }
+  radius = polled.search_radius
+  lucky = polled.votes.sum(vote => (supporting_sigmas * vote.sigma / vote.reach(radius)).powi(2))
+  is_mostly_real = F64(plain.supporters(polled.votes).size) > mostly_real_ratio * lucky
+  if is_mostly_real { tries_if_mostly_real } else { tries_otherwise }
 }
 
 fn likeliest(guesses: [Warp], judges: [Vote], most: Size) -> List<Warp> {
@@ -41,10 +69,9 @@ fn likeliest(guesses: [Warp], judges: [Vote], most: Size) -> List<Warp> {
   scored.sorted_by(it => -it.1)[..min(most, scored.size)].map(it => it.0)
 }
 
-// All the votes of some evenly spaced marks, within about these limits.
-fn sample(votes: [Vote], most_marks: Size, most_votes: Size) -> List<Vote> {
+fn sample(votes: [Vote], quota: Quota) -> List<Vote> {
   voters = offset.voters_in(votes)
-  count = min(most_marks, (most_votes * voters.size).ceil_div(max(votes.size, 1)))
+  count = min(quota.marks, (quota.votes * voters.size).ceil_div(max(votes.size, 1)))
   chosen = Set.of(statistics.spread(voters, count))
   votes.filter(vote => chosen.has(vote.mark))
 }
@@ -81,8 +108,9 @@ fn commonest_growth(slopes: [Slope]) -> Point? {
 // strip. So its supporters are taken two at a time for right ones. On a deep catalog, the other
 // votes are those that it misses by least.
 fn uneven_guesses(start: Warp, votes: [Vote], tries: Size) -> List<Warp> {
-  var others = sample(votes, 200, votes.size).sorted_by(vote => start.miss(vote).length())
-  others.truncate(2000)
+  sampled = sample(votes, Quota { ..uneven_quota, votes: votes.size })
+  var others = sampled.sorted_by(vote => start.miss(vote).length())
+  others.truncate(uneven_quota.votes)
   anchors = statistics.spread(start.supporters(votes), tries + 1)
   var guesses = List<Warp>()
   for at in 1..anchors.size {
