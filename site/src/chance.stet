@@ -1,14 +1,13 @@
 // Estimates how many matches are luck, by moving the marks to where they don't belong and seeing
-// how often they still land on a catalog galaxy. Here the volunteers' marks on one galaxy are one
-// mark, at their mean, and a repeat is none.
+// how often they still land on a catalog galaxy. Here a mark means a bundle of the volunteers'
+// marks on one galaxy, at their mean, and a repeat is none.
 //
 // A rough mark has a wider circle to be lucky in. So marks are tried in bands of like sigma, and
 // each takes its band's rate, scaled for the area of its own circle.
 import math
+import ./bundles { Bundle }
 import ./counting
 import ./finder { Finder }
-import ./gathering
-import ./partition { Part }
 import ./plane { Plane, Point }
 import ./sky
 import ./source { Source }
@@ -25,19 +24,18 @@ const band_width = 2.0
 // Turning by this angle again and again spreads directions evenly.
 const golden_angle = math.pi * 0.7639320225002102
 
-// `variance` is that of a mark's step to an average reference, so the area of its circles goes by
-// it. `nearest` is its distance from its nearest partner, in standard errors.
-pub data Sighting { variance: F64, nearest: F64? }
+// A mark where it really is. `variance` is that of its step to an average reference, so the area of
+// its circles goes by it. `nearest` is its distance from its nearest partner, in standard errors.
+pub data Unmoved { variance: F64, nearest: F64? }
 
 // `moved` has the same distance for each of `count` trials that found a plausible reference, in
 // order. `variance` is the mean for those trials.
-pub data Band { sightings: List<Sighting>, variance: F64, count: Size, moved: List<F64> }
+pub data Band { unmoved: List<Unmoved>, variance: F64, count: Size, moved: List<F64> }
 
 pub data Trials { catalog_variance: F64, bands: List<Band> }
 
-// Marks that count as one, at their mean. The errors are those of the mean and of the roughest
-// mark, against a typical reference.
-data Seeker { marks: Part, mean: Source, error: F64, roughest_error: F64 }
+// The errors are those of the bundle's mean and of its roughest mark, against a typical reference.
+data MeasuredBundle { marks: Bundle, mean: Source, error: F64, roughest_error: F64 }
 
 pub fn run_trials(survey: Survey) -> Trials {
   references = Finder(survey.sources, :reference)
@@ -49,10 +47,10 @@ pub fn run_trials(survey: Survey) -> Trials {
   catalog_variance = usual.sum(error => error * error) / F64(max(usual.size, 1))
 
   counted = counting.members(survey, source.mark_ids(survey.sources))
-  seekers = gathering.galaxies(survey.sources, survey.chains, counted).map(marks => {
+  measured = bundles.by_galaxy(survey.sources, survey.chains, counted).map(marks => {
     mean = survey.mean(marks)
     roughest = marks.map(id => survey.aligned[id].sigma).max() else panic("a galaxy has marks")
-    Seeker {
+    MeasuredBundle {
       marks,
       mean,
       error: F64(mean.sigma).hypot(typical_error),
@@ -61,8 +59,8 @@ pub fn run_trials(survey: Survey) -> Trials {
   })
 
   // A very rough mark's trials take longer, and far more of them hit, so it gets fewer.
-  costly_error = 4.0 * (statistics.median(seekers.map(it => it.error)) else 0.0)
-  bands = in_bands(seekers).map(band => {
+  costly_error = 4.0 * (statistics.median(measured.map(it => it.error)) else 0.0)
+  bands = in_bands(measured).map(band => {
     share = costly_error / band[0].error
     wanted = (F64(wanted_trials) * share).to_int_clamped(fewest_trials, wanted_trials)
     try_band(survey, references, band, wanted, catalog_variance)
@@ -71,9 +69,9 @@ pub fn run_trials(survey: Survey) -> Trials {
   Trials { catalog_variance, bands }
 }
 
-// Each band starts at the most precise seeker that's left, and keeps the order of the file.
-fn in_bands(seekers: [Seeker]) -> List<List<Seeker>> {
-  var left: List<Seeker> = copy seekers, bands = List<List<Seeker>>()
+// Each band starts at the most precise bundle that's left, and keeps the order of the file.
+fn in_bands(measured: [MeasuredBundle]) -> List<List<MeasuredBundle>> {
+  var left: List<MeasuredBundle> = copy measured, bands = List<List<MeasuredBundle>>()
   while left.map(it => it.error).min() is some(least) {
     bands.push(left.filter(it => it.error <= band_width * least))
     left.retain(it => it.error > band_width * least)
@@ -85,29 +83,29 @@ fn in_bands(seekers: [Seeker]) -> List<List<Seeker>> {
 fn try_band(
   survey: Survey,
   references: Finder,
-  seekers: [Seeker],
+  measured: [MeasuredBundle],
   wanted: Size,
   catalog_variance: F64,
 ) -> Band {
-  sample = statistics.spread(seekers, min(most_marks_moved, wanted))
+  sample = statistics.spread(measured, min(most_marks_moved, wanted))
   moves = wanted.ceil_div(sample.size)
 
   // A mark's first move goes by its place in the file, which the repeats before it mustn't change.
   repeated = survey.repeats.keys()
-  moved = sample.flat_map(seeker => {
-    place = seeker.marks[0] - repeated.partition_point(id => id < seeker.marks[0])
-    trials_of(survey, references, seeker, place, moves)
+  moved = sample.flat_map(bundle => {
+    place = bundle.marks[0] - repeated.partition_point(id => id < bundle.marks[0])
+    trials_of(survey, references, bundle, place, moves)
   })
 
-  sightings = seekers.map(seeker => Sighting {
-    variance: variance_of(seeker.mean, catalog_variance),
-    nearest: survey.partners_of_any(seeker.marks)
-      .map(other => source.sigmas_apart(seeker.mean, survey.aligned[other]))
+  unmoved = measured.map(bundle => Unmoved {
+    variance: variance_of(bundle.mean, catalog_variance),
+    nearest: survey.partners_of_any(bundle.marks)
+      .map(other => source.sigmas_apart(bundle.mean, survey.aligned[other]))
       .min(),
   })
 
   Band {
-    sightings,
+    unmoved,
     variance: sample.sum(it => variance_of(it.mean, catalog_variance)) / F64(sample.size),
     count: sample.size * moves,
     moved: moved.sorted(),
@@ -124,12 +122,12 @@ fn variance_of(mark: Source, catalog_variance: F64) -> F64 {
 fn trials_of(
   survey: Survey,
   references: Finder,
-  seeker: Seeker,
+  bundle: MeasuredBundle,
   first_turn: Int,
   moves: Int,
 ) -> List<F64> {
-  (mark, partners) = (seeker.mean, survey.partners_of_any(seeker.marks))
-  sigma = seeker.roughest_error / F64(sky.arcsecond)
+  (mark, partners) = (bundle.mean, survey.partners_of_any(bundle.marks))
+  sigma = bundle.roughest_error / F64(sky.arcsecond)
   chart = Plane { center: mark.position }
   var nearest = List<F64>()
   for turn in 0..moves {
@@ -147,7 +145,7 @@ fn trials_of(
   nearest
 }
 
-fn Sighting.is_within(self, sigmas: F64) -> Bool { @nearest is some(it) and it <= sigmas }
+fn Unmoved.is_within(self, sigmas: F64) -> Bool { @nearest is some(it) and it <= sigmas }
 
 fn Band.hits(self, sigmas: F64) -> Size { @moved.partition_point(it => it <= sigmas) }
 
@@ -157,10 +155,10 @@ fn Band.scaled(self, rate: F64, variance: F64) -> F64 {
   1.0 - (1.0 - rate).pow(variance / @variance)
 }
 
-// For each sighting, how often it would land this close to a catalog galaxy if it were misplaced.
+// For each mark, how often it would land this close to a catalog galaxy if it were misplaced.
 fn Band.rates(self, sigmas: F64) -> List<F64> {
   rate = F64(@hits(sigmas)) / F64(@count)
-  @sightings.map(it => @scaled(rate, it.variance))
+  @unmoved.map(it => @scaled(rate, it.variance))
 }
 
 // Only a mark of an uncataloged galaxy can match by luck alone. The marks that have no reference
@@ -171,7 +169,7 @@ fn Band.expected_matches(self, sigmas: F64) -> F64 {
   if @hits(sigmas) == @count { return rates.sum() }
   var lucky = 0.0
   for at, rate in rates {
-    if not @sightings[at].is_within(sigmas) { lucky += rate / (1.0 - rate) }
+    if not @unmoved[at].is_within(sigmas) { lucky += rate / (1.0 - rate) }
   }
 
   min(lucky, rates.sum())
@@ -182,7 +180,7 @@ pub fn Trials.expected_matches(self, sigmas: F64) -> F64 {
 }
 
 pub fn Trials.real_within(self, sigmas: F64) -> Size {
-  @bands.sum(band => band.sightings.count(it => it.is_within(sigmas)))
+  @bands.sum(band => band.unmoved.count(it => it.is_within(sigmas)))
 }
 
 // How many of the marks would land this close to a catalog galaxy, if all were misplaced.
@@ -190,7 +188,7 @@ fn Trials.lucky_within(self, sigmas: F64) -> F64 { @bands.sum(band => band.rates
 
 // The same, as a share of the marks.
 pub fn Trials.rate(self, sigmas: F64) -> F64 {
-  @lucky_within(sigmas) / F64(max(@bands.sum(band => band.sightings.size), 1))
+  @lucky_within(sigmas) / F64(max(@bands.sum(band => band.unmoved.size), 1))
 }
 
 // How often a misplaced mark with this one's sigma comes this close. The match counts as one more

@@ -7,8 +7,8 @@ import ./consensus
 
 // These many marks of one sigma, of which the first few have partners at the `real` distances.
 fn one_band(marks: Size, real: [F64], count: Size, moved: [F64]) -> Trials {
-  sightings = List.filled_by(marks, at => Sighting { variance: 1.0, nearest: real.get(at) })
-  Trials { catalog_variance: 0.0, bands: [Band { sightings, variance: 1.0, count, moved }] }
+  unmoved = List.filled_by(marks, at => Unmoved { variance: 1.0, nearest: real.get(at) })
+  Trials { catalog_variance: 0.0, bands: [Band { unmoved, variance: 1.0, count, moved }] }
 }
 
 test "the expected number comes from the marks that found nothing" {
@@ -22,7 +22,7 @@ test "the expected number comes from the marks that found nothing" {
 // A circle of twice the area is empty 9 times in 16, so its odds of a hit are 7 to 9.
 test "a mark that's rougher than its band stands for more, but one mark can't stand for many" {
   var trials = one_band(3, [0.5, 1.0], 4, [1.0])
-  trials.bands[0].sightings[2].variance = 2.0
+  trials.bands[0].unmoved[2].variance = 2.0
   expect trials.expected_matches(3.0).is_near(7.0 / 9.0, 1e-9)
   trials.bands += one_band(1, [], 100, List.filled(99, 1.0)).bands
   expect trials.expected_matches(3.0).is_near(7.0 / 9.0 + 0.99, 1e-9)
@@ -31,7 +31,7 @@ test "a mark that's rougher than its band stands for more, but one mark can't st
 test "a mark's own galaxy is never counted as luck, however large it is" {
   trials = run_trials(surveyed([mark("M", 0.0), Source { ..reference("R", 2.0), radius: 60_000 }]))
   expect trials.bands is [band]
-    and band.sightings.map(it => it.nearest) == [2.0]
+    and band.unmoved.map(it => it.nearest) == [2.0]
     and band.moved.is_empty()
   expect run_trials(surveyed([])).expected_matches(3.0) == 0.0
 }
@@ -155,8 +155,8 @@ test "a consensus counts as one mark at its mean, with a second click on it or w
     List.filled_by(49, id => reference("R", 9.0 * F64(id % 7 - 3), north: 9.0 * F64(id / 7 - 3)))
   trials = run_trials(surveyed(round("M", 1.0).reversed() + catalog))
   single = run_trials(surveyed([mark("Mean", 1.0, sigma: 447)] + catalog))
-  expect trials.bands.map(it => (it.sightings, it.count))
-    == single.bands.map(it => (it.sightings, it.count))
+  expect trials.bands.map(it => (it.unmoved, it.count))
+    == single.bands.map(it => (it.unmoved, it.count))
   expect trials.real_within(5.0) == 1 and trials.rate(5.0) > 0.0
   expect run_trials(surveyed(round("M", 1.0) + [mark_by("a", "again", 1.6)] + catalog)) == trials
 }
@@ -170,7 +170,7 @@ test "marks that are no consensus count once for each galaxy, unless they name n
     (round("M", 0.0) + [mark_by("f", "F", 5.5)], 1),
     (fixtures.unsigned(round("M", 0.0)), 5),
   )
-  expect run_trials(surveyed(marks)).bands.sum(band => band.sightings.size) == count
+  expect run_trials(surveyed(marks)).bands.sum(band => band.unmoved.size) == count
 }
 
 test "repeats change no trial, wherever they are in the file" {

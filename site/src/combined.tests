@@ -16,7 +16,7 @@ const notes = Notes {
 // Against so vague a catalog, a mark's own sigma makes no difference to its chance.
 const trials = Trials {
   catalog_variance: 1e30,
-  bands: [chance.Band { sightings: [], variance: 1e30, count: 9, moved: [1.0, 4.0] }],
+  bands: [chance.Band { unmoved: [], variance: 1e30, count: 9, moved: [1.0, 4.0] }],
 }
 
 fn exported(survey: Survey, decisions: ledger.Decisions = Map()) -> Text {

@@ -73,21 +73,21 @@ spec fn joins_only_links(joined: UnionFind, sources: [Source], left_out: Repeats
 }
 
 // Linked marks are in one chain, and there's no way to split a chain without parting two of them.
-pub spec fn are_the_chains(firsts: [Size], sources: [Source], left_out: Repeats) -> Bool {
-  if firsts.size != sources.size { return false }
+pub spec fn are_the_chains(chains: [Size], sources: [Source], left_out: Repeats) -> Bool {
+  if chains.size != sources.size { return false }
   takes_in_links = every a in 0..sources.size {
     every b in 0..sources.size {
-      if are_linked(sources, left_out, a, b) { firsts[a] == firsts[b] }
+      if are_linked(sources, left_out, a, b) { chains[a] == chains[b] }
     }
   }
 
   takes_in_no_more = every island: Part {
     if parts_no_link(island, sources, left_out) {
-      every id, first in firsts { island.has(id) == island.has(first) }
+      every id, first in chains { island.has(id) == island.has(first) }
     }
   }
 
-  takes_in_links and takes_in_no_more and every first in firsts { first < sources.size }
+  takes_in_links and takes_in_no_more and every first in chains { first < sources.size }
 }
 
 pub spec fn are_linked(sources: [Source], left_out: Repeats, a: Size, b: Size) -> Bool {
@@ -182,20 +182,4 @@ pub fn weighted_mean(marks: [Source], shared_error: Int) -> Source {
     sigma: sigma.round().to_int_clamped(1, sky.degree),
     radius: marks.map(mark => mark.radius).max() else 0,
   }
-}
-
-// What these marks count as: each consensus once, and every other mark by itself. They have to be
-// whole chains, as those of a group are.
-pub fn sightings(sources: [Source], firsts: [Size], marks: [Size]) -> List<Part> {
-  var found = List<Part>()
-  for chain in take partition.by_label(marks, marks.map(id => firsts[id])) {
-    if agree(sources, chain) {
-      found.push(chain)
-    } else {
-      for id in chain { found.push([id]) }
-    }
-  }
-
-  found.sort_by(it => it[0])
-  found
 }

@@ -2,8 +2,9 @@
 //
 // Each mark is paired with every reference near it. The steps of the wrong pairs are scattered,
 // while those of the right ones pile up at the offset. Each galaxy has one say, however often it
-// was marked, since the repeats of a single wrong pair would pile up too. Votes are cast a few
+// was marked, since many marks of it would make even a wrong pair pile up. Votes are cast a few
 // sigmas beyond the search, since the mean of a pile that's cut off would be too near.
+import ./bundles
 import ./consensus
 import ./finder { Finder, could_be_one }
 import ./piles { Ring, supporting_sigmas }
@@ -146,9 +147,9 @@ fn electorate_of(sources: [Source]) -> (List<Size>, Map<Size, Source>) {
   marks = source.mark_ids(sources)
   if not source.names_volunteers(sources) { return (statistics.spread(marks, most_voters), Map()) }
 
-  sightings = consensus.sightings(sources, consensus.chains(sources), marks)
-  agreed = statistics.spread(sightings.filter(it => it.size > 1), most_voters)
-  single = statistics.spread(sightings.filter(it => it.size == 1), most_voters - agreed.size)
+  all = bundles.by_consensus(sources, consensus.chains(sources), marks)
+  agreed = statistics.spread(all.filter(it => it.size > 1), most_voters)
+  single = statistics.spread(all.filter(it => it.size == 1), most_voters - agreed.size)
   means = Map.of(agreed, it => (it[0], consensus.mean_of(sources, it)))
   ((agreed + single).map(it => it[0]), means)
 }

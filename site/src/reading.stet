@@ -1,9 +1,8 @@
 // The ways in which a group could be divided into galaxies.
+import ./bundles { Bundle }
 import ./consensus { Needed }
 import ./counting
 import ./doubt { Doubt }
-import ./gathering
-import ./partition { Part }
 import ./survey { Survey }
 
 // A number for each member of a group. Members that have the same number are one galaxy.
@@ -20,7 +19,7 @@ const most_readings_by_piece = 12
 const edge_cost = 25.0
 
 // `marks` is a consensus or a single mark. It fits if it could be the reference once it's aligned.
-data Pair { marks: Part, reference: Size, sigmas: F64, fits: Bool }
+data Pair { marks: Bundle, reference: Size, sigmas: F64, fits: Bool }
 
 // The readings that are worth offering, with the likeliest first.
 pub fn offered(survey: Survey, group: [Size], sure_sigmas: F64, needed: Needed) -> List<Reading> {
@@ -87,13 +86,13 @@ fn readings_of(survey: Survey, group: [Size], doubt: Doubt?) -> List<Reading> {
   var readings = List<Reading>()
   if doubt is none | some(:marked_twice | :listed_twice) { readings.push(together) }
 
-  sightings = consensus.sightings(survey.sources, survey.chains, survey.marks_in(group))
-  for pairs in likeliest_pairings(survey, sightings) {
-    add_new(edit readings, reading_of(survey, group, sightings, pairs))
+  bundled = bundles.by_consensus(survey.sources, survey.chains, survey.marks_in(group))
+  for pairs in likeliest_pairings(survey, bundled) {
+    add_new(edit readings, reading_of(survey, group, bundled, pairs))
   }
 
   add_new(edit readings, together)
-  add_new(edit readings, reading_of(survey, group, sightings, []))
+  add_new(edit readings, reading_of(survey, group, bundled, []))
   add_new(edit readings, apart)
   readings
 }
@@ -116,7 +115,7 @@ pub fn renumbered(labels: [Size]) -> Reading {
 }
 
 // The marks that aren't in these pairs are of new galaxies.
-fn reading_of(survey: Survey, group: [Size], sightings: [Part], pairs: [Pair]) -> Reading {
+fn reading_of(survey: Survey, group: [Size], bundled: [Bundle], pairs: [Pair]) -> Reading {
   claim result.size == group.size
 
   var galaxy_of = Map<Size, Size>()
@@ -124,10 +123,10 @@ fn reading_of(survey: Survey, group: [Size], sightings: [Part], pairs: [Pair]) -
     for id in pair.marks { galaxy_of[id] = pair.reference }
   }
 
-  left = sightings.filter(marks => not galaxy_of.has(marks[0]))
+  left = bundled.filter(marks => not galaxy_of.has(marks[0]))
   loose =
     left.filter(it => it is [id] and survey.sources[id].volunteer is not none).map(it => it[0])
-  for marks in left.filter(it => it.size > 1) + gathering.gathered(survey.sources, loose) {
+  for marks in left.filter(it => it.size > 1) + bundles.by_nearness(survey.sources, loose) {
     for id in marks { galaxy_of[id] = marks[0] }
   }
 
@@ -135,8 +134,8 @@ fn reading_of(survey: Survey, group: [Size], sightings: [Part], pairs: [Pair]) -
 }
 
 // Taking the closest pair first can strand its neighbors, so each pair gets a turn at going first.
-fn likeliest_pairings(survey: Survey, sightings: [Part]) -> List<List<Pair>> {
-  all_pairs = sightings.flat_map(marks => pairs_of(survey, marks)).sorted_by(pair => pair.sigmas)
+fn likeliest_pairings(survey: Survey, bundled: [Bundle]) -> List<List<Pair>> {
+  all_pairs = bundled.flat_map(marks => pairs_of(survey, marks)).sorted_by(pair => pair.sigmas)
   fitting = all_pairs.filter(pair => pair.fits)
   closest_first = pair_off(survey, fitting)
 
@@ -156,7 +155,7 @@ fn likeliest_pairings(survey: Survey, sightings: [Part]) -> List<List<Pair>> {
   pairings
 }
 
-fn pairs_of(survey: Survey, marks: Part) -> List<Pair> {
+fn pairs_of(survey: Survey, marks: Bundle) -> List<Pair> {
   survey.partners_of_any(marks).map(reference => {
     fits = marks.any(mark => doubt.fits(survey, mark, reference))
     Pair { marks, reference, sigmas: survey.mean_sigmas(marks, reference), fits }
