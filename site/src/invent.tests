@@ -55,7 +55,7 @@ test "five volunteers' stray clicks are mostly unconfirmed, and their first read
   answers = invented.answers else panic("an invented field has its answers")
   expect Set.of(invented.side(:mark).map(it => it.volunteer)).size == 5
   survey = Survey(invented.sources, invented.chart(), answers.offset, 0, :firm)
-  accepted = Map.of(survey.groups, it => (it, ledger.reading_of(survey, it, Map(), 3.0, 2)))
+  accepted = Map.of(survey.groups, it => (it, ledger.reading_in_force(survey, it, Map(), 3.0, 2)))
   found = tally.Tally.of(ledger.entries(survey, accepted, 3.0, 2))
   expect found.unconfirmed >= 15 and (found.new - answers.new_galaxies).abs() <= 2
 }

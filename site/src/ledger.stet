@@ -346,7 +346,7 @@ spec fn follows_decision(survey: Survey, decisions: Decisions, entry: Entry) -> 
   entry.standing == :settled and follows_labels(entry.members, group, decisions[group])
 }
 
-// The page never makes another galaxy of a second click, even in a first reading.
+// The page never makes another galaxy of a repeat, even in a first reading.
 spec fn has_what_it_repeats(survey: Survey, entry: Entry) -> Bool {
   entry.standing == :settled or every id in entry.members {
     if survey.repeats.get(id) is some(earlier) { entry.members.has(earlier) }
@@ -429,7 +429,7 @@ fn entries_of(
     return [whole]
   }
 
-  labels = reading_of(survey, members, decisions, sure_sigmas, needed)
+  labels = reading_in_force(survey, members, decisions, sure_sigmas, needed)
   parts = partition.by_label(members, labels)
   prove every part in parts {
     every a, id in members {
@@ -472,8 +472,8 @@ pub fn standing_of(
   if doubt.is_clear(survey, members, sure_sigmas, needed) { :automatic } else { :pending }
 }
 
-// The reading that stands: the scientist's, or else the likeliest.
-pub fn reading_of(
+// That's the scientist's, or else the likeliest.
+pub fn reading_in_force(
   survey: Survey,
   members: Part,
   decisions: Decisions,

@@ -1,4 +1,4 @@
-// Splits sources into parts, without losing or repeating any.
+// Splits sources into parts, without losing or doubling any.
 
 // The ids of some sources.
 pub type Part = List<Size>

@@ -30,7 +30,7 @@ pub fn offered(survey: Survey, group: [Size], sure_sigmas: F64, needed: Needed) 
   // A repeat has no say, and goes where its earlier mark does.
   counted = counting.members(survey, group)
   places = Map.of(List.filled_by(counted.size, place => place), place => (counted[place], place))
-  readings_by_piece(survey, group, sure_sigmas, needed)
+  offered_by_piece(survey, group, sure_sigmas, needed)
     .map(reading => group.map(id => reading[places[counting.stand_in(survey, id)]]))
 }
 
@@ -44,7 +44,7 @@ pub spec fn parts_no_repeat(survey: Survey, group: [Size], reading: [Size]) -> B
 
 // The readings of a group's counted members. Each piece is read as the group that it would be
 // without the repeats, and after the likeliest reading of all they're varied one at a time.
-fn readings_by_piece(
+fn offered_by_piece(
   survey: Survey,
   group: [Size],
   sure_sigmas: F64,
@@ -53,8 +53,9 @@ fn readings_by_piece(
   claim not result.is_empty()
 
   pieces = counting.pieces(survey, group)
-  offers =
-    pieces.map(piece => readings_of(survey, piece, doubt.of(survey, piece, sure_sigmas, needed)))
+  offers = pieces.map(
+    piece => offered_for_piece(survey, piece, doubt.of(survey, piece, sure_sigmas, needed))
+  )
   if offers is [only] { return only }
   var likeliest = Map<Size, Size>()
   for at, piece in pieces { sort_into(edit likeliest, piece, offers[at][0]) }
@@ -78,7 +79,8 @@ fn sort_into(edit galaxy_of: Map<Size, Size>, piece: [Size], reading: Reading) {
   for at, id in piece { galaxy_of[id] = piece[reading[at]] }
 }
 
-fn readings_of(survey: Survey, group: [Size], doubt: Doubt?) -> List<Reading> {
+// The readings of a group that has no repeats.
+fn offered_for_piece(survey: Survey, group: [Size], doubt: Doubt?) -> List<Reading> {
   claim not result.is_empty()
 
   together: Reading = List.filled(group.size, 0)
@@ -88,11 +90,11 @@ fn readings_of(survey: Survey, group: [Size], doubt: Doubt?) -> List<Reading> {
 
   bundled = bundles.by_consensus(survey.sources, survey.chains, survey.marks_in(group))
   for pairs in likeliest_pairings(survey, bundled) {
-    add_new(edit readings, reading_of(survey, group, bundled, pairs))
+    add_new(edit readings, from_pairs(survey, group, bundled, pairs))
   }
 
   add_new(edit readings, together)
-  add_new(edit readings, reading_of(survey, group, bundled, []))
+  add_new(edit readings, from_pairs(survey, group, bundled, []))
   add_new(edit readings, apart)
   readings
 }
@@ -115,7 +117,7 @@ pub fn renumbered(labels: [Size]) -> Reading {
 }
 
 // The marks that aren't in these pairs are of new galaxies.
-fn reading_of(survey: Survey, group: [Size], bundled: [Bundle], pairs: [Pair]) -> Reading {
+fn from_pairs(survey: Survey, group: [Size], bundled: [Bundle], pairs: [Pair]) -> Reading {
   claim result.size == group.size
 
   var galaxy_of = Map<Size, Size>()

@@ -1,4 +1,4 @@
-// Finds the second clicks of volunteers who clicked twice.
+// Finds the repeats, which are the marks that a double click adds.
 import ./finder { Finder }
 import ./sky
 import ./source { Source }

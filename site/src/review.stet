@@ -42,7 +42,7 @@ pub live chosen: Reading = match (@current, @draft) {
 
 pub live proposed = reading.renumbered(@chosen)
 
-pub live offered: List<Reading> = @current.map(case => readings_of(case)) else []
+pub live offered: List<Reading> = @current.map(case => offered_with_own(case)) else []
 
 pub live can_accept =
   @current is some(case) and (case.standing == :pending or @proposed != case.reading)
@@ -56,13 +56,14 @@ pub fn case_of(group: Size) -> Case {
       session.survey, members, session.decisions, session.sure_sigmas, session.needed,
     ),
     doubt: doubt_about(group),
-    reading: ledger.reading_of(
+    reading: ledger.reading_in_force(
       session.survey, members, session.decisions, session.sure_sigmas, session.needed,
     ),
   }
 }
 
-fn readings_of(case: Case) -> List<Reading> {
+// The page's readings, and then any that she has sorted by hand.
+fn offered_with_own(case: Case) -> List<Reading> {
   var readings = reading.offered(session.survey, case.members, session.sure_sigmas, session.needed)
   if @sorted_by_hand.get(session.field_id)?.get(case.members) is some(own)
       and not readings.has(own) {

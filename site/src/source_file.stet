@@ -99,12 +99,12 @@ fn rows_of(text: Str, side: Side) -> (List<Row>, Map<Column, Text>) {
   separator = separator_of(body)
   repaired = csv.repair(body, separator, leniency: csv.Leniency { trim_around_quotes: true })
 
-  // A named reader would refuse any repeated heading, even one that the page has no use for.
+  // A named reader would refuse any duplicate heading, even one that the page has no use for.
   var reader = csv.reader(repaired, separator)
   headings: List<Text> = if reader.next() { copy reader.row } else { [] }
   lowered = headings.map(heading => heading.trim().lower_ascii())
   places = find_columns(lowered, side)
-  if repeats_any(lowered, places.values()) {
+  if is_any_duplicated(lowered, places.values()) {
     fail csv.ParseError { line: reader.line, kind: :duplicate_column }
   }
 
@@ -165,7 +165,7 @@ fn find_columns(lowered: [Text], side: Side) -> Map<Column, Size> fails Problem 
 }
 
 // Whether the heading at any of these places is written twice.
-fn repeats_any(headings: [Text], places: [Size]) -> Bool {
+fn is_any_duplicated(headings: [Text], places: [Size]) -> Bool {
   places.any(place => headings.count(it => it == headings[place]) > 1)
 }
 

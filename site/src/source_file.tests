@@ -70,12 +70,12 @@ test "no text makes the reader panic" (text: Text) {
   _ = refusal("id,ra,dec\n{text}") + refusal(text)
 }
 
-test "a heading that the page doesn't use may repeat" {
+test "a heading that the page doesn't use may be written twice" {
   expect marks_in("id,ra,dec,flag,flag\nA,1,2,x,y\n") == marks_in("id,ra,dec\nA,1,2\n")
   expect refusal("id,ra,dec,ra\nA,1,2,3\n") == "Line 1: two columns have the same name."
 }
 
-test "headings that differ only in case count as repeated" {
+test "headings that differ only in case count as duplicates" {
   headings = each("id,ra,dec,RA", "ra, dec, id, Ra", "ID,ra,dec,id")
   expect refusal("{headings}\n1,2,3,4\n") == "Line 1: two columns have the same name."
   expect marks_in("ra,dec,flag,FLAG\n1,2,x,y\n").size == 1
