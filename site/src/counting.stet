@@ -11,6 +11,7 @@ import ./survey { Survey }
 // These sources, apart from the repeats.
 pub fn members(survey: Survey, part: [Size]) -> List<Size> {
   claim never panics
+  claim result == part.filter(id => survey.repeats.get(id) is none)
 
   part.filter(id => not survey.repeats.has(id))
 }
@@ -18,6 +19,7 @@ pub fn members(survey: Survey, part: [Size]) -> List<Size> {
 pub fn marks(survey: Survey, part: [Size]) -> List<Size> {
   require part.all(id => id < survey.sources.size)
   claim never panics
+  claim result == members(survey, part).filter(id => survey.sources[id].side == :mark)
 
   survey.marks_in(members(survey, part))
 }

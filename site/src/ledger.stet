@@ -60,7 +60,6 @@ pub fn entries(
   claim every entry in result { is_sound(survey, decisions, sure_sigmas, entry) }
   claim every entry in result { follows_decision(survey, decisions, entry) }
   claim every entry in result { is_labeled_rightly(survey, needed, entry) }
-  claim every entry in result { waits_only_if_doubtful(survey, sure_sigmas, entry) }
   claim every entry in result { lets_a_consensus_through(survey, sure_sigmas, needed, entry) }
   claim every entry in result { has_what_it_repeats(survey, entry) }
 
@@ -166,50 +165,14 @@ spec fn is_mean_within(survey: Survey, sure_sigmas: F64, marks: [Size], galaxy: 
   distance / F64(mean.sigma).hypot(F64(listed.sigma)) <= sure_sigmas
 }
 
-spec fn is_close_lone_pair(survey: Survey, sure_sigmas: F64, a: Size, b: Size) -> Bool {
-  if a >= survey.sources.size or b >= survey.sources.size { return false }
-  (mark, galaxy) = if survey.sources[a].is_mark() { (a, b) } else { (b, a) }
-  (one, other) = (survey.aligned[mark], survey.aligned[galaxy])
-  distance = F64(sky.separation(one.position, other.position))
-  survey.sources[a].side != survey.sources[b].side
-    and distance / F64(one.sigma).hypot(F64(other.sigma)) <= sure_sigmas
-    and stand_alone(survey, [a, b])
-}
-
 // What's called not marked is a single reference that's no mark's partner.
 spec fn is_unmarked_only_if_alone(survey: Survey, entry: Entry) -> Bool {
   entry.outcome != :unmarked or (entry.members is [id] and stand_alone(survey, [id]))
 }
 
-// Setting everything aside would keep the rules above. So a source that has no neighbor, or a close
-// pair that has no other, is one automatic entry unless the scientist has settled it. The only
-// exception is a mark whose galaxy might have been missed.
-spec fn waits_only_if_doubtful(survey: Survey, sure_sigmas: F64, entry: Entry) -> Bool {
-  every ids: Part {
-    every id in ids {
-      if entry.standing != :settled
-          and entry.members.has(id)
-          and is_beyond_doubt(survey, sure_sigmas, ids) {
-        entry.standing == :automatic and entry.members == ids
-      }
-    }
-  }
-}
-
-spec fn is_beyond_doubt(survey: Survey, sure_sigmas: F64, ids: [Size]) -> Bool {
-  match ids {
-    [id] => id < survey.sources.size
-      and stand_alone(survey, [id])
-      and (not survey.sources[id].is_mark()
-        or would_have_found_its_galaxy(survey, survey.aligned[id].position))
-    [a, b] =>
-      a < b and are_neighbors(survey, a, b) and is_close_lone_pair(survey, sure_sigmas, a, b)
-    else => false
-  }
-}
-
-// So is a consensus that's by itself or with one close reference. With too few volunteers, it's
-// never set aside.
+// Setting everything aside would keep the rules above. So a clear group is one automatic entry,
+// unless the scientist has settled it. That's a reference with no neighbor, a consensus with one
+// close reference, or a consensus by itself that needn't wait. A lone mark is a consensus too.
 spec fn lets_a_consensus_through(
   survey: Survey,
   sure_sigmas: F64,
@@ -240,43 +203,6 @@ spec fn is_a_clear_group(survey: Survey, sure_sigmas: F64, needed: Needed, group
 spec fn are_too_few(survey: Survey, needed: Needed, ids: [Size]) -> Bool {
   are_named = any id in ids { survey.sources.get(id)?.volunteer is not none }
   are_named and head_count(survey.sources, counting.members(survey, ids)) < needed
-}
-
-spec fn are_neighbors(survey: Survey, a: Size, b: Size) -> Bool {
-  leads_to(survey, a, b) or leads_to(survey, b, a)
-}
-
-proof fn what_is_beyond_doubt_is_a_clear_group(
-  survey: Survey,
-  sure_sigmas: F64,
-  needed: Needed,
-  group: Size,
-  ids: Part,
-  id: Size,
-) {
-  require group < survey.groups.size and survey.groups[group].has(id) and ids.has(id)
-  require is_beyond_doubt(survey, sure_sigmas, ids)
-  claim survey.groups[group] == ids
-    and is_a_clear_group(survey, sure_sigmas, needed, survey.groups[group])
-
-  members = survey.groups[group]
-  prove stand_alone(survey, ids)
-  prove every member in members { ids.has(member) }
-  prove every each in ids { members.has(each) }
-  prove members[0] == ids[0]
-  prove if members.size > 1 { ids.size == 2 and members[1] == ids[1] }
-  prove if members.size > 2 { ids.has(members[2]) }
-  prove members == ids
-  prove every member in members {
-    if survey.repeats.get(member) is some(earlier) {
-      leads_to(survey, member, earlier) and ids.has(earlier)
-    }
-  }
-
-  prove every member in members { not survey.repeats.has(member) }
-  prove counting.members(survey, members) == members
-  prove survey.marks_in(members).size + survey.references_in(members).size == members.size
-  prove survey.marks_in(members).size <= 1 and survey.references_in(members).size <= 1
 }
 
 proof fn a_clear_group_is_sound(survey: Survey, sure_sigmas: F64, needed: Needed, entry: Entry) {
@@ -401,22 +327,11 @@ fn entries_of(
   claim every entry in result { is_sound(survey, decisions, sure_sigmas, entry) }
   claim every entry in result { follows_decision(survey, decisions, entry) }
   claim every entry in result { is_labeled_rightly(survey, needed, entry) }
-  claim every entry in result { waits_only_if_doubtful(survey, sure_sigmas, entry) }
   claim every entry in result { lets_a_consensus_through(survey, sure_sigmas, needed, entry) }
   claim every entry in result { has_what_it_repeats(survey, entry) }
 
   members = survey.groups[group]
   standing = standing_of(survey, members, decisions, sure_sigmas, needed)
-  prove every ids: Part {
-    every id in ids {
-      if members.has(id) and is_beyond_doubt(survey, sure_sigmas, ids) {
-        members == ids and standing != :pending
-      }
-    }
-  } by {
-    what_is_beyond_doubt_is_a_clear_group(survey, sure_sigmas, needed, group, ids, id)
-  }
-
   prove every id in members {
     if survey.repeats.get(id) is some(earlier) {
       leads_to(survey, id, earlier) and members.has(earlier)

@@ -136,6 +136,7 @@ spec fn combines(sigma: Int, own: Int, offset_error: Int) -> Bool {
 pub fn Survey.marks_in(self, part: [Size]) -> List<Size> {
   require part.all(id => id < @sources.size)
   claim never panics
+  claim result == part.filter(id => @sources[id].side == :mark)
 
   part.filter(id => @sources[id].is_mark())
 }
@@ -143,6 +144,7 @@ pub fn Survey.marks_in(self, part: [Size]) -> List<Size> {
 pub fn Survey.references_in(self, part: [Size]) -> List<Size> {
   require part.all(id => id < @sources.size)
   claim never panics
+  claim result == part.filter(id => @sources[id].side == :reference)
 
   part.filter(id => not @sources[id].is_mark())
 }
