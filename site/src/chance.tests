@@ -1,6 +1,6 @@
 import random
 import ./combined
-import ./fixtures { Scatter, mark, mark_by, reference, round, surveyed }
+import ./fixtures { Scatter, mark, mark_by, reference, round, surveyed, usual }
 import ./ledger
 import ./source { Source }
 import ./consensus
@@ -92,7 +92,7 @@ test "with any sigmas, the figure and each match's chance are what the catalog's
   lucky = 600.0 * luck_in(field, three_sigmas(field, new_sigma))
     + 7.0 * luck_in(field, three_sigmas(field, known_sigma))
   expect trials.expected_matches(3.0).is_near(lucky, 0.25 * lucky + 2.0)
-  for galaxy in combined.galaxies(survey, ledger.entries(survey, Map(), 3.0, 2), trials) {
+  for galaxy in combined.galaxies(survey, ledger.entries(survey, Map(), usual()), trials) {
     fit = galaxy.fit else continue
     chance = luck_in(field, sky.in_arcseconds(fit.distance))
     expect fit.chance.is_near(chance, 0.3 * chance + 0.005)
@@ -194,6 +194,6 @@ test "whatever the sources, the figure is within the matches and each chance is 
   survey = surveyed(sources)
   trials = run_trials(survey)
   expect 0.0 <= trials.expected_matches(3.0) <= F64(trials.real_within(3.0))
-  galaxies = combined.galaxies(survey, ledger.entries(survey, Map(), 3.0, 2), trials)
+  galaxies = combined.galaxies(survey, ledger.entries(survey, Map(), usual()), trials)
   expect galaxies.filter_map(it => it.fit).all(fit => 0.0 < fit.chance <= 1.0)
 }

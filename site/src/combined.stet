@@ -1,7 +1,6 @@
 // The combined catalog's rows, and the file that they're exported in.
 import csv
 import ./chance { Trials }
-import ./consensus { Needed }
 import ./counting
 import ./distortion { Distortion }
 import ./ledger { Entry }
@@ -11,6 +10,7 @@ import ./sky { Position }
 import ./source { Uncertainty }
 import ./source_file
 import ./survey { Survey }
+import ./thresholds { Thresholds }
 import ./wording
 
 // How well a match's two sides agree. `chance` is how often a misplaced mark of the same sigma does
@@ -26,8 +26,7 @@ pub type OffsetOrigin = measured | entered | not_found
 pub data Notes {
   offset: Point,
   offset_origin: OffsetOrigin,
-  sure_sigmas: F64,
-  needed: Needed,
+  thresholds: Thresholds,
   chance_matches: F64,
   pending_groups: Size,
   distortion: Distortion?,
@@ -83,7 +82,7 @@ pub fn to_csv(survey: Survey, all: [Galaxy], notes: Notes) -> Text {
     out.write_row(row)
   }
 
-  needed = if has_volunteers { "# volunteers_needed = {notes.needed}\n" } else { "" }
+  needed = if has_volunteers { "# volunteers_needed = {notes.thresholds.needed}\n" } else { "" }
   repeated = if survey.repeats.is_empty() {
     ""
   } else {
@@ -98,7 +97,7 @@ fn preamble(notes: Notes) -> Text {
     # offset = {notes.offset_origin.name}
     # offset_removed_east_arcsec = {notes.offset.east.to_fixed(3)}
     # offset_removed_north_arcsec = {notes.offset.north.to_fixed(3)}
-    # match_limit_sigma = {notes.sure_sigmas.to_fixed(1)}
+    # match_limit_sigma = {notes.thresholds.sure_sigmas.to_fixed(1)}
     # expected_chance_matches = {notes.chance_matches.to_fixed(2)}
     # groups_awaiting_review = {notes.pending_groups}
 

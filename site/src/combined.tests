@@ -1,13 +1,12 @@
 import ./export_reader { Row, in_one_order, read_export }
 import ./field { Field }
-import ./fixtures { Sketch, drawn, mark, mark_by, reference, round, surveyed }
+import ./fixtures { Sketch, drawn, mark, mark_by, reference, round, surveyed, usual }
 import ./source { Source }
 
 const notes = Notes {
   offset: Point {},
   offset_origin: :measured,
-  sure_sigmas: 3.0,
-  needed: 2,
+  thresholds: usual(),
   chance_matches: 0.0,
   pending_groups: 0,
   distortion: none,
@@ -20,7 +19,7 @@ const trials = Trials {
 }
 
 fn exported(survey: Survey, decisions: ledger.Decisions = Map()) -> Text {
-  to_csv(survey, galaxies(survey, ledger.entries(survey, decisions, 3.0, 2), trials), notes)
+  to_csv(survey, galaxies(survey, ledger.entries(survey, decisions, usual()), trials), notes)
 }
 
 test "every name is in the file once, whatever was decided" (
@@ -89,7 +88,7 @@ test "every entry loads again where it was, whatever the sources and however the
     for group in survey.groups { decisions[group] = List.filled(group.size, 0) }
   }
 
-  written = galaxies(survey, ledger.entries(survey, decisions, 3.0, 2), trials)
+  written = galaxies(survey, ledger.entries(survey, decisions, usual()), trials)
   expect reloaded(survey, decisions: decisions).map(it => (it.name, it.position, it.sigma))
     == written.map(it => (it.name, it.position, it.sigma))
 }
@@ -219,7 +218,7 @@ fn clicked(line: Line) -> (List<Source>, Map<Text, Size>) {
 
 // The export's row for each entry that has more than repeats, without those.
 fn counted_rows(survey: Survey, decisions: ledger.Decisions) -> List<Row> {
-  all = galaxies(survey, ledger.entries(survey, decisions, 3.0, 2), chance.run_trials(survey))
+  all = galaxies(survey, ledger.entries(survey, decisions, usual()), chance.run_trials(survey))
   var rows = List<Row>()
   for at, row in read_export(to_csv(survey, all, notes)).rows {
     members = counting.members(survey, all[at].entry.members)

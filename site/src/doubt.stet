@@ -5,6 +5,7 @@ import ./finder
 import ./placing
 import ./sky
 import ./survey { Survey }
+import ./thresholds { Thresholds }
 
 pub table Doubt | title: Str             | explanation: Str {
   marked_twice  | "Marked twice?"        | "These marks sit together as if they were of one galaxy."
@@ -20,23 +21,24 @@ pub table Doubt | title: Str             | explanation: Str {
 }
 
 // What's doubtful about a group, unless it's clear.
-pub fn of(survey: Survey, group: [Size], sure_sigmas: F64, needed: Needed) -> Doubt? {
-  if is_clear(survey, group, sure_sigmas, needed) {
+pub fn of(survey: Survey, group: [Size], thresholds: Thresholds) -> Doubt? {
+  if is_clear(survey, group, thresholds) {
     none
   } else {
-    about(survey, group, sure_sigmas)
+    about(survey, group, thresholds.sure_sigmas)
   }
 }
 
 // A group is clear if it's a reference that nobody marked, or a consensus, as a lone mark is. That
-// has to be within `sure_sigmas` of the group's one reference, or else have no reason to wait.
-pub fn is_clear(survey: Survey, group: [Size], sure_sigmas: F64, needed: Needed) -> Bool {
+// has to be within the limit of the group's one reference, or else have no reason to wait.
+pub fn is_clear(survey: Survey, group: [Size], thresholds: Thresholds) -> Bool {
   (marks, references) = (counting.marks(survey, group), survey.references_in(group))
   if marks.is_empty() { return references.size == 1 }
   if not survey.is_consensus(marks) { return false }
   match references[..] {
-    [] => not counting.are_enough(survey, marks, needed) or reason_to_wait(survey, marks) is none
-    [only] => survey.mean_sigmas(marks, only) <= sure_sigmas
+    [] => not counting.are_enough(survey, marks, thresholds.needed)
+      or reason_to_wait(survey, marks) is none
+    [only] => survey.mean_sigmas(marks, only) <= thresholds.sure_sigmas
     else => false
   }
 }

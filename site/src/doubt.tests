@@ -1,11 +1,11 @@
-import ./fixtures { mark, mark_by, reference, round, surveyed }
+import ./fixtures { mark, mark_by, reference, round, surveyed, usual }
 import ./plane { Point }
 import ./source { Source }
 
 fn doubt_of(sources: [Source], offset: Point = Point {}) -> Doubt? {
   survey = surveyed(sources, offset: offset)
   expect survey.groups.size == 1
-  of(survey, survey.groups[0], 3.0, 2)
+  of(survey, survey.groups[0], usual())
 }
 
 test "a distance is weighed against both uncertainties" {
@@ -39,7 +39,7 @@ test "a blend is spotted when one of its halves is much better measured" {
 
 test "a pair that only the offset's error makes plausible is a loose fit" {
   survey = surveyed([mark("M", 0.0), reference("R", 6.0)], error: 1000)
-  expect survey.groups == [[0, 1]] and of(survey, [0, 1], 3.0, 2) == :far
+  expect survey.groups == [[0, 1]] and of(survey, [0, 1], usual()) == :far
 }
 
 test "a consensus is doubted as one mark at its mean would be" {

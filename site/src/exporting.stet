@@ -9,8 +9,7 @@ pub fn download() {
   notes = Notes {
     offset: session.removed_offset,
     offset_origin: session.offset_origin,
-    sure_sigmas: session.sure_sigmas,
-    needed: session.needed,
+    thresholds: session.thresholds,
     chance_matches: session.chance_matches,
     pending_groups: session.pending.size,
     distortion: session.flagged,

@@ -1,9 +1,11 @@
 // Small fields for tests, laid out in arcseconds east and north of the wrap on the equator.
 import random
+import ./consensus { Needed }
 import ./plane { Plane, Point }
 import ./sky { Position }
 import ./source { Source, Uncertainty }
 import ./survey { OffsetError, Survey }
+import ./thresholds { Thresholds }
 
 pub fn at(east: F64, north: F64) -> Position {
   Position {
@@ -25,6 +27,11 @@ pub const chart = Plane { center: Position { ra: 0, dec: 0 } }
 
 pub fn surveyed(sources: [Source], offset: Point = Point {}, error: OffsetError = 0) -> Survey {
   Survey(sources, chart, offset, error, :firm)
+}
+
+// The thresholds that a field starts with, apart from any that are given.
+pub fn usual(sure_sigmas: F64 = 3.0, needed: Needed = 2) -> Thresholds {
+  Thresholds { sure_sigmas, needed }
 }
 
 // These stretch the catalog's outline round a small field, and are nobody's partner.

@@ -1,3 +1,4 @@
+import ./fixtures { usual }
 import ./ledger
 import ./offset
 import ./survey { Survey }
@@ -16,7 +17,7 @@ test "the galaxies that were left out of the catalog are new, or waiting for rev
   invented = invent(each(Scene.all), each(0..6))
   answers = invented.answers else panic("an invented field has its answers")
   survey = Survey(invented.sources, invented.chart(), answers.offset, 0, :firm)
-  entries = ledger.entries(survey, Map(), 3.0, 2)
+  entries = ledger.entries(survey, Map(), usual())
   new = entries.count(entry => entry.outcome == :new)
   waiting = entries
     .filter(entry => entry.outcome == :undecided)
@@ -46,7 +47,7 @@ fn matched(open: Field) -> (Point, List<ledger.Entry>) {
     offset.poll(open.sources, open.chart()).estimate else panic("most galaxies are in both lists")
   (
     found.step,
-    ledger.entries(Survey(open.sources, open.chart(), found.step, 0, :firm), Map(), 3.0, 2),
+    ledger.entries(Survey(open.sources, open.chart(), found.step, 0, :firm), Map(), usual()),
   )
 }
 
@@ -55,7 +56,7 @@ test "five volunteers' stray clicks are mostly unconfirmed, and their first read
   answers = invented.answers else panic("an invented field has its answers")
   expect Set.of(invented.side(:mark).map(it => it.volunteer)).size == 5
   survey = Survey(invented.sources, invented.chart(), answers.offset, 0, :firm)
-  accepted = Map.of(survey.groups, it => (it, ledger.reading_in_force(survey, it, Map(), 3.0, 2)))
-  found = tally.Tally.of(ledger.entries(survey, accepted, 3.0, 2))
+  accepted = Map.of(survey.groups, it => (it, ledger.reading_in_force(survey, it, Map(), usual())))
+  found = tally.Tally.of(ledger.entries(survey, accepted, usual()))
   expect found.unconfirmed >= 15 and (found.new - answers.new_galaxies).abs() <= 2
 }

@@ -8,6 +8,7 @@ import ./reading { Reading }
 import ./sky
 import ./source { Source }
 import ./survey { Survey, known_repeats }
+import ./thresholds { Thresholds }
 
 // A decision is kept under its group's members. So if a change of offset gives a group a new
 // member, it's asked about again, and an old answer is never stretched to cover it.
@@ -36,12 +37,7 @@ pub table Outcome | label: Str {
 // One galaxy. While its group is pending, this is only the likeliest reading's guess at it.
 pub data Entry { group: Size, members: Part, standing: Standing, kind: Kind, outcome: Outcome }
 
-pub fn entries(
-  survey: Survey,
-  decisions: Decisions,
-  sure_sigmas: F64,
-  needed: Needed,
-) -> List<Entry> {
+pub fn entries(survey: Survey, decisions: Decisions, thresholds: Thresholds) -> List<Entry> {
   // Every input object appears in exactly one entry.
   claim every id in 0..survey.sources.size { times_listed(result, id) == 1 }
 
@@ -52,15 +48,15 @@ pub fn entries(
       every id in entry.members {
         survey.sources.get(id)?.volunteer is none
           or head_count(survey.sources, entry.members.filter(it => not survey.repeats.has(it)))
-            >= needed
+            >= thresholds.needed
       }
     }
   }
 
-  claim every entry in result { is_sound(survey, decisions, sure_sigmas, entry) }
+  claim every entry in result { is_sound(survey, decisions, thresholds.sure_sigmas, entry) }
   claim every entry in result { follows_decision(survey, decisions, entry) }
-  claim every entry in result { is_labeled_rightly(survey, needed, entry) }
-  claim every entry in result { lets_a_consensus_through(survey, sure_sigmas, needed, entry) }
+  claim every entry in result { is_labeled_rightly(survey, thresholds.needed, entry) }
+  claim every entry in result { lets_a_consensus_through(survey, thresholds, entry) }
   claim every entry in result { has_what_it_repeats(survey, entry) }
 
   var all = List<Entry>()
@@ -69,9 +65,9 @@ pub fn entries(
       times_listed(all, id) == appearances(survey.groups[..group], id)
     }
 
-    invariant every entry in all { is_sound(survey, decisions, sure_sigmas, entry) }
+    invariant every entry in all { is_sound(survey, decisions, thresholds.sure_sigmas, entry) }
 
-    all.append(entries_of(survey, group, decisions, sure_sigmas, needed))
+    all.append(entries_of(survey, group, decisions, thresholds))
   }
 
   all
@@ -173,29 +169,22 @@ spec fn is_unmarked_only_if_alone(survey: Survey, entry: Entry) -> Bool {
 // Setting everything aside would keep the rules above. So a clear group is one automatic entry,
 // unless the scientist has settled it. That's a reference with no neighbor, a consensus with one
 // close reference, or a consensus by itself that needn't wait. A lone mark is a consensus too.
-spec fn lets_a_consensus_through(
-  survey: Survey,
-  sure_sigmas: F64,
-  needed: Needed,
-  entry: Entry,
-) -> Bool {
+spec fn lets_a_consensus_through(survey: Survey, thresholds: Thresholds, entry: Entry) -> Bool {
   group = survey.groups.get(entry.group) else return false
-  if entry.standing == :settled or not is_a_clear_group(survey, sure_sigmas, needed, group) {
-    return true
-  }
+  if entry.standing == :settled or not is_a_clear_group(survey, thresholds, group) { return true }
 
   entry.standing == :automatic and entry.members == group
 }
 
-spec fn is_a_clear_group(survey: Survey, sure_sigmas: F64, needed: Needed, group: [Size]) -> Bool {
+spec fn is_a_clear_group(survey: Survey, thresholds: Thresholds, group: [Size]) -> Bool {
   opaque
 
   (marks, references) = (counting.marks(survey, group), survey.references_in(group))
   if marks.is_empty() { return references.size == 1 }
   is_one_consensus(survey, marks) and match references[..] {
-    [] => are_too_few(survey, needed, marks)
+    [] => are_too_few(survey, thresholds.needed, marks)
       or would_have_found_its_galaxy(survey, mean_of(survey, marks).position)
-    [galaxy] => is_mean_within(survey, sure_sigmas, marks, galaxy)
+    [galaxy] => is_mean_within(survey, thresholds.sure_sigmas, marks, galaxy)
     else => false
   }
 }
@@ -205,12 +194,12 @@ spec fn are_too_few(survey: Survey, needed: Needed, ids: [Size]) -> Bool {
   are_named and head_count(survey.sources, counting.members(survey, ids)) < needed
 }
 
-proof fn a_clear_group_is_sound(survey: Survey, sure_sigmas: F64, needed: Needed, entry: Entry) {
+proof fn a_clear_group_is_sound(survey: Survey, thresholds: Thresholds, entry: Entry) {
   require entry.group < survey.groups.size and survey.groups[entry.group] == entry.members
-  require is_a_clear_group(survey, sure_sigmas, needed, entry.members)
-  require is_labeled_rightly(survey, needed, entry)
+  require is_a_clear_group(survey, thresholds, entry.members)
+  require is_labeled_rightly(survey, thresholds.needed, entry)
   claim is_new_only_if_alone(survey, entry)
-  claim is_known_only_if_close(survey, sure_sigmas, entry)
+  claim is_known_only_if_close(survey, thresholds.sure_sigmas, entry)
   claim is_unmarked_only_if_alone(survey, entry)
 
   members = entry.members
@@ -316,22 +305,21 @@ fn entries_of(
   survey: Survey,
   group: Size,
   decisions: Decisions,
-  sure_sigmas: F64,
-  needed: Needed,
+  thresholds: Thresholds,
 ) -> List<Entry> {
   require group < survey.groups.size
   claim every id: Size {
     times_listed(result, id) == survey.groups[group].count_of(id)
   }
 
-  claim every entry in result { is_sound(survey, decisions, sure_sigmas, entry) }
+  claim every entry in result { is_sound(survey, decisions, thresholds.sure_sigmas, entry) }
   claim every entry in result { follows_decision(survey, decisions, entry) }
-  claim every entry in result { is_labeled_rightly(survey, needed, entry) }
-  claim every entry in result { lets_a_consensus_through(survey, sure_sigmas, needed, entry) }
+  claim every entry in result { is_labeled_rightly(survey, thresholds.needed, entry) }
+  claim every entry in result { lets_a_consensus_through(survey, thresholds, entry) }
   claim every entry in result { has_what_it_repeats(survey, entry) }
 
   members = survey.groups[group]
-  standing = standing_of(survey, members, decisions, sure_sigmas, needed)
+  standing = standing_of(survey, members, decisions, thresholds)
   prove every id in members {
     if survey.repeats.get(id) is some(earlier) {
       leads_to(survey, id, earlier) and members.has(earlier)
@@ -339,12 +327,12 @@ fn entries_of(
   }
 
   if standing == :automatic {
-    whole = entry(survey, group, members, standing, needed)
-    proof a_clear_group_is_sound(survey, sure_sigmas, needed, whole)
+    whole = entry(survey, group, members, standing, thresholds.needed)
+    proof a_clear_group_is_sound(survey, thresholds, whole)
     return [whole]
   }
 
-  labels = reading_in_force(survey, members, decisions, sure_sigmas, needed)
+  labels = reading_in_force(survey, members, decisions, thresholds)
   parts = partition.by_label(members, labels)
   prove every part in parts {
     every a, id in members {
@@ -356,7 +344,7 @@ fn entries_of(
     }
   }
 
-  entries_for(survey, group, parts, standing, needed)
+  entries_for(survey, group, parts, standing, thresholds.needed)
 }
 
 fn entries_for(
@@ -375,16 +363,15 @@ pub fn standing_of(
   survey: Survey,
   members: Part,
   decisions: Decisions,
-  sure_sigmas: F64,
-  needed: Needed,
+  thresholds: Thresholds,
 ) -> Standing {
   claim (result == :settled) == is_decided(members, decisions)
   claim if result != :settled {
-    (result == :automatic) == is_a_clear_group(survey, sure_sigmas, needed, members)
+    (result == :automatic) == is_a_clear_group(survey, thresholds, members)
   }
 
   if decision_on(members, decisions) is not none { return :settled }
-  if doubt.is_clear(survey, members, sure_sigmas, needed) { :automatic } else { :pending }
+  if doubt.is_clear(survey, members, thresholds) { :automatic } else { :pending }
 }
 
 // That's the scientist's, or else the likeliest.
@@ -392,8 +379,7 @@ pub fn reading_in_force(
   survey: Survey,
   members: Part,
   decisions: Decisions,
-  sure_sigmas: F64,
-  needed: Needed,
+  thresholds: Thresholds,
 ) -> Reading {
   claim result.size == members.size
   claim if decision_on(members, decisions) is some(decided) { result == decided }
@@ -401,7 +387,7 @@ pub fn reading_in_force(
     reading.parts_no_repeat(survey, members, result)
   }
 
-  decision_on(members, decisions) else reading.offered(survey, members, sure_sigmas, needed)[0]
+  decision_on(members, decisions) else reading.offered(survey, members, thresholds)[0]
 }
 
 fn decision_on(members: Part, decisions: Decisions) -> Reading? {

@@ -1,9 +1,9 @@
-import ./fixtures { Sketch, drawn, far_corners, mark, mark_by, reference, round, surveyed }
+import ./fixtures { Sketch, drawn, far_corners, mark, mark_by, reference, round, surveyed, usual }
 import ./plane { Point }
 import ./sky
 
 fn described(survey: Survey, decisions: Decisions = Map(), needed: Needed = 2) -> List<Text> {
-  entries(survey, decisions, 3.0, needed).map(each => {
+  entries(survey, decisions, usual(needed: needed)).map(each => {
     names = each.members.map(id => survey.sources[id].name).join("+")
     "{names} {each.kind.name} {each.outcome.name}"
   })
@@ -54,7 +54,7 @@ test "a mark in the outline is called new by itself just when nothing is near it
   sketches: List<Sketch>,
 ) {
   survey = surveyed(drawn(sketches) + far_corners)
-  all = entries(survey, Map(), 3.0, 2)
+  all = entries(survey, Map(), usual())
   for id, each in survey.sources {
     near = survey.sources.count(other => {
       distance = F64(sky.separation(each.position, other.position))
@@ -95,7 +95,7 @@ test "one volunteer can't confirm a galaxy by marking it again, even if that's a
 test "a consensus isn't new or unconfirmed by itself if just one of its marks has a partner" {
   survey = surveyed(round("", 6.5) + [reference("R", 0.0)] + far_corners)
   expect survey.partners.count(it => not it.is_empty()) == 1
-  expect entries(survey, Map(), 5.0, each(1, 100))
+  expect entries(survey, Map(), usual(sure_sigmas: 5.0, needed: each(1, 100)))
     .all(it => it.group > 0 or it.outcome == :undecided)
 }
 

@@ -6,6 +6,7 @@ import ./plane { Plane, Point }
 import ./sky { Position }
 import ./source { Source }
 import ./survey { Footing, Survey }
+import ./thresholds { Thresholds }
 
 // A source on the sheet, in arcseconds.
 // `repeat_of` is the place of the earlier mark that stands for it.
@@ -328,7 +329,8 @@ fn compare(put: [Dot], few: [Sorted], chosen: Settings, anywhere: Position) {
   })
 
   survey = Survey(sources, chart, offset, 0, chosen.footing)
-  entries = ledger.entries(survey, decisions, chosen.limit, chosen.needed)
+  thresholds = Thresholds { sure_sigmas: chosen.limit, needed: chosen.needed }
+  entries = ledger.entries(survey, decisions, thresholds)
   for id in 0..dots.size {
     found = entries.filter(entry => entry.members.has(id)).map(entry => {
       members = entry.members.map(member => "{member}").join("+")

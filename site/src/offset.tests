@@ -1,6 +1,6 @@
 import random { Rng }
 import ./fixtures {
-  Scatter, blurred, chart, mark, mark_by, reference, round, rounds_on_121, surveyed,
+  Scatter, blurred, chart, mark, mark_by, reference, round, rounds_on_121, surveyed, usual,
 }
 import ./ledger
 
@@ -161,7 +161,7 @@ test "an offset near the edge of the search is as good as its error says, and ma
   found = polled.estimate else return
   expect found.step.minus(Point { east }).length() < 4.0 * found.error
   survey = surveyed(sources, offset: found.step, error: polled.error())
-  expect ledger.entries(survey, Map(), 3.0, 2).count(it => it.outcome == :new) == 0
+  expect ledger.entries(survey, Map(), usual()).count(it => it.outcome == :new) == 0
 }
 
 type Length = Int where 30 <= it <= 80
@@ -232,7 +232,7 @@ test "under a measured offset, no mark of a cataloged galaxy is new, whatever th
     polled = poll(sources, chart)
     found = polled.estimate else panic("every galaxy is marked")
     survey = surveyed(sources + fixtures.far_corners, offset: found.step, error: polled.error())
-    expect ledger.entries(survey, Map(), 3.0, 2).count(it => it.outcome == :new) == 0
+    expect ledger.entries(survey, Map(), usual()).count(it => it.outcome == :new) == 0
   }
 }
 

@@ -1,4 +1,4 @@
-import ./fixtures { chart, far_corners, mark, reference, surveyed }
+import ./fixtures { chart, far_corners, mark, reference, surveyed, usual }
 
 const close_up = Camera { center: Point {}, scale: 2.0, width: 400.0, height: 200.0 }
 
@@ -10,7 +10,7 @@ test "a new galaxy and a doubtful group are flagged once each, and a match isn't
     ] + far_corners
   )
   points = survey.aligned.map(each => chart.point(each.position))
-  found = flags(ledger.entries(survey, Map(), 3.0, 2), survey.groups, points, close_up)
+  found = flags(ledger.entries(survey, Map(), usual()), survey.groups, points, close_up)
   expect found.map(flag => (flag.emphasis, flag.at.x.round())) == [(:new, 100.0), (:pending, 243.0)]
   expect glows(survey.sources, points, close_up).map(glow => glow.at.x.round())
     == [100.0, 240.0, 249.0, 240.0, 200.0, 200.0]

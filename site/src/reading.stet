@@ -4,6 +4,7 @@ import ./consensus { Needed }
 import ./counting
 import ./doubt { Doubt }
 import ./survey { Survey }
+import ./thresholds { Thresholds }
 
 // A number for each member of a group. Members that have the same number are one galaxy.
 pub type Reading = List<Size>
@@ -22,7 +23,7 @@ const edge_cost = 25.0
 data Pair { marks: Bundle, reference: Size, sigmas: F64, fits: Bool }
 
 // The readings that are worth offering, with the likeliest first.
-pub fn offered(survey: Survey, group: [Size], sure_sigmas: F64, needed: Needed) -> List<Reading> {
+pub fn offered(survey: Survey, group: [Size], thresholds: Thresholds) -> List<Reading> {
   claim not result.is_empty()
   claim every reading in result { reading.size == group.size }
   claim every reading in result { parts_no_repeat(survey, group, reading) }
@@ -30,7 +31,7 @@ pub fn offered(survey: Survey, group: [Size], sure_sigmas: F64, needed: Needed) 
   // A repeat has no say, and goes where its earlier mark does.
   counted = counting.members(survey, group)
   places = Map.of(List.filled_by(counted.size, place => place), place => (counted[place], place))
-  offered_by_piece(survey, group, sure_sigmas, needed)
+  offered_by_piece(survey, group, thresholds)
     .map(reading => group.map(id => reading[places[counting.stand_in(survey, id)]]))
 }
 
@@ -44,18 +45,12 @@ pub spec fn parts_no_repeat(survey: Survey, group: [Size], reading: [Size]) -> B
 
 // The readings of a group's counted members. Each piece is read as the group that it would be
 // without the repeats, and after the likeliest reading of all they're varied one at a time.
-fn offered_by_piece(
-  survey: Survey,
-  group: [Size],
-  sure_sigmas: F64,
-  needed: Needed,
-) -> List<Reading> {
+fn offered_by_piece(survey: Survey, group: [Size], thresholds: Thresholds) -> List<Reading> {
   claim not result.is_empty()
 
   pieces = counting.pieces(survey, group)
-  offers = pieces.map(
-    piece => offered_for_piece(survey, piece, doubt.of(survey, piece, sure_sigmas, needed))
-  )
+  offers =
+    pieces.map(piece => offered_for_piece(survey, piece, doubt.of(survey, piece, thresholds)))
   if offers is [only] { return only }
   var likeliest = Map<Size, Size>()
   for at, piece in pieces { sort_into(edit likeliest, piece, offers[at][0]) }

@@ -1,5 +1,5 @@
 import random
-import ./fixtures { mark, mark_by, reference, round, surveyed }
+import ./fixtures { mark, mark_by, reference, round, surveyed, usual }
 import ./plane { Point }
 import ./source { Source }
 
@@ -38,7 +38,7 @@ test "renumbering keeps who is with whom" (labels: List<u8>) {
 fn readings_in(sources: [Source]) -> List<Text> {
   survey = surveyed(sources)
   [group] = survey.groups else panic("they're all neighbors")
-  offered(survey, group, 3.0, 2).map(it => it.map(n => "{n}").join(""))
+  offered(survey, group, usual()).map(it => it.map(n => "{n}").join(""))
 }
 
 test "each galaxy gathers its own marks, whether it's in the catalog or not" {

@@ -52,19 +52,17 @@ pub fn case_of(group: Size) -> Case {
   Case {
     group,
     members,
-    standing: ledger.standing_of(
-      session.survey, members, session.decisions, session.sure_sigmas, session.needed,
-    ),
+    standing: ledger.standing_of(session.survey, members, session.decisions, session.thresholds),
     doubt: doubt_about(group),
     reading: ledger.reading_in_force(
-      session.survey, members, session.decisions, session.sure_sigmas, session.needed,
+      session.survey, members, session.decisions, session.thresholds,
     ),
   }
 }
 
 // The page's readings, and then any that she has sorted by hand.
 fn offered_with_own(case: Case) -> List<Reading> {
-  var readings = reading.offered(session.survey, case.members, session.sure_sigmas, session.needed)
+  var readings = reading.offered(session.survey, case.members, session.thresholds)
   if @sorted_by_hand.get(session.field_id)?.get(case.members) is some(own)
       and not readings.has(own) {
     readings.push(own)
@@ -74,7 +72,7 @@ fn offered_with_own(case: Case) -> List<Reading> {
 }
 
 fn doubt_about(group: Size) -> Doubt? {
-  doubt.of(session.survey, session.survey.groups[group], session.sure_sigmas, session.needed)
+  doubt.of(session.survey, session.survey.groups[group], session.thresholds)
 }
 
 pub fn open_source(id: Size) {

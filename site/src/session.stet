@@ -17,6 +17,7 @@ import ./reading { Reading }
 import ./saving { SavedField, SavedWork }
 import ./source
 import ./tally { Tally }
+import ./thresholds { Thresholds }
 import ./withdrawal
 import ./work { SureSigmas, Work }
 
@@ -54,6 +55,7 @@ pub live is_saved = not @saved_field.has_failed and not @has_unsaved_work
 pub live decisions = @work.decisions
 pub live sure_sigmas = @work.sure_sigmas
 pub live needed = @work.volunteers_needed
+pub live thresholds = Thresholds { sure_sigmas: @sure_sigmas, needed: @needed }
 pub live keeps_old_groups = @work.keeps_old_groups
 pub live can_undo = @history.can_undo()
 pub live can_redo = @history.can_redo()
@@ -82,7 +84,7 @@ live footing = distortion.footing(@flagged, @offset_origin != :not_found)
 
 pub live survey = @evidence.survey(@field, @own_offset, @footing)
 pub live trials = chance.run_trials(@survey)
-pub live entries = ledger.entries(@survey, @decisions, @sure_sigmas, @needed)
+pub live entries = ledger.entries(@survey, @decisions, @thresholds)
 pub live tally = Tally.of(@entries)
 pub live galaxies = combined.galaxies(@survey, @entries, @trials)
 pub live chance_matches = @trials.expected_matches(@sure_sigmas)

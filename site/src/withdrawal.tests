@@ -1,5 +1,7 @@
 import test_tabs { BrowserTab, css }
-import ./fixtures { Sketch, drawn, grid_of_121, mark_by, reference, round, surveyed, unsigned }
+import ./fixtures {
+  Sketch, drawn, grid_of_121, mark_by, reference, round, surveyed, unsigned, usual,
+}
 import ./page_steps { choose, counts, open_field, open_with, set_needed, use_offset }
 import ./plane { Point }
 import ./source
@@ -59,7 +61,8 @@ test "just those decisions go whose new marks come within the limit of any galax
     Map.of(before.groups, group => (group, group.map(id => Size((labels >> id) & 1))))
 
   var expected = copy decisions
-  for entry in ledger.entries(before, decisions, sure, 2).filter(it => it.outcome == :new) {
+  for entry in ledger.entries(before, decisions, usual(sure_sigmas: sure))
+      .filter(it => it.outcome == :new) {
     for mark in entry.members {
       for id, each in sources {
         if not each.is_mark() and after.sigmas(mark, id) <= sure < before.sigmas(mark, id) {
