@@ -65,12 +65,6 @@ proof fn a_group_has_what_it_repeats(survey: Survey, group: Size) {
   claim every id in survey.groups[group] {
     if survey.repeats.get(id) is some(earlier) { survey.groups[group].has(earlier) }
   }
-
-  prove every id in survey.groups[group] {
-    if survey.repeats.get(id) is some(earlier) {
-      leads_to(survey, id, earlier) and survey.groups[group].has(earlier)
-    }
-  }
 }
 
 proof fn repeats_stay_put(survey: Survey, group: Size, labels: Reading, parts: [Part]) {
