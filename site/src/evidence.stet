@@ -11,10 +11,10 @@ import ./survey { Footing, Survey }
 pub data Evidence { keeps_old_groups: Bool, sources: List<Source>, chart: Plane, poll: Poll }
 
 pub fn Evidence.of(open: Field, keeps_old_groups: Bool) -> Evidence {
-  counted = if keeps_old_groups { open } else { open.without_repeats() }
+  var counted = if keeps_old_groups { copy open } else { open.without_repeats() }
   chart = counted.chart()
   poll = offset.poll(counted.sources, chart)
-  Evidence { keeps_old_groups, sources: counted.sources, chart, poll }
+  Evidence { keeps_old_groups, sources: take counted.sources, chart, poll }
 }
 
 pub fn Evidence.removed_offset(self, own_offset: Point?) -> Point {

@@ -36,7 +36,7 @@ pub view OffsetCheck() {
     </p>
     <VotePlot/>
     <p class="finding">
-      if session.poll.estimate is some(estimate) {
+      if session.evidence.poll.estimate is some(estimate) {
         <strong>{wording.step(estimate.step)}</strong>
         ", give or take {wording.arcseconds(estimate.error)}, "
         "from {estimate.supporters.size.with_commas()} pairs."
@@ -84,9 +84,10 @@ view WithdrawalNotice() {
 }
 
 view VotePlot() {
-  live radius = session.poll.search_radius
+  live radius = session.evidence.poll.search_radius
   live lens = Camera.around([Point {}], 1.12 * @radius, plot_size, plot_size)
-  live dots = statistics.spread(session.poll.shown(), most_dots).map(vote => @lens.pixel(vote.step))
+  live dots =
+    statistics.spread(session.evidence.poll.shown(), most_dots).map(vote => @lens.pixel(vote.step))
   live removed = @lens.pixel(session.removed_offset)
   middle = plot_size / 2.0
 

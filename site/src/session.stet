@@ -63,21 +63,20 @@ pub live can_redo = @history.can_redo()
 // This stands apart from the rest of the work, so that a decision doesn't start the search again.
 live own_offset = @work.own_offset
 
-live evidence = Evidence.of(@field, @keeps_old_groups)
+pub live evidence = Evidence.of(@field, @keeps_old_groups)
 pub live chart = @evidence.chart
-pub live poll = @evidence.poll
 pub live removed_offset = @evidence.removed_offset(@own_offset)
 
-pub live offset_origin: OffsetOrigin = match (@work.own_offset, @poll.estimate) {
+pub live offset_origin: OffsetOrigin = match (@work.own_offset, @evidence.poll.estimate) {
   (some(_), _) => :entered
   (none, some(_)) => :measured
   (none, none) => :not_found
 }
 
-live polled_distortion = distortion.find(@evidence.sources, @chart, @poll)
+live polled_distortion = distortion.find(@evidence.sources, @chart, @evidence.poll)
 
-live shown_distortion =
-  @polled_distortion else distortion.find_near(try @own_offset, @evidence.sources, @chart, @poll)
+live shown_distortion = @polled_distortion
+  else distortion.find_near(try @own_offset, @evidence.sources, @chart, @evidence.poll)
 
 pub live flagged = @shown_distortion else @work.seen_distortion
 live footing = distortion.footing(@flagged, @offset_origin != :not_found)
