@@ -1,4 +1,4 @@
-// A first example: two small files, as a new user would type them.
+// The example in README.md, run as it's shown there.
 import test_tabs { BrowserTab, css, open_tab }
 import ./export_reader { exported }
 import ./page_steps { counts, load_files, use_offset }
@@ -36,6 +36,10 @@ const combined = """
   "G00008","0.0000000","-0.0333333","0.300","0.000","unmatched","unmarked","automatic","","D","","",""
 
   """
+
+const readme: [u8] = embed "../../README.md"
+
+expect [marks, catalog, combined].all(file => readme.contains("```\n{file.trim()}\n```"))
 
 fn open_marks(against: Str) -> BrowserTab {
   tab = open_tab("/")
